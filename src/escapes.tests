@@ -1,9 +1,5 @@
 import ./glyphs { text_of }
-
-fn typeset(source: Str) -> List<Glyph> {
-  var typesetter = Typesetter.new()
-  typesetter.typeset(source, 1)
-}
+import ./helpers { typeset }
 
 fn shown(source: Str) -> Text { text_of(typeset(source)) }
 fn fonts(source: Str) -> Text { typeset(source).map(glyph => glyph.font.name[..1]).join("") }

@@ -1,10 +1,13 @@
-// Text as the reader of a page sees it, where each character remembers its font and its source
-// line.
+// Text as a page's reader sees it, where each character remembers its font and its source line.
+import unicode
 
 // Bold italic counts as italic, since pages use it for a placeholder inside bold text.
 pub type Font = roman | bold | italic
 
 pub data Glyph { char: Char, font: Font, line: Int }
+
+// Some words of the page, and the source line that they start on.
+pub data Quote { text: Text, line: Int }
 
 pub fn text_of(glyphs: [Glyph]) -> Text {
   var text = ""
@@ -12,8 +15,63 @@ pub fn text_of(glyphs: [Glyph]) -> Text {
   text
 }
 
+pub fn quote(glyphs: [Glyph]) -> Quote {
+  require glyphs.size > 0
+
+  Quote { text: text_of(glyphs), line: glyphs[0].line }
+}
+
 pub fn trimmed(glyphs: [Glyph]) -> [Glyph] {
   first = glyphs.find_where(glyph => glyph.char != ' ') else return glyphs[..0]
   last = glyphs.find_last_where(glyph => glyph.char != ' ') else panic("there's a first")
   glyphs[first..last + 1]
+}
+
+// Text is read as if it had spaces all around it.
+pub fn char_at(glyphs: [Glyph], at: Int) -> Char {
+  if 0 <= at < glyphs.size { glyphs[at].char } else { ' ' }
+}
+
+pub fn has_text_at(glyphs: [Glyph], at: Int, text: Str) -> Bool {
+  var next = at
+  for char in text.chars {
+    if char_at(glyphs, next) != char { return false }
+    next += 1
+  }
+
+  true
+}
+
+pub fn has_char(glyphs: [Glyph], char: Char) -> Bool { glyphs.any(glyph => glyph.char == char) }
+pub fn is_alphanumeric(char: Char) -> Bool { unicode.is_letter(char) or char.is_digit() }
+
+// Whether there's a capital letter and no small one, as in FILE.
+pub fn is_capitals(glyphs: [Glyph]) -> Bool {
+  glyphs.any(each => unicode.is_upper(each.char))
+    and not glyphs.any(each => unicode.is_lower(each.char))
+}
+
+// How many brackets are open after `char`.
+pub fn depth_after(depth: Int, char: Char) -> Int {
+  if char is '[' | '{' | '(' | '<' { return depth + 1 }
+  if char is ']' | '}' | ')' | '>' and depth > 0 { depth - 1 } else { depth }
+}
+
+// Returns where the first match from `start` on is, leaving out any that's inside brackets.
+pub fn find_outside_brackets(glyphs: [Glyph], start: Int, matches: fn(Int) -> Bool) -> Int? {
+  var depth = 0
+  for at in start..glyphs.size {
+    if depth == 0 and matches(at) { return at }
+    depth = depth_after(depth, glyphs[at].char)
+  }
+
+  none
+}
+
+// Returns what's inside, if the text is one pair of these brackets.
+pub fn inside(glyphs: [Glyph], open: Char, close: Char) -> [Glyph]? {
+  [first, .., last] = glyphs else return none
+  is_one_pair = find_outside_brackets(glyphs, 0, at => at > 0) is none
+  if first.char != open or last.char != close or not is_one_pair { return none }
+  glyphs[1..glyphs.size - 1]
 }

@@ -1,0 +1,80 @@
+// Finds where an option's name, such as --all, starts and ends.
+import ./glyphs { Glyph, Quote, char_at, has_text_at, is_alphanumeric, quote }
+
+// Returns the end of the name that starts at `start`, if one does.
+pub fn name_end(text: [Glyph], start: Size) -> Size? {
+  before = char_at(text, start - 1)
+  if char_at(text, start) != '-' or before == '-' or is_alphanumeric(before) { return none }
+  var first = start
+  while char_at(text, first) == '-' { first += 1 }
+  if first >= text.size { return none }
+
+  // In -NUM, an italic NUM stands for any number.
+  if text[first].font == :italic and text[start].font != :italic { return none }
+  if not is_alphanumeric(text[first].char) and negation_size(text, first) == 0 {
+    return if first == start + 1 and is_symbol_option(text, first) { first + 1 } else { none }
+  }
+
+  var end = first + max(negation_size(text, first), 1)
+  while end < text.size {
+    skipped = negation_size(text, end)
+    if skipped == 0 and not continues_name(text, end, end == start + 2) { break }
+    end += max(skipped, 1)
+  }
+
+  end
+}
+
+// Such as the question mark of -?.
+fn is_symbol_option(text: [Glyph], at: Int) -> Bool {
+  char_at(text, at) is '?' | '#' | '@' | '!' | '$' | '%' | '~' | '^' | '&' | ':' | '.' | '+'
+    and char_at(text, at + 1) is ' ' | ',' | '|' | ']' | '['
+}
+
+// A change to italics starts an attached argument. After one letter, any change of font does.
+fn continues_name(text: [Glyph], at: Int, is_after_one_letter: Bool) -> Bool {
+  glyph = text[at]
+  if glyph.font != text[at - 1].font and (glyph.font == :italic or is_after_one_letter) {
+    return glyph.char == '-' and glyph.font != :italic
+  }
+
+  is_alphanumeric(glyph.char)
+    or glyph.char is '-' | '_' | '+'
+    or (glyph.char == '.' and is_alphanumeric(char_at(text, at + 1)))
+}
+
+// The size of the [no-] in --[no-]verify, or 0 if there's none at `at`.
+fn negation_size(text: [Glyph], at: Int) -> Size {
+  size = if has_text_at(text, at, "[no-]") {
+    5
+  } else if has_text_at(text, at, "[no]") {
+    4
+  } else {
+    0
+  }
+
+  if is_alphanumeric(char_at(text, at + size)) { size } else { 0 }
+}
+
+// Returns the spellings that a name stands for, which are two for --[no-]verify.
+pub fn spellings_of(name: [Glyph]) -> List<Quote> {
+  require name.size > 0
+
+  if not glyphs.has_char(name, '[') { return [quote(name)] }
+  var plain = List<Glyph>(), depth = 0
+  for glyph in name {
+    if depth == 0 and glyph.char != '[' { plain.push(glyph) }
+    depth = glyphs.depth_after(depth, glyph.char)
+  }
+
+  [quote(plain), quote(name.filter(glyph => glyph.char is not '[' | ']'))]
+}
+
+// Whether this is a single hyphen and a single character.
+pub fn is_short(name: Str) -> Bool { name.char_count() == 2 }
+
+// Whether `name` is `other` with "no-" or "no" after its hyphens.
+pub fn negates(name: Str, other: Str) -> Bool {
+  rest = name.trim_start_chars("-").strip_prefix("no") else return false
+  rest.trim_prefix("-") == other.trim_start_chars("-")
+}

@@ -1,0 +1,156 @@
+// Reads the label of a hanging paragraph, such as "-o FILE, --output=FILE".
+import ./glyphs {
+  Glyph, Quote, char_at, find_outside_brackets, has_char, has_text_at, inside, is_alphanumeric,
+  is_capitals, text_of, trimmed,
+}
+import ./names { name_end }
+
+// How an argument is typed: -o FILE, --output=FILE or -oFILE.
+pub table Joint | symbol: Str {
+  separate      | " "
+  equals        | "="
+  attached      | ""
+}
+
+// `written` is empty if the page gives the argument no name, as in --cursor=.
+pub data Argument { written: List<Glyph>, line: Int, joint: Joint, is_optional: Bool }
+
+pub data Spelling { name: Quote, argument: Argument? }
+
+// `remark` is any prose that follows the options on the same line.
+pub data Tag { spellings: List<Spelling>, remark: List<Glyph> }
+
+// Returns none unless the text starts with an option.
+pub fn parse(whole: [Glyph]) -> Tag? {
+  size = find_outside_brackets(whole, 0, at => ends_label(whole, at)) else whole.size
+  text = whole[..size]
+  var tag = Tag { spellings: [], remark: trimmed(whole[min(size + 2, whole.size)..]) }
+  var start = try first_name(text)
+  loop {
+    end = name_end(text, start) else panic("a name starts here")
+    next = find_outside_brackets(text, end, at => is_later_name(text, at))
+    rest = if next is some(at) { without_separator(text[end..at]) } else { text[end..] }
+    size_of_argument = argument_size(rest)
+    argument = parse_argument(rest[..size_of_argument])
+    for name in names.spellings_of(text[start..end]) {
+      tag.spellings.push(Spelling { name, argument })
+    }
+
+    // An option that comes after prose, as in "-a same as -b", is only mentioned.
+    prose = trimmed(rest[size_of_argument..])
+    if not prose.is_empty() and inside(prose, '(', ')') is none {
+      tag.remark = trimmed(whole[end + size_of_argument..])
+      return tag
+    }
+
+    start = next else return tag
+  }
+}
+
+// A colon or a dash may set the options off from their description.
+fn ends_label(text: [Glyph], at: Int) -> Bool {
+  if text[at].char == ':' { return at > 1 and char_at(text, at + 1) == ' ' }
+  has_text_at(text, at, " - ") or has_text_at(text, at, " — ") or has_text_at(text, at, " – ")
+}
+
+// Skips a first word that has a hyphen and no name, as in "-NUM, --lines=NUM".
+fn first_name(text: [Glyph]) -> Size? {
+  if name_end(text, 0) is not none { return 0 }
+  space = try text.find_where(glyph => glyph.char == ' ')
+  if text[0].char != '-' or char_at(text, space - 1) != ',' { return none }
+  if name_end(text, space + 1) is none { none } else { space + 1 }
+}
+
+fn is_later_name(text: [Glyph], at: Int) -> Bool {
+  char_at(text, at - 1) is ' ' | ',' | '|' | '/' and name_end(text, at) is not none
+}
+
+fn without_separator(text: [Glyph]) -> [Glyph] {
+  size = size_without_punctuation(text)
+  for word in [" or", " and", " to", " atau", " dan"] {
+    if size >= word.size and has_text_at(text, size - word.size, word) {
+      return text[..size_without_punctuation(text[..size - word.size])]
+    }
+  }
+
+  text[..size]
+}
+
+fn size_without_punctuation(text: [Glyph]) -> Int {
+  last = text.find_last_where(glyph => glyph.char is not ' ' | ',' | '|' | '/' | ';') else return 0
+  last + 1
+}
+
+// Returns how much of the text after a name is its argument, and not prose.
+fn argument_size(rest: [Glyph]) -> Int {
+  var size = find_outside_brackets(rest, 0, at => rest[at].char == ' ') else rest.size
+  var plain_end = size, plain_words = 0
+  while plain_end < rest.size {
+    start = plain_end + 1
+    end = find_outside_brackets(rest, start, at => rest[at].char == ' ') else rest.size
+    word = rest[start..end]
+    if inside(word, '(', ')') is some(aside) and not has_char(aside, '|') { break }
+    if is_referring_word(word) { return size }
+    if plain_words == 0 and is_placeholder(word) {
+      size = end
+    } else if not word.is_empty() {
+      plain_words += 1
+    }
+
+    plain_end = end
+  }
+
+  // With no font to tell by, a word or two is an argument, and more is prose.
+  if plain_words <= 2 { plain_end } else { size }
+}
+
+fn is_referring_word(word: [Glyph]) -> Bool {
+  text_of(word).lower_ascii() is "see" | "like" | "as" | "is" | "of" | "lihat" | "seperti"
+}
+
+fn is_placeholder(word: [Glyph]) -> Bool {
+  word.any(glyph => glyph.font == :italic or glyph.char is '<' | '[' | '{' | '|' | '=')
+    or (word.size > 1 and is_capitals(word))
+}
+
+// Reads the text after a name, such as "[=WHEN]" or " FILE".
+pub fn parse_argument(text: [Glyph]) -> Argument? {
+  var written = trimmed(text[..size_without_punctuation(text)])
+  var line = (try written.first()).line
+  var joint: Joint = if text[0].char == ' ' { :separate } else { :attached }
+  var is_optional = is_all_in_square_brackets(written)
+  if inside(written, '[', ']') is some(optional) {
+    if optional is [first, ..] and first.char == ' ' { joint = :separate }
+    written = trimmed(optional)
+  }
+
+  if written is [first, ..] and first.char == '=' {
+    joint = :equals
+    written = trimmed(written[1..])
+    if inside(written, '[', ']') is some(optional) and not is_optional {
+      is_optional = true
+      written = trimmed(optional)
+    }
+  } else if not written.any(glyph => is_alphanumeric(glyph.char) or glyph.char == '#') {
+    return none
+  }
+
+  if written.first() is some(first) { line = first.line }
+  Argument { written, line, joint, is_optional }
+}
+
+fn is_all_in_square_brackets(text: [Glyph]) -> Bool {
+  char_at(text, 0) == '['
+    and find_outside_brackets(text, 0, at => text[at].char is not '[' | ' ' | '.') is none
+}
+
+// Returns the spelling as it's typed, such as "--color[=WHEN]".
+pub fn Spelling.usage(self) -> Text {
+  argument = @argument else return @name.text
+  name = text_of(argument.written)
+  if not argument.is_optional { return "{@name.text}{argument.joint.symbol}{name}" }
+  match argument.joint {
+    :separate => "{@name.text} [{name}]"
+    :equals | :attached => "{@name.text}[{argument.joint.symbol}{name}]"
+  }
+}

@@ -1,0 +1,51 @@
+import ./helpers { typeset }
+
+fn read(source: Str) -> Text {
+  tag = parse(typeset(source)) else return "none"
+  usages = tag.spellings.map(spelling => spelling.usage()).join("; ")
+  if tag.remark.is_empty() { usages } else { "{usages} // {text_of(tag.remark)}" }
+}
+
+test "spellings keep their case and their hyphens" {
+  expect read(`\fB\-a\fR, \fB\-A\fR, \-all, \-\-All, \-\-\-all`) == "-a; -A; -all; --All; ---all"
+  expect read(`-?, --c++, --tls1.2, --a_b, -0`) == "-?; --c++; --tls1.2; --a_b; -0"
+}
+
+test "spellings may be separated in many ways" {
+  separator = each(", ", ",", " ", "|", " | ", "/", " / ", " or ", ", or ", " atau ")
+  expect read("-a{separator}--all") == "-a; --all"
+  expect read("-o \\fIout\\fP{separator}--out=\\fIout\\fP") == "-o out; --out=out"
+}
+
+test "an argument is told by its font, its brackets or its joint" {
+  expect read(`-b\fIn\fP, \fB-c\fPn, -u<mode>, -e script`) == "-bn; -cn; -u<mode>; -e script"
+  expect parse(typeset(`-b\fIn\fP`)) is some(tag) and tag.spellings[0].name.text == "-b"
+  expect read(`--a[=WHEN], --b [N], -i[SUF], --c=[X]`) == "--a[=WHEN]; --b [N]; -i[SUF]; --c[=X]"
+  expect read(`--cursor=, --arg name value`) == "--cursor=; --arg name value"
+  expect read(`-s {a, -b}, -t [+-]N`) == "-s \{a, -b}; -t [+-]N"
+}
+
+test "an argument is on the line of its own first character" {
+  tag = parse(typeset("--out=\\\n\\fIfile\\fP")) else panic("it's a tag")
+  expect tag.spellings is [Spelling { name: Quote { line: 1, .. }, argument: some(argument) }]
+    and argument.line == 2
+}
+
+test "a bracketed no gives two spellings" {
+  expect read(`--[no-]verify, -f[no]pic`) == "--verify; --no-verify; -fpic; -fnopic"
+}
+
+test "asides and prose aren't arguments, and the options in them aren't spellings" {
+  expect read(`-a (same as -b), --all`) == "-a; --all"
+  expect read(`-a is the same as -b`) == "-a // is the same as -b"
+  expect read(`-a same as -b`) == "-a // same as -b"
+  expect read(`-a lihat -b`) == "-a // lihat -b"
+  expect read(`--to=FILE write it there, like -o`) == "--to=FILE // write it there, like -o"
+  expect read(`-k, --keep: keep -x`) == "-k; --keep // keep -x"
+  expect read(`-0 ... -9`) == "-0; -9"
+}
+
+test "what only looks like an option is none" {
+  expect read(each("", "-", "--", "- a", "ls -l", `-\fINUM\fP`, `\(enall`)) == "none"
+  expect read(`-\fINUM\fP, --lines=NUM`) == "--lines=NUM"
+}
