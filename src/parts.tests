@@ -1,0 +1,43 @@
+import ./glyphs { text_of }
+import ./layout
+
+fn texts(blocks: [Block]) -> Text { blocks.map(block => text_of(block.text)).join("; ") }
+fn body(page: Str) -> Text { texts(split(layout.lay_out(page).blocks).body) }
+
+test "the summary is set apart, in either language" {
+  heading = each("SYNOPSIS", "Synopsis", "RINGKASAN", "SINOPSIS")
+  parts = split(layout.lay_out(".SH {heading}\nls -a\n.SH OPTIONS\nb").blocks)
+  expect (texts(parts.summary), texts(parts.body)) == ("ls -a", "OPTIONS; b")
+}
+
+test "a section of examples or references is dropped, with its subsections" {
+  heading = each("EXAMPLES", "Usage example", "SEE ALSO", "CONTOH", "LIHAT JUGA", "EXIT STATUS")
+  expect body(".SH {heading}\n.IP -a\nx\n.SS Options\n.IP -b\ny\n.SH MORE\nz") == "MORE; z"
+}
+
+test "so is a subsection" {
+  heading = each("Examples", "Contoh-contoh", "See also")
+  expect body(".SH A\n.SS {heading}\n.IP -a\nx\n.SS B\ny") == "A; B; y"
+}
+
+test "what a lead-in introduces is dropped" {
+  lead_in = each("For example:", "Do it. Here are examples:", "Misalnya:", "See also", "See ls(1):")
+  introduced = each(
+    ".RS\n.IP -a\nx\n.RE",
+    ".IP -a\nx\n.IP -b\ny",
+    ".PP\n-a\n.br\n-b\n.RS\nx\n.RE",
+    ".IP \\(bu\n-a: x",
+  )
+  expect body(".SH A\n{lead_in}\n{introduced}\n.PP\nz\n.IP -c\nw") == "A; {lead_in}; z; -c; w"
+}
+
+test "an example doesn't take the next option with it" {
+  expect body(".SH A\n.IP -a\nExample:\n.IP -b\nx") == "A; -a; Example:; -b; x"
+  expect body(".SH A\nExample:\n.nf\nls\n.fi\n.IP -b\nx") == "A; Example:; ls; -b; x"
+  expect body(".SH A\n.IP Example\n-a\n.IP -b\nx") == "A; Example; -b; x"
+}
+
+test "an example in an earlier sentence or an aside introduces nothing" {
+  lead_in = each("Shorten them, for example. They are:", "These (for example in scripts) apply:")
+  expect body(".SH A\n{lead_in}\n.IP -a\nx") == "A; {lead_in}; -a; x"
+}

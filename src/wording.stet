@@ -1,0 +1,61 @@
+// Sentences and words, in English or Indonesian.
+import unicode
+import ./glyphs { Glyph, char_at, has_text_at, is_alphanumeric, trimmed }
+
+// Each sentence keeps its full stop.
+pub fn sentences(text: [Glyph]) -> List<[Glyph]> {
+  var found = List<[Glyph]>(), start = 0
+  for at in 0..text.size {
+    if at == text.size - 1 or ends_sentence(text, at) {
+      found.push(trimmed(text[start..at + 1]))
+      start = at + 1
+    }
+  }
+
+  found
+}
+
+const abbreviations: List<Text> = ["e.g.", "E.g.", "i.e.", "I.e.", " vs.", " cf.", " mis.", "..."]
+
+fn ends_sentence(text: [Glyph], at: Int) -> Bool {
+  text[at].char == '.'
+    and char_at(text, at + 1) == ' '
+    and char_at(text, at - 1) != ' '
+    and not abbreviations.any(word => has_text_at(text, at + 1 - word.size, word))
+}
+
+// The words of some text in lower case, with one space around each and no punctuation.
+pub type Words { spaced: Text }
+
+// Leaves out whatever is in parentheses.
+pub fn Words.new(text: [Glyph]) -> Words {
+  var spaced = " ", depth = 0
+  for glyph in text {
+    if glyph.char == '(' { depth += 1 }
+    if depth == 0 and is_alphanumeric(glyph.char) {
+      spaced.push_char(unicode.lower_char(glyph.char))
+    } else if not spaced.ends_with(" ") {
+      spaced.push(' ')
+    }
+
+    if glyph.char == ')' and depth > 0 { depth -= 1 }
+  }
+
+  if not spaced.ends_with(" ") { spaced.push(' ') }
+  Words { spaced }
+}
+
+pub fn Words.has_any(self, phrases: [Text]) -> Bool {
+  phrases.any(phrase => @spaced.contains(" {phrase} "))
+}
+
+pub fn Words.starts_with_any(self, phrases: [Text]) -> Bool {
+  phrases.any(phrase => @spaced.starts_with(" {phrase} "))
+}
+
+pub fn Words.is_any(self, phrases: [Text]) -> Bool { phrases.has(@spaced.trim()) }
+
+pub const example_words: List<Text> = [
+  "example", "examples", "e g", "for instance", "such as", "contoh", "contohnya", "misal",
+  "misalnya",
+]
