@@ -17,14 +17,16 @@ pub data Argument { written: List<Glyph>, line: Int, joint: Joint, is_optional: 
 
 pub data Spelling { name: Quote, argument: Argument? }
 
-// `remark` is any prose that follows the options on the same line.
-pub data Tag { spellings: List<Spelling>, remark: List<Glyph> }
+// `remark` is any prose that follows the options on the same line, and `has_colon` says whether a
+// colon or a dash comes right after the options.
+pub data Tag { spellings: List<Spelling>, remark: List<Glyph>, has_colon: Bool }
 
 // Returns none unless the text starts with an option.
 pub fn parse(whole: [Glyph]) -> Tag? {
   size = find_outside_brackets(whole, 0, at => ends_label(whole, at)) else whole.size
   text = whole[..size]
-  var tag = Tag { spellings: [], remark: trimmed(whole[min(size + 2, whole.size)..]) }
+  remark = trimmed(whole[min(size + 2, whole.size)..])
+  var tag = Tag { spellings: [], remark, has_colon: size < whole.size }
   var start = try first_name(text)
   loop {
     end = name_end(text, start) else panic("a name starts here")
@@ -39,8 +41,7 @@ pub fn parse(whole: [Glyph]) -> Tag? {
     // An option that comes after prose, as in "-a same as -b", is only mentioned.
     prose = trimmed(rest[size_of_argument..])
     if not prose.is_empty() and inside(prose, '(', ')') is none {
-      tag.remark = trimmed(whole[end + size_of_argument..])
-      return tag
+      return Tag { ..tag, remark: trimmed(whole[end + size_of_argument..]), has_colon: false }
     }
 
     start = next else return tag

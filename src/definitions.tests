@@ -1,0 +1,52 @@
+import ./glyphs { text_of }
+import ./layout
+
+fn defined(page: Str) -> Text {
+  find(layout.lay_out(page).blocks)
+    .map(definition => {
+      usages = definition.tags.flat_map(tag => tag.spellings.map(spelling => spelling.usage()))
+      "{usages.join(" ")}: {definition.body.map(block => text_of(block.text)).join("/")}"
+    })
+    .join("; ")
+}
+
+test "each common style of definition is found" {
+  page = each(
+    ".TP\n.BR \\-a \", \" \\-\\-all\nshow all",
+    ".IP \"\\fB\\-a\\fR, \\fB\\-\\-all\\fR\" 4\nshow all",
+    ".PP\n\\-a, \\-\\-all\n.RS 4\nshow all\n.RE",
+    ".HP\n\\-a, \\-\\-all\n.IP\nshow all",
+    ".IP \\(bu\n\\fB\\-a\\fR, \\fB\\-\\-all\\fR: show all",
+    ".IP \\(bu\n\\fB\\-a\\fR / \\fB\\-\\-all\\fR:\n.IP\nshow all",
+    ".TP\n\\-a\n.TQ\n\\-\\-all\nshow all",
+    ".TP\n\\-a\n.TP\n\\-\\-all\nshow all",
+    ".PP\n\\-a\n.br\n\\-\\-all\n.RS\nshow all\n.RE",
+  )
+  expect defined("{page}\n.PP\nafter") == "-a --all: show all"
+}
+
+test "an option with no description isn't grouped with the next" {
+  expect defined(".TP\n--a\n.TP\n--b\nb") == "--a: ; --b: b"
+}
+
+test "options may be listed under a subcommand" {
+  expect defined(".TP\nadd\nAdds.\n.RS\n.TP\n-f\nforce\n.RE") == "-f: force"
+}
+
+test "options listed in another's description are only mentioned" {
+  expect defined(".TP\n-a\nImplies\n.RS\n.TP\n-b\nb\n.RE") == "-a: Implies/-b/b"
+}
+
+test "prose, code and references to other pages define nothing" {
+  page = each(
+    ".PP\n-a\n.PP\nnot indented",
+    ".PP\n-a is described in the following\n.RS\nx\n.RE",
+    ".PP\n-a implies:\n.RS\nx\n.RE",
+    ".nf\n-a\n.RS\nx\n.RE\n.fi",
+    ".TP\n-l option of ls(1)\nx",
+    ".TP\n-l (ls(1))\nx",
+    ".TP\nls -l\nx",
+    ".IP \\(bu\n\\fB-a\\fR is now the default: yes",
+  )
+  expect defined(page) == ""
+}
