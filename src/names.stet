@@ -72,9 +72,3 @@ pub fn spellings_of(name: [Glyph]) -> List<Quote> {
 
 // Whether this is a single hyphen and a single character.
 pub fn is_short(name: Str) -> Bool { name.char_count() == 2 }
-
-// Whether `name` is `other` with "no-" or "no" after its hyphens.
-pub fn negates(name: Str, other: Str) -> Bool {
-  rest = name.trim_start_chars("-").strip_prefix("no") else return false
-  rest.trim_prefix("-") == other.trim_start_chars("-")
-}

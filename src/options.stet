@@ -1,0 +1,84 @@
+// Turns definitions into the rows of the option table.
+import ./definitions { Definition }
+import ./glyphs { text_of }
+import ./layout { Block }
+import ./names { is_short }
+import ./tags { Argument, Spelling }
+import ./wording { sentences }
+
+pub data Option { spellings: List<Spelling>, description: Text }
+
+pub fn infer(body: [Block]) -> List<Option> {
+  definitions.find(body).flat_map(definition => options_of(definition))
+}
+
+// A negation such as --no-color is described with --color, but isn't another way to spell it.
+fn options_of(definition: Definition) -> List<Option> {
+  var all = Set<Text>()
+  for tag in definition.tags {
+    all.extend(tag.spellings.map(spelling => spelling.name.text))
+  }
+
+  var plain = List<Spelling>(), negated = List<Spelling>()
+  for tag in definition.tags {
+    is_negation = negations(tag.spellings, all)
+    plain.append(sharing_argument(picked(tag.spellings, is_negation, false)))
+    negated.append(sharing_argument(picked(tag.spellings, is_negation, true)))
+  }
+
+  description = first_sentence(definition.body)
+  [plain, negated]
+    .filter(spellings => not spellings.is_empty())
+    .map(spellings => Option { spellings, description })
+}
+
+// Says for each spelling whether it negates one of `all`. A short one goes with the long one after
+// it, or with the last if there's none.
+fn negations(spellings: [Spelling], all: Set<Text>) -> List<Bool> {
+  last_long = spellings.last_where(spelling => not is_short(spelling.name.text))
+  var is_negation = last_long is some(long) and negates_any(long.name.text, all)
+  var answers = List<Bool>()
+  for spelling in reverse spellings {
+    if not is_short(spelling.name.text) { is_negation = negates_any(spelling.name.text, all) }
+    answers.push(is_negation)
+  }
+
+  answers.reversed()
+}
+
+fn negates_any(name: Str, all: Set<Text>) -> Bool {
+  ["no-", "no"].any(no => name.contains(no) and all.has(name.replace_first(no, "")))
+}
+
+fn picked(spellings: [Spelling], marks: [Bool], wanted: Bool) -> List<Spelling> {
+  var found = List<Spelling>()
+  for at, spelling in spellings {
+    if marks[at] == wanted { found.push(spelling) }
+  }
+
+  found
+}
+
+// In "-o, --output=FILE", the argument is written once for both. One that's optional isn't shared,
+// since in "-F, --classify[=WHEN]" the short spelling often takes none.
+fn sharing_argument(spellings: [Spelling]) -> List<Spelling> {
+  [carrier] = spellings.filter(spelling => spelling.argument is not none)[..] else return spellings
+  argument = carrier.argument else panic("it has one")
+  is_shared = not argument.is_optional
+    and (spellings.size == 2 or spellings.last() == carrier)
+    and spellings.count(spelling => spelling.name.text == carrier.name.text) == 1
+  if not is_shared { return spellings }
+  spellings.map(spelling => {
+    if spelling.argument is not none { return spelling }
+    keeps_joint = argument.joint == :equals and not is_short(spelling.name.text)
+    Spelling {
+      ..spelling,
+      argument: Argument { ..argument, joint: if keeps_joint { :equals } else { :separate } },
+    }
+  })
+}
+
+fn first_sentence(body: [Block]) -> Text {
+  block = body.first_where(each => each.kind != :tag) else return ""
+  text_of(sentences(block.text)[0]).words().list().join(" ")
+}

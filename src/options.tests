@@ -1,0 +1,34 @@
+import ./layout
+
+fn options_in(page: Str) -> List<Option> { infer(layout.lay_out(page).blocks) }
+
+fn rows(label: Str) -> Text {
+  options_in(".TP\n{label}\nText.")
+    .map(option => {
+      option.spellings.map(spelling => spelling.usage()).join(", ")
+    })
+    .join("; ")
+}
+
+test "an argument that's written once applies to each spelling" {
+  expect rows("-o, --output=FILE") == "-o FILE, --output=FILE"
+  expect rows("-o FILE, --output") == "-o FILE, --output FILE"
+  expect rows("-o, --out, --output=FILE") == "-o FILE, --out=FILE, --output=FILE"
+}
+
+test "but not if it's optional, or the label shows the option without it" {
+  expect rows("-F, --classify[=WHEN]") == "-F, --classify[=WHEN]"
+  expect rows("-c, --check, --check=MODE") == "-c, --check, --check=MODE"
+}
+
+test "a negation has a row of its own, and doesn't get the argument" {
+  expect rows("-s, --sign=KEY, --no-sign") == "-s KEY, --sign=KEY; --no-sign"
+  expect rows("-v, --verify, -n, --no-verify") == "-v, --verify; -n, --no-verify"
+  expect rows("--[no-]color") == "--color; --no-color"
+  expect rows("-n, --no-clobber") == "-n, --no-clobber"
+}
+
+test "the description is the first sentence" {
+  expect options_in(".TP\n-a\nShow all,  e.g. dot\nfiles.  Slow.")[0].description
+    == "Show all, e.g. dot files."
+}
