@@ -1,0 +1,48 @@
+// Reads a whole page, from its bytes to all that's inferred from it.
+import gzip
+import ./escapes { Runaway }
+import ./layout { Include }
+import ./options { Option }
+import ./parts
+
+pub data Manual { options: List<Option>, unread_includes: List<Include> }
+
+pub type Refusal = bad_gzip | runaway | mdoc | redirect(Text) | no_sections
+
+pub fn Refusal.message(self) -> Text {
+  match self {
+    :bad_gzip => "it's compressed, but is damaged or unpacks to over {max_unpacked_mib} MiB"
+    :runaway => "its strings or macros expand without end"
+    :mdoc => "it's written with the mdoc macros, and only the man macros can be read"
+    :redirect(target) => "it only points to {target}, so read that page"
+    :no_sections => "it has no .SH heading, so it isn't the source of a manual page"
+  }
+}
+
+pub fn read(bytes: [u8]) -> Manual {
+  page = layout.lay_out(decode(unpack(bytes))) catch Runaway(_) { fail Refusal.runaway }
+  if not page.blocks.any(block => block.kind == :heading) {
+    if page.is_mdoc { fail Refusal.mdoc }
+    if page.includes.first() is some(include) { fail Refusal.redirect(include.name) }
+    fail Refusal.no_sections
+  }
+
+  split = parts.split(page.blocks)
+  Manual { options: options.infer(split.body), unread_includes: page.includes }
+}
+
+// A small file can unpack to more than the memory holds. The largest real pages are about 1 MiB.
+const max_unpacked_mib = 64
+
+fn unpack(bytes: [u8]) -> List<u8> {
+  if bytes is not [0x1f, 0x8b, ..] { return bytes }
+  gzip.decompress(bytes, max_output: max_unpacked_mib << 20) catch _ { fail Refusal.bad_gzip }
+}
+
+// Older pages are in Latin-1.
+fn decode(bytes: [u8]) -> Text {
+  if bytes.utf8() is some(text) { return text.trim_prefix("\u{feff}") }
+  var text = ""
+  for byte in bytes { text.push_char(Char(byte)) }
+  text
+}

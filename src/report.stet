@@ -1,0 +1,81 @@
+// Writes what was inferred for a person to read.
+import unicode
+import ./manual { Manual }
+import ./options { Option }
+import ./tags { Spelling }
+
+const option_columns = 34
+const description_columns = 72
+
+data Row { line: Text = "", option: Text = "", argument: Text = "", description: Text = "" }
+
+pub fn text(manual: Manual) -> Text {
+  if manual.options.is_empty() {
+    "The page defines no options.\n"
+  } else {
+    option_table(manual.options)
+  }
+}
+
+// Spellings that are too long for their column push the rest of their own row along, so that one of
+// them can't widen the whole table.
+fn option_table(options: [Option]) -> Text {
+  header = Row { line: "LINE", option: "OPTION", argument: "ARGUMENT", description: "DESCRIPTION" }
+  rows = [header] + options.flat_map(option => rows_of(option))
+  line_width = width(rows, row => row.line.size)
+  option_width = min(width(rows, row => unicode.display_width(row.option)), option_columns)
+  argument_width = width(rows, row => row.argument.size)
+  var out = ""
+  for row in rows {
+    cells = [
+      row.line.pad_start(line_width),
+      unicode.pad_end(row.option, option_width),
+      row.argument.pad_end(argument_width),
+      row.description,
+    ]
+    out.add("{cells.join("  ").trim_end()}\n")
+  }
+
+  out
+}
+
+fn width(rows: [Row], measure: fn(Row) -> Int) -> Int {
+  rows.map(measure).max() else panic("there's a header")
+}
+
+// An option goes on in further rows, which are indented, if its spellings don't fit in one or
+// don't have the same evidence.
+fn rows_of(option: Option) -> List<Row> {
+  var rows = List<Row>()
+  for spelling in option.spellings {
+    var row = row_of(spelling)
+    if edit rows.last() is some(above) {
+      above.option.add(",")
+      if can_share_row(above, row) {
+        above.option.add(" {row.option}")
+        if above.argument.is_empty() { above.argument = row.argument }
+        continue
+      }
+
+      row.option = "  {row.option}"
+    }
+
+    rows.push(row)
+  }
+
+  rows[0].description = unicode.truncate(option.description, description_columns)
+  rows
+}
+
+fn row_of(spelling: Spelling) -> Row {
+  row = Row { line: "{spelling.name.line}", option: spelling.usage() }
+  argument = spelling.argument else return row
+  need = if argument.is_optional { "optional" } else { "required" }
+  Row { ..row, argument: "{need}, line {argument.line}" }
+}
+
+fn can_share_row(above: Row, row: Row) -> Bool {
+  above.line == row.line
+    and (above.argument == row.argument or above.argument.is_empty() or row.argument.is_empty())
+    and unicode.display_width("{above.option} {row.option},") <= option_columns
+}
