@@ -37,15 +37,14 @@ pub fn find(blocks: [Block]) -> List<Definition> {
 }
 
 fn label_in(block: Block) -> Tag? {
-  if block.kind is :heading | :subheading | :display { return none }
   tag = try tags.parse(block.text)
   is_label = match block.kind {
-    :tag => not names_another_page(block.text)
+    :tag | :subheading => not names_another_page(block.text)
     :prose => tag.remark.is_empty()
       and not reads_as_sentence(block.text, tag)
       and not names_another_page(block.text)
     :item => block.text[0].font == :bold and tag.has_colon
-    :heading | :subheading | :display => false
+    :heading | :display => false
   }
 
   if is_label { tag } else { none }
@@ -76,7 +75,10 @@ fn reads_as_sentence(text: [Glyph], tag: Tag) -> Bool {
 // with no description of its own looks much the same, so there has to be a sign that they do.
 fn stacked_label(blocks: [Block], at: Size, above: Tag) -> Tag? {
   next = try blocks.get(at + 1)
-  if next.level != blocks[at].level or next.kind == :item or not above.remark.is_empty() {
+  if next.level != blocks[at].level
+      or next.kind != blocks[at].kind
+      or next.kind == :item
+      or not above.remark.is_empty() {
     return none
   }
 
@@ -89,8 +91,16 @@ fn is_short_and_long(above: Tag, below: Tag) -> Bool {
   names.is_short(one.name.text) != names.is_short(other.name.text)
 }
 
-// A bullet's further paragraphs are level with it, where a label's are deeper.
+// The paragraphs after a bullet or a subheading are level with it, where a label's are deeper.
 fn end_of_body(blocks: [Block], label: Size) -> Size {
+  if blocks[label].kind == :subheading {
+    size = blocks[label + 1..].find_where(block => {
+      block.kind is :heading | :subheading or (block.level == 0 and label_in(block) is not none)
+    })
+
+    return if size is some(found) { label + 1 + found } else { blocks.size }
+  }
+
   var end = end_of_deeper(blocks, label)
   if blocks[label].kind != :item { return end }
   while blocks.get(end) is some(next)

@@ -29,6 +29,11 @@ test "an option with no description isn't grouped with the next" {
   expect defined(".TP\n--a\n.TP\n--b\nb") == "--a: ; --b: b"
 }
 
+test "a subheading may be a label" {
+  expect defined(".SS \"--wide, -W\"\na\n.PP\nb\n.SS Other\nc") == "--wide -W: a/b"
+  expect defined(".SS --list\na\n.TP\n-x\nb") == "--list: a; -x: b"
+}
+
 test "options may be listed under a subcommand" {
   expect defined(".TP\nadd\nAdds.\n.RS\n.TP\n-f\nforce\n.RE") == "-f: force"
 }

@@ -67,7 +67,7 @@ fn Typesetter.add_source(edit self, edit out: List<Glyph>, source: Str, first_li
   var rest = source, line = first_line
   while rest.next_char() is some(char) {
     if char != '\\' {
-      @add_char(edit out, char, line)
+      if char == '\n' { line += 1 } else { @add_char(edit out, char, line) }
       continue
     }
 

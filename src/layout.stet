@@ -18,10 +18,12 @@ pub data Include { name: Text, line: Int }
 
 pub data Page { blocks: List<Block>, includes: List<Include>, is_mdoc: Bool }
 
+// An `.RS` that's still open, with the margin that it replaced and where its blocks start.
+data Inset { outer_margin: Int, first_block: Size, is_indented: Bool }
+
 type Layout {
   page: Page = Page { blocks: [], includes: [], is_mdoc: false },
-  // The margin that each `.RS` replaced.
-  outer_margins: List<Int> = [],
+  insets: List<Inset> = [],
   margin: Int = 0,
   // How far the next block is past the margin, and what it will be.
   indent: Int = 0,
@@ -43,6 +45,7 @@ pub fn lay_out(page: Str) -> Page {
     }
   }
 
+  layout.end_section()
   take layout.page
 }
 
@@ -50,8 +53,7 @@ fn Layout.run(edit self, name: Str, arguments: [List<Glyph>]) {
   first = if arguments.first() is some(argument) { text_of(argument) } else { "" }
   match name {
     "SH" | "SS" => {
-      @outer_margins = []
-      @margin = 0
+      @end_section()
       @is_filling = true
       @start_paragraph(if name == "SH" { :heading } else { :subheading })
       @add_text(spaced(arguments))
@@ -75,12 +77,13 @@ fn Layout.run(edit self, name: Str, arguments: [List<Glyph>]) {
     }
     "OP" => @add_text(bracketed(spaced(arguments)))
     "RS" => {
-      @outer_margins.push(@margin)
-      if not is_zero(first) { @margin += 1 }
+      is_indented = not is_zero(first)
+      @insets.push(Inset { outer_margin: @margin, first_block: @page.blocks.size, is_indented })
+      if is_indented { @margin += 1 }
       @break_line(0)
     }
     "RE" => {
-      if @outer_margins.pop() is some(margin) { @margin = margin }
+      if @insets.pop() is some(inset) { @margin = inset.outer_margin }
       @break_line(0)
     }
     "PD" => @has_spacing = not is_zero(first)
@@ -106,6 +109,26 @@ const zero_digits = ascii_set("0.")
 
 fn is_zero(length: Str) -> Bool {
   length.starts_with("0") and length.trim_start_chars(zero_digits) is "" | "n" | "m" | "i" | "v"
+}
+
+// An `.RS` that comes right before an option and is never closed is a slip, which would put the
+// rest of the section's options inside one description. So its indentation is taken back.
+fn Layout.end_section(edit self) {
+  var slips = Map<Int, Int>(), excess = 0
+  for inset in @insets {
+    first = @page.blocks.get(inset.first_block) else continue
+    if inset.is_indented and first.kind == :tag and glyphs.char_at(first.text, 0) == '-' {
+      slips.increment(inset.first_block)
+    }
+  }
+
+  for at in (slips.keys().min() else @page.blocks.size)..@page.blocks.size {
+    excess += slips.get(at) else 0
+    @page.blocks[at].level -= excess
+  }
+
+  @insets = []
+  @margin = 0
 }
 
 fn Layout.start_paragraph(edit self, kind: Kind) {

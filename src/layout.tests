@@ -34,3 +34,7 @@ test "tags are tight after .TQ or .PD 0" {
 test "the synopsis macros write a usage line" {
   expect outline(".SY cut\n.OP \\-d sep\n.OP \\-s\n.YS") == "prose 0 cut [-d sep] [-s]"
 }
+
+test "an .RS that's left open doesn't swallow the options after it" {
+  expect outline(".IP -a\nb\n.RS\n.IP -c\nd") == "tag 0 -a; prose 1 b; tag 0 -c; prose 1 d"
+}

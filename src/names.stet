@@ -41,6 +41,13 @@ fn continues_name(text: [Glyph], at: Int, is_after_one_letter: Bool) -> Bool {
   is_alphanumeric(glyph.char)
     or glyph.char is '-' | '_' | '+'
     or (glyph.char == '.' and is_alphanumeric(char_at(text, at + 1)))
+    or (glyph.char == ':' and is_colon_inside_name(text, at))
+}
+
+// As in -XX:+UseTLAB, and unlike the one before an italic file in -Xlog:file.
+fn is_colon_inside_name(text: [Glyph], at: Int) -> Bool {
+  next = text.get(at + 1) else return false
+  next.font == text[at].font and (is_alphanumeric(next.char) or next.char is '+' | '-')
 }
 
 // The size of the [no-] in --[no-]verify, or 0 if there's none at `at`.

@@ -24,6 +24,7 @@ fn marked(text: [Glyph]) -> Text {
 test "font macros style their arguments, or else the next line" {
   expect shown(".B a b\n.BR c \", \" d\n.I\ne\nf") == "*a b*; *c*, *d*; _e_; f"
   expect shown(".BI \\-o\\c\n.I file\nnext") == "*-o*_file_; next"
+  expect shown(`.B "\-\-show\\-limits"`) == "*--show-limits*"
 }
 
 test "a font that a tag leaves on doesn't reach its paragraph" {

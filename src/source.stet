@@ -58,7 +58,8 @@ pub fn Source.arguments(self) -> List<Source> {
   }
 }
 
-// Inside quotes, a space doesn't end the argument and "" stands for one quote.
+// Inside quotes, a space doesn't end the argument and "" stands for one quote. Two backslashes
+// become one, which then starts an escape.
 fn read_argument(edit rest: Str) -> Text {
   is_quoted = rest.starts_with("\"")
   if is_quoted { rest = rest[1..] }
@@ -67,7 +68,9 @@ fn read_argument(edit rest: Str) -> Text {
     if char == ' ' and not is_quoted { break }
     if char == '"' and is_quoted { rest = rest.strip_prefix("\"") else break }
     text.push_char(char)
-    if char == '\\' and rest.next_char() is some(escaped) { text.push_char(escaped) }
+    if char == '\\' and rest.next_char() is some(escaped) and escaped != '\\' {
+      text.push_char(escaped)
+    }
   }
 
   text

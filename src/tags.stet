@@ -22,7 +22,8 @@ pub data Spelling { name: Quote, argument: Argument? }
 pub data Tag { spellings: List<Spelling>, remark: List<Glyph>, has_colon: Bool }
 
 // Returns none unless the text starts with an option.
-pub fn parse(whole: [Glyph]) -> Tag? {
+pub fn parse(label: [Glyph]) -> Tag? {
+  whole = unquoted(label)
   size = find_outside_brackets(whole, 0, at => ends_label(whole, at)) else whole.size
   text = whole[..size]
   remark = trimmed(whole[min(size + 2, whole.size)..])
@@ -40,12 +41,17 @@ pub fn parse(whole: [Glyph]) -> Tag? {
 
     // An option that comes after prose, as in "-a same as -b", is only mentioned.
     prose = trimmed(rest[size_of_argument..])
-    if not prose.is_empty() and inside(prose, '(', ')') is none {
+    if not prose.is_empty() and not is_aside(prose) {
       return Tag { ..tag, remark: trimmed(whole[end + size_of_argument..]), has_colon: false }
     }
 
     start = next else return tag
   }
+}
+
+fn unquoted(text: [Glyph]) -> [Glyph] {
+  [first, .., last] = text else return text
+  if first.char is '"' | '“' and last.char is '"' | '”' { text[1..text.size - 1] } else { text }
 }
 
 // A colon or a dash may set the options off from their description.
@@ -90,10 +96,10 @@ fn argument_size(rest: [Glyph]) -> Int {
     start = plain_end + 1
     end = find_outside_brackets(rest, start, at => rest[at].char == ' ') else rest.size
     word = rest[start..end]
-    if inside(word, '(', ')') is some(aside) and not has_char(aside, '|') { break }
+    if is_aside(word) { break }
     if is_referring_word(word) { return size }
-    if plain_words == 0 and is_placeholder(word) {
-      size = end
+    if is_placeholder(word) {
+      if plain_words == 0 { size = end }
     } else if not word.is_empty() {
       plain_words += 1
     }
@@ -103,6 +109,12 @@ fn argument_size(rest: [Glyph]) -> Int {
 
   // With no font to tell by, a word or two is an argument, and more is prose.
   if plain_words <= 2 { plain_end } else { size }
+}
+
+// Such as "(deprecated)" or "[default: 8]".
+fn is_aside(text: [Glyph]) -> Bool {
+  if inside(text, '(', ')') is some(aside) { return not has_char(aside, '|') }
+  inside(text, '[', ']') is some(aside) and has_text_at(aside, 0, "default")
 }
 
 fn is_referring_word(word: [Glyph]) -> Bool {
@@ -148,7 +160,7 @@ fn is_all_in_square_brackets(text: [Glyph]) -> Bool {
 // Returns the spelling as it's typed, such as "--color[=WHEN]".
 pub fn Spelling.usage(self) -> Text {
   argument = @argument else return @name.text
-  name = text_of(argument.written)
+  name = if argument.written.is_empty() { "…" } else { text_of(argument.written) }
   if not argument.is_optional { return "{@name.text}{argument.joint.symbol}{name}" }
   match argument.joint {
     :separate => "{@name.text} [{name}]"

@@ -8,6 +8,7 @@ fn read(source: Str) -> Text {
 
 test "spellings keep their case and their hyphens" {
   expect read(`\fB\-a\fR, \fB\-A\fR, \-all, \-\-All, \-\-\-all`) == "-a; -A; -all; --All; ---all"
+  expect read(`"-XX:+UseTLAB"`) == "-XX:+UseTLAB"
   expect read(`-?, --c++, --tls1.2, --a_b, -0`) == "-?; --c++; --tls1.2; --a_b; -0"
 }
 
@@ -21,7 +22,8 @@ test "an argument is told by its font, its brackets or its joint" {
   expect read(`-b\fIn\fP, \fB-c\fPn, -u<mode>, -e script`) == "-bn; -cn; -u<mode>; -e script"
   expect parse(typeset(`-b\fIn\fP`)) is some(tag) and tag.spellings[0].name.text == "-b"
   expect read(`--a[=WHEN], --b [N], -i[SUF], --c=[X]`) == "--a[=WHEN]; --b [N]; -i[SUF]; --c[=X]"
-  expect read(`--cursor=, --arg name value`) == "--cursor=; --arg name value"
+  expect read(`--cursor=, --arg name value`) == "--cursor=…; --arg name value"
+  expect read(`--author Full Name <Email>`) == "--author Full Name <Email>"
   expect read(`-s {a, -b}, -t [+-]N`) == "-s \{a, -b}; -t [+-]N"
 }
 
@@ -37,6 +39,7 @@ test "a bracketed no gives two spellings" {
 
 test "asides and prose aren't arguments, and the options in them aren't spellings" {
   expect read(`-a (same as -b), --all`) == "-a; --all"
+  expect read(`--depth=N [default: 8]`) == "--depth=N"
   expect read(`-a is the same as -b`) == "-a // is the same as -b"
   expect read(`-a same as -b`) == "-a // same as -b"
   expect read(`-a lihat -b`) == "-a // lihat -b"
