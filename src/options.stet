@@ -26,28 +26,42 @@ fn options_of(definition: Definition) -> List<Option> {
     negated.append(sharing_argument(picked(tag.spellings, is_negation, true)))
   }
 
-  description = first_sentence(definition.body)
-  [plain, negated]
-    .filter(spellings => not spellings.is_empty())
-    .map(spellings => Option { spellings, description })
+  option = Option { spellings: plain, description: first_sentence(definition.body) }
+  if negated.is_empty() { return [option] }
+
+  // The description is about whichever comes first.
+  if negated[0] == definition.tags[0].spellings[0] {
+    return [Option { ..option, spellings: negated }, opposite(plain, of: negated)]
+  }
+
+  [option, opposite(negated, of: plain)]
+}
+
+fn opposite(spellings: [Spelling], of: [Spelling]) -> Option {
+  Option { spellings, description: "The opposite of {of[of.size - 1].name.text}." }
 }
 
 // Says for each spelling whether it negates one of `all`. A short one goes with the long one after
-// it, or with the last if there's none.
+// it, or with the last if there's none. But in "-n, --[no-]verify", the n stands for "no".
 fn negations(spellings: [Spelling], all: Set<Text>) -> List<Bool> {
-  last_long = spellings.last_where(spelling => not is_short(spelling.name.text))
-  var is_negation = last_long is some(long) and negates_any(long.name.text, all)
+  has_negation = spellings.any(spelling => negates_any(spelling.name.text, all))
+  var long = spellings.last_where(each => not is_short(each.name.text))?.name.text else ""
   var answers = List<Bool>()
   for spelling in reverse spellings {
-    if not is_short(spelling.name.text) { is_negation = negates_any(spelling.name.text, all) }
-    answers.push(is_negation)
+    name = spelling.name.text
+    if not is_short(name) { long = name }
+    is_no = name == "-n" and has_negation and not long.starts_with("--n")
+    answers.push(is_no or negates_any(long, all))
   }
 
   answers.reversed()
 }
 
 fn negates_any(name: Str, all: Set<Text>) -> Bool {
-  ["no-", "no"].any(no => name.contains(no) and all.has(name.replace_first(no, "")))
+  ["no-", "no"].any(no => {
+    plain = name.replace_first(no, "")
+    plain != name and not is_short(plain) and all.has(plain)
+  })
 }
 
 fn picked(spellings: [Spelling], marks: [Bool], wanted: Bool) -> List<Spelling> {

@@ -25,7 +25,14 @@ test "a negation has a row of its own, and doesn't get the argument" {
   expect rows("-s, --sign=KEY, --no-sign") == "-s KEY, --sign=KEY; --no-sign"
   expect rows("-v, --verify, -n, --no-verify") == "-v, --verify; -n, --no-verify"
   expect rows("--[no-]color") == "--color; --no-color"
+  expect rows("-n, --[no-]verify") == "-n, --no-verify; --verify"
+  expect rows("-n, --[no-]numbered") == "-n, --numbered; --no-numbered"
   expect rows("-n, --no-clobber") == "-n, --no-clobber"
+}
+
+test "the second of two opposites isn't given the first's description" {
+  expect options_in(".TP\n--[no-]color\nUse color.").map(option => option.description)
+    == ["Use color.", "The opposite of --color."]
 }
 
 test "the description is the first sentence" {
