@@ -3,5 +3,6 @@ LINE  OPTION                   ARGUMENT           DESCRIPTION
   12  -u URUTAN,               required, line 12  Urutkan daftar.
   14    --urut=URUTAN          required, line 14
   19  --warna[=KAPAN]          optional, line 19  Warnai nilai rendah.
+                                                  choices: selalu (line 22), otomatis (line 24)
   28  -q, --diam                                  Jangan cetak judul.
   31  -v                                          Cetak versi.

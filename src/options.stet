@@ -1,12 +1,13 @@
 // Turns definitions into the rows of the option table.
+import ./choices
 import ./definitions { Definition }
-import ./glyphs { text_of }
+import ./glyphs { Quote, text_of }
 import ./layout { Block }
 import ./names { is_short }
 import ./tags { Argument, Spelling }
 import ./wording { sentences }
 
-pub data Option { spellings: List<Spelling>, description: Text }
+pub data Option { spellings: List<Spelling>, description: Text, choices: List<Quote> = [] }
 
 pub fn infer(body: [Block]) -> List<Option> {
   definitions.find(body).flat_map(definition => options_of(definition))
@@ -26,15 +27,35 @@ fn options_of(definition: Definition) -> List<Option> {
     negated.append(sharing_argument(picked(tag.spellings, is_negation, true)))
   }
 
-  option = Option { spellings: plain, description: first_sentence(definition.body) }
-  if negated.is_empty() { return [option] }
+  if negated.is_empty() { return [described(plain, definition.body)] }
 
   // The description is about whichever comes first.
   if negated[0] == definition.tags[0].spellings[0] {
-    return [Option { ..option, spellings: negated }, opposite(plain, of: negated)]
+    return [described(negated, definition.body), opposite(plain, of: negated)]
   }
 
-  [option, opposite(negated, of: plain)]
+  [described(plain, definition.body), opposite(negated, of: plain)]
+}
+
+fn described(spellings: [Spelling], body: [Block]) -> Option {
+  Option { spellings, description: first_sentence(body), choices: choices_of(spellings, body) }
+}
+
+fn choices_of(spellings: [Spelling], body: [Block]) -> List<Quote> {
+  arguments = spellings.filter_map(spelling => spelling.argument)
+  if arguments.is_empty() { return [] }
+  in_label = arguments.flat_map(argument => choices.in_argument(argument.written))
+  without_repeats(if in_label.is_empty() { choices.in_nested_list(body) } else { in_label })
+}
+
+fn without_repeats(found: [Quote]) -> List<Quote> {
+  var seen = Set<Text>(), kept = List<Quote>()
+  for choice in found {
+    if not seen.has(choice.text) { kept.push(choice) }
+    seen.add(choice.text)
+  }
+
+  kept
 }
 
 fn opposite(spellings: [Spelling], of: [Spelling]) -> Option {

@@ -39,3 +39,10 @@ test "the description is the first sentence" {
   expect options_in(".TP\n-a\nShow all,  e.g. dot\nfiles.  Slow.")[0].description
     == "Show all, e.g. dot files."
 }
+
+test "only an option with an argument has choices, each with its own line" {
+  list = "Pick.\n.RS\n.IP a\nx\n.IP b\ny\n.IP a\nz"
+  expect options_in(".IP -m=M\n{list}")[0].choices
+    == [Quote { text: "a", line: 4 }, Quote { text: "b", line: 6 }]
+  expect options_in(".IP -m\n{list}")[0].choices == []
+}

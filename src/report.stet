@@ -1,5 +1,6 @@
 // Writes what was inferred for a person to read.
 import unicode
+import ./glyphs { Quote }
 import ./manual { Manual }
 import ./options { Option }
 import ./tags { Spelling }
@@ -64,7 +65,31 @@ fn rows_of(option: Option) -> List<Row> {
   }
 
   rows[0].description = unicode.truncate(option.description, description_columns)
+  for index, line in choice_lines(option.choices) {
+    if index + 1 == rows.size { rows.push(Row {}) }
+    rows[index + 1].description = line
+  }
+
   rows
+}
+
+// Choices that come from the same source line share one mention of it.
+fn choice_lines(choices: [Quote]) -> List<Text> {
+  label = "choices:"
+  var lines = List<Text>()
+  for at, choice in choices {
+    next = choices.get(at + 1)
+    source = if next?.line == choice.line { "" } else { " (line {choice.line})" }
+    item = "{choice.text}{source}{if next is none { "" } else { "," }}"
+    if edit lines.last() is some(last)
+        and unicode.display_width("{last} {item}") <= description_columns {
+      last.add(" {item}")
+    } else {
+      lines.push("{if at == 0 { label } else { " ".repeat(label.size) }} {item}")
+    }
+  }
+
+  lines
 }
 
 fn row_of(spelling: Spelling) -> Row {

@@ -1,0 +1,97 @@
+// Finds the values that a page lists for an option's argument.
+import ./glyphs { Glyph, Quote, char_at, find_outside_brackets, has_text_at, inside, trimmed }
+import ./layout { Block }
+import ./values { Value, list_at, value_at }
+
+// Reads an argument that's written as its alternatives, such as {name|descriptor}.
+pub fn in_argument(written: [Glyph]) -> List<Quote> {
+  braced = inside(written, '{', '}')
+  grouped = braced else inside(written, '(', ')')
+  angled = inside(written, '<', '>')
+  parts = alternatives(grouped else angled else written, at_commas: braced is not none)
+  if parts.size < 2 { return [] }
+  words = parts.filter_map(part => whole_value(part))
+  has_bold = parts.any(part => part is [first, ..] and first.font == :bold)
+  if grouped is not none {
+    return quotes(words.filter(word => not (word.is_italic and has_bold)))
+  }
+
+  // With nothing to say that it's a set, <data|filename> may just name two kinds of argument.
+  if angled is not none and words.any(word => values.is_placeholder(word.quote.text)) { return [] }
+  is_switch = words.any(word => word.quote.text is "yes" | "on" | "ya")
+  has_placeholders = not is_switch and (has_bold or words.all(word => word.is_italic))
+  quotes(words.filter(word => {
+    not values.is_placeholder(word.quote.text) and not (word.is_italic and has_placeholders)
+  }))
+}
+
+fn alternatives(text: [Glyph], at_commas: Bool) -> List<[Glyph]> {
+  var parts = List<[Glyph]>(), start = 0
+  while start <= text.size {
+    end = find_outside_brackets(text, start, at => {
+      text[at].char == '|' or (at_commas and text[at].char == ',')
+    }) else text.size
+
+    parts.push(trimmed(text[start..end]))
+    start = end + 1
+  }
+
+  parts
+}
+
+pub fn whole_value(text: [Glyph]) -> Value? {
+  value = try value_at(text, 0)
+  if value.end == text.size { value } else { none }
+}
+
+pub fn quotes(found: [Value]) -> List<Quote> { found.map(value => value.quote) }
+
+// Reads the labels or the bullets of the first list in a description.
+pub fn in_nested_list(body: [Block]) -> List<Quote> {
+  start = first_entry(body) else return []
+  first = body[start]
+  var found = List<Quote>()
+  for at in start..body.size {
+    block = body[at]
+    if block.level > first.level { continue }
+    if block.level == first.level and is_entry(body, at) {
+      found.append(quotes(values_of_entry(block)))
+    } else if block.level < first.level or first.kind != :item {
+      break
+    }
+  }
+
+  if found.size >= 2 { found } else { [] }
+}
+
+fn first_entry(body: [Block]) -> Size? {
+  for at in 0..body.size {
+    if is_entry(body, at) and not values_of_entry(body[at]).is_empty() { return at }
+  }
+
+  none
+}
+
+fn is_entry(body: [Block], at: Size) -> Bool {
+  match body[at].kind {
+    :tag | :item => true
+    :prose => body.get(at + 1) is some(next)
+      and next.level > body[at].level
+      and char_at(body[at].text, body[at].text.size - 1) is not ':' | '.'
+    :heading | :subheading | :display => false
+  }
+}
+
+// A label has to be nothing but values. A bullet may go on, after a dash or a colon.
+fn values_of_entry(block: Block) -> List<Value> {
+  found = list_at(block.text, 0)
+  last = found.last() else return []
+  goes_on = [":", " - ", " – ", " — ", " -- "].any(mark => has_text_at(block.text, last.end, mark))
+  is_listed = if block.kind == :item {
+    last.is_marked and (goes_on or last.end == block.text.size)
+  } else {
+    last.end == block.text.size or (goes_on and last.end == block.text.size - 1)
+  }
+
+  if is_listed { found } else { [] }
+}

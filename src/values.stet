@@ -1,0 +1,78 @@
+// Reads a list of literal values, such as "'auto' (the default), 'always' or 'never'".
+import ./glyphs { Glyph, Quote, char_at, has_text_at, is_alphanumeric, quote }
+
+// A value is marked if it's in quotes, bold or italics. `end` is past any aside that follows it.
+pub data Value { quote: Quote, is_marked: Bool, is_italic: Bool, end: Size }
+
+// Words that stand for a value and are seldom one themselves.
+const placeholders: List<Text> = [
+  "file", "files", "filename", "path", "dir", "directory", "name", "number", "num", "value",
+  "string", "uri", "url", "uid", "gid", "berkas", "nama", "angka",
+]
+
+pub fn is_placeholder(word: Str) -> Bool { placeholders.has(word.lower_ascii()) }
+
+// Returns the value that starts at `start`, if it's a whole word that could be typed as it is.
+pub fn value_at(text: [Glyph], start: Size) -> Value? {
+  var first = start
+  while char_at(text, first) is '"' | '\'' | '`' | '‘' | '“' { first += 1 }
+  is_negative = char_at(text, first) == '-' and char_at(text, first + 1).is_digit()
+  if not is_alphanumeric(char_at(text, first)) and not is_negative { return none }
+  var last = first + 1
+  while continues_value(text, last) { last += 1 }
+  var end = last
+  while first > start and char_at(text, end) is '"' | '\'' | '`' | '’' | '”' { end += 1 }
+  is_quoted = first > start
+  if is_quoted and end == last { return none }
+  if char_at(text, end) is not ' ' | ',' | '.' | ';' | ':' | '|' | ')' { return none }
+
+  word = text[first..last]
+  is_italic = word[0].font == :italic
+  if word.any(glyph => glyph.font != word[0].font) or is_range(word) { return none }
+  if is_italic and word.size > 1 and glyphs.is_capitals(word) and not is_quoted { return none }
+  is_marked = is_quoted or word[0].font != :roman
+  Value { quote: quote(word), is_marked, is_italic, end: after_aside(text, end) }
+}
+
+fn continues_value(text: [Glyph], at: Int) -> Bool {
+  char = char_at(text, at)
+  is_alphanumeric(char)
+    or char is '-' | '_' | '+'
+    or (char == '.' and is_alphanumeric(char_at(text, at + 1)))
+}
+
+// Such as 0-60.
+fn is_range(word: [Glyph]) -> Bool {
+  glyphs.has_char(word[1..], '-') and word.all(glyph => glyph.char.is_digit() or glyph.char == '-')
+}
+
+// Gives up on an aside inside an aside inside an aside, which keeps unclosed ones from each being
+// followed to the end of the text.
+fn after_aside(text: [Glyph], start: Size) -> Size {
+  if not has_text_at(text, start, " (") { return start }
+  var depth = 0
+  for at in start + 1..text.size {
+    if text[at].char == '(' { depth += 1 } else if text[at].char == ')' { depth -= 1 }
+    if depth == 0 { return at + 1 }
+    if depth > 2 { break }
+  }
+
+  start
+}
+
+const separators: List<Text> = [
+  ", or ", ", and ", ", atau ", ", dan ", " or ", " and ", " atau ", " dan ", " | ", ", ", ",", "|",
+]
+
+// After a marked value, a plain word is prose, as in "'auto', or a number".
+pub fn list_at(text: [Glyph], start: Size) -> List<Value> {
+  var found = List<Value>(), at = start
+  while value_at(text, at) is some(value) {
+    if found is [first, ..] and first.is_marked and not value.is_marked { break }
+    found.push(value)
+    separator = separators.first_where(each => has_text_at(text, value.end, each)) else break
+    at = value.end + separator.size
+  }
+
+  found
+}
