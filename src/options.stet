@@ -4,13 +4,28 @@ import ./definitions { Definition }
 import ./glyphs { Quote, text_of }
 import ./layout { Block }
 import ./names { is_short }
+import ./phrases
 import ./tags { Argument, Spelling }
+import ./values
 import ./wording { sentences }
 
 pub data Option { spellings: List<Spelling>, description: Text, choices: List<Quote> = [] }
 
 pub fn infer(body: [Block]) -> List<Option> {
-  definitions.find(body).flat_map(definition => options_of(definition))
+  var found = definitions.find(body).flat_map(definition => options_of(definition))
+  shared = phrases.for_shared_arguments(body)
+  for edit option in found {
+    if option.choices.is_empty() and shared.get(argument_name(option.spellings)) is some(listed) {
+      option.choices = without_repeats(listed)
+    }
+  }
+
+  found
+}
+
+fn argument_name(spellings: [Spelling]) -> Text {
+  arguments = spellings.filter_map(spelling => spelling.argument)
+  text_of((arguments.last() else return "").written)
 }
 
 // A negation such as --no-color is described with --color, but isn't another way to spell it.
@@ -45,7 +60,18 @@ fn choices_of(spellings: [Spelling], body: [Block]) -> List<Quote> {
   arguments = spellings.filter_map(spelling => spelling.argument)
   if arguments.is_empty() { return [] }
   in_label = arguments.flat_map(argument => choices.in_argument(argument.written))
-  without_repeats(if in_label.is_empty() { choices.in_nested_list(body) } else { in_label })
+  if not in_label.is_empty() { return without_repeats(in_label) }
+  name = argument_name(spellings)
+  in_prose = phrases.in_description(body, name)
+
+  // What's listed under a FILE or a COMMAND is something else, such as its format or its variables.
+  is_open_ended = values.is_placeholder(name) and name.lower_ascii() is not "name" | "value"
+  in_list = if is_open_ended { [] } else { choices.in_nested_list(body) }
+
+  // A list that has nothing in common with the sentence is a list of something else.
+  named = Set.of(in_prose.map(choice => choice.text))
+  is_related = in_prose.is_empty() or in_list.any(choice => named.has(choice.text))
+  without_repeats(if is_related { in_prose + in_list } else { in_prose })
 }
 
 fn without_repeats(found: [Quote]) -> List<Quote> {

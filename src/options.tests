@@ -45,4 +45,11 @@ test "only an option with an argument has choices, each with its own line" {
   expect options_in(".IP -m=M\n{list}")[0].choices
     == [Quote { text: "a", line: 4 }, Quote { text: "b", line: 6 }]
   expect options_in(".IP -m\n{list}")[0].choices == []
+  expect options_in(".IP -m=COMMAND\n{list}")[0].choices == []
+}
+
+test "a nested list adds to a sentence's choices only if they overlap" {
+  start = ".IP -m=M\nOne of a or b.\n.RS\n.IP c\nx\n.IP"
+  expect options_in("{start} b")[0].choices.map(choice => choice.text) == ["a", "b", "c"]
+  expect options_in("{start} d")[0].choices.map(choice => choice.text) == ["a", "b"]
 }

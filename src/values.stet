@@ -7,7 +7,7 @@ pub data Value { quote: Quote, is_marked: Bool, is_italic: Bool, end: Size }
 // Words that stand for a value and are seldom one themselves.
 const placeholders: List<Text> = [
   "file", "files", "filename", "path", "dir", "directory", "name", "number", "num", "value",
-  "string", "uri", "url", "uid", "gid", "berkas", "nama", "angka",
+  "string", "command", "size", "uri", "url", "uid", "gid", "berkas", "nama", "angka",
 ]
 
 pub fn is_placeholder(word: Str) -> Bool { placeholders.has(word.lower_ascii()) }
@@ -69,6 +69,7 @@ pub fn list_at(text: [Glyph], start: Size) -> List<Value> {
   var found = List<Value>(), at = start
   while value_at(text, at) is some(value) {
     if found is [first, ..] and first.is_marked and not value.is_marked { break }
+    if value.quote.text is "etc" | "dll" { break }
     found.push(value)
     separator = separators.first_where(each => has_text_at(text, value.end, each)) else break
     at = value.end + separator.size

@@ -1,0 +1,51 @@
+import ./layout
+
+fn shown(found: [Quote]) -> Text { found.map(choice => choice.text).join(" ") }
+fn listed(text: Str) -> Text { shown(in_description(layout.lay_out(text).blocks, "MODE")) }
+
+test "a sentence may list the choices" {
+  text = each(
+    "Set it. MODE is fast, slow, or off.",
+    "Use one of: fast, slow (the default), off",
+    "It can be \\fBfast\\fR, \\fBslow\\fR or \\fBoff\\fR, as you like.",
+    "It may be `fast', \"slow\", \\(lqoff\\(rq, or a number.",
+    "Valid values are fast, slow and off.",
+    "run in MODE instead: fast (-f), slow (-s), off",
+    "MODE dapat berupa fast, slow, atau off.",
+    "Nilai yang sah adalah fast, slow dan off.",
+    "Pilih salah satu dari fast, slow atau off.",
+  )
+  expect listed(text) == "fast slow off"
+}
+
+test "examples, denials and ordinary prose list none" {
+  text = each(
+    "For example, MODE can be \\fBfast\\fR or \\fBslow\\fR.",
+    "Misalnya, MODE dapat berupa fast atau slow.",
+    "MODE must not be one of fast, slow.",
+    "MODE is one or more names.",
+    "By default, MODE is \\fBbinary\\fR, and \\fBgrep\\fR stops.",
+    "MODE must be 9 or greater.",
+    "At most MODE bytes of any property should be read or displayed.",
+    "The unit can be \\fBk\\fR or \\fBm\\fR.",
+    "Either \\fBindex\\fR or \\fBname\\fR must be set.",
+    "The file is read and written.",
+    "The output can be long or short.",
+    "See one of ls(1), cp(1).",
+    "It can be \\fB-a\\fR or \\fB-b\\fR.",
+    "MODE is \\fINAME\\fR or \\fINUMBER\\fR.",
+    "Pick.\n.RS\nThat can be \\fBa\\fR or \\fBb\\fR.",
+  )
+  expect listed(text) == ""
+}
+
+test "each choice is on its own line" {
+  blocks = layout.lay_out("One of\n.BR a ,\n.BR b ,\nor \\fBc\\fR.").blocks
+  expect in_description(blocks, "X").map(choice => choice.line) == [2, 3, 4]
+}
+
+test "a paragraph may explain an argument for several options" {
+  page = "The WHEN argument defaults to 'always' and can also be 'auto' or 'never'."
+  expect for_shared_arguments(layout.lay_out(page).blocks).get("WHEN") is some(found)
+    and shown(found) == "always auto never"
+}
