@@ -1,6 +1,7 @@
 // Turns definitions into the rows of the option table.
 import ./choices
 import ./definitions { Definition }
+import ./fixed
 import ./glyphs { Quote, text_of }
 import ./layout { Block }
 import ./names { is_short }
@@ -12,7 +13,9 @@ import ./wording { sentences }
 pub data Option { spellings: List<Spelling>, description: Text, choices: List<Quote> = [] }
 
 pub fn infer(body: [Block]) -> List<Option> {
-  var found = definitions.find(body).flat_map(definition => options_of(definition))
+  var defined = definitions.find(body)
+  fixed.mark(edit defined)
+  var found = defined.flat_map(definition => options_of(definition))
   shared = phrases.for_shared_arguments(body)
   for edit option in found {
     if option.choices.is_empty() and shared.get(argument_name(option.spellings)) is some(listed) {
@@ -59,7 +62,14 @@ fn described(spellings: [Spelling], body: [Block]) -> Option {
 fn choices_of(spellings: [Spelling], body: [Block]) -> List<Quote> {
   arguments = spellings.filter_map(spelling => spelling.argument)
   if arguments.is_empty() { return [] }
-  in_label = arguments.flat_map(argument => choices.in_argument(argument.written))
+  in_label = arguments.flat_map(argument => {
+    if argument.is_fixed {
+      [glyphs.quote(argument.written)]
+    } else {
+      choices.in_argument(argument.written)
+    }
+  })
+
   if not in_label.is_empty() { return without_repeats(in_label) }
   name = argument_name(spellings)
   in_prose = phrases.in_description(body, name)
@@ -126,6 +136,7 @@ fn sharing_argument(spellings: [Spelling]) -> List<Spelling> {
   [carrier] = spellings.filter(spelling => spelling.argument is not none)[..] else return spellings
   argument = carrier.argument else panic("it has one")
   is_shared = not argument.is_optional
+    and not argument.is_fixed
     and (spellings.size == 2 or spellings.last() == carrier)
     and spellings.count(spelling => spelling.name.text == carrier.name.text) == 1
   if not is_shared { return spellings }

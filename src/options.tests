@@ -53,3 +53,12 @@ test "a nested list adds to a sentence's choices only if they overlap" {
   expect options_in("{start} b")[0].choices.map(choice => choice.text) == ["a", "b", "c"]
   expect options_in("{start} d")[0].choices.map(choice => choice.text) == ["a", "b"]
 }
+
+test "a value that's written out is a choice, and isn't the short spelling's argument" {
+  found = options_in(".IP --style=\\fIWORD\nx\n.IP \"-p, --style=\\fIslash\"\ny")
+  expect found[1].spellings.map(spelling => spelling.usage()) == ["-p", "--style=slash"]
+  expect found.map(option => option.choices) == [[], [Quote { text: "slash", line: 3 }]]
+  expect rows("-C, --check=quiet, --check=silent") == "-C, --check=quiet, --check=silent"
+  expect options_in(".IP -march=\\fIarch\nx\n.IP -march=\\fIcpu\ny").all(each => each.choices == [])
+  expect rows("-e, --expression=script") == "-e script, --expression=script"
+}

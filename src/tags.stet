@@ -12,8 +12,15 @@ pub table Joint | symbol: Str {
   attached      | ""
 }
 
-// `written` is empty if the page gives the argument no name, as in --cursor=.
-pub data Argument { written: List<Glyph>, line: Int, joint: Joint, is_optional: Bool }
+// `written` is empty if the page gives the argument no name, as in --cursor=. It's fixed if it's
+// a value to type as it stands, and not a name for one.
+pub data Argument {
+  written: List<Glyph>,
+  line: Int,
+  joint: Joint,
+  is_optional: Bool,
+  is_fixed: Bool = false,
+}
 
 pub data Spelling { name: Quote, argument: Argument? }
 

@@ -1,0 +1,41 @@
+// Tells a value that a label writes out, as in --color=never, from a name that stands for one.
+import ./choices
+import ./definitions { Definition }
+import ./glyphs { text_of }
+import ./tags { Argument }
+import ./values
+
+// Fonts don't settle this, since generated pages put whatever follows "=" in italics. But a page
+// gives an option's argument one name, so small words that differ from label to label are values.
+pub fn mark(edit defined: [Definition]) {
+  var written = Map<Text, Set<Text>>()
+  for definition in defined {
+    for spelling in definition.tags.flat_map(tag => tag.spellings) {
+      argument = spelling.argument else continue
+      written.get_or_insert(spelling.name.text, Set()).add(text_of(argument.written))
+    }
+  }
+
+  for edit definition in defined {
+    for edit tag in definition.tags {
+      has_bare = tag.spellings.any(spelling => spelling.argument is none)
+      for edit spelling in tag.spellings {
+        differs = written.get(spelling.name.text) is some(seen) and seen.size > 1
+        if edit spelling.argument is some(argument) {
+          argument.is_fixed = differs and could_be_value(argument, has_bare)
+        }
+      }
+    }
+  }
+}
+
+// An italic word only counts where it could be what a bare spelling means: "-p, --style=slash".
+fn could_be_value(argument: Argument, has_bare: Bool) -> Bool {
+  value = choices.whole_value(argument.written) else return false
+  text = value.quote.text
+  argument.joint == :equals
+    and not argument.is_optional
+    and text == text.lower_ascii()
+    and not values.is_placeholder(text)
+    and (has_bare or not value.is_italic)
+}
