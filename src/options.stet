@@ -55,8 +55,16 @@ fn options_of(definition: Definition) -> List<Option> {
   [described(plain, definition.body), opposite(negated, of: plain)]
 }
 
-fn described(spellings: [Spelling], body: [Block]) -> Option {
+fn described(labeled: [Spelling], body: [Block]) -> Option {
+  spellings = with_stated_argument(labeled, body)
   Option { spellings, description: first_sentence(body), choices: choices_of(spellings, body) }
+}
+
+// Where the label shows no argument, the description may say that there's one.
+fn with_stated_argument(spellings: [Spelling], body: [Block]) -> List<Spelling> {
+  if spellings.any(spelling => spelling.argument is not none) { return spellings }
+  argument = phrases.stated_argument(body) else return spellings
+  spellings.map(spelling => Spelling { ..spelling, argument })
 }
 
 fn choices_of(spellings: [Spelling], body: [Block]) -> List<Quote> {

@@ -62,3 +62,16 @@ test "a value that's written out is a choice, and isn't the short spelling's arg
   expect options_in(".IP -march=\\fIarch\nx\n.IP -march=\\fIcpu\ny").all(each => each.choices == [])
   expect rows("-e, --expression=script") == "-e script, --expression=script"
 }
+
+fn stated(description: Str) -> (Text, Int?) {
+  spelling = options_in(".IP -a\n{description}")[0].spellings[0]
+  (spelling.usage(), spelling.argument?.line)
+}
+
+test "a description may say that there's an argument" {
+  expect stated("Ask.\nTakes a boolean\nargument.") == ("-a …", 4)
+  expect stated("Opsi ini memerlukan argumen.") == ("-a …", 2)
+  expect stated("This option takes an optional argument.") == ("-a […]", 2)
+  denial = each("Takes no argument.", "It never takes an argument.", "Tidak memerlukan argumen.")
+  expect stated(denial) == ("-a", none)
+}

@@ -1,6 +1,8 @@
-// Finds the choices that a sentence lists, as in "WHEN is never, always or auto".
+// Finds what a description's sentences say about an argument, as in "WHEN is never, always or
+// auto".
 import ./glyphs { Glyph, Quote, char_at, is_alphanumeric, text_of }
 import ./layout { Block }
+import ./tags { Argument }
 import ./values { Value, list_at, value_at }
 import ./wording { Words, example_words, sentences }
 
@@ -159,4 +161,40 @@ fn named_default(lead: [Glyph]) -> List<Value> {
   }
 
   []
+}
+
+const taking_phrases: List<Text> = [
+  "takes a", "takes an", "requires a", "requires an", "expects a", "expects an", "memerlukan",
+  "membutuhkan", "menerima",
+].flat_map(verb => [verb, "this option {verb}", "opsi ini {verb}", "pilihan ini {verb}"])
+
+// Reads a sentence such as "Takes a boolean argument" from a description's first paragraph. The
+// argument has no name, and its line is the one with the word "argument".
+pub fn stated_argument(body: [Block]) -> Argument? {
+  first = try body.first()
+  if first.kind != :prose { return none }
+  for sentence in sentences(first.text) {
+    at = find_word(sentence, ["argument", "argumen"]) else continue
+    lead = Words(sentence[..at])
+    if not lead.starts_with_any(taking_phrases) or lead.has_any(["no", "to", "with", "dengan"]) {
+      continue
+    }
+
+    is_optional = lead.has_any(["optional"]) or Words(sentence).has_any(["argumen opsional"])
+    return Argument { written: [], line: sentence[at].line, joint: :separate, is_optional }
+  }
+
+  none
+}
+
+fn find_word(text: [Glyph], words: [Text]) -> Size? {
+  for at in 0..text.size {
+    is_found = char_at(text, at - 1) == ' ' and words.any(word => {
+      glyphs.has_text_at(text, at, word) and not is_alphanumeric(char_at(text, at + word.size))
+    })
+
+    if is_found { return at }
+  }
+
+  none
 }
