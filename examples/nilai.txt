@@ -6,3 +6,8 @@ LINE  OPTION                   ARGUMENT           DESCRIPTION
                                                   choices: selalu (line 22), otomatis (line 24)
   28  -q, --diam                                  Jangan cetak judul.
   31  -v                                          Cetak versi.
+
+3 disagreements with the usage summary:
+  line 6: -V is in the summary, but isn't defined (line 31 defines -v)
+  line 6: the summary has -k, but line 9 defines -k KELAS
+  line 31: -v is defined, but isn't in the summary

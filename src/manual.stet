@@ -1,11 +1,18 @@
 // Reads a whole page, from its bytes to all that's inferred from it.
 import gzip
+import ./compare { Disagreement }
 import ./escapes { Runaway }
 import ./layout { Include }
 import ./options { Option }
 import ./parts
+import ./summary
 
-pub data Manual { options: List<Option>, unread_includes: List<Include> }
+// `disagreements` is none if the page has no usage summary.
+pub data Manual {
+  options: List<Option>,
+  disagreements: List<Disagreement>?,
+  unread_includes: List<Include>,
+}
 
 pub type Refusal = bad_gzip | runaway | mdoc | redirect(Text) | no_sections
 
@@ -28,7 +35,14 @@ pub fn read(bytes: [u8]) -> Manual {
   }
 
   split = parts.split(page.blocks)
-  Manual { options: options.infer(split.body), unread_includes: page.includes }
+  defined = options.infer(split.body)
+  disagreements = if split.summary.is_empty() {
+    none
+  } else {
+    compare.disagreements(summary.read(split.summary), defined)
+  }
+
+  Manual { options: defined, disagreements, unread_includes: page.includes }
 }
 
 // A small file can unpack to more than the memory holds. The largest real pages are about 1 MiB.

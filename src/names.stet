@@ -27,7 +27,8 @@ pub fn name_end(text: [Glyph], start: Size) -> Size? {
 
 // Such as the question mark of -?.
 fn is_symbol_option(text: [Glyph], at: Int) -> Bool {
-  char_at(text, at) is '?' | '#' | '@' | '!' | '$' | '%' | '~' | '^' | '&' | ':' | '.' | '+'
+  if char_at(text, at) == '?' { return true }
+  char_at(text, at) is '#' | '@' | '!' | '$' | '%' | '~' | '^' | '&' | ':' | '.' | '+'
     and char_at(text, at + 1) is ' ' | ',' | '|' | ']' | '['
 }
 

@@ -1,5 +1,6 @@
 // Writes what was inferred for a person to read.
 import unicode
+import ./compare { Disagreement }
 import ./glyphs { Quote }
 import ./manual { Manual }
 import ./options { Option }
@@ -11,16 +12,36 @@ const description_columns = 72
 data Row { line: Text = "", option: Text = "", argument: Text = "", description: Text = "" }
 
 pub fn text(manual: Manual) -> Text {
-  if manual.options.is_empty() {
-    "The page defines no options.\n"
-  } else {
-    option_table(manual.options)
+  "{option_table(manual.options)}\n{comparison(manual.disagreements)}"
+}
+
+fn comparison(disagreements: List<Disagreement>?) -> Text {
+  found = disagreements else return "The page has no usage summary to compare with.\n"
+  if found.is_empty() { return "No disagreements with the usage summary.\n" }
+  lines = found.map(disagreement => "  {explain(disagreement)}\n")
+  "{found.size.with_noun("disagreement", "disagreements")} with the usage summary:\n{lines.join("")}"
+}
+
+pub fn explain(disagreement: Disagreement) -> Text {
+  match disagreement {
+    :undefined(shown, similar) => {
+      hint = if similar is some(name) { " (line {name.line} defines {name.text})" } else { "" }
+      "line {shown.line}: {shown.text} is in the summary, but isn't defined{hint}"
+    }
+    :not_shown(defined) =>
+      "line {defined.line}: {defined.text} is defined, but isn't in the summary"
+    :argument(shown, defined) => "line {shown.name.line}: the summary has {shown.usage()}, "
+      + "but line {defined.name.line} defines {defined.usage()}"
+    :choice(option, shown) =>
+      "line {shown.line}: the summary gives {option} the choice {shown.text}, "
+        + "which its definition doesn't list"
   }
 }
 
 // Spellings that are too long for their column push the rest of their own row along, so that one of
 // them can't widen the whole table.
 fn option_table(options: [Option]) -> Text {
+  if options.is_empty() { return "The page defines no options.\n" }
   header = Row { line: "LINE", option: "OPTION", argument: "ARGUMENT", description: "DESCRIPTION" }
   rows = [header] + options.flat_map(option => rows_of(option))
   line_width = width(rows, row => row.line.size)

@@ -42,8 +42,10 @@ pub fn parse(label: [Glyph]) -> Tag? {
     rest = if next is some(at) { without_separator(text[end..at]) } else { text[end..] }
     size_of_argument = argument_size(rest)
     argument = parse_argument(rest[..size_of_argument])
-    for name in names.spellings_of(text[start..end]) {
-      tag.spellings.push(Spelling { name, argument })
+
+    // In --[no-]sign=KEY, only the first of the two spellings has the argument.
+    for index, name in names.spellings_of(text[start..end]) {
+      tag.spellings.push(Spelling { name, argument: if index == 0 { argument } else { none } })
     }
 
     // An option that comes after prose, as in "-a same as -b", is only mentioned.

@@ -34,6 +34,7 @@ test "an argument is on the line of its own first character" {
 }
 
 test "a bracketed no gives two spellings" {
+  expect read(`--[no-]sign=KEY`) == "--sign=KEY; --no-sign"
   expect read(`--[no-]verify, -f[no]pic`) == "--verify; --no-verify; -fpic; -fnopic"
 }
 

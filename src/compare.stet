@@ -1,0 +1,146 @@
+// Compares the usage summary with the options that the page defines.
+import ./choices
+import ./glyphs { Quote }
+import ./names { is_short }
+import ./options { Option }
+import ./summary { Mention, Summary }
+import ./tags { Spelling }
+
+pub type Disagreement =
+  | undefined(shown: Quote, similar: Quote?)
+  | not_shown(defined: Quote)
+  | argument(shown: Spelling, defined: Spelling)
+  | choice(option: Text, shown: Quote)
+
+// All that the page says of one spelling, which it may define more than once.
+data Defined {
+  first: Spelling,
+  may_have_argument: Bool = false,
+  may_lack_argument: Bool = false,
+  rows_with_choices: List<Size> = [],
+}
+
+pub fn disagreements(summary: Summary, table: [Option]) -> List<Disagreement> {
+  defined = by_name(table)
+  mentions = summary.mentions.flat_map(mention => unbundled(mention, defined))
+  shown = mentions.map(mention => mention.name)
+  similar = Map.of(defined.values(), each => (loosely(each.first.name.text), each.first.name))
+  var found = undefined(shown, table).map(name => {
+    Disagreement.undefined(name, copy similar.get(loosely(name.text)))
+  })
+
+  found.append(differences(mentions, defined, table))
+  if not summary.has_catch_all {
+    found.append(
+      not_shown(shown, table).map(option => Disagreement.not_shown(option.spellings[0].name))
+    )
+  }
+
+  found
+}
+
+// Returns the first mention of each name that the table doesn't have.
+fn undefined(shown: [Quote], table: [Option]) -> List<Quote> {
+  var known = Set<Text>(), found = List<Quote>()
+  for option in table {
+    for spelling in option.spellings { known.add(spelling.name.text) }
+  }
+
+  for name in shown {
+    if not known.has(name.text) { found.push(name) }
+    known.add(name.text)
+  }
+
+  found
+}
+
+// Returns the options that aren't shown in any of their spellings.
+fn not_shown(shown: [Quote], table: [Option]) -> List<Option> {
+  texts = Set.of(shown.map(name => name.text))
+  table.filter(option => not option.spellings.any(spelling => texts.has(spelling.name.text)))
+}
+
+fn by_name(table: [Option]) -> Map<Text, Defined> {
+  var defined = Map<Text, Defined>()
+  for row, option in table {
+    for spelling in option.spellings {
+      edit entry = defined.get_or_insert(spelling.name.text, Defined { first: spelling })
+      if spelling.argument is not none { entry.may_have_argument = true }
+      if may_lack_argument(spelling) { entry.may_lack_argument = true }
+      if not option.choices.is_empty() { entry.rows_with_choices.push(row) }
+    }
+  }
+
+  defined
+}
+
+fn may_lack_argument(spelling: Spelling) -> Bool { spelling.argument?.is_optional else true }
+
+// This is only for suggesting what was meant. Spellings that differ at all are different options.
+fn loosely(name: Str) -> Text { name.trim_start_chars("-").lower_ascii() }
+
+// A word such as -abc may be one option, or -a with its argument, or three options in a bundle.
+fn unbundled(mention: Mention, defined: Map<Text, Defined>) -> List<Mention> {
+  word = mention.name.text
+  if defined.has(word) or is_short(word) or word[1..].has('-') or defined.has("-{word}") {
+    return [mention]
+  }
+
+  letters = word[1..].char_list().map(char => Quote { text: "-{char}", line: mention.name.line })
+  known = letters.count(letter => defined.has(letter.text))
+  needs_argument = defined.get(letters[0].text) is some(first) and not first.may_lack_argument
+  if needs_argument and known < letters.size {
+    return [Mention { name: letters[0], shown: :unclear }]
+  }
+
+  if known * 2 < letters.size { return [mention] }
+
+  // Any argument that follows is the last letter's.
+  var bundled = letters.map(name => Mention { name, shown: :no_argument })
+  bundled[bundled.size - 1].shown = mention.shown
+  bundled
+}
+
+// A summary often repeats an option on each of its lines, so each form is compared once.
+fn differences(
+  mentions: [Mention],
+  defined: Map<Text, Defined>,
+  table: [Option],
+) -> List<Disagreement> {
+  var found = List<Disagreement>(), seen = Set<Text>()
+  for mention in mentions {
+    definition = defined.get(mention.name.text) else continue
+    shown = match mention.shown {
+      :unclear => continue
+      :no_argument => Spelling { name: mention.name, argument: none }
+      :argument(argument) => Spelling { name: mention.name, argument }
+    }
+
+    if seen.has(shown.usage()) { continue }
+    seen.add(shown.usage())
+    if allows(definition, shown) {
+      found.append(unlisted_choices(shown, definition, table))
+    } else {
+      found.push(:argument(shown, definition.first))
+    }
+  }
+
+  found
+}
+
+// A summary may show less than the definition allows, but not more.
+fn allows(definition: Defined, shown: Spelling) -> Bool {
+  (shown.argument is none or definition.may_have_argument)
+    and (not may_lack_argument(shown) or definition.may_lack_argument)
+}
+
+fn unlisted_choices(shown: Spelling, definition: Defined, table: [Option]) -> List<Disagreement> {
+  given = choices.in_argument((shown.argument else return []).written)
+  if given.is_empty() or definition.rows_with_choices.is_empty() { return [] }
+  listed = Set.of(
+    definition.rows_with_choices.flat_map(row => table[row].choices.map(choice => choice.text))
+  )
+  given
+    .filter(choice => not listed.has(choice.text))
+    .map(choice => Disagreement.choice(shown.name.text, choice))
+}

@@ -1,0 +1,56 @@
+import ./manual
+import ./report
+
+// The summary is on line 2, and the labels are on lines 4, 6 and so on.
+fn compared(usage: Str, labels: [Text]) -> Text {
+  page = ".SH SYNOPSIS\n{usage}\n.SH OPTIONS\n" + labels.map(each => ".IP \"{each}\"\nx\n").join("")
+  found = manual.read(page).disagreements else panic("there's a summary")
+  found.map(each => report.explain(each)).join("\n")
+}
+
+test "a summary that matches has no disagreements" {
+  expect compared("x [-ab] [--out=F] [-c] -d FILE", ["-a", "-b", "-o, --out=FILE", "-c[N]", "-d"])
+    == ""
+}
+
+test "an option that isn't defined is reported once, whatever else the summary has" {
+  expect compared("x [OPTIONS] [-z] [-z] -z", ["-a"])
+    == "line 2: -z is in the summary, but isn't defined"
+}
+
+test "case and hyphens count" {
+  expect compared("x [options] [-V] [-all]", ["-v", "--all", "-a", "-l"]) == """
+    line 2: -V is in the summary, but isn't defined (line 4 defines -v)
+    line 2: -all is in the summary, but isn't defined (line 6 defines --all)
+    """
+}
+
+test "an option that isn't shown is reported, unless a word stands for it" {
+  expect compared("x [-a]", ["-a, --all", "-b"])
+    == "line 6: -b is defined, but isn't in the summary"
+  expect compared("x [-a] [opsi]", ["-a, --all", "-b"]) == ""
+}
+
+test "a bundle is split, unless it's an option or has an argument attached" {
+  expect compared("x [-abz]", ["-a", "-b"]) == "line 2: -z is in the summary, but isn't defined"
+  expect compared("x [-ab] [-Idir] [-vf file]", ["-ab", "-I DIR", "-v", "-f FILE"]) == ""
+  expect compared("x [-a] [-quiet]", ["-a"])
+    == "line 2: -quiet is in the summary, but isn't defined"
+}
+
+test "arguments are compared" {
+  expect compared("x [-s shell] [-o] [-c [N]]", ["-s", "-o FILE", "-c N"]) == """
+    line 2: the summary has -s shell, but line 4 defines -s
+    line 2: the summary has -o, but line 6 defines -o FILE
+    line 2: the summary has -c [N], but line 8 defines -c N
+    """
+}
+
+test "an option that's defined both with and without an argument may be shown either way" {
+  expect compared("x [--reply[=KIND]]", ["--reply", "--reply=KIND"]) == ""
+}
+
+test "choices are compared" {
+  expect compared("x [-m a|b|c]", ["-m a|b"])
+    == "line 2: the summary gives -m the choice c, which its definition doesn't list"
+}

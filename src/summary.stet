@@ -1,0 +1,92 @@
+// Reads which options a page's usage summary shows, and with what arguments.
+import ./glyphs {
+  Glyph, Quote, char_at, depth_after, find_outside_brackets, is_alphanumeric, trimmed,
+}
+import ./layout { Block }
+import ./names { name_end }
+import ./tags { Argument }
+import ./wording { Words }
+
+// In "-o FILE" outside brackets, or in "(-c | -C) FILE", the FILE may or may not be the option's.
+pub type Shown = no_argument | unclear | argument(Argument)
+
+pub data Mention { name: Quote, shown: Shown }
+
+// `has_catch_all` says that a word such as [OPTIONS] stands for the options that aren't shown.
+pub data Summary { mentions: List<Mention>, has_catch_all: Bool }
+
+pub fn read(blocks: [Block]) -> Summary {
+  var text = List<Glyph>()
+  for block in blocks {
+    if text.last() is some(last) { text.push(Glyph { ..last, char: ' ' }) }
+    text.extend(block.text)
+  }
+
+  var mentions = List<Mention>(), others = List<Glyph>(), at = 0, depth = 0
+  while at < text.size {
+    if option_end(text, at) is some(end) {
+      (shown, after) = read_shown(text, end, is_bracketed: depth > 0)
+      for index, name in names.spellings_of(text[at..end]) {
+        mentions.push(Mention { name, shown: if index == 0 { shown } else { :unclear } })
+      }
+
+      for glyph in text[end..after] { depth = depth_after(depth, glyph.char) }
+      at = after
+      continue
+    }
+
+    others.push(if text[at].char is '(' | ')' { Glyph { ..text[at], char: ' ' } } else { text[at] })
+    depth = depth_after(depth, text[at].char)
+    at += 1
+  }
+
+  named = mentions.filter(mention => mention.name.text is not "-option" | "-options")
+  Summary {
+    mentions: named,
+    has_catch_all: named.size < mentions.size or Words(others).has_any(catch_alls),
+  }
+}
+
+const catch_alls: List<Text> = [
+  "option", "options", "opts", "flag", "flags", "switches", "opsi", "pilihan",
+]
+
+fn option_end(text: [Glyph], at: Size) -> Size? {
+  if char_at(text, at - 1) is not ' ' | '[' | '{' | '(' | '|' | ',' | '/' { return none }
+  var end = try name_end(text, at)
+
+  // A bundle such as -d?V may have a question mark among its letters.
+  if char_at(text, end) == '?' or text[end - 1].char == '?' {
+    while char_at(text, end) == '?' or is_alphanumeric(char_at(text, end)) { end += 1 }
+  }
+
+  end
+}
+
+// Returns what the summary shows after the name that ends at `start`, and where that ends.
+fn read_shown(text: [Glyph], start: Size, is_bracketed: Bool) -> (Shown, Size) {
+  var next = start
+  while next < text.size and text[next].char == ' ' { next += 1 }
+  if char_at(text, next) == ']' { return (:no_argument, start) }
+  if next > start and not is_bracketed { return (:unclear, start) }
+  end = end_of_word(text, next) else return (:unclear, start)
+  argument = tags.parse_argument(text[start..end]) else return (:unclear, start)
+  (:argument(argument), end)
+}
+
+// Returns none if the word has an option in it, as the one after -a in [-a [-b]] does. A bar ends a
+// word only if an option or a space follows, so that on|off is one word.
+fn end_of_word(text: [Glyph], start: Size) -> Size? {
+  var depth = 0, open_angles = 0
+  for at in start..text.size {
+    char = text[at].char
+    if option_end(text, at) is not none { return none }
+    is_separator = char is '|' | ',' | '/' and (at == start or char_at(text, at + 1) is '-' | ' ')
+    if depth == 0 and (is_separator or char is ' ' | ']' | '}' | ')') { return at }
+    if char == '<' { open_angles += 1 } else if char == '>' and open_angles > 0 { open_angles -= 1 }
+    if char == ']' and depth == open_angles { return none }  // A < was never closed.
+    depth = depth_after(depth, char)
+  }
+
+  text.size
+}

@@ -1,0 +1,47 @@
+import ./layout
+import ./tags { Spelling }
+
+fn summarize(text: Str) -> Summary { read(layout.lay_out(text).blocks) }
+
+// A question mark follows an option that may or may not have an argument.
+fn mentioned(text: Str) -> Text {
+  summarize(text).mentions
+    .map(mention => match mention.shown {
+      :no_argument => mention.name.text
+      :unclear => "{mention.name.text}?"
+      :argument(argument) => Spelling { name: mention.name, argument }.usage()
+    })
+    .join("; ")
+}
+
+test "brackets show whether an option has an argument" {
+  expect mentioned("cp [-a] [ -b ] [-o file] [--color[=WHEN]] [-u<mode>] [-m on|off] file")
+    == "-a; -b; -o file; --color[=WHEN]; -u<mode>; -m on|off"
+}
+
+test "without them, the next word may be an operand" {
+  expect mentioned("grep -e pattern --file=FILE") == "-e?; --file=FILE"
+  expect mentioned("git [(-c | -C) <commit>] [-o|--out file]") == "-c?; -C?; -o?; --out file"
+}
+
+test "options inside another's brackets are found" {
+  expect mentioned(`x [-a [-b]] [-c[-d]] [--[no-]e] [-f {-g|-h}]`)
+    == "-a?; -b; -c?; -d; --e; --no-e?; -f?; -g?; -h?"
+}
+
+test "a bundle may have a question mark" { expect mentioned("x [-d?V] [-?h]") == "-d?V; -?h" }
+
+test "a hyphen inside a word starts no option" {
+  expect mentioned("git-add [--] [-] <tree-ish> [<n>-1]") == ""
+}
+
+test "a word may stand for all the options" {
+  expect summarize(
+    each("ls [OPTION]...", "man [man options]", "x (<options>)", "x [-option ...]", "y [pilihan]")
+  ).has_catch_all
+  expect not summarize("x [--options] [-o option]").has_catch_all
+}
+
+test "a bracket that's never closed hides no later option" {
+  expect mentioned("x [-a <b] [-c] -d[e [-f]") == "-a?; -c; -d?; -f"
+}
