@@ -1,15 +1,17 @@
-// manopts [PAGE]
+// manopts [--json] [PAGE]
 //
 // Reads the source of a manual page, and prints the options that it defines.
 import cli
 import io
 import system
+import ./export
 import ./manual
 import ./report
 
 // Infers a program's options, arguments and allowed values from its manual page.
 data Arguments {
   page: cli.FileOrDash?,  // the page's source, which may be gzipped (default: standard input)
+  json: Bool,             // write JSON instead of a table
 }
 
 Arguments is cli.Cli { page as "PAGE" }
@@ -30,7 +32,8 @@ fn main() -> u8 {
     _ = complain(0, "{name}: line {include.line} includes {include.name}, which wasn't read")
   }
 
-  io.with_stdout(add => add(report.text(inferred))) catch e {
+  output = if arguments.json { export.text(inferred) } else { report.text(inferred) }
+  io.with_stdout(add => add(output)) catch e {
     return complain(output_lost, "the output is incomplete: {e.text()}")
   }
 

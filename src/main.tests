@@ -28,6 +28,13 @@ test "a page is read from a file, a gzipped file or standard input" with scenari
   })
 }
 
+test "--json writes JSON" with scenarios {
+  with_tool(() => {
+    expect run_command("--json nilai.1")
+      == CommandResult { stdout: export.text(manual.read(nilai)) }
+  })
+}
+
 test "what can't be read is refused, and never given an empty table" with scenarios {
   with_tool(() => {
     expect run_command("x")
