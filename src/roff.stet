@@ -48,7 +48,7 @@ fn Reader.feed(edit self, line: Source) fails Runaway | TooDeep {
       @macros.get_or_insert(name, []).push(line.text.replace("\\\n", "").replace(`\\`, `\`))
     }
     :reading => if request_in(line.text) is some((name, rest)) {
-      @run(name, line.tail(rest))
+      @run(name, line.tail(rest), line.line)
     } else if line.text.is_blank() {
       @add_request("sp", [])
     } else if line.text.trim() != `\}` {
@@ -67,7 +67,7 @@ fn request_in(line: Str) -> (Str, Str)? {
   (call[..size], skip_spaces(call[size..]))
 }
 
-fn Reader.run(edit self, name: Str, rest: Source) fails Runaway | TooDeep {
+fn Reader.run(edit self, name: Str, rest: Source, first_line: Int) fails Runaway | TooDeep {
   match name {
     "if" | "ie" | "el" => @run_conditional(name, rest)
     "de" | "de1" | "am" | "am1" | "ig" => @start_definition(name, rest.arguments())
@@ -88,7 +88,7 @@ fn Reader.run(edit self, name: Str, rest: Source) fails Runaway | TooDeep {
     else => if layout_requests.has(name) {
       @add_request(name, rest.arguments())
     } else {
-      @run_macro(name, rest)
+      @run_macro(name, Source { ..rest, line: first_line })
     }
   }
 }

@@ -42,6 +42,10 @@ test "a page's own macros run where they're called" {
   expect read(page) is [_, :text(tag)] and tag.all(glyph => glyph.line == 9)
 }
 
+test "a macro's text is on the line that names the macro, even if the call is continued" {
+  expect read(".de x\na\n..\n.x \\\n\n") is [:text([Glyph { line: 4, .. }])]
+}
+
 test "a continued request keeps its lines" {
   expect read(".if n \\\n.BI a \\\nb") is [:text([Glyph { line: 2, .. }, Glyph { line: 3, .. }])]
 }
