@@ -17,7 +17,7 @@ data Defined {
   first: Spelling,
   may_have_argument: Bool = false,
   may_lack_argument: Bool = false,
-  rows_with_choices: List<Size> = [],
+  rows_with_choices: Set<Size> = Set(),
 }
 
 pub fn disagreements(summary: Summary, table: [Option]) -> List<Disagreement> {
@@ -67,7 +67,7 @@ fn by_name(table: [Option]) -> Map<Text, Defined> {
       edit entry = defined.get_or_insert(spelling.name.text, Defined { first: spelling })
       if spelling.argument is not none { entry.may_have_argument = true }
       if may_lack_argument(spelling) { entry.may_lack_argument = true }
-      if not option.choices.is_empty() { entry.rows_with_choices.push(row) }
+      if not option.choices.is_empty() { entry.rows_with_choices.add(row) }
     }
   }
 
@@ -107,6 +107,7 @@ fn differences(
   defined: Map<Text, Defined>,
   table: [Option],
 ) -> List<Disagreement> {
+  listing = rows_by_choice(table)
   var found = List<Disagreement>(), seen = Set<Text>()
   for mention in mentions {
     definition = defined.get(mention.name.text) else continue
@@ -119,7 +120,7 @@ fn differences(
     if seen.has(shown.usage()) { continue }
     seen.add(shown.usage())
     if allows(definition, shown) {
-      found.append(unlisted_choices(shown, definition, table))
+      found.append(unlisted_choices(shown, definition, listing))
     } else {
       found.push(:argument(shown, definition.first))
     }
@@ -134,13 +135,35 @@ fn allows(definition: Defined, shown: Spelling) -> Bool {
     and (not may_lack_argument(shown) or definition.may_lack_argument)
 }
 
-fn unlisted_choices(shown: Spelling, definition: Defined, table: [Option]) -> List<Disagreement> {
-  given = choices.in_argument((shown.argument else return []).written)
-  if given.is_empty() or definition.rows_with_choices.is_empty() { return [] }
-  listed = Set.of(
-    definition.rows_with_choices.flat_map(row => table[row].choices.map(choice => choice.text))
-  )
-  given
-    .filter(choice => not listed.has(choice.text))
+fn rows_by_choice(table: [Option]) -> Map<Text, Set<Size>> {
+  var rows = Map<Text, Set<Size>>()
+  for row, option in table {
+    for choice in option.choices { rows.get_or_insert(choice.text, Set()).add(row) }
+  }
+
+  rows
+}
+
+fn unlisted_choices(
+  shown: Spelling,
+  definition: Defined,
+  listing: Map<Text, Set<Size>>,
+) -> List<Disagreement> {
+  argument = shown.argument else return []
+  if definition.rows_with_choices.is_empty() { return [] }
+  choices.in_argument(argument.written)
+    .filter(
+      choice => not (listing.get(choice.text) is some(rows)
+        and overlap(rows, definition.rows_with_choices))
+    )
     .map(choice => Disagreement.choice(shown.name.text, choice))
+}
+
+// Either set may be huge, so this goes through the smaller.
+fn overlap(one: Set<Size>, other: Set<Size>) -> Bool {
+  if one.size < other.size {
+    one.any(row => other.has(row))
+  } else {
+    other.any(row => one.has(row))
+  }
 }

@@ -6,7 +6,7 @@ pub data Runaway {}
 
 // How many bytes a page's own strings and macros may add up to. A few lines that each double the
 // one before would otherwise fill the memory.
-const max_expansion_bytes = 32 << 20
+const max_expansion_bytes = 8 << 20
 
 // The state that carries over from one line of a page to the next.
 pub type Typesetter {

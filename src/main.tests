@@ -50,7 +50,7 @@ test "what can't be read is refused, and never given an empty table" with scenar
     write_file("cut.gz", gzip.compress(nilai)[..40])
     expect run_command("cut.gz") == CommandResult {
       exit_code: 1,
-      stderr: "manopts: cut.gz: it's compressed, but is damaged or unpacks to over 64 MiB\n",
+      stderr: "manopts: cut.gz: it's compressed, but is damaged or unpacks to over 16 MiB\n",
     }
   })
 }

@@ -46,7 +46,7 @@ pub fn read(bytes: [u8]) -> Manual {
 }
 
 // A small file can unpack to more than the memory holds. The largest real pages are about 1 MiB.
-const max_unpacked_mib = 64
+const max_unpacked_mib = 16
 
 fn unpack(bytes: [u8]) -> List<u8> {
   if bytes is not [0x1f, 0x8b, ..] { return bytes }
