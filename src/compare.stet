@@ -39,23 +39,46 @@ pub fn disagreements(summary: Summary, table: [Option]) -> List<Disagreement> {
   found
 }
 
+spec fn defines(table: [Option], name: Str) -> Bool {
+  any option in table {
+    any spelling in option.spellings { spelling.name.text == name }
+  }
+}
+
 // Returns the first mention of each name that the table doesn't have.
 fn undefined(shown: [Quote], table: [Option]) -> List<Quote> {
-  var known = Set<Text>(), found = List<Quote>()
+  claim every name in shown {
+    defines(table, name.text) or any reported in result { reported.text == name.text }
+  }
+
+  claim every reported in result { shown.has(reported) and not defines(table, reported.text) }
+
+  known = defined_names(table)
+  glyphs.without_repeats(shown.filter(name => not known.has(name.text)))
+}
+
+fn defined_names(table: [Option]) -> Set<Text> {
+  claim every name: Text { result.has(name) == defines(table, name) }
+
+  var known = Set<Text>()
   for option in table {
     for spelling in option.spellings { known.add(spelling.name.text) }
   }
 
-  for name in shown {
-    if not known.has(name.text) { found.push(name) }
-    known.add(name.text)
-  }
+  known
+}
 
-  found
+spec fn is_shown(option: Option, shown: [Quote]) -> Bool {
+  any spelling in option.spellings {
+    any name in shown { name.text == spelling.name.text }
+  }
 }
 
 // Returns the options that aren't shown in any of their spellings.
 fn not_shown(shown: [Quote], table: [Option]) -> List<Option> {
+  claim every option in table { is_shown(option, shown) or result.has(option) }
+  claim every option in result { table.has(option) and not is_shown(option, shown) }
+
   texts = Set.of(shown.map(name => name.text))
   table.filter(option => not option.spellings.any(spelling => texts.has(spelling.name.text)))
 }

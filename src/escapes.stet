@@ -95,6 +95,8 @@ fn Typesetter.add_char(edit self, edit out: List<Glyph>, char: Char, line: Int) 
 
 // Dashes stay as they are, since there's no telling how many hyphens one stands for.
 fn plain_char(char: Char) -> Char {
+  claim not result.is_unsafe_to_print()
+
   if char is '\u{2010}' | '\u{2011}' | '\u{2212}' { return '-' }
   if char is '\t' | '\u{a0}' { return ' ' }
   if char.is_unsafe_to_print() { '\u{fffd}' } else { char }

@@ -10,6 +10,8 @@ pub data Glyph { char: Char, font: Font, line: Int }
 pub data Quote { text: Text, line: Int }
 
 pub fn text_of(glyphs: [Glyph]) -> Text {
+  claim result.char_list() == glyphs.map(glyph => glyph.char)
+
   var text = ""
   for glyph in glyphs { text.push_char(glyph.char) }
   text
@@ -17,8 +19,34 @@ pub fn text_of(glyphs: [Glyph]) -> Text {
 
 pub fn quote(glyphs: [Glyph]) -> Quote {
   require glyphs.size > 0
+  claim result.text.char_list() == glyphs.map(glyph => glyph.char)
+  claim result.line == glyphs[0].line
 
   Quote { text: text_of(glyphs), line: glyphs[0].line }
+}
+
+// Keeps the first quote of each text.
+pub fn without_repeats(quotes: [Quote]) -> List<Quote> {
+  claim every given in quotes {
+    any kept in result { kept.text == given.text }
+  }
+
+  claim every kept in result { quotes.has(kept) }
+
+  var seen = Set<Text>(), found = List<Quote>()
+  for at, given in quotes {
+    invariant every text in seen {
+      any kept in found { kept.text == text }
+    }
+
+    invariant every done in quotes[..at] { seen.has(done.text) }
+    invariant every kept in found { quotes.has(kept) }
+
+    if not seen.has(given.text) { found.push(given) }
+    seen.add(given.text)
+  }
+
+  found
 }
 
 pub fn trimmed(glyphs: [Glyph]) -> [Glyph] {

@@ -3,6 +3,14 @@ import ./glyphs { Glyph, Quote, char_at, has_text_at, is_alphanumeric, quote }
 
 // Returns the end of the name that starts at `start`, if one does.
 pub fn name_end(text: [Glyph], start: Size) -> Size? {
+  // A name has all of its leading hyphens, and something after them.
+  claim if result is some(end) {
+    start < end <= text.size
+      and text[start].char == '-'
+      and (start == 0 or text[start - 1].char != '-')
+      and any at in start..end { text[at].char != '-' }
+  }
+
   before = char_at(text, start - 1)
   if char_at(text, start) != '-' or before == '-' or is_alphanumeric(before) { return none }
   var first = start
@@ -67,6 +75,9 @@ fn negation_size(text: [Glyph], at: Int) -> Size {
 // Returns the spellings that a name stands for, which are two for --[no-]verify.
 pub fn spellings_of(name: [Glyph]) -> List<Quote> {
   require name.size > 0
+  claim if name.all(glyph => glyph.char != '[') {
+    result.size == 1 and result[0].text.char_list() == name.map(glyph => glyph.char)
+  }
 
   if not glyphs.has_char(name, '[') { return [quote(name)] }
   var plain = List<Glyph>(), depth = 0

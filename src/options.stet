@@ -2,7 +2,7 @@
 import ./choices
 import ./definitions { Definition }
 import ./fixed
-import ./glyphs { Quote, text_of }
+import ./glyphs { Quote, text_of, without_repeats }
 import ./layout { Block }
 import ./names { is_short }
 import ./phrases
@@ -90,16 +90,6 @@ fn choices_of(spellings: [Spelling], body: [Block]) -> List<Quote> {
   named = Set.of(in_prose.map(choice => choice.text))
   is_related = in_prose.is_empty() or in_list.any(choice => named.has(choice.text))
   without_repeats(if is_related { in_prose + in_list } else { in_prose })
-}
-
-fn without_repeats(found: [Quote]) -> List<Quote> {
-  var seen = Set<Text>(), kept = List<Quote>()
-  for choice in found {
-    if not seen.has(choice.text) { kept.push(choice) }
-    seen.add(choice.text)
-  }
-
-  kept
 }
 
 fn opposite(spellings: [Spelling], of: [Spelling]) -> Option {

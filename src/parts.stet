@@ -8,8 +8,44 @@ type Role = body | summary | mention
 
 pub data Parts { summary: List<Block>, body: List<Block> }
 
-pub fn split(blocks: [Block]) -> Parts {
-  roles = section_roles(blocks)
+// What a block's wording says about the blocks after it, if it's a heading or a subheading.
+type Title = section(Role) | subsection(is_mention: Bool) | untitled
+
+pub fn split(blocks: [Block]) -> Parts { split_by(blocks, blocks.map(block => title_of(block))) }
+
+fn title_of(block: Block) -> Title {
+  if block.kind == :heading { return :section(section_role(block)) }
+  if block.kind == :subheading { :subsection(is_mention_heading(block)) } else { :untitled }
+}
+
+// Whether the block at `at` is in a section that may define options.
+spec fn in_body_section(titles: [Title], at: Int) -> Bool {
+  title = titles.get(at) else return false
+  if title is :section(role) { role == :body } else { in_body_section(titles, at - 1) }
+}
+
+spec fn in_mention_subsection(titles: [Title], at: Int) -> Bool {
+  title = titles.get(at) else return false
+  match title {
+    :section(_) => false
+    :subsection(is_mention) => is_mention
+    :untitled => in_mention_subsection(titles, at - 1)
+  }
+}
+
+spec fn may_define(titles: [Title], at: Int) -> Bool {
+  in_body_section(titles, at) and not in_mention_subsection(titles, at)
+}
+
+fn split_by(blocks: [Block], titles: [Title]) -> Parts {
+  require titles.size == blocks.size
+
+  // Nothing under a heading of examples or references, or in the summary, gets into the body.
+  claim every kept in result.body {
+    any at in 0..blocks.size { blocks[at] == kept and may_define(titles, at) }
+  }
+
+  roles = roles_under(titles)
   var parts = Parts { summary: [], body: [] }, resume_at = 0
   for at, block in blocks {
     match roles[at] {
@@ -25,18 +61,27 @@ pub fn split(blocks: [Block]) -> Parts {
   parts
 }
 
-// Returns each block's role, going by the headings above it.
-fn section_roles(blocks: [Block]) -> List<Role> {
-  var roles = List<Role>(), section = Role.mention, current = Role.mention
-  for block in blocks {
-    if block.kind == :heading {
-      section = section_role(block)
-      current = section
-    } else if block.kind == :subheading {
-      current = if is_mention_heading(block) { :mention } else { section }
+fn roles_under(titles: [Title]) -> List<Role> {
+  claim result.size == titles.size
+  claim every at in 0..titles.size { (result[at] == :body) == may_define(titles, at) }
+
+  var roles = List<Role>(), section = Role.mention, is_mention = false
+  for at, title in titles {
+    invariant roles.size == at
+    invariant (section == :body) == in_body_section(titles, at - 1)
+    invariant is_mention == in_mention_subsection(titles, at - 1)
+    invariant every done in 0..at { (roles[done] == :body) == may_define(titles, done) }
+
+    match title {
+      :section(role) => {
+        section = role
+        is_mention = false
+      }
+      :subsection(mentions) => is_mention = mentions
+      :untitled => {}
     }
 
-    roles.push(current)
+    roles.push(if is_mention { :mention } else { section })
   }
 
   roles

@@ -137,6 +137,13 @@ fn is_placeholder(word: [Glyph]) -> Bool {
 
 // Reads the text after a name, such as "[=WHEN]" or " FILE".
 pub fn parse_argument(text: [Glyph]) -> Argument? {
+  // The line is that of the name's first character, or else of another character in the text.
+  claim if result is some(argument) {
+    (every glyph in argument.written { text.has(glyph) })
+      and (any glyph in text { glyph.line == argument.line })
+      and (argument.written.is_empty() or argument.line == argument.written[0].line)
+  }
+
   var written = trimmed(text[..size_without_punctuation(text)])
   var line = (try written.first()).line
   var joint: Joint = if text[0].char == ' ' { :separate } else { :attached }
