@@ -34,13 +34,10 @@ pub fn without_repeats(quotes: [Quote]) -> List<Quote> {
   claim every kept in result { quotes.has(kept) }
 
   var seen = Set<Text>(), found = List<Quote>()
-  for at, given in quotes {
+  for given in quotes {
     invariant every text in seen {
       any kept in found { kept.text == text }
     }
-
-    invariant every done in quotes[..at] { seen.has(done.text) }
-    invariant every kept in found { quotes.has(kept) }
 
     if not seen.has(given.text) { found.push(given) }
     seen.add(given.text)

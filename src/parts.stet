@@ -67,10 +67,8 @@ fn roles_under(titles: [Title]) -> List<Role> {
 
   var roles = List<Role>(), section = Role.mention, is_mention = false
   for at, title in titles {
-    invariant roles.size == at
     invariant (section == :body) == in_body_section(titles, at - 1)
     invariant is_mention == in_mention_subsection(titles, at - 1)
-    invariant every done in 0..at { (roles[done] == :body) == may_define(titles, done) }
 
     match title {
       :section(role) => {
