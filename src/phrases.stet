@@ -56,7 +56,12 @@ pub fn for_shared_arguments(blocks: [Block]) -> Map<Text, List<Quote>> {
   for block in blocks {
     if block.kind != :prose or block.level > 0 { continue }
     sentence = sentences(block.text)[0]
-    subject = if glyphs.has_text_at(sentence, 0, "The ") { sentence[4..] } else { sentence }
+    subject = if glyphs.has_text_at(sentence, 0, "The ") {
+      glyphs.trimmed(sentence[3..])
+    } else {
+      sentence
+    }
+
     name = subject[..subject.find_where(glyph => glyph.char == ' ') else 0]
     if name.size < 2 or not glyphs.is_capitals(name) or found.has(text_of(name)) { continue }
     listed = in_sentence(sentence, text_of(name))

@@ -49,3 +49,7 @@ test "a paragraph may explain an argument for several options" {
   expect for_shared_arguments(layout.lay_out(page).blocks).get("WHEN") is some(found)
     and shown(found) == "always auto never"
 }
+
+test "a paragraph may be just the word The" {
+  expect for_shared_arguments(layout.lay_out("The").blocks).is_empty()
+}
