@@ -118,7 +118,12 @@ fn introduces_mentions(block: Block) -> Bool {
   all = sentences(block.text)
   words = Words(all.last() else return false)
   if words.is_any(example_words) or words.is_any(reference_words) { return true }
-  if block.kind == :tag and words.starts_with_any(["example", "contoh"]) { return true }
+  is_title =
+    block.kind == :tag or block.text.all(glyph => glyph.font != :roman or glyph.char == ' ')
+  if is_title and Words(block.text).starts_with_any(["example", "examples", "contoh"]) {
+    return true
+  }
+
   char_at(block.text, block.text.size - 1) == ':'
     and (words.has_any(example_words)
       or words.has_any(["see also", "lihat juga"])

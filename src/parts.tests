@@ -41,3 +41,7 @@ test "an example in an earlier sentence or an aside introduces nothing" {
   lead_in = each("Shorten them, for example. They are:", "These (for example in scripts) apply:")
   expect body(".SH A\n{lead_in}\n.IP -a\nx") == "A; {lead_in}; -a; x"
 }
+
+test "a numbered title in bold introduces an example" {
+  expect body(".SH A\n.B Example 1. Listing\n.IP -a\nx\n.PP\nz") == "A; Example 1. Listing; z"
+}
