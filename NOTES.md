@@ -15,3 +15,41 @@
 4. If the usage summary shows an option that the page doesn't define, I'm told, and the summary
    never adds anything to the table.
 5. No page, however damaged, crashes the command, hangs it or sends control codes to my terminal.
+
+## Other rules
+**Definitions**
+- A definition is a label that starts with a hyphen and has text hanging below it: `.TP`, `.IP`,
+  `.HP`, a line above an `.RS`, a subheading, or a bullet with a bold option and a colon.
+- These define nothing: unfilled text and tables, a label that names another page, options listed
+  inside another option's description, and sections for examples, references, history, bugs,
+  diagnostics or exit status.
+- Nor does the list after a lead-in such as "For example:", "Misalnya:" or "See also". A lead-in has
+  to end with a colon, or be a title.
+- A dash (–) isn't taken for hyphens, since there's no telling for how many. `+x` isn't an option.
+  A range such as `-1 ... -9` defines only its two ends.
+- Spellings are one option if they share a label, or if their labels are stacked with no gap, or as
+  one short and one long. A negation such as `--no-color` has a row of its own.
+- An option that's defined twice, as under two subcommands, has two rows.
+- The description is the first sentence, which the table cuts to 72 columns.
+
+**Arguments and choices**
+- A required argument that a label writes once applies to its other spellings. An optional one
+  doesn't, nor does a value that's written out, as in `-p, --style=slash`.
+- An argument that the page gives no name is shown as `…`.
+- Choices come from the argument itself (`{a|b}`), or else from a sentence or a nested list in the
+  description, or else from a paragraph about an argument of that name.
+- Text that a page's own macro or string produces has the line where that was used.
+
+**The usage summary**
+- An option that the summary leaves out is reported, unless a word such as `[OPTIONS]` or `[opsi]`
+  stands for the rest.
+- Arguments are compared only where brackets or a joint make the summary clear. It may show less than
+  the definition allows, but not more.
+- `-abc` is three options if the page doesn't define it whole, and defines at least half its letters.
+
+**Input**
+- A page that isn't UTF-8 is read as Latin-1. Control codes and unknown special characters become �.
+- A file that's included by `.so` isn't read, and is named on standard error.
+- Conditions are answered as for a terminal, and those on registers or arithmetic count as false.
+- A page is refused if it unpacks to over 16 MiB, or if its strings and macros expand to over 8 MiB
+  or nest over 100 deep, since a tiny file could otherwise fill the memory.
