@@ -49,7 +49,8 @@ be incomplete, or be a list of something else. Check them against the line that'
   the lines, and the lines of choices and of arguments that only a sentence states, are only tested.
 - Of the names that were read from the summary, exactly those that the table lacks are found to be
   undefined, and exactly the options with no spelling among them are found not to be shown. Case and
-  hyphens count. Reading the summary, comparing arguments and printing the findings are only tested.
+  hyphens count. Reading the summary, splitting bundles such as `-qV`, comparing arguments and
+  printing the findings are only tested.
 
 **Tested:** all the rest. Made-up programs are written out as pages in five styles, with decoy
 examples and references, and have to read back exactly. Damaged, huge and hostile pages have to be
