@@ -17,3 +17,17 @@ test "no summary isn't the same as no disagreements" {
   expect exported(".SH NAME\nx") == `{"options":[],"disagreements":null}`
   expect exported(".SH SYNOPSIS\nx") == `{"options":[],"disagreements":[]}`
 }
+
+fn spellings_in(label: Str) -> List<Spelling> {
+  inferred = manual.read(".TH X 1\n.SH OPTIONS\n.TP\n{label}\nText.\n")
+  inferred.options.flat_map(option => exported_option(option).spellings)
+}
+
+fn on_line_4(name: Str, argument: Str, joint: Str) -> Spelling {
+  Spelling { name, line: 4, argument: Argument { name: argument, line: 4, optional: false, joint } }
+}
+
+test "the argument of grep's -C is NUM" {
+  expect spellings_in(`.BI \-C " NUM" "\fR,\fP \-" NUM "\fR,\fP \-\^\-context=" NUM`)
+    == [on_line_4("-C", "NUM", "separate"), on_line_4("--context", "NUM", "equals")]
+}

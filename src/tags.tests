@@ -53,3 +53,14 @@ test "what only looks like an option is none" {
   expect read(each("", "-", "--", "- a", "ls -l", `-\fINUM\fP`, `\(enall`)) == "none"
   expect read(`-\fINUM\fP, --lines=NUM`) == "--lines=NUM"
 }
+
+test "a form such as -NUM that's set off is neither a spelling nor part of an argument" {
+  expect read(`\fB-C\fI NUM\fR, \fB-\fINUM\fR, \fB--context=\fINUM`) == "-C NUM; --context=NUM"
+  expect read(`\fB-s\fP, \fB--signal\fP, \fB-\fISIGNAL\fP`) == "-s; --signal"
+  expect read(`-z\fIn\fP or --window=\fIn\fP or -\fIn\fP`) == "-zn; --window=n"
+}
+
+test "after only a space, or in brackets, such a form is the argument" {
+  expect read(`-perm -\fImode\fR`) == "-perm -mode"
+  expect read(`-t {\fIN\fR, -\fIN\fR}, -d \fIstart\fR-\fIend`) == "-t \{N, -N}; -d start-end"
+}
