@@ -64,3 +64,61 @@ test "after only a space, or in brackets, such a form is the argument" {
   expect read(`-perm -\fImode\fR`) == "-perm -mode"
   expect read(`-t {\fIN\fR, -\fIN\fR}, -d \fIstart\fR-\fIend`) == "-t \{N, -N}; -d start-end"
 }
+
+// The ways of typing an option that a label may list. `usage` is empty if it isn't a spelling.
+table Way | source: Str                  | usage: Str {
+  bare    | `\fB-a\fR`                   | "-a"
+  spaced  | `\fB-b\fR \fIN\fR`           | "-b N"
+  joined  | `-c\fIn\fR`                  | "-cn"
+  equals  | `\fB--dd=\fIN\fR`            | "--dd=N"
+  unnamed | `\fB--ee=\fR`                | "--ee=…"
+  maybe   | `--ff[=\fIN\fR]`             | "--ff[=N]"
+  signed  | `-perm -\fImode\fR`          | "-perm -mode"
+  number  | `-\fINUM\fR`                 | ""
+  signal  | `\fB-\fISIGNAL\fR`           | ""
+  words   | `-\fIsignal name\fR`         | ""
+  pair    | `-\fIn\fR,\fIm\fR`           | ""
+  suffix  | `-\fIn\fR[\fBk\fR, \fBm\fR]` | ""
+  setting | `--\fIkey\fR=\fIvalue\fR`    | ""
+  angled  | "-<n>"                       | ""
+}
+
+const separators: List<Text> = [
+  ", ",
+  ",",
+  "|",
+  " | ",
+  "/",
+  " / ",
+  "; ",
+  " or ",
+  ", or ",
+  " and ",
+  " to ",
+  " atau ",
+  " dan ",
+  `\fI, \fR`,
+  `\fI or \fR`,
+]
+
+test "a label gives just its spellings, each with its own argument and line" (
+  first: Way,
+  others: List<(u8, Way)>,
+) {
+  // Each way is on a source line of its own.
+  ways = [first] + others.map(((_, way)) => way)
+  source = first.source
+    + others.map(((pick, way)) => "{separators[pick % separators.size]}\\\n{way.source}").join("")
+  var expected = List<(Text, Int)>()
+  for at, way in ways {
+    if not way.usage.is_empty() { expected.push((way.usage, at + 1)) }
+  }
+
+  tag = parse(typeset(source))
+  expect (tag is none) == expected.is_empty()
+  if tag is some(found) {
+    expect found.spellings.map(each => (each.usage(), each.argument?.line else each.name.line))
+      == expected
+    expect found.remark.is_empty()
+  }
+}
