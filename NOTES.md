@@ -15,6 +15,8 @@
 4. If the usage summary shows an option that the page doesn't define, I'm told, and the summary
    never adds anything to the table.
 5. No page, however damaged, crashes the command, hangs it or sends control codes to my terminal.
+6. An argument never includes another way of typing the option, or the comma or word that sets one
+   off.
 
 ## Other rules
 **Definitions**
@@ -27,6 +29,10 @@
   to end with a colon, or be a title.
 - A dash (–) isn't taken for hyphens, since there's no telling for how many. `+x` isn't an option.
   A range such as `-1 ... -9` defines only its two ends.
+- A form such as `-NUM` is a hyphen that isn't in italics, directly before a placeholder that is, or
+  before `<n>`. Where a label starts with one, or sets one off as it does spellings (by a comma, a
+  bar, "or" and so on), the label reads as if it weren't there. After only a space, as in
+  `-perm -mode`, or inside brackets, it's the argument.
 - Spellings are one option if they share a label, or if their labels are stacked with no gap, or as
   one short and one long. A negation such as `--no-color` has a row of its own.
 - An option that's defined twice, as under two subcommands, has two rows.

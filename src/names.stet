@@ -33,6 +33,13 @@ pub fn name_end(text: [Glyph], start: Size) -> Size? {
   end
 }
 
+// Whether a form such as -NUM or -<n> starts here, which has a placeholder where a name would be.
+pub fn starts_form(text: [Glyph], start: Size) -> Bool {
+  if char_at(text, start) != '-' or text[start].font == :italic { return false }
+  first = text[start..].first_where(glyph => glyph.char != '-') else return false
+  first.char == '<' or (first.font == :italic and first.char is not ' ' | ',' | '|' | '/' | ';')
+}
+
 // Such as the question mark of -?.
 fn is_symbol_option(text: [Glyph], at: Int) -> Bool {
   if char_at(text, at) == '?' { return true }

@@ -3,7 +3,7 @@ import ./glyphs {
   Glyph, Quote, char_at, find_outside_brackets, has_char, has_text_at, inside, is_alphanumeric,
   is_capitals, text_of, trimmed,
 }
-import ./names { name_end }
+import ./names { name_end, starts_form }
 
 // How an argument is typed: -o FILE, --output=FILE or -oFILE.
 pub table Joint | symbol: Str {
@@ -31,8 +31,10 @@ pub data Tag { spellings: List<Spelling>, remark: List<Glyph>, has_colon: Bool }
 // Returns none unless the text starts with an option.
 pub fn parse(label: [Glyph]) -> Tag? {
   whole = unquoted(label)
+  if char_at(whole, 0) != '-' { return none }
   size = find_outside_brackets(whole, 0, at => ends_label(whole, at)) else whole.size
-  text = whole[..size]
+  positions = outside_later_forms(whole[..size])
+  text = positions.map(at => whole[at])
   remark = trimmed(whole[min(size + 2, whole.size)..])
   var tag = Tag { spellings: [], remark, has_colon: size < whole.size }
   var start = try first_name(text)
@@ -51,7 +53,8 @@ pub fn parse(label: [Glyph]) -> Tag? {
     // An option that comes after prose, as in "-a same as -b", is only mentioned.
     prose = trimmed(rest[size_of_argument..])
     if not prose.is_empty() and not is_aside(prose) {
-      return Tag { ..tag, remark: trimmed(whole[end + size_of_argument..]), has_colon: false }
+      start_of_prose = positions[end + size_of_argument]
+      return Tag { ..tag, remark: trimmed(whole[start_of_prose..]), has_colon: false }
     }
 
     start = next else return tag
@@ -69,17 +72,57 @@ fn ends_label(text: [Glyph], at: Int) -> Bool {
   has_text_at(text, at, " - ") or has_text_at(text, at, " — ") or has_text_at(text, at, " – ")
 }
 
-// Skips a first word that has a hyphen and no name, as in "-NUM, --lines=NUM".
+// Returns the positions that are left without each form such as -NUM that's set off from what's
+// before it, and without its separator. After only a space, as in "-perm -mode", it's an argument.
+fn outside_later_forms(text: [Glyph]) -> List<Int> {
+  var positions = List<Int>(), start = 0
+  while find_outside_brackets(text, start, at => is_set_off_form(text, at)) is some(form) {
+    for at in start..without_separator(text[..form]).size { positions.push(at) }
+    start = form_end(text, form)
+  }
+
+  for at in start..text.size { positions.push(at) }
+  positions
+}
+
+fn is_set_off_form(text: [Glyph], at: Int) -> Bool {
+  if at == 0 or not is_later_form(text, at) { return false }
+  separator = text[without_separator(text[..at]).size..at]
+  not trimmed(separator).is_empty() or has_text_at(text, at - 5, " ... ")
+}
+
+// A form is one word, unless its placeholder has spaces.
+fn form_end(text: [Glyph], start: Int) -> Int {
+  end = find_outside_brackets(text, start + 1, at => {
+    is_in_italics = text[at].font == :italic and text.get(at + 1)?.font == :italic
+    (text[at].char == ' ' and not is_in_italics)
+      or is_later_name(text, at)
+      or is_later_form(text, at)
+  })
+
+  start + without_separator(text[start..end else text.size]).size
+}
+
+// Skips a first word that has a hyphen and no name, as in "-NUM or --lines=NUM" and "-, --stdin".
 fn first_name(text: [Glyph]) -> Size? {
   if name_end(text, 0) is not none { return 0 }
+  if starts_form(text, 0) {
+    end = form_end(text, 0)
+    next = find_outside_brackets(text, end, at => is_later_name(text, at))
+    if next is some(at) and without_separator(text[end..at]).is_empty() { return at }
+  }
+
   space = try text.find_where(glyph => glyph.char == ' ')
   if text[0].char != '-' or char_at(text, space - 1) != ',' { return none }
   if name_end(text, space + 1) is none { none } else { space + 1 }
 }
 
 fn is_later_name(text: [Glyph], at: Int) -> Bool {
-  char_at(text, at - 1) is ' ' | ',' | '|' | '/' and name_end(text, at) is not none
+  follows_gap(text, at) and name_end(text, at) is not none
 }
+
+fn is_later_form(text: [Glyph], at: Int) -> Bool { follows_gap(text, at) and starts_form(text, at) }
+fn follows_gap(text: [Glyph], at: Int) -> Bool { char_at(text, at - 1) is ' ' | ',' | '|' | '/' }
 
 fn without_separator(text: [Glyph]) -> [Glyph] {
   size = size_without_punctuation(text)

@@ -122,3 +122,19 @@ test "a label gives just its spellings, each with its own argument and line" (
     expect found.remark.is_empty()
   }
 }
+
+test "what's around a form reads as it would with no form" {
+  expect read(`-a, -\fIN\fR \fIfile\fR`) == "-a file"
+  expect read(`-a (old), -\fIN\fR, --all`) == "-a; --all"
+  expect read(`-a, -\fIN\fR (old), --all`) == "-a; --all"
+  expect read(`-a, -\fIN\fR: keep, or -\fIN\fR`) == "-a // keep, or -N"
+  expect read(`-a, -\fIN\fR is like -b or -\fIM\fR`) == "-a // is like -b or -M"
+  expect read(`-1 ... -\fIN\fR`) == "-1"
+  expect read(`-\fIN\fR --lines=N`) == "--lines=N"
+  expect read(`-\fIN\fR implies -x`) == "none"
+}
+
+test "a lone hyphen isn't a form, and nor is one in italics" {
+  expect read(`-f FILE|-\fI \fR, \fI-N\fR`) == "-f FILE|-; -N"
+  expect read("-, --stdin") == "--stdin"
+}

@@ -29,6 +29,9 @@ for page in [
     OPTIONS + ".TP\n" + numbered("--o#, "),
     OPTIONS + ".TP\n" + numbered("--o#, ") + "--last=" + "X" * 100,
     OPTIONS + ".TP\n-a " + "b " * N,
+    OPTIONS + ".TP\n-a" + ", -\\fIN\\fR" * N,
+    OPTIONS + ".TP\n-a" + " -\\fIN\\fR" * N,
+    OPTIONS + ".TP\n-\\fI" + "n, " * N + "\\fR-a",
     OPTIONS + ".TP\n" + "-" * N * 10,
     OPTIONS + numbered(".TQ\n--o#\n"),
     OPTIONS + numbered(".RS\n.TP\n--o#\n"),
