@@ -31,3 +31,12 @@ test "the argument of grep's -C is NUM" {
   expect spellings_in(`.BI \-C " NUM" "\fR,\fP \-" NUM "\fR,\fP \-\^\-context=" NUM`)
     == [on_line_4("-C", "NUM", "separate"), on_line_4("--context", "NUM", "equals")]
 }
+
+test "tar's -N needs a DATE" {
+  expect spellings_in(`\fB\-N\fR, \fB\-\-newer\fR=\fIDATE\fR, \fB\-\-after\-date\fR=\fIDATE\fR`)
+    == [
+      on_line_4("-N", "DATE", "separate"),
+      on_line_4("--newer", "DATE", "equals"),
+      on_line_4("--after-date", "DATE", "equals"),
+    ]
+}
