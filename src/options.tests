@@ -75,3 +75,52 @@ test "a description may say that there's an argument" {
   denial = each("Takes no argument.", "It never takes an argument.", "Tidak memerlukan argumen.")
   expect stated(denial) == ("-a", none)
 }
+
+// A spelling in a made-up label, where each # becomes its position. `lends` is the name that a
+// short spelling may take from it.
+table Part | source: Str        | is_long: Bool | lends: Str? {
+  bare     | "-a"               | false         | none
+  own      | `-b \fIOWN#\fR`    | false         | none
+  maybe    | `-c[\fIOWN#\fR]`   | false         | none
+  equals   | `--k#=\fIA#\fR`    | true          | "A#"
+  spaced   | `--k# \fIA#\fR`    | true          | "A#"
+  single   | `-kk# \fIA#\fR`    | true          | "A#"
+  unnamed  | "--k#="            | true          | ""
+  value    | `--style=\fBv#\fR` | true          | none
+}
+
+test "a bare short spelling takes the next long one's argument if all the long ones need one" (
+  before: List<Part>,
+  after: List<Part>,
+  needs_none: u8?,
+) {
+  // There's always a long spelling. Each spelling is on a line of its own, from line 2 on.
+  parts = before + [Part.bare, :equals] + after
+  var sources = List<Text>()
+  for at, part in parts { sources.push(part.source.replace("#", "{at}")) }
+  if needs_none is some(pick) {
+    sources.push(["--other", "--other[=X]", "--no-last"][pick % 3])
+    sources.push("--last=X")
+  }
+
+  found = options_in(".TP\n{sources.join(", \\\n")}\nText.\n.TP\n--style=WORD\nText.")[0].spellings
+  for at, part in parts {
+    argument = found[at].argument
+    if part != :bare {
+      expect argument?.line == at + 2
+      continue
+    }
+
+    next = parts[at..].find_where(each => each.is_long).map(offset => at + offset)
+    lender = next else parts.find_last_where(each => each.is_long) else panic("there's a long one")
+    if needs_none is none and parts[lender].lends is some(name) {
+      expect argument is some(taken)
+        and text_of(taken.written) == name.replace("#", "{lender}")
+        and taken.line == lender + 2
+        and taken.joint == :separate
+        and not taken.is_optional
+    } else {
+      expect argument is none
+    }
+  }
+}
