@@ -17,6 +17,8 @@
 5. No page, however damaged, crashes the command, hangs it or sends control codes to my terminal.
 6. An argument never includes another way of typing the option, or the comma or word that sets one
    off.
+7. A short spelling is never shown as taking nothing when all the long ones in its label need an
+   argument that I have to supply.
 
 ## Other rules
 **Definitions**
@@ -39,8 +41,12 @@
 - The description is the first sentence, which the table cuts to 72 columns.
 
 **Arguments and choices**
-- A required argument that a label writes once applies to its other spellings. An optional one
-  doesn't, nor does a value that's written out, as in `-p, --style=slash`.
+- A required argument that a label writes once applies to its other spellings.
+- If every long spelling in a label has a required argument, a one-letter spelling that shows none
+  takes that of the next long one in its row, or of the last if none follows. It has that name and
+  line, and is typed as a separate word. A negation counts among the label's long spellings.
+- An optional argument isn't shared, nor is a value that's written out, as in `-p, --style=slash`.
+  Nothing is shared between stacked labels.
 - An argument that the page gives no name is shown as `…`.
 - Choices come from the argument itself (`{a|b}`), or else from a sentence or a nested list in the
   description, or else from a paragraph about an argument of that name.

@@ -89,15 +89,13 @@ fn by_name(table: [Option]) -> Map<Text, Defined> {
     for spelling in option.spellings {
       edit entry = defined.get_or_insert(spelling.name.text, Defined { first: spelling })
       if spelling.argument is not none { entry.may_have_argument = true }
-      if may_lack_argument(spelling) { entry.may_lack_argument = true }
+      if spelling.may_lack_argument() { entry.may_lack_argument = true }
       if not option.choices.is_empty() { entry.rows_with_choices.add(row) }
     }
   }
 
   defined
 }
-
-fn may_lack_argument(spelling: Spelling) -> Bool { spelling.argument?.is_optional else true }
 
 // This is only for suggesting what was meant. Spellings that differ at all are different options.
 fn loosely(name: Str) -> Text { name.trim_start_chars("-").lower_ascii() }
@@ -155,7 +153,7 @@ fn differences(
 // A summary may show less than the definition allows, but not more.
 fn allows(definition: Defined, shown: Spelling) -> Bool {
   (shown.argument is none or definition.may_have_argument)
-    and (not may_lack_argument(shown) or definition.may_lack_argument)
+    and (not shown.may_lack_argument() or definition.may_lack_argument)
 }
 
 fn rows_by_choice(table: [Option]) -> Map<Text, Set<Size>> {

@@ -41,8 +41,8 @@ fn options_of(definition: Definition) -> List<Option> {
   var plain = List<Spelling>(), negated = List<Spelling>()
   for tag in definition.tags {
     is_negation = negations(tag.spellings, all)
-    plain.append(sharing_argument(picked(tag.spellings, is_negation, false)))
-    negated.append(sharing_argument(picked(tag.spellings, is_negation, true)))
+    plain.append(sharing_argument(picked(tag.spellings, is_negation, false), tag.spellings))
+    negated.append(sharing_argument(picked(tag.spellings, is_negation, true), tag.spellings))
   }
 
   if negated.is_empty() { return [described(plain, definition.body)] }
@@ -128,9 +128,37 @@ fn picked(spellings: [Spelling], marks: [Bool], wanted: Bool) -> List<Spelling> 
   found
 }
 
-// In "-o, --output=FILE", the argument is written once for both. One that's optional isn't shared,
-// since in "-F, --classify[=WHEN]" the short spelling often takes none.
-fn sharing_argument(spellings: [Spelling]) -> List<Spelling> {
+// `row` is those of the label's spellings that are one option. An argument that's optional isn't
+// shared, since in "-F, --classify[=WHEN]" the short spelling often takes none.
+fn sharing_argument(row: [Spelling], label: [Spelling]) -> List<Spelling> {
+  longs_need_one = label.all(each => is_short(each.name.text) or not each.may_lack_argument())
+  if longs_need_one and row.any(each => not is_short(each.name.text)) {
+    sharing_long_arguments(row)
+  } else {
+    sharing_only_argument(row)
+  }
+}
+
+// In "-S, --since=FROM, -U, --until=TO", a short spelling goes with the long one after it, or with
+// the last if there's none.
+fn sharing_long_arguments(spellings: [Spelling]) -> List<Spelling> {
+  var long =
+    spellings.find_last_where(each => not is_short(each.name.text)) else panic("there's one")
+  var shared = copy spellings
+  for at, spelling in reverse spellings {
+    if not is_short(spelling.name.text) { long = at }
+    if spelling.argument is none
+        and spellings[long].argument is some(argument)
+        and not argument.is_fixed {
+      shared[at].argument = Argument { ..argument, joint: :separate }
+    }
+  }
+
+  shared
+}
+
+// In "-o, --out, --output=FILE", the argument is written once for all.
+fn sharing_only_argument(spellings: [Spelling]) -> List<Spelling> {
   [carrier] = spellings.filter(spelling => spelling.argument is not none)[..] else return spellings
   argument = carrier.argument else panic("it has one")
   is_shared = not argument.is_optional

@@ -21,6 +21,11 @@ test "but not if it's optional, or the label shows the option without it" {
   expect rows("-c, --check, --check=MODE") == "-c, --check, --check=MODE"
 }
 
+test "a short spelling takes an argument that has no name, and only from its own row" {
+  expect rows("-S, --since=, -U, --until=") == "-S …, --since=…, -U …, --until=…"
+  expect rows("--tag=A, --no-tag=B, -n, --label=C") == "--tag=A, --label=C; --no-tag=B, -n B"
+}
+
 test "a negation has a row of its own, and doesn't get the argument" {
   expect rows("-s, --sign=KEY, --no-sign") == "-s KEY, --sign=KEY; --no-sign"
   expect rows("-v, --verify, -n, --no-verify") == "-v, --verify; -n, --no-verify"
@@ -99,8 +104,8 @@ test "a bare short spelling takes the next long one's argument if all the long o
   var sources = List<Text>()
   for at, part in parts { sources.push(part.source.replace("#", "{at}")) }
   if needs_none is some(pick) {
-    sources.push(["--other", "--other[=X]", "--no-last"][pick % 3])
     sources.push("--last=X")
+    sources.push(["--other", "--other[=X]", "--no-last"][pick % 3])
   }
 
   found = options_in(".TP\n{sources.join(", \\\n")}\nText.\n.TP\n--style=WORD\nText.")[0].spellings

@@ -216,6 +216,8 @@ fn is_all_in_square_brackets(text: [Glyph]) -> Bool {
     and find_outside_brackets(text, 0, at => text[at].char is not '[' | ' ' | '.') is none
 }
 
+pub fn Spelling.may_lack_argument(self) -> Bool { @argument?.is_optional else true }
+
 // Returns the spelling as it's typed, such as "--color[=WHEN]".
 pub fn Spelling.usage(self) -> Text {
   argument = @argument else return @name.text

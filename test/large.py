@@ -28,6 +28,7 @@ assert table.endswith("No disagreements with the usage summary.\n")
 for page in [
     OPTIONS + ".TP\n" + numbered("--o#, "),
     OPTIONS + ".TP\n" + numbered("--o#, ") + "--last=" + "X" * 100,
+    OPTIONS + ".TP\n" + "-a, " * N + numbered("--o#=X, ") + "-b, " * N,
     OPTIONS + ".TP\n-a " + "b " * N,
     OPTIONS + ".TP\n-a" + ", -\\fIN\\fR" * N,
     OPTIONS + ".TP\n-a" + " -\\fIN\\fR" * N,
