@@ -40,6 +40,16 @@ test "the second of two opposites isn't given the first's description" {
     == ["Use color.", "The opposite of --color."]
 }
 
+test "the first of two opposites has the description, whatever arguments they share" {
+  short = each("", "-x, ", "-x A, ", "-x, -y, ")
+  argument = each("", "=A", "[=A]")
+  (first, second) = each(("--", "--no-"), ("--no-", "--"))
+  longs = each("#tag{argument}", "#label{argument}, #tag{argument}")
+  label = "{short}{longs.replace("#", first)}, {longs.replace("#", second)}"
+  expect options_in(".TP\n{label}\nText.").map(option => option.description)
+    == ["Text.", "The opposite of {first}tag."]
+}
+
 test "the description is the first sentence" {
   expect options_in(".TP\n-a\nShow all,  e.g. dot\nfiles.  Slow.")[0].description
     == "Show all, e.g. dot files."
