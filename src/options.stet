@@ -48,7 +48,7 @@ fn options_of(definition: Definition) -> List<Option> {
   if negated.is_empty() { return [described(plain, definition.body)] }
 
   // The description is about whichever comes first.
-  if negated[0] == definition.tags[0].spellings[0] {
+  if negated[0].name == definition.tags[0].spellings[0].name {
     return [described(negated, definition.body), opposite(plain, of: negated)]
   }
 
