@@ -47,6 +47,11 @@ be incomplete, or be a list of something else. Check them against the line that'
   forms such as `--[no-]color`. Where it ends, and decoding the page's escapes, are only tested.
 - An argument in a label gets the line that was recorded for its name's first character. Counting
   the lines, and the lines of choices and of arguments that only a sentence states, are only tested.
+- Sharing an argument within a label changes no name, and no argument that a spelling shows. A
+  shared argument has the name and the line of one in its row. If all the label's long spellings
+  need an argument to be supplied, nothing in a row with one of them is left without. Splitting a
+  label into rows, telling a written-out value from a name, which long spelling's argument is taken,
+  and keeping forms such as `-NUM` out of arguments are only tested.
 - Of the names that were read from the summary, exactly those that the table lacks are found to be
   undefined, and exactly the options with no spelling among them are found not to be shown. Case and
   hyphens count. Reading the summary, splitting bundles such as `-qV`, comparing arguments and

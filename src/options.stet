@@ -131,6 +131,26 @@ fn picked(spellings: [Spelling], marks: [Bool], wanted: Bool) -> List<Spelling> 
 // `row` is those of the label's spellings that are one option. An argument that's optional isn't
 // shared, since in "-F, --classify[=WHEN]" the short spelling often takes none.
 fn sharing_argument(row: [Spelling], label: [Spelling]) -> List<Spelling> {
+  // Sharing changes no name, and no argument that a spelling shows.
+  claim result.size == row.size
+  claim every at in 0..row.size {
+    result[at].name == row[at].name and (row[at].argument is none or result[at] == row[at])
+  }
+
+  // Each argument has the name and the line of one that the row shows.
+  claim every spelling in result {
+    if spelling.argument is some(argument) {
+      any source in row { shows(source, argument) }
+    }
+  }
+
+  // Nothing is left with no argument if all the long spellings need one to be supplied.
+  claim if (every each in label { is_short(each.name.text) or needs_supplying(each) })
+      and (every each in row { label.has(each) })
+      and (any each in row { not is_short(each.name.text) }) {
+    every spelling in result { spelling.argument is not none }
+  }
+
   longs_need_one = label.all(each => is_short(each.name.text) or not each.may_lack_argument())
   if longs_need_one and row.any(each => not is_short(each.name.text)) {
     sharing_long_arguments(row)
@@ -139,13 +159,28 @@ fn sharing_argument(row: [Spelling], label: [Spelling]) -> List<Spelling> {
   }
 }
 
+spec fn shows(spelling: Spelling, argument: Argument) -> Bool {
+  spelling.argument is some(own) and own.written == argument.written and own.line == argument.line
+}
+
+spec fn needs_supplying(spelling: Spelling) -> Bool {
+  spelling.argument is some(argument) and not argument.is_optional and not argument.is_fixed
+}
+
 // In "-S, --since=FROM, -U, --until=TO", a short spelling goes with the long one after it, or with
 // the last if there's none.
 fn sharing_long_arguments(spellings: [Spelling]) -> List<Spelling> {
+  claim result.size == spellings.size
+  claim if every each in spellings { is_short(each.name.text) or needs_supplying(each) } {
+    every at in 0..result.size { result[at].argument is not none }
+  }
+
   var long =
     spellings.find_last_where(each => not is_short(each.name.text)) else panic("there's one")
   var shared = copy spellings
   for at, spelling in reverse spellings {
+    invariant 0 <= long < spellings.size and not is_short(spellings[long].name.text)
+
     if not is_short(spelling.name.text) { long = at }
     if spelling.argument is none
         and spellings[long].argument is some(argument)
