@@ -1,12 +1,11 @@
 # Notes
 
 ## Open questions
-- **Does "arguments" include operands,** such as the FILE in `ls [OPTION]... [FILE]...`? We took it
-  to mean the arguments of options, since the result is an option table.
-- **Are BSD's mdoc macros (`.Dd`, `.Fl`) among "the common man macros"?** We took those to be the
-  ones of man(7). An mdoc page is refused with a message, and never given an empty table.
-- **Which languages are the pages in?** We assumed English and Indonesian, even mixed in one page.
-  Headings and wording in other languages aren't recognized, so an examples section isn't either.
+- **Is a name in square brackets another spelling,** as in heaptrack_print's `-f [ --file ] arg` and
+  dmsetup's `-v|--verbose [-v|--verbose]`? Brackets are read as an argument's, so these labels break
+  rule 6. Reading a spelling there would change which spellings make up a row.
+- **Should stacked labels share an argument,** as gpg's `--recipient name` above `-r` would need? We
+  took each to be a label of its own, so that `-r` is shown as taking nothing.
 
 ## Rules that must always hold
 1. An option that's mentioned only in an example or a cross-reference is never in my table.
@@ -41,6 +40,7 @@
 - The description is the first sentence, which the table cuts to 72 columns.
 
 **Arguments and choices**
+- Only the arguments of options are listed, and not operands such as the FILE in `ls [FILE]...`.
 - A required argument that a label writes once applies to its other spellings.
 - If every long spelling in a label has a required argument, a one-letter spelling that shows none
   takes that of the next long one in its row, or of the last if none follows. It has that name and
@@ -60,6 +60,7 @@
 - `-abc` is three options if the page doesn't define it whole, and defines at least half its letters.
 
 **Input**
+- A page that's written with BSD's mdoc macros is refused with a message.
 - A page that isn't UTF-8 is read as Latin-1. Control codes and unknown special characters become �.
 - A file that's included by `.so` isn't read, and is named on standard error.
 - Conditions are answered as for a terminal, and those on registers or arithmetic count as false.

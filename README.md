@@ -40,6 +40,9 @@ only the one file, and writes none. NOTES.md has the rules that it infers by.
 Inference is a guess from how pages are usually written. Choices are the least sure part: a list may
 be incomplete, or be a list of something else. Check them against the line that's given.
 
+Pages have to be in English or Indonesian. Example sections in other languages aren't recognized, so
+an option that's only mentioned in one may be listed.
+
 **Proved**
 - Once a heading is recognized as one of examples or references, nothing under it is passed on to the
   search for definitions. Recognizing headings, and examples under a lead-in, is only tested.
