@@ -55,3 +55,16 @@ test "prose, code and references to other pages define nothing" {
   )
   expect defined(page) == ""
 }
+
+test "a label in unfilled text or a table defines nothing, and the next one outside it does" {
+  (open, close) = each(
+    (".EX", ".EE"),
+    (".nf", ".fi"),
+    (".TS", ".TE"),
+    (".EX\n.nf\na\n.fi", ".EE"),
+    (".TS\n.nf\na\n.fi", ".TE"),
+    (".EX", ".SH MORE"),
+  )
+  label = each(".TP\n-z", ".TQ\n-z", ".IP -z", ".HP\n-z\n.IP", ".IP \\(bu\n\\fB-z\\fR:")
+  expect defined("{open}\n{label}\nx\n{close}\n.TP\n-a\nall") == "-a: all"
+}

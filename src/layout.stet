@@ -33,6 +33,8 @@ type Layout {
   is_open: Bool = false,
   is_hanging: Bool = false,
   is_filling: Bool = true,
+  // Whether an `.EX` or a `.TS` is open, which a `.fi` inside it doesn't end.
+  is_in_display: Bool = false,
   has_spacing: Bool = true,
 }
 
@@ -55,6 +57,7 @@ fn Layout.run(edit self, name: Str, arguments: [List<Glyph>]) {
     "SH" | "SS" => {
       @end_section()
       @is_filling = true
+      @is_in_display = false
       @start_paragraph(if name == "SH" { :heading } else { :subheading })
       @add_text(spaced(arguments))
     }
@@ -89,6 +92,7 @@ fn Layout.run(edit self, name: Str, arguments: [List<Glyph>]) {
     "PD" => @has_spacing = not is_zero(first)
     "nf" | "EX" | "TS" | "fi" | "EE" | "TE" => {
       @is_filling = name is "fi" | "EE" | "TE"
+      if name is not "nf" | "fi" { @is_in_display = not @is_filling }
       @break_line(@indent)
     }
     "in" => @break_line(if first.starts_with("+") { @indent + 1 } else { max(@indent - 1, 0) })
@@ -159,12 +163,14 @@ fn Layout.add_text(edit self, line: [Glyph]) {
     return @add_text(text[1..])
   }
 
-  kind: Kind = if @next_kind is :prose | :item and not @is_filling { :display } else { @next_kind }
+  is_unfilled = @is_in_display or not @is_filling
+  is_heading = @next_kind is :heading | :subheading
+  kind: Kind = if is_unfilled and not is_heading { :display } else { @next_kind }
   @page.blocks.push(Block { kind, level: @margin + @indent, is_tight: @is_tight, text })
   @is_open = kind is :prose | :item or (kind == :tag and @is_hanging)
   @is_tight = true
+  if @next_kind == :tag { @indent = 1 }
   @next_kind = :prose
-  if kind == :tag { @indent = 1 }
 }
 
 fn starts_with_bullet(text: [Glyph], kind: Kind) -> Bool {

@@ -18,6 +18,8 @@ type Takes = nothing | required | optional | listed | nested
 table Decoy     | before: Str                   | after: Str {
   prose         | ".PP\nSee also the option"    | "of other(1)."
   code          | ".PP\n.nf"                    | ".RS\ntext\n.RE\n.fi"
+  example       | ".EX\n.TP"                    | "text\n.EE"
+  tabular       | ".TS\n.TP"                    | "text\n.TE"
   lead_in       | ".PP\nFor example:\n.RS\n.TP" | "text\n.RE"
   level_lead_in | ".PP\nMisalnya:\n.TP"         | "text\n.PP\nmore"
   subsection    | ".SS Examples\n.TP"           | "text\n.SS More"
