@@ -64,5 +64,5 @@
 - A page that isn't UTF-8 is read as Latin-1. Control codes and unknown special characters become �.
 - A file that's included by `.so` isn't read, and is named on standard error.
 - Conditions are answered as for a terminal, and those on registers or arithmetic count as false.
-- A page is refused if it unpacks to over 16 MiB, or if its strings and macros expand to over 8 MiB
-  or nest over 100 deep, since a tiny file could otherwise fill the memory.
+- A page is refused if it's over 16 MiB, packed or unpacked, or if its strings and macros expand to
+  over 8 MiB or nest over 100 deep, since a file could otherwise fill the memory.

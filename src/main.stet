@@ -23,7 +23,11 @@ const output_lost: u8 = 3
 fn main() -> u8 {
   arguments = cli.read<Arguments>("manopts") catch e { return cli.report(e) }
   name = arguments.page?.text() else "-"
-  bytes = io.reader_or_stdin(arguments.page?.path()).read_all() catch e {
+  bytes = io.reader_or_stdin(arguments.page?.path()).read_all(manual.max_page_mib << 20) catch e {
+    if e.reason is :too_large {
+      return complain(refused, "{name}: it's larger than {manual.max_page_mib} MiB")
+    }
+
     return complain(unreadable, e.unquoted())
   }
 

@@ -18,7 +18,7 @@ pub type Refusal = bad_gzip | runaway | mdoc | redirect(Text) | no_sections
 
 pub fn Refusal.message(self) -> Text {
   match self {
-    :bad_gzip => "it's compressed, but is damaged or unpacks to over {max_unpacked_mib} MiB"
+    :bad_gzip => "it's compressed, but is damaged or unpacks to over {max_page_mib} MiB"
     :runaway => "its strings or macros expand without end"
     :mdoc => "it's written with the mdoc macros, and only the man macros can be read"
     :redirect(target) => "it only points to {target}, so read that page"
@@ -45,12 +45,12 @@ pub fn read(bytes: [u8]) -> Manual {
   Manual { options: defined, disagreements, unread_includes: page.includes }
 }
 
-// A small file can unpack to more than the memory holds. The largest real pages are about 1 MiB.
-const max_unpacked_mib = 16
+// This applies both before and after unpacking. The largest real pages are about 1 MiB.
+pub const max_page_mib = 16
 
 fn unpack(bytes: [u8]) -> List<u8> {
   if bytes is not [0x1f, 0x8b, ..] { return bytes }
-  gzip.decompress(bytes, max_output: max_unpacked_mib << 20) catch _ { fail Refusal.bad_gzip }
+  gzip.decompress(bytes, max_output: max_page_mib << 20) catch _ { fail Refusal.bad_gzip }
 }
 
 // Older pages are in Latin-1.

@@ -58,7 +58,8 @@ for page in [
 doubling = "".join(f".ds s{level + 1} \\*[s{level}]\\*[s{level}]\n" for level in range(60))
 run(".ds s0 x\n" + doubling + ".SH \\*[s60]\n", exit_code=1)
 
-# The largest page that may be gzipped, and one that's a byte larger.
+# The largest page, and one that's a byte larger.
 largest = (DEFINITION + "Some words. " * 1_500_000).encode()[:16 << 20]
-assert "Some words." in run(gzip.compress(largest))
-run(gzip.compress(largest + b"x"), exit_code=1)
+for pack in [bytes, gzip.compress]:
+    assert "Some words." in run(pack(largest))
+    run(pack(largest + b"x"), exit_code=1)

@@ -25,6 +25,9 @@ expect_text out '   3  -o FILE, --output=FILE  required, line 3  write there'
 expect_exit 1 "$PROGRAM" /dev/null
 expect_text err 'no .SH heading'
 
+yes .PP | expect_exit 1 "$PROGRAM"
+expect_text err 'larger than 16 MiB'
+
 expect_exit 2 "$PROGRAM" missing
 expect_text err 'no such file or folder'
 
