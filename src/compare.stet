@@ -1,4 +1,5 @@
 // Compares the usage summary with the options that the page defines.
+import ./budget { Budget }
 import ./choices
 import ./glyphs { Quote }
 import ./names { is_short }
@@ -20,16 +21,19 @@ data Defined {
   rows_with_choices: Set<Size> = Set(),
 }
 
-pub fn disagreements(summary: Summary, table: [Option]) -> List<Disagreement> {
+pub fn disagreements(summary: Summary, table: [Option], edit budget: Budget) -> List<Disagreement> {
   defined = by_name(table)
   mentions = summary.mentions.flat_map(mention => unbundled(mention, defined))
   shown = mentions.map(mention => mention.name)
   similar = Map.of(defined.values(), each => (loosely(each.first.name.text), each.first.name))
-  var found = undefined(shown, table).map(name => {
-    Disagreement.undefined(name, copy similar.get(loosely(name.text)))
-  })
+  var found = List<Disagreement>()
+  for name in undefined(shown, table) {
+    meant = similar.get(loosely(name.text))
+    budget.spend(name.text.size + (meant?.text.size else 0))
+    found.push(:undefined(name, copy meant))
+  }
 
-  found.append(differences(mentions, defined, table))
+  found.append(differences(mentions, defined, table, edit budget))
   if not summary.has_catch_all {
     found.append(
       not_shown(shown, table).map(option => Disagreement.not_shown(option.spellings[0].name))
@@ -127,6 +131,7 @@ fn differences(
   mentions: [Mention],
   defined: Map<Text, Defined>,
   table: [Option],
+  edit budget: Budget,
 ) -> List<Disagreement> {
   listing = rows_by_choice(table)
   var found = List<Disagreement>(), seen = Set<Text>()
@@ -141,8 +146,12 @@ fn differences(
     if seen.has(shown.usage()) { continue }
     seen.add(shown.usage())
     if allows(definition, shown) {
-      found.append(unlisted_choices(shown, definition, listing))
+      for choice in unlisted_choices(shown, definition, listing) {
+        budget.spend(shown.name.text.size + choice.text.size)
+        found.push(:choice(shown.name.text, choice))
+      }
     } else {
+      budget.spend(shown.size() + definition.first.size())
       found.push(:argument(shown, definition.first))
     }
   }
@@ -169,15 +178,13 @@ fn unlisted_choices(
   shown: Spelling,
   definition: Defined,
   listing: Map<Text, Set<Size>>,
-) -> List<Disagreement> {
+) -> List<Quote> {
   argument = shown.argument else return []
   if definition.rows_with_choices.is_empty() { return [] }
-  choices.in_argument(argument.written)
-    .filter(
-      choice => not (listing.get(choice.text) is some(rows)
-        and overlap(rows, definition.rows_with_choices))
-    )
-    .map(choice => Disagreement.choice(shown.name.text, choice))
+  choices.in_argument(argument.written).filter(
+    choice => not (listing.get(choice.text) is some(rows)
+      and overlap(rows, definition.rows_with_choices))
+  )
 }
 
 // Either set may be huge, so this goes through the smaller.

@@ -1,8 +1,9 @@
 // Reads a whole page, from its bytes to all that's inferred from it.
 import gzip
+import ./budget { Budget, TooManyFindings }
 import ./compare { Disagreement }
 import ./escapes { Runaway }
-import ./layout { Include }
+import ./layout { Include, Page }
 import ./options { Option }
 import ./parts
 import ./summary
@@ -14,12 +15,13 @@ pub data Manual {
   unread_includes: List<Include>,
 }
 
-pub type Refusal = bad_gzip | runaway | mdoc | redirect(Text) | no_sections
+pub type Refusal = bad_gzip | runaway | too_many_findings | mdoc | redirect(Text) | no_sections
 
 pub fn Refusal.message(self) -> Text {
   match self {
     :bad_gzip => "it's compressed, but is damaged or unpacks to over {max_page_mib} MiB"
     :runaway => "its strings or macros expand without end"
+    :too_many_findings => "its findings would be far larger than any real page's"
     :mdoc => "it's written with the mdoc macros, and only the man macros can be read"
     :redirect(target) => "it only points to {target}, so read that page"
     :no_sections => "it has no .SH heading, so it isn't the source of a manual page"
@@ -34,12 +36,17 @@ pub fn read(bytes: [u8]) -> Manual {
     fail Refusal.no_sections
   }
 
+  infer(page) catch TooManyFindings(_) { fail Refusal.too_many_findings }
+}
+
+fn infer(page: Page) -> Manual {
   split = parts.split(page.blocks)
-  defined = options.infer(split.body)
+  var budget = Budget.new()
+  defined = options.infer(split.body, edit budget)
   disagreements = if split.summary.is_empty() {
     none
   } else {
-    compare.disagreements(summary.read(split.summary), defined)
+    compare.disagreements(summary.read(split.summary), defined, edit budget)
   }
 
   Manual { options: defined, disagreements, unread_includes: page.includes }

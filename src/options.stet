@@ -1,4 +1,5 @@
 // Turns definitions into the rows of the option table.
+import ./budget { Budget }
 import ./choices
 import ./definitions { Definition }
 import ./fixed
@@ -12,15 +13,18 @@ import ./wording { sentences }
 
 pub data Option { spellings: List<Spelling>, description: Text, choices: List<Quote> = [] }
 
-pub fn infer(body: [Block]) -> List<Option> {
+pub fn infer(body: [Block], edit budget: Budget) -> List<Option> {
   var defined = definitions.find(body)
   fixed.mark(edit defined)
-  var found = defined.flat_map(definition => options_of(definition))
+  var found = List<Option>()
+  for definition in defined { found.append(options_of(definition, edit budget)) }
   shared = phrases.for_shared_arguments(body)
   for edit option in found {
     if option.choices.is_empty() and shared.get(argument_name(option.spellings)) is some(listed) {
-      option.choices = without_repeats(listed)
+      option.choices = listed
     }
+
+    for choice in option.choices { budget.spend(choice.text.size) }
   }
 
   found
@@ -32,7 +36,7 @@ fn argument_name(spellings: [Spelling]) -> Text {
 }
 
 // A negation such as --no-color is described with --color, but isn't another way to spell it.
-fn options_of(definition: Definition) -> List<Option> {
+fn options_of(definition: Definition, edit budget: Budget) -> List<Option> {
   var all = Set<Text>()
   for tag in definition.tags {
     all.extend(tag.spellings.map(spelling => spelling.name.text))
@@ -45,6 +49,8 @@ fn options_of(definition: Definition) -> List<Option> {
     negated.append(sharing_argument(picked(tag.spellings, is_negation, true), tag.spellings))
   }
 
+  for spelling in plain { budget.spend(spelling.size()) }
+  for spelling in negated { budget.spend(spelling.size()) }
   if negated.is_empty() { return [described(plain, definition.body)] }
 
   // The description is about whichever comes first.
@@ -70,15 +76,8 @@ fn with_stated_argument(spellings: [Spelling], body: [Block]) -> List<Spelling> 
 fn choices_of(spellings: [Spelling], body: [Block]) -> List<Quote> {
   arguments = spellings.filter_map(spelling => spelling.argument)
   if arguments.is_empty() { return [] }
-  in_label = arguments.flat_map(argument => {
-    if argument.is_fixed {
-      [glyphs.quote(argument.written)]
-    } else {
-      choices.in_argument(argument.written)
-    }
-  })
-
-  if not in_label.is_empty() { return without_repeats(in_label) }
+  in_label = choices_in(arguments)
+  if not in_label.is_empty() { return in_label }
   name = argument_name(spellings)
   in_prose = phrases.in_description(body, name)
 
@@ -90,6 +89,25 @@ fn choices_of(spellings: [Spelling], body: [Block]) -> List<Quote> {
   named = Set.of(in_prose.map(choice => choice.text))
   is_related = in_prose.is_empty() or in_list.any(choice => named.has(choice.text))
   without_repeats(if is_related { in_prose + in_list } else { in_prose })
+}
+
+// Many of the arguments may be the same long one, so repeats are dropped as they're found.
+fn choices_in(arguments: [Argument]) -> List<Quote> {
+  var found = List<Quote>(), seen = Set<Text>()
+  for argument in arguments {
+    listed = if argument.is_fixed {
+      [glyphs.quote(argument.written)]
+    } else {
+      choices.in_argument(argument.written)
+    }
+
+    for choice in listed {
+      if not seen.has(choice.text) { found.push(choice) }
+      seen.add(choice.text)
+    }
+  }
+
+  found
 }
 
 fn opposite(spellings: [Spelling], of: [Spelling]) -> Option {

@@ -1,6 +1,9 @@
 import ./layout
 
-fn options_in(page: Str) -> List<Option> { infer(layout.lay_out(page).blocks) }
+fn options_in(page: Str) -> List<Option> {
+  var budget = Budget.new()
+  infer(layout.lay_out(page).blocks, edit budget)
+}
 
 fn rows(label: Str) -> Text {
   options_in(".TP\n{label}\nText.")

@@ -65,7 +65,7 @@ pub fn for_shared_arguments(blocks: [Block]) -> Map<Text, List<Quote>> {
     name = subject[..subject.find_where(glyph => glyph.char == ' ') else 0]
     if name.size < 2 or not glyphs.is_capitals(name) or found.has(text_of(name)) { continue }
     listed = in_sentence(sentence, text_of(name))
-    if not listed.is_empty() { found[text_of(name)] = listed }
+    if not listed.is_empty() { found[text_of(name)] = glyphs.without_repeats(listed) }
   }
 
   found
@@ -186,7 +186,12 @@ pub fn stated_argument(body: [Block]) -> Argument? {
     }
 
     is_optional = lead.has_any(["optional"]) or Words(sentence).has_any(["argumen opsional"])
-    return Argument { written: [], line: sentence[at].line, joint: :separate, is_optional }
+    return Argument {
+      written: Frozen.of([]),
+      line: sentence[at].line,
+      joint: :separate,
+      is_optional,
+    }
   }
 
   none

@@ -13,9 +13,9 @@ pub table Joint | symbol: Str {
 }
 
 // `written` is empty if the page gives the argument no name, as in --cursor=. It's fixed if it's
-// a value to type as it stands, and not a name for one.
+// a value to type as it stands, and not a name for one. Many spellings may share one `written`.
 pub data Argument {
-  written: List<Glyph>,
+  written: Frozen<List<Glyph>>,
   line: Int,
   joint: Joint,
   is_optional: Bool,
@@ -208,7 +208,7 @@ pub fn parse_argument(text: [Glyph]) -> Argument? {
   }
 
   if written.first() is some(first) { line = first.line }
-  Argument { written, line, joint, is_optional }
+  Argument { written: Frozen.of(copy written), line, joint, is_optional }
 }
 
 fn is_all_in_square_brackets(text: [Glyph]) -> Bool {
@@ -217,6 +217,10 @@ fn is_all_in_square_brackets(text: [Glyph]) -> Bool {
 }
 
 pub fn Spelling.may_lack_argument(self) -> Bool { @argument?.is_optional else true }
+
+pub fn Spelling.size(self) -> Int {
+  @name.text.size + if @argument is some(argument) { argument.written.size } else { 0 }
+}
 
 // Returns the spelling as it's typed, such as "--color[=WHEN]".
 pub fn Spelling.usage(self) -> Text {

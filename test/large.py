@@ -1,24 +1,57 @@
 #!/usr/bin/env python3
 # Runs large and hostile pages through the built program, $PROGRAM. Work that grows with the square
-# of a page's size would take minutes on these.
+# of a page's size would take minutes on these, or more memory than `run` allows.
 import gzip
 import os
 import subprocess
+import threading
 
 N = 100_000
 OPTIONS = ".SH OPTIONS\n"
+SYNOPSIS = ".SH SYNOPSIS\n"
 DEFINITION = OPTIONS + ".TP\n-a=X\n"
 
 
-def numbered(pattern):
-    return "".join(pattern.replace("#", str(number)) for number in range(N))
+def numbered(pattern, count=N):
+    return "".join(pattern.replace("#", str(number)) for number in range(count))
 
 
-def run(page, exit_code=0):
-    source = page if isinstance(page, bytes) else page.encode()
-    result = subprocess.run([os.environ["PROGRAM"]], input=source, capture_output=True, timeout=60)
-    assert result.returncode == exit_code, (page[:60], result.returncode, result.stderr)
-    return result.stdout.decode()
+# Returns what the program printed, on both streams. Its peak memory, as the system reports it, is at
+# least this script's own, so the pages with the lowest limits come first.
+def run(page, exit_code=0, max_mib=400, flags=()):
+    with open("page.1", "wb") as file:
+        file.write(page if isinstance(page, bytes) else page.encode())
+    command = [os.environ["PROGRAM"], *flags, "page.1"]
+    with subprocess.Popen(command, stdout=subprocess.PIPE, stderr=subprocess.STDOUT) as process:
+        timer = threading.Timer(60, process.kill)
+        timer.start()
+        output = process.stdout.read()
+        timer.cancel()
+        _, status, usage = os.wait4(process.pid, 0)
+    assert os.waitstatus_to_exitcode(status) == exit_code, (page[:60], status, output[-200:])
+    assert usage.ru_maxrss >> 10 <= max_mib, (page[:60], f"{usage.ru_maxrss >> 10} MiB")
+    return output.decode()
+
+
+# Each of these repeats one long thing n times in its findings.
+def repeating_pages(n):
+    long = "x" * 4 * n
+    cases = ["".join("aA"[number >> bit & 1] for bit in range(17)) for number in range(n)]
+    return [
+        OPTIONS + ".TP\n" + "-a, " * n + "--b=" + long,
+        OPTIONS + ".TP\n" + "--a, " * n + "--b=" + long,
+        OPTIONS + ".TP\n" + "-a, " * n + "--b={" + "x|" * 2 * n + "y}",
+        OPTIONS + "WHEN is one of " + numbered("v#, ", n // 4) + "z.\n" + ".IP -a=WHEN\nx\n" * n,
+        SYNOPSIS + numbered("[-a[=v#]] ", n) + "\n" + OPTIONS + ".TP\n-a=" + long,
+        SYNOPSIS + "-" + " -".join(cases) + "\n" + OPTIONS + ".TP\n" + "-" * 4 * n + cases[0],
+        SYNOPSIS + f"[--{long} {{{'x|' * n}y}}]\n" + OPTIONS + f".TP\n--{long} {{p|q}}",
+    ]
+
+
+for page in repeating_pages(8000):
+    assert "its findings would be far larger" in run(page, exit_code=1, max_mib=150)
+for page in repeating_pages(1600):
+    run(page, max_mib=150)
 
 
 table = run(".SH SYNOPSIS\n" + numbered("[--o# X]\n") + OPTIONS + numbered(".TP\n--o#=X\nX is a or b.\n"))
@@ -61,5 +94,5 @@ run(".ds s0 x\n" + doubling + ".SH \\*[s60]\n", exit_code=1)
 # The largest page, and one that's a byte larger.
 largest = (DEFINITION + "Some words. " * 1_500_000).encode()[:16 << 20]
 for pack in [bytes, gzip.compress]:
-    assert "Some words." in run(pack(largest))
+    assert "Some words." in run(pack(largest), max_mib=1200)
     run(pack(largest + b"x"), exit_code=1)
