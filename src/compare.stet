@@ -134,7 +134,7 @@ fn differences(
   edit budget: Budget,
 ) -> List<Disagreement> {
   listing = rows_by_choice(table)
-  var found = List<Disagreement>(), seen = Set<Text>()
+  var found = List<Disagreement>(), seen = Set<Text>(), answers = Map<Text, Map<Text, Bool>>()
   for mention in mentions {
     definition = defined.get(mention.name.text) else continue
     shown = match mention.shown {
@@ -146,7 +146,8 @@ fn differences(
     if seen.has(shown.usage()) { continue }
     seen.add(shown.usage())
     if allows(definition, shown) {
-      for choice in unlisted_choices(shown, definition, listing) {
+      edit is_listed = answers.get_or_insert(shown.name.text, Map())
+      for choice in unlisted_choices(shown, definition, listing, edit is_listed) {
         budget.spend(shown.name.text.size + choice.text.size)
         found.push(:choice(shown.name.text, choice))
       }
@@ -174,17 +175,19 @@ fn rows_by_choice(table: [Option]) -> Map<Text, Set<Size>> {
   rows
 }
 
+// `is_listed` keeps this spelling's answers, since one may take a search of many rows.
 fn unlisted_choices(
   shown: Spelling,
   definition: Defined,
   listing: Map<Text, Set<Size>>,
+  edit is_listed: Map<Text, Bool>,
 ) -> List<Quote> {
   argument = shown.argument else return []
   if definition.rows_with_choices.is_empty() { return [] }
-  choices.in_argument(argument.written).filter(
-    choice => not (listing.get(choice.text) is some(rows)
-      and overlap(rows, definition.rows_with_choices))
-  )
+  choices.in_argument(argument.written).filter(choice => {
+    rows = listing.get(choice.text) else return true
+    not is_listed.get_or_insert_by(choice.text, () => overlap(rows, definition.rows_with_choices))
+  })
 }
 
 // Either set may be huge, so this goes through the smaller.

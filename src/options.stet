@@ -119,12 +119,16 @@ fn opposite(spellings: [Spelling], of: [Spelling]) -> Option {
 fn negations(spellings: [Spelling], all: Set<Text>) -> List<Bool> {
   has_negation = spellings.any(spelling => negates_any(spelling.name.text, all))
   var long = spellings.last_where(each => not is_short(each.name.text))?.name.text else ""
-  var answers = List<Bool>()
+  var long_negates = negates_any(long, all), answers = List<Bool>()
   for spelling in reverse spellings {
     name = spelling.name.text
-    if not is_short(name) { long = name }
+    if not is_short(name) {
+      long = name
+      long_negates = negates_any(long, all)
+    }
+
     is_no = name == "-n" and has_negation and not long.starts_with("--n")
-    answers.push(is_no or negates_any(long, all))
+    answers.push(is_no or long_negates)
   }
 
   answers.reversed()

@@ -12,12 +12,16 @@ const layout_requests: Set<Text> = Set.of(
     .map(name => copy name)
 )
 
-type Mode = reading | skipping(open_braces: Int) | defining(name: Text, end: Text)
+type Mode = reading | skipping(open_braces: Int) | defining
+
+data Draft { name: Text = "", end: Text = "", lines: List<Text> = [] }
 
 type Reader {
   typesetter: Typesetter,
   pieces: List<Piece> = [],
   mode: Mode = :reading,
+  // A macro's name may be huge, so its lines are kept here until it ends.
+  draft: Draft = Draft {},
   macros: Map<Text, List<Text>> = Map(),
   running_macros: List<Text> = [],
   // For each `.ie` that's waiting for its `.el`, whether the `.el` applies.
@@ -42,10 +46,11 @@ fn Reader.feed(edit self, line: Source) fails Runaway | TooDeep {
 
   match copy @mode {
     :skipping(open_braces) => @skip(line.text, open_braces)
-    :defining(name, end) => if request_in(line.text) is some((called, _)) and called == end {
+    :defining => if request_in(line.text) is some((called, _)) and called == @draft.end {
+      @macros.get_or_insert(@draft.name, []).append(replace(edit @draft.lines, []))
       @mode = :reading
     } else {
-      @macros.get_or_insert(name, []).push(line.text.replace("\\\n", "").replace(`\\`, `\`))
+      @draft.lines.push(line.text.replace("\\\n", "").replace(`\\`, `\`))
     }
     :reading => if request_in(line.text) is some((name, rest)) {
       @run(name, line.tail(rest), line.line)
@@ -147,7 +152,8 @@ fn Reader.start_definition(edit self, request: Str, arguments: [Source]) {
   names = (if request == "ig" { [" "] } else { List<Text>() }) + arguments.map(each => each.text)
   name = names.first() else return
   if not request.starts_with("am") { @macros[name] = [] }
-  @mode = :defining(name, names.get(1) else ".")
+  @draft = Draft { name, end: names.get(1) else "." }
+  @mode = :defining
 }
 
 // All that a macro prints counts as coming from the line that called it. A macro that calls itself

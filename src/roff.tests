@@ -56,3 +56,7 @@ test "macros that multiply are refused" {
   expect read(page + ".m39") fails Runaway {}
   expect read(".if n ".repeat(500)) fails Runaway {}
 }
+
+test "a macro may be added to, redefined or given another end" {
+  expect shown(".de x\na\n..\n.am x\nb\n..\n.x\n.de x END\nc\n.END\n.x") == "a; b; c"
+}

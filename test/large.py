@@ -87,6 +87,15 @@ for page in [
 ]:
     run(page)
 
+# In each of these, one thing could be worked out again for each of many others.
+for page in [
+    OPTIONS + ".TP\n" + "-a, " * N + "--" + "n" * N * 20,
+    OPTIONS + ".de " + "m" * N * 20 + "\n" * N * 10,
+    OPTIONS + "WHEN is one of " + "a, b, " * N + "z.\n" + ".IP -a=WHEN\nx\n" * N,
+    SYNOPSIS + numbered("[-a x|#]\n") + OPTIONS + ".IP -a={y|z}\nx\n.IP -b={x|z}\nx\n" * N,
+]:
+    run(page, max_mib=600)
+
 # Each string is twice the one before.
 doubling = "".join(f".ds s{level + 1} \\*[s{level}]\\*[s{level}]\n" for level in range(60))
 run(".ds s0 x\n" + doubling + ".SH \\*[s60]\n", exit_code=1)
