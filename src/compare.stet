@@ -4,7 +4,7 @@ import ./choices
 import ./glyphs { Quote }
 import ./names { is_short }
 import ./options { Option }
-import ./summary { Mention, Summary }
+import ./summary { Mention, Shown, Summary }
 import ./tags { Spelling }
 
 pub type Disagreement =
@@ -111,19 +111,22 @@ fn unbundled(mention: Mention, defined: Map<Text, Defined>) -> List<Mention> {
     return [mention]
   }
 
-  letters = word[1..].char_list().map(char => Quote { text: "-{char}", line: mention.name.line })
-  known = letters.count(letter => defined.has(letter.text))
-  needs_argument = defined.get(letters[0].text) is some(first) and not first.may_lack_argument
-  if needs_argument and known < letters.size {
-    return [Mention { name: letters[0], shown: :unclear }]
-  }
+  letters = word[1..].char_list()
+  known = letters.count(letter => defined.has("-{letter}"))
+  needs_argument = defined.get("-{letters[0]}") is some(first) and not first.may_lack_argument
+  if needs_argument and known < letters.size { return [alone(letters[0], mention, :unclear)] }
 
   if known * 2 < letters.size { return [mention] }
 
-  // Any argument that follows is the last letter's.
-  var bundled = letters.map(name => Mention { name, shown: :no_argument })
-  bundled[bundled.size - 1].shown = mention.shown
-  bundled
+  // Any argument that follows is the last letter's. The others count once, however often they
+  // recur.
+  last = letters.size - 1
+  Set.of(letters[..last]).map(letter => alone(letter, mention, :no_argument))
+    + [alone(letters[last], mention, mention.shown)]
+}
+
+fn alone(letter: Char, bundle: Mention, shown: Shown) -> Mention {
+  Mention { name: Quote { text: "-{letter}", line: bundle.name.line }, shown }
 }
 
 // A summary often repeats an option on each of its lines, so each form is compared once.

@@ -34,6 +34,8 @@ test "an option that isn't shown is reported, unless a word stands for it" {
 test "a bundle is split, unless it's an option or has an argument attached" {
   expect compared("x [-abz]", ["-a", "-b"]) == "line 2: -z is in the summary, but isn't defined"
   expect compared("x [-ab] [-Idir] [-vf file]", ["-ab", "-I DIR", "-v", "-f FILE"]) == ""
+  expect compared("x [-aaba X]", ["-a X", "-b"])
+    == "line 2: the summary has -a, but line 4 defines -a X"
   expect compared("x [-a] [-quiet]", ["-a"])
     == "line 2: -quiet is in the summary, but isn't defined"
 }

@@ -2,7 +2,7 @@
 // styled text, and the requests that lay it out.
 import ./escapes { Runaway, Typesetter, read_delimited }
 import ./glyphs { Glyph }
-import ./source { Source, skip_spaces }
+import ./source { Source, Span, skip_spaces }
 
 pub type Piece = text(List<Glyph>) | request(name: Text, arguments: List<List<Glyph>>)
 
@@ -34,14 +34,14 @@ type Reader {
 pub fn read(page: Str) -> List<Piece> {
   var reader = Reader { typesetter: Typesetter.new() }
   for line in source.lines(page) {
-    reader.feed(line) catch TooDeep(_) { fail Runaway {} }
+    reader.feed(line.span()) catch TooDeep(_) { fail Runaway {} }
   }
 
   reader.finish_text()
   take reader.pieces
 }
 
-fn Reader.feed(edit self, line: Source) fails Runaway | TooDeep {
+fn Reader.feed(edit self, line: Span) fails Runaway | TooDeep {
   max_depth 100
 
   match copy @mode {
@@ -72,7 +72,7 @@ fn request_in(line: Str) -> (Str, Str)? {
   (call[..size], skip_spaces(call[size..]))
 }
 
-fn Reader.run(edit self, name: Str, rest: Source, first_line: Int) fails Runaway | TooDeep {
+fn Reader.run(edit self, name: Str, rest: Span, first_line: Int) fails Runaway | TooDeep {
   match name {
     "if" | "ie" | "el" => @run_conditional(name, rest)
     "de" | "de1" | "am" | "am1" | "ig" => @start_definition(name, rest.arguments())
@@ -93,7 +93,7 @@ fn Reader.run(edit self, name: Str, rest: Source, first_line: Int) fails Runaway
     else => if layout_requests.has(name) {
       @add_request(name, rest.arguments())
     } else {
-      @run_macro(name, Source { ..rest, line: first_line })
+      @run_macro(name, Span { ..rest, line: first_line })
     }
   }
 }
@@ -158,13 +158,14 @@ fn Reader.start_definition(edit self, request: Str, arguments: [Source]) {
 
 // All that a macro prints counts as coming from the line that called it. A macro that calls itself
 // is run once, since we don't keep the registers that would tell it when to stop.
-fn Reader.run_macro(edit self, name: Str, rest: Source) fails Runaway | TooDeep {
+fn Reader.run_macro(edit self, name: Str, rest: Span) fails Runaway | TooDeep {
   if @running_macros.has(name) { return }
   body = copy (@macros.get(name) else return)
   arguments = rest.arguments().map(argument => argument.text.replace("\\\n", ""))
   @running_macros.push(name)
   for line in body {
-    @feed(Source { text: @substitute(line, arguments), line: rest.line })
+    text = @substitute(line, arguments)
+    @feed(Span { text, line: rest.line })
   }
 
   _ = @running_macros.pop()
@@ -190,7 +191,7 @@ fn Reader.substitute(edit self, line: Str, arguments: [Text]) -> Text {
   text
 }
 
-fn Reader.run_conditional(edit self, request: Str, line: Source) fails Runaway | TooDeep {
+fn Reader.run_conditional(edit self, request: Str, line: Span) fails Runaway | TooDeep {
   var rest = line.text[..]
   applies = if request == "el" { @pending_elses.pop() else false } else { @holds(edit rest) }
   if request == "ie" { @pending_elses.push(not applies) }

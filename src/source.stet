@@ -4,6 +4,11 @@
 // that the line of each character can be worked out.
 pub data Source { text: Text, line: Int }
 
+// Some of a source, which isn't copied, since each `.if` on a huge line would hold another copy.
+pub data Span { text: Str, line: Int }
+
+pub fn Source.span(self) -> Span { Span { text: @text, line: @line } }
+
 pub fn lines(page: Str) -> List<Source> {
   var found = List<Source>(), is_continued = false
   for index, whole in page.lines() {
@@ -40,12 +45,12 @@ pub fn skip_spaces(text: Str) -> Str {
   rest
 }
 
-// Returns the end of this source, which the caller has already cut off as `rest`.
-pub fn Source.tail(self, rest: Str) -> Source {
-  Source { text: rest, line: @line + @text[..@text.size - rest.size].count("\n") }
+// Returns the end of this span, which the caller has already cut off as `rest`.
+pub fn Span.tail(self, rest: Str) -> Span {
+  Span { text: rest, line: @line + @text[..@text.size - rest.size].count("\n") }
 }
 
-pub fn Source.arguments(self) -> List<Source> {
+pub fn Span.arguments(self) -> List<Source> {
   var found = List<Source>(), rest = @text[..], line = @line
   loop {
     start = skip_spaces(rest)
@@ -82,7 +87,7 @@ test "comments go, and continued lines are joined" {
 }
 
 test "arguments may be quoted or continued" {
-  source = Source { text: "a\\ b \"c \"\"d\"\"\" \\\n e \"\"", line: 7 }
+  source = Span { text: "a\\ b \"c \"\"d\"\"\" \\\n e \"\"", line: 7 }
   expect source.arguments().map(each => (each.line, each.text))
     == [(7, `a\ b`), (7, `c "d"`), (8, "e"), (8, "")]
 }

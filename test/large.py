@@ -105,3 +105,19 @@ largest = (DEFINITION + "Some words. " * 1_500_000).encode()[:16 << 20]
 for pack in [bytes, gzip.compress]:
     assert "Some words." in run(pack(largest), max_mib=1200)
     run(pack(largest + b"x"), exit_code=1)
+
+
+# Returns a page of just under 16 MiB.
+def filled(start, unit, end=""):
+    return start + unit * (((16 << 20) - len(start) - len(end)) // len(unit)) + end
+
+
+run(filled(OPTIONS + ".if n " * 95, "a"), max_mib=1200)
+run(filled(DEFINITION + SYNOPSIS + "-", "a"), max_mib=1200)
+
+# These take the most memory of any pages that we've found.
+run(filled(OPTIONS, "\n"), max_mib=2500)
+run(filled(DEFINITION + ".nf\n", "a\n"), max_mib=2500)
+run(filled(DEFINITION + SYNOPSIS, "-a "), max_mib=2500)
+run(filled(OPTIONS + ".TP\n", "-a,", "--b=X"), exit_code=1, max_mib=2500, flags=["--json"])
+run(filled(OPTIONS + ".TP\n-a {", "a|", "b}"), exit_code=1, max_mib=2500)
