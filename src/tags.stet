@@ -33,32 +33,45 @@ pub fn parse(label: [Glyph]) -> Tag? {
   whole = unquoted(label)
   if char_at(whole, 0) != '-' { return none }
   size = find_outside_brackets(whole, 0, at => ends_label(whole, at)) else whole.size
-  positions = outside_later_forms(whole[..size])
-  text = positions.map(at => whole[at])
-  remark = trimmed(whole[min(size + 2, whole.size)..])
-  var tag = Tag { spellings: [], remark, has_colon: size < whole.size }
-  var start = try first_name(text)
+  (spellings, prose) = try spellings_in(whole[..size])
+  remark = trimmed(whole[(prose else min(size + 2, whole.size))..])
+  Tag { spellings, remark, has_colon: prose is none and size < whole.size }
+}
+
+// Also returns where any prose starts. An option that comes after that, as in "-a same as -b", is
+// only mentioned.
+fn spellings_in(text: [Glyph]) -> (List<Spelling>, Int?)? {
+  var spellings = List<Spelling>(), start = try first_name(text)
   loop {
     end = name_end(text, start) else panic("a name starts here")
-    next = find_outside_brackets(text, end, at => is_later_name(text, at))
-    rest = if next is some(at) { without_separator(text[end..at]) } else { text[end..] }
-    size_of_argument = argument_size(rest)
-    argument = parse_argument(rest[..size_of_argument])
+    next = next_name(text, end)
+    (argument, prose) = read_after_name(text[end..next else text.size], is_last: next is none)
 
     // In --[no-]sign=KEY, only the first of the two spellings has the argument.
     for index, name in names.spellings_of(text[start..end]) {
-      tag.spellings.push(Spelling { name, argument: if index == 0 { argument } else { none } })
+      spellings.push(Spelling { name, argument: if index == 0 { argument } else { none } })
     }
 
-    // An option that comes after prose, as in "-a same as -b", is only mentioned.
-    prose = trimmed(rest[size_of_argument..])
-    if not prose.is_empty() and not is_aside(prose) {
-      start_of_prose = positions[end + size_of_argument]
-      return Tag { ..tag, remark: trimmed(whole[start_of_prose..]), has_colon: false }
-    }
-
-    start = next else return tag
+    if prose is some(offset) { return (spellings, end + offset) }
+    start = next else return (spellings, none)
   }
+}
+
+fn next_name(text: [Glyph], start: Int) -> Int? {
+  find_outside_brackets(text, start, at => is_later_name(text, at))
+}
+
+// Reads what's between one name and the next. Returns its argument, and where any prose starts.
+fn read_after_name(text: [Glyph], is_last: Bool) -> (Argument?, Int?) {
+  positions = outside_later_forms(text)
+  kept = positions.map(at => text[at])
+  rest = if is_last { kept[..] } else { without_separator(kept) }
+  size = argument_size(rest)
+  prose = trimmed(rest[size..])
+  (
+    parse_argument(rest[..size]),
+    if prose.is_empty() or is_aside(prose) { none } else { positions[size] },
+  )
 }
 
 fn unquoted(text: [Glyph]) -> [Glyph] {
@@ -88,7 +101,7 @@ fn outside_later_forms(text: [Glyph]) -> List<Int> {
 fn is_set_off_form(text: [Glyph], at: Int) -> Bool {
   if at == 0 or not is_later_form(text, at) { return false }
   separator = text[without_separator(text[..at]).size..at]
-  not trimmed(separator).is_empty() or has_text_at(text, at - 5, " ... ")
+  not trimmed(separator).is_empty() or (at >= 5 and has_text_at(text, at - 5, " ... "))
 }
 
 // A form is one word, unless its placeholder has spaces.
@@ -106,15 +119,21 @@ fn form_end(text: [Glyph], start: Int) -> Int {
 // Skips a first word that has a hyphen and no name, as in "-NUM or --lines=NUM" and "-, --stdin".
 fn first_name(text: [Glyph]) -> Size? {
   if name_end(text, 0) is not none { return 0 }
-  if starts_form(text, 0) {
-    end = form_end(text, 0)
-    next = find_outside_brackets(text, end, at => is_later_name(text, at))
-    if next is some(at) and without_separator(text[end..at]).is_empty() { return at }
+  if next_name(text, 0) is some(next) {
+    lead = outside_later_forms(text[..next]).map(at => text[at])
+    if starts_form(lead, 0) and form_end(lead, 0) == without_separator(lead).size { return next }
+    if after_first_word(lead) == lead.size { return next }
   }
 
+  // The first word may open a bracket, as in "-(, --start-group".
+  start = try after_first_word(text)
+  if name_end(text, start) is none { none } else { start }
+}
+
+// Returns where the second word starts, if the first ends with a comma.
+fn after_first_word(text: [Glyph]) -> Size? {
   space = try text.find_where(glyph => glyph.char == ' ')
-  if text[0].char != '-' or char_at(text, space - 1) != ',' { return none }
-  if name_end(text, space + 1) is none { none } else { space + 1 }
+  if char_at(text, space - 1) == ',' { space + 1 } else { none }
 }
 
 fn is_later_name(text: [Glyph], at: Int) -> Bool {

@@ -137,4 +137,6 @@ test "what's around a form reads as it would with no form" {
 test "a lone hyphen isn't a form, and nor is one in italics" {
   expect read(`-f FILE|-\fI \fR, \fI-N\fR`) == "-f FILE|-; -N"
   expect read("-, --stdin") == "--stdin"
+  expect read(`-, -\fIN\fR, --stdin`) == "--stdin"
+  expect read("-(, --start-group") == "--start-group"
 }
