@@ -2,8 +2,8 @@
 
 ## Open questions
 - **Is a name in square brackets another spelling,** as in heaptrack_print's `-f [ --file ] arg` and
-  dmsetup's `-v|--verbose [-v|--verbose]`? Brackets are read as an argument's, so these labels break
-  rule 6. Reading a spelling there would change which spellings make up a row.
+  dmsetup's `-v|--verbose [-v|--verbose]`? We leave it out, since it may as well be another option,
+  as in losetup's `-j file [-o offset]`. So heaptrack_print's table lacks `--file`.
 - **Should stacked labels share an argument,** as gpg's `--recipient name` above `-r` would need? We
   took each to be a label of its own, so that `-r` is shown as taking nothing.
 
@@ -33,7 +33,9 @@
 - A form such as `-NUM` is a hyphen that isn't in italics, directly before a placeholder that is, or
   before `<n>`. Where a label starts with one, or sets one off as it does spellings (by a comma, a
   bar, "or" and so on), the label reads as if it weren't there. After only a space, as in
-  `-perm -mode`, or inside brackets, it's the argument.
+  `-perm -mode`, or inside an argument's brackets, it's the argument.
+- A label also reads as if square or round brackets that start with an option weren't there. They're
+  the argument if that's a number or in italics, or if they're joined to it, as in `cpu[-feature]`.
 - Spellings are one option if they share a label, or if their labels are stacked with no gap, or as
   one short and one long. A negation such as `--no-color` has a row of its own.
 - An option that's defined twice, as under two subcommands, has two rows.

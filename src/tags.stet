@@ -63,7 +63,7 @@ fn next_name(text: [Glyph], start: Int) -> Int? {
 
 // Reads what's between one name and the next. Returns its argument, and where any prose starts.
 fn read_after_name(text: [Glyph], is_last: Bool) -> (Argument?, Int?) {
-  positions = outside_later_forms(text)
+  positions = outside_mentions(text)
   kept = positions.map(at => text[at])
   rest = if is_last { kept[..] } else { without_separator(kept) }
   size = argument_size(rest)
@@ -85,19 +85,42 @@ fn ends_label(text: [Glyph], at: Int) -> Bool {
   has_text_at(text, at, " - ") or has_text_at(text, at, " — ") or has_text_at(text, at, " – ")
 }
 
-// Returns the positions that are left without each form such as -NUM that's set off from what's
-// before it, and without its separator. After only a space, as in "-perm -mode", it's an argument.
-fn outside_later_forms(text: [Glyph]) -> List<Int> {
+// Returns the positions that are left without each form such as -NUM and each option in brackets,
+// and without its separator.
+fn outside_mentions(text: [Glyph]) -> List<Int> {
   var positions = List<Int>(), start = 0
-  while find_outside_brackets(text, start, at => is_set_off_form(text, at)) is some(form) {
-    for at in start..without_separator(text[..form]).size { positions.push(at) }
-    start = form_end(text, form)
+  while find_outside_brackets(text, start, at => {
+    is_set_off_form(text, at) or is_bracketed_option(text, at)
+  }) is some(mention) {
+    for at in start..without_separator(text[..mention]).size { positions.push(at) }
+    start = if text[mention].char == '-' {
+      form_end(text, mention)
+    } else {
+      brackets_end(text, mention)
+    }
   }
 
   for at in start..text.size { positions.push(at) }
   positions
 }
 
+// As in "-f [ --file ] arg", and unlike the values in "[-1|0|1]" and "cpu[-feature]".
+fn is_bracketed_option(text: [Glyph], at: Int) -> Bool {
+  if text[at].char is not '[' | '(' or not follows_gap(text, at) { return false }
+  var start = at + 1
+  while start < text.size and text[start].char == ' ' { start += 1 }
+  name_end(text, start) is not none
+    and text[start].font != :italic
+    and not char_at(text, start + 1).is_digit()
+}
+
+// This is past any dots that repeat what's in the brackets.
+fn brackets_end(text: [Glyph], open: Int) -> Int {
+  find_outside_brackets(text, open, at => at > open and text[at].char is not '.' | '…')
+    else text.size
+}
+
+// After only a space, as in "-perm -mode", a form is an argument.
 fn is_set_off_form(text: [Glyph], at: Int) -> Bool {
   if at == 0 or not is_later_form(text, at) { return false }
   separator = text[without_separator(text[..at]).size..at]
@@ -120,7 +143,7 @@ fn form_end(text: [Glyph], start: Int) -> Int {
 fn first_name(text: [Glyph]) -> Size? {
   if name_end(text, 0) is not none { return 0 }
   if next_name(text, 0) is some(next) {
-    lead = outside_later_forms(text[..next]).map(at => text[at])
+    lead = outside_mentions(text[..next]).map(at => text[at])
     if starts_form(lead, 0) and form_end(lead, 0) == without_separator(lead).size { return next }
     if after_first_word(lead) == lead.size { return next }
   }

@@ -66,21 +66,27 @@ test "after only a space, or in brackets, such a form is the argument" {
 }
 
 // The ways of typing an option that a label may list. `usage` is empty if it isn't a spelling.
-table Way | source: Str                  | usage: Str {
-  bare    | `\fB-a\fR`                   | "-a"
-  spaced  | `\fB-b\fR \fIN\fR`           | "-b N"
-  joined  | `-c\fIn\fR`                  | "-cn"
-  equals  | `\fB--dd=\fIN\fR`            | "--dd=N"
-  unnamed | `\fB--ee=\fR`                | "--ee=…"
-  maybe   | `--ff[=\fIN\fR]`             | "--ff[=N]"
-  signed  | `-perm -\fImode\fR`          | "-perm -mode"
-  number  | `-\fINUM\fR`                 | ""
-  signal  | `\fB-\fISIGNAL\fR`           | ""
-  words   | `-\fIsignal name\fR`         | ""
-  pair    | `-\fIn\fR,\fIm\fR`           | ""
-  suffix  | `-\fIn\fR[\fBk\fR, \fBm\fR]` | ""
-  setting | `--\fIkey\fR=\fIvalue\fR`    | ""
-  angled  | "-<n>"                       | ""
+table Way  | source: Str                       | usage: Str {
+  bare     | `\fB-a\fR`                        | "-a"
+  spaced   | `\fB-b\fR \fIN\fR`                | "-b N"
+  joined   | `-c\fIn\fR`                       | "-cn"
+  equals   | `\fB--dd=\fIN\fR`                 | "--dd=N"
+  unnamed  | `\fB--ee=\fR`                     | "--ee=…"
+  maybe    | `--ff[=\fIN\fR]`                  | "--ff[=N]"
+  signed   | `-perm -\fImode\fR`               | "-perm -mode"
+  number   | `-\fINUM\fR`                      | ""
+  signal   | `\fB-\fISIGNAL\fR`                | ""
+  words    | `-\fIsignal name\fR`              | ""
+  pair     | `-\fIn\fR,\fIm\fR`                | ""
+  suffix   | `-\fIn\fR[\fBk\fR, \fBm\fR]`      | ""
+  setting  | `--\fIkey\fR=\fIvalue\fR`         | ""
+  angled   | "-<n>"                            | ""
+  boost    | `\fB-g\fR [ \fB--gg\fR ] \fIN\fR` | "-g N"
+  again    | "--hh [-h|--hh]..."               | "--hh"
+  round    | `-i \fIN\fR (--ii|--iii)`         | "-i N"
+  suffixed | "--jj[-too] <n>"                  | "--jj <n>"
+  signs    | "-k [-1|0|1]"                     | "-k [-1|0|1]"
+  feature  | `--ll=\fIcpu\fR[-ext]`            | "--ll=cpu[-ext]"
 }
 
 const separators: List<Text> = [
@@ -139,4 +145,12 @@ test "a lone hyphen isn't a form, and nor is one in italics" {
   expect read("-, --stdin") == "--stdin"
   expect read(`-, -\fIN\fR, --stdin`) == "--stdin"
   expect read("-(, --start-group") == "--start-group"
+}
+
+test "an option in brackets is neither a spelling nor part of an argument" {
+  expect read("-f [ --file ] arg") == "-f arg"
+  expect read("-h [ --help ]") == "-h"
+  expect read("-v|--verbose [-v|--verbose]") == "-v; --verbose"
+  expect read("-a(--all), [--every]") == "-a"
+  expect read(`--nice [\fI-n\fR]`) == "--nice [-n]"
 }
