@@ -36,6 +36,9 @@
   `-perm -mode`, or inside an argument's brackets, it's the argument.
 - A label also reads as if square or round brackets that start with an option weren't there. They're
   the argument if that's a number or in italics, or if they're joined to it, as in `cpu[-feature]`.
+- An argument ends before a set-off word that starts with a plus, a dash or a quoted hyphen, as in
+  `-a X, +a X`. What's set off right after a name, as in `-h, help`, isn't an argument. With no space,
+  the comma of `-Wl,option` and the `|+N` of `-n N|+N` are part of it.
 - Spellings are one option if they share a label, or if their labels are stacked with no gap, or as
   one short and one long. A negation such as `--no-color` has a row of its own.
 - An option that's defined twice, as under two subcommands, has two rows.

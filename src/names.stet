@@ -44,7 +44,7 @@ pub fn starts_form(text: [Glyph], start: Size) -> Bool {
 fn is_symbol_option(text: [Glyph], at: Int) -> Bool {
   if char_at(text, at) == '?' { return true }
   char_at(text, at) is '#' | '@' | '!' | '$' | '%' | '~' | '^' | '&' | ':' | '.' | '+'
-    and char_at(text, at + 1) is ' ' | ',' | '|' | ']' | '['
+    and char_at(text, at + 1) is ' ' | ',' | ';' | '|' | ']' | '['
 }
 
 // A change to italics starts an attached argument. After one letter, any change of font does.

@@ -69,7 +69,7 @@ fn read_after_name(text: [Glyph], is_last: Bool) -> (Argument?, Int?) {
   size = argument_size(rest)
   prose = trimmed(rest[size..])
   (
-    parse_argument(rest[..size]),
+    parse_argument(before_other_ways(rest[..size])),
     if prose.is_empty() or is_aside(prose) { none } else { positions[size] },
   )
 }
@@ -123,8 +123,8 @@ fn brackets_end(text: [Glyph], open: Int) -> Int {
 // After only a space, as in "-perm -mode", a form is an argument.
 fn is_set_off_form(text: [Glyph], at: Int) -> Bool {
   if at == 0 or not is_later_form(text, at) { return false }
-  separator = text[without_separator(text[..at]).size..at]
-  not trimmed(separator).is_empty() or (at >= 5 and has_text_at(text, at - 5, " ... "))
+  not trimmed(separator_before(text, at)).is_empty()
+    or (at >= 5 and has_text_at(text, at - 5, " ... "))
 }
 
 // A form is one word, unless its placeholder has spaces.
@@ -164,22 +164,77 @@ fn is_later_name(text: [Glyph], at: Int) -> Bool {
 }
 
 fn is_later_form(text: [Glyph], at: Int) -> Bool { follows_gap(text, at) and starts_form(text, at) }
-fn follows_gap(text: [Glyph], at: Int) -> Bool { char_at(text, at - 1) is ' ' | ',' | '|' | '/' }
 
+fn follows_gap(text: [Glyph], at: Int) -> Bool {
+  char_at(text, at - 1) is ' ' | ',' | '|' | '/' | ';'
+}
+
+const or_words: List<Text> = [" or", " OR", " and/or", " atau", " dan/atau"]
+
+// Before a comma, one of these is part of the argument, as in "--copy from to, -c".
+const linking_words: List<Text> = [" and", " &", " to", " through", " dan", " sampai", " hingga"]
+
+// Drops the punctuation and the word that set off whatever comes after the text.
 fn without_separator(text: [Glyph]) -> [Glyph] {
   size = size_without_punctuation(text)
-  for word in [" or", " and", " to", " atau", " dan"] {
-    if size >= word.size and has_text_at(text, size - word.size, word) {
-      return text[..size_without_punctuation(text[..size - word.size])]
-    }
-  }
+  is_linked = trimmed(text[size..]).is_empty()
+  word = last_word(text[..size], or_words)
+    else (if is_linked { last_word(text[..size], linking_words) } else { none })
+  text[..size_without_punctuation(text[..word else size])]
+}
 
-  text[..size]
+// Returns where the last word starts, if it's one of these.
+fn last_word(text: [Glyph], words: [Text]) -> Size? {
+  word = try words.first_where(
+    each => each.size <= text.size and has_text_at(text, text.size - each.size, each)
+  )
+  text.size - word.size
 }
 
 fn size_without_punctuation(text: [Glyph]) -> Int {
   last = text.find_last_where(glyph => glyph.char is not ' ' | ',' | '|' | '/' | ';') else return 0
   last + 1
+}
+
+// A label may also list ways of typing the option that aren't spellings, as "-a X, +a X" and
+// "-h, help" do. Returns the text before them.
+fn before_other_ways(text: [Glyph]) -> [Glyph] {
+  joint = if char_at(text, 0) == '=' { 1 } else { 0 }
+  if starts_with_separator(text[joint..]) { return text[..joint] }
+  if find_outside_brackets(text, 0, at => is_other_way(text, at)) is some(other) {
+    return without_separator(text[..other])
+  }
+
+  // The other way may be in the next label.
+  text[..last_word(text, or_words) else text.size]
+}
+
+// Without a space after it, the comma of "-Wl,option" or the slash of "-perm /mode" is typed.
+fn starts_with_separator(text: [Glyph]) -> Bool {
+  start = text.find_where(glyph => glyph.char != ' ') else return false
+  if start == 0 and text[0].char == '|' { return true }
+  if text[start].char is ',' | ';' | '|' | '/' { return char_at(text, start + 1) == ' ' }
+  or_words.any(word => start > 0 and has_text_at(text, start - 1, "{word} "))
+}
+
+// Such as +a, –all or "--all". Between bars, +N is one of an argument's forms, as in "-n N|+N".
+fn is_other_way(text: [Glyph], at: Int) -> Bool {
+  sign = if text[at].char is '"' | '\'' | '`' | '“' | '‘' { at + 1 } else { at }
+  if char_at(text, sign) is not '-' | '–' | '—' | '+' or char_at(text, sign + 1) == ' ' {
+    return false
+  }
+
+  separator = separator_before(text, at)
+  is_set_off = not trimmed(separator).is_empty()
+  is_set_off and (text[sign].char != '+' or has_char(separator, ' ') or separator.size == at)
+}
+
+fn separator_before(text: [Glyph], at: Int) -> [Glyph] {
+  if at > 0 and follows_gap(text, at) {
+    text[without_separator(text[..at]).size..at]
+  } else {
+    text[..0]
+  }
 }
 
 // Returns how much of the text after a name is its argument, and not prose.

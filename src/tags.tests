@@ -103,6 +103,12 @@ const separators: List<Text> = [
   " to ",
   " atau ",
   " dan ",
+  ";",
+  " OR ",
+  " and/or ",
+  " & ",
+  " through ",
+  " sampai ",
   `\fI, \fR`,
   `\fI or \fR`,
 ]
@@ -153,4 +159,31 @@ test "an option in brackets is neither a spelling nor part of an argument" {
   expect read("-v|--verbose [-v|--verbose]") == "-v; --verbose"
   expect read("-a(--all), [--every]") == "-a"
   expect read(`--nice [\fI-n\fR]`) == "--nice [-n]"
+}
+
+test "no other way of typing an option gets into its argument, whatever sets it off" {
+  (own, usage) = each(
+    ("-a", "-a"),
+    (`-a \fIX\fR`, "-a X"),
+    (`-a\fIx\fR`, "-ax"),
+    ("--all=<x>", "--all=<x>"),
+    ("--all[=X]", "--all[=X]"),
+    ("-a \{x, y}", "-a \{x, y}"),
+  )
+  separator = each(", ", "; ", " | ", " / ", " or ", ", or ", " atau ", " and ")
+  other =
+    each("+a", `+a \fIX\fR`, `\(enall`, `\(emall=X`, `"--all"`, "'-b'", "[--all]", "-$x", "--")
+  expect read("{own}{separator}{other}") == usage
+  expect read("{own}{separator}{other}, -z") == "{usage}; -z"
+}
+
+test "what's set off right after a name isn't its argument" {
+  expect read(each("-h, help", "-h|help", "-h | help", "-h or help", "-h/+h", "-h or")) == "-h"
+  expect read(`-h \fIX\fR or`) == "-h X"
+  expect read("--at=, at") == "--at=…"
+}
+
+test "a separator that's typed stays in the argument" {
+  expect read(`-Wl,\fIoption\fR, -perm /mode, -n N|+N`) == "-Wl,option; -perm /mode; -n N|+N"
+  expect read(`--copy \fIfrom to\fR, --ret=or, -p +int`) == "--copy from to; --ret=or; -p +int"
 }

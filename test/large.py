@@ -66,6 +66,7 @@ for page in [
     OPTIONS + ".TP\n-a" + ", -\\fIN\\fR" * N,
     OPTIONS + ".TP\n-a" + " -\\fIN\\fR" * N,
     OPTIONS + ".TP\n-\\fI" + "n, " * N + "\\fR-a",
+    OPTIONS + ".TP\n-a" + " [--b]" * N + " x|+x" * N,
     OPTIONS + ".TP\n" + "-" * N * 10,
     OPTIONS + numbered(".TQ\n--o#\n"),
     OPTIONS + numbered(".RS\n.TP\n--o#\n"),
