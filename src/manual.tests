@@ -2,6 +2,7 @@
 // read back exactly that program from what's printed. The answer is noted as each line is written.
 import json { Json }
 import ./export
+import ./glyphs
 import ./report
 
 // These differ only in case or in their hyphens, so that any looseness mixes them up.
@@ -277,6 +278,62 @@ test "a page reads back as the program that it was written from" (
     == printed.disagreements.map(each => each.message)
 }
 
+// Ways to print the text that replaces the @, and join it to what follows. That counts as being on
+// the line that's `below` lines down from where the way starts.
+table Way     | below: Int | source: Str {
+  plain       | 0          | "@"
+  continued   | 2          | "\\\n\\\n@"
+  commented   | 2          | ".\\\" one\n\\# two\n@\\\" three"
+  moved       | 1          | "\\h'1\\\nn'@"
+  font        | 1          | ".B \\\n\"@\""
+  quoted      | 1          | ".B \"\\\n@\""
+  alternating | 2          | ".BR \"\\\n\" \\\n\"@\""
+  conditional | 2          | ".if n \\\{\\\n.nop \\\n@\n.\\}"
+  otherwise   | 4          | ".ie t \\\{\\\nno\n.\\}\n.el \\\n@"
+  ignored     | 3          | ".ig\nno\n..\n@"
+  macro       | 4          | ".de m\n\\\n@\n..\n.m"
+  passed      | 3          | ".de m\n\\\\$1\n..\n.m \\\n\"@\""
+  string      | 2          | ".ds s \\\n@\n\\*s"
+}
+
+// Returns the line that each text counts as being on.
+fn Writer.join(edit self, texts: [Text], ways: [Way]) -> List<Int> {
+  var lines = List<Int>()
+  for at, text in texts {
+    lines.push(@line + 1 + ways[at].below)
+
+    // The font is always the same, since a list of values ends where bold ones give way to plain.
+    _ = @write(ways[at].source.replace("@", "\\fR{text}\\c"))
+  }
+
+  _ = @write(`\&`)
+  lines
+}
+
+test "each name, argument and choice has its own line, however the page breaks its lines" (
+  ways: [Way; 15],
+  has_crlf: Bool,
+) {
+  var writer = Writer {}
+  _ = writer.write("'\\\" t\n.SH SYNOPSIS\nx\n\n.SH OPTIONS\n.TP")
+  first = writer.join(["-a, ", "--all=", "WHEN"], ways[..3])
+  listed = writer.join(["WHEN is one of ", "on or ", "off."], ways[3..6])
+  _ = writer.write(".TP")
+  second = writer.join(["-b \{", "up|", "down}"], ways[6..9])
+  _ = writer.write(".TP\n-c")
+  stated = writer.join(["Takes an ", "argument."], ways[9..11])
+  _ = writer.write(".TP\n-d MODE\n.PP")
+  shared = writer.join(["MODE ", "can be ", "fast or ", "slow."], ways[11..])
+
+  page = writer.page.replace("\n", if has_crlf { "\r\n" } else { "\n" })
+  found = read(page).options
+  expect found[0].spellings.map(each => each.name.line) == first[..2]
+  expect found[..3].flat_map(option => option.spellings.filter_map(each => each.argument?.line))
+    == [first[2], first[2], second[0], stated[1]]
+  expect found.flat_map(option => option.choices.map(choice => choice.line))
+    == listed[1..] + second[1..] + shared[2..]
+}
+
 // Pieces of roff, which in any order reach far more of the reader than random bytes do.
 const fragments: List<Text> = [
   "\n.SH OPTIONS\n",
@@ -284,6 +341,7 @@ const fragments: List<Text> = [
   "\n.SS ",
   "\n.TP\n",
   "\n.TP\n-a",
+  "\n.TP\n-a X\n",
   "\n.TQ\n",
   "\n.IP ",
   "\n.HP\n",
@@ -330,6 +388,9 @@ const fragments: List<Text> = [
   "é",
   "X",
   "on",
+  "on|X",
+  "one of on or\nX.",
+  "\\\n",
   " or ",
   "one of ",
   "Takes an argument",
@@ -350,6 +411,17 @@ const fragments: List<Text> = [
   "\u{202e}",
 ]
 
+// Whether the line has the text's first character, or something that may stand for it.
+fn may_start_on(page: Str, line: Int, text: Str) -> Bool {
+  source = page.lines()[line - 1]
+  first = text.first_chars(1)
+  source.contains(first)
+    or [".x", `\*`, `\(`, `\[`].any(call => source.contains(call))
+    or first == "\u{fffd}"
+    or (first == "[" and page.contains(".OP"))
+    or page.contains(".tr")
+}
+
 test "any mix of roff is read safely, and its evidence is on the page" (picks: List<List<u16>>) {
   page = ".SH OPTIONS\n"
     + picks.flat_map(group => group.map(pick => fragments[Int(pick) % fragments.size])).join("")
@@ -359,6 +431,13 @@ test "any mix of roff is read safely, and its evidence is on the page" (picks: L
   lines = page.lines()
   for spelling in inferred.options.flat_map(option => option.spellings) {
     expect spelling.name.text.starts_with("-") and not lines[spelling.name.line - 1].is_blank()
-    if spelling.argument is some(argument) { expect not lines[argument.line - 1].is_blank() }
+    expect may_start_on(page, spelling.name.line, "-")
+    argument = spelling.argument else continue
+    expect not lines[argument.line - 1].is_blank()
+    expect may_start_on(page, argument.line, glyphs.text_of(argument.written))
+  }
+
+  for choice in inferred.options.flat_map(option => option.choices) {
+    expect may_start_on(page, choice.line, choice.text)
   }
 }
