@@ -4,18 +4,25 @@ import ./glyphs { char_at }
 import ./layout { Block }
 import ./wording { Words, example_words, sentences }
 
-type Role = body | summary | mention
+pub type Role = body | summary | mention
 
 pub data Parts { summary: List<Block>, body: List<Block> }
 
-// What a block's wording says about the blocks after it, if it's a heading or a subheading.
-type Title = section(Role) | subsection(is_mention: Bool) | untitled
+// What a block's wording says about the blocks after it.
+pub type Title = section(Role) | subsection(is_mention: Bool) | lead_in | untitled
 
-pub fn split(blocks: [Block]) -> Parts { split_by(blocks, blocks.map(block => title_of(block))) }
+pub fn split(blocks: [Block]) -> Parts {
+  claim is_body(result.body, blocks, titles_of(blocks))
+
+  split_by(blocks, titles_of(blocks))
+}
+
+pub fn titles_of(blocks: [Block]) -> List<Title> { blocks.map(block => title_of(block)) }
 
 fn title_of(block: Block) -> Title {
   if block.kind == :heading { return :section(section_role(block)) }
-  if block.kind == :subheading { :subsection(is_mention_heading(block)) } else { :untitled }
+  if block.kind == :subheading { return :subsection(is_mention_heading(block)) }
+  if introduces_mentions(block) { :lead_in } else { :untitled }
 }
 
 // Whether the block at `at` is in a section that may define options.
@@ -29,30 +36,86 @@ spec fn in_mention_subsection(titles: [Title], at: Int) -> Bool {
   match title {
     :section(_) => false
     :subsection(is_mention) => is_mention
-    :untitled => in_mention_subsection(titles, at - 1)
+    :lead_in | :untitled => in_mention_subsection(titles, at - 1)
   }
 }
 
-spec fn may_define(titles: [Title], at: Int) -> Bool {
+spec fn is_under_body_headings(titles: [Title], at: Int) -> Bool {
   in_body_section(titles, at) and not in_mention_subsection(titles, at)
+}
+
+pub spec fn hangs_below(blocks: [Block], above: Int, at: Int) -> Bool {
+  0 <= above < at < blocks.size
+    and every between in above + 1..at + 1 { blocks[between].level > blocks[above].level }
+}
+
+spec fn starts_entry(blocks: [Block], at: Int) -> Bool {
+  block = blocks.get(at) else return false
+  has_deeper = blocks.get(at + 1) is some(next) and next.level > block.level
+  block.kind is :tag | :item
+    or (block.kind == :prose and (has_deeper or block.text.first()?.char == '-'))
+}
+
+// Whether the block at `at` is in a list that starts right after `above`, and is level with it.
+spec fn is_listed_after(blocks: [Block], above: Int, at: Int) -> Bool {
+  0 <= above < at < blocks.size
+    and blocks[above].kind != :tag
+    and blocks[above + 1].level == blocks[above].level
+    and every between in above + 1..at + 1 {
+      blocks[between].level > blocks[above].level
+        or (blocks[between].level == blocks[above].level and starts_entry(blocks, between))
+    }
+}
+
+spec fn follows(blocks: [Block], lead_in: Int, at: Int) -> Bool {
+  hangs_below(blocks, lead_in, at) or is_listed_after(blocks, lead_in, at)
+}
+
+spec fn is_lead_in(titles: [Title], at: Int) -> Bool {
+  titles.get(at) == :lead_in and is_under_body_headings(titles, at)
+}
+
+// It isn't in the summary, under a heading of examples or references, or introduced by a lead-in.
+pub spec fn may_define(blocks: [Block], titles: [Title], at: Int) -> Bool {
+  is_under_body_headings(titles, at)
+    and not any above in 0..at { is_lead_in(titles, above) and follows(blocks, above, at) }
+}
+
+// The body has all the blocks that may define options, and no others.
+pub spec fn is_body(body: [Block], blocks: [Block], titles: [Title]) -> Bool {
+  (every kept in body {
+    any at in 0..blocks.size { blocks[at] == kept and may_define(blocks, titles, at) }
+  })
+    and every at in 0..blocks.size {
+      if may_define(blocks, titles, at) { body.has(blocks[at]) }
+    }
 }
 
 fn split_by(blocks: [Block], titles: [Title]) -> Parts {
   require titles.size == blocks.size
-
-  // Nothing under a heading of examples or references, or in the summary, gets into the body.
-  claim every kept in result.body {
-    any at in 0..blocks.size { blocks[at] == kept and may_define(titles, at) }
-  }
+  claim is_body(result.body, blocks, titles)
 
   roles = roles_under(titles)
   var parts = Parts { summary: [], body: [] }, resume_at = 0
   for at, block in blocks {
+    invariant every later in at..blocks.size {
+      (later < resume_at)
+        == any above in 0..at { is_lead_in(titles, above) and follows(blocks, above, later) }
+    }
+
+    invariant every kept in parts.body {
+      any done in 0..at { blocks[done] == kept and may_define(blocks, titles, done) }
+    }
+
+    invariant every done in 0..at {
+      if may_define(blocks, titles, done) { parts.body.has(blocks[done]) }
+    }
+
     match roles[at] {
       :summary => if block.kind != :heading { parts.summary.push(block) }
       :body => if at >= resume_at {
         parts.body.push(block)
-        if introduces_mentions(block) { resume_at = end_of_introduced(blocks, at) }
+        if titles[at] == :lead_in { resume_at = end_of_introduced(blocks, at) }
       }
       :mention => {}
     }
@@ -61,9 +124,17 @@ fn split_by(blocks: [Block], titles: [Title]) -> Parts {
   parts
 }
 
+// A lead-in that's itself introduced can be skipped, since its own text ends no later.
+proof fn follows_too(blocks: [Block], outer: Int, inner: Int, at: Int) {
+  about follows(blocks, outer, inner), follows(blocks, inner, at)
+  claim if follows(blocks, outer, inner) and follows(blocks, inner, at) {
+    follows(blocks, outer, at)
+  }
+}
+
 fn roles_under(titles: [Title]) -> List<Role> {
   claim result.size == titles.size
-  claim every at in 0..titles.size { (result[at] == :body) == may_define(titles, at) }
+  claim every at in 0..titles.size { (result[at] == :body) == is_under_body_headings(titles, at) }
 
   var roles = List<Role>(), section = Role.mention, is_mention = false
   for at, title in titles {
@@ -76,7 +147,7 @@ fn roles_under(titles: [Title]) -> List<Role> {
         is_mention = false
       }
       :subsection(mentions) => is_mention = mentions
-      :untitled => {}
+      :lead_in | :untitled => {}
     }
 
     roles.push(if is_mention { :mention } else { section })
@@ -111,9 +182,7 @@ fn is_mention_heading(heading: Block) -> Bool {
 
 // Whether this is a lead-in such as "For example:", or a small title such as "See also".
 fn introduces_mentions(block: Block) -> Bool {
-  if block.kind is :heading | :subheading | :display or char_at(block.text, 0) == '-' {
-    return false
-  }
+  if block.kind == :display or char_at(block.text, 0) == '-' { return false }
 
   all = sentences(block.text)
   words = Words(all.last() else return false)
@@ -132,6 +201,8 @@ fn introduces_mentions(block: Block) -> Bool {
 
 // A lead-in introduces the deeper text below it, or else the list or the paragraph that comes next.
 fn end_of_introduced(blocks: [Block], lead_in: Size) -> Size {
+  claim every at in lead_in + 1..blocks.size { (at < result) == follows(blocks, lead_in, at) }
+
   level = blocks[lead_in].level
   var end = end_of_deeper(blocks, lead_in)
   if end > lead_in + 1 or blocks[lead_in].kind == :tag { return end }
@@ -143,6 +214,8 @@ fn end_of_introduced(blocks: [Block], lead_in: Size) -> Size {
 }
 
 fn is_in_list(blocks: [Block], at: Size) -> Bool {
+  claim result == starts_entry(blocks, at)
+
   block = blocks[at]
   match block.kind {
     :tag | :item => true
@@ -154,6 +227,9 @@ fn is_in_list(blocks: [Block], at: Size) -> Bool {
 // Returns the end of the blocks that hang below the one at `at`.
 pub fn end_of_deeper(blocks: [Block], at: Size) -> Size {
   require at < blocks.size
+  claim at < result <= blocks.size
+  claim every later in at + 1..result { blocks[later].level > blocks[at].level }
+  claim result == blocks.size or blocks[result].level <= blocks[at].level
 
   var end = at + 1
   while end < blocks.size and blocks[end].level > blocks[at].level { end += 1 }
