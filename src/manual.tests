@@ -424,6 +424,7 @@ fn may_start_on(page: Str, line: Int, text: Str) -> Bool {
 
 test "any mix of roff is read safely, and its evidence is on the page" (picks: List<List<u16>>) {
   page = ".SH OPTIONS\n"
+    + each("", ".TP\n-a on|", ".TP\n-a X\none of on, ")
     + picks.flat_map(group => group.map(pick => fragments[Int(pick) % fragments.size])).join("")
   inferred = read(page) catch :runaway { return }
   printed = report.text(inferred) + export.text(inferred)
