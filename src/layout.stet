@@ -1,6 +1,6 @@
 // Lays a page out as a flat list of blocks, each with how deeply it's indented.
 import ./glyphs { Font, Glyph, text_of, trimmed }
-import ./roff
+import ./roff { Piece }
 
 pub type Kind =
   | heading
@@ -38,9 +38,75 @@ type Layout {
   has_spacing: Bool = true,
 }
 
+fn Layout.is_unfilled(self) -> Bool { @is_in_display or not @is_filling }
+
+// Whether the last `.nf`, `.EX` or `.TS` up to `at` is still in force.
+spec fn in_no_fill(pieces: [Piece], at: Int) -> Bool {
+  piece = pieces.get(at) else return false
+  if piece is :request("nf" | "EX" | "TS", _) { return true }
+  piece is not :request("fi" | "EE" | "TE" | "SH" | "SS", _) and in_no_fill(pieces, at - 1)
+}
+
+spec fn in_display(pieces: [Piece], at: Int) -> Bool {
+  piece = pieces.get(at) else return false
+  if piece is :request("EX" | "TS", _) { return true }
+  piece is not :request("EE" | "TE" | "SH" | "SS", _) and in_display(pieces, at - 1)
+}
+
+// The glyph is the text's own, or is a space or a bracket that was put beside one on its line.
+pub spec fn comes_from(glyph: Glyph, text: [Glyph]) -> Bool {
+  any own in text {
+    own.line == glyph.line and (own == glyph or glyph.char is ' ' | '[' | ']')
+  }
+}
+
+spec fn may_hold(kind: Kind, glyph: Glyph, text: [Glyph], is_unfilled: Bool) -> Bool {
+  comes_from(glyph, text) and (kind is :display | :heading | :subheading or not is_unfilled)
+}
+
+// Each glyph comes from a piece with its line unchanged, and no unfilled text is in a paragraph.
+pub spec fn is_laid_out(blocks: [Block], pieces: [Piece], count: Int) -> Bool {
+  every block in blocks {
+    every glyph in block.text {
+      any at in 0..min(count, pieces.size) {
+        may_hold(
+          block.kind,
+          glyph,
+          pieces[at].glyphs(),
+          in_no_fill(pieces, at) or in_display(pieces, at),
+        )
+      }
+    }
+  }
+}
+
+spec fn only_adds(before: [Block], after: [Block], text: [Glyph], is_unfilled: Bool) -> Bool {
+  every at, block in after {
+    every glyph in block.text {
+      (at < before.size and before[at].kind == block.kind and before[at].text.has(glyph))
+        or may_hold(block.kind, glyph, text, is_unfilled)
+    }
+  }
+}
+
 pub fn lay_out(page: Str) -> Page {
+  claim if succeeds {
+    roff.read(page) returns pieces and is_laid_out(result.blocks, pieces, pieces.size)
+  }
+
+  arrange(roff.read(page))
+}
+
+fn arrange(take pieces: List<Piece>) -> Page {
+  claim is_laid_out(result.blocks, old pieces, (old pieces).size)
+
   var layout = Layout {}
-  for piece in take roff.read(page) {
+  for at, piece in take pieces {
+    invariant layout.is_filling == not in_no_fill(old pieces, at - 1)
+    invariant layout.is_in_display == in_display(old pieces, at - 1)
+    invariant not (layout.is_open and layout.is_unfilled())
+    invariant is_laid_out(layout.page.blocks, old pieces, at)
+
     match piece {
       :text(text) => layout.add_text(text)
       :request(name, arguments) => layout.run(name, arguments)
@@ -52,6 +118,20 @@ pub fn lay_out(page: Str) -> Page {
 }
 
 fn Layout.run(edit self, name: Str, arguments: [List<Glyph>]) {
+  proved require not (@is_open and @is_unfilled())
+  claim not (@is_open and @is_unfilled())
+  claim only_adds(
+    old @page.blocks,
+    @page.blocks,
+    arguments.flat_map(argument => argument),
+    @is_unfilled(),
+  )
+  claim @is_filling
+    == (name is "fi" | "EE" | "TE" | "SH" | "SS"
+      or (old @is_filling and name is not "nf" | "EX" | "TS"))
+  claim @is_in_display
+    == (name is "EX" | "TS" or (old @is_in_display and name is not "EE" | "TE" | "SH" | "SS"))
+
   first = if arguments.first() is some(argument) { text_of(argument) } else { "" }
   match name {
     "SH" | "SS" => {
@@ -118,6 +198,11 @@ fn is_zero(length: Str) -> Bool {
 // An `.RS` that comes right before an option and is never closed is a slip, which would put the
 // rest of the section's options inside one description. So its indentation is taken back.
 fn Layout.end_section(edit self) {
+  claim @page.blocks.size == old @page.blocks.size
+  claim every at, block in @page.blocks {
+    block.kind == (old @page.blocks)[at].kind and block.text == (old @page.blocks)[at].text
+  }
+
   var slips = Map<Int, Int>(), excess = 0
   for inset in @insets {
     first = @page.blocks.get(inset.first_block) else continue
@@ -148,6 +233,11 @@ fn Layout.break_line(edit self, indent: Int) {
 }
 
 fn Layout.add_text(edit self, line: [Glyph]) {
+  proved require not (@is_open and @is_unfilled())
+  claim not (@is_open and @is_unfilled())
+  claim only_adds(old @page.blocks, @page.blocks, line, @is_unfilled())
+  claim @is_filling == old @is_filling and @is_in_display == old @is_in_display
+
   var text = trimmed(line)
   first = text.first() else return
   if @is_open {
@@ -163,9 +253,8 @@ fn Layout.add_text(edit self, line: [Glyph]) {
     return @add_text(text[1..])
   }
 
-  is_unfilled = @is_in_display or not @is_filling
   is_heading = @next_kind is :heading | :subheading
-  kind: Kind = if is_unfilled and not is_heading { :display } else { @next_kind }
+  kind: Kind = if @is_unfilled() and not is_heading { :display } else { @next_kind }
   @page.blocks.push(Block { kind, level: @margin + @indent, is_tight: @is_tight, text })
   @is_open = kind is :prose | :item or (kind == :tag and @is_hanging)
   @is_tight = true
@@ -182,6 +271,8 @@ fn starts_with_bullet(text: [Glyph], kind: Kind) -> Bool {
 }
 
 fn spaced(arguments: [List<Glyph>]) -> List<Glyph> {
+  claim every glyph in result { comes_from(glyph, arguments.flat_map(argument => argument)) }
+
   var text = List<Glyph>()
   for argument in arguments {
     if text.last() is some(last) { text.push(Glyph { ..last, char: ' ' }) }
@@ -192,6 +283,8 @@ fn spaced(arguments: [List<Glyph>]) -> List<Glyph> {
 }
 
 fn bracketed(text: [Glyph]) -> List<Glyph> {
+  claim every glyph in result { comes_from(glyph, text) }
+
   first = text.first() else return []
   [Glyph { ..first, char: '[' }] + text + [Glyph { ..text[text.size - 1], char: ']' }]
 }

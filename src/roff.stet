@@ -6,6 +6,13 @@ import ./source { Source, Span, skip_spaces }
 
 pub type Piece = text(List<Glyph>) | request(name: Text, arguments: List<List<Glyph>>)
 
+pub spec fn Piece.glyphs(self) -> [Glyph] {
+  match self {
+    :text(text) => text
+    :request(_, arguments) => arguments.flat_map(argument => argument)
+  }
+}
+
 // These keep their usual meaning even if the page defines them, as many do for old formatters.
 const layout_requests: Set<Text> = Set.of(
   ("TH SH SS PP LP P HP TP TQ IP RS RE PD EX EE SY OP YS TS TE UR UE MT ME Dd Sh br sp nf fi in ti so").words()
