@@ -1,5 +1,6 @@
 // Turns a line of roff, with its backslash escapes, into glyphs.
 import ./glyphs { Font, Glyph }
+import ./source { breaks, count_breaks, on_one_line }
 
 // A page's strings or macros grow far beyond what any real page needs.
 pub data Runaway {}
@@ -53,19 +54,63 @@ fn font_named(name: Str) -> Font {
   if name == "3" or name.ends_with("B") { :bold } else { :roman }
 }
 
-// `source` starts on `line`. It may go on to later lines, after a backslash and a newline.
-pub fn Typesetter.typeset(edit self, source: Str, line: Int) -> List<Glyph> {
+// The glyph has the line of the character that it shows, or of the escape that it came from.
+spec fn is_set_from(
+  glyph: Glyph,
+  text: [u8],
+  first_line: Int,
+  translations: Map<Char, Char>,
+) -> Bool {
+  any at in 0..text.size {
+    glyph.line == first_line + breaks(text[..at])
+      and (text[at] == '\\' or any char: Char {
+        utf8_whole(text, at)
+          and Int(char) == utf8_point(text, at)
+          and glyph.char == plain_char(translations.get(char) else char)
+      })
+  }
+}
+
+pub spec fn is_printable_in(glyph: Glyph, text: [u8], first_line: Int) -> Bool {
+  first_line <= glyph.line <= first_line + breaks(text) and not glyph.char.is_unsafe_to_print()
+}
+
+// `text` starts on `line`. It may go on to later lines, after a backslash and a newline.
+pub fn Typesetter.typeset(edit self, text: Str, line: Int) -> List<Glyph> {
+  claim if succeeds {
+    every glyph in result {
+      is_set_from(glyph, text, line, @translations) and is_printable_in(glyph, text, line)
+    }
+  }
+
   var out = List<Glyph>()
-  @add_source(edit out, source, line) catch TooDeep(_) { fail Runaway {} }
+  @add_source(edit out, text, line) catch TooDeep(_) { fail Runaway {} }
   out
 }
 
-fn Typesetter.add_source(edit self, edit out: List<Glyph>, source: Str, first_line: Int)
+fn Typesetter.add_source(edit self, edit out: List<Glyph>, text: Str, first_line: Int)
     fails Runaway | TooDeep {
   max_depth 100
+  claim identical(@translations, old @translations)
+  claim if succeeds {
+    every glyph in out {
+      (old out).has(glyph)
+        or (is_set_from(glyph, text, first_line, @translations)
+          and is_printable_in(glyph, text, first_line))
+    }
+  }
 
-  var rest = source, line = first_line
+  var rest = text, line = first_line
   while rest.next_char() is some(char) {
+    invariant text.ends_with(rest)
+      and line == first_line + breaks(text.bytes[..text.size - rest.size])
+    invariant identical(@translations, old @translations)
+    invariant every glyph in out {
+      (old out).has(glyph)
+        or (is_set_from(glyph, text, first_line, @translations)
+          and is_printable_in(glyph, text, first_line))
+    }
+
     if char != '\\' {
       if char == '\n' { line += 1 } else { @add_char(edit out, char, line) }
       continue
@@ -77,7 +122,7 @@ fn Typesetter.add_source(edit self, edit out: List<Glyph>, source: Str, first_li
       :char(shown) => @add_char(edit out, shown, line)
       :font(name) => @select_font(name)
       :string(name) => {
-        value = copy (@strings.get(name) else "")
+        value = on_one_line(@strings.get(name) else "")
         @count_expansion(value.size)
         @add_source(edit out, value, line)
       }
@@ -85,7 +130,7 @@ fn Typesetter.add_source(edit self, edit out: List<Glyph>, source: Str, first_li
       :nothing => {}
     }
 
-    line += escaped[..size_before - rest.size].count("\n")
+    line += count_breaks(escaped[..size_before - rest.size])
   }
 }
 
@@ -96,6 +141,7 @@ fn Typesetter.add_char(edit self, edit out: List<Glyph>, char: Char, line: Int) 
 // Dashes stay as they are, since there's no telling how many hyphens one stands for.
 fn plain_char(char: Char) -> Char {
   claim not result.is_unsafe_to_print()
+  claim if char is ' '..='~' { result == char }
 
   if char is '\u{2010}' | '\u{2011}' | '\u{2212}' { return '-' }
   if char is '\t' | '\u{a0}' { return ' ' }
@@ -106,6 +152,8 @@ type Escape = char(Char) | font(Text) | string(Text) | join | nothing
 
 // Reads what follows a backslash.
 fn read_escape(edit rest: Str) -> Escape {
+  claim (old rest).ends_with(rest)
+
   whole = rest
   kind = rest.next_char() else return :nothing
   match kind {
@@ -142,6 +190,8 @@ const signs = ascii_set("+-")
 
 // Reads a name in any of its three forms: x, (xx or [xxx].
 fn read_name(edit rest: Str) -> Text {
+  claim (old rest).ends_with(rest)
+
   if rest.strip_prefix("[") is some(inside) {
     (name, after) = inside.cut(']')
     rest = after else ""
@@ -157,6 +207,8 @@ fn read_name(edit rest: Str) -> Text {
 
 // Reads text between two of the same character, such as '3n'.
 pub fn read_delimited(edit rest: Str) -> Text {
+  claim (old rest).ends_with(rest)
+
   var text = ""
   delimiter = rest.next_char() else return text
   while rest.next_char() is some(char) and char != delimiter {
@@ -168,6 +220,8 @@ pub fn read_delimited(edit rest: Str) -> Text {
 }
 
 fn skip_size(edit rest: Str) {
+  claim (old rest).ends_with(rest)
+
   unsigned = rest.trim_start_chars(signs)
   has_two_digits = unsigned.size == rest.size and rest.bytes is ['1'..='3', '0'..='9', ..]
   rest = if has_two_digits { unsigned[1..] } else { unsigned }

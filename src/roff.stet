@@ -1,8 +1,8 @@
 // Runs a page's roff: conditions, strings, its own macros and the font macros. What's left is
 // styled text, and the requests that lay it out.
-import ./escapes { Runaway, Typesetter, read_delimited }
+import ./escapes { Runaway, Typesetter, is_printable_in, read_delimited }
 import ./glyphs { Glyph }
-import ./source { Source, Span, skip_spaces }
+import ./source { Source, Span, on_one_line, skip_spaces }
 
 pub type Piece = text(List<Glyph>) | request(name: Text, arguments: List<List<Glyph>>)
 
@@ -38,9 +38,36 @@ type Reader {
   resets_font: Bool = false,
 }
 
+spec fn Reader.has(self, glyph: Glyph) -> Bool {
+  @unfinished.has(glyph) or any piece in @pieces { piece.glyphs().has(glyph) }
+}
+
+// All that's new is safe to print, and is numbered as one of the span's lines.
+spec fn only_adds(before: Reader, after: Reader, span: Span) -> Bool {
+  every glyph: Glyph {
+    if after.has(glyph) {
+      before.has(glyph) or is_printable_in(glyph, span.text, span.line)
+    }
+  }
+}
+
+pub spec fn is_from_page(glyph: Glyph, line_count: Int) -> Bool {
+  1 <= glyph.line <= line_count and not glyph.char.is_unsafe_to_print()
+}
+
 pub fn read(page: Str) -> List<Piece> {
+  claim if succeeds {
+    every piece in result {
+      every glyph in piece.glyphs() { is_from_page(glyph, page.lines().size) }
+    }
+  }
+
   var reader = Reader { typesetter: Typesetter.new() }
   for line in source.lines(page) {
+    invariant every glyph: Glyph {
+      if reader.has(glyph) { is_from_page(glyph, page.lines().size) }
+    }
+
     reader.feed(line.span()) catch TooDeep(_) { fail Runaway {} }
   }
 
@@ -50,6 +77,7 @@ pub fn read(page: Str) -> List<Piece> {
 
 fn Reader.feed(edit self, line: Span) fails Runaway | TooDeep {
   max_depth 100
+  claim if succeeds { only_adds(old self, self, line) }
 
   match copy @mode {
     :skipping(open_braces) => @skip(line.text, open_braces)
@@ -60,11 +88,11 @@ fn Reader.feed(edit self, line: Span) fails Runaway | TooDeep {
       @draft.lines.push(line.text.replace("\\\n", "").replace(`\\`, `\`))
     }
     :reading => if request_in(line.text) is some((name, rest)) {
-      @run(name, line.tail(rest), line.line)
+      @run(name, line.tail(rest), line)
     } else if line.text.is_blank() {
-      @add_request("sp", [])
+      @add_request("sp", line.tail(""))
     } else if line.text.trim() != `\}` {
-      if line.text.starts_with(" ") { @add_request("br", []) }
+      if line.text.starts_with(" ") { @add_request("br", line.tail("")) }
       @add_text(@typesetter.typeset(line.text, line.line))
     }
   }
@@ -74,12 +102,17 @@ const name_end = ascii_set(" \t\\")
 
 // Returns the request's name and the rest of its line.
 fn request_in(line: Str) -> (Str, Str)? {
+  claim if result is some((_, rest)) { line.ends_with(rest) }
+
   call = (try (line.strip_prefix(".") else line.strip_prefix("'"))).trim_start()
   size = call.bytes.find_in_or_end(name_end)
   (call[..size], skip_spaces(call[size..]))
 }
 
-fn Reader.run(edit self, name: Str, rest: Span, first_line: Int) fails Runaway | TooDeep {
+fn Reader.run(edit self, name: Str, rest: Span, whole: Span) fails Runaway | TooDeep {
+  proved require whole.covers(rest.text, rest.line)
+  claim if succeeds { only_adds(old self, self, whole) }
+
   match name {
     "if" | "ie" | "el" => @run_conditional(name, rest)
     "de" | "de1" | "am" | "am1" | "ig" => @start_definition(name, rest.arguments())
@@ -90,33 +123,44 @@ fn Reader.run(edit self, name: Str, rest: Span, first_line: Int) fails Runaway |
     "tr" => @typesetter.translate(rest.text)
     "ft" => @typesetter.select_font(rest.text.trim())
     "nop" => @feed(rest)
-    "B" | "SB" => @add_in_font("B", rest.arguments())
-    "I" => @add_in_font("I", rest.arguments())
-    "SM" => @add_in_font("R", rest.arguments())
-    "BI" | "BR" | "IB" | "IR" | "RB" | "RI" => @add_alternating(name, rest.arguments())
+    "B" | "SB" => @add_in_font("B", rest)
+    "I" => @add_in_font("I", rest)
+    "SM" => @add_in_font("R", rest)
+    "BI" | "BR" | "IB" | "IR" | "RB" | "RI" => @add_alternating(name, rest)
     "MR" => if rest.arguments() is [page, section, ..] {
-      @add_text(@typesetter.typeset("{page.text}({section.text})", page.line))
+      var text = @typesetter.typeset(page.text, page.line)
+      text.append(@typesetter.typeset("({section.text})", section.line))
+      @add_text(text)
     }
     else => if layout_requests.has(name) {
-      @add_request(name, rest.arguments())
+      @add_request(name, rest)
     } else {
-      @run_macro(name, Span { ..rest, line: first_line })
+      @run_macro(name, Span { ..rest, line: whole.line })
     }
   }
 }
 
 fn Reader.add_text(edit self, take text: List<Glyph>) {
+  claim every glyph: Glyph {
+    @has(glyph) == ((old self).has(glyph) or (old text).has(glyph))
+  }
+
   @unfinished.append(text)
   if not replace(edit @typesetter.is_joined, false) { @finish_text() }
 }
 
 fn Reader.finish_text(edit self) {
+  claim every glyph: Glyph { @has(glyph) == (old self).has(glyph) }
+
   if @unfinished.is_empty() { return }
   @pieces.push(:text(replace(edit @unfinished, [])))
   if replace(edit @resets_font, false) { @typesetter.select_font("R") }
 }
 
-fn Reader.add_in_font(edit self, font: Str, arguments: [Source]) {
+fn Reader.add_in_font(edit self, font: Str, rest: Span) {
+  claim if succeeds { only_adds(old self, self, rest) }
+
+  arguments = rest.arguments()
   @typesetter.select_font(font)
   @resets_font = true
   var text = List<Glyph>()
@@ -130,9 +174,11 @@ fn Reader.add_in_font(edit self, font: Str, arguments: [Source]) {
   @typesetter.select_font("R")
 }
 
-fn Reader.add_alternating(edit self, fonts: Str, arguments: [Source]) {
+fn Reader.add_alternating(edit self, fonts: Str, rest: Span) {
+  claim if succeeds { only_adds(old self, self, rest) }
+
   var text = List<Glyph>()
-  for index, argument in arguments {
+  for index, argument in rest.arguments() {
     @typesetter.select_font(if index % 2 == 0 { fonts[..1] } else { fonts[1..] })
     text.append(@typesetter.typeset(argument.text, argument.line))
   }
@@ -141,11 +187,13 @@ fn Reader.add_alternating(edit self, fonts: Str, arguments: [Source]) {
   @typesetter.select_font("R")
 }
 
-fn Reader.add_request(edit self, name: Str, arguments: [Source]) {
+fn Reader.add_request(edit self, name: Str, rest: Span) {
+  claim if succeeds { only_adds(old self, self, rest) }
+
   @finish_text()
   is_paragraph = name is "SH" | "SS" | "PP" | "LP" | "P" | "HP" | "TP" | "TQ" | "IP"
   if is_paragraph { @typesetter.select_font("R") }
-  texts = arguments.map(argument => @typesetter.typeset(argument.text, argument.line))
+  texts = rest.arguments().map(argument => @typesetter.typeset(argument.text, argument.line))
   @pieces.push(:request(name, texts))
   @typesetter.is_joined = false
   if is_paragraph {
@@ -166,12 +214,16 @@ fn Reader.start_definition(edit self, request: Str, arguments: [Source]) {
 // All that a macro prints counts as coming from the line that called it. A macro that calls itself
 // is run once, since we don't keep the registers that would tell it when to stop.
 fn Reader.run_macro(edit self, name: Str, rest: Span) fails Runaway | TooDeep {
+  claim if succeeds {
+    only_adds(old self, self, Span { text: "", line: rest.line })
+  }
+
   if @running_macros.has(name) { return }
   body = copy (@macros.get(name) else return)
   arguments = rest.arguments().map(argument => argument.text.replace("\\\n", ""))
   @running_macros.push(name)
   for line in body {
-    text = @substitute(line, arguments)
+    text = on_one_line(@substitute(line, arguments))
     @feed(Span { text, line: rest.line })
   }
 
@@ -199,6 +251,8 @@ fn Reader.substitute(edit self, line: Str, arguments: [Text]) -> Text {
 }
 
 fn Reader.run_conditional(edit self, request: Str, line: Span) fails Runaway | TooDeep {
+  claim if succeeds { only_adds(old self, self, line) }
+
   var rest = line.text[..]
   applies = if request == "el" { @pending_elses.pop() else false } else { @holds(edit rest) }
   if request == "ie" { @pending_elses.push(not applies) }
@@ -215,6 +269,8 @@ fn Reader.skip(edit self, text: Str, open_braces: Int) {
 // Reads a condition, and answers it as groff on a terminal would, except that arithmetic and
 // registers count as false. Pages use those to tune their looks, and not to choose what to say.
 fn Reader.holds(edit self, edit rest: Str) -> Bool {
+  claim (old rest).ends_with(rest)
+
   is_negated = rest.starts_with("!")
   if is_negated { rest = rest[1..] }
   if rest.bytes is ['\'' | '"' | '|' | '/' | '@', ..] {
@@ -235,6 +291,8 @@ fn Reader.holds(edit self, edit rest: Str) -> Bool {
 }
 
 fn read_test(edit rest: Str) -> Text {
+  claim (old rest).ends_with(rest)
+
   start = rest.trim_start()
   word = start.cut(' ').0.cut_text(`\{`).0.cut_text("\\\n").0
   rest = start[word.size..]

@@ -50,6 +50,11 @@ test "a continued request keeps its lines" {
   expect read(".if n \\\n.BI a \\\nb") is [:text([Glyph { line: 2, .. }, Glyph { line: 3, .. }])]
 }
 
+test "a reference's section keeps its own line" {
+  expect shown(".MR ls 1") == "ls(1)"
+  expect read(".MR a \\\n1") is [:text(text)] and text.map(glyph => glyph.line) == [1, 2, 2, 2]
+}
+
 test "macros that multiply are refused" {
   var page = ".de m0\n.xx {"x".repeat(5000)}\n..\n"
   for level in 1..40 { page.add(".de m{level}\n.m{level - 1}\n.m{level - 1}\n..\n") }
