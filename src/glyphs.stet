@@ -82,10 +82,23 @@ pub fn depth_after(depth: Int, char: Char) -> Int {
   if char is ']' | '}' | ')' | '>' and depth > 0 { depth - 1 } else { depth }
 }
 
+// How many of the brackets from `start` on are open before `at`.
+pub spec fn depth_at(glyphs: [Glyph], start: Int, at: Int) -> Int {
+  decreases at - start
+
+  if at <= start { return 0 }
+  depth = depth_at(glyphs, start, at - 1)
+  char = glyphs.get(at - 1)?.char else ' '
+  if char is '[' | '{' | '(' | '<' { return depth + 1 }
+  if char is ']' | '}' | ')' | '>' and depth > 0 { depth - 1 } else { depth }
+}
+
 // Returns where the first match from `start` on is, leaving out any that's inside brackets.
 pub fn find_outside_brackets(glyphs: [Glyph], start: Int, matches: fn(Int) -> Bool) -> Int? {
   var depth = 0
   for at in start..glyphs.size {
+    invariant depth == depth_at(glyphs, start, at)
+
     if depth == 0 and matches(at) { return at }
     depth = depth_after(depth, glyphs[at].char)
   }

@@ -1,15 +1,34 @@
 // Finds where an option's name, such as --all, starts and ends.
-import ./glyphs { Glyph, Quote, char_at, has_text_at, is_alphanumeric, quote }
+import ./glyphs { Glyph, Quote, char_at, depth_at, has_text_at, is_alphanumeric, quote }
+
+// The name has all of its leading hyphens and something after them. It doesn't stop short of a
+// letter, a digit or a hyphen in the same font, unless it's a symbol such as -?.
+pub spec fn is_whole_name(text: [Glyph], start: Int, end: Int) -> Bool {
+  0 <= start < end <= text.size
+    and text[start].char == '-'
+    and (start == 0 or text[start - 1].char != '-')
+    and (any at in start..end { text[at].char != '-' })
+    and (end == text.size
+      or text[end].font != text[end - 1].font
+      or not (text[end].char == '-' or is_alphanumeric(text[end].char))
+      or (end == start + 2 and not is_alphanumeric(text[start + 1].char)))
+}
+
+// Hyphens that follow a gap, and then a letter or a digit that isn't in italics.
+pub spec fn looks_like_option(text: [Glyph], start: Int) -> Bool {
+  0 <= start < text.size
+    and (start == 0 or text[start - 1].char is ' ' | ',' | '|' | '/' | ';')
+    and any first in start + 1..text.size {
+      (every at in start..first { text[at].char == '-' })
+        and is_alphanumeric(text[first].char)
+        and text[first].font != :italic
+    }
+}
 
 // Returns the end of the name that starts at `start`, if one does.
 pub fn name_end(text: [Glyph], start: Size) -> Size? {
-  // A name has all of its leading hyphens, and something after them.
-  claim if result is some(end) {
-    start < end <= text.size
-      and text[start].char == '-'
-      and (start == 0 or text[start - 1].char != '-')
-      and any at in start..end { text[at].char != '-' }
-  }
+  claim if result is some(end) { is_whole_name(text, start, end) }
+  claim if looks_like_option(text, start) { result is not none }
 
   before = char_at(text, start - 1)
   if char_at(text, start) != '-' or before == '-' or is_alphanumeric(before) { return none }
@@ -79,16 +98,38 @@ fn negation_size(text: [Glyph], at: Int) -> Size {
   if is_alphanumeric(char_at(text, at + size)) { size } else { 0 }
 }
 
+spec fn without_bracketed(name: [Glyph], size: Int) -> [Char] {
+  last = name.get(size - 1) else return []
+  is_outside = depth_at(name, 0, size - 1) == 0 and last.char != '['
+  without_bracketed(name, size - 1) + if is_outside { [last.char] } else { [] }
+}
+
+// The spelling is the name, character for character, or one of the two that --[no-]color stands
+// for.
+pub spec fn spells(spelling: Quote, name: [Glyph]) -> Bool {
+  chars = spelling.text.char_list()
+  name.first()?.line == spelling.line
+    and if name.all(glyph => glyph.char != '[') {
+      chars == name.map(glyph => glyph.char)
+    } else {
+      chars == without_bracketed(name, name.size)
+        or chars == name.filter(glyph => glyph.char is not '[' | ']').map(glyph => glyph.char)
+    }
+}
+
 // Returns the spellings that a name stands for, which are two for --[no-]verify.
 pub fn spellings_of(name: [Glyph]) -> List<Quote> {
-  require name.size > 0
-  claim if name.all(glyph => glyph.char != '[') {
-    result.size == 1 and result[0].text.char_list() == name.map(glyph => glyph.char)
-  }
+  require name.size > 0 and name[0].char == '-'
+  claim result.size == if name.all(glyph => glyph.char != '[') { 1 } else { 2 }
+  claim every spelling in result { spells(spelling, name) }
 
   if not glyphs.has_char(name, '[') { return [quote(name)] }
   var plain = List<Glyph>(), depth = 0
-  for glyph in name {
+  for at, glyph in name {
+    invariant depth == depth_at(name, 0, at)
+    invariant plain.map(each => each.char) == without_bracketed(name, at)
+    invariant at == 0 or plain.first() == name[0]
+
     if depth == 0 and glyph.char != '[' { plain.push(glyph) }
     depth = glyphs.depth_after(depth, glyph.char)
   }

@@ -1,9 +1,9 @@
 // Reads the label of a hanging paragraph, such as "-o FILE, --output=FILE".
 import ./glyphs {
-  Glyph, Quote, char_at, find_outside_brackets, has_char, has_text_at, inside, is_alphanumeric,
-  is_capitals, text_of, trimmed,
+  Glyph, Quote, char_at, depth_at, find_outside_brackets, has_char, has_text_at, inside,
+  is_alphanumeric, is_capitals, text_of, trimmed,
 }
-import ./names { name_end, starts_form }
+import ./names { is_whole_name, looks_like_option, name_end, spells, starts_form }
 
 // How an argument is typed: -o FILE, --output=FILE or -oFILE.
 pub table Joint | symbol: Str {
@@ -28,21 +28,124 @@ pub data Spelling { name: Quote, argument: Argument? }
 // colon or a dash comes right after the options.
 pub data Tag { spellings: List<Spelling>, remark: List<Glyph>, has_colon: Bool }
 
+spec fn is_punctuation(glyph: Glyph) -> Bool { glyph.char is ' ' | ',' | '|' | '/' | ';' }
+
+// Whether `at` is in or after the next option from `start` on, or in the punctuation before it.
+spec fn belongs_to_next(text: [Glyph], start: Int, at: Int) -> Bool {
+  any next in start..text.size {
+    looks_like_option(text, next)
+      and depth_at(text, start, next) == 0
+      and every between in max(at, 0)..next { is_punctuation(text[between]) }
+  }
+}
+
+spec fn has_name(text: [Glyph], name: Quote) -> Bool {
+  any start in 0..text.size {
+    any end in start..text.size + 1 {
+      is_whole_name(text, start, end) and spells(name, text[start..end])
+    }
+  }
+}
+
+// The line is that of the first character of the argument's name, or if it has none, one of the
+// text's.
+pub spec fn is_line_of(line: Int, written: [Glyph], text: [Glyph]) -> Bool {
+  (any glyph in text { glyph.line == line })
+    and (every glyph in written { text.has(glyph) })
+    and (written.is_empty() or line == written[0].line)
+}
+
+// All of the argument comes after a name, and none of it belongs to the next.
+spec fn has_argument(text: [Glyph], written: [Glyph]) -> Bool {
+  any start in 0..text.size {
+    any end in start..text.size + 1 {
+      is_whole_name(text, start, end) and every glyph in written {
+        any at in end..text.size { text[at] == glyph and not belongs_to_next(text, end, at) }
+      }
+    }
+  }
+}
+
+spec fn has_spelling(text: [Glyph], spelling: Spelling) -> Bool {
+  has_name(text, spelling.name)
+    and (if spelling.argument is some(argument) {
+      is_line_of(argument.line, argument.written, text) and has_argument(text, argument.written)
+    })
+}
+
+// A label's options are all of it but its quotes, and what a colon or a dash sets off.
+spec fn are_options(label: [Glyph], start: Int, end: Int) -> Bool {
+  0 <= start <= end <= label.size
+    and (start == 0 or (start == 1 and label[0].char is '"' | '“'))
+    and (end == label.size or label[end].char is ' ' | ':' | '"' | '”')
+}
+
+pub spec fn shows_name(label: [Glyph], name: Quote) -> Bool {
+  opaque
+  any start in 0..2 {
+    any end in 0..label.size + 1 {
+      are_options(label, start, end) and has_name(label[start..end], name)
+    }
+  }
+}
+
+pub spec fn shows_argument(label: [Glyph], written: [Glyph], line: Int) -> Bool {
+  is_line_of(line, written, label) and keeps_apart(label, written)
+}
+
+spec fn keeps_apart(label: [Glyph], written: [Glyph]) -> Bool {
+  opaque
+  any start in 0..2 {
+    any end in 0..label.size + 1 {
+      are_options(label, start, end) and has_argument(label[start..end], written)
+    }
+  }
+}
+
+pub spec fn shows_spelling(label: [Glyph], spelling: Spelling) -> Bool {
+  shows_name(label, spelling.name)
+    and (if spelling.argument is some(argument) {
+      shows_argument(label, argument.written, argument.line)
+    })
+}
+
 // Returns none unless the text starts with an option.
 pub fn parse(label: [Glyph]) -> Tag? {
+  claim if result is some(tag) {
+    (every spelling in tag.spellings { shows_spelling(label, spelling) })
+      and every glyph in tag.remark { label.has(glyph) }
+  }
+
   whole = unquoted(label)
   if char_at(whole, 0) != '-' { return none }
   size = find_outside_brackets(whole, 0, at => ends_label(whole, at)) else whole.size
   (spellings, prose) = try spellings_in(whole[..size])
+  spec start = if whole.size == label.size { 0 } else { 1 }
+  prove are_options(label, start, start + size) and whole[..size] == label[start..start + size]
+  prove every spelling in spellings { shows_spelling(label, spelling) } by {
+    shown_by_options(label, start, start + size, spelling)
+  }
+
   remark = trimmed(whole[(prose else min(size + 2, whole.size))..])
   Tag { spellings, remark, has_colon: prose is none and size < whole.size }
+}
+
+proof fn shown_by_options(label: [Glyph], start: Int, end: Int, spelling: Spelling) {
+  require are_options(label, start, end), has_spelling(label[start..end], spelling)
+  claim shows_spelling(label, spelling)
 }
 
 // Also returns where any prose starts. An option that comes after that, as in "-a same as -b", is
 // only mentioned.
 fn spellings_in(text: [Glyph]) -> (List<Spelling>, Int?)? {
+  claim if result is some((spellings, _)) {
+    every spelling in spellings { has_spelling(text, spelling) }
+  }
+
   var spellings = List<Spelling>(), start = try first_name(text)
   loop {
+    invariant every spelling in spellings { has_spelling(text, spelling) }
+
     end = name_end(text, start) else panic("a name starts here")
     next = next_name(text, end)
     (argument, prose) = read_after_name(text[end..next else text.size], is_last: next is none)
@@ -58,11 +161,27 @@ fn spellings_in(text: [Glyph]) -> (List<Spelling>, Int?)? {
 }
 
 fn next_name(text: [Glyph], start: Int) -> Int? {
+  claim if result is some(next) { start <= next < text.size }
+  claim every at in start..(result else text.size) {
+    not (looks_like_option(text, at) and depth_at(text, start, at) == 0)
+  }
+
   find_outside_brackets(text, start, at => is_later_name(text, at))
+}
+
+// The argument is in the text, and isn't in the punctuation at its end.
+spec fn is_read_from(argument: Argument, text: [Glyph]) -> Bool {
+  is_line_of(argument.line, argument.written, text) and every glyph in argument.written {
+    any at in 0..text.size {
+      text[at] == glyph and any later in at..text.size { not is_punctuation(text[later]) }
+    }
+  }
 }
 
 // Reads what's between one name and the next. Returns its argument, and where any prose starts.
 fn read_after_name(text: [Glyph], is_last: Bool) -> (Argument?, Int?) {
+  claim if result.0 is some(argument) { is_read_from(argument, text) }
+
   positions = outside_mentions(text)
   kept = positions.map(at => text[at])
   rest = if is_last { kept[..] } else { without_separator(kept) }
@@ -82,17 +201,26 @@ fn unquoted(text: [Glyph]) -> [Glyph] {
 // A colon or a dash may set the options off from their description.
 fn ends_label(text: [Glyph], at: Int) -> Bool {
   if text[at].char == ':' { return at > 1 and char_at(text, at + 1) == ' ' }
-  has_text_at(text, at, " - ") or has_text_at(text, at, " — ") or has_text_at(text, at, " – ")
+  text[at].char == ' ' and char_at(text, at + 1) is '-' | '—' | '–' and char_at(text, at + 2) == ' '
 }
 
 // Returns the positions that are left without each form such as -NUM and each option in brackets,
 // and without its separator.
 fn outside_mentions(text: [Glyph]) -> List<Int> {
+  claim rises_below(result, text.size)
+
   var positions = List<Int>(), start = 0
   while find_outside_brackets(text, start, at => {
     is_set_off_form(text, at) or is_bracketed_option(text, at)
   }) is some(mention) {
-    for at in start..without_separator(text[..mention]).size { positions.push(at) }
+    invariant 0 <= start <= text.size and rises_below(positions, start)
+
+    for at in start..without_separator(text[..mention]).size {
+      invariant rises_below(positions, at)
+
+      positions.push(at)
+    }
+
     start = if text[mention].char == '-' {
       form_end(text, mention)
     } else {
@@ -100,8 +228,17 @@ fn outside_mentions(text: [Glyph]) -> List<Int> {
     }
   }
 
-  for at in start..text.size { positions.push(at) }
+  for at in start..text.size {
+    invariant rises_below(positions, at)
+
+    positions.push(at)
+  }
+
   positions
+}
+
+spec fn rises_below(positions: [Int], limit: Int) -> Bool {
+  positions.is_sorted() and every at in positions { 0 <= at < limit }
 }
 
 // As in "-f [ --file ] arg", and unlike the values in "[-1|0|1]" and "cpu[-feature]".
@@ -176,6 +313,8 @@ const linking_words: List<Text> = [" and", " &", " to", " through", " dan", " sa
 
 // Drops the punctuation and the word that set off whatever comes after the text.
 fn without_separator(text: [Glyph]) -> [Glyph] {
+  claim result.is_prefix_of(text)
+
   size = size_without_punctuation(text)
   is_linked = trimmed(text[size..]).is_empty()
   word = last_word(text[..size], or_words)
@@ -199,6 +338,8 @@ fn size_without_punctuation(text: [Glyph]) -> Int {
 // A label may also list ways of typing the option that aren't spellings, as "-a X, +a X" and
 // "-h, help" do. Returns the text before them.
 fn before_other_ways(text: [Glyph]) -> [Glyph] {
+  claim result.is_prefix_of(text)
+
   joint = if char_at(text, 0) == '=' { 1 } else { 0 }
   if starts_with_separator(text[joint..]) { return text[..joint] }
   if find_outside_brackets(text, 0, at => is_other_way(text, at)) is some(other) {
@@ -277,12 +418,7 @@ fn is_placeholder(word: [Glyph]) -> Bool {
 
 // Reads the text after a name, such as "[=WHEN]" or " FILE".
 pub fn parse_argument(text: [Glyph]) -> Argument? {
-  // The line is that of the name's first character, or else of another character in the text.
-  claim if result is some(argument) {
-    (every glyph in argument.written { text.has(glyph) })
-      and (any glyph in text { glyph.line == argument.line })
-      and (argument.written.is_empty() or argument.line == argument.written[0].line)
-  }
+  claim if result is some(argument) { is_read_from(argument, text) }
 
   var written = trimmed(text[..size_without_punctuation(text)])
   var line = (try written.first()).line
