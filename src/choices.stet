@@ -1,16 +1,22 @@
 // Finds the values that a page lists for an option's argument.
-import ./glyphs { Glyph, Quote, char_at, find_outside_brackets, has_text_at, inside, trimmed }
-import ./layout { Block }
+import ./glyphs {
+  Glyph, Quote, char_at, find_outside_brackets, has_text_at, inside, is_within, trimmed,
+}
+import ./layout { Block, has_quote }
 import ./values { Value, list_at, value_at }
 
 // Reads an argument that's written as its alternatives, such as {name|descriptor}.
 pub fn in_argument(written: [Glyph]) -> List<Quote> {
+  claim every choice in result { choice.starts_in(written) }
+
   braced = inside(written, '{', '}')
   grouped = braced else inside(written, '(', ')')
   angled = inside(written, '<', '>')
   parts = alternatives(grouped else angled else written, at_commas: braced is not none)
   if parts.size < 2 { return [] }
   words = parts.filter_map(part => whole_value(part))
+  prove every part in parts { is_within(part, written) }
+  prove every word in words { word.quote.starts_in(written) }
   has_bold = parts.any(part => part is [first, ..] and first.font == :bold)
   if grouped is not none {
     return quotes(words.filter(word => not (word.is_italic and has_bold)))
@@ -26,6 +32,8 @@ pub fn in_argument(written: [Glyph]) -> List<Quote> {
 }
 
 fn alternatives(text: [Glyph], at_commas: Bool) -> List<[Glyph]> {
+  claim every part in result { is_within(part, text) }
+
   var parts = List<[Glyph]>(), start = 0
   while start <= text.size {
     end = find_outside_brackets(text, start, at => {
@@ -40,6 +48,8 @@ fn alternatives(text: [Glyph], at_commas: Bool) -> List<[Glyph]> {
 }
 
 pub fn whole_value(text: [Glyph]) -> Value? {
+  claim if result is some(value) { value.quote.starts_in(text) }
+
   value = try value_at(text, 0)
   if value.end == text.size { value } else { none }
 }
@@ -48,6 +58,8 @@ pub fn quotes(found: [Value]) -> List<Quote> { found.map(value => value.quote) }
 
 // Reads the labels or the bullets of the first list in a description.
 pub fn in_nested_list(body: [Block]) -> List<Quote> {
+  claim every choice in result { has_quote(body, choice) }
+
   start = first_entry(body) else return []
   first = body[start]
   var found = List<Quote>()

@@ -9,6 +9,17 @@ pub data Glyph { char: Char, font: Font, line: Int }
 // Some words of the page, and the source line that they start on.
 pub data Quote { text: Text, line: Int }
 
+// The quote's first character is in the text, on the line that the quote names.
+pub spec fn Quote.starts_in(self, text: [Glyph]) -> Bool {
+  any glyph in text {
+    glyph.line == @line and @text.char_list().first() == glyph.char
+  }
+}
+
+pub spec fn is_within(part: [Glyph], whole: [Glyph]) -> Bool {
+  every glyph in part { whole.has(glyph) }
+}
+
 pub fn text_of(glyphs: [Glyph]) -> Text {
   claim result.char_list() == glyphs.map(glyph => glyph.char)
 
@@ -58,6 +69,10 @@ pub fn char_at(glyphs: [Glyph], at: Int) -> Char {
 }
 
 pub fn has_text_at(glyphs: [Glyph], at: Int, text: Str) -> Bool {
+  claim if result {
+    every offset, char in text.char_list() { char is ' ' or glyphs.get(at + offset)?.char == char }
+  }
+
   var next = at
   for char in text.chars {
     if char_at(glyphs, next) != char { return false }

@@ -1,5 +1,5 @@
 // Lays a page out as a flat list of blocks, each with how deeply it's indented.
-import ./glyphs { Font, Glyph, text_of, trimmed }
+import ./glyphs { Font, Glyph, Quote, text_of, trimmed }
 import ./roff { Piece }
 
 pub type Kind =
@@ -12,6 +12,14 @@ pub type Kind =
 
 // A block is tight if there's no blank line above it.
 pub data Block { kind: Kind, level: Int, is_tight: Bool, text: List<Glyph> }
+
+pub spec fn has_glyph(blocks: [Block], glyph: Glyph) -> Bool {
+  any block in blocks { block.text.has(glyph) }
+}
+
+pub spec fn has_quote(blocks: [Block], quote: Quote) -> Bool {
+  any block in blocks { quote.starts_in(block.text) }
+}
 
 // Another file that the page asks for with `.so`.
 pub data Include { name: Text, line: Int }

@@ -1,7 +1,7 @@
 // Finds what a description's sentences say about an argument, as in "WHEN is never, always or
 // auto".
 import ./glyphs { Glyph, Quote, char_at, is_alphanumeric, text_of }
-import ./layout { Block }
+import ./layout { Block, has_quote }
 import ./tags { Argument }
 import ./values { Value, list_at, value_at }
 import ./wording { Words, example_words, sentences }
@@ -37,6 +37,8 @@ const prose_words: List<Text> = ["greater", "higher", "more", "later", "not", "e
 
 // Returns the first list of choices in a description. `argument` is the argument's name.
 pub fn in_description(body: [Block], argument: Str) -> List<Quote> {
+  claim every choice in result { has_quote(body, choice) }
+
   level = (body.first() else return []).level
   for block in body {
     if block.kind != :prose or block.level > level { continue }
@@ -52,6 +54,10 @@ pub fn in_description(body: [Block], argument: Str) -> List<Quote> {
 // Some pages explain an argument once for several options, in a paragraph of its own that begins
 // as "The WHEN argument can be" does. Returns the choices for each such name.
 pub fn for_shared_arguments(blocks: [Block]) -> Map<Text, List<Quote>> {
+  claim every _, listed in result {
+    every choice in listed { has_quote(blocks, choice) }
+  }
+
   var found = Map<Text, List<Quote>>()
   for block in blocks {
     if block.kind != :prose or block.level > 0 { continue }
@@ -72,6 +78,8 @@ pub fn for_shared_arguments(blocks: [Block]) -> Map<Text, List<Quote>> {
 }
 
 fn in_sentence(sentence: [Glyph], argument: Str) -> List<Quote> {
+  claim every choice in result { choice.starts_in(sentence) }
+
   for start in 2..sentence.size {
     if sentence[start - 1].char != ' ' { continue }
     cue = cue_before(sentence, start - 1) else continue
@@ -156,6 +164,8 @@ fn names_argument(lead: [Glyph], argument: Str) -> Bool {
 
 // In "defaults to 'always' and can also be 'auto' or 'never'", the default is a choice too.
 fn named_default(lead: [Glyph]) -> List<Value> {
+  claim every value in result { value.quote.starts_in(lead) }
+
   if not ends_with_any(glyphs.trimmed(lead), ["can also be"]) { return [] }
   phrase = "defaults to "
   for at in 0..lead.size {
@@ -173,9 +183,19 @@ const taking_phrases: List<Text> = [
   "membutuhkan", "menerima",
 ].flat_map(verb => [verb, "this option {verb}", "opsi ini {verb}", "pilihan ini {verb}"])
 
+// The argument has no name, and has the line of a letter in the text, which starts its word
+// "argument".
+pub spec fn is_stated_in(blocks: [Block], argument: Argument) -> Bool {
+  argument.written.is_empty() and any block in blocks {
+    any glyph in block.text { glyph.char == 'a' and glyph.line == argument.line }
+  }
+}
+
 // Reads a sentence such as "Takes a boolean argument" from a description's first paragraph. The
 // argument has no name, and its line is the one with the word "argument".
 pub fn stated_argument(body: [Block]) -> Argument? {
+  claim if result is some(argument) { is_stated_in(body, argument) }
+
   first = try body.first()
   if first.kind != :prose { return none }
   for sentence in sentences(first.text) {
@@ -198,6 +218,10 @@ pub fn stated_argument(body: [Block]) -> Argument? {
 }
 
 fn find_word(text: [Glyph], words: [Text]) -> Size? {
+  claim if result is some(at) {
+    at < text.size and any word in words { glyphs.has_text_at(text, at, word) }
+  }
+
   for at in 0..text.size {
     is_found = char_at(text, at - 1) == ' ' and words.any(word => {
       glyphs.has_text_at(text, at, word) and not is_alphanumeric(char_at(text, at + word.size))

@@ -14,6 +14,8 @@ pub fn is_placeholder(word: Str) -> Bool { placeholders.has(word.lower_ascii()) 
 
 // Returns the value that starts at `start`, if it's a whole word that could be typed as it is.
 pub fn value_at(text: [Glyph], start: Size) -> Value? {
+  claim if result is some(value) { value.quote.starts_in(text) }
+
   var first = start
   while char_at(text, first) is '"' | '\'' | '`' | '‘' | '“' { first += 1 }
   is_negative = char_at(text, first) == '-' and char_at(text, first + 1).is_digit()
@@ -66,6 +68,8 @@ const separators: List<Text> = [
 
 // After a marked value, a plain word is prose, as in "'auto', or a number".
 pub fn list_at(text: [Glyph], start: Size) -> List<Value> {
+  claim every value in result { value.quote.starts_in(text) }
+
   var found = List<Value>(), at = start
   while value_at(text, at) is some(value) {
     if found is [first, ..] and first.is_marked and not value.is_marked { break }

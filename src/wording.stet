@@ -1,9 +1,11 @@
 // Sentences and words, in English or Indonesian.
 import unicode
-import ./glyphs { Glyph, char_at, has_text_at, is_alphanumeric, trimmed }
+import ./glyphs { Glyph, char_at, has_text_at, is_alphanumeric, is_within, trimmed }
 
 // Each sentence keeps its full stop.
 pub fn sentences(text: [Glyph]) -> List<[Glyph]> {
+  claim every sentence in result { is_within(sentence, text) }
+
   var found = List<[Glyph]>(), start = 0
   for at in 0..text.size {
     if at == text.size - 1 or ends_sentence(text, at) {
