@@ -1,18 +1,59 @@
 // Finds the paragraphs that define options, from how they hang.
-import ./glyphs { Glyph, char_at }
-import ./layout { Block }
+import ./glyphs { Glyph, char_at, is_within }
+import ./layout { Block, has_glyph }
 import ./names
-import ./parts { end_of_deeper }
-import ./tags { Tag }
+import ./parts { end_of_deeper, hangs_below }
+import ./tags { Tag, shows_spelling }
 
 // One or more labels, and the text that they share.
 pub data Definition { tags: List<Tag>, body: List<Block> }
 
+// Whether the block at `at` hangs below an option's label, with no heading in between.
+spec fn is_nested(blocks: [Block], at: Int) -> Bool {
+  any above in 0..at { is_described_at(blocks, above, at) }
+}
+
+spec fn is_described_at(blocks: [Block], above: Int, at: Int) -> Bool {
+  hangs_below(blocks, above, at)
+    and label_in(blocks[above]) is not none
+    and every between in above + 1..at + 1 { blocks[between].kind is not :heading | :subheading }
+}
+
+pub spec fn may_be_label(blocks: [Block], at: Int) -> Bool {
+  0 <= at < blocks.size and blocks[at].kind is not :display | :heading and not is_nested(blocks, at)
+}
+
+pub spec fn is_label_in(blocks: [Block], tag: Tag) -> Bool {
+  any at in 0..blocks.size {
+    may_be_label(blocks, at)
+      and every spelling in tag.spellings { shows_spelling(blocks[at].text, spelling) }
+  }
+}
+
+pub spec fn is_text_of(blocks: [Block], body: [Block]) -> Bool {
+  every block in body {
+    every glyph in block.text { has_glyph(blocks, glyph) }
+  }
+}
+
+pub spec fn is_found_in(blocks: [Block], definition: Definition) -> Bool {
+  is_text_of(blocks, definition.body) and every tag in definition.tags { is_label_in(blocks, tag) }
+}
+
 // An option that's listed inside another's description is a cross-reference, so the search goes on
 // after each definition's body.
 pub fn find(blocks: [Block]) -> List<Definition> {
+  claim every definition in result { is_found_in(blocks, definition) }
+
   var found = List<Definition>(), at = 0
   while at < blocks.size {
+    invariant 0 <= at <= blocks.size
+    invariant every above in 0..at {
+      every later in at..blocks.size { not is_described_at(blocks, above, later) }
+    }
+
+    invariant every definition in found { is_found_in(blocks, definition) }
+
     first = label_in(blocks[at]) else {
       at += 1
       continue
@@ -20,6 +61,11 @@ pub fn find(blocks: [Block]) -> List<Definition> {
 
     var stack: List<Tag> = [first], last = at
     while stacked_label(blocks, last, stack[stack.size - 1]) is some(next) {
+      invariant at <= last < blocks.size and stack.size > 0
+      invariant every each in at..last + 1 { blocks[each].level == blocks[at].level }
+      invariant every tag in stack { is_label_in(blocks, tag) }
+      invariant is_within(stack[stack.size - 1].remark, blocks[last].text)
+
       stack.push(next)
       last += 1
     }
@@ -36,7 +82,15 @@ pub fn find(blocks: [Block]) -> List<Definition> {
   found
 }
 
+spec fn is_read_from(block: Block, tag: Tag) -> Bool {
+  block.kind is not :display | :heading
+    and is_within(tag.remark, block.text)
+    and every spelling in tag.spellings { shows_spelling(block.text, spelling) }
+}
+
 fn label_in(block: Block) -> Tag? {
+  claim if result is some(tag) { is_read_from(block, tag) }
+
   tag = try tags.parse(block.text)
   is_label = match block.kind {
     :tag | :subheading => not names_another_page(block.text)
@@ -74,6 +128,12 @@ fn reads_as_sentence(text: [Glyph], tag: Tag) -> Bool {
 // Returns the label that's right below the one at `at`, if the two share a description. An option
 // with no description of its own looks much the same, so there has to be a sign that they do.
 fn stacked_label(blocks: [Block], at: Size, above: Tag) -> Tag? {
+  claim if result is some(tag) {
+    at + 1 < blocks.size
+      and blocks[at + 1].level == blocks[at].level
+      and is_read_from(blocks[at + 1], tag)
+  }
+
   next = try blocks.get(at + 1)
   if next.level != blocks[at].level
       or next.kind != blocks[at].kind
@@ -93,6 +153,11 @@ fn is_short_and_long(above: Tag, below: Tag) -> Bool {
 
 // The paragraphs after a bullet or a subheading are level with it, where a label's are deeper.
 fn end_of_body(blocks: [Block], label: Size) -> Size {
+  claim label < result <= blocks.size
+  claim result == blocks.size
+    or blocks[result].kind is :heading | :subheading
+    or every at in label..result { blocks[result].level <= blocks[at].level }
+
   if blocks[label].kind == :subheading {
     size = blocks[label + 1..].find_where(block => {
       block.kind is :heading | :subheading or (block.level == 0 and label_in(block) is not none)

@@ -11,7 +11,7 @@ pub type Kind =
   | display  // One line that's printed as it's written, such as code or a table's row.
 
 // A block is tight if there's no blank line above it.
-pub data Block { kind: Kind, level: Int, is_tight: Bool, text: List<Glyph> }
+pub data Block { kind: Kind, level: Size, is_tight: Bool, text: List<Glyph> }
 
 pub spec fn has_glyph(blocks: [Block], glyph: Glyph) -> Bool {
   any block in blocks { block.text.has(glyph) }
