@@ -2,12 +2,28 @@
 import ./choices
 import ./definitions { Definition }
 import ./glyphs { text_of }
-import ./tags { Argument }
+import ./tags { Argument, Tag, shows }
 import ./values
+
+pub spec fn is_marked_from(before: Definition, after: Definition) -> Bool {
+  after.body == before.body
+    and after.tags.size == before.tags.size
+    and every at, tag in after.tags { is_tag_marked_from(before.tags[at], tag) }
+}
+
+spec fn is_tag_marked_from(before: Tag, after: Tag) -> Bool {
+  after.spellings.size == before.spellings.size and every at, spelling in after.spellings {
+    own = before.spellings[at]
+    spelling.name == own.name and if spelling.argument is some(argument) { shows(own, argument) }
+  }
+}
 
 // Fonts don't settle this, since generated pages put whatever follows "=" in italics. But a page
 // gives an option's argument one name, so small words that differ from label to label are values.
 pub fn mark(edit defined: [Definition]) {
+  // No name, argument or line changes.
+  claim every at, definition in defined { is_marked_from((old defined)[at], definition) }
+
   var written = Map<Text, Set<Text>>()
   for definition in defined {
     for spelling in definition.tags.flat_map(tag => tag.spellings) {

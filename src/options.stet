@@ -1,23 +1,114 @@
 // Turns definitions into the rows of the option table.
 import ./budget { Budget }
 import ./choices
-import ./definitions { Definition }
+import ./definitions { Definition, is_found_in, may_be_label }
 import ./fixed
 import ./glyphs { Quote, text_of, without_repeats }
-import ./layout { Block }
+import ./layout { Block, has_quote }
 import ./names { is_short }
-import ./phrases
-import ./tags { Argument, Spelling }
+import ./phrases { is_stated_in }
+import ./tags { Argument, Spelling, shows, shows_argument, shows_name }
 import ./values
 import ./wording { sentences }
 
 pub data Option { spellings: List<Spelling>, description: Text, choices: List<Quote> = [] }
 
+// The spelling is in a label of the body, and its argument is in that label or in a sentence.
+pub spec fn is_defined_in(body: [Block], spelling: Spelling) -> Bool {
+  any at in 0..body.size {
+    may_be_label(body, at)
+      and shows_name(body[at].text, spelling.name)
+      and if spelling.argument is some(argument) {
+        shows_argument(body[at].text, argument.written, argument.line)
+          or is_stated_in(body, argument)
+      }
+  }
+}
+
+pub spec fn is_inferred_from(body: [Block], option: Option) -> Bool {
+  (every spelling in option.spellings { is_defined_in(body, spelling) })
+    and every choice in option.choices { has_quote(body, choice) }
+}
+
+// The spelling is one of the label's, with an argument that the label shows, if it has any.
+spec fn is_among(label: [Spelling], spelling: Spelling) -> Bool {
+  (any own in label { own.name == spelling.name })
+    and if spelling.argument is some(argument) {
+      any own in label { shows(own, argument) }
+    }
+}
+
+spec fn are_labeled(definition: Definition, spellings: [Spelling]) -> Bool {
+  every spelling in spellings {
+    any tag in definition.tags { is_among(tag.spellings, spelling) }
+  }
+}
+
+spec fn has_stated_argument(labeled: [Spelling], body: [Block], spelling: Spelling) -> Bool {
+  (any own in labeled { own.name == spelling.name })
+    and spelling.argument is some(argument)
+    and is_stated_in(body, argument)
+}
+
+spec fn is_in_arguments(spellings: [Spelling], choice: Quote) -> Bool {
+  any spelling in spellings {
+    spelling.argument is some(argument) and choice.starts_in(argument.written)
+  }
+}
+
+// All of the option comes from these spellings and the description below them.
+spec fn is_made_of(labeled: [Spelling], body: [Block], option: Option) -> Bool {
+  (every spelling in option.spellings {
+    labeled.has(spelling) or has_stated_argument(labeled, body, spelling)
+  })
+    and every choice in option.choices {
+      is_in_arguments(labeled, choice) or has_quote(body, choice)
+    }
+}
+
+proof fn labeled_is_defined(body: [Block], definition: Definition, labeled: [Spelling]) {
+  require is_found_in(body, definition), are_labeled(definition, labeled)
+  claim every spelling in labeled { is_defined_in(body, spelling) }
+}
+
+proof fn made_is_inferred(
+  body: [Block],
+  labeled: [Spelling],
+  description: [Block],
+  option: Option,
+) {
+  about is_made_of(labeled, description, option), is_inferred_from(body, option)
+
+  require every spelling in labeled { is_defined_in(body, spelling) }
+  require definitions.is_text_of(body, description), is_made_of(labeled, description, option)
+
+  claim is_inferred_from(body, option)
+}
+
+proof fn marked_is_found(body: [Block], before: Definition, after: Definition) {
+  require is_found_in(body, before), fixed.is_marked_from(before, after)
+  claim is_found_in(body, after)
+}
+
 pub fn infer(body: [Block], edit budget: Budget) -> List<Option> {
+  claim if succeeds {
+    every option in result { is_inferred_from(body, option) }
+  }
+
   var defined = definitions.find(body)
+  spec unmarked = defined
   fixed.mark(edit defined)
+  prove every at, definition in defined { is_found_in(body, definition) } by {
+    marked_is_found(body, unmarked[at], definition)
+  }
+
   var found = List<Option>()
-  for definition in defined { found.append(options_of(definition, edit budget)) }
+  for definition in defined {
+    invariant every option in found { is_inferred_from(body, option) }
+
+    found.append(options_of(definition, proof_only(body), edit budget))
+  }
+
   shared = phrases.for_shared_arguments(body)
   for edit option in found {
     if option.choices.is_empty() and shared.get(argument_name(option.spellings)) is some(listed) {
@@ -36,7 +127,16 @@ fn argument_name(spellings: [Spelling]) -> Text {
 }
 
 // A negation such as --no-color is described with --color, but isn't another way to spell it.
-fn options_of(definition: Definition, edit budget: Budget) -> List<Option> {
+fn options_of(
+  definition: Definition,
+  body: ProofOnly<List<Block>>,
+  edit budget: Budget,
+) -> List<Option> {
+  proved require is_found_in(body, definition)
+  claim if succeeds {
+    every option in result { is_inferred_from(body, option) }
+  }
+
   var all = Set<Text>()
   for tag in definition.tags {
     all.extend(tag.spellings.map(spelling => spelling.name.text))
@@ -44,11 +144,15 @@ fn options_of(definition: Definition, edit budget: Budget) -> List<Option> {
 
   var plain = List<Spelling>(), negated = List<Spelling>()
   for tag in definition.tags {
+    invariant are_labeled(definition, plain) and are_labeled(definition, negated)
+
     is_negation = negations(tag.spellings, all)
     plain.append(sharing_argument(picked(tag.spellings, is_negation, false), tag.spellings))
     negated.append(sharing_argument(picked(tag.spellings, is_negation, true), tag.spellings))
   }
 
+  proof labeled_is_defined(body, definition, plain)
+  proof labeled_is_defined(body, definition, negated)
   for spelling in plain { budget.spend(spelling.size()) }
   for spelling in negated { budget.spend(spelling.size()) }
   if negated.is_empty() { return [described(plain, definition.body)] }
@@ -62,6 +166,8 @@ fn options_of(definition: Definition, edit budget: Budget) -> List<Option> {
 }
 
 fn described(labeled: [Spelling], body: [Block]) -> Option {
+  claim is_made_of(labeled, body, result)
+
   spellings = with_stated_argument(labeled, body)
   Option { spellings, description: first_sentence(body), choices: choices_of(spellings, body) }
 }
@@ -74,6 +180,10 @@ fn with_stated_argument(spellings: [Spelling], body: [Block]) -> List<Spelling> 
 }
 
 fn choices_of(spellings: [Spelling], body: [Block]) -> List<Quote> {
+  claim every choice in result {
+    is_in_arguments(spellings, choice) or has_quote(body, choice)
+  }
+
   arguments = spellings.filter_map(spelling => spelling.argument)
   if arguments.is_empty() { return [] }
   in_label = choices_in(arguments)
@@ -93,6 +203,10 @@ fn choices_of(spellings: [Spelling], body: [Block]) -> List<Quote> {
 
 // Many of the arguments may be the same long one, so repeats are dropped as they're found.
 fn choices_in(arguments: [Argument]) -> List<Quote> {
+  claim every choice in result {
+    any argument in arguments { choice.starts_in(argument.written) }
+  }
+
   var found = List<Quote>(), seen = Set<Text>()
   for argument in arguments {
     listed = if argument.is_fixed {
@@ -142,6 +256,8 @@ fn negates_any(name: Str, all: Set<Text>) -> Bool {
 }
 
 fn picked(spellings: [Spelling], marks: [Bool], wanted: Bool) -> List<Spelling> {
+  claim every spelling in result { spellings.has(spelling) }
+
   var found = List<Spelling>()
   for at, spelling in spellings {
     if marks[at] == wanted { found.push(spelling) }
@@ -179,10 +295,6 @@ fn sharing_argument(row: [Spelling], label: [Spelling]) -> List<Spelling> {
   } else {
     sharing_only_argument(row)
   }
-}
-
-spec fn shows(spelling: Spelling, argument: Argument) -> Bool {
-  spelling.argument is some(own) and own.written == argument.written and own.line == argument.line
 }
 
 spec fn needs_supplying(spelling: Spelling) -> Bool {

@@ -449,6 +449,10 @@ fn is_all_in_square_brackets(text: [Glyph]) -> Bool {
     and find_outside_brackets(text, 0, at => text[at].char is not '[' | ' ' | '.') is none
 }
 
+pub spec fn shows(spelling: Spelling, argument: Argument) -> Bool {
+  spelling.argument is some(own) and own.written == argument.written and own.line == argument.line
+}
+
 pub fn Spelling.may_lack_argument(self) -> Bool { @argument?.is_optional else true }
 
 pub fn Spelling.size(self) -> Int {
