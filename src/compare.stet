@@ -21,23 +21,63 @@ data Defined {
   rows_with_choices: Set<Size> = Set(),
 }
 
+spec fn is_reported(found: [Disagreement], name: Str) -> Bool {
+  any each in found { each is :undefined(shown, _) and shown.text == name }
+}
+
+// Each name such as -a or --all that the summary shows is defined or reported, and never both.
+pub spec fn tells_of_undefined(found: [Disagreement], summary: Summary, table: [Option]) -> Bool {
+  (every mention in summary.mentions {
+    name = mention.name.text
+    if is_short(name) or name.starts_with("--") { defines(table, name) or is_reported(found, name) }
+  })
+    and every each in found {
+      if each is :undefined(shown, _) { not defines(table, shown.text) }
+    }
+}
+
 pub fn disagreements(summary: Summary, table: [Option], edit budget: Budget) -> List<Disagreement> {
+  claim if succeeds { tells_of_undefined(result, summary, table) }
+
   defined = by_name(table)
   mentions = summary.mentions.flat_map(mention => unbundled(mention, defined))
   shown = mentions.map(mention => mention.name)
-  similar = Map.of(defined.values(), each => (loosely(each.first.name.text), each.first.name))
-  var found = List<Disagreement>()
-  for name in undefined(shown, table) {
-    meant = similar.get(loosely(name.text))
-    budget.spend(name.text.size + (meant?.text.size else 0))
-    found.push(:undefined(name, copy meant))
+  prove every mention in summary.mentions {
+    if is_short(mention.name.text) or mention.name.text.starts_with("--") {
+      shown.has(mention.name)
+    }
   }
 
+  var found = with_hints(undefined(shown, table), defined, edit budget)
+  prove every name in shown { defines(table, name.text) or is_reported(found, name.text) }
+  prove tells_of_undefined(found, summary, table)
   found.append(differences(mentions, defined, table, edit budget))
   if not summary.has_catch_all {
     found.append(
       not_shown(shown, table).map(option => Disagreement.not_shown(option.spellings[0].name))
     )
+  }
+
+  found
+}
+
+// Says of each name that it isn't defined, and what may have been meant.
+fn with_hints(
+  unknown: [Quote],
+  defined: Map<Text, Defined>,
+  edit budget: Budget,
+) -> List<Disagreement> {
+  claim if succeeds {
+    result.size == unknown.size
+      and every at, name in unknown { result[at] is :undefined(shown, _) and shown == name }
+  }
+
+  similar = Map.of(defined.values(), each => (loosely(each.first.name.text), each.first.name))
+  var found = List<Disagreement>()
+  for name in unknown {
+    meant = similar.get(loosely(name.text))
+    budget.spend(name.text.size + (meant?.text.size else 0))
+    found.push(:undefined(name, copy meant))
   }
 
   found
@@ -106,6 +146,10 @@ fn loosely(name: Str) -> Text { name.trim_start_chars("-").lower_ascii() }
 
 // A word such as -abc may be one option, or -a with its argument, or three options in a bundle.
 fn unbundled(mention: Mention, defined: Map<Text, Defined>) -> List<Mention> {
+  claim if is_short(mention.name.text) or mention.name.text.starts_with("--") {
+    result == [mention]
+  }
+
   word = mention.name.text
   if defined.has(word) or is_short(word) or word[1..].has('-') or defined.has("-{word}") {
     return [mention]
@@ -136,6 +180,10 @@ fn differences(
   table: [Option],
   edit budget: Budget,
 ) -> List<Disagreement> {
+  claim if succeeds {
+    every each in result { each is :argument(_, _) | :choice(_, _) }
+  }
+
   listing = rows_by_choice(table)
   var found = List<Disagreement>(), seen = Set<Text>(), answers = Map<Text, Map<Text, Bool>>()
   for mention in mentions {

@@ -97,7 +97,14 @@ spec fn only_adds(before: [Block], after: [Block], text: [Glyph], is_unfilled: B
   }
 }
 
+pub spec fn are_from_page(blocks: [Block], line_count: Int) -> Bool {
+  every block in blocks {
+    every glyph in block.text { roff.is_from_page(glyph, line_count) }
+  }
+}
+
 pub fn lay_out(page: Str) -> Page {
+  claim if succeeds { are_from_page(result.blocks, page.lines().size) }
   claim if succeeds {
     roff.read(page) returns pieces and is_laid_out(result.blocks, pieces, pieces.size)
   }

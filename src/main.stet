@@ -5,7 +5,7 @@ import cli
 import io
 import system
 import ./export
-import ./manual
+import ./manual { Manual }
 import ./report
 
 // Infers a program's options, arguments and allowed values from its manual page.
@@ -21,6 +21,13 @@ const unreadable: u8 = 2
 const output_lost: u8 = 3
 
 fn main() -> u8 {
+  // Only what was read from the page is printed, apart from the help.
+  claim before print(printed, _) {
+    any manual.read(_) returned inferred { printed == inferred }
+  }
+
+  claim never uses Stdout except [print, cli.read, cli.report]
+
   arguments = cli.read<Arguments>("manopts") catch e { return cli.report(e) }
   name = arguments.page?.text() else "-"
   bytes = io.reader_or_stdin(arguments.page?.path()).read_all(manual.max_page_mib << 20) catch e {
@@ -36,12 +43,20 @@ fn main() -> u8 {
     _ = complain(0, "{name}: line {include.line} includes {include.name}, which wasn't read")
   }
 
-  output = if arguments.json { export.text(inferred) } else { report.text(inferred) }
-  io.with_stdout(add => add(output)) catch e {
+  print(inferred, as_json: arguments.json) catch e {
     return complain(output_lost, "the output is incomplete: {e.text()}")
   }
 
   0
+}
+
+fn print(inferred: Manual, as_json: Bool) {
+  claim if succeeds {
+    io.printed() == if as_json { export.text(inferred).bytes } else { report.text(inferred).bytes }
+  }
+
+  output = if as_json { export.text(inferred) } else { report.text(inferred) }
+  io.with_stdout(add => add(output))
 }
 
 // Prints the message on standard error, with any control characters escaped, and returns the code.

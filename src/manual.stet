@@ -3,7 +3,7 @@ import gzip
 import ./budget { Budget, TooManyFindings }
 import ./compare { Disagreement }
 import ./escapes { Runaway }
-import ./layout { Include, Page }
+import ./layout { Block, Include, Page }
 import ./options { Option }
 import ./parts
 import ./summary
@@ -28,18 +28,68 @@ pub fn Refusal.message(self) -> Text {
   }
 }
 
+// Every option is read from the page's body, which has no example, reference or summary in it.
+spec fn is_table_of(table: [Option], page: Page, body: [Block], titles: [parts.Title]) -> Bool {
+  parts.is_body(body, page.blocks, titles)
+    and every option in table { options.is_inferred_from(body, option) }
+}
+
+spec fn names_lines_up_to(option: Option, last: Int) -> Bool {
+  (every choice in option.choices { 1 <= choice.line <= last })
+    and every spelling in option.spellings {
+      1 <= spelling.name.line <= last
+        and if spelling.argument is some(argument) { 1 <= argument.line <= last }
+    }
+}
+
+proof fn lines_exist(body: [Block], option: Option, last: Int) {
+  require options.is_inferred_from(body, option), layout.are_from_page(body, last)
+  claim names_lines_up_to(option, last)
+}
+
 pub fn read(bytes: [u8]) -> Manual {
-  page = layout.lay_out(decode(unpack(bytes))) catch Runaway(_) { fail Refusal.runaway }
+  claim if succeeds {
+    page = layout.lay_out(decode(unpack(bytes)))
+    is_table_of(result.options, page, parts.split(page.blocks).body, parts.titles_of(page.blocks))
+  }
+
+  // No line is named that the page doesn't have.
+  claim if succeeds {
+    every option in result.options {
+      names_lines_up_to(option, decode(unpack(bytes)).lines().size)
+    }
+  }
+
+  text = decode(unpack(bytes))
+  page = layout.lay_out(text) catch Runaway(_) { fail Refusal.runaway }
   if not page.blocks.any(block => block.kind == :heading) {
     if page.is_mdoc { fail Refusal.mdoc }
     if page.includes.first() is some(include) { fail Refusal.redirect(include.name) }
     fail Refusal.no_sections
   }
 
-  infer(page) catch TooManyFindings(_) { fail Refusal.too_many_findings }
+  inferred = infer(page) catch TooManyFindings(_) { fail Refusal.too_many_findings }
+  spec body = parts.split(page.blocks).body
+  prove layout.are_from_page(body, text.lines().size)
+  prove every option in inferred.options { names_lines_up_to(option, text.lines().size) } by {
+    lines_exist(body, option, text.lines().size)
+  }
+
+  inferred
 }
 
 fn infer(page: Page) -> Manual {
+  claim if succeeds {
+    is_table_of(result.options, page, parts.split(page.blocks).body, parts.titles_of(page.blocks))
+  }
+
+  claim if succeeds {
+    shown = parts.split(page.blocks).summary
+    shown.is_empty()
+      or (result.disagreements is some(found)
+        and compare.tells_of_undefined(found, summary.read(shown), result.options))
+  }
+
   split = parts.split(page.blocks)
   var budget = Budget.new()
   defined = options.infer(split.body, edit budget)
