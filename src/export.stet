@@ -18,13 +18,30 @@ Document is Json { writes_null = true }
 Spelling is Json { writes_null = true }
 Argument is Json { writes_null = true }
 
-pub fn text(manual: Manual) -> Text {
-  document = Document {
+pub fn text(manual: Manual) -> Text { "{json.pretty(json.encode(document(manual)))}\n" }
+
+spec fn is_copy(copied: Option, option: options.Option) -> Bool {
+  copied.choices.map(choice => (choice.value, choice.line))
+      == option.choices.map(choice => (choice.text, choice.line))
+    and copied.spellings.size == option.spellings.size
+    and every at, spelling in option.spellings {
+      each = copied.spellings[at]
+      each.name == spelling.name.text
+        and each.line == spelling.name.line
+        and each.argument?.line == spelling.argument?.line
+    }
+}
+
+fn document(manual: Manual) -> Document {
+  // It has the same options in the same order, with the same spellings, choices and lines.
+  claim result.options.size == manual.options.size
+  claim every at, option in manual.options { is_copy(result.options[at], option) }
+  claim result.disagreements?.size == manual.disagreements?.size
+
+  Document {
     options: manual.options.map(option => exported_option(option)),
     disagreements: manual.disagreements.map(all => all.map(disagreement => finding(disagreement))),
   }
-
-  "{json.pretty(json.encode(document))}\n"
 }
 
 fn exported_option(option: options.Option) -> Option {

@@ -65,11 +65,37 @@ fn width(rows: [Row], measure: fn(Row) -> Int) -> Int {
   rows.map(measure).max() else panic("there's a header")
 }
 
+// The usage is a whole item of the row's list, and the row has the spelling's lines.
+spec fn shows(row: Row, spelling: Spelling, usage: [u8]) -> Bool {
+  row.line == "{spelling.name.line}"
+    and has_item(row.option, usage)
+    and if spelling.argument is some(argument) {
+      row.argument
+        == "{if argument.is_optional { "optional" } else { "required" }}, line {argument.line}"
+    }
+}
+
+spec fn has_item(list: [u8], item: [u8]) -> Bool {
+  any at in 0..list.size + 1 {
+    appears_at(list, item, at)
+      and (at == 0 or list[at - 1] == ' ')
+      and list.get(at + item.size) is none | some(',')
+  }
+}
+
 // An option goes on in further rows, which are indented, if its spellings don't fit in one or
 // don't have the same evidence.
 fn rows_of(option: Option) -> List<Row> {
+  claim every spelling in option.spellings {
+    any row in result { shows(row, spelling, spelling.usage()) }
+  }
+
   var rows = List<Row>()
-  for spelling in option.spellings {
+  for at, spelling in option.spellings {
+    invariant every done in option.spellings[..at] {
+      any row in rows { shows(row, done, done.usage()) }
+    }
+
     var row = row_of(spelling)
     if edit rows.last() is some(above) {
       above.option.add(",")

@@ -461,6 +461,8 @@ pub fn Spelling.size(self) -> Int {
 
 // Returns the spelling as it's typed, such as "--color[=WHEN]".
 pub fn Spelling.usage(self) -> Text {
+  claim if @argument is none { result == @name.text } else { result.starts_with(@name.text) }
+
   argument = @argument else return @name.text
   name = if argument.written.is_empty() { "…" } else { text_of(argument.written) }
   if not argument.is_optional { return "{@name.text}{argument.joint.symbol}{name}" }
