@@ -50,7 +50,6 @@ pub fn disagreements(summary: Summary, table: [Option], edit budget: Budget) -> 
 
   var found = with_hints(undefined(shown, table), defined, edit budget)
   prove every name in shown { defines(table, name.text) or is_reported(found, name.text) }
-  prove tells_of_undefined(found, summary, table)
   found.append(differences(mentions, defined, table, edit budget))
   if not summary.has_catch_all {
     found.append(

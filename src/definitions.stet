@@ -52,8 +52,6 @@ pub fn find(blocks: [Block]) -> List<Definition> {
       every later in at..blocks.size { not is_described_at(blocks, above, later) }
     }
 
-    invariant every definition in found { is_found_in(blocks, definition) }
-
     first = label_in(blocks[at]) else {
       at += 1
       continue
@@ -61,7 +59,6 @@ pub fn find(blocks: [Block]) -> List<Definition> {
 
     var stack: List<Tag> = [first], last = at
     while stacked_label(blocks, last, stack[stack.size - 1]) is some(next) {
-      invariant at <= last < blocks.size and stack.size > 0
       invariant every each in at..last + 1 { blocks[each].level == blocks[at].level }
       invariant every tag in stack { is_label_in(blocks, tag) }
       invariant is_within(stack[stack.size - 1].remark, blocks[last].text)

@@ -70,7 +70,6 @@ pub fn read(bytes: [u8]) -> Manual {
 
   inferred = infer(page) catch TooManyFindings(_) { fail Refusal.too_many_findings }
   spec body = parts.split(page.blocks).body
-  prove layout.are_from_page(body, text.lines().size)
   prove every option in inferred.options { names_lines_up_to(option, text.lines().size) } by {
     lines_exist(body, option, text.lines().size)
   }

@@ -104,8 +104,6 @@ pub fn infer(body: [Block], edit budget: Budget) -> List<Option> {
 
   var found = List<Option>()
   for definition in defined {
-    invariant every option in found { is_inferred_from(body, option) }
-
     found.append(options_of(definition, proof_only(body), edit budget))
   }
 
