@@ -408,7 +408,8 @@ fn is_aside(text: [Glyph]) -> Bool {
 }
 
 fn is_referring_word(word: [Glyph]) -> Bool {
-  text_of(word).lower_ascii() is "see" | "like" | "as" | "is" | "of" | "lihat" | "seperti"
+  text_of(word).lower_ascii() is "see" | "implies" | "like" | "as" | "is" | "of" | "lihat"
+    | "seperti"
 }
 
 fn is_placeholder(word: [Glyph]) -> Bool {

@@ -43,6 +43,8 @@ test "asides and prose aren't arguments, and the options in them aren't spelling
   expect read(`--depth=N [default: 8]`) == "--depth=N"
   expect read(`-a is the same as -b`) == "-a // is the same as -b"
   expect read(`-a same as -b`) == "-a // same as -b"
+  expect read(`-a implies -b`) == "-a // implies -b"
+  expect read(`-a (--all) implies -b`) == "-a // implies -b"
   expect read(`-a lihat -b`) == "-a // lihat -b"
   expect read(`--to=FILE write it there, like -o`) == "--to=FILE // write it there, like -o"
   expect read(`-k, --keep: keep -x`) == "-k; --keep // keep -x"
