@@ -353,7 +353,10 @@ fn before_other_ways(text: [Glyph]) -> [Glyph] {
 // Without a space after it, the comma of "-Wl,option" or the slash of "-perm /mode" is typed.
 fn starts_with_separator(text: [Glyph]) -> Bool {
   start = text.find_where(glyph => glyph.char != ' ') else return false
-  if start == 0 and text[0].char == '|' { return true }
+  if text[0].char == '|' or has_text_at(text, 0, "..-") or has_text_at(text, 0, "...-") {
+    return true
+  }
+
   if text[start].char is ',' | ';' | '|' | '/' { return char_at(text, start + 1) == ' ' }
   or_words.any(word => start > 0 and has_text_at(text, start - 1, "{word} "))
 }

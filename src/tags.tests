@@ -182,6 +182,7 @@ test "no other way of typing an option gets into its argument, whatever sets it 
 test "what's set off right after a name isn't its argument" {
   expect read(each("-h, help", "-h|help", "-h | help", "-h or help", "-h/+h", "-h or")) == "-h"
   expect read(`-h \fIX\fR or`) == "-h X"
+  expect read(each("-1..-9", "-1...-9")) == "-1"
   expect read("--at=, at") == "--at=…"
 }
 
