@@ -4,6 +4,8 @@
 - **Is a name in square brackets another spelling,** as in heaptrack_print's `-f [ --file ] arg` and
   dmsetup's `-v|--verbose [-v|--verbose]`? We leave it out, since it may as well be another option,
   as in losetup's `-j file [-o offset]`. So heaptrack_print's table lacks `--file`.
+- **Can rule 6 hold where a label doesn't tell the two apart?** `-h,help` looks like `-Wl,option`, and
+  `-a {x, --all}` like a list of values. We take both for arguments.
 - **Should stacked labels share an argument,** as gpg's `--recipient name` above `-r` would need? We
   took each to be a label of its own, so that `-r` is shown as taking nothing.
 
@@ -25,11 +27,12 @@
   `.HP`, a line above an `.RS`, a subheading, or a bullet with a bold option and a colon.
 - These define nothing: unfilled text and tables, a label that names another page, options listed
   inside another option's description, and sections for examples, references, history, bugs,
-  diagnostics or exit status.
+  diagnostics or exit status. A heading ends unfilled text, and a `.fi` doesn't end an `.EX` or a
+  table.
 - Nor does the list after a lead-in such as "For example:", "Misalnya:" or "See also". A lead-in has
   to end with a colon, or be a title.
 - A dash (–) isn't taken for hyphens, since there's no telling for how many. `+x` isn't an option.
-  A range such as `-1 ... -9` defines only its two ends.
+  A range such as `-1 ... -9` defines only its two ends, and with no spaces only its first.
 - A form such as `-NUM` is a hyphen that isn't in italics, directly before a placeholder that is, or
   before `<n>`. Where a label starts with one, or sets one off as it does spellings (by a comma, a
   bar, "or" and so on), the label reads as if it weren't there. After only a space, as in

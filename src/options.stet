@@ -125,6 +125,7 @@ fn argument_name(spellings: [Spelling]) -> Text {
 }
 
 // A negation such as --no-color is described with --color, but isn't another way to spell it.
+// `body` is what the definition was found in.
 fn options_of(
   definition: Definition,
   body: ProofOnly<List<Block>>,

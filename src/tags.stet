@@ -80,6 +80,7 @@ spec fn are_options(label: [Glyph], start: Int, end: Int) -> Bool {
     and (end == label.size or label[end].char is ' ' | ':' | '"' | '”')
 }
 
+// The spelling is a whole name among the label's options, with its case and all of its hyphens.
 pub spec fn shows_name(label: [Glyph], name: Quote) -> Bool {
   opaque
   any start in 0..2 {
@@ -89,6 +90,7 @@ pub spec fn shows_name(label: [Glyph], name: Quote) -> Bool {
   }
 }
 
+// The argument is in the label, on this line, and has nothing of the next option.
 pub spec fn shows_argument(label: [Glyph], written: [Glyph], line: Int) -> Bool {
   is_line_of(line, written, label) and keeps_apart(label, written)
 }
