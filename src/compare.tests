@@ -56,3 +56,8 @@ test "choices are compared" {
   expect compared("x [-m a|b|c]", ["-m a|b"])
     == "line 2: the summary gives -m the choice c, which its definition doesn't list"
 }
+
+test "a bracketed no before a placeholder isn't an option" {
+  expect compared(`x [-a] [-[no-]\fIfeature\fR]`, ["-a"]) == ""
+  expect compared("x [-a]", ["-a", `--[no-]\fIfeature\fR`]) == ""
+}
