@@ -442,3 +442,17 @@ test "any mix of roff is read safely, and its evidence is on the page" (picks: L
     expect may_start_on(page, choice.line, choice.text)
   }
 }
+
+test "whatever its fonts, a spelling is more than hyphens and a no" {
+  fonts = [each("R", "I"), each("R", "I"), each("R", "B", "I")]
+  pieces = [each("-", "--"), each("", "[no]", "[no-]", "[no-][no-]"), each("", "x", "<x>")]
+  var word = ""
+  for at, piece in pieces { word.add("\\f{fonts[at]}{piece}") }
+  found = read(".SH SYNOPSIS\n[{word}]\n.SH OPTIONS\n.TP\n{word}\n.TP\n-a, {word}\nText.")
+  printed = json.decode<Printed>(export.text(found))
+  spellings = printed.options.flat_map(row => row.spellings)
+  expect spellings.all(spelling => spelling.argument is none)
+  for name in spellings.map(each => each.name) + printed.disagreements.map(each => each.option) {
+    expect name == "-a" or name.ends_with("x")
+  }
+}
