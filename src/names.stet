@@ -36,13 +36,14 @@ pub fn name_end(text: [Glyph], start: Size) -> Size? {
   while char_at(text, first) == '-' { first += 1 }
   if first >= text.size { return none }
 
-  // In -NUM, an italic NUM stands for any number.
+  // In -NUM, an italic NUM stands for any number, and so does the FEATURE of --[no-]FEATURE.
+  first += negation_size(text, first)
   if text[first].font == :italic and text[start].font != :italic { return none }
-  if not is_alphanumeric(text[first].char) and negation_size(text, first) == 0 {
+  if not is_alphanumeric(text[first].char) {
     return if first == start + 1 and is_symbol_option(text, first) { first + 1 } else { none }
   }
 
-  var end = first + max(negation_size(text, first), 1)
+  var end = first + 1
   while end < text.size {
     skipped = negation_size(text, end)
     if skipped == 0 and not continues_name(text, end, end == start + 2) { break }
@@ -55,7 +56,8 @@ pub fn name_end(text: [Glyph], start: Size) -> Size? {
 // Whether a form such as -NUM or -<n> starts here, which has a placeholder where a name would be.
 pub fn starts_form(text: [Glyph], start: Size) -> Bool {
   if char_at(text, start) != '-' or text[start].font == :italic { return false }
-  first = text[start..].first_where(glyph => glyph.char != '-') else return false
+  hyphens = text[start..].find_where(glyph => glyph.char != '-') else return false
+  first = text[start + hyphens + negation_size(text, start + hyphens)]
   first.char == '<' or (first.font == :italic and first.char is not ' ' | ',' | '|' | '/' | ';')
 }
 
