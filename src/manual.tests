@@ -456,3 +456,12 @@ test "whatever its fonts, a spelling is more than hyphens and a no" {
     expect name == "-a" or name.ends_with("x")
   }
 }
+
+fn names_in(page: Str) -> List<Text> {
+  read(page).options.flat_map(option => option.spellings.map(spelling => spelling.name.text))
+}
+
+test "an example's list is left out even if a heading closes its .RS" {
+  page = ".SH OPTIONS\n.TP\n-a\nAll. For example:\n.RS\n.TP\n-z\nZap.\n.SH AUTHOR\nMe."
+  expect names_in(page) == ["-a"]
+}
