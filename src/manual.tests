@@ -465,3 +465,12 @@ test "an example's list is left out even if a heading closes its .RS" {
   page = ".SH OPTIONS\n.TP\n-a\nAll. For example:\n.RS\n.TP\n-z\nZap.\n.SH AUTHOR\nMe."
   expect names_in(page) == ["-a"]
 }
+
+test "what's only mentioned is left out, however it's introduced and its list ends" {
+  place = each(".TP\n-a\nAll.\n", ".TP\n-a\nAll.\n.PP\n", ".TP\n-a\nAll.\n.TP\n")
+  lead_in = each("For example:", "Misalnya:", "See also", ".B Example 1")
+  label = each(".TP\n-z", ".IP -z", ".HP\n-z\n.IP")
+  end = each("", "\n.RE", "\n.SH MORE", "\n.SS More")
+  expect names_in(".SH OPTIONS\n{place}.sp\n{lead_in}\n.RS\n{label}\nZap.{end}") == ["-a"]
+  expect names_in(".SH OPTIONS\n.TP\n-a\nImplies:\n.RS\n{label}\nZap.{end}") == ["-a"]
+}
