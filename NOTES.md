@@ -31,6 +31,8 @@
   table.
 - Nor does the list after a lead-in such as "For example:", "Misalnya:" or "See also". A lead-in has
   to end with a colon, or be a title.
+- An `.RS` right before an option that's never closed is taken for a slip, and indents nothing, unless
+  the text above it is a lead-in or ends with a colon.
 - A dash (–) isn't taken for hyphens, since there's no telling for how many. `+x` isn't an option.
   A range such as `-1 ... -9` defines only its two ends, and with no spaces only its first.
 - A form such as `-NUM` is a hyphen that isn't in italics, directly before a placeholder that is, or

@@ -1,5 +1,6 @@
 // Lays a page out as a flat list of blocks, each with how deeply it's indented.
 import ./glyphs { Font, Glyph, Quote, text_of, trimmed }
+import ./parts
 import ./roff { Piece }
 
 pub type Kind =
@@ -210,7 +211,8 @@ fn is_zero(length: Str) -> Bool {
 }
 
 // An `.RS` that comes right before an option and is never closed is a slip, which would put the
-// rest of the section's options inside one description. So its indentation is taken back.
+// rest of the section's options inside one description. So its indentation is taken back, unless
+// the text above it announces a list.
 fn Layout.end_section(edit self) {
   claim @page.blocks.size == old @page.blocks.size
   claim every at, block in @page.blocks {
@@ -225,6 +227,7 @@ fn Layout.end_section(edit self) {
     }
   }
 
+  slips.retain((at, _) => not (@page.blocks.get(at - 1) is some(above) and announces_list(above)))
   for at in (slips.keys().min() else @page.blocks.size)..@page.blocks.size {
     excess += slips.get(at) else 0
     @page.blocks[at].level -= excess
@@ -232,6 +235,10 @@ fn Layout.end_section(edit self) {
 
   @insets = []
   @margin = 0
+}
+
+fn announces_list(block: Block) -> Bool {
+  block.text.last()?.char == ':' or parts.introduces_mentions(block)
 }
 
 fn Layout.start_paragraph(edit self, kind: Kind) {

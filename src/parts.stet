@@ -181,7 +181,7 @@ fn is_mention_heading(heading: Block) -> Bool {
 }
 
 // Whether this is a lead-in such as "For example:", or a small title such as "See also".
-fn introduces_mentions(block: Block) -> Bool {
+pub fn introduces_mentions(block: Block) -> Bool {
   if block.kind == :display or char_at(block.text, 0) == '-' { return false }
 
   all = sentences(block.text)
