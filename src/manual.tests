@@ -474,3 +474,8 @@ test "what's only mentioned is left out, however it's introduced and its list en
   expect names_in(".SH OPTIONS\n{place}.sp\n{lead_in}\n.RS\n{label}\nZap.{end}") == ["-a"]
   expect names_in(".SH OPTIONS\n.TP\n-a\nImplies:\n.RS\n{label}\nZap.{end}") == ["-a"]
 }
+
+test "a lead-in may end with a comma, with a reference or with a page's own title macro" {
+  lead_in = each("For example,", "See\n.MR ls 1 :", ".de Sh\n.PP\n.B \\\\$1\n..\n.Sh Examples")
+  expect names_in(".SH OPTIONS\n{lead_in}\n.TP\n-z\nZap.") == []
+}

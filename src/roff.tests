@@ -65,3 +65,7 @@ test "macros that multiply are refused" {
 test "a macro may be added to, redefined or given another end" {
   expect shown(".de x\na\n..\n.am x\nb\n..\n.x\n.de x END\nc\n.END\n.x") == "a; b; c"
 }
+
+test "a reference keeps the punctuation after it" {
+  expect shown(".MR ls 1 .\n.MR cp") == "ls(1).; cp"
+}
