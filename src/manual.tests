@@ -479,3 +479,18 @@ test "a lead-in may end with a comma, with a reference or with a page's own titl
   lead_in = each("For example,", "See\n.MR ls 1 :", ".de Sh\n.PP\n.B \\\\$1\n..\n.Sh Examples")
   expect names_in(".SH OPTIONS\n{lead_in}\n.TP\n-z\nZap.") == []
 }
+
+test "a lead-in counts whatever its ending" {
+  start = each("", "Mix them. ", "Mix them, ")
+  words = each("for example", "For instance", "e.g.", "such as", "sebagai contoh", "lihat juga")
+  end = each("", ",", ":", " :")
+  list = each(".TP\n-z\nZap.", ".RS\n.TP\n-z\nZap.\n.RE")
+  expect names_in(".SH OPTIONS\n{start}{words}{end}\n{list}\n.PP\nMore.\n.TP\n-a\nAll.") == ["-a"]
+}
+
+test "a lead-in counts whichever macro prints it" {
+  name = each("Sh", "Ss", "Ip", "Ex", "Title")
+  call = each("{name} \"See ls(1):\"", "MR ls 1 :", "MR ls(1):", "BR ls (1):", "SM ls(1):")
+  page = ".de {name}\n\\\\$1\n..\n.SH OPTIONS\nSee\n.{call}\n.TP\n-z\nZap."
+  expect names_in(page) == []
+}
