@@ -30,7 +30,7 @@
   diagnostics or exit status. A heading ends unfilled text, and a `.fi` doesn't end an `.EX` or a
   table.
 - Nor does the list after a lead-in such as "For example:", "Misalnya:" or "See also". A lead-in has
-  to end with a colon, or be a title.
+  to end with a colon, break off after such words, or be a title.
 - An `.RS` right before an option that's never closed is taken for a slip, and indents nothing, unless
   the text above it is a lead-in or ends with a colon.
 - A dash (–) isn't taken for hyphens, since there's no telling for how many. `+x` isn't an option.

@@ -180,6 +180,12 @@ fn is_mention_heading(heading: Block) -> Bool {
   words.has_any(example_words) or words.starts_with_any(reference_words)
 }
 
+// A sentence that breaks off after one of these goes on in the text below it.
+const open_endings: List<Text> = [
+  "for example", "for instance", "such as", "see also", "sebagai contoh", "contohnya", "misalnya",
+  "lihat juga",
+]
+
 // Whether this is a lead-in such as "For example:", or a small title such as "See also".
 pub fn introduces_mentions(block: Block) -> Bool {
   if block.kind == :display or char_at(block.text, 0) == '-' { return false }
@@ -193,7 +199,12 @@ pub fn introduces_mentions(block: Block) -> Bool {
     return true
   }
 
-  char_at(block.text, block.text.size - 1) == ':'
+  ending = char_at(block.text, block.text.size - 1)
+  if words.ends_with_any(["e g"]) or (ending != '.' and words.ends_with_any(open_endings)) {
+    return true
+  }
+
+  ending == ':'
     and (words.has_any(example_words)
       or words.has_any(["see also", "lihat juga"])
       or words.starts_with_any(["see", "lihat"]))

@@ -15,7 +15,7 @@ pub spec fn Piece.glyphs(self) -> [Glyph] {
 
 // These keep their usual meaning even if the page defines them, as many do for old formatters.
 const layout_requests: Set<Text> = Set.of(
-  ("TH SH SS PP LP P HP TP TQ IP RS RE PD EX EE SY OP YS TS TE UR UE MT ME Dd Sh br sp nf fi in ti so").words()
+  ("TH SH SS PP LP P HP TP TQ IP RS RE PD EX EE SY OP YS TS TE UR UE MT ME Dd br sp nf fi in ti so").words()
     .map(name => copy name)
 )
 
@@ -127,11 +127,7 @@ fn Reader.run(edit self, name: Str, rest: Span, whole: Span) fails Runaway | Too
     "I" => @add_in_font("I", rest)
     "SM" => @add_in_font("R", rest)
     "BI" | "BR" | "IB" | "IR" | "RB" | "RI" => @add_alternating(name, rest)
-    "MR" => if rest.arguments() is [page, section, ..] {
-      var text = @typesetter.typeset(page.text, page.line)
-      text.append(@typesetter.typeset("({section.text})", section.line))
-      @add_text(text)
-    }
+    "MR" => @add_reference(rest)
     else => if layout_requests.has(name) {
       @add_request(name, rest)
     } else {
@@ -185,6 +181,19 @@ fn Reader.add_alternating(edit self, fonts: Str, rest: Span) {
 
   @add_text(text)
   @typesetter.select_font("R")
+}
+
+// The arguments are a page's name, its section and any punctuation.
+fn Reader.add_reference(edit self, rest: Span) {
+  claim if succeeds { only_adds(old self, self, rest) }
+
+  var text = List<Glyph>()
+  for index, argument in rest.arguments() {
+    written = if index == 1 { "({argument.text})" } else { argument.text }
+    text.append(@typesetter.typeset(written, argument.line))
+  }
+
+  @add_text(text)
 }
 
 fn Reader.add_request(edit self, name: Str, rest: Span) {

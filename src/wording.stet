@@ -55,6 +55,10 @@ pub fn Words.starts_with_any(self, phrases: [Text]) -> Bool {
   phrases.any(phrase => @spaced.starts_with(" {phrase} "))
 }
 
+pub fn Words.ends_with_any(self, phrases: [Text]) -> Bool {
+  phrases.any(phrase => @spaced.ends_with(" {phrase} "))
+}
+
 pub fn Words.is_any(self, phrases: [Text]) -> Bool { phrases.has(@spaced.trim()) }
 
 pub const example_words: List<Text> = [
