@@ -68,3 +68,7 @@ test "a label in unfilled text or a table defines nothing, and the next one outs
   label = each(".TP\n-z", ".TQ\n-z", ".IP -z", ".HP\n-z\n.IP", ".IP \\(bu\n\\fB-z\\fR:")
   expect defined("{open}\n{label}\nx\n{close}\n.TP\n-a\nall") == "-a: all"
 }
+
+test "an entry in an index of other pages defines nothing" {
+  expect defined(".PP\n\\fB--accept\\fR\n.RS 4\n\\fBsystemd-socket-activate\\fR(1)\n.RE") == ""
+}
