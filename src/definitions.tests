@@ -72,3 +72,12 @@ test "a label in unfilled text or a table defines nothing, and the next one outs
 test "an entry in an index of other pages defines nothing" {
   expect defined(".PP\n\\fB--accept\\fR\n.RS 4\n\\fBsystemd-socket-activate\\fR(1)\n.RE") == ""
 }
+
+test "a label above only the names of pages is a reference, and one above any other word isn't" {
+  label = each(".TP\n-a", ".IP -a", ".PP\n-a\n.RS", ".SS -a", ".TP\n-a\n.TQ\n--all")
+  page = each("ls(1)", ".BR git-log (1)", ".MR x.conf 5\n", "req(1ssl)")
+  more = each("", ", cp(1)", ",\n.br\ncp(1).")
+  expect defined("{label}\n{page}{more}") == ""
+  expect defined("{label}\nSee\n{page}{more}").starts_with("-a")
+  expect defined("{label}\n{page}{more}\n.sp\nLists all.").starts_with("-a")
+}
