@@ -25,10 +25,10 @@
 **Definitions**
 - A definition is a label that starts with a hyphen and has text hanging below it: `.TP`, `.IP`,
   `.HP`, a line above an `.RS`, a subheading, or a bullet with a bold option and a colon.
-- These define nothing: unfilled text and tables, a label that names another page, options listed
-  inside another option's description, and sections for examples, references, history, bugs,
-  diagnostics or exit status. A heading ends unfilled text, and a `.fi` doesn't end an `.EX` or a
-  table.
+- These define nothing: unfilled text and tables, a label that names another page or has only the
+  names of pages below it, options listed inside another option's description, and sections for
+  examples, references, history, bugs, diagnostics or exit status. A heading ends unfilled text, and
+  a `.fi` doesn't end an `.EX` or a table.
 - Nor does the list after a lead-in such as "For example:", "Misalnya:" or "See also". A lead-in has
   to end with a colon, break off after such words, or be a title.
 - An `.RS` right before an option that's never closed is taken for a slip, and indents nothing, unless

@@ -70,7 +70,7 @@ pub fn find(blocks: [Block]) -> List<Definition> {
     end = end_of_body(blocks, last)
     if blocks[last].kind != :prose or end > last + 1 {
       body = remark_block(blocks[last], stack[stack.size - 1]) + blocks[last + 1..end]
-      found.push(Definition { tags: stack, body })
+      if not only_names_pages(body) { found.push(Definition { tags: stack, body }) }
     }
 
     at = end
@@ -113,6 +113,15 @@ fn names_another_page(text: [Glyph]) -> Bool {
   }
 
   false
+}
+
+// An index has nothing below an option but the pages that define it.
+fn only_names_pages(body: [Block]) -> Bool {
+  not body.is_empty() and body.all(block => {
+    block.text
+      .split_where(glyph => glyph.char is ' ' | ',')
+      .all(word => { word.is_empty() or names_another_page(word) })
+  })
 }
 
 // Such as "--all implies:", where the last word could pass for an argument.
