@@ -142,3 +142,9 @@ test "a bare short spelling takes the next long one's argument if all the long o
     }
   }
 }
+
+test "a short spelling isn't listed with its opposite" {
+  expect rows("--edit, -e, --no-edit") == "--edit, -e; --no-edit"
+  expect rows("--stat, -n, --no-stat") == "--stat; -n, --no-stat"
+  expect rows("-n, --dry-run, --no-dry-run") == "-n, --dry-run; --no-dry-run"
+}
