@@ -148,3 +148,17 @@ test "a short spelling isn't listed with its opposite" {
   expect rows("--stat, -n, --no-stat") == "--stat; -n, --no-stat"
   expect rows("-n, --dry-run, --no-dry-run") == "-n, --dry-run; --no-dry-run"
 }
+
+test "two opposites keep their own short spellings, in any order and style" {
+  (short, long) = each(("-e", "--edit"), ("-x", "--edit"), ("-n", "--dry-run"))
+  is_short_first = each(true, false)
+  on: List<Text> = if is_short_first { [short, long] } else { [long, short] }
+  negation = long.replace("--", "--no-")
+  off: List<Text> = if is_short_first { ["-E", negation] } else { [negation, "-E"] }
+  (first, second) = each((on, off), (off, on))
+  between = each(", ", "\n.TQ\n")
+  label = [first, second].map(pair => pair.join(between)).join(each(between, "\n.TQ\n"))
+  expect rows(label) == "{first.join(", ")}; {second.join(", ")}"
+  expect options_in(".TP\n{label}\nText.")[1].description
+    == "The opposite of {if first == on { long } else { negation }}."
+}
