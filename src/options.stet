@@ -7,7 +7,7 @@ import ./glyphs { Quote, text_of, without_repeats }
 import ./layout { Block, has_quote }
 import ./names { is_short }
 import ./phrases { is_stated_in }
-import ./tags { Argument, Spelling, shows, shows_argument, shows_name }
+import ./tags { Argument, Spelling, Tag, shows, shows_argument, shows_name }
 import ./values
 import ./wording { sentences }
 
@@ -136,16 +136,12 @@ fn options_of(
     every option in result { is_inferred_from(body, option) }
   }
 
-  var all = Set<Text>()
-  for tag in definition.tags {
-    all.extend(tag.spellings.map(spelling => spelling.name.text))
-  }
-
+  by_label = negations_by_label(definition.tags)
   var plain = List<Spelling>(), negated = List<Spelling>()
-  for tag in definition.tags {
+  for at, tag in definition.tags {
     invariant are_labeled(definition, plain) and are_labeled(definition, negated)
 
-    is_negation = negations(tag.spellings, all)
+    is_negation = by_label[at]
     plain.append(sharing_argument(picked(tag.spellings, is_negation, false), tag.spellings))
     negated.append(sharing_argument(picked(tag.spellings, is_negation, true), tag.spellings))
   }
@@ -224,27 +220,69 @@ fn choices_in(arguments: [Argument]) -> List<Quote> {
 }
 
 fn opposite(spellings: [Spelling], of: [Spelling]) -> Option {
-  Option { spellings, description: "The opposite of {of[of.size - 1].name.text}." }
+  named = of.last_where(each => not is_short(each.name.text)) else panic("an opposite is long")
+  Option { spellings, description: "The opposite of {named.name.text}." }
 }
 
-// Says for each spelling whether it negates one of `all`. A short one goes with the long one after
-// it, or with the last if there's none. But in "-n, --[no-]verify", the n stands for "no".
-fn negations(spellings: [Spelling], all: Set<Text>) -> List<Bool> {
-  has_negation = spellings.any(spelling => negates_any(spelling.name.text, all))
-  var long = spellings.last_where(each => not is_short(each.name.text))?.name.text else ""
-  var long_negates = negates_any(long, all), answers = List<Bool>()
-  for spelling in reverse spellings {
-    name = spelling.name.text
-    if not is_short(name) {
-      long = name
-      long_negates = negates_any(long, all)
-    }
+// Says for each spelling of each label whether it's a negation. A label with no long spelling is
+// read together with those that it's stacked with.
+fn negations_by_label(labels: [Tag]) -> List<List<Bool>> {
+  listed = labels.map(label => label.spellings.map(spelling => spelling.name.text))
+  stacked = listed.flat_map(label => label)
+  all = Set.of(stacked)
+  in_stack = negations(stacked, all, has_bracketed_no: labels.any(label => label.has_bracketed_no))
+  var answers = List<List<Bool>>(), start = 0
+  for at, label in listed {
+    answers.push(
+      if label.all(name => is_short(name)) {
+        copy in_stack[start..start + label.size]
+      } else {
+        negations(label, all, labels[at].has_bracketed_no)
+      }
+    )
 
-    is_no = name == "-n" and has_negation and not long.starts_with("--n")
-    answers.push(is_no or long_negates)
+    start += label.size
   }
 
-  answers.reversed()
+  answers
+}
+
+// Says for each name whether it negates one of `all`, or goes with a long one that does. In
+// "-n, --[no-]verify", the n stands for "no".
+fn negations(listed: [Text], all: Set<Text>, has_bracketed_no: Bool) -> List<Bool> {
+  negates = listed.map(name => negates_any(name, all))
+  var answers = List<Bool>()
+  for at, long in long_partners(listed) {
+    is_no = has_bracketed_no and listed[at] == "-n" and not listed[long].starts_with("--n")
+    answers.push(is_no or negates[long])
+  }
+
+  answers
+}
+
+// Returns the position of the long name that each name goes with, or its own if there's none. A
+// short one goes with the next, or else with the last. But where a long one comes first, it goes
+// with the one before it if a short one comes last, or if its letter starts only that one, as in
+// "--edit, -e, --no-edit".
+fn long_partners(listed: [Text]) -> List<Int> {
+  is_long = listed.map(name => not is_short(name))
+  initials = listed.map(name => name.trim_start_chars("-").first_chars(1))
+  var partners = List.filled_by(listed.size, at => at)
+  var next = is_long.find_last_where(each => each) else return partners
+  for at in reverse 0..listed.size {
+    if is_long[at] { next = at }
+    partners[at] = next
+  }
+
+  if not is_long[0] { return partners }
+  var before = 0
+  for at, initial in initials {
+    if is_long[at] { before = at }
+    starts_only_before = initial == initials[before] and initial != initials[partners[at]]
+    if starts_only_before or not is_long[listed.size - 1] { partners[at] = before }
+  }
+
+  partners
 }
 
 fn negates_any(name: Str, all: Set<Text>) -> Bool {

@@ -25,8 +25,13 @@ pub data Argument {
 pub data Spelling { name: Quote, argument: Argument? }
 
 // `remark` is any prose that follows the options on the same line, and `has_colon` says whether a
-// colon or a dash comes right after the options.
-pub data Tag { spellings: List<Spelling>, remark: List<Glyph>, has_colon: Bool }
+// colon or a dash comes right after the options. `has_bracketed_no` is for one such as --[no-]sign.
+pub data Tag {
+  spellings: List<Spelling>,
+  remark: List<Glyph>,
+  has_colon: Bool,
+  has_bracketed_no: Bool,
+}
 
 spec fn is_punctuation(glyph: Glyph) -> Bool { glyph.char is ' ' | ',' | '|' | '/' | ';' }
 
@@ -129,7 +134,8 @@ pub fn parse(label: [Glyph]) -> Tag? {
   }
 
   remark = trimmed(whole[(prose else min(size + 2, whole.size))..])
-  Tag { spellings, remark, has_colon: prose is none and size < whole.size }
+  has_bracketed_no = spellings.size > 1 and text_of(whole[..prose else size]).contains("[no")
+  Tag { spellings, remark, has_colon: prose is none and size < whole.size, has_bracketed_no }
 }
 
 proof fn shown_by_options(label: [Glyph], start: Int, end: Int, spelling: Spelling) {
