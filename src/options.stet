@@ -247,17 +247,16 @@ fn negations_by_label(labels: [Tag]) -> List<List<Bool>> {
   answers
 }
 
-// Says for each name whether it negates one of `all`, or goes with a long one that does. In
-// "-n, --[no-]verify", the n stands for "no".
+// Says for each name whether it negates one of `all`, or goes with a long one that does.
 fn negations(listed: [Text], all: Set<Text>, has_bracketed_no: Bool) -> List<Bool> {
   negates = listed.map(name => negates_any(name, all))
-  var answers = List<Bool>()
-  for at, long in long_partners(listed) {
-    is_no = has_bracketed_no and listed[at] == "-n" and not listed[long].starts_with("--n")
-    answers.push(is_no or negates[long])
+  if not has_bracketed_no or not negates.has(true) {
+    return long_partners(listed).map(long => negates[long])
   }
 
-  answers
+  // Order says nothing in "-n, --[no-]verify". The n stands for "no", unless it may be an initial.
+  is_n_for_no = not listed.any(name => name.starts_with("--n") and not negates_any(name, all))
+  listed.map(name => if name == "-n" { is_n_for_no } else { negates_any(name, all) })
 }
 
 // Returns the position of the long name that each name goes with, or its own if there's none. A

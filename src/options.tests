@@ -162,3 +162,11 @@ test "two opposites keep their own short spellings, in any order and style" {
   expect options_in(".TP\n{label}\nText.")[1].description
     == "The opposite of {if first == on { long } else { negation }}."
 }
+
+test "beside a bracketed no, only an n that can't be an initial is the negation" {
+  expect rows("--[no-]color, -c") == "--color, -c; --no-color"
+  expect rows("--[no-]verify, -n") == "--verify; --no-verify, -n"
+  expect rows("--[no-]numbered, -n") == "--numbered, -n; --no-numbered"
+  expect rows("-n, --mode [none|all]") == "-n, --mode [none|all]"
+  expect rows("-n, --ask [no]") == "-n, --ask [no]"
+}

@@ -134,7 +134,8 @@ pub fn parse(label: [Glyph]) -> Tag? {
   }
 
   remark = trimmed(whole[(prose else min(size + 2, whole.size))..])
-  has_bracketed_no = spellings.size > 1 and text_of(whole[..prose else size]).contains("[no")
+  written = text_of(whole[..prose else size])
+  has_bracketed_no = written.contains("[no-]") or written.contains("[no]")
   Tag { spellings, remark, has_colon: prose is none and size < whole.size, has_bracketed_no }
 }
 
