@@ -170,3 +170,8 @@ test "beside a bracketed no, only an n that can't be an initial is the negation"
   expect rows("-n, --mode [none|all]") == "-n, --mode [none|all]"
   expect rows("-n, --ask [no]") == "-n, --ask [no]"
 }
+
+test "a description that only speaks of an argument doesn't give the option one" {
+  expect stated("Takes a snapshot of each argument.") == ("-a", none)
+  expect stated("Menerima semua argumen apa adanya.") == ("-a", none)
+}
