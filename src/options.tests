@@ -175,3 +175,21 @@ test "a description that only speaks of an argument doesn't give the option one"
   expect stated("Takes a snapshot of each argument.") == ("-a", none)
   expect stated("Menerima semua argumen apa adanya.") == ("-a", none)
 }
+
+test "an argument is stated only where it's what the verb takes" {
+  verb = each("Takes a", "This option requires a", "Expects a")
+  noun =
+    each("", "boolean ", "single boolean ", "\\fBfile\\fR name ", "comma-separated list as its ")
+  expect stated("{verb} {noun}argument.") == ("-a …", 2)
+  aside = each("of each", "per", "if the", "before any", "from its first", "and ignores the")
+  expect stated("{verb} lock {aside} argument.") == ("-a", none)
+  expect stated("{verb} lock, whatever the argument.") == ("-a", none)
+}
+
+test "so it is in Indonesian" {
+  verb = each("Memerlukan", "Opsi ini menerima", "Membutuhkan")
+  expect stated("{verb} {each("", "satu ", "sebuah ", "nama berkas sebagai ")}argumen.")
+    == ("-a …", 2)
+  aside = each("semua", "terminal jika", "satu kunci untuk setiap", "masukan dari", "akar dan")
+  expect stated("{verb} {aside} argumen itu.") == ("-a", none)
+}
