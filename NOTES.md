@@ -60,6 +60,8 @@
   line, and is typed as a separate word. A negation counts among the label's long spellings.
 - An optional argument isn't shared, nor is a value that's written out, as in `-p, --style=slash`.
   Nothing is shared between stacked labels.
+- Where a label shows no argument, a sentence such as "Takes a boolean argument" gives it one, but
+  not one such as "Takes a snapshot of each argument".
 - An argument that the page gives no name is shown as `…`.
 - Choices come from the argument itself (`{a|b}`), or else from a sentence or a nested list in the
   description, or else from a paragraph about an argument of that name.

@@ -178,8 +178,14 @@ test "a description that only speaks of an argument doesn't give the option one"
 
 test "an argument is stated only where it's what the verb takes" {
   verb = each("Takes a", "This option requires a", "Expects a")
-  noun =
-    each("", "boolean ", "single boolean ", "\\fBfile\\fR name ", "comma-separated list as its ")
+  noun = each(
+    "",
+    "boolean ",
+    "single boolean ",
+    "\\fBfile\\fR name ",
+    "comma-separated list as its ",
+    "list of names as its ",
+  )
   expect stated("{verb} {noun}argument.") == ("-a …", 2)
   aside = each("of each", "per", "if the", "before any", "from its first", "and ignores the")
   expect stated("{verb} lock {aside} argument.") == ("-a", none)

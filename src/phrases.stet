@@ -183,6 +183,13 @@ const taking_phrases: List<Text> = [
   "membutuhkan", "menerima",
 ].flat_map(verb => [verb, "this option {verb}", "opsi ini {verb}", "pilihan ini {verb}"])
 
+// After one of these, an argument isn't what the verb takes, as in "Takes a lock on each argument".
+const turning_words: List<Text> = (
+  "no to with without of on in at by for from per before after if when unless while and but the "
+    + "each every all any dengan tanpa dari untuk pada di ke sebelum setelah jika bila ketika dan "
+    + "tetapi setiap tiap semua"
+).words().map(word => copy word)
+
 // The argument has no name, and has the line of a letter in the text, which starts its word
 // "argument".
 pub spec fn is_stated_in(blocks: [Block], argument: Argument) -> Bool {
@@ -201,9 +208,9 @@ pub fn stated_argument(body: [Block]) -> Argument? {
   for sentence in sentences(first.text) {
     at = find_word(sentence, ["argument", "argumen"]) else continue
     lead = Words(sentence[..at])
-    if not lead.starts_with_any(taking_phrases) or lead.has_any(["no", "to", "with", "dengan"]) {
-      continue
-    }
+    if not lead.starts_with_any(taking_phrases) { continue }
+    is_taken_as_one = lead.ends_with_any(["as", "as a", "as an", "as its", "as the", "sebagai"])
+    if lead.has_any(turning_words) and not is_taken_as_one { continue }
 
     is_optional = lead.has_any(["optional"]) or Words(sentence).has_any(["argumen opsional"])
     return Argument {
