@@ -190,3 +190,8 @@ test "a separator that's typed stays in the argument" {
   expect read(`-Wl,\fIoption\fR, -perm /mode, -n N|+N`) == "-Wl,option; -perm /mode; -n N|+N"
   expect read(`--copy \fIfrom to\fR, --ret=or, -p +int`) == "--copy from to; --ret=or; -p +int"
 }
+
+test "an optional argument ends at its bracket, and a quoted one at its quote" {
+  expect read("--reflog[=<n>[,<base>]] [<ref>]") == "--reflog[=<n>[,<base>]]"
+  expect read(`-H "Name: value"`) == `-H "Name: value"`
+}
