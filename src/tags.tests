@@ -195,3 +195,19 @@ test "an optional argument ends at its bracket, and a quoted one at its quote" {
   expect read("--reflog[=<n>[,<base>]] [<ref>]") == "--reflog[=<n>[,<base>]]"
   expect read(`-H "Name: value"`) == `-H "Name: value"`
 }
+
+test "what follows an argument or is inside it doesn't change how it's typed" {
+  name = each("WHEN", `\fIname: value\fR`, `"Name: value"`, "'a - b'", "<a: b>", `\fIa - b\fR`)
+  (start, end, joint, is_optional, operand) = each(
+    (" ", "", Joint.separate, false, ""),
+    ("=", "", Joint.equals, false, ""),
+    ("[=", "]", Joint.equals, true, each("", " FILE", " [<ref>]", " usage")),
+  )
+  after = each("", ", -b", ": Text", ` \- Don't "mix" them`)
+  tag = parse(typeset("--a{start}{name}{end}{operand}{after}")) else panic("it's a tag")
+  expect tag.spellings[0].argument is some(argument)
+    and text_of(argument.written) == text_of(typeset(name))
+    and (argument.joint, argument.is_optional) == (joint, is_optional)
+  expect tag.spellings.size == if after == ", -b" { 2 } else { 1 }
+  expect tag.has_colon == (after is not "" | ", -b")
+}
