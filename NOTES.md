@@ -62,6 +62,9 @@
   Nothing is shared between stacked labels.
 - Where a label shows no argument, a sentence such as "Takes a boolean argument" gives it one, but
   not one such as "Takes a snapshot of each argument".
+- An argument such as `[=WHEN]` ends at its bracket. A colon or a dash starts the description, unless
+  it's inside an argument's brackets, quotes or italics. Where no font tells them apart, one or two
+  words after a name are its argument, and more are its description.
 - An argument that the page gives no name is shown as `…`.
 - Choices come from the argument itself (`{a|b}`), or else from a sentence or a nested list in the
   description, or else from a paragraph about an argument of that name.

@@ -125,7 +125,9 @@ pub fn parse(label: [Glyph]) -> Tag? {
 
   whole = unquoted(label)
   if char_at(whole, 0) != '-' { return none }
-  size = find_outside_brackets(whole, 0, at => ends_label(whole, at)) else whole.size
+  in_quotes = quoted_positions(whole)
+  size = find_outside_brackets(whole, 0, at => not in_quotes[at] and ends_label(whole, at))
+    else whole.size
   (spellings, prose) = try spellings_in(whole[..size])
   spec start = if whole.size == label.size { 0 } else { 1 }
   prove are_options(label, start, start + size) and whole[..size] == label[start..start + size]
@@ -207,8 +209,27 @@ fn unquoted(text: [Glyph]) -> [Glyph] {
   if first.char is '"' | '“' and last.char is '"' | '”' { text[1..text.size - 1] } else { text }
 }
 
-// A colon or a dash may set the options off from their description.
+// Says for each position whether it's between a quote that starts an argument and the next.
+fn quoted_positions(text: [Glyph]) -> List<Bool> {
+  var in_quotes = List.filled(text.size, false), open: Int? = none
+  for at, glyph in text {
+    if open is some(start) {
+      if glyph.char is not '"' | '\'' | '”' | '’' { continue }
+      for inner in start..at { in_quotes[inner] = true }
+      open = none
+    } else if glyph.char is '"' | '\'' | '“' | '‘' and char_at(text, at - 1) is ' ' | '=' {
+      open = at
+    }
+  }
+
+  in_quotes
+}
+
+// A colon or a dash may set the options off from their description, unless it's in the middle of a
+// name in italics.
 fn ends_label(text: [Glyph], at: Int) -> Bool {
+  is_in_italics = [at - 1, at, at + 2].all(near => text.get(near)?.font == :italic)
+  if is_in_italics and text[0].font != :italic { return false }
   if text[at].char == ':' { return at > 1 and char_at(text, at + 1) == ' ' }
   text[at].char == ' ' and char_at(text, at + 1) is '-' | '—' | '–' and char_at(text, at + 2) == ' '
 }
@@ -392,11 +413,12 @@ fn separator_before(text: [Glyph], at: Int) -> [Glyph] {
 
 // Returns how much of the text after a name is its argument, and not prose.
 fn argument_size(rest: [Glyph]) -> Int {
-  var size = find_outside_brackets(rest, 0, at => rest[at].char == ' ') else rest.size
+  in_quotes = quoted_positions(rest)
+  var size = word_end(rest, 0, in_quotes)
   var plain_end = size, plain_words = 0
   while plain_end < rest.size {
     start = plain_end + 1
-    end = find_outside_brackets(rest, start, at => rest[at].char == ' ') else rest.size
+    end = word_end(rest, start, in_quotes)
     word = rest[start..end]
     if is_aside(word) { break }
     if is_referring_word(word) { return size }
@@ -411,6 +433,11 @@ fn argument_size(rest: [Glyph]) -> Int {
 
   // With no font to tell by, a word or two is an argument, and more is prose.
   if plain_words <= 2 { plain_end } else { size }
+}
+
+fn word_end(text: [Glyph], start: Int, in_quotes: [Bool]) -> Int {
+  find_outside_brackets(text, start, at => text[at].char == ' ' and not in_quotes[at])
+    else text.size
 }
 
 // Such as "(deprecated)" or "[default: 8]".
@@ -433,7 +460,7 @@ fn is_placeholder(word: [Glyph]) -> Bool {
 pub fn parse_argument(text: [Glyph]) -> Argument? {
   claim if result is some(argument) { is_read_from(argument, text) }
 
-  var written = trimmed(text[..size_without_punctuation(text)])
+  var written = trimmed(before_operands(text[..size_without_punctuation(text)]))
   var line = (try written.first()).line
   var joint: Joint = if text[0].char == ' ' { :separate } else { :attached }
   var is_optional = is_all_in_square_brackets(written)
@@ -455,6 +482,14 @@ pub fn parse_argument(text: [Glyph]) -> Argument? {
 
   if written.first() is some(first) { line = first.line }
   Argument { written: Frozen.of(copy written), line, joint, is_optional }
+}
+
+// In "--reflog[=<n>] [<ref>]", nothing after the space is the option's.
+fn before_operands(text: [Glyph]) -> [Glyph] {
+  claim result.is_prefix_of(text)
+
+  if not has_text_at(text, 0, "[=") { return text }
+  text[..find_outside_brackets(text, 0, at => text[at].char == ' ') else text.size]
 }
 
 fn is_all_in_square_brackets(text: [Glyph]) -> Bool {
