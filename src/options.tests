@@ -199,3 +199,8 @@ test "so it is in Indonesian" {
   aside = each("semua", "terminal jika", "satu kunci untuk setiap", "masukan dari", "akar dan")
   expect stated("{verb} {aside} argumen itu.") == ("-a", none)
 }
+
+test "a short spelling keeps its argument if two subcommands give that different names" {
+  found = options_in(".TP\n-o, --output=\\fIimage\nx\n.TP\n-o, --output=\\fIarchive\ny")
+  expect found.map(option => option.spellings[0].usage()) == ["-o image", "-o archive"]
+}
