@@ -204,3 +204,18 @@ test "a short spelling keeps its argument if two subcommands give that different
   found = options_in(".TP\n-o, --output=\\fIimage\nx\n.TP\n-o, --output=\\fIarchive\ny")
   expect found.map(option => option.spellings[0].usage()) == ["-o image", "-o archive"]
 }
+
+test "a short spelling stands for a written-out value only if it has no other" (
+  labels: List<(u8, u8)>,
+  is_italic: Bool,
+) {
+  drawn = labels.map(((short, word)) => (["-a", "-b", "-c"][short % 3], "v{word % 3}"))
+  font = if is_italic { `\fI` } else { "" }
+  page = drawn.map(((short, word)) => ".TP\n{short}, --style={font}{word}\nText.\n").join("")
+  found = options_in(page + ".TP\n--style=WORD\nText.")
+  for at, (short, word) in drawn {
+    has_other = drawn.any(other => other.0 == short and other.1 != word)
+    expect found[at].spellings[0].usage() == if has_other { "{short} {word}" } else { short }
+    expect found[at].choices.size == if has_other { 0 } else { 1 }
+  }
+}
