@@ -60,6 +60,8 @@
   line, and is typed as a separate word. A negation counts among the label's long spellings.
 - An optional argument isn't shared, nor is a value that's written out, as in `-p, --style=slash`.
   Nothing is shared between stacked labels.
+- A small word after `=` counts as written out if the page gives that option another argument too,
+  unless the same short spelling is shown bare beside different ones.
 - Where a label shows no argument, a sentence such as "Takes a boolean argument" gives it one, but
   not one such as "Takes a snapshot of each argument".
 - An argument such as `[=WHEN]` ends at its bracket. A colon or a dash starts the description, unless

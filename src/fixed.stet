@@ -2,6 +2,7 @@
 import ./choices
 import ./definitions { Definition }
 import ./glyphs { text_of }
+import ./names { is_short }
 import ./tags { Argument, Tag, shows }
 import ./values
 
@@ -19,7 +20,8 @@ spec fn is_tag_marked_from(before: Tag, after: Tag) -> Bool {
 }
 
 // Fonts don't settle this, since generated pages put whatever follows "=" in italics. But a page
-// gives an option's argument one name, so small words that differ from label to label are values.
+// gives an option's argument one name, so small words that differ from label to label are values,
+// unless the same bare spelling is beside them, since it can't stand for both.
 pub fn mark(edit defined: [Definition]) {
   // No name, argument or line changes.
   claim every at, definition in defined { is_marked_from((old defined)[at], definition) }
@@ -32,17 +34,41 @@ pub fn mark(edit defined: [Definition]) {
     }
   }
 
+  varying = beside_several_arguments(defined)
   for edit definition in defined {
     for edit tag in definition.tags {
       has_bare = tag.spellings.any(spelling => spelling.argument is none)
+      has_varying = tag.spellings.any(spelling => varying.has(spelling.name.text))
       for edit spelling in tag.spellings {
         differs = written.get(spelling.name.text) is some(seen) and seen.size > 1
         if edit spelling.argument is some(argument) {
-          argument.is_fixed = differs and could_be_value(argument, has_bare)
+          argument.is_fixed = differs and not has_varying and could_be_value(argument, has_bare)
         }
       }
     }
   }
+}
+
+// Returns the short spellings that are shown with no argument, in labels whose first arguments
+// differ.
+fn beside_several_arguments(defined: [Definition]) -> Set<Text> {
+  // An argument may be huge, so each spelling keeps only its number.
+  var numbers = Map<Text, Int>(), first_numbers = Map<Text, Int>(), varying = Set<Text>()
+  for definition in defined {
+    for tag in definition.tags {
+      argument =
+        tag.spellings.first_where(each => each.argument is not none)?.argument else continue
+      next_number = numbers.size
+      number = numbers.get_or_insert(text_of(argument.written), next_number)
+      for spelling in tag.spellings {
+        name = spelling.name.text
+        if spelling.argument is not none or not is_short(name) { continue }
+        if first_numbers.get_or_insert(name, number) != number { varying.add(name) }
+      }
+    }
+  }
+
+  varying
 }
 
 // An italic word only counts where it could be what a bare spelling means: "-p, --style=slash".
