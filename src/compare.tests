@@ -61,3 +61,9 @@ test "a bracketed no before a placeholder isn't an option" {
   expect compared(`x [-a] [-[no-]\fIfeature\fR]`, ["-a"]) == ""
   expect compared("x [-a]", ["-a", `--[no-]\fIfeature\fR`]) == ""
 }
+
+test "an option in angle brackets is shown, and an abbreviation or an or isn't an argument" {
+  expect compared("x <-z|-a>", ["-a"]) == "line 2: -z is in the summary, but isn't defined"
+  expect compared("x [-a or --all]", ["-a, --all"]) == ""
+  expect compared("x [-V[ersion]]", ["-V, -Version"]) == ""
+}
