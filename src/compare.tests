@@ -67,3 +67,18 @@ test "an option in angle brackets is shown, and an abbreviation or an or isn't a
   expect compared("x [-a or --all]", ["-a, --all"]) == ""
   expect compared("x [-V[ersion]]", ["-V, -Version"]) == ""
 }
+
+test "however a summary groups and separates its options, just the undefined one is reported" {
+  (open, close) =
+    each(("", ""), ("[", "]"), ("\{", "}"), ("(", ")"), ("<", ">"), ("'", "'"), ("“", "”"))
+  separator = each(" ", "|", " | ", ", ", "/", "; ", " or ", " atau ", " and ")
+  known = each("-a", "--all", "-o FILE", "-V[ersion]", "--al[l]")
+  shown = each([known, "-z"], ["-z", known])
+  labels: List<Text> = ["-a, --al, --all", "-o FILE", "-V, -Version"]
+  expect compared("x [OPTIONS] {open}{shown.join(separator)}{close}", labels)
+    == "line 2: -z is in the summary, but isn't defined"
+}
+
+test "a negative number in angle brackets isn't an option" {
+  expect compared("x [-n <-20..19>]", ["-n N"]) == ""
+}
