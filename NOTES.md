@@ -76,8 +76,9 @@
 - An option that the summary leaves out is reported, unless a word such as `[OPTIONS]` or `[opsi]`
   stands for the rest.
 - Arguments are compared only where brackets or a joint make the summary clear. It may show less than
-  the definition allows, but not more.
+  the definition allows, but not more. `-V[ersion]` shows none if the page defines `-Version`.
 - `-abc` is three options if the page doesn't define it whole, and defines at least half its letters.
+  But it's `-a` with its argument if `-a` needs one and another letter isn't defined, as in `-Idir`.
 
 **Input**
 - A page that's written with BSD's mdoc macros is refused with a message.

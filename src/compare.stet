@@ -193,7 +193,7 @@ fn differences(
       :argument(argument) => Spelling { name: mention.name, argument }
     }
 
-    if seen.has(shown.usage()) { continue }
+    if is_abbreviation(shown, defined) or seen.has(shown.usage()) { continue }
     seen.add(shown.usage())
     if allows(definition, shown) {
       edit is_listed = answers.get_or_insert(shown.name.text, Map())
@@ -208,6 +208,14 @@ fn differences(
   }
 
   found
+}
+
+// In -V[ersion], the brackets hold the rest of another spelling.
+fn is_abbreviation(shown: Spelling, defined: Map<Text, Defined>) -> Bool {
+  argument = shown.argument else return false
+  argument.is_optional
+    and argument.joint == :attached
+    and defined.has(shown.name.text + glyphs.text_of(argument.written))
 }
 
 // A summary may show less than the definition allows, but not more.

@@ -52,7 +52,9 @@ const catch_alls: List<Text> = [
 ]
 
 fn option_end(text: [Glyph], at: Size) -> Size? {
-  if char_at(text, at - 1) is not ' ' | '[' | '{' | '(' | '|' | ',' | '/' { return none }
+  before = char_at(text, at - 1)
+  is_enclosed = (before == '<' or is_quote(before)) and not char_at(text, at + 1).is_digit()
+  if before is not ' ' | '[' | '{' | '(' | '|' | ',' | '/' and not is_enclosed { return none }
   var end = try name_end(text, at)
 
   // A bundle such as -d?V may have a question mark among its letters.
@@ -63,6 +65,8 @@ fn option_end(text: [Glyph], at: Size) -> Size? {
   end
 }
 
+fn is_quote(char: Char) -> Bool { char is '"' | '\'' | '`' | '“' | '”' | '‘' | '’' }
+
 // Returns what the summary shows after the name that ends at `start`, and where that ends.
 fn read_shown(text: [Glyph], start: Size, is_bracketed: Bool) -> (Shown, Size) {
   var next = start
@@ -70,19 +74,32 @@ fn read_shown(text: [Glyph], start: Size, is_bracketed: Bool) -> (Shown, Size) {
   if char_at(text, next) == ']' { return (:no_argument, start) }
   if next > start and not is_bracketed { return (:unclear, start) }
   end = end_of_word(text, next) else return (:unclear, start)
-  argument = tags.parse_argument(text[start..end]) else return (:unclear, start)
+  is_before_option = char_at(text, end) == ' ' and char_at(text, end + 1) == '-'
+  written = if is_before_option {
+    tags.without_separator(text[start..end])
+  } else {
+    text[start..end]
+  }
+
+  argument = tags.parse_argument(written) else return (:unclear, start)
   (:argument(argument), end)
 }
 
 // Returns none if the word has an option in it, as the one after -a in [-a [-b]] does. A bar ends a
-// word only if an option or a space follows, so that on|off is one word.
+// word only if an option or a space follows, so that on|off is one word. A quote that the word
+// didn't open is around the whole option.
 fn end_of_word(text: [Glyph], start: Size) -> Size? {
-  var depth = 0, open_angles = 0
+  var depth = 0, open_angles = 0, has_quote = false
   for at in start..text.size {
     char = text[at].char
     if option_end(text, at) is not none { return none }
     is_separator = char is '|' | ',' | '/' and (at == start or char_at(text, at + 1) is '-' | ' ')
-    if depth == 0 and (is_separator or char is ' ' | ']' | '}' | ')') { return at }
+    if depth == 0 and (is_separator or char is ' ' | ']' | '}' | ')' | '>') { return at }
+    if depth == 0 and is_quote(char) {
+      if not has_quote and char_at(text, at + 1) == ' ' { return at }
+      has_quote = true
+    }
+
     if char == '<' { open_angles += 1 } else if char == '>' and open_angles > 0 { open_angles -= 1 }
     if char == ']' and depth == open_angles { return none }  // A < was never closed.
     depth = depth_after(depth, char)

@@ -342,7 +342,7 @@ const or_words: List<Text> = [" or", " OR", " and/or", " atau", " dan/atau"]
 const linking_words: List<Text> = [" and", " &", " to", " through", " dan", " sampai", " hingga"]
 
 // Drops the punctuation and the word that set off whatever comes after the text.
-fn without_separator(text: [Glyph]) -> [Glyph] {
+pub fn without_separator(text: [Glyph]) -> [Glyph] {
   claim result.is_prefix_of(text)
 
   size = size_without_punctuation(text)
