@@ -494,3 +494,12 @@ test "a lead-in counts whichever macro prints it" {
   page = ".de {name}\n\\\\$1\n..\n.SH OPTIONS\nSee\n.{call}\n.TP\n-z\nZap."
   expect names_in(page) == []
 }
+
+test "options aren't lost after an example, after .RE 1 or under a subheading such as --example" {
+  before = each(
+    ".PP\nFor example:\n.PP\n-a foo",
+    ".TP\n-b\n.RS\nText.\n.RS\nMore.\n.RE 1",
+    ".SS \"Using --example\"",
+  )
+  expect names_in(".SH OPTIONS\n{before}\n.TP\n-c\nText.").last() == "-c"
+}
