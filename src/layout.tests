@@ -38,3 +38,26 @@ test "the synopsis macros write a usage line" {
 test "an .RS that's left open doesn't swallow the options after it" {
   expect outline(".IP -a\nb\n.RS\n.IP -c\nd") == "tag 0 -a; prose 1 b; tag 0 -c; prose 1 d"
 }
+
+test "text is as deep as the insets that are open, which .RE may close down to a level" (
+  steps: List<u8>,
+) {
+  var page = "", depth = 0, expected = List<Int>()
+  for step in steps {
+    level = Int(step % 8)
+    if level > 4 {
+      page.add(".RS\nx\n")
+      depth += 1
+    } else if level == 4 {
+      page.add(".RE\nx\n")
+      depth = max(depth - 1, 0)
+    } else {
+      page.add(".RE {level}\nx\n")
+      depth = min(depth, max(level - 1, 0))
+    }
+
+    expected.push(depth)
+  }
+
+  expect lay_out(page).blocks.map(block => Int(block.level)) == expected
+}

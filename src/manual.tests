@@ -503,3 +503,16 @@ test "options aren't lost after an example, after .RE 1 or under a subheading su
   )
   expect names_in(".SH OPTIONS\n{before}\n.TP\n-c\nText.").last() == "-c"
 }
+
+test "a list of another style after an example is read" {
+  styles: List<Text> = [".TP\n#\nText.", ".PP\n#\n.RS\nText.\n.RE"]
+  (example, list) = each((0, 1), (1, 0))
+  page = ".SH OPTIONS\nFor example:\n{styles[example].replace("#", "-z foo")}\n"
+  expect names_in(page + styles[list].replace("#", "-a")) == ["-a"]
+}
+
+test "an option's name is never taken for the wording of a heading or a lead-in" {
+  name = each("--example", "--examples", "--contoh", "--for-instance", "--see-also", "-e, -g")
+  above = each(".SH \"USING #\"", ".SS \"#\"", ".SS \"Using #\"", ".PP\nThese go with #:")
+  expect names_in(".SH OPTIONS\n{above.replace("#", name)}\n.TP\n-c\nText.").last() == "-c"
+}
