@@ -181,7 +181,10 @@ fn Layout.run(edit self, name: Str, arguments: [List<Glyph>]) {
       @break_line(0)
     }
     "RE" => {
-      if @insets.pop() is some(inset) { @margin = inset.outer_margin }
+      // An argument is the level to go back to, where the section's own is 1.
+      kept = max(first.to_int() else @insets.size, 1) - 1
+      if @insets.get(kept) is some(inset) { @margin = inset.outer_margin }
+      @insets.truncate(kept)
       @break_line(0)
     }
     "PD" => @has_spacing = not is_zero(first)

@@ -57,13 +57,16 @@ spec fn starts_entry(blocks: [Block], at: Int) -> Bool {
 }
 
 // Whether the block at `at` is in a list that starts right after `above`, and is level with it.
+// The list ends where its entries change their style.
 spec fn is_listed_after(blocks: [Block], above: Int, at: Int) -> Bool {
   0 <= above < at < blocks.size
     and blocks[above].kind != :tag
     and blocks[above + 1].level == blocks[above].level
     and every between in above + 1..at + 1 {
       blocks[between].level > blocks[above].level
-        or (blocks[between].level == blocks[above].level and starts_entry(blocks, between))
+        or (blocks[between].level == blocks[above].level
+          and blocks[between].kind == blocks[above + 1].kind
+          and starts_entry(blocks, between))
     }
 }
 
@@ -217,7 +220,10 @@ fn end_of_introduced(blocks: [Block], lead_in: Size) -> Size {
   level = blocks[lead_in].level
   var end = end_of_deeper(blocks, lead_in)
   if end > lead_in + 1 or blocks[lead_in].kind == :tag { return end }
-  while end < blocks.size and blocks[end].level == level and is_in_list(blocks, end) {
+  while end < blocks.size
+      and blocks[end].level == level
+      and blocks[end].kind == blocks[lead_in + 1].kind
+      and is_in_list(blocks, end) {
     end = end_of_deeper(blocks, end)
   }
 

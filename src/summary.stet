@@ -35,7 +35,9 @@ pub fn read(blocks: [Block]) -> Summary {
       continue
     }
 
-    others.push(if text[at].char is '(' | ')' { Glyph { ..text[at], char: ' ' } } else { text[at] })
+    // `Words` would leave out the catch-all in (options) and -[options].
+    is_dropped = text[at].char is '(' | ')' | '-'
+    others.push(if is_dropped { Glyph { ..text[at], char: ' ' } } else { text[at] })
     depth = depth_after(depth, text[at].char)
     at += 1
   }

@@ -39,6 +39,7 @@ test "a word may stand for all the options" {
   expect summarize(
     each("ls [OPTION]...", "man [man options]", "x (<options>)", "x [-option ...]", "y [pilihan]")
   ).has_catch_all
+  expect summarize(each("x -[options]", `x -\fIflags`)).has_catch_all
   expect not summarize("x [--options] [-o option]").has_catch_all
 }
 

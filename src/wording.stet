@@ -29,12 +29,13 @@ fn ends_sentence(text: [Glyph], at: Int) -> Bool {
 // The words of some text in lower case, with one space around each and no punctuation.
 pub type Words { spaced: Text }
 
-// Leaves out whatever is in parentheses.
+// Leaves out the names of options, and whatever is in parentheses.
 pub fn Words.new(text: [Glyph]) -> Words {
-  var spaced = " ", depth = 0
-  for glyph in text {
+  var spaced = " ", depth = 0, is_in_name = false
+  for at, glyph in text {
+    if char_at(text, at - 1) == ' ' { is_in_name = glyph.char == '-' }
     if glyph.char == '(' { depth += 1 }
-    if depth == 0 and is_alphanumeric(glyph.char) {
+    if depth == 0 and not is_in_name and is_alphanumeric(glyph.char) {
       spaced.push_char(unicode.lower_char(glyph.char))
     } else if not spaced.ends_with(" ") {
       spaced.push(' ')
