@@ -69,3 +69,9 @@ test "a macro may be added to, redefined or given another end" {
 test "a reference keeps the punctuation after it" {
   expect shown(".MR ls 1 .\n.MR cp") == "ls(1).; cp"
 }
+
+test "a string may be built from its own earlier value" {
+  expect shown(".ds o --al\n.as o l\n\\*o") == "--all"
+  expect shown(".ds o --al\n.ds o \\*ol\n\\*o") == "--all"
+  expect shown(".ds h -\n.ds o \\*hall\n.ds h --\n\\*o") == "-all"
+}
