@@ -75,3 +75,18 @@ test "a string may be built from its own earlier value" {
   expect shown(".ds o --al\n.ds o \\*ol\n\\*o") == "--all"
   expect shown(".ds h -\n.ds o \\*hall\n.ds h --\n\\*o") == "-all"
 }
+
+test "a string has the text that it was given at the time" (steps: [(Bool, u8, u8); 8]) {
+  var page = "", values: List<Text> = ["", "", ""]
+  for at, (appends, target, used) in steps {
+    value = "{at}{values[used % 3]}"
+    page.add(".{if appends { "as" } else { "ds" }} s{target % 3} {at}\\*[s{used % 3}]\n")
+    if appends { values[target % 3].add(value) } else { values[target % 3] = value }
+  }
+
+  expect shown(page + `\*[s0]/\*[s1]/\*[s2]`) == values.join("/")
+}
+
+test "a doubled backslash puts off reading a string until it's used" {
+  expect shown(".ds o \\\\*hall\n.ds h --\n\\*o") == "--all"
+}
