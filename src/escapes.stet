@@ -24,8 +24,28 @@ pub fn Typesetter.new() -> Typesetter {
   Typesetter { strings: Map.of_pairs([("lq", "“"), ("rq", "”"), ("R", "®"), ("Tm", "™")]) }
 }
 
-pub fn Typesetter.define(edit self, name: Str, value: Str) {
-  @strings[name] = value.replace("\\\n", "").replace(`\\`, `\`)
+// The strings in the value are read now, unless their backslash is doubled.
+pub fn Typesetter.define(edit self, name: Str, value: Str, appends: Bool = false) {
+  var text = "", rest = value
+  while rest.next_char() is some(char) {
+    if char != '\\' {
+      text.push_char(char)
+      continue
+    }
+
+    match rest.next_char() {
+      some('*') => {
+        used = @strings.get(read_name(edit rest)) else ""
+        text.add(used)
+        @count_expansion(used.size)
+      }
+      some('\n') => {}
+      some('\\') | none => text.push('\\')
+      some(escaped) => text.add("\\{escaped}")
+    }
+  }
+
+  if appends { @strings.get_or_insert(name, "").add(text) } else { @strings[name] = text }
 }
 
 // Prints the first character of each pair as the second from now on, as `.tr` does.

@@ -36,6 +36,6 @@ test "strings and translations apply" {
 
 test "a string that contains itself is refused" {
   var typesetter = Typesetter.new()
-  typesetter.define("a", `\*a\*a`)
+  typesetter.define("a", `\\*a\\*a`)
   expect typesetter.typeset(`\*a`, 1) fails Runaway {}
 }

@@ -45,7 +45,7 @@ test "what can't be read is refused, and never given an empty table" with scenar
       == refusal("it's written with the mdoc macros, and only the man macros can be read")
     expect run_command("", input: ".so man1/test.1\n")
       == refusal("it only points to man1/test.1, so read that page")
-    expect run_command("", input: ".ds a \\*a\n.SH \\*a\n")
+    expect run_command("", input: ".ds a \\\\*a\n.SH \\*a\n")
       == refusal("its strings or macros expand without end")
     write_file("cut.gz", gzip.compress(nilai)[..40])
     expect run_command("cut.gz") == CommandResult {

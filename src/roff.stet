@@ -116,9 +116,10 @@ fn Reader.run(edit self, name: Str, rest: Span, whole: Span) fails Runaway | Too
   match name {
     "if" | "ie" | "el" => @run_conditional(name, rest)
     "de" | "de1" | "am" | "am1" | "ig" => @start_definition(name, rest.arguments())
-    "ds" | "ds1" => {
+    "ds" | "ds1" | "as" | "as1" => {
       (string, value) = rest.text.cut(' ')
-      @typesetter.define(string, (value else "").trim_start().trim_prefix("\""))
+      text = (value else "").trim_start().trim_prefix("\"")
+      @typesetter.define(string, text, appends: name.starts_with("as"))
     }
     "tr" => @typesetter.translate(rest.text)
     "ft" => @typesetter.select_font(rest.text.trim())
