@@ -45,3 +45,12 @@ test "an example in an earlier sentence or an aside introduces nothing" {
 test "a numbered title in bold introduces an example" {
   expect body(".SH A\n.B Example 1. Listing\n.IP -a\nx\n.PP\nz") == "A; Example 1. Listing; z"
 }
+
+test "a finished reference to an option introduces nothing" {
+  lead_in = each("See also -l, --list-only.", "Lihat juga --all", "For example -a.")
+  expect body(".SH A\n{lead_in}\n.IP -a\nx") == "A; {lead_in}; -a; x"
+}
+
+test "nor does a label that holds the first line of a paragraph" {
+  expect body(".SH A\n.TP\nThe name. For example\nx/y.\n.RS\n.IP -a\nx\n.RE").ends_with("-a; x")
+}
