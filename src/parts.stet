@@ -202,11 +202,10 @@ pub fn introduces_mentions(block: Block) -> Bool {
     return true
   }
 
+  // A label of several sentences is the first line of a paragraph, which may break off anywhere.
   ending = char_at(block.text, block.text.size - 1)
-  if words.ends_with_any(["e g"]) or (ending != '.' and words.ends_with_any(open_endings)) {
-    return true
-  }
-
+  breaks_off = words.ends_with_any(["e g"]) or (ending != '.' and words.ends_with_any(open_endings))
+  if breaks_off and (block.kind != :tag or all.size == 1) { return true }
   ending == ':'
     and (words.has_any(example_words)
       or words.has_any(["see also", "lihat juga"])

@@ -35,9 +35,7 @@ pub fn read(blocks: [Block]) -> Summary {
       continue
     }
 
-    // `Words` would leave out the catch-all in (options) and -[options].
-    is_dropped = text[at].char is '(' | ')' | '-'
-    others.push(if is_dropped { Glyph { ..text[at], char: ' ' } } else { text[at] })
+    others.push(if text[at].char is '(' | ')' { Glyph { ..text[at], char: ' ' } } else { text[at] })
     depth = depth_after(depth, text[at].char)
     at += 1
   }

@@ -1,6 +1,7 @@
 // Sentences and words, in English or Indonesian.
 import unicode
 import ./glyphs { Glyph, char_at, has_text_at, is_alphanumeric, is_within, trimmed }
+import ./names
 
 // Each sentence keeps its full stop.
 pub fn sentences(text: [Glyph]) -> List<[Glyph]> {
@@ -29,13 +30,14 @@ fn ends_sentence(text: [Glyph], at: Int) -> Bool {
 // The words of some text in lower case, with one space around each and no punctuation.
 pub type Words { spaced: Text }
 
-// Leaves out the names of options, and whatever is in parentheses.
+// Leaves out whatever is in parentheses. An option's name keeps its hyphens, so that --example is a
+// word of its own.
 pub fn Words.new(text: [Glyph]) -> Words {
   var spaced = " ", depth = 0, is_in_name = false
   for at, glyph in text {
-    if char_at(text, at - 1) == ' ' { is_in_name = glyph.char == '-' }
+    if char_at(text, at - 1) == ' ' { is_in_name = names.name_end(text, at) is not none }
     if glyph.char == '(' { depth += 1 }
-    if depth == 0 and not is_in_name and is_alphanumeric(glyph.char) {
+    if depth == 0 and (is_alphanumeric(glyph.char) or (is_in_name and glyph.char == '-')) {
       spaced.push_char(unicode.lower_char(glyph.char))
     } else if not spaced.ends_with(" ") {
       spaced.push(' ')
