@@ -54,3 +54,8 @@ test "a finished reference to an option introduces nothing" {
 test "nor does a label that holds the first line of a paragraph" {
   expect body(".SH A\n.TP\nThe name. For example\nx/y.\n.RS\n.IP -a\nx\n.RE").ends_with("-a; x")
 }
+
+test "the last entry of an example's list may be a lead-in too" {
+  expect body(".SH A\nFor example:\n.PP\n\\(bu See also:\n.IP -z\nx\n.PP\ny")
+    == "A; For example:; y"
+}
