@@ -116,9 +116,11 @@ fn split_by(blocks: [Block], titles: [Title]) -> Parts {
 
     match roles[at] {
       :summary => if block.kind != :heading { parts.summary.push(block) }
-      :body => if at >= resume_at {
-        parts.body.push(block)
-        if titles[at] == :lead_in { resume_at = end_of_introduced(blocks, at) }
+      :body => {
+        if at >= resume_at { parts.body.push(block) }
+        if titles[at] == :lead_in and at + 1 >= resume_at {
+          resume_at = end_of_introduced(blocks, at)
+        }
       }
       :mention => {}
     }
@@ -127,10 +129,13 @@ fn split_by(blocks: [Block], titles: [Title]) -> Parts {
   parts
 }
 
-// A lead-in that's itself introduced can be skipped, since its own text ends no later.
+// A lead-in that's introduced along with the next block can be skipped, since its own text ends no
+// later.
 proof fn follows_too(blocks: [Block], outer: Int, inner: Int, at: Int) {
   about follows(blocks, outer, inner), follows(blocks, inner, at)
-  claim if follows(blocks, outer, inner) and follows(blocks, inner, at) {
+  claim if follows(blocks, outer, inner)
+      and follows(blocks, outer, inner + 1)
+      and follows(blocks, inner, at) {
     follows(blocks, outer, at)
   }
 }
