@@ -74,6 +74,11 @@ for page in [
     OPTIONS + numbered(".SS --o#\n"),
     OPTIONS + numbered(".IP \\(bu\n\\fB--o#\\fR: x\n"),
     OPTIONS + "For example:\n.PP\n" * N,
+    OPTIONS + "For example:\n" + ".PP\n• For example:\n" * N,
+    OPTIONS + ".TP\n--b, --[no-]a" + ", -n" * N,
+    OPTIONS + ".TP\n--a\n" + ".TQ\n-a\n" * N + ".TQ\n--no-a",
+    OPTIONS + ".TP\n-a" + " 'b: " * N,
+    OPTIONS + ".as s x\n" * N + "\\*s",
     OPTIONS + ".B a\\\n" * N,
     OPTIONS + "a\\c\n" * N,
     OPTIONS + "•" * N * 10,
@@ -100,6 +105,7 @@ for page in [
 # Each string is twice the one before.
 doubling = "".join(f".ds s{level + 1} \\*[s{level}]\\*[s{level}]\n" for level in range(60))
 run(".ds s0 x\n" + doubling + ".SH \\*[s60]\n", exit_code=1)
+run(".ds s x\n" + ".as s \\*s\n" * 60, exit_code=1)
 
 # The largest page, and one that's a byte larger.
 largest = (DEFINITION + "Some words. " * 1_500_000).encode()[:16 << 20]
