@@ -42,6 +42,12 @@ spec fn names_lines_up_to(option: Option, last: Int) -> Bool {
     }
 }
 
+spec fn is_compared_with(manual: Manual, shown: [Block]) -> Bool {
+  shown.is_empty()
+    or (manual.disagreements is some(found)
+      and compare.tells_of_undefined(found, summary.read(shown), manual.options))
+}
+
 proof fn lines_exist(body: [Block], option: Option, last: Int) {
   require options.is_inferred_from(body, option), layout.are_from_page(body, last)
   claim names_lines_up_to(option, last)
@@ -58,6 +64,11 @@ pub fn read(bytes: [u8]) -> Manual {
     every option in result.options {
       names_lines_up_to(option, decode(unpack(bytes)).lines().size)
     }
+  }
+
+  claim if succeeds {
+    shown = parts.split(layout.lay_out(decode(unpack(bytes))).blocks).summary
+    is_compared_with(result, shown)
   }
 
   text = decode(unpack(bytes))
@@ -82,12 +93,7 @@ fn infer(page: Page) -> Manual {
     is_table_of(result.options, page, parts.split(page.blocks).body, parts.titles_of(page.blocks))
   }
 
-  claim if succeeds {
-    shown = parts.split(page.blocks).summary
-    shown.is_empty()
-      or (result.disagreements is some(found)
-        and compare.tells_of_undefined(found, summary.read(shown), result.options))
-  }
+  claim if succeeds { is_compared_with(result, parts.split(page.blocks).summary) }
 
   split = parts.split(page.blocks)
   var budget = Budget.new()
