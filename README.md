@@ -43,43 +43,36 @@ be incomplete, or be a list of something else. Check them against the line that'
 Pages have to be in English or Indonesian. Example sections in other languages aren't recognized, so
 an option that's only mentioned in one may be listed.
 
-**Proved.** The proofs say that what's in the table is on the page. That an option, an argument or a
-choice on the page gets into the table is only tested.
-- *Mentions.* Every spelling in the table is read from a paragraph that isn't in the summary, under a
-  heading of examples or references, in what a lead-in introduces, or hanging below another option's
-  label. No unfilled text or table is in such a paragraph, unless it's a subheading's title. Telling
-  those headings, lead-ins and labels by their wording, working out indentation, and leaving out a
-  label that names another page or an option after prose in a label, are only tested.
+**Proved.** The proofs say where the things in the table come from. That nothing on the page is
+missed is only tested. So are the descriptions, decoding the page's bytes, escapes and strings, and
+all that depends on wording or indentation, such as telling a heading of examples or a lead-in.
+- *Mentions.* No spelling in the table comes from the summary, from under a heading of examples or
+  references, from what a lead-in introduces, from another option's description, or from unfilled
+  text other than a subheading. Leaving out references to other pages, and an option after prose in
+  a label, is only tested.
 - *Spellings.* Each is a name in its label, character for character, or one of the two that
-  `--[no-]color` stands for. It has all its leading hyphens, and doesn't stop short of a letter, a
-  digit or a hyphen in the same font, unless it's a symbol such as `-?`. Decoding the page's bytes
-  and escapes is only tested.
+  `--[no-]color` stands for. It has all its leading hyphens, and isn't cut off in the middle of a
+  word that's in one font. Which spellings are one option, and which are opposites, is only tested.
 - *Lines.* Every line in the table is one that the page has. A spelling, a named argument and a
-  choice have the line of their first character. An argument with no name has a line of its label,
-  or of a paragraph that may define options. Which one, and that a choice comes from the right
-  paragraph, are only tested.
-- *Counting lines.* Joining continued lines keeps each character's line. A character gets the line
-  that it or its escape is on, counted from the start of its text. All that a line, a request or a
-  macro prints gets one of its own source lines. Which one an argument of a continued request gets is
-  only tested.
-- *Arguments.* An argument in a label comes after a name, and has no part of the next option outside
-  brackets, or of the spaces, comma, bar, slash or semicolon before that. Keeping out words such as
-  "or", forms such as `-NUM`, `+x` and `-?`, and options in brackets, quotes or italics is only
-  tested.
+  choice start with a character that was read from the line that's given. Only tested are the rest
+  of a choice's text, that it's from the right paragraph, the exact line of an argument with no name,
+  and the exact line within a request that's continued over several.
+- *Arguments.* An argument's name has only characters of its label. It has no part of the next
+  plainly written option outside brackets, or of the punctuation before that. Only tested are that
+  the name is complete, whether it's optional, how it's joined, and keeping out words such as "or"
+  and forms such as `-NUM`, `+x` or an option in quotes.
 - *Sharing.* Sharing an argument within a label changes no name, and no argument that a spelling
-  shows. A shared argument has the name and the line of one in its row. If all the label's long
-  spellings need an argument to be supplied, nothing in a row with one of them is left without.
-  Splitting a label into rows, telling a written-out value from a name, and which long spelling's
-  argument is taken are only tested.
-- *The summary.* Of the names that were read from the summary, exactly those that the table lacks
-  are found to be undefined, and exactly the options with no spelling among them are found not to be
-  shown. Case and hyphens count. Reading the summary, splitting bundles such as `-qV`, comparing
-  arguments, passing on the options that aren't shown and wording the findings are only tested.
-- *Printing.* Apart from its help, the command prints only the table or the JSON of what it
-  inferred. The table's rows have each spelling with its line and its argument's, and so do the records
-  that become the JSON, which also have the choices. No character of the page's text is a control
-  code once it's decoded. Putting the rows together in columns, listing choices there, and writing
-  out the JSON are only tested.
+  shows. If all the label's long spellings need an argument to be supplied, nothing in a row with one
+  of them is left without. Telling a written-out value from a name, and which long spelling's
+  argument is taken, are only tested.
+- *The summary.* A name such as `-a` or `--all` that was read from the summary is found to be
+  undefined if the table lacks it, and never otherwise. Case and hyphens count. The rest is only
+  tested: reading the summary, words such as `-name` or `-qV`, comparing arguments, and reporting the
+  options that it leaves out.
+- *Printing.* Apart from its help, the command writes only the table or the JSON to standard output.
+  Their rows and records have each spelling with its line and its argument's line, and the JSON's
+  records have the choices too. The page's text has no control code once it's decoded. Turning those
+  rows, records and disagreements into text is only tested.
 
 **Tested:** all the rest. Made-up programs, with up to four spellings in a label and arguments in
 their summaries, are written out as pages in five styles, with decoy examples and references. They
