@@ -7,7 +7,20 @@
 - **Can rule 6 hold where a label doesn't tell the two apart?** `-h,help` looks like `-Wl,option`, and
   `-a {x, --all}` like a list of values. We take both for arguments.
 - **Should stacked labels share an argument,** as gpg's `--recipient name` above `-r` would need? We
-  took each to be a label of its own, so that `-r` is shown as taking nothing.
+  took each to be a label of its own, so that `-r` is shown as taking nothing. Sharing would be wrong
+  for size's `-A` above `--format=compatibility`.
+- **Which is worse, a lost option or a mention in the table?** "Each takes a size, e.g. 5K, and they
+  are:" counts as a lead-in, so its list is dropped with no warning. But the list is kept after a bold
+  "Examples" with a paragraph in between, or after "For example, try these."
+- **Should labels count under any heading?** We take them, since many pages have no OPTIONS. So the
+  table has gpg's filter operator `-le`, and the compiler flag `-fPIE` for dpkg-buildflags.
+- **Is one label always one option?** We say so, which joins wget's `-4` and `-6`, or bzip2's `-L`
+  and `-V`. And we take the `-n` of `-n, --[no-]dry-run` for "no", as it is in `-n, --[no-]verify`.
+- **Should a label in brackets define an option,** as unzip's `[-d exdir]` would need? We leave it out.
+- **Is a section called SYNTAX or USAGE a summary,** as in bc? We say that there's none, since such a
+  section may hold definitions.
+- **Is 16 MiB too generous?** A gzipped page of 16 KB can unpack to that and take 1.6 GB of memory,
+  which may matter on a shared server. The largest real pages are about 1 MiB.
 
 ## Rules that must always hold
 1. An option that's mentioned only in an example or a cross-reference is never in my table.
