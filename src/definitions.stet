@@ -47,7 +47,6 @@ pub fn find(blocks: [Block]) -> List<Definition> {
 
   var found = List<Definition>(), at = 0
   while at < blocks.size {
-    invariant 0 <= at <= blocks.size
     invariant every above in 0..at {
       every later in at..blocks.size { not is_described_at(blocks, above, later) }
     }

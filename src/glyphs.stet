@@ -112,6 +112,7 @@ pub spec fn depth_at(glyphs: [Glyph], start: Int, at: Int) -> Int {
 pub fn find_outside_brackets(glyphs: [Glyph], start: Int, matches: fn(Int) -> Bool) -> Int? {
   var depth = 0
   for at in start..glyphs.size {
+    // This ties the count to the depth that callers' claims speak of.
     invariant depth == depth_at(glyphs, start, at)
 
     if depth == 0 and matches(at) { return at }

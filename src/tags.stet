@@ -259,6 +259,7 @@ fn outside_mentions(text: [Glyph]) -> List<Int> {
   }
 
   for at in start..text.size {
+    // The rest comes after all that's been kept, so the order holds.
     invariant rises_below(positions, at)
 
     positions.push(at)
