@@ -60,9 +60,10 @@
   the comma of `-Wl,option` and the `|+N` of `-n N|+N` are part of it.
 - Spellings are one option if they share a label, or if their labels are stacked with no gap, or as
   one short and one long. A negation such as `--no-color` has a row of its own.
-- Of two opposites, a short spelling goes with the long one after it, or else with the last. If a long
-  one comes first, it goes with the one before it where a short one comes last, or where its letter
-  starts only that one, as in `--edit, -e, --no-edit`. Beside `--[no-]verify`, only `-n` is the negation.
+- Of two opposites, a short spelling goes with the long one after it, or else with the last. If a
+  long one comes first, it goes with the one before it where a short one comes last, or where its
+  letter starts only that one, as in `--edit, -e, --no-edit`. Beside `--[no-]verify`, only `-n` is
+  the negation.
 - An option that's defined twice, as under two subcommands, has two rows.
 - The description is the first sentence, which the table cuts to 72 columns.
 
