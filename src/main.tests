@@ -89,3 +89,81 @@ test "a reader that goes away ends the tool with 141" with scenarios {
     expect process.wait_for_exit(1m) == 141
   })
 }
+
+fn expect_report(page: Str, printed: Str) {
+  with_tool(() => {
+    write_file("x.1", "{page}\n")
+    expect run_command("x.1") == CommandResult { stdout: "{printed}\n" }
+  })
+}
+
+test "a short spelling takes the argument of the long one that it's stacked with" with scenarios {
+  page = `
+    .TH X 1
+    .SH OPTIONS
+    .TP
+    .B \-\-recipient \fIname\fR
+    .TQ
+    .B \-r
+    Encrypt for name.
+    .PP
+    \fB\-U\fR
+    .br
+    \fB\-\-pengguna=\fR\fINAMA\fR
+    .RS 4
+    Masuk sebagai NAMA.
+    .RE
+    `
+  printed = `
+    LINE  OPTION             ARGUMENT           DESCRIPTION
+       4  --recipient name,  required, line 4   Encrypt for name.
+       6    -r name          required, line 4
+       9  -U NAMA,           required, line 11  Masuk sebagai NAMA.
+      11    --pengguna=NAMA  required, line 11
+
+    The page has no usage summary to compare with.
+    `
+  expect_report(page, printed)
+}
+
+test "but not in a larger stack, or if that's optional or written out" with scenarios {
+  page = `
+    .TH X 1
+    .SH OPTIONS
+    .TP
+    .B \-A
+    .TQ
+    .B \-B
+    .TQ
+    .BI \-\-format= compatibility
+    Choose the format.
+    .TP
+    .B \-x
+    .TQ
+    .B \-\-hex=non\-ascii
+    Show some in hex.
+    .TP
+    .B \-\-hex=all
+    Show all in hex.
+    .TP
+    .B \-F
+    .TQ
+    \fB\-\-color\fR[=\fIWHEN\fR]
+    Use color.
+    `
+  printed = `
+    LINE  OPTION                    ARGUMENT           DESCRIPTION
+       4  -A,                                          Choose the format.
+       6    -B,
+       8    --format=compatibility  required, line 8
+      11  -x,                                          Show some in hex.
+      13    --hex=non-ascii         required, line 13  choices: non-ascii (line 13)
+      16  --hex=all                 required, line 16  Show all in hex.
+                                                       choices: all (line 16)
+      19  -F,                                          Use color.
+      21    --color[=WHEN]          optional, line 21
+
+    The page has no usage summary to compare with.
+    `
+  expect_report(page, printed)
+}
