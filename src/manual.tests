@@ -162,13 +162,14 @@ fn Writer.define(edit self, entry: Entry) -> Row {
   }
 
   if entry.style == :inset { _ = @write(".RE") }
-  if entry.style != :stacked and entry.takes is not :nothing | :optional {
+  is_pair = slots.size == 2 and entry.name is :lower | :upper
+  if (entry.style != :stacked or is_pair) and entry.takes is not :nothing | :optional {
     for at in 0..slots.size {
       if spellings[at].argument is not none { continue }
       lender = slots[at..].first_where(each => each.is_long)
         else slots.last_where(each => each.is_long)
         else panic("there's a long one")
-      line = spellings[at].line
+      line = spellings[slots.find(lender) else panic("it's one of them")].line
       spellings[at].argument = Taken {
         name: lender.argument,
         line,

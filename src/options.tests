@@ -219,3 +219,56 @@ test "a short spelling stands for a written-out value only if it has no other" (
     expect found[at].choices.size == if has_other { 0 } else { 1 }
   }
 }
+
+// A label in a made-up stack, with its spellings as it shows them. `lends` is the name that a lone
+// short spelling may take from it.
+table Label | source: Str          | usage: Str     | lends: Str? {
+  bare      | "-a"                 | "-a"           | none
+  own       | `-b \fIOWN\fR`       | "-b OWN"       | none
+  shorts    | "-c, -d"             | "-c, -d"       | none
+  flag      | "--flag"             | "--flag"       | none
+  equals    | `--e=\fIE\fR`        | "--e=E"        | "E"
+  spaced    | `--s \fIS\fR`        | "--s S"        | "S"
+  unnamed   | "--u="               | "--u=…"        | "…"
+  maybe     | `--m[=\fIM\fR]`      | "--m[=M]"      | none
+  single    | `-one \fIO\fR`       | "-one O"       | none
+  triple    | `---three=\fIT\fR`   | "---three=T"   | none
+  longs     | "--k=K, --l=L"       | "--k=K, --l=L" | none
+  value     | `--style=\fBbold\fR` | "--style=bold" | none
+  italic    | `--style=\fIlean\fR` | "--style=lean" | none
+}
+
+test "only a stack of a lone short spelling and a lone long one shares an argument" {
+  stack = [each(Label.all), each(Label.all)] + each(List<Label>(), [Label.bare], [Label.equals])
+  (start, between, end) =
+    each((".TP\n", "\n.TQ\n", "\nText."), (".PP\n", "\n.br\n", "\n.RS\nText.\n.RE"))
+  labels = stack.map(label => label.source).join(between)
+  found = options_in("{start}{labels}{end}\n.TP\n--style=WORD\nText.")[0].spellings
+  var usages = stack.map(label => copy label.usage)
+  for short, long in [1, 0] {
+    if stack.size == 2 and stack[short] == :bare and stack[long].lends is some(name) {
+      usages[short] = "-a {name}"
+      expect found[short].argument?.line == 2 * long + 2
+    }
+  }
+
+  expect found.map(spelling => spelling.usage()).join(", ") == usages.join(", ")
+}
+
+test "such a stack tells a name from a written-out value as one label does" (
+  pairs: List<(u8, u8, Bool)>,
+  is_italic: Bool,
+) {
+  font = if is_italic { `\fI` } else { "" }
+  labels = pairs.map(((short, word, is_short_first)) => {
+    pair: List<Text> = [["-a", "-b", "-c"][short % 3], "--style={font}v{word % 3}\\fR"]
+    if is_short_first { pair } else { pair.reversed() }
+  })
+
+  // The spellings are on the same lines in both pages.
+  pages = ["\n.TQ\n", ", \\\n\\\n"].map(between => {
+    labels.map(pair => ".TP\n{pair.join(between)}\nText.\n").join("") + ".TP\n--style=WORD\nText."
+  })
+
+  expect options_in(pages[0]) == options_in(pages[1])
+}
