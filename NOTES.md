@@ -6,9 +6,6 @@
   as in losetup's `-j file [-o offset]`. So heaptrack_print's table lacks `--file`.
 - **Can rule 6 hold where a label doesn't tell the two apart?** `-h,help` looks like `-Wl,option`, and
   `-a {x, --all}` like a list of values. We take both for arguments.
-- **Should stacked labels share an argument,** as gpg's `--recipient name` above `-r` would need? We
-  took each to be a label of its own, so that `-r` is shown as taking nothing. Sharing would be wrong
-  for size's `-A` above `--format=compatibility`.
 - **Which is worse, a lost option or a mention in the table?** "Each takes a size, e.g. 5K, and they
   are:" counts as a lead-in, so its list is dropped with no warning. But the list is kept after a bold
   "Examples" with a paragraph in between, or after "For example, try these."
@@ -25,7 +22,7 @@
 ## Rules that must always hold
 1. An option that's mentioned only in an example or a cross-reference is never in my table.
 2. A spelling has exactly the case and the number of hyphens that the page gives it.
-3. Each argument and each choice names the source line that it was read from.
+3. Each argument, even a shared one, and each choice names the source line that it was read from.
 4. If the usage summary shows an option that the page doesn't define, I'm told, and the summary
    never adds anything to the table.
 5. No page, however damaged, crashes the command, hangs it or sends control codes to my terminal.
@@ -73,10 +70,11 @@
 - If every long spelling in a label has a required argument, a one-letter spelling that shows none
   takes that of the next long one in its row, or of the last if none follows. It has that name and
   line, and is typed as a separate word. A negation counts among the label's long spellings.
+- A stack of just two labels, a lone one-letter spelling with no argument and a lone two-hyphen one
+  with a required argument, shares as one label does, in either order. Other stacks share nothing.
 - An optional argument isn't shared, nor is a value that's written out, as in `-p, --style=slash`.
-  Nothing is shared between stacked labels.
 - A small word after `=` counts as written out if the page gives that option another argument too,
-  unless the same short spelling is shown bare beside different ones.
+  unless the same short spelling is shown bare beside different ones, in its label or such a stack.
 - Where a label shows no argument, a sentence such as "Takes a boolean argument" gives it one, but
   not one such as "Takes a snapshot of each argument".
 - An argument such as `[=WHEN]` ends at its bracket. A colon or a dash starts the description, unless

@@ -3,10 +3,25 @@ import ./glyphs { Glyph, char_at, is_within }
 import ./layout { Block, has_glyph }
 import ./names
 import ./parts { end_of_deeper, hangs_below }
-import ./tags { Tag, shows_spelling }
+import ./tags { Spelling, Tag, shows_spelling }
 
 // One or more labels, and the text that they share.
 pub data Definition { tags: List<Tag>, body: List<Block> }
+
+// Returns the spellings of a stack that's just a bare -r and a --recipient that needs an argument,
+// in either order. Those two share as if they were in one label.
+pub fn Definition.pair(self) -> List<Spelling>? {
+  [above, below] = @tags[..] else return none
+  ([first], [second]) = (above.spellings[..], below.spellings[..]) else return none
+  if may_borrow(first, second) or may_borrow(second, first) { [first, second] } else { none }
+}
+
+fn may_borrow(short: Spelling, long: Spelling) -> Bool {
+  names.is_short(short.name.text)
+    and short.argument is none
+    and names.has_two_hyphens(long.name.text)
+    and not long.may_lack_argument()
+}
 
 // Whether the block at `at` hangs below an option's label, with no heading in between.
 spec fn is_nested(blocks: [Block], at: Int) -> Bool {
@@ -23,11 +38,14 @@ pub spec fn may_be_label(blocks: [Block], at: Int) -> Bool {
   0 <= at < blocks.size and blocks[at].kind is not :display | :heading and not is_nested(blocks, at)
 }
 
-pub spec fn is_label_in(blocks: [Block], tag: Tag) -> Bool {
-  any at in 0..blocks.size {
-    may_be_label(blocks, at)
-      and every spelling in tag.spellings { shows_spelling(blocks[at].text, spelling) }
-  }
+pub spec fn is_label_at(blocks: [Block], at: Int, tag: Tag) -> Bool {
+  may_be_label(blocks, at)
+    and every spelling in tag.spellings { shows_spelling(blocks[at].text, spelling) }
+}
+
+// The labels are one right below another, from `first` on.
+pub spec fn is_stack_at(blocks: [Block], first: Int, stack: [Tag]) -> Bool {
+  every index, tag in stack { is_label_at(blocks, first + index, tag) }
 }
 
 pub spec fn is_text_of(blocks: [Block], body: [Block]) -> Bool {
@@ -37,7 +55,8 @@ pub spec fn is_text_of(blocks: [Block], body: [Block]) -> Bool {
 }
 
 pub spec fn is_found_in(blocks: [Block], definition: Definition) -> Bool {
-  is_text_of(blocks, definition.body) and every tag in definition.tags { is_label_in(blocks, tag) }
+  is_text_of(blocks, definition.body)
+    and any first in 0..blocks.size { is_stack_at(blocks, first, definition.tags) }
 }
 
 // An option that's listed inside another's description is a cross-reference, so the search goes on
@@ -59,7 +78,7 @@ pub fn find(blocks: [Block]) -> List<Definition> {
     var stack: List<Tag> = [first], last = at
     while stacked_label(blocks, last, stack[stack.size - 1]) is some(next) {
       invariant every each in at..last + 1 { blocks[each].level == blocks[at].level }
-      invariant every tag in stack { is_label_in(blocks, tag) }
+      invariant last == at + stack.size - 1 and is_stack_at(blocks, at, stack)
       invariant is_within(stack[stack.size - 1].remark, blocks[last].text)
 
       stack.push(next)

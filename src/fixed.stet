@@ -36,9 +36,11 @@ pub fn mark(edit defined: [Definition]) {
 
   varying = beside_several_arguments(defined)
   for edit definition in defined {
+    pair = definition.pair()
     for edit tag in definition.tags {
-      has_bare = tag.spellings.any(spelling => spelling.argument is none)
-      has_varying = tag.spellings.any(spelling => varying.has(spelling.name.text))
+      label = pair else tag.spellings
+      has_bare = label.any(spelling => spelling.argument is none)
+      has_varying = label.any(spelling => varying.has(spelling.name.text))
       for edit spelling in tag.spellings {
         differs = written.get(spelling.name.text) is some(seen) and seen.size > 1
         if edit spelling.argument is some(argument) {
@@ -55,12 +57,13 @@ fn beside_several_arguments(defined: [Definition]) -> Set<Text> {
   // An argument may be huge, so each spelling keeps only its number.
   var numbers = Map<Text, Int>(), first_numbers = Map<Text, Int>(), varying = Set<Text>()
   for definition in defined {
+    pair = definition.pair()
     for tag in definition.tags {
-      argument =
-        tag.spellings.first_where(each => each.argument is not none)?.argument else continue
+      label = pair else tag.spellings
+      argument = label.first_where(each => each.argument is not none)?.argument else continue
       next_number = numbers.size
       number = numbers.get_or_insert(text_of(argument.written), next_number)
-      for spelling in tag.spellings {
+      for spelling in label {
         name = spelling.name.text
         if spelling.argument is not none or not is_short(name) { continue }
         if first_numbers.get_or_insert(name, number) != number { varying.add(name) }

@@ -141,3 +141,5 @@ pub fn spellings_of(name: [Glyph]) -> List<Quote> {
 
 // Whether this is a single hyphen and a single character.
 pub fn is_short(name: Str) -> Bool { name.char_count() == 2 }
+
+pub fn has_two_hyphens(name: Str) -> Bool { name.starts_with("--") and not name.starts_with("---") }

@@ -13,14 +13,22 @@ import ./wording { sentences }
 
 pub data Option { spellings: List<Spelling>, description: Text, choices: List<Quote> = [] }
 
-// The spelling is in a label of the body, and its argument is in that label or in a sentence.
+spec fn has_argument_at(body: [Block], at: Int, argument: Argument) -> Bool {
+  may_be_label(body, at) and shows_argument(body[at].text, argument.written, argument.line)
+}
+
+// The spelling is in a label of the body, and its argument is in that label or in a sentence. A
+// short spelling's may also be in the label right above or below.
 pub spec fn is_defined_in(body: [Block], spelling: Spelling) -> Bool {
   any at in 0..body.size {
     may_be_label(body, at)
       and shows_name(body[at].text, spelling.name)
       and if spelling.argument is some(argument) {
-        shows_argument(body[at].text, argument.written, argument.line)
+        has_argument_at(body, at, argument)
           or is_stated_in(body, argument)
+          or (is_short(spelling.name.text)
+            and (has_argument_at(body, at - 1, argument)
+              or has_argument_at(body, at + 1, argument)))
       }
   }
 }
@@ -148,6 +156,7 @@ fn options_of(
 
   proof labeled_is_defined(body, definition, plain)
   proof labeled_is_defined(body, definition, negated)
+  plain = shared_in_pair(definition, proof_only(body)) else plain
   for spelling in plain { budget.spend(spelling.size()) }
   for spelling in negated { budget.spend(spelling.size()) }
   if negated.is_empty() { return [described(plain, definition.body)] }
@@ -158,6 +167,16 @@ fn options_of(
   }
 
   [described(plain, definition.body), opposite(negated, of: plain)]
+}
+
+fn shared_in_pair(definition: Definition, body: ProofOnly<List<Block>>) -> List<Spelling>? {
+  proved require is_found_in(body, definition)
+  claim if result is some(shared) {
+    every spelling in shared { is_defined_in(body, spelling) }
+  }
+
+  pair = try definition.pair()
+  sharing_argument(pair, pair)
 }
 
 fn described(labeled: [Spelling], body: [Block]) -> Option {
