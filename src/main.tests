@@ -167,3 +167,36 @@ test "but not in a larger stack, or if that's optional or written out" with scen
     `
   expect_report(page, printed)
 }
+
+test "an example's list goes on where its style changes" with scenarios {
+  page = `
+    .TH X 1
+    .SH OPTIONS
+    .TP
+    .B \-a
+    Show all.
+    .PP
+    For example:
+    .TP
+    .B \-y
+    One example.
+    .PP
+    .B \-w
+    .RS
+    Another example.
+    .RE
+    .PP
+    There is one more option.
+    .TP
+    .B \-c
+    Count.
+    `
+  printed = `
+    LINE  OPTION  ARGUMENT  DESCRIPTION
+       4  -a                Show all.
+      19  -c                Count.
+
+    The page has no usage summary to compare with.
+    `
+  expect_report(page, printed)
+}
