@@ -119,6 +119,24 @@ fn label_in(block: Block) -> Tag? {
   if is_label { tag } else { none }
 }
 
+// Whether the block at `at` is an option's label with text hanging below it, or below its stack.
+pub spec fn is_described(blocks: [Block], at: Int) -> Bool {
+  decreases blocks.size - at
+
+  block = blocks.get(at) else return false
+  tag = label_in(block) else return false
+  block.kind != :subheading
+    and (hangs_below(blocks, at, at + 1)
+      or runs_on(block, tag)
+      or (stacked_label(blocks, at, tag) is not none and is_described(blocks, at + 1)))
+}
+
+// A bullet's text is in the same block as its label, and so may an `.HP`'s be, from the next line.
+fn runs_on(block: Block, tag: Tag) -> Bool {
+  last = tag.remark.last() else return false
+  block.kind == :item or block.text.first()?.line != last.line
+}
+
 // Such as ls(1).
 fn names_another_page(text: [Glyph]) -> Bool {
   for at in 1..text.size {

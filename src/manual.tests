@@ -505,11 +505,46 @@ test "options aren't lost after an example, after .RE 1 or under a subheading su
   expect names_in(".SH OPTIONS\n{before}\n.TP\n-c\nText.").last() == "-c"
 }
 
-test "a list of another style after an example is read" {
-  styles: List<Text> = [".TP\n#\nText.", ".PP\n#\n.RS\nText.\n.RE"]
-  (example, list) = each((0, 1), (1, 0))
-  page = ".SH OPTIONS\nFor example:\n{styles[example].replace("#", "-z foo")}\n"
-  expect names_in(page + styles[list].replace("#", "-a")) == ["-a"]
+// What may come after a lead-in, where each # becomes its position. `kind` is the style that it's
+// listed in, and it's described if it's an option's label with text below it.
+table Listed | kind: Str | is_described: Bool | source: Str {
+  tagged     | "tag"     | true               | ".TP\n--o#\nText."
+  indented   | "tag"     | true               | ".IP --o#\nText."
+  hanging    | "tag"     | true               | ".HP\n--o#\n.IP\nText."
+  run_on     | "tag"     | true               | ".HP\n--o#\nSome words of text."
+  stacked    | "tag"     | true               | ".TP\n--o#\n.TQ\n--p#\nText."
+  inset      | "prose"   | true               | ".PP\n--o#\n.RS\nText.\n.RE"
+  broken     | "prose"   | true               | ".PP\n--o#\n.br\n--p#\n.RS\nText.\n.RE"
+  bullet     | "item"    | true               | ".PP\n• \\fB--o#\\fR: Text."
+  bare       | "tag"     | false              | ".TP\n--o# foo"
+  word       | "tag"     | false              | ".TP\nword\nText."
+  one_line   | "prose"   | false              | ".PP\n--o# foo"
+  commands   | "prose"   | false              | ".PP\nRun it.\n.RS\nx --o#\n.RE"
+}
+
+fn Listed.options(self, at: Int) -> List<Text> {
+  if self is :stacked | :broken { return ["--o{at}", "--p{at}"] }
+  if @is_described or self == :bare { ["--o{at}"] } else { [] }
+}
+
+test "a lead-in's list changes its style only from one described option to another" {
+  entries = [each(Listed.all), each(Listed.all), each(Listed.tagged, :inset, :word), :tagged]
+  var page = ".SH OPTIONS\nFor example:"
+  var kept = List<Text>()
+  var is_in_list = true
+  var is_in_bullet = false
+  for at, entry in entries {
+    page.add("\n{entry.source.replace("#", "{at}")}")
+    goes_on = entry.kind == entries[0].kind or (entries[0].is_described and entry.is_described)
+    is_in_list = is_in_list and goes_on
+
+    // A bullet's description goes on in the plain paragraphs after it.
+    if is_in_list or (is_in_bullet and entry.kind == "prose") { continue }
+    is_in_bullet = entry == :bullet
+    kept.append(entry.options(at))
+  }
+
+  expect names_in(page) == kept
 }
 
 test "an option's name is never taken for the wording of a heading or a lead-in" {

@@ -1,5 +1,6 @@
 // Sets the usage summary apart, and drops the parts of a page that only mention options, so that
 // no later step can take a mention for a definition.
+import ./definitions { is_described }
 import ./glyphs { char_at }
 import ./layout { Block }
 import ./wording { Words, example_words, sentences }
@@ -57,7 +58,7 @@ spec fn starts_entry(blocks: [Block], at: Int) -> Bool {
 }
 
 // Whether the block at `at` is in a list that starts right after `above`, and is level with it.
-// The list ends where its entries change their style.
+// Its entries have one style, but if the first is a described option, it has any others of those.
 spec fn is_listed_after(blocks: [Block], above: Int, at: Int) -> Bool {
   0 <= above < at < blocks.size
     and blocks[above].kind != :tag
@@ -65,8 +66,8 @@ spec fn is_listed_after(blocks: [Block], above: Int, at: Int) -> Bool {
     and every between in above + 1..at + 1 {
       blocks[between].level > blocks[above].level
         or (blocks[between].level == blocks[above].level
-          and blocks[between].kind == blocks[above + 1].kind
-          and starts_entry(blocks, between))
+          and ((blocks[between].kind == blocks[above + 1].kind and starts_entry(blocks, between))
+            or (is_described(blocks, above + 1) and is_described(blocks, between))))
     }
 }
 
