@@ -40,8 +40,12 @@
   examples, references, history, bugs, diagnostics or exit status. A heading ends unfilled text, and
   a `.fi` doesn't end an `.EX` or a table.
 - Nor does the list after a lead-in such as "For example:", "Misalnya:" or "See also". A lead-in has
-  to end with a colon, break off after such words, or be a title. A list that's level with it ends at
-  a plain paragraph, or where its style changes. An option's name, such as `--example`, isn't wording.
+  to end with a colon, break off after such words, or be a title. An option's name, such as
+  `--example`, isn't wording.
+- A list that's indented below its lead-in ends with the indentation. One that's level with it ends at
+  a plain paragraph, at a heading or subheading, or where its style changes. But if it starts with an
+  option's label that has text hanging below it or below its stack, it goes on through every further
+  such entry, whatever its style.
 - An `.RS` right before an option that's never closed is taken for a slip, and indents nothing, unless
   the text above it is a lead-in or ends with a colon.
 - A dash (–) isn't taken for hyphens, since there's no telling for how many. `+x` isn't an option.

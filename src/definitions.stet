@@ -2,7 +2,7 @@
 import ./glyphs { Glyph, char_at, is_within }
 import ./layout { Block, has_glyph }
 import ./names
-import ./parts { end_of_deeper, hangs_below }
+import ./parts { end_of_deeper, hangs_below, has_deeper }
 import ./tags { Spelling, Tag, shows_spelling }
 
 // One or more labels, and the text that they share.
@@ -129,6 +129,25 @@ pub spec fn is_described(blocks: [Block], at: Int) -> Bool {
     and (hangs_below(blocks, at, at + 1)
       or runs_on(block, tag)
       or (stacked_label(blocks, at, tag) is not none and is_described(blocks, at + 1)))
+}
+
+pub fn which_described(blocks: [Block]) -> List<Bool> {
+  claim result.size == blocks.size
+  claim every at in 0..blocks.size { result[at] == is_described(blocks, at) }
+
+  var described = List.filled(blocks.size, false)
+  for at, block in reverse blocks {
+    invariant every done in at..blocks.size { described[done] == is_described(blocks, done) }
+    invariant every left in 0..at { not described[left] }
+
+    if block.kind == :subheading { continue }
+    tag = label_in(block) else continue
+    described[at] = has_deeper(blocks, at)
+      or runs_on(block, tag)
+      or (stacked_label(blocks, at, tag) is not none and described[at + 1])
+  }
+
+  described
 }
 
 // A bullet's text is in the same block as its label, and so may an `.HP`'s be, from the next line.

@@ -2,7 +2,7 @@
 // no later step can take a mention for a definition.
 import ./definitions { is_described }
 import ./glyphs { char_at }
-import ./layout { Block }
+import ./layout { Block, Kind }
 import ./wording { Words, example_words, sentences }
 
 pub type Role = body | summary | mention
@@ -52,9 +52,9 @@ pub spec fn hangs_below(blocks: [Block], above: Int, at: Int) -> Bool {
 
 spec fn starts_entry(blocks: [Block], at: Int) -> Bool {
   block = blocks.get(at) else return false
-  has_deeper = blocks.get(at + 1) is some(next) and next.level > block.level
+  is_above_deeper = blocks.get(at + 1) is some(next) and next.level > block.level
   block.kind is :tag | :item
-    or (block.kind == :prose and (has_deeper or block.text.first()?.char == '-'))
+    or (block.kind == :prose and (is_above_deeper or block.text.first()?.char == '-'))
 }
 
 // Whether the block at `at` is in a list that starts right after `above`, and is level with it.
@@ -100,6 +100,7 @@ fn split_by(blocks: [Block], titles: [Title]) -> Parts {
   claim is_body(result.body, blocks, titles)
 
   roles = roles_under(titles)
+  ends = ends_of_introduced(blocks, titles, roles)
   var parts = Parts { summary: [], body: [] }, resume_at = 0
   for at, block in blocks {
     invariant every later in at..blocks.size {
@@ -117,28 +118,14 @@ fn split_by(blocks: [Block], titles: [Title]) -> Parts {
 
     match roles[at] {
       :summary => if block.kind != :heading { parts.summary.push(block) }
-      :body => {
-        if at >= resume_at { parts.body.push(block) }
-        if titles[at] == :lead_in and at + 1 >= resume_at {
-          resume_at = end_of_introduced(blocks, at)
-        }
-      }
+      :body => if at >= resume_at { parts.body.push(block) }
       :mention => {}
     }
+
+    resume_at = max(resume_at, ends[at])
   }
 
   parts
-}
-
-// A lead-in that's introduced along with the next block can be skipped, since its own text ends no
-// later.
-proof fn follows_too(blocks: [Block], outer: Int, inner: Int, at: Int) {
-  about follows(blocks, outer, inner), follows(blocks, inner, at)
-  claim if follows(blocks, outer, inner)
-      and follows(blocks, outer, inner + 1)
-      and follows(blocks, inner, at) {
-    follows(blocks, outer, at)
-  }
 }
 
 fn roles_under(titles: [Title]) -> List<Role> {
@@ -218,21 +205,85 @@ pub fn introduces_mentions(block: Block) -> Bool {
       or words.starts_with_any(["see", "lihat"]))
 }
 
-// A lead-in introduces the deeper text below it, or else the list or the paragraph that comes next.
-fn end_of_introduced(blocks: [Block], lead_in: Size) -> Size {
-  claim every at in lead_in + 1..blocks.size { (at < result) == follows(blocks, lead_in, at) }
+// How a list that's level with its lead-in starts.
+data Style { kind: Kind, is_described: Bool }
 
-  level = blocks[lead_in].level
-  var end = end_of_deeper(blocks, lead_in)
-  if end > lead_in + 1 or blocks[lead_in].kind == :tag { return end }
-  while end < blocks.size
-      and blocks[end].level == level
-      and blocks[end].kind == blocks[lead_in + 1].kind
-      and is_in_list(blocks, end) {
-    end = end_of_deeper(blocks, end)
+// A lead-in introduces the deeper text below it, or else the list or the paragraph that comes next.
+// Returns where that ends for each block, which is right after any other than a lead-in. Lists may
+// hold many more lead-ins, so all those of one style are followed in one pass.
+fn ends_of_introduced(blocks: [Block], titles: [Title], roles: [Role]) -> List<Size> {
+  require titles.size == blocks.size and roles.size == blocks.size
+  claim result.size == blocks.size
+  claim every at, end in result {
+    if titles[at] == :lead_in and roles[at] == :body {
+      ends_at(blocks, at, end)
+    } else {
+      end == at + 1
+    }
   }
 
-  end
+  described = definitions.which_described(blocks)
+  var ends = List<Size>(), by_style = Map<Style?, List<Size>>()
+  for at, title in titles {
+    invariant every style, known in by_style { are_ends_in(blocks, style, known) }
+
+    if title != :lead_in or roles[at] != :body {
+      ends.push(at + 1)
+      continue
+    }
+
+    style = style_after(blocks, described, at)
+    if not by_style.has(style) { by_style[style] = ends_in_style(blocks, described, style) }
+    ends.push(by_style[style][at])
+  }
+
+  ends
+}
+
+spec fn are_ends_in(blocks: [Block], style: Style?, ends: [Size]) -> Bool {
+  ends.size == blocks.size and every at, end in ends {
+    if has_style(blocks, at, style) { ends_at(blocks, at, end) }
+  }
+}
+
+spec fn ends_at(blocks: [Block], lead_in: Int, end: Int) -> Bool {
+  every at in lead_in + 1..blocks.size { (at < end) == follows(blocks, lead_in, at) }
+}
+
+spec fn are_described(blocks: [Block], described: [Bool]) -> Bool {
+  described.size == blocks.size
+    and every at in 0..blocks.size { described[at] == is_described(blocks, at) }
+}
+
+spec fn has_style(blocks: [Block], lead_in: Int, style: Style?) -> Bool {
+  block = blocks.get(lead_in) else return false
+  first = blocks.get(lead_in + 1) else return style is none
+  if block.kind == :tag or first.level != block.level { return style is none }
+  style is some(own)
+    and own.kind == first.kind
+    and own.is_described == is_described(blocks, lead_in + 1)
+}
+
+fn style_after(blocks: [Block], described: [Bool], lead_in: Size) -> Style? {
+  proved require are_described(blocks, described), lead_in < blocks.size
+  claim has_style(blocks, lead_in, result)
+
+  first = try blocks.get(lead_in + 1)
+  if blocks[lead_in].kind == :tag or first.level != blocks[lead_in].level { return none }
+  Style { kind: first.kind, is_described: described[lead_in + 1] }
+}
+
+fn ends_in_style(blocks: [Block], described: [Bool], style: Style?) -> List<Size> {
+  proved require are_described(blocks, described)
+  claim are_ends_in(blocks, style, result)
+
+  is_entry = List.filled_by(blocks.size, at => {
+    style is some(first)
+      and ((blocks[at].kind == first.kind and is_in_list(blocks, at))
+        or (first.is_described and described[at]))
+  })
+
+  ends_of_lists(blocks, is_entry)
 }
 
 fn is_in_list(blocks: [Block], at: Size) -> Bool {
@@ -241,9 +292,51 @@ fn is_in_list(blocks: [Block], at: Size) -> Bool {
   block = blocks[at]
   match block.kind {
     :tag | :item => true
-    :prose => char_at(block.text, 0) == '-' or end_of_deeper(blocks, at) > at + 1
+    :prose => char_at(block.text, 0) == '-' or has_deeper(blocks, at)
     :heading | :subheading | :display => false
   }
+}
+
+pub fn has_deeper(blocks: [Block], at: Size) -> Bool {
+  blocks.get(at + 1) is some(next) and next.level > blocks[at].level
+}
+
+spec fn goes_on(blocks: [Block], is_entry: [Bool], above: Int, at: Int) -> Bool {
+  0 <= above < at < min(blocks.size, is_entry.size)
+    and (blocks[at].level > blocks[above].level
+      or (blocks[at].level == blocks[above].level and is_entry[at]))
+}
+
+spec fn stops_at(blocks: [Block], is_entry: [Bool], above: Int, end: Int) -> Bool {
+  above < end <= blocks.size
+    and (every at in above + 1..end { goes_on(blocks, is_entry, above, at) })
+    and not goes_on(blocks, is_entry, above, end)
+}
+
+// Returns for each block the first later one that's neither deeper nor an entry at its level.
+fn ends_of_lists(blocks: [Block], is_entry: [Bool]) -> List<Size> {
+  require is_entry.size == blocks.size
+  claim result.size == blocks.size
+  claim every above in 0..blocks.size { stops_at(blocks, is_entry, above, result[above]) }
+
+  var ends: List<Size> = List.filled(blocks.size, blocks.size)
+  for above in reverse 0..blocks.size {
+    invariant every done in above..blocks.size { stops_at(blocks, is_entry, done, ends[done]) }
+
+    level = blocks[above].level
+    var end = above + 1
+    while blocks.get(end) is some(next)
+        and (next.level > level or (next.level == level and is_entry[end])) {
+      invariant above < end <= blocks.size
+      invariant every at in above + 1..end { goes_on(blocks, is_entry, above, at) }
+
+      end = ends[end]
+    }
+
+    ends[above] = end
+  }
+
+  ends
 }
 
 // Returns the end of the blocks that hang below the one at `at`.

@@ -75,6 +75,9 @@ for page in [
     OPTIONS + numbered(".IP \\(bu\n\\fB--o#\\fR: x\n"),
     OPTIONS + "For example:\n.PP\n" * N,
     OPTIONS + "For example:\n" + ".PP\n• For example:\n" * N,
+    OPTIONS + "For example:\n" + ".PP\n• See also:\n.PP\n• \\fB-a\\fR: x\n" * N + ".IP -b\nx\n" * N,
+    OPTIONS + "For example:\n" + ".TQ\n-a\n" * N + "x",
+    OPTIONS + ".RS\nFor example:\n" * N,
     OPTIONS + ".TP\n--b, --[no-]a" + ", -n" * N,
     OPTIONS + ".TP\n--a\n" + ".TQ\n-a\n" * N + ".TQ\n--no-a",
     OPTIONS + ".TP\n-a" + " 'b: " * N,
@@ -126,5 +129,8 @@ run(filled(DEFINITION + SYNOPSIS + "-", "a"), max_mib=1200)
 run(filled(OPTIONS, "\n"), max_mib=2500)
 run(filled(DEFINITION + ".nf\n", "a\n"), max_mib=2500)
 run(filled(DEFINITION + SYNOPSIS, "-a "), max_mib=2500)
+entries = [".IP x", ".IP -a\nx", "x", "-a\n.IP\nx", "• x", "• \\fB-a\\fR: x", ".nf\nx\n.fi", ".SS x", ".SH x", ".IP\nx"]
+every_style = "".join(f".PP\nFor example:\n.PP\n{entry}\n" for entry in entries)
+run(filled(OPTIONS + every_style + ".nf\n", "a\n"), max_mib=2500)
 run(filled(OPTIONS + ".TP\n", "-a,", "--b=X"), exit_code=1, max_mib=2500, flags=["--json"])
 run(filled(OPTIONS + ".TP\n-a {", "a|", "b}"), exit_code=1, max_mib=2500)
