@@ -90,10 +90,17 @@ test "a reader that goes away ends the tool with 141" with scenarios {
   })
 }
 
-fn expect_report(page: Str, printed: Str) {
+fn warning(line: Int, name: Str) -> Text {
+  "manopts: x.1: line {line}: {name} was left out, "
+    + "since it follows what looks like an example or a reference\n"
+}
+
+fn expect_report(page: Str, printed: Str, stderr: Str = "") {
   with_tool(() => {
     write_file("x.1", "{page}\n")
-    expect run_command("x.1") == CommandResult { stdout: "{printed}\n" }
+    expect run_command("x.1") == CommandResult { stdout: "{printed}\n", stderr }
+    expect run_command("--json x.1")
+      == CommandResult { stdout: export.text(manual.read(page)), stderr }
   })
 }
 
@@ -198,5 +205,27 @@ test "an example's list goes on where its style changes" with scenarios {
 
     The page has no usage summary to compare with.
     `
-  expect_report(page, printed)
+  expect_report(page, printed, warning(9, "-y"))
+}
+
+test "a list that a lead-in keeps out of the table is warned of" with scenarios {
+  page = `
+    .TH X 1
+    .SH PILIHAN
+    .TP
+    .B \-q
+    Diam.
+    .PP
+    Opsi berikut menerima ukuran, misalnya 5K:
+    .TP
+    .BI \-\-batas= UKURAN
+    Batasi ukurannya.
+    `
+  printed = `
+    LINE  OPTION  ARGUMENT  DESCRIPTION
+       4  -q                Diam.
+
+    The page has no usage summary to compare with.
+    `
+  expect_report(page, printed, warning(9, "--batas"))
 }
