@@ -82,7 +82,7 @@ fn with_hints(
   found
 }
 
-spec fn defines(table: [Option], name: Str) -> Bool {
+pub spec fn defines(table: [Option], name: Str) -> Bool {
   any option in table {
     any spelling in option.spellings { spelling.name.text == name }
   }

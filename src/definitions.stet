@@ -103,7 +103,7 @@ spec fn is_read_from(block: Block, tag: Tag) -> Bool {
     and every spelling in tag.spellings { shows_spelling(block.text, spelling) }
 }
 
-fn label_in(block: Block) -> Tag? {
+pub fn label_in(block: Block) -> Tag? {
   claim if result is some(tag) { is_read_from(block, tag) }
 
   tag = try tags.parse(block.text)

@@ -3,15 +3,19 @@ import gzip
 import ./budget { Budget, TooManyFindings }
 import ./compare { Disagreement }
 import ./escapes { Runaway }
+import ./glyphs { Quote }
 import ./layout { Block, Include, Page }
+import ./omissions { tells_of_left_out }
 import ./options { Option }
 import ./parts
 import ./summary
 
-// `disagreements` is none if the page has no usage summary.
+// `disagreements` is none if the page has no usage summary. `left_out` has the first spelling that
+// the table lacks from each lead-in's list.
 pub data Manual {
   options: List<Option>,
   disagreements: List<Disagreement>?,
+  left_out: List<Quote>,
   unread_includes: List<Include>,
 }
 
@@ -71,6 +75,11 @@ pub fn read(bytes: [u8]) -> Manual {
     is_compared_with(result, shown)
   }
 
+  claim if succeeds {
+    blocks = layout.lay_out(decode(unpack(bytes))).blocks
+    tells_of_left_out(result.left_out, blocks, parts.titles_of(blocks), result.options)
+  }
+
   text = decode(unpack(bytes))
   page = layout.lay_out(text) catch Runaway(_) { fail Refusal.runaway }
   if not page.blocks.any(block => block.kind == :heading) {
@@ -94,6 +103,9 @@ fn infer(page: Page) -> Manual {
   }
 
   claim if succeeds { is_compared_with(result, parts.split(page.blocks).summary) }
+  claim if succeeds {
+    tells_of_left_out(result.left_out, page.blocks, parts.titles_of(page.blocks), result.options)
+  }
 
   split = parts.split(page.blocks)
   var budget = Budget.new()
@@ -104,7 +116,7 @@ fn infer(page: Page) -> Manual {
     compare.disagreements(summary.read(split.summary), defined, edit budget)
   }
 
-  Manual { options: defined, disagreements, unread_includes: page.includes }
+  Manual { options: defined, disagreements, left_out: [], unread_includes: page.includes }
 }
 
 // This applies both before and after unpacking. The largest real pages are about 1 MiB.

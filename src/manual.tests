@@ -252,7 +252,7 @@ test "a page reads back as the program that it was written from" (
   entries: List<Entry>,
   summary: List<Use>,
 ) {
-  var writer = Writer {}, rows = List<Row>()
+  var writer = Writer {}, rows = List<Row>(), introduced = List<(Text, Int)>()
   _ = writer.write(".TH X 1\n.SH SYNOPSIS\n.B x")
   for use in summary {
     _ = writer.write(use.form.source.replace("#", bold(use.name.spelled(use.slot))))
@@ -262,12 +262,17 @@ test "a page reads back as the program that it was written from" (
   for entry in entries {
     rows.push(writer.define(entry))
     decoy = entry.decoy else continue
-    _ = writer.write("{decoy.before}\n{bold(entry.decoy_name.long)}\n{decoy.after}")
+    line = writer.write("{decoy.before}\n{bold(entry.decoy_name.long)}")
+    _ = writer.write(decoy.after)
+    if decoy is :lead_in | :level_lead_in { introduced.push((entry.decoy_name.long, line)) }
   }
 
   inferred = read(writer.page)
   printed = json.decode<Printed>(export.text(inferred))
   expect printed.options == rows
+  defined = rows.flat_map(row => row.spellings.map(spelling => spelling.name))
+  expect inferred.left_out.map(name => (name.text, name.line))
+    == introduced.filter(((name, _)) => not defined.has(name))
   expect printed.disagreements.map(each => (each.kind, each.option, copy each.message.cut(':').0))
     == expected_disagreements(summary, rows)
       .map(((kind, name, line)) => (kind, name, "line {line}"))
@@ -551,4 +556,27 @@ test "an option's name is never taken for the wording of a heading or a lead-in"
   name = each("--example", "--examples", "--contoh", "--for-instance", "--see-also", "-e, -g")
   above = each(".SH \"USING #\"", ".SS \"#\"", ".SS \"Using #\"", ".PP\nThese go with #:")
   expect names_in(".SH OPTIONS\n{above.replace("#", name)}\n.TP\n-c\nText.").last() == "-c"
+}
+
+fn left_out_of(page: Str) -> List<Text> { read(page).left_out.map(name => name.text) }
+
+test "each lead-in gives the first spelling in its list that the table lacks" {
+  entry = each(Listed.all)
+  list = [0, 1, 2].map(at => entry.source.replace("#", "{at}")).join("\n")
+  (open, close) = each(("", ""), (".RS\n", "\n.RE"))
+  page = ".SH OPTIONS\nFor example:\n{open}{list}{close}\n.PP\nSee also\n.IP -z\nZap.\n.SH MORE\n"
+  first = [0, 1].flat_map(at => entry.options(at)).filter(name => name != "--o0").first_items(1)
+  expect left_out_of(page + ".IP --o0\nText.") == first + ["-z"]
+}
+
+test "a lead-in in a description or in another's list gives one too, but no label is given twice" {
+  inner = "\n.RS\n.IP -z\nZap.\n.RE"
+  expect left_out_of(".SH A\n.IP -a\nAll. For example:{inner}") == ["-z"]
+  expect left_out_of(".SH A\nFor example:\n.IP -y\nYes. See also:{inner}") == ["-y", "-z"]
+  expect left_out_of(".SH A\n.B Examples\n.RS\nFor example:{inner}") == ["-z"]
+}
+
+test "a section of examples or references gives none, even after a lead-in" {
+  heading = each(".SH EXAMPLES", ".SS Contoh", ".SH \"SEE ALSO\"", ".SS \"See also\"")
+  expect left_out_of(".SH A\n{heading}\n{each("", "For example:\n")}.IP -z\nZap.") == []
 }

@@ -79,10 +79,14 @@ spec fn is_lead_in(titles: [Title], at: Int) -> Bool {
   titles.get(at) == :lead_in and is_under_body_headings(titles, at)
 }
 
+pub spec fn introduces(blocks: [Block], titles: [Title], lead_in: Int, at: Int) -> Bool {
+  is_lead_in(titles, lead_in) and follows(blocks, lead_in, at)
+}
+
 // It isn't in the summary, under a heading of examples or references, or introduced by a lead-in.
 pub spec fn may_define(blocks: [Block], titles: [Title], at: Int) -> Bool {
   is_under_body_headings(titles, at)
-    and not any above in 0..at { is_lead_in(titles, above) and follows(blocks, above, at) }
+    and not any above in 0..at { introduces(blocks, titles, above, at) }
 }
 
 // The body has all the blocks that may define options, and no others.
@@ -104,8 +108,7 @@ fn split_by(blocks: [Block], titles: [Title]) -> Parts {
   var parts = Parts { summary: [], body: [] }, resume_at = 0
   for at, block in blocks {
     invariant every later in at..blocks.size {
-      (later < resume_at)
-        == any above in 0..at { is_lead_in(titles, above) and follows(blocks, above, later) }
+      (later < resume_at) == any above in 0..at { introduces(blocks, titles, above, later) }
     }
 
     invariant every kept in parts.body {
