@@ -6,9 +6,6 @@
   as in losetup's `-j file [-o offset]`. So heaptrack_print's table lacks `--file`.
 - **Can rule 6 hold where a label doesn't tell the two apart?** `-h,help` looks like `-Wl,option`, and
   `-a {x, --all}` like a list of values. We take both for arguments.
-- **Which is worse, a lost option or a mention in the table?** "Each takes a size, e.g. 5K, and they
-  are:" counts as a lead-in, so its list is dropped with no warning. But the list is kept after a bold
-  "Examples" with a paragraph in between, or after "For example, try these."
 - **Should labels count under any heading?** We take them, since many pages have no OPTIONS. So the
   table has gpg's filter operator `-le`, and the compiler flag `-fPIE` for dpkg-buildflags.
 - **Is one label always one option?** We say so, which joins wget's `-4` and `-6`, or bzip2's `-L`
@@ -30,6 +27,7 @@
    off.
 7. A short spelling is never shown as taking nothing when all the long ones in its label need an
    argument that I have to supply.
+8. If a lead-in keeps an option's label out of my table, I'm warned.
 
 ## Other rules
 **Definitions**
@@ -46,6 +44,9 @@
   a plain paragraph, at a heading or subheading, or where its style changes. But if it starts with an
   option's label that has text hanging below it or below its stack, it goes on through every further
   such entry, whatever its style.
+- A lead-in gives a warning even inside a description or another's list, but not in a section that
+  defines nothing. A label that's the first to be missed in several lists is named once. A plain line
+  such as `-a foo`, with nothing hanging below it, isn't a label and gives no warning.
 - An `.RS` right before an option that's never closed is taken for a slip, and indents nothing, unless
   the text above it is a lead-in or ends with a colon.
 - A dash (–) isn't taken for hyphens, since there's no telling for how many. `+x` isn't an option.

@@ -32,6 +32,12 @@ In the JSON, each of the `options` has `spellings`, `choices` and a `description
 (`-o FILE`), `equals` (`--out=FILE`) or `attached` (`-oFILE`). `disagreements` is null if the page
 has no summary.
 
+The list after a lead-in such as "For example:" is left out, though its options may be real. So if it
+has a label with a spelling that the table lacks, standard error names the first, for each lead-in in
+page order. That's so with `--json` too, and doesn't change the exit code.
+
+    manopts: x.1: line 9: --batas was left out, since it follows what looks like an example or a reference
+
 It exits with 0 if it wrote the findings, even with disagreements, 1 if the input isn't a page that
 it can read or is too large, 2 for a wrong command line or an unreadable file, and 3 if output was
 lost. It reads only the one file, and writes none. NOTES.md has the rules that it infers by.

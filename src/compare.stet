@@ -100,7 +100,7 @@ fn undefined(shown: [Quote], table: [Option]) -> List<Quote> {
   glyphs.without_repeats(shown.filter(name => not known.has(name.text)))
 }
 
-fn defined_names(table: [Option]) -> Set<Text> {
+pub fn defined_names(table: [Option]) -> Set<Text> {
   claim every name: Text { result.has(name) == defines(table, name) }
 
   var known = Set<Text>()

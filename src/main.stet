@@ -43,6 +43,11 @@ fn main() -> u8 {
     _ = complain(0, "{name}: line {include.line} includes {include.name}, which wasn't read")
   }
 
+  for spelling in inferred.left_out {
+    reason = "it follows what looks like an example or a reference"
+    _ = complain(0, "{name}: line {spelling.line}: {spelling.text} was left out, since {reason}")
+  }
+
   print(inferred, as_json: arguments.json) catch e {
     return complain(output_lost, "the output is incomplete: {e.text()}")
   }

@@ -116,7 +116,9 @@ fn infer(page: Page) -> Manual {
     compare.disagreements(summary.read(split.summary), defined, edit budget)
   }
 
-  Manual { options: defined, disagreements, left_out: [], unread_includes: page.includes }
+  left_out =
+    omissions.find(page.blocks, proof_only(parts.titles_of(page.blocks)), split.ends, defined)
+  Manual { options: defined, disagreements, left_out, unread_includes: page.includes }
 }
 
 // This applies both before and after unpacking. The largest real pages are about 1 MiB.

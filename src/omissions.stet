@@ -9,6 +9,7 @@ import ./parts { Title, introduces }
 // The name is the first that the table lacks in the label at `at`. A plain line is only a label if
 // it's described.
 spec fn is_lacking(blocks: [Block], table: [Option], at: Int, name: Quote) -> Bool {
+  opaque
   block = blocks.get(at) else return false
   tag = label_in(block) else return false
   (block.kind != :prose or is_described(blocks, at)) and any index, spelling in tag.spellings {
@@ -19,6 +20,7 @@ spec fn is_lacking(blocks: [Block], table: [Option], at: Int, name: Quote) -> Bo
 }
 
 spec fn lacks_any(blocks: [Block], table: [Option], at: Int) -> Bool {
+  opaque
   block = blocks.get(at) else return false
   tag = label_in(block) else return false
   (block.kind != :prose or is_described(blocks, at))
@@ -41,11 +43,88 @@ pub spec fn tells_of_left_out(
         }
       }
     }
-  })
-    and every name in named {
-      any at in 0..blocks.size {
-        is_lacking(blocks, table, at, name)
-          and any lead_in in 0..at { introduces(blocks, titles, lead_in, at) }
+  }) and every name in named { is_left_out(blocks, titles, table, name) }
+}
+
+spec fn is_left_out(blocks: [Block], titles: [Title], table: [Option], name: Quote) -> Bool {
+  any at in 0..blocks.size {
+    is_lacking(blocks, table, at, name)
+      and any lead_in in 0..at { introduces(blocks, titles, lead_in, at) }
+  }
+}
+
+spec fn is_told_of(
+  named: [Quote],
+  blocks: [Block],
+  table: [Option],
+  lead_in: Int,
+  end: Int,
+) -> Bool {
+  every at in lead_in + 1..end {
+    if lacks_any(blocks, table, at) {
+      any first in lead_in + 1..at + 1 {
+        any name in named { is_lacking(blocks, table, first, name) }
       }
     }
+  }
+}
+
+// Lists may overlap, so a label that's the first of several is named once, and is read only once.
+pub fn find(
+  blocks: [Block],
+  titles: ProofOnly<List<Title>>,
+  ends: [Size],
+  table: [Option],
+) -> List<Quote> {
+  proved require parts.are_ends(ends, blocks, titles)
+  claim tells_of_left_out(result, blocks, titles, table)
+
+  described = definitions.which_described(blocks)
+  known = compare.defined_names(table)
+  var named = List<Quote>(), at = 0, last_named = 0
+  for lead_in, end in ends {
+    invariant 0 <= last_named <= at <= blocks.size
+    invariant last_named == 0 or any name in named { is_lacking(blocks, table, last_named, name) }
+    invariant every passed in lead_in + 1..at { not lacks_any(blocks, table, passed) }
+    invariant every done in 0..lead_in { is_told_of(named, blocks, table, done, ends[done]) }
+    invariant every name in named { is_left_out(blocks, titles, table, name) }
+
+    if last_named > lead_in { continue }
+    at = max(at, lead_in + 1)
+    while at < end {
+      invariant lead_in < at <= blocks.size
+      invariant every passed in lead_in + 1..at { not lacks_any(blocks, table, passed) }
+
+      if first_lacking(blocks, at, described, known, proof_only(table)) is some(name) {
+        named.push(name)
+        last_named = at
+        break
+      }
+
+      at += 1
+    }
+  }
+
+  named
+}
+
+fn first_lacking(
+  blocks: [Block],
+  at: Size,
+  described: [Bool],
+  known: Set<Text>,
+  table: ProofOnly<List<Option>>,
+) -> Quote? {
+  proved require at < blocks.size and parts.are_described(blocks, described)
+  proved require every name: Text { known.has(name) == defines(table, name) }
+  claim if result is some(name) {
+    is_lacking(blocks, table, at, name)
+  } else {
+    not lacks_any(blocks, table, at)
+  }
+
+  if blocks[at].kind == :prose and not described[at] { return none }
+  tag = try label_in(blocks[at])
+  index = try tag.spellings.find_where(spelling => not known.has(spelling.name.text))
+  tag.spellings[index].name
 }

@@ -7,13 +7,15 @@ import ./wording { Words, example_words, sentences }
 
 pub type Role = body | summary | mention
 
-pub data Parts { summary: List<Block>, body: List<Block> }
+// `ends` has, for each of the page's blocks, the end of what it introduces.
+pub data Parts { summary: List<Block>, body: List<Block>, ends: List<Size> }
 
 // What a block's wording says about the blocks after it.
 pub type Title = section(Role) | subsection(is_mention: Bool) | lead_in | untitled
 
 pub fn split(blocks: [Block]) -> Parts {
   claim is_body(result.body, blocks, titles_of(blocks))
+  claim are_ends(result.ends, blocks, titles_of(blocks))
 
   split_by(blocks, titles_of(blocks))
 }
@@ -99,36 +101,44 @@ pub spec fn is_body(body: [Block], blocks: [Block], titles: [Title]) -> Bool {
     }
 }
 
+pub spec fn are_ends(ends: [Size], blocks: [Block], titles: [Title]) -> Bool {
+  ends.size == blocks.size and every above, end in ends {
+    end <= blocks.size
+      and every at in above + 1..blocks.size { (at < end) == introduces(blocks, titles, above, at) }
+  }
+}
+
 fn split_by(blocks: [Block], titles: [Title]) -> Parts {
   require titles.size == blocks.size
   claim is_body(result.body, blocks, titles)
+  claim are_ends(result.ends, blocks, titles)
 
   roles = roles_under(titles)
   ends = ends_of_introduced(blocks, titles, roles)
-  var parts = Parts { summary: [], body: [] }, resume_at = 0
+  var summary = List<Block>(), body = List<Block>(), resume_at = 0
   for at, block in blocks {
     invariant every later in at..blocks.size {
       (later < resume_at) == any above in 0..at { introduces(blocks, titles, above, later) }
     }
 
-    invariant every kept in parts.body {
+    invariant every kept in body {
       any done in 0..at { blocks[done] == kept and may_define(blocks, titles, done) }
     }
 
     invariant every done in 0..at {
-      if may_define(blocks, titles, done) { parts.body.has(blocks[done]) }
+      if may_define(blocks, titles, done) { body.has(blocks[done]) }
     }
 
     match roles[at] {
-      :summary => if block.kind != :heading { parts.summary.push(block) }
-      :body => if at >= resume_at { parts.body.push(block) }
+      :summary => if block.kind != :heading { summary.push(block) }
+      :body => if at >= resume_at { body.push(block) }
       :mention => {}
     }
 
     resume_at = max(resume_at, ends[at])
   }
 
-  parts
+  Parts { summary, body, ends }
 }
 
 fn roles_under(titles: [Title]) -> List<Role> {
@@ -250,10 +260,11 @@ spec fn are_ends_in(blocks: [Block], style: Style?, ends: [Size]) -> Bool {
 }
 
 spec fn ends_at(blocks: [Block], lead_in: Int, end: Int) -> Bool {
-  every at in lead_in + 1..blocks.size { (at < end) == follows(blocks, lead_in, at) }
+  end <= blocks.size
+    and every at in lead_in + 1..blocks.size { (at < end) == follows(blocks, lead_in, at) }
 }
 
-spec fn are_described(blocks: [Block], described: [Bool]) -> Bool {
+pub spec fn are_described(blocks: [Block], described: [Bool]) -> Bool {
   described.size == blocks.size
     and every at in 0..blocks.size { described[at] == is_described(blocks, at) }
 }

@@ -96,6 +96,13 @@ for page in [
 ]:
     run(page)
 
+warnings = run(OPTIONS + numbered(".PP\nFor example:\n.IP --o#\nx\n"))
+assert warnings.count("was left out") == N
+
+# Every one of these lead-ins has the same long name in its list.
+warnings = run(OPTIONS + ".RS\nFor example:\n" * N + ".IP --" + "n" * N * 20 + "\nx")
+assert warnings.count("was left out") == 1
+
 # In each of these, one thing could be worked out again for each of many others.
 for page in [
     OPTIONS + ".TP\n" + "-a, " * N + "--" + "n" * N * 20,
@@ -129,7 +136,7 @@ run(filled(DEFINITION + SYNOPSIS + "-", "a"), max_mib=1200)
 run(filled(OPTIONS, "\n"), max_mib=2500)
 run(filled(DEFINITION + ".nf\n", "a\n"), max_mib=2500)
 run(filled(DEFINITION + SYNOPSIS, "-a "), max_mib=2500)
-entries = [".IP x", ".IP -a\nx", "x", "-a\n.IP\nx", "• x", "• \\fB-a\\fR: x", ".nf\nx\n.fi", ".SS x", ".SH x", ".IP\nx"]
+entries = [".IP x", ".IP -a\nx", "x", "-a\n.IP\nx", "\\(bu x", "\\(bu \\fB-a\\fR: x", ".nf\nx\n.fi", ".SS x", ".SH x", ".IP\nx"]
 every_style = "".join(f".PP\nFor example:\n.PP\n{entry}\n" for entry in entries)
 run(filled(OPTIONS + every_style + ".nf\n", "a\n"), max_mib=2500)
 run(filled(OPTIONS + ".TP\n", "-a,", "--b=X"), exit_code=1, max_mib=2500, flags=["--json"])

@@ -22,6 +22,11 @@ printf '.SH OPTIONS\n.TP\n\\-o, \\-\\-output=FILE\nwrite there\n' | gzip > page.
 expect_exit 0 "$PROGRAM" page.1.gz
 expect_text out '   3  -o FILE, --output=FILE  required, line 3  write there'
 
+# A warning that can't be written changes nothing else.
+printf '.SH OPTIONS\nFor example:\n.IP -z\nzap\n' > example.1
+expect_exit 0 sh -c '"$PROGRAM" example.1 2> /dev/full'
+expect_text out 'The page defines no options.'
+
 expect_exit 1 "$PROGRAM" /dev/null
 expect_text err 'no .SH heading'
 
