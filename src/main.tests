@@ -229,3 +229,31 @@ test "a list that a lead-in keeps out of the table is warned of" with scenarios 
     `
   expect_report(page, printed, warning(9, "--batas"))
 }
+
+test "a label that's wholly in square brackets defines its option" with scenarios {
+  page = `
+    .TH X 1
+    .SH SYNOPSIS
+    .B x
+    [\fB\-d\fP \fIexdir\fP] [\fB\-v\fP]
+    .SH ARGUMENTS
+    .IP [\fB\-d\fP\ \fIexdir\fP]
+    Extract there.
+    .TP
+    .B "[\-v]"
+    Say more.
+    .IP [\fI\-password\fP]
+    The password.
+    .TP
+    .B [\-]arp
+    Use ARP or not.
+    `
+  printed = `
+    LINE  OPTION    ARGUMENT          DESCRIPTION
+       6  -d exdir  required, line 6  Extract there.
+       9  -v                          Say more.
+
+    No disagreements with the usage summary.
+    `
+  expect_report(page, printed)
+}
