@@ -10,7 +10,6 @@
   table has gpg's filter operator `-le`, and the compiler flag `-fPIE` for dpkg-buildflags.
 - **Is one label always one option?** We say so, which joins wget's `-4` and `-6`, or bzip2's `-L`
   and `-V`. And we take the `-n` of `-n, --[no-]dry-run` for "no", as it is in `-n, --[no-]verify`.
-- **Should a label in brackets define an option,** as unzip's `[-d exdir]` would need? We leave it out.
 - **Is a section called SYNTAX or USAGE a summary,** as in bc? We say that there's none, since such a
   section may hold definitions.
 - **Is 16 MiB too generous?** A gzipped page of 16 KB can unpack to that and take 1.6 GB of memory,
@@ -33,6 +32,8 @@
 **Definitions**
 - A definition is a label that starts with a hyphen and has text hanging below it: `.TP`, `.IP`,
   `.HP`, a line above an `.RS`, a subheading, or a bullet with a bold option and a colon.
+- A `.TP`, `.TQ` or `.IP` label that's all inside one pair of square brackets, and starts there with
+  an option's name in bold, reads as it would without that pair. In the summary it keeps them.
 - These define nothing: unfilled text and tables, a label that names another page or has only the
   names of pages below it, options listed inside another option's description, and sections for
   examples, references, history, bugs, diagnostics or exit status. A heading ends unfilled text, and

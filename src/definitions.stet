@@ -40,7 +40,7 @@ pub spec fn may_be_label(blocks: [Block], at: Int) -> Bool {
 
 pub spec fn is_label_at(blocks: [Block], at: Int, tag: Tag) -> Bool {
   may_be_label(blocks, at)
-    and every spelling in tag.spellings { shows_spelling(blocks[at].text, spelling) }
+    and every spelling in tag.spellings { shows_spelling(blocks[at].label(), spelling) }
 }
 
 // The labels are one right below another, from `first` on.
@@ -100,13 +100,13 @@ pub fn find(blocks: [Block]) -> List<Definition> {
 spec fn is_read_from(block: Block, tag: Tag) -> Bool {
   block.kind is not :display | :heading
     and is_within(tag.remark, block.text)
-    and every spelling in tag.spellings { shows_spelling(block.text, spelling) }
+    and every spelling in tag.spellings { shows_spelling(block.label(), spelling) }
 }
 
 pub fn label_in(block: Block) -> Tag? {
   claim if result is some(tag) { is_read_from(block, tag) }
 
-  tag = try tags.parse(block.text)
+  tag = try tags.parse(block.label())
   is_label = match block.kind {
     :tag | :subheading => not names_another_page(block.text)
     :prose => tag.remark.is_empty()

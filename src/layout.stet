@@ -1,5 +1,6 @@
 // Lays a page out as a flat list of blocks, each with how deeply it's indented.
 import ./glyphs { Font, Glyph, Quote, text_of, trimmed }
+import ./names
 import ./parts
 import ./roff { Piece }
 
@@ -11,8 +12,34 @@ pub type Kind =
   | prose
   | display  // One line that's printed as it's written, such as code or a table's row.
 
-// A block is tight if there's no blank line above it.
-pub data Block { kind: Kind, level: Size, is_tight: Bool, text: List<Glyph> }
+// A block is tight if there's no blank line above it, and hanging if it's an `.HP`'s label.
+pub data Block {
+  kind: Kind,
+  level: Size,
+  is_tight: Bool,
+  is_hanging: Bool = false,
+  text: List<Glyph>,
+}
+
+// Returns the text as it's read for options, which is without the brackets of a label such as
+// [-d DIR] whose name is bold.
+pub fn Block.label(self) -> [Glyph] {
+  claim result == @text or (@kind == :tag and is_bracketed_in(result, @text))
+  claim glyphs.is_within(result, @text)
+
+  if @kind != :tag or @is_hanging { return @text }
+  inner = trimmed(glyphs.inside(@text, '[', ']') else return @text)
+  end = names.name_end(inner, 0) else return @text
+  is_bold = inner[..end].all(glyph => glyph.font == :bold or glyph.char is '-' | '[' | ']')
+  if is_bold { inner } else { @text }
+}
+
+spec fn is_bracketed_in(inner: [Glyph], text: [Glyph]) -> Bool {
+  text.size >= 2
+    and text[0].char == '['
+    and text[text.size - 1].char == ']'
+    and inner == trimmed(text[1..text.size - 1])
+}
 
 pub spec fn has_glyph(blocks: [Block], glyph: Glyph) -> Bool {
   any block in blocks { block.text.has(glyph) }
@@ -225,7 +252,7 @@ fn Layout.end_section(edit self) {
   var slips = Map<Int, Int>(), excess = 0
   for inset in @insets {
     first = @page.blocks.get(inset.first_block) else continue
-    if inset.is_indented and first.kind == :tag and glyphs.char_at(first.text, 0) == '-' {
+    if inset.is_indented and first.kind == :tag and glyphs.char_at(first.label(), 0) == '-' {
       slips.increment(inset.first_block)
     }
   }
@@ -279,8 +306,9 @@ fn Layout.add_text(edit self, line: [Glyph]) {
 
   is_heading = @next_kind is :heading | :subheading
   kind: Kind = if @is_unfilled() and not is_heading { :display } else { @next_kind }
-  @page.blocks.push(Block { kind, level: @margin + @indent, is_tight: @is_tight, text })
-  @is_open = kind is :prose | :item or (kind == :tag and @is_hanging)
+  is_hanging = kind == :tag and @is_hanging
+  @page.blocks.push(Block { kind, level: @margin + @indent, is_tight: @is_tight, is_hanging, text })
+  @is_open = kind is :prose | :item or is_hanging
   @is_tight = true
   if @next_kind == :tag { @indent = 1 }
   @next_kind = :prose

@@ -14,7 +14,7 @@ import ./wording { sentences }
 pub data Option { spellings: List<Spelling>, description: Text, choices: List<Quote> = [] }
 
 spec fn has_argument_at(body: [Block], at: Int, argument: Argument) -> Bool {
-  may_be_label(body, at) and shows_argument(body[at].text, argument.written, argument.line)
+  may_be_label(body, at) and shows_argument(body[at].label(), argument.written, argument.line)
 }
 
 // The spelling is in a label of the body, and its argument is in that label or in a sentence. A
@@ -22,7 +22,7 @@ spec fn has_argument_at(body: [Block], at: Int, argument: Argument) -> Bool {
 pub spec fn is_defined_in(body: [Block], spelling: Spelling) -> Bool {
   any at in 0..body.size {
     may_be_label(body, at)
-      and shows_name(body[at].text, spelling.name)
+      and shows_name(body[at].label(), spelling.name)
       and if spelling.argument is some(argument) {
         has_argument_at(body, at, argument)
           or is_stated_in(body, argument)
@@ -159,14 +159,13 @@ fn options_of(
   plain = shared_in_pair(definition, proof_only(body)) else plain
   for spelling in plain { budget.spend(spelling.size()) }
   for spelling in negated { budget.spend(spelling.size()) }
-  if negated.is_empty() { return [described(plain, definition.body)] }
 
   // The description is about whichever comes first.
-  if negated[0].name == definition.tags[0].spellings[0].name {
-    return [described(negated, definition.body), opposite(plain, of: negated)]
-  }
-
-  [described(plain, definition.body), opposite(negated, of: plain)]
+  is_negation_first = negated.first()?.name == definition.tags[0].spellings[0].name
+  (first, second) = if is_negation_first { (negated, plain) } else { (plain, negated) }
+  option = described(first, definition.body)
+  proof made_is_inferred(body, first, definition.body, option)
+  if second.is_empty() { [option] } else { [option, opposite(second, of: first)] }
 }
 
 fn shared_in_pair(definition: Definition, body: ProofOnly<List<Block>>) -> List<Spelling>? {
