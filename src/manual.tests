@@ -609,3 +609,7 @@ test "a summary's labels keep their brackets" {
   page = ".SH SYNOPSIS\n.TP\n\\fB[-a]\nx\n.SH OPTIONS\n.TP\n-a X\nText."
   expect read(page).disagreements is some([:argument(_, _)])
 }
+
+test "a label in quotes isn't a lead-in to its own description" {
+  expect names_in(".SH OPTIONS\n.PP\n\"--example\"\n.RS\nText.\n.RE") == ["--example"]
+}
