@@ -613,3 +613,11 @@ test "a summary's labels keep their brackets" {
 test "a label in quotes isn't a lead-in to its own description" {
   expect names_in(".SH OPTIONS\n.PP\n\"--example\"\n.RS\nText.\n.RE") == ["--example"]
 }
+
+test "no label is a lead-in, whatever it spells and whatever is around it" {
+  label = each("--example", "--contoh", "--see-also", "--for-instance", "-e, -g")
+  written = each(`\fB#`, `\(dq#\(dq`, `\(lq\fB#\fR\(rq`).replace("#", label)
+  entry = each(".TP\n#\nText.", ".IP \"#\"\nText.", ".HP\n#\n.IP\nText.", ".PP\n#\n.RS\nText.\n.RE")
+  found = read(".SH OPTIONS\n{entry.replace("#", written)}")
+  expect found.options.map(option => option.description) == ["Text."]
+}
