@@ -3,6 +3,7 @@
 import ./definitions { is_described }
 import ./glyphs { char_at }
 import ./layout { Block, Kind }
+import ./tags
 import ./wording { Words, example_words, sentences }
 
 pub type Role = body | summary | mention
@@ -197,7 +198,7 @@ const open_endings: List<Text> = [
 
 // Whether this is a lead-in such as "For example:", or a small title such as "See also".
 pub fn introduces_mentions(block: Block) -> Bool {
-  if block.kind == :display or char_at(block.label(), 0) == '-' { return false }
+  if block.kind == :display or char_at(tags.unquoted(block.label()), 0) == '-' { return false }
 
   all = sentences(block.text)
   words = Words(all.last() else return false)

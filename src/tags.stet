@@ -204,7 +204,7 @@ fn read_after_name(text: [Glyph], is_last: Bool) -> (Argument?, Int?) {
   )
 }
 
-fn unquoted(text: [Glyph]) -> [Glyph] {
+pub fn unquoted(text: [Glyph]) -> [Glyph] {
   [first, .., last] = text else return text
   if first.char is '"' | '“' and last.char is '"' | '”' { text[1..text.size - 1] } else { text }
 }
