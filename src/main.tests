@@ -257,3 +257,28 @@ test "a label that's wholly in square brackets defines its option" with scenario
     `
   expect_report(page, printed)
 }
+
+test "a long name in brackets after a short one is another spelling" with scenarios {
+  page = `
+    .TH X 1
+    .SH OPTIONS
+    .TP
+    \fB\-f\fR [ \fB\-\-file\fR ] arg
+    The data file.
+    .TP
+    \fB\-h\fR [ \fB\-\-help\fR ]
+    Show help.
+    .TP
+    \fB\-j\fR \fIfile\fR [\fB\-o\fR \fIoffset\fR]
+    Show its devices.
+    `
+  printed = `
+    LINE  OPTION              ARGUMENT           DESCRIPTION
+       4  -f arg, --file arg  required, line 4   The data file.
+       7  -h, --help                             Show help.
+      10  -j file             required, line 10  Show its devices.
+
+    The page has no usage summary to compare with.
+    `
+  expect_report(page, printed)
+}
