@@ -125,7 +125,11 @@ test "a label gives just its spellings, each with its own argument and line" (
     + others.map(((pick, way)) => "{separators[pick % separators.size]}\\\n{way.source}").join("")
   var expected = List<(Text, Int)>()
   for at, way in ways {
-    if not way.usage.is_empty() { expected.push((way.usage, at + 1)) }
+    if at == 0 and way == :boost {
+      expected = [("-g", 1), ("--gg N", 1)]
+    } else if not way.usage.is_empty() {
+      expected.push((way.usage, at + 1))
+    }
   }
 
   tag = parse(typeset(source))
@@ -155,9 +159,22 @@ test "a lone hyphen isn't a form, and nor is one in italics" {
   expect read("-(, --start-group") == "--start-group"
 }
 
-test "an option in brackets is neither a spelling nor part of an argument" {
-  expect read("-f [ --file ] arg") == "-f arg"
-  expect read("-h [ --help ]") == "-h"
+test "a long name in brackets after a first, short spelling reads as it would after a comma" {
+  short = each("-f", `\fB-f\fR`, "-?")
+  long = each("--file", `\fB--file\fR`, `\fI--file\fR`, "--[no-]file")
+  (open, close) = each((" [ ", " ]"), (" [", "]"), ("  [\\\n", " ]"))
+  rest = each("", " arg", "=X", " [=arg(=1)] (=1)", ", -g Y", " arg: Text", " is like -b", " [--x]")
+  comma = open.replace("[", "").replace_first(" ", ", ")
+  expect parse(typeset("{short}{open}{long}{close}{rest}"))
+    == parse(typeset("{short}{comma}{long}{rest}"))
+}
+
+test "any other option in brackets is neither a spelling nor part of an argument" {
+  other = each("[-g]", "[-file]", "[---file]", "[--file=X]", "[--file X]", "[--a|--b]", "(--file)")
+  expect read("-f {other} arg") == "-f arg"
+  expect read("-ff [--file] arg") == "-ff arg"
+  expect read("-f arg [--file]") == "-f arg"
+  expect read("-a, -f [--file] arg") == "-a; -f arg"
   expect read("-v|--verbose [-v|--verbose]") == "-v; --verbose"
   expect read("-a(--all), [--every]") == "-a"
   expect read(`--nice [\fI-n\fR]`) == "--nice [-n]"
