@@ -1,9 +1,6 @@
 # Notes
 
 ## Open questions
-- **Is a name in square brackets another spelling,** as in heaptrack_print's `-f [ --file ] arg` and
-  dmsetup's `-v|--verbose [-v|--verbose]`? We leave it out, since it may as well be another option,
-  as in losetup's `-j file [-o offset]`. So heaptrack_print's table lacks `--file`.
 - **Can rule 6 hold where a label doesn't tell the two apart?** `-h,help` looks like `-Wl,option`, and
   `-a {x, --all}` like a list of values. We take both for arguments.
 - **Should labels count under any heading?** We take them, since many pages have no OPTIONS. So the
@@ -56,7 +53,9 @@
   before `<n>`. Where a label starts with one, or sets one off as it does spellings (by a comma, a
   bar, "or" and so on), the label reads as if it weren't there. After only a space, as in
   `-perm -mode`, or inside an argument's brackets, it's the argument.
-- A label also reads as if square or round brackets that start with an option weren't there. They're
+- Where a label starts with a one-letter spelling, and square brackets after a space hold only one
+  two-hyphen name, as in `-f [ --file ] arg`, it reads as `-f, --file arg` does.
+- A label reads as if other square or round brackets that start with an option weren't there. They're
   the argument if that's a number or in italics, or if they're joined to it, as in `cpu[-feature]`.
 - An argument ends before a set-off word that starts with a plus, a dash or a quoted hyphen, as in
   `-a X, +a X`. What's set off right after a name, as in `-h, help`, isn't an argument. With no space,

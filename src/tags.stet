@@ -153,13 +153,21 @@ fn spellings_in(text: [Glyph]) -> (List<Spelling>, Int?)? {
     every spelling in spellings { has_spelling(text, spelling) }
   }
 
-  var spellings = List<Spelling>(), start = try first_name(text)
+  var spellings = List<Spelling>(), start = try first_name(text), after_brackets = 0
+  if bracketed_long(text) is some((long, after)) {
+    for name in names.spellings_of(text[..2]) { spellings.push(Spelling { name, argument: none }) }
+    start = long
+    after_brackets = after
+  }
+
   loop {
     invariant every spelling in spellings { has_spelling(text, spelling) }
 
     end = name_end(text, start) else panic("a name starts here")
     next = next_name(text, end)
-    (argument, prose) = read_after_name(text[end..next else text.size], is_last: next is none)
+    skipped = max(after_brackets - end, 0)
+    (argument, prose) =
+      read_after_name(text[end..next else text.size], skipped, is_last: next is none)
 
     // In --[no-]sign=KEY, only the first of the two spellings has the argument.
     for index, name in names.spellings_of(text[start..end]) {
@@ -169,6 +177,29 @@ fn spellings_in(text: [Glyph]) -> (List<Spelling>, Int?)? {
     if prose is some(offset) { return (spellings, end + offset) }
     start = next else return (spellings, none)
   }
+}
+
+// In "-f [ --file ] arg", returns where the long name starts and where its brackets end.
+fn bracketed_long(text: [Glyph]) -> (Size, Size)? {
+  claim if result is not none { is_whole_name(text, 0, 2) }
+
+  if name_end(text, 0) != 2 { return none }
+  open = after_spaces(text, 2)
+  if open == 2 or char_at(text, open) != '[' { return none }
+  start = after_spaces(text, open + 1)
+  end = try name_end(text, start)
+  close = after_spaces(text, end)
+  if char_at(text, close) != ']' or not names.has_two_hyphens(text_of(text[start..end])) {
+    return none
+  }
+
+  (start, close + 1)
+}
+
+fn after_spaces(text: [Glyph], start: Size) -> Size {
+  var at = start
+  while at < text.size and text[at].char == ' ' { at += 1 }
+  at
 }
 
 fn next_name(text: [Glyph], start: Int) -> Int? {
@@ -189,11 +220,12 @@ spec fn is_read_from(argument: Argument, text: [Glyph]) -> Bool {
   }
 }
 
-// Reads what's between one name and the next. Returns its argument, and where any prose starts.
-fn read_after_name(text: [Glyph], is_last: Bool) -> (Argument?, Int?) {
+// Reads what's between one name and the next, from `start` on. Returns its argument, and where any
+// prose starts.
+fn read_after_name(text: [Glyph], start: Size, is_last: Bool) -> (Argument?, Int?) {
   claim if result.0 is some(argument) { is_read_from(argument, text) }
 
-  positions = outside_mentions(text)
+  positions = outside_mentions(text, start)
   kept = positions.map(at => text[at])
   rest = if is_last { kept[..] } else { without_separator(kept) }
   size = argument_size(rest)
@@ -236,10 +268,11 @@ fn ends_label(text: [Glyph], at: Int) -> Bool {
 
 // Returns the positions that are left without each form such as -NUM and each option in brackets,
 // and without its separator.
-fn outside_mentions(text: [Glyph]) -> List<Int> {
+fn outside_mentions(text: [Glyph], from: Size = 0) -> List<Int> {
+  require from <= text.size
   claim rises_below(result, text.size)
 
-  var positions = List<Int>(), start = 0
+  var positions = List<Int>(), start: Int = from
   while find_outside_brackets(text, start, at => {
     is_set_off_form(text, at) or is_bracketed_option(text, at)
   }) is some(mention) {
@@ -272,11 +305,10 @@ spec fn rises_below(positions: [Int], limit: Int) -> Bool {
   positions.is_sorted() and every at in positions { 0 <= at < limit }
 }
 
-// As in "-f [ --file ] arg", and unlike the values in "[-1|0|1]" and "cpu[-feature]".
+// As in "-j file [-o offset]", and unlike the values in "[-1|0|1]" and "cpu[-feature]".
 fn is_bracketed_option(text: [Glyph], at: Int) -> Bool {
   if text[at].char is not '[' | '(' or not follows_gap(text, at) { return false }
-  var start = at + 1
-  while start < text.size and text[start].char == ' ' { start += 1 }
+  start = after_spaces(text, at + 1)
   name_end(text, start) is not none
     and text[start].font != :italic
     and not char_at(text, start + 1).is_digit()
