@@ -282,3 +282,26 @@ test "a long name in brackets after a short one is another spelling" with scenar
     `
   expect_report(page, printed)
 }
+
+test "a default after the choices is no part of the argument" with scenarios {
+  page = `
+    .TH X 1
+    .SH OPTIONS
+    .TP
+    \fB\-\-cache\-sim=no|yes [yes] \fR
+    Simulate the cache.
+    .TP
+    \fB\-\-leak=<no|yes> [no] \fR
+    Find leaks.
+    `
+  printed = `
+    LINE  OPTION              ARGUMENT          DESCRIPTION
+       4  --cache-sim=no|yes  required, line 4  Simulate the cache.
+                                                choices: no, yes (line 4)
+       7  --leak=<no|yes>     required, line 7  Find leaks.
+                                                choices: no, yes (line 7)
+
+    The page has no usage summary to compare with.
+    `
+  expect_report(page, printed)
+}
