@@ -272,3 +272,19 @@ test "such a stack tells a name from a written-out value as one label does" (
 
   expect options_in(pages[0]) == options_in(pages[1])
 }
+
+test "an option reads the same whichever of its alternatives is given as the default" {
+  listed =
+    each("no|yes|auto", "no | yes|auto", "<no|yes|auto>", "\{no, yes, auto}", "(no|yes|auto)")
+  (start, end) = each(("=", ""), (" ", ""), (" [", "]"), ("=[", "]"), ("[=", "]"), (" N ", " FILE"))
+  default = each(" [no]", " [yes]", `  [ \fIauto\fR ]`)
+  (inner, outer) = if end == "]" { each((default, ""), ("", default)) } else { (default, "") }
+  after = each("", ", -b")
+  expect options_in(".TP\n--a{start}{listed}{inner}{end}{outer}{after}\nText.")
+    == options_in(".TP\n--a{start}{listed}{end}{after}\nText.")
+}
+
+test "other brackets after an argument are part of it" {
+  label = each("no|yes [auto]", "no|yes [Yes]", "no|yes[yes]", "no|yes [no|yes]", "FILE [FILE]")
+  expect rows("--a {label}") == "--a {label}"
+}
