@@ -85,6 +85,8 @@
 - An argument such as `[=WHEN]` ends at its bracket. A colon or a dash starts the description, unless
   it's inside an argument's brackets, quotes or italics. Where no font tells them apart, one or two
   words after a name are its argument, and more are its description.
+- Square brackets after a space that hold just one of the alternatives before them, as in
+  `no|yes [yes]`, are no part of the argument.
 - An argument that the page gives no name is shown as `…`.
 - Choices come from the argument itself (`{a|b}`), or else from a sentence or a nested list in the
   description, or else from a paragraph about an argument of that name.

@@ -9,26 +9,32 @@ import ./values { Value, list_at, value_at }
 pub fn in_argument(written: [Glyph]) -> List<Quote> {
   claim every choice in result { choice.starts_in(written) }
 
-  braced = inside(written, '{', '}')
-  grouped = braced else inside(written, '(', ')')
-  angled = inside(written, '<', '>')
-  parts = alternatives(grouped else angled else written, at_commas: braced is not none)
+  parts = alternatives_in(written)
   if parts.size < 2 { return [] }
   words = parts.filter_map(part => whole_value(part))
   prove every part in parts { is_within(part, written) }
   prove every word in words { word.quote.starts_in(written) }
   has_bold = parts.any(part => part is [first, ..] and first.font == :bold)
-  if grouped is not none {
+  if (inside(written, '{', '}') else inside(written, '(', ')')) is not none {
     return quotes(words.filter(word => not (word.is_italic and has_bold)))
   }
 
   // With nothing to say that it's a set, <data|filename> may just name two kinds of argument.
-  if angled is not none and words.any(word => values.is_placeholder(word.quote.text)) { return [] }
+  is_angled = inside(written, '<', '>') is not none
+  if is_angled and words.any(word => values.is_placeholder(word.quote.text)) { return [] }
   is_switch = words.any(word => word.quote.text is "yes" | "on" | "ya")
   has_placeholders = not is_switch and (has_bold or words.all(word => word.is_italic))
   quotes(words.filter(word => {
     not values.is_placeholder(word.quote.text) and not (word.is_italic and has_placeholders)
   }))
+}
+
+pub fn alternatives_in(written: [Glyph]) -> List<[Glyph]> {
+  claim every part in result { is_within(part, written) }
+
+  braced = inside(written, '{', '}')
+  listed = braced else inside(written, '(', ')') else inside(written, '<', '>') else written
+  alternatives(listed, at_commas: braced is not none)
 }
 
 fn alternatives(text: [Glyph], at_commas: Bool) -> List<[Glyph]> {

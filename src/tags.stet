@@ -1,4 +1,5 @@
 // Reads the label of a hanging paragraph, such as "-o FILE, --output=FILE".
+import ./choices
 import ./glyphs {
   Glyph, Quote, char_at, depth_at, find_outside_brackets, has_char, has_text_at, inside,
   is_alphanumeric, is_capitals, text_of, trimmed,
@@ -493,7 +494,9 @@ fn is_placeholder(word: [Glyph]) -> Bool {
 pub fn parse_argument(text: [Glyph]) -> Argument? {
   claim if result is some(argument) { is_read_from(argument, text) }
 
-  var written = trimmed(before_operands(text[..size_without_punctuation(text)]))
+  unpunctuated = text[..size_without_punctuation(text)]
+  whole = without_defaults(trimmed(before_operands(unpunctuated)))
+  var written = whole[..]
   var line = (try written.first()).line
   var joint: Joint = if text[0].char == ' ' { :separate } else { :attached }
   var is_optional = is_all_in_square_brackets(written)
@@ -513,8 +516,40 @@ pub fn parse_argument(text: [Glyph]) -> Argument? {
     return none
   }
 
-  if written.first() is some(first) { line = first.line }
-  Argument { written: Frozen.of(copy written), line, joint, is_optional }
+  // A default may also be inside an optional argument's brackets.
+  name = without_defaults(written)
+  prove glyphs.is_within(name, unpunctuated)
+  if name.first() is some(first) { line = first.line }
+  Argument { written: Frozen.of(name), line, joint, is_optional }
+}
+
+// Drops the "[yes]" of "no|yes [yes]".
+fn without_defaults(text: [Glyph]) -> List<Glyph> {
+  claim glyphs.is_within(result, text)
+
+  var kept = List<Glyph>(), before = text[..0], start = 0
+  while start < text.size {
+    end = find_outside_brackets(text, start, at => at > start and starts_gap(text, at))
+      else text.size
+    word = trimmed(text[start..end])
+    if not is_default(word, after: before) { kept.extend(text[start..end]) }
+    before = word
+    start = end
+  }
+
+  kept
+}
+
+// The spaces around a bar don't part two words.
+fn starts_gap(text: [Glyph], at: Int) -> Bool {
+  text[at].char == ' ' and char_at(text, at - 1) is not ' ' | '|' and char_at(text, at + 1) != '|'
+}
+
+fn is_default(word: [Glyph], after: [Glyph]) -> Bool {
+  value = text_of(trimmed(inside(word, '[', ']') else return false))
+  written = if char_at(after, 0) == '=' { after[1..] } else { after }
+  listed = choices.alternatives_in(inside(written, '[', ']') else written)
+  listed.size >= 2 and listed.any(each => text_of(each) == value)
 }
 
 // In "--reflog[=<n>] [<ref>]", nothing after the space is the option's.
