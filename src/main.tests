@@ -305,3 +305,25 @@ test "a default after the choices is no part of the argument" with scenarios {
     `
   expect_report(page, printed)
 }
+
+test "a SYNTAX section right after NAME is the summary" with scenarios {
+  page = `
+    .TH X 1
+    .SH NAME
+    x \- a calculator
+    .SH SYNTAX
+    \fBx\fR [\fB\-l\fR] [\fB\-z\fR]
+    .SH OPTIONS
+    .TP
+    .B \-l
+    Load the library.
+    `
+  printed = `
+    LINE  OPTION  ARGUMENT  DESCRIPTION
+       8  -l                Load the library.
+
+    1 disagreement with the usage summary:
+      line 5: -z is in the summary, but isn't defined
+    `
+  expect_report(page, printed)
+}
