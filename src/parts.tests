@@ -59,3 +59,32 @@ test "the last entry of an example's list may be a lead-in too" {
   expect body(".SH A\nFor example:\n.PP\n\\(bu See also:\n.IP -z\nx\n.PP\ny")
     == "A; For example:; y"
 }
+
+test "SYNTAX is the summary only right after the name, on a page with no other" {
+  page = [
+    each("", "SYNOPSIS", "DESCRIPTION"),
+    each("NAME", "NAMA", "OTHER"),
+    each("SYNTAX", "SINTAKS", "Syntax", "USAGE", "SYNTAX OF FILES", "SYNTAX (OLD)", "OTHER"),
+    each("SYNTAX", "RINGKASAN", "OTHER"),
+  ].filter(heading => heading != "")
+
+  // Each section's text is its position.
+  var source = "", usual = List<Text>(), after_name = List<Text>()
+  for at, heading in page {
+    source.add(".SH {heading}\n{at}\n")
+    if heading is "SYNOPSIS" | "RINGKASAN" { usual.push("{at}") }
+    if heading is "SYNTAX" | "SINTAKS" | "Syntax" and page[at - 1] is "NAME" | "NAMA" {
+      after_name.push("{at}")
+    }
+  }
+
+  expected = if usual.is_empty() { after_name } else { usual }
+  parts = split(layout.lay_out(source).blocks)
+  expect texts(parts.summary) == expected.join("; ")
+  expect not parts.body.any(block => expected.has(text_of(block.text)))
+}
+
+test "an empty SYNOPSIS isn't another summary, and a subsection isn't one at all" {
+  expect texts(split(layout.lay_out(".SH NAME\n.SH SYNTAX\nx\n.SH SYNOPSIS").blocks).summary) == "x"
+  expect split(layout.lay_out(".SH NAME\n.SS SYNTAX\nx").blocks).summary.is_empty()
+}
