@@ -7,8 +7,6 @@
   table has gpg's filter operator `-le`, and the compiler flag `-fPIE` for dpkg-buildflags.
 - **Is one label always one option?** We say so, which joins wget's `-4` and `-6`, or bzip2's `-L`
   and `-V`. And we take the `-n` of `-n, --[no-]dry-run` for "no", as it is in `-n, --[no-]verify`.
-- **Is a section called SYNTAX or USAGE a summary,** as in bc? We say that there's none, since such a
-  section may hold definitions.
 - **Is 16 MiB too generous?** A gzipped page of 16 KB can unpack to that and take 1.6 GB of memory,
   which may matter on a shared server. The largest real pages are about 1 MiB.
 
@@ -93,6 +91,8 @@
 - Text that a page's own macro or string produces has the line where that was used.
 
 **The usage summary**
+- On a page with no other summary, or only an empty one, a section headed just SYNTAX or SINTAKS is the
+  summary if it's directly after the NAME or NAMA section. USAGE isn't one.
 - An option that the summary leaves out is reported, unless a word such as `[OPTIONS]` or `[opsi]`
   stands for the rest.
 - Arguments are compared only where brackets or a joint make the summary clear. It may show less than

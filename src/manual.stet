@@ -5,7 +5,7 @@ import ./compare { Disagreement }
 import ./escapes { Runaway }
 import ./glyphs { Quote }
 import ./layout { Block, Include, Page }
-import ./omissions { tells_of_left_out }
+import ./omissions
 import ./options { Option }
 import ./parts
 import ./summary
@@ -52,6 +52,16 @@ spec fn is_compared_with(manual: Manual, shown: [Block]) -> Bool {
       and compare.tells_of_undefined(found, summary.read(shown), manual.options))
 }
 
+spec fn warns_of_lists(
+  manual: Manual,
+  blocks: [Block],
+  ends: [Size],
+  titles: [parts.Title],
+) -> Bool {
+  parts.are_ends(ends, blocks, titles)
+    and omissions.tells_of_left_out(manual.left_out, blocks, ends, manual.options)
+}
+
 proof fn lines_exist(body: [Block], option: Option, last: Int) {
   require options.is_inferred_from(body, option), layout.are_from_page(body, last)
   claim names_lines_up_to(option, last)
@@ -77,7 +87,7 @@ pub fn read(bytes: [u8]) -> Manual {
 
   claim if succeeds {
     blocks = layout.lay_out(decode(unpack(bytes))).blocks
-    tells_of_left_out(result.left_out, blocks, parts.titles_of(blocks), result.options)
+    warns_of_lists(result, blocks, parts.split(blocks).ends, parts.titles_of(blocks))
   }
 
   text = decode(unpack(bytes))
@@ -104,7 +114,7 @@ fn infer(page: Page) -> Manual {
 
   claim if succeeds { is_compared_with(result, parts.split(page.blocks).summary) }
   claim if succeeds {
-    tells_of_left_out(result.left_out, page.blocks, parts.titles_of(page.blocks), result.options)
+    warns_of_lists(result, page.blocks, parts.split(page.blocks).ends, parts.titles_of(page.blocks))
   }
 
   split = parts.split(page.blocks)
@@ -116,8 +126,7 @@ fn infer(page: Page) -> Manual {
     compare.disagreements(summary.read(split.summary), defined, edit budget)
   }
 
-  left_out =
-    omissions.find(page.blocks, proof_only(parts.titles_of(page.blocks)), split.ends, defined)
+  left_out = omissions.find(page.blocks, split.ends, defined)
   Manual { options: defined, disagreements, left_out, unread_includes: page.includes }
 }
 

@@ -4,7 +4,7 @@ import ./definitions { is_described, label_in }
 import ./glyphs { Quote }
 import ./layout { Block }
 import ./options { Option }
-import ./parts { Title, introduces }
+import ./parts
 
 // The name is the first that the table lacks in the label at `at`. A plain line is only a label if
 // it's described.
@@ -32,24 +32,16 @@ spec fn lacks_any(blocks: [Block], table: [Option], at: Int) -> Bool {
 pub spec fn tells_of_left_out(
   named: [Quote],
   blocks: [Block],
-  titles: [Title],
+  ends: [Size],
   table: [Option],
 ) -> Bool {
-  (every lead_in in 0..blocks.size {
-    every at in lead_in + 1..blocks.size {
-      if introduces(blocks, titles, lead_in, at) and lacks_any(blocks, table, at) {
-        any first in lead_in + 1..at + 1 {
-          any name in named { is_lacking(blocks, table, first, name) }
-        }
-      }
-    }
-  }) and every name in named { is_left_out(blocks, titles, table, name) }
+  (every lead_in, end in ends { is_told_of(named, blocks, table, lead_in, end) })
+    and every name in named { is_left_out(blocks, ends, table, name) }
 }
 
-spec fn is_left_out(blocks: [Block], titles: [Title], table: [Option], name: Quote) -> Bool {
-  any at in 0..blocks.size {
-    is_lacking(blocks, table, at, name)
-      and any lead_in in 0..at { introduces(blocks, titles, lead_in, at) }
+spec fn is_left_out(blocks: [Block], ends: [Size], table: [Option], name: Quote) -> Bool {
+  any lead_in, end in ends {
+    any at in lead_in + 1..end { is_lacking(blocks, table, at, name) }
   }
 }
 
@@ -69,15 +61,11 @@ spec fn is_told_of(
   }
 }
 
-// Lists may overlap, so a label that's the first of several is named once, and is read only once.
-pub fn find(
-  blocks: [Block],
-  titles: ProofOnly<List<Title>>,
-  ends: [Size],
-  table: [Option],
-) -> List<Quote> {
-  proved require parts.are_ends(ends, blocks, titles)
-  claim tells_of_left_out(result, blocks, titles, table)
+// `ends` has the end of what each block introduces. Lists may overlap, so a label that's the first
+// of several is named once, and is read only once.
+pub fn find(blocks: [Block], ends: [Size], table: [Option]) -> List<Quote> {
+  proved require ends.size == blocks.size and every end in ends { end <= blocks.size }
+  claim tells_of_left_out(result, blocks, ends, table)
 
   described = definitions.which_described(blocks)
   known = compare.defined_names(table)
@@ -87,7 +75,7 @@ pub fn find(
     invariant last_named == 0 or any name in named { is_lacking(blocks, table, last_named, name) }
     invariant every passed in lead_in + 1..at { not lacks_any(blocks, table, passed) }
     invariant every done in 0..lead_in { is_told_of(named, blocks, table, done, ends[done]) }
-    invariant every name in named { is_left_out(blocks, titles, table, name) }
+    invariant every name in named { is_left_out(blocks, ends, table, name) }
 
     if last_named > lead_in { continue }
     at = max(at, lead_in + 1)

@@ -21,7 +21,33 @@ pub fn split(blocks: [Block]) -> Parts {
   split_by(blocks, titles_of(blocks))
 }
 
-pub fn titles_of(blocks: [Block]) -> List<Title> { blocks.map(block => title_of(block)) }
+// Elsewhere than right after NAME, or beside another summary, SYNTAX may well hold definitions.
+pub fn titles_of(blocks: [Block]) -> List<Title> {
+  claim result.size == blocks.size
+
+  var titles = blocks.map(block => title_of(block)), is_after_name = false
+  if has_summary(blocks, titles) { return titles }
+  for at, block in blocks {
+    if block.kind != :heading { continue }
+    if is_after_name and is_just(block, ["syntax", "sintaks"]) { titles[at] = :section(:summary) }
+    is_after_name = Words(block.text).is_any(["name", "nama"])
+  }
+
+  titles
+}
+
+fn has_summary(blocks: [Block], titles: [Title]) -> Bool {
+  for at, role in roles_under(titles) {
+    if role == :summary and blocks[at].kind != :heading { return true }
+  }
+
+  false
+}
+
+// `Words` would leave out what's in parentheses.
+fn is_just(heading: Block, words: [Text]) -> Bool {
+  Words(heading.text).is_any(words) and not glyphs.has_char(heading.text, '(')
+}
 
 fn title_of(block: Block) -> Title {
   if block.kind == :heading { return :section(section_role(block)) }
@@ -82,7 +108,7 @@ spec fn is_lead_in(titles: [Title], at: Int) -> Bool {
   titles.get(at) == :lead_in and is_under_body_headings(titles, at)
 }
 
-pub spec fn introduces(blocks: [Block], titles: [Title], lead_in: Int, at: Int) -> Bool {
+spec fn introduces(blocks: [Block], titles: [Title], lead_in: Int, at: Int) -> Bool {
   is_lead_in(titles, lead_in) and follows(blocks, lead_in, at)
 }
 
