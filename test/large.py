@@ -81,6 +81,10 @@ for page in [
     OPTIONS + ".TP\n--b, --[no-]a" + ", -n" * N,
     OPTIONS + ".TP\n--a\n" + ".TQ\n-a\n" * N + ".TQ\n--no-a",
     OPTIONS + ".TP\n-a" + " 'b: " * N,
+    OPTIONS + ".TP\n-a " + "x|" * N + "y" + " [z]" * N + " x|y [y]" * N,
+    OPTIONS + ".TP\n\\fB[" + "-a [--b] " * N + "]",
+    OPTIONS + ".TP\n-a\n.TQ\n--b=X\nx\n" * N,
+    ".SH NAME\n.SH SYNTAX\n[-a]\n" * N,
     OPTIONS + ".as s x\n" * N + "\\*s",
     OPTIONS + ".B a\\\n" * N,
     OPTIONS + "a\\c\n" * N,
