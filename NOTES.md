@@ -1,15 +1,5 @@
 # Notes
 
-## Open questions
-- **Can rule 6 hold where a label doesn't tell the two apart?** `-h,help` looks like `-Wl,option`, and
-  `-a {x, --all}` like a list of values. We take both for arguments.
-- **Should labels count under any heading?** We take them, since many pages have no OPTIONS. So the
-  table has gpg's filter operator `-le`, and the compiler flag `-fPIE` for dpkg-buildflags.
-- **Is one label always one option?** We say so, which joins wget's `-4` and `-6`, or bzip2's `-L`
-  and `-V`. And we take the `-n` of `-n, --[no-]dry-run` for "no", as it is in `-n, --[no-]verify`.
-- **Is 16 MiB too generous?** A gzipped page of 16 KB can unpack to that and take 1.6 GB of memory,
-  which may matter on a shared server. The largest real pages are about 1 MiB.
-
 ## Rules that must always hold
 1. An option that's mentioned only in an example or a cross-reference is never in my table.
 2. A spelling has exactly the case and the number of hyphens that the page gives it.

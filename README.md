@@ -49,13 +49,27 @@ be incomplete, or be a list of something else. Check them against the line that'
 Pages have to be in English or Indonesian. Example sections in other languages aren't recognized, so
 an option that's only mentioned in one may be listed.
 
+These limits are deliberate:
+- `-h,help` and `-a {x, --all}` show arguments, since they look like `-Wl,option` and a list of values.
+- Labels count under any heading that isn't known to hold only mentions, so gpg's filter operator
+  `-le` is listed.
+- One label is one option, which joins wget's `-4` and `-6`.
+- `-n` beside `--[no-]dry-run` is taken for the negation.
+- A lead-in is told by its wording. "Each takes a size, e.g. 5K, and they are:" is one, so its list is
+  left out with a warning. "For example, try these." isn't, so the list after it is kept.
+- A page may be up to 16 MiB, packed or unpacked, so a small gzipped one can take much memory.
+
 **Proved.** The proofs say where the things in the table come from. That nothing on the page is
 missed is only tested. So are the descriptions, decoding the page's bytes, escapes and strings, and
 all that depends on wording or indentation, such as telling a heading of examples or a lead-in.
 - *Mentions.* No spelling in the table comes from the summary, from under a heading of examples or
   references, from what a lead-in introduces, from another option's description, or from unfilled
   text other than a subheading. Leaving out references to other pages, and an option after prose in
-  a label, is only tested.
+  a label, is only tested. A list that starts with an option's label with text below it goes on
+  through every further one, whatever its style.
+- *Warnings.* If a lead-in's list has a label with a spelling that the table lacks, the first such
+  spelling is among the findings, and only lacking spellings from such lists are. Recognizing a label,
+  the order of the warnings, and writing them to standard error are only tested.
 - *Spellings.* Each is a name in its label, character for character, or one of the two that
   `--[no-]color` stands for. It has all its leading hyphens, and isn't cut off in the middle of a
   word that's in one font. Which spellings are one option, and which are opposites, is only tested.
@@ -63,17 +77,19 @@ all that depends on wording or indentation, such as telling a heading of example
   choice start with a character that was read from the line that's given. Only tested are the rest
   of a choice's text, that it's from the right paragraph, the exact line of an argument with no name,
   and the exact line within a request that's continued over several.
-- *Arguments.* An argument's name has only characters of its label. It has no part of the next
+- *Arguments.* An argument's name has only characters of one label. It has no part of the next
   plainly written option outside brackets, or of the punctuation before that. Only tested are that
   the name is complete, whether it's optional, how it's joined, and keeping out words such as "or"
-  and forms such as `-NUM`, `+x` or an option in quotes.
+  and forms such as `-NUM`, `+x`, an option in quotes or a default in brackets.
 - *Sharing.* Sharing an argument within a label changes no name, and no argument that a spelling
   shows. If all the label's long spellings need an argument to be supplied, nothing in a row with one
   of them is left without. Telling a written-out value from a name, and which long spelling's
-  argument is taken, are only tested.
+  argument is taken, are only tested. Only a short spelling may take an argument from another label,
+  which is the one right above or below, and it names the line there. Which stacks share is only
+  tested.
 - *The summary.* A name such as `-a` or `--all` that was read from the summary is found to be
   undefined if the table lacks it, and never otherwise. Case and hyphens count. The rest is only
-  tested: reading the summary, words such as `-name` or `-qV`, comparing arguments, and reporting the
+  tested: finding and reading the summary, words such as `-name` or `-qV`, comparing arguments, and reporting the
   options that it leaves out.
 - *Printing.* Apart from its help, the command writes only the table or the JSON to standard output.
   Their rows and records have each spelling with its line and its argument's line, and the JSON's

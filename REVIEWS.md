@@ -31,3 +31,6 @@ student is that gpg's `-r` and `-u` are shown as taking nothing. These smaller o
 - In a label, `-h[elp]` reads as `-h` with an argument, and so does `-q be quiet`.
 - A summary's `[-ofz]` hides an undefined `-z` if `-o` needs an argument, since it looks like `-Idir`.
 - A gap that's made with `\h` isn't a space, so `-o\h'1n'FILE` reads as `-oFILE`.
+
+**Since then,** the owner has settled all nine questions, and valgrind's choices are mended. NOTES.md
+has the rules that came of that, and README.md has the limits that stay.
