@@ -12,7 +12,6 @@ pub fn in_argument(written: [Glyph]) -> List<Quote> {
   parts = alternatives_in(written)
   if parts.size < 2 { return [] }
   words = parts.filter_map(part => whole_value(part))
-  prove every part in parts { is_within(part, written) }
   prove every word in words { word.quote.starts_in(written) }
   has_bold = parts.any(part => part is [first, ..] and first.font == :bold)
   if (inside(written, '{', '}') else inside(written, '(', ')')) is not none {

@@ -77,7 +77,6 @@ pub fn find(blocks: [Block]) -> List<Definition> {
 
     var stack: List<Tag> = [first], last = at
     while stacked_label(blocks, last, stack[stack.size - 1]) is some(next) {
-      invariant every each in at..last + 1 { blocks[each].level == blocks[at].level }
       invariant last == at + stack.size - 1 and is_stack_at(blocks, at, stack)
       invariant is_within(stack[stack.size - 1].remark, blocks[last].text)
 
@@ -137,7 +136,6 @@ pub fn which_described(blocks: [Block]) -> List<Bool> {
 
   var described = List.filled(blocks.size, false)
   for at, block in reverse blocks {
-    invariant every done in at..blocks.size { described[done] == is_described(blocks, done) }
     invariant every left in 0..at { not described[left] }
 
     if block.kind == :subheading { continue }

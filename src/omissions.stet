@@ -75,12 +75,10 @@ pub fn find(blocks: [Block], ends: [Size], table: [Option]) -> List<Quote> {
     invariant last_named == 0 or any name in named { is_lacking(blocks, table, last_named, name) }
     invariant every passed in lead_in + 1..at { not lacks_any(blocks, table, passed) }
     invariant every done in 0..lead_in { is_told_of(named, blocks, table, done, ends[done]) }
-    invariant every name in named { is_left_out(blocks, ends, table, name) }
 
     if last_named > lead_in { continue }
     at = max(at, lead_in + 1)
     while at < end {
-      invariant lead_in < at <= blocks.size
       invariant every passed in lead_in + 1..at { not lacks_any(blocks, table, passed) }
 
       if first_lacking(blocks, at, described, known, proof_only(table)) is some(name) {

@@ -147,6 +147,7 @@ fn options_of(
   by_label = negations_by_label(definition.tags)
   var plain = List<Spelling>(), negated = List<Spelling>()
   for at, tag in definition.tags {
+    // No label lends to another here. Only a pair does, below.
     invariant are_labeled(definition, plain) and are_labeled(definition, negated)
 
     is_negation = by_label[at]
