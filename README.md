@@ -89,8 +89,8 @@ all that depends on wording or indentation, such as telling a heading of example
   tested.
 - *The summary.* A name such as `-a` or `--all` that was read from the summary is found to be
   undefined if the table lacks it, and never otherwise. Case and hyphens count. The rest is only
-  tested: finding and reading the summary, words such as `-name` or `-qV`, comparing arguments, and reporting the
-  options that it leaves out.
+  tested: finding and reading the summary, words such as `-name` or `-qV`, comparing arguments, and
+  reporting the options that it leaves out.
 - *Printing.* Apart from its help, the command writes only the table or the JSON to standard output.
   Their rows and records have each spelling with its line and its argument's line, and the JSON's
   records have the choices too. The page's text has no control code once it's decoded. Turning those
