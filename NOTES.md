@@ -1,5 +1,11 @@
 # Notes
 
+## Open questions
+- Should a colon count as a joint, as `=` does? The table reads java's `-Xshare:mode` as `-Xshare` with
+  the attached argument `:mode`, and its choices as `auto`, `on` and `off`. A suggestion may hold only
+  a spelling, a choice and an `=`, so `-Xshare` gives `-Xshareauto`, which java refuses, and
+  `-Xshare:` gives nothing. Whole spellings such as `-verbose:gc` are fine.
+
 ## Rules that must always hold
 1. An option that's mentioned only in an example or a cross-reference is never in my table.
 2. A spelling has exactly the case and the number of hyphens that the page gives it.
@@ -12,6 +18,10 @@
 7. A short spelling is never shown as taking nothing when all the long ones in its label need an
    argument that I have to supply.
 8. If a lead-in keeps an option's label out of my table, I'm warned.
+9. Nothing in a page or its path is ever run or expanded by a student's shell, so a suggestion such
+   as `-?` reaches the command as it's spelled.
+10. A suggestion starts with the word being typed, and holds only a spelling, a choice or both from my
+    table, with any `=`.
 
 ## Other rules
 **Definitions**
@@ -90,6 +100,33 @@
 - `-abc` is three options if the page doesn't define it whole, and defines at least half its letters.
   But it's `-a` with its argument if `-a` needs one and another letter isn't defined, as in `-Idir`.
 
+**Suggestions**
+- The line splits at spaces, tabs and line breaks, minding quotes and backslashes as the shell does.
+  An open quote runs to the end, and a final backslash is dropped. Nothing is expanded, so a `$` is an
+  ordinary character, even before a quote. After a final space, the last word is empty.
+- The first word is the command, and gets no suggestions. The rest are read from the left.
+- The word after a spelling is its argument if, wherever the table has that spelling, it requires one
+  that isn't attached. Otherwise it's the argument only if the spelling somewhere takes a separate
+  one, and the word doesn't start with a hyphen.
+- An earlier word such as `-qu`, if it isn't a spelling, acts as its last letter when each letter is a
+  one-letter spelling and none before the last ever takes an argument.
+- An argument is never read as an option. After a `--` that isn't an argument, nothing is suggested.
+- An argument gets the choices that start with it, from every row where its spelling takes one. Case
+  counts.
+- Any other last word gets nothing, unless it starts with a hyphen. Then it gets the spellings that
+  start with it, in the forms of all their rows: with `=` if that joins the argument, and bare too if
+  that's optional.
+- If that word starts with a whole spelling and a joint that some row gives it (`=`, or attached), it
+  also gets the fitting choices, joined on. A word such as `--kelas=` isn't suggested to itself, so Tab
+  completes file names there if there are no choices.
+
+**The script for Bash**
+- A page serves the command that it's named for, less its folder, `.gz` and section. A section follows
+  the last dot, and is `n`, `l`, or a single digit with any suffix, as in `1ssl`.
+- Of several pages for one command, the first that isn't unreadable or refused wins, even if it
+  defines no options. The others still give their messages and exit codes.
+- Tab reads the line only as far as the cursor, and puts a backslash before a symbol such as `?`.
+
 **Input**
 - A page that's written with BSD's mdoc macros is refused with a message.
 - A page that isn't UTF-8 is read as Latin-1. Control codes and unknown special characters become �.
@@ -99,3 +136,5 @@
   over 8 MiB or nest over 100 deep, since a file could otherwise fill the memory.
 - So is a page whose findings come to over 16 MiB, counting an argument or a choice each time that
   it's repeated, and 16 bytes more for each item.
+- For `--suggest`, so is one whose choices come to that much once they're joined to the spelling
+  that's being typed, since a long one would be repeated for each of them.
