@@ -1,5 +1,8 @@
+import shlex
 import ./budget { TooManyFindings }
+import ./glyphs { Quote }
 import ./manual
+import ./tags { Argument }
 
 const nilai: [u8] = embed "../examples/nilai.1"
 
@@ -81,4 +84,132 @@ test "a long spelling isn't repeated without end" {
   page = ".SH OPTIONS\n.TP\n{name}=\{{List.filled_by(1000, at => "v{at}").join("|")}}\nx"
   expect suggested("x {name}=v999", page) == "{name}=v999"
   expect suggested("x {name}=", page) fails TooManyFindings {}
+}
+
+// The rest compares the code with a slow model, which follows the ticket's rules one by one. Its
+// names and values are few, and start with one another, so that the rules often meet.
+table Name | text: Str {
+  a        | "-a"
+  b        | "-b"
+  ab       | "-ab"
+  long     | "--a"
+  capital  | "--A"
+}
+
+table Value | text: Str {
+  b         | "b"
+  bc        | "bc"
+  capital   | "B"
+  negative  | "-1"
+}
+
+data Entry { name: Name, joint: Joint?, is_optional: Bool }
+data Row { entries: List<Entry>, values: List<Value> }
+
+const typed_words: List<Text> = [
+  "", "-", "--", "-a", "-b", "-ab", "-ba", "-aa", "-bba", "-ca", "-abb", "-a=", "-a=b", "--a",
+  "--A", "--a=", "--a=b", "--ab", "b", "-1",
+]
+
+fn option_of(row: Row) -> Option {
+  Option {
+    spellings: row.entries.map(entry => Spelling {
+      name: Quote { text: entry.name.text, line: 1 },
+      argument: entry.joint.map(joint => {
+        Argument { written: Frozen.of([]), line: 1, joint, is_optional: entry.is_optional }
+      }),
+    }),
+    description: "",
+    choices: row.values.map(value => Quote { text: value.text, line: 1 }),
+  }
+}
+
+fn entries_for(word: Str, rows: [Row]) -> List<Entry> {
+  rows.flat_map(row => row.entries).filter(entry => entry.name.text == word)
+}
+
+fn model_is_argument(before: Str, word: Str, rows: [Row]) -> Bool {
+  entries = entries_for(before, rows)
+  if entries.is_empty() { return false }
+  entries.all(entry => entry.joint is some(:separate | :equals) and not entry.is_optional)
+    or (entries.any(entry => entry.joint == :separate) and not word.starts_with("-"))
+}
+
+fn model_acts_as(word: Str, rows: [Row]) -> Text {
+  if not entries_for(word, rows).is_empty() or word.size < 3 or word[0] != '-' { return word }
+  for at in 1..word.size {
+    entries = entries_for("-{word[at..at + 1]}", rows)
+    if entries.is_empty() { return word }
+    if at < word.size - 1 and entries.any(entry => entry.joint is not none) { return word }
+  }
+
+  "-{word[word.size - 1..]}"
+}
+
+fn model_choices(name: Str, rows: [Row]) -> List<Text> {
+  rows
+    .filter(row => entries_for(name, [row]).any(entry => entry.joint is not none))
+    .flat_map(row => row.values.map(value => "{value.text}"))
+}
+
+// `typed` is the words after the command.
+fn model(typed: [Text], rows: [Row]) -> List<Text> {
+  if typed is [word] { return model_for_option(word, rows) }
+  if typed[0] == "--" { return [] }
+  name = model_acts_as(typed[0], rows)
+  if not model_is_argument(name, typed[1], rows) { return model(typed[1..], rows) }
+  if typed.size > 2 { return model(typed[2..], rows) }
+  model_choices(name, rows).filter(choice => choice.starts_with(typed[1]))
+}
+
+fn model_for_option(word: Str, rows: [Row]) -> List<Text> {
+  if not word.starts_with("-") { return [] }
+  var found = List<Text>()
+  for entry in rows.flat_map(row => row.entries) {
+    name = entry.name.text
+    if name.starts_with(word) {
+      found.push(if entry.joint == :equals { "{name}=" } else { "{name}" })
+      if entry.is_optional { found.push(name) }
+    }
+
+    lead = if entry.joint == :equals { "{name}=" } else { "{name}" }
+    if entry.joint is some(:equals | :attached) and word.starts_with(lead) {
+      joined = model_choices(name, rows).map(choice => "{lead}{choice}")
+      found.append(joined.filter(each => each.starts_with(word)))
+    }
+  }
+
+  found
+}
+
+type Rows = List<Row> where it.size <= 4
+type Picks = List<u8> where it.size <= 3
+
+test "the suggestions are the model's, for any last word" (rows: Rows, picks: Picks) {
+  table = rows.map(row => option_of(row))
+  earlier = picks.map(pick => typed_words[Int(pick) % typed_words.size])
+  for last in typed_words {
+    typed = earlier + [last]
+    expect for_line("x {shlex.join(typed)}", table) == Set.of(model(typed, rows)).keys().sorted()
+  }
+}
+
+test "and after each word, however two rows give -a an argument" {
+  ways = [none, some(Joint.separate), some(Joint.equals), some(Joint.attached)].flat_map(joint => {
+    [false, true].map(is_optional => Entry { name: :a, joint, is_optional })
+  })
+
+  first = each(ways)
+  second = each(ways)
+  rows = [
+    Row { entries: [first], values: [:b, :negative] },
+    Row { entries: [second, Entry { name: :b, joint: none, is_optional: false }], values: [:bc] },
+  ]
+  table = rows.map(row => option_of(row))
+  for before in typed_words {
+    for last in ["", "-", "b", "-a", "-a="] {
+      expect for_line("x '{before}' {last}", table)
+        == Set.of(model([before, last], rows)).keys().sorted()
+    }
+  }
 }
