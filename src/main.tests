@@ -327,3 +327,38 @@ test "a SYNTAX section right after NAME is the summary" with scenarios {
     `
   expect_report(page, printed)
 }
+
+test "--suggest lists what the last word could become" with scenarios {
+  with_tool(() => {
+    expect run_command("--suggest 'nilai --' nilai.1")
+      == CommandResult { stdout: "--diam\n--kelas=\n--urut=\n--warna\n--warna=\n" }
+    expect run_command("--suggest 'nilai -qu '", input: nilai)
+      == CommandResult { stdout: "absen\nnama\nnilai\n" }
+    expect run_command("--suggest 'nilai --warna ' nilai.1") == CommandResult {}
+    expect run_command("--suggest '' nilai.1") == CommandResult {}
+    expect run_command("--suggest --json nilai.1") == CommandResult {}
+  })
+}
+
+test "--suggest gives the same warnings and refusals as the table" with scenarios {
+  with_tool(() => {
+    write_file("x.1", ".SH OPTIONS\n.IP -a\nx\n.PP\nFor example:\n.IP -z\nzap\n")
+    expect run_command("--suggest 'x -' x.1")
+      == CommandResult { stdout: "-a\n", stderr: warning(6, "-z") }
+    expect run_command("--suggest 'x -' x") == run_command("x")
+    expect run_command("--suggest 'x -'", input: "") == run_command("", input: "")
+  })
+}
+
+fn misuse(message: Str) -> CommandResult {
+  CommandResult { exit_code: 2, stderr: "manopts: {message} (see --help)\n" }
+}
+
+test "a wrong command line is refused" with scenarios {
+  with_tool(() => {
+    expect run_command("--json --suggest x nilai.1")
+      == misuse("--json and --suggest can't be combined")
+    expect run_command("{each("", "--json", "--suggest x")} nilai.1 nilai.1")
+      == misuse("too many arguments for [PAGE]: expected at most 1")
+  })
+}
