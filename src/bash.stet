@@ -1,0 +1,26 @@
+// Writes the script that has Bash ask for suggestions when Tab is pressed.
+
+// A page is named for its command, as mkfs.ext4.8.gz is for mkfs.ext4.
+pub fn command_of(path: Str) -> Str {
+  (whole, below) = path.cut_last('/')
+  file = (below else whole).trim_suffix(".gz")
+  (name, some(ending)) = file.cut_last('.') else return file
+  if is_section(ending) and not name.is_empty() { name } else { file }
+}
+
+fn is_section(ending: Str) -> Bool { ending is "n" | "l" or ending.bytes.skip(0, digits) == 1 }
+
+const digits = ascii_set("0123456789")
+
+// Quotes any bytes as one word. All that isn't plain is written in hex, so the word reads the same
+// in every locale, and has no control code for a terminal that it's printed on.
+fn quoted(bytes: [u8]) -> List<u8> { concat(["$'", bytes.flat_map(byte => escaped(byte)), "'"]) }
+
+fn escaped(byte: u8) -> List<u8> {
+  if byte.is_letter() or byte.is_digit() or byte is '/' | '.' | '-' | '_' { return [byte] }
+  ['\\', 'x', hex_digit(byte / 16), hex_digit(byte % 16)]
+}
+
+fn hex_digit(value: u8) -> u8 {
+  if value < 10 { '0' + value } else { 'a' + (value - 10) }
+}
