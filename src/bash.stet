@@ -1,4 +1,29 @@
 // Writes the script that has Bash ask for suggestions when Tab is pressed.
+import codec
+import system
+
+// The command and the path are file names, in the form that `system.decode_file_name` gives.
+pub data Completion { command: Text, path: Text }
+
+const functions: [u8] = embed "complete.bash"
+
+pub fn script(completions: [Completion]) -> List<u8> {
+  concat([functions, completions.flat_map(completion => setup(completion))])
+}
+
+// Each command gets its own function, since Bash doesn't tell one which command it was set up for:
+// ./nilai and /usr/bin/nilai both use that of nilai.
+fn setup(completion: Completion) -> List<u8> {
+  command = system.raw_name_bytes(completion.command)
+  function = "_manopts_for_{codec.hex(command)}"
+  concat([
+    "\n{function}() \{ _manopts ",
+    quoted(system.raw_name_bytes(completion.path)),
+    "; }\ncomplete -o bashdefault -o default -F {function} -- ",
+    quoted(command),
+    "\n",
+  ])
+}
 
 // A page is named for its command, as mkfs.ext4.8.gz is for mkfs.ext4.
 pub fn command_of(path: Str) -> Str {

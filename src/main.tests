@@ -356,9 +356,47 @@ fn misuse(message: Str) -> CommandResult {
 
 test "a wrong command line is refused" with scenarios {
   with_tool(() => {
-    expect run_command("--json --suggest x nilai.1")
-      == misuse("--json and --suggest can't be combined")
+    for modes in ["--json --suggest x", "--bash --json", "--suggest '' --bash"] {
+      expect run_command("{modes} nilai.1")
+        == misuse("--json, --suggest and --bash can't be combined")
+    }
+
+    for pages in ["", "-", "nilai.1 -"] {
+      expect run_command("--bash {pages}")
+        == misuse("--bash needs one or more files, and can't read standard input")
+    }
+
     expect run_command("{each("", "--json", "--suggest x")} nilai.1 nilai.1")
       == misuse("too many arguments for [PAGE]: expected at most 1")
+  })
+}
+
+fn script_for(pages: [(Str, Str)]) -> Text {
+  bash.script(pages.map(((command, path)) => bash.Completion { command, path })).utf8_lossy()
+}
+
+test "--bash serves each command from its first usable page, by its whole path" with scenarios {
+  with_tool(() => {
+    write_file("x.8", "")
+    write_file("x.1", ".SH OPTIONS\nFor example:\n.IP -z\nzap\n")
+    write_file("x.6.gz", gzip.compress(nilai))
+    expect run_command("--bash x.8 x.1 /here/nilai.1 x.6.gz x.1") == CommandResult {
+      exit_code: 1,
+      stdout: script_for([("x", "/here/x.1"), ("nilai", "/here/nilai.1")]),
+      stderr: run_command("x.8").stderr + warning(3, "-z") + warning(3, "-z"),
+    }
+  })
+}
+
+test "--bash exits with the highest code that any page gives" with scenarios {
+  with_tool(() => {
+    write_file("nilai.8", "")
+    pages = List.filled_by(3, _ => "{each("nilai.1", "nilai.8", "nilai.6")}")
+    alone = pages.map(page => run_command(page))
+    expect run_command("--bash {pages.join(" ")}") == CommandResult {
+      exit_code: alone.map(result => result.exit_code).max() else panic("there are three"),
+      stdout: script_for(if pages.has("nilai.1") { [("nilai", "/here/nilai.1")] } else { [] }),
+      stderr: alone.map(result => result.stderr).join(""),
+    }
   })
 }
