@@ -56,7 +56,7 @@ _manopts_scan() {
 _manopts_escape() {
   local special='[^[:alnum:]_+./:=-]' text=$reply at char
   if [[ $quote ]]; then special='[^[:alnum:]_+./:=?#@%~^-]'; fi
-  [[ $text == *$special* ]] || return 0
+  if [[ $text && $text != *$special* ]]; then return; fi
   reply=
   for ((at = 0; at < ${#text}; at++)); do
     char=${text:at:1}
@@ -64,9 +64,10 @@ _manopts_escape() {
     reply+=$char
   done
 
-  # Bash takes a quote at the start for the open one, and one at the end for the closing one.
-  if [[ $quote && $reply == "$quote"* ]]; then reply=$quote$reply; fi
-  if [[ $quote && $reply == *"$quote" ]]; then reply+=$quote; fi
+  # Bash takes a quote at the start for the open one, and one at the end for the closing one. After
+  # an empty reply, it would take the open one for both.
+  if [[ ! $reply || $reply == "$quote"* ]]; then reply=$quote$reply; fi
+  if [[ $reply == *"$quote" ]]; then reply+=$quote; fi
 }
 
 # Of several replies, Bash types the start that they share. For -\? and -\#, that would end in half
@@ -78,5 +79,5 @@ _manopts_end_at_whole_escape() {
     while [[ $reply != "$shared"* ]]; do shared=${shared%?}; done
   done
 
-  if [[ $shared == *\\ ]]; then COMPREPLY+=("${shared%"$quote"\\}"); fi
+  if [[ ${shared//\\\\/} == *\\ ]]; then COMPREPLY+=("${shared%"$quote"\\}"); fi
 }

@@ -2,6 +2,7 @@
 # Sources the script of the built program, $PROGRAM, in a real Bash on a terminal, and presses Tab.
 import os
 import pty
+import random
 import re
 import select
 import subprocess
@@ -55,7 +56,7 @@ class Shell:
     def read_until(self, pattern):
         shown = b""
         while not re.search(pattern, shown, re.S):
-            assert select.select([self.terminal], [], [], 60)[0], shown
+            assert select.select([self.terminal], [], [], 20)[0], shown
             shown += os.read(self.terminal, 65536)
         return shown.decode(errors="replace")
 
@@ -124,3 +125,74 @@ with Shell() as shell:
     os.rename("gone", "id")
     shell.enter("PATH=/none; command_not_found_handle() { echo --urx; return 127; }")
     shell.expect_line("nilai --ur\t ber\t", "nilai --ur berkas\\ satu.txt ")
+
+
+# Ways to type the start of a word. The last two press Tab inside the quotes, and go on to the end.
+def typings(start):
+    escaped = "".join(char if char.isalnum() else "\\" + char for char in start)
+    single = start.replace("'", "'\\''")
+    double = re.sub(r'([$`"\\])', r"\\\1", start).replace("!", '"\\!"')
+    yield from [escaped, f"'{single}", f'"{double}', f"'{single}'", f'"{double}"']
+    yield from [f"'{single}'{LEFT}\t\x05", f'"{double}"{LEFT}\t\x05']
+
+
+def expect_completed(shell, start, whole):
+    for keys in typings(start):
+        shell.expect_arguments(f"nilai {keys}" + ("" if "\t" in keys else "\t"), whole)
+
+
+# Whatever has been typed of it, and in whichever quotes, a suggestion reaches the command as it is.
+ASIDE = "x (`>ran` $(>ran) $_ !! * ~ {a,b} a=b:c@d; \"é\" 'it' \\ #)"
+for locale in ["C.UTF-8", "C"]:
+    with Shell(locale=locale) as shell:
+        for symbol in "?#@!$%~^&:.+":
+            write_page("id/nilai.1", f"-{symbol}")
+            shell.expect_arguments("nilai -\t", f"-{symbol}")
+            if symbol != "&":
+                shell.expect_arguments(f"nilai -{symbol}\t", f"-{symbol}")
+            expect_completed(shell, "-", f"-{symbol}")
+            expect_completed(shell, f"-{symbol}", f"-{symbol}")
+
+        # Values that are written out may have quotes around them, or an aside after them.
+        for value in ["'x'", '"x"', "`x`", ASIDE]:
+            write_page("id/nilai.1", "-b, --a=\\fI" + value.replace("\\", "\\e"), "--a=FILE")
+            whole = f"--a={value}"
+            for size in range(4, len(whole) + 1):
+                expect_completed(shell, whole[:size], whole)
+
+        # The folder has a file named -a, which a bare -? would stand for.
+        write_page("id/nilai.1", "-?", "-a")
+        shell.expect_arguments("nilai -?\t", "-?")
+        write_page("id/nilai.1", "-?", "-$", "-!")
+        shell.expect_line("nilai -\t", "nilai -")
+        shell.expect_list("nilai -", "-!", "-$", "-?")
+        write_page("id/nilai.1", "-$", "-!")
+        shell.expect_line("nilai '-\t", "nilai '-")
+        write_page("id/nilai.1", r"-b, --a=\fIx (|\ea)", r"-c, --a=\fIx (|\eb)")
+        shell.expect_line("nilai --a=\t", r"nilai --a=x\ \(\|\\")
+
+# The script has to find the same end of the word as Bash does, however the quoting is mixed.
+write_page("id/nilai.1", "-x:y={zz|w}")
+draw = random.Random(1)
+for setup in [":", "COMP_WORDBREAKS=${COMP_WORDBREAKS//[:=]}"]:
+    with Shell(setup) as shell:
+        for _ in range(300):
+            before, argument = draw.choice([("a", "a"), ("'a b'", "a b"), (r"a\'", "a'"), (r'"\"=\a"', '"=\\a')])
+            styles = ["#", "#", "\\#", "'#'", '"#"', "#''", '""#']
+            word = "".join(draw.choice(styles).replace("#", char) for char in "-x:y=")
+            word += draw.choice(["z", "'z", '"z', "z'", 'z"', "'z'", "z\\"])
+            shell.expect_arguments(f"nilai {before} {word}\t", argument, "-x:y=zz")
+
+# Nor is any part of a path run, whether it's the folder or the command.
+NAMES = ["$(>ran)", "`>ran`", "a'; >ran; '", 'a"b', "a\n>ran", "\\", "*", "~", "!!", "-p", "a]=1", "[", "@"]
+for name in NAMES + ["\x01\x7f\x1b[2J", "é", os.fsdecode(b"\xe9")]:
+    write_page(f"{name}/nilai.1", "--found")
+    write_page(f"{name}/{name}.1", "--found")
+    write_script(f"{name}/nilai.1", f"{name}/{name}.1")
+    with open("setup.bash", "rb") as file:
+        assert re.fullmatch(rb"[ -~\n]*", file.read()), name
+    with Shell() as shell:
+        shell.expect_line("nilai --f\t", "nilai --found ")
+    subprocess.run(["bash", "-ec", '. ./setup.bash; complete -p -- "$1" > /dev/null', "-", name], check=True)
+
+assert not os.path.exists("ran") and not os.path.exists("home/ran")
