@@ -145,3 +145,36 @@ every_style = "".join(f".PP\nFor example:\n.PP\n{entry}\n" for entry in entries)
 run(filled(OPTIONS + every_style + ".nf\n", "a\n"), max_mib=2500)
 run(filled(OPTIONS + ".TP\n", "-a,", "--b=X"), exit_code=1, max_mib=2500, flags=["--json"])
 run(filled(OPTIONS + ".TP\n-a {", "a|", "b}"), exit_code=1, max_mib=2500)
+
+
+# Returns the suggestions. A line may be 128 KiB, which is all that the system passes as one argument.
+def suggest(line, page, exit_code=0):
+    return run(page, exit_code, max_mib=1200, flags=["--suggest", line]).splitlines()
+
+
+many = OPTIONS + numbered(".TP\n--o#=X\nX is a or b.\n") + ".TP\n-q\nx\n.TP\n-u {a|b}\nx\n"
+assert len(suggest("x " + "-q " * 40_000 + "-", many)) == N + 2
+assert suggest("x -" + "q" * 120_000 + "u ", many) == ["a", "b"]
+values = "{" + numbered("v#|") + "w}"
+repeated = OPTIONS + ".TP\n" + "-a, " * N + "--b=X\nX is one of " + numbered("v#, ") + "w."
+assert len(suggest("x " + "-a v " * 20_000 + "-a ", repeated)) == N + 1
+assert len(suggest("x --b=", OPTIONS + ".TP\n" + "--b=X, " * N + "--b=" + values)) == N + 1
+assert suggest("x --b=", OPTIONS + ".TP\n--b={x|y}\nx\n" * N) == ["--b=x", "--b=y"]
+assert suggest("x -a=", largest) == []
+
+# Each choice is joined to a huge spelling, or to each of many.
+huge = "--" + "n" * N
+assert "far larger" in suggest(f"x {huge}=", OPTIONS + f".TP\n{huge}={values}", exit_code=1)[0]
+nested = "".join(f".TP\n-{'a' * size}\\fIWHEN\\fR\nx\n" for size in range(2, 300))
+nested = OPTIONS + "WHEN is one of " + numbered("a" * 300 + "#, ", 100) + "b.\n" + nested
+assert len(suggest("x -" + "a" * 300, nested)) == 298 * 100
+
+# Thousands of pages need no more open files than one does.
+names = [f"command{number}.1" for number in range(20_000)]
+for name in names:
+    with open(name, "w") as file:
+        file.write(DEFINITION + "X is a or b.\n")
+subprocess.run(
+    ["bash", "-ec", 'ulimit -n 64; "$PROGRAM" --bash "$@" > all.bash; . ./all.bash; complete -p command19999', "-", *names],
+    check=True, timeout=60, stdout=subprocess.DEVNULL,
+)
