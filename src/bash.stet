@@ -39,9 +39,42 @@ const digits = ascii_set("0123456789")
 
 // Quotes any bytes as one word. All that isn't plain is written in hex, so the word reads the same
 // in every locale, and has no control code for a terminal that it's printed on.
-fn quoted(bytes: [u8]) -> List<u8> { concat(["$'", bytes.flat_map(byte => escaped(byte)), "'"]) }
+fn quoted(bytes: [u8]) -> List<u8> {
+  claim result is ['$', '\'', .., '\''] and unescaped(result[2..result.size - 1]) == bytes
+
+  var text = List<u8>()
+  for at, byte in bytes {
+    invariant unescaped(text) == bytes[..at]
+
+    proof reads_on(text, escaped(byte))
+    text.append(escaped(byte))
+  }
+
+  concat(["$'", text, "'"])
+}
+
+// What Bash reads between $' and '. This is none if there's a quote, a byte that isn't printable
+// ASCII, or any escape but one of two hex digits.
+spec fn unescaped(text: [u8]) -> [u8]? {
+  first = text.first() else return []
+  if first is not ' '..='~' or first == '\'' { return none }
+  if first != '\\' { return [first] + (try unescaped(text[1..])) }
+  [_, 'x', high, low, ..] = text else return none
+  [u8((try high.to_digit(16)) * 16 + (try low.to_digit(16)))] + (try unescaped(text[4..]))
+}
+
+proof fn reads_on(text: [u8], more: [u8]) {
+  claim if unescaped(text) is some(start) and unescaped(more) is some(end) {
+    unescaped(text + more) == start + end
+  }
+
+  if text.size >= 1 { reads_on(text[1..], more) }
+  if text.size >= 4 { reads_on(text[4..], more) }
+}
 
 fn escaped(byte: u8) -> List<u8> {
+  claim unescaped(result) == [byte]
+
   if byte.is_letter() or byte.is_digit() or byte is '/' | '.' | '-' | '_' { return [byte] }
   ['\\', 'x', hex_digit(byte / 16), hex_digit(byte % 16)]
 }

@@ -14,14 +14,108 @@ data Habits {
   needs_next_word: Bool = true,
 }
 
-// Returns whole words, in byte order, with no repeats.
+spec fn is_choice_of(name: [u8], text: [u8], table: [Option]) -> Bool {
+  any option in table {
+    (any each in option.spellings { each.name.text.bytes == name and each.argument is not none })
+      and any choice in option.choices { choice.text.bytes == text }
+  }
+}
+
+spec fn is_form_of(spelling: Spelling, text: [u8]) -> Bool {
+  name = spelling.name.text.bytes
+  if spelling.argument is some(argument) and argument.joint == :equals {
+    text == name + ['='] or (argument.is_optional and text == name)
+  } else {
+    text == name
+  }
+}
+
+spec fn is_spelling(text: [u8], table: [Option]) -> Bool {
+  any option in table {
+    any spelling in option.spellings { is_form_of(spelling, text) }
+  }
+}
+
+spec fn has_joint(name: [u8], joint: Joint, table: [Option]) -> Bool {
+  joint != :separate and any option in table {
+    any each in option.spellings {
+      each.name.text.bytes == name and each.argument?.joint == joint
+    }
+  }
+}
+
+spec fn is_joined(text: [u8], table: [Option]) -> Bool {
+  any size in 0..text.size + 1 {
+    name = text[..size]
+    (has_joint(name, :attached, table) and is_choice_of(name, text[size..], table))
+      or (has_joint(name, :equals, table)
+        and text.get(size) == '='
+        and is_choice_of(name, text[size + 1..], table))
+  }
+}
+
+spec fn is_choice(text: [u8], table: [Option]) -> Bool {
+  any option in table {
+    any choice in option.choices { choice.text.bytes == text }
+  }
+}
+
+spec fn has_choices(found: [Text], name: [u8], start: [u8], table: [Option]) -> Bool {
+  every option in table {
+    if any each in option.spellings { each.name.text.bytes == name and each.argument is not none } {
+      every choice in option.choices {
+        if start.is_prefix_of(choice.text) { found.has(choice.text) }
+      }
+    }
+  }
+}
+
+spec fn has_spellings(found: [Text], start: [u8], table: [Option]) -> Bool {
+  every option in table {
+    every spelling in option.spellings {
+      if start.is_prefix_of(spelling.name.text) {
+        any form in found { is_form_of(spelling, form) }
+      }
+    }
+  }
+}
+
 pub fn for_line(line: Str, table: [Option]) -> List<Text> {
+  claim if succeeds {
+    every suggestion in result { suggestion.starts_with(words.split(line).last) }
+  }
+
+  claim if succeeds {
+    every suggestion in result {
+      is_spelling(suggestion, table) or is_choice(suggestion, table) or is_joined(suggestion, table)
+    }
+  }
+
+  // They're in byte order, with no repeats.
+  claim if succeeds {
+    every at in 1..result.size { result[at - 1] < result[at] }
+  }
+
   typed = words.split(line)
-  var found = match role_of_last(typed, habits_in(table)) {
-    :argument(name) => choices_of(name, typed.last, table)
-    :option => spellings_from(typed.last, table) + joined_choices(typed.last, table)
+  for_word(typed.last, role_of_last(typed, habits_in(table)), table)
+}
+
+fn for_word(word: Str, role: Role, table: [Option]) -> List<Text> {
+  // Nothing that fits is missed.
+  claim if succeeds and role is :argument(name) { has_choices(result, name, word, table) }
+  claim if succeeds and role is :option { has_spellings(result, word, table) }
+
+  match role {
+    :argument(name) => in_order(choices_of(name, word, table))
+    :option => in_order(spellings_from(word, table) + joined_choices(word, table))
     :other => []
   }
+}
+
+fn in_order(take found: List<Text>) -> List<Text> {
+  claim (every each in old found { result.has(each) })
+    and every each in result { (old found).has(each) }
+  claim every at in 1..result.size { result[at - 1] < result[at] }
 
   found.sort()
   found.dedup()
@@ -74,6 +168,10 @@ fn spelling_meant(word: Str, habits: Map<Text, Habits>) -> Text? {
 }
 
 fn choices_of(name: Str, start: Str, table: [Option]) -> List<Text> {
+  claim every choice in result {
+    choice.starts_with(start) and is_choice_of(name, choice, table)
+  }
+
   var found = List<Text>()
   for option in table {
     if not option.spellings.any(each => each.name.text == name and each.argument is not none) {
@@ -89,6 +187,9 @@ fn choices_of(name: Str, start: Str, table: [Option]) -> List<Text> {
 }
 
 fn spellings_from(start: Str, table: [Option]) -> List<Text> {
+  claim every form in result { form.starts_with(start) and is_spelling(form, table) }
+  claim has_spellings(result, start, table)
+
   var found = List<Text>()
   for option in table {
     for spelling in option.spellings {
@@ -105,6 +206,10 @@ fn spellings_from(start: Str, table: [Option]) -> List<Text> {
 
 // The spelling is repeated for each choice, so a hostile page could otherwise fill the memory.
 fn joined_choices(word: Str, table: [Option]) -> List<Text> {
+  claim if succeeds {
+    every joined in result { joined.starts_with(word) and is_joined(joined, table) }
+  }
+
   var found = List<Text>(), budget = Budget.new()
   for (name, joint) in joined_spellings(word, table) {
     lead = "{name}{joint.symbol}"
@@ -119,6 +224,10 @@ fn joined_choices(word: Str, table: [Option]) -> List<Text> {
 
 // Returns each spelling that the word starts with, along with a joint that some row gives it.
 fn joined_spellings(word: Str, table: [Option]) -> List<(Text, Joint)> {
+  claim every each in result {
+    has_joint(each.0, each.1, table) and (each.0.bytes + each.1.symbol.bytes).is_prefix_of(word)
+  }
+
   var found = List<(Text, Joint)>()
   for option in table {
     for spelling in option.spellings {
