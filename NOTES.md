@@ -125,6 +125,8 @@
   the last dot, and is `n`, `l`, or a single digit with any suffix, as in `1ssl`.
 - Of several pages for one command, the first that isn't unreadable or refused wins, even if it
   defines no options. The others still give their messages and exit codes.
+- An absolute path goes in the script as it's given. A relative one is made absolute, with its links
+  resolved, but its command still comes from the name that was given.
 - Tab reads the line only as far as the cursor, and puts a backslash before a symbol such as `?`.
 
 **Input**

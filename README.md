@@ -2,7 +2,7 @@
 
 Infers a program's options, their arguments and their allowed values from the source of its manual
 page, in English or Indonesian. It prints an option table, and then the places where the page's usage
-summary disagrees with it.
+summary disagrees with it. It can also suggest those options when a student presses Tab.
 
 Build it with `stet build`, which writes tmp/main. Install that as `manopts`.
 
@@ -22,7 +22,7 @@ Build it with `stet build`, which writes tmp/main. Install that as `manopts`.
       line 31: -v is defined, but isn't in the summary
 
 The page may be gzipped, or come from standard input. `--json` gives the same findings, with whole
-first sentences, to whatever makes the typing suggestions.
+first sentences, to other programs.
 
     manopts "$(man -w ls)"
     manopts --json < examples/nilai.1
@@ -34,13 +34,40 @@ has no summary.
 
 The list after a lead-in such as "For example:" is left out, though its options may be real. So if it
 has a label with a spelling that the table lacks, standard error names the first, for each lead-in in
-page order. That's so with `--json` too, and doesn't change the exit code.
+page order. That's so with `--json`, `--suggest` and `--bash` too, and doesn't change the exit code.
 
     manopts: x.1: line 9: --batas was left out, since it follows what looks like an example or a reference
 
 It exits with 0 if it wrote the findings, even with disagreements, 1 if the input isn't a page that
 it can read or is too large, 2 for a wrong command line or an unreadable file, and 3 if output was
-lost. It reads only the one file, and writes none. NOTES.md has the rules that it infers by.
+lost. It reads only the pages that it's given, and writes no file. NOTES.md has the rules that it
+infers and suggests by.
+
+## Suggestions on Tab
+Put `manopts` on the students' PATH, and write one script for all the pages. A page serves the command
+that it's named for, and the first usable one wins, so list the Indonesian pages first.
+
+    manopts --bash /usr/share/man/id/man[18]/* /usr/share/man/man[18]/* > /etc/manopts.bash
+
+Then add this line to /etc/bash.bashrc, or to a student's ~/.bashrc. It replaces any completion that
+those commands had, and is tested with Bash 5.2.
+
+    . /etc/manopts.bash
+
+Now `nilai --urut=na` and Tab gives `nilai --urut=nama`. Where there's nothing to suggest, Tab completes
+file names as usual. Each Tab reads the page again, so the students have to be able to read it. Write
+the script again when pages are added or moved.
+
+A page that's unreadable or refused gets its message and is left out. The rest are still written, and
+the exit code is the highest of any page's, so expect 1 from a whole folder.
+
+To see what Tab would offer, give `--suggest` the line so far. It exits with 0 even if there's nothing.
+
+    $ manopts --suggest 'nilai --urut=n' examples/nilai.1
+    --urut=nama
+    --urut=nilai
+
+Only one of `--json`, `--suggest` and `--bash` may be given.
 
 ## How far to trust it
 Inference is a guess from how pages are usually written. Choices are the least sure part: a list may
@@ -91,16 +118,26 @@ all that depends on wording or indentation, such as telling a heading of example
   undefined if the table lacks it, and never otherwise. Case and hyphens count. The rest is only
   tested: finding and reading the summary, words such as `-name` or `-qV`, comparing arguments, and
   reporting the options that it leaves out.
-- *Printing.* Apart from its help, the command writes only the table or the JSON to standard output.
-  Their rows and records have each spelling with its line and its argument's line, and the JSON's
-  records have the choices too. The page's text has no control code once it's decoded. Turning those
-  rows, records and disagreements into text is only tested.
+- *Suggestions.* Each starts with the last word. It's a spelling from the table with any `=`, a choice,
+  or a spelling joined to one of its own choices as some row shows. They're in byte order, with no
+  repeats. A word that's taken for an argument gets every choice that fits, and one that's taken for an
+  option gets some form of every spelling that fits. Only tested are splitting the line, telling an
+  argument from an option, and that no second form or joined choice is missed.
+- *The script.* Quoting a path or a command's name gives one `$'…'` word that stands for exactly its
+  bytes, with no quote inside and no escape but those in hex. The rest is only tested, including which
+  page serves a command, and all that the script does in Bash, such as escaping a suggestion.
+- *Printing.* Apart from its help, the command writes only the table, the JSON, the suggestions or the
+  script to standard output. The table's rows and the JSON's records have each spelling with its line
+  and its argument's line, and the records have the choices too. The page's text has no control code
+  once it's decoded. Turning those rows, records and disagreements into text is only tested.
 
 **Tested:** all the rest. Made-up programs, with up to four spellings in a label and arguments in
 their summaries, are written out as pages in five styles, with decoy examples and references. They
 have to read back exactly from the printed table and JSON. Lines are tested under thirteen ways of
 breaking them. Damaged, huge and hostile pages have to be handled without a crash, a hang or a
-control code in the output.
+control code in the output. Suggestions are compared with a slow model on made-up tables. A real Bash
+on a terminal sources the script, and has Tab pressed on symbols, hostile values and hostile paths, in
+each kind of quotes.
 
 Time and memory are tested and not proved. Memory grows with the page's unpacked size, and the worst
 page that we've found takes about 2.2 GB at the limit of 16 MiB.

@@ -1,4 +1,4 @@
-// Writes what was inferred as JSON, for whatever makes the typing suggestions.
+// Writes what was inferred as JSON, for other programs.
 import json { Json }
 import ./compare { Disagreement }
 import ./glyphs { Quote, text_of }
