@@ -1,10 +1,9 @@
 # Notes
 
 ## Open questions
-- Should a colon count as a joint, as `=` does? The table reads java's `-Xshare:mode` as `-Xshare` with
-  the attached argument `:mode`, and its choices as `auto`, `on` and `off`. A suggestion may hold only
-  a spelling, a choice and an `=`, so `-Xshare` gives `-Xshareauto`, which java refuses, and
-  `-Xshare:` gives nothing. Whole spellings such as `-verbose:gc` are fine.
+- Should a `--no-NAME` be added if its option's description has it only in an example or a
+  cross-reference, as in "See also --no-cache"? You asked for those in any paragraph, but rule 1
+  forbids these, so they're left out.
 
 ## Rules that must always hold
 1. An option that's mentioned only in an example or a cross-reference is never in my table.
@@ -21,7 +20,11 @@
 9. Nothing in a page or its path is ever run or expanded by a student's shell, so a suggestion such
    as `-?` reaches the command as it's spelled.
 10. A suggestion starts with the word being typed, and holds only a spelling, a choice or both from my
-    table, with any `=`.
+    table, with any `=` or colon that joins them.
+11. A `--no-` spelling that's added from a description is on the page, letter for letter, at the line
+    that's given.
+12. Adding those changes no other option's spellings, arguments, choices or description, or its order
+    among the others.
 
 ## Other rules
 **Definitions**
@@ -30,9 +33,9 @@
 - A `.TP`, `.TQ` or `.IP` label that's all inside one pair of square brackets, and starts there with
   an option's name in bold, reads as it would without that pair. In the summary it keeps them.
 - These define nothing: unfilled text and tables, a label that names another page or has only the
-  names of pages below it, options listed inside another option's description, and sections for
-  examples, references, history, bugs, diagnostics or exit status. A heading ends unfilled text, and
-  a `.fi` doesn't end an `.EX` or a table.
+  names of pages below it, options listed inside another option's description (but for its own
+  `--no-` option), and sections for examples, references, history, bugs, diagnostics or exit status. A
+  heading ends unfilled text, and a `.fi` doesn't end an `.EX` or a table.
 - Nor does the list after a lead-in such as "For example:", "Misalnya:" or "See also". A lead-in has
   to end with a colon, break off after such words, or be a title. An option's name, such as
   `--example`, isn't wording.
@@ -66,6 +69,22 @@
   the negation.
 - An option that's defined twice, as under two subcommands, has two rows.
 - The description is the first sentence, which the table cuts to 72 columns.
+
+**Added `--no-` options**
+- If an option has the spelling `--NAME`, and any paragraph of its description names `--no-NAME`, that's
+  added, unless the table has it already. A nested label counts, and so does prose on the label's line.
+- The font doesn't matter, nor do quotes or punctuation around it. It has to be the whole name, and
+  case counts. A hyphen after it makes a longer name, and `--[no-]NAME` isn't it.
+- It gets one row, directly after the first option that names it, with no argument and no choices.
+  Several after one option are in page order.
+- Its line is the first that names it there, and its description is the sentence that does. A name
+  that's joined from several source lines has the one that it starts on.
+- Examples and cross-references are passed over. Those are unfilled text, a paragraph that starts with
+  a `$` prompt, and the list or the paragraph after a lead-in.
+- So are the words after "for example", "e.g.", "such as", "see also" and the like, or after a "see"
+  that starts a phrase, up to a semicolon or the end of their parentheses or sentence. An example that
+  starts in mid-clause also ends at a comma. So is a name such as "--no-tags of git-fetch(1)".
+- It counts as defined when the summary shows it, but is never reported as missing from the summary.
 
 **Arguments and choices**
 - Only the arguments of options are listed, and not operands such as the FILE in `ls [FILE]...`.
@@ -119,6 +138,9 @@
 - If that word starts with a whole spelling and a joint that some row gives it (`=`, or attached), it
   also gets the fitting choices, joined on. A word such as `--kelas=` isn't suggested to itself, so Tab
   completes file names there if there are no choices.
+- Where an attached argument's name starts with a colon, that colon is suggested as a joining `=` is:
+  `-Xshare` gives `-Xshare:`, and `-Xshare:a` gives `-Xshare:auto`. The argument is still attached, so
+  it's never the next word.
 
 **The script for Bash**
 - A page serves the command that it's named for, less its folder, `.gz` and section. A section follows
@@ -128,6 +150,7 @@
 - An absolute path goes in the script as it's given. A relative one is made absolute, with its links
   resolved, but its command still comes from the name that was given.
 - Tab reads the line only as far as the cursor, and puts a backslash before a symbol such as `?`.
+- No space follows a joining `=` or colon. One does follow the option `-:`.
 
 **Input**
 - A page that's written with BSD's mdoc macros is refused with a message.
@@ -136,7 +159,7 @@
 - Conditions are answered as for a terminal, and those on registers or arithmetic count as false.
 - A page is refused if it's over 16 MiB, packed or unpacked, or if its strings and macros expand to
   over 8 MiB or nest over 100 deep, since a file could otherwise fill the memory.
-- So is a page whose findings come to over 16 MiB, counting an argument or a choice each time that
-  it's repeated, and 16 bytes more for each item.
+- So is a page whose findings come to over 16 MiB, counting an argument, a choice or an added
+  option's sentence each time that it's repeated, and 16 bytes more for each item.
 - For `--suggest`, so is one whose choices come to that much once they're joined to the spelling
   that's being typed, since a long one would be repeated for each of them.
