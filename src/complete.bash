@@ -9,7 +9,8 @@ _manopts() {
   mapfile -t suggestions <<< "$found"
   _manopts_scan "$line"
   for suggestion in "${suggestions[@]}"; do
-    if [[ $suggestion == *= ]]; then compopt -o nospace; fi
+    # An argument follows a final = or colon, unless that colon is the option -: itself.
+    if [[ $suggestion == *= || $suggestion == -?*: ]]; then compopt -o nospace; fi
     reply=${suggestion:kept}
 
     # 63 is the second Tab, which only lists the replies. Otherwise Bash types them as they are.

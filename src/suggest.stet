@@ -1,7 +1,8 @@
 // Suggests what the last word of a command line could become, from the option table.
 import ./budget { Budget }
+import ./glyphs { char_at }
 import ./options { Option }
-import ./tags { Joint, Spelling }
+import ./tags { Spelling }
 import ./words
 
 // What the last word is, given those before it.
@@ -21,13 +22,21 @@ spec fn is_choice_of(name: [u8], text: [u8], table: [Option]) -> Bool {
   }
 }
 
+// Whether the spelling and its argument are one word, with just this between them.
+spec fn is_joined_by(spelling: Spelling, sign: [u8]) -> Bool {
+  argument = spelling.argument else return false
+  match argument.joint {
+    :separate => false
+    :equals => sign == ['=']
+    :attached => if argument.written.first()?.char == ':' { sign == [':'] } else { sign.is_empty() }
+  }
+}
+
 spec fn is_form_of(spelling: Spelling, text: [u8]) -> Bool {
   name = spelling.name.text.bytes
-  if spelling.argument is some(argument) and argument.joint == :equals {
-    text == name + ['='] or (argument.is_optional and text == name)
-  } else {
-    text == name
-  }
+  is_bare = spelling.argument?.is_optional == true and text == name
+  if is_joined_by(spelling, ['=']) { return text == name + ['='] or is_bare }
+  if is_joined_by(spelling, [':']) { text == name + [':'] or is_bare } else { text == name }
 }
 
 spec fn is_spelling(text: [u8], table: [Option]) -> Bool {
@@ -36,20 +45,18 @@ spec fn is_spelling(text: [u8], table: [Option]) -> Bool {
   }
 }
 
-spec fn has_joint(name: [u8], joint: Joint, table: [Option]) -> Bool {
-  joint != :separate and any option in table {
-    any each in option.spellings {
-      each.name.text.bytes == name and each.argument?.joint == joint
-    }
+spec fn has_sign(name: [u8], sign: [u8], table: [Option]) -> Bool {
+  any option in table {
+    any each in option.spellings { each.name.text.bytes == name and is_joined_by(each, sign) }
   }
 }
 
 spec fn is_joined(text: [u8], table: [Option]) -> Bool {
   any size in 0..text.size + 1 {
     name = text[..size]
-    (has_joint(name, :attached, table) and is_choice_of(name, text[size..], table))
-      or (has_joint(name, :equals, table)
-        and text.get(size) == '='
+    (has_sign(name, [], table) and is_choice_of(name, text[size..], table))
+      or (text.get(size) is some(sign)
+        and has_sign(name, [sign], table)
         and is_choice_of(name, text[size + 1..], table))
   }
 }
@@ -195,13 +202,23 @@ fn spellings_from(start: Str, table: [Option]) -> List<Text> {
     for spelling in option.spellings {
       name = spelling.name.text
       if not name.starts_with(start) { continue }
-      has_equals = spelling.argument?.joint == :equals
-      if has_equals { found.push("{name}=") }
-      if not has_equals or spelling.may_lack_argument() { found.push(name) }
+      found.push("{name}{sign_of(spelling) else ""}")
+      if spelling.argument?.is_optional == true { found.push(name) }
     }
   }
 
   found
+}
+
+// Returns what's typed between a spelling and its argument, if they're one word. The table has the
+// colon of -Xshare:mode as the start of the argument's name, but no choice has it.
+fn sign_of(spelling: Spelling) -> Text? {
+  argument = try spelling.argument
+  match argument.joint {
+    :separate => none
+    :equals => "="
+    :attached => if char_at(argument.written, 0) == ':' { ":" } else { "" }
+  }
 }
 
 // The spelling is repeated for each choice, so a hostile page could otherwise fill the memory.
@@ -211,8 +228,8 @@ fn joined_choices(word: Str, table: [Option]) -> List<Text> {
   }
 
   var found = List<Text>(), budget = Budget.new()
-  for (name, joint) in joined_spellings(word, table) {
-    lead = "{name}{joint.symbol}"
+  for (name, sign) in joined_spellings(word, table) {
+    lead = "{name}{sign}"
     for choice in choices_of(name, word[lead.size..], table) {
       budget.spend(lead.size + choice.size)
       found.push("{lead}{choice}")
@@ -222,20 +239,18 @@ fn joined_choices(word: Str, table: [Option]) -> List<Text> {
   found
 }
 
-// Returns each spelling that the word starts with, along with a joint that some row gives it.
-fn joined_spellings(word: Str, table: [Option]) -> List<(Text, Joint)> {
+// Returns each spelling that the word starts with, along with a sign that some row gives it.
+fn joined_spellings(word: Str, table: [Option]) -> List<(Text, Text)> {
   claim every each in result {
-    has_joint(each.0, each.1, table) and (each.0.bytes + each.1.symbol.bytes).is_prefix_of(word)
+    has_sign(each.0, each.1, table) and (each.0.bytes + each.1.bytes).is_prefix_of(word)
   }
 
-  var found = List<(Text, Joint)>()
+  var found = List<(Text, Text)>()
   for option in table {
     for spelling in option.spellings {
-      joint = spelling.argument?.joint else continue
+      sign = sign_of(spelling) else continue
       rest = word.strip_prefix(spelling.name.text) else continue
-      if joint != :separate and rest.starts_with(joint.symbol) {
-        found.push_unique((spelling.name.text, joint))
-      }
+      if rest.starts_with(sign) { found.push_unique((spelling.name.text, sign)) }
     }
   }
 

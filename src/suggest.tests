@@ -1,8 +1,9 @@
 import shlex
 import ./budget { TooManyFindings }
 import ./glyphs { Quote }
+import ./helpers { typeset }
 import ./manual
-import ./tags { Argument }
+import ./tags { Argument, Joint }
 
 const nilai: [u8] = embed "../examples/nilai.1"
 
@@ -72,6 +73,32 @@ test for_repeats {
   "x --time=a"    => "--time=atime"
 }
 
+const colons = `
+  .TH X 1
+  .SH OPTIONS
+  .TP
+  \fB\-Xshare:\fR\fImode\fR
+  Set the sharing mode.
+  \fImode\fR is one of \fBauto\fR, \fBon\fR or \fBoff\fR.
+  .TP
+  \fB\-Xlog\fR[:\fIwhat\fR]
+  Write a log.
+  `
+
+fn for_colons(line: Str) -> Text { suggested(line, colons) }
+
+test for_colons {
+  "x -X"        => "-Xlog -Xlog: -Xshare:"
+  "x -Xshare"   => "-Xshare:"
+  "x -Xshare:"  => "-Xshare:auto -Xshare:off -Xshare:on"
+  "x -Xshare:a" => "-Xshare:auto"
+  "x -Xshare:o" => "-Xshare:off -Xshare:on"
+  "x -Xsharea"  => ""
+  "x -Xshare="  => ""
+  "x -Xshare "  => ""
+  "x -Xlog:"    => ""
+}
+
 test "an optional argument is the next word only if that has no hyphen" {
   page = ".SH OPTIONS\n.IP \"-é [on|off]\"\nx\n.IP -?\nx"
   expect suggested("x -?é o", page) == "off on"
@@ -103,12 +130,13 @@ table Value | text: Str {
   negative  | "-1"
 }
 
-data Entry { name: Name, joint: Joint?, is_optional: Bool }
+// `has_colon` says whether the argument's name starts with one.
+data Entry { name: Name, joint: Joint?, is_optional: Bool, has_colon: Bool = false }
 data Row { entries: List<Entry>, values: List<Value> }
 
 const typed_words: List<Text> = [
   "", "-", "--", "-a", "-b", "-ab", "-ba", "-aa", "-bba", "-ca", "-abb", "-a=", "-a=b", "--a",
-  "--A", "--a=", "--a=b", "--ab", "b", "-1",
+  "--A", "--a=", "--a=b", "--ab", "b", "-1", "-a:", "-a:b", "--a:",
 ]
 
 fn option_of(row: Row) -> Option {
@@ -116,7 +144,8 @@ fn option_of(row: Row) -> Option {
     spellings: row.entries.map(entry => Spelling {
       name: Quote { text: entry.name.text, line: 1 },
       argument: entry.joint.map(joint => {
-        Argument { written: Frozen.of([]), line: 1, joint, is_optional: entry.is_optional }
+        written = Frozen.of(typeset(if entry.has_colon { ":x" } else { "" }))
+        Argument { written, line: 1, joint, is_optional: entry.is_optional }
       }),
     }),
     description: "",
@@ -167,12 +196,14 @@ fn model_for_option(word: Str, rows: [Row]) -> List<Text> {
   var found = List<Text>()
   for entry in rows.flat_map(row => row.entries) {
     name = entry.name.text
+    var lead = "{name}"
+    if entry.joint == :equals { lead.add("=") }
+    if entry.joint == :attached and entry.has_colon { lead.add(":") }
     if name.starts_with(word) {
-      found.push(if entry.joint == :equals { "{name}=" } else { "{name}" })
+      found.push(lead)
       if entry.is_optional { found.push(name) }
     }
 
-    lead = if entry.joint == :equals { "{name}=" } else { "{name}" }
     if entry.joint is some(:equals | :attached) and word.starts_with(lead) {
       joined = model_choices(name, rows).map(choice => "{lead}{choice}")
       found.append(joined.filter(each => each.starts_with(word)))
@@ -196,7 +227,9 @@ test "the suggestions are the model's, for any last word" (rows: Rows, picks: Pi
 
 test "and after each word, however two rows give -a an argument" {
   ways = [none, some(Joint.separate), some(Joint.equals), some(Joint.attached)].flat_map(joint => {
-    [false, true].map(is_optional => Entry { name: :a, joint, is_optional })
+    [false, true].flat_map(has_colon => {
+      [false, true].map(is_optional => Entry { name: :a, joint, is_optional, has_colon })
+    })
   })
 
   first = each(ways)
@@ -207,7 +240,7 @@ test "and after each word, however two rows give -a an argument" {
   ]
   table = rows.map(row => option_of(row))
   for before in typed_words {
-    for last in ["", "-", "b", "-a", "-a="] {
+    for last in ["", "-", "b", "-a", "-a=", "-a:"] {
       expect for_line("x '{before}' {last}", table)
         == Set.of(model([before, last], rows)).keys().sorted()
     }

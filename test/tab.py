@@ -91,6 +91,7 @@ write_page(
     "id/nilai.1",
     "-k, --kelas=KELAS", "-u, --urut={nama|nilai|absen}", "--warna[=selalu|otomatis]",
     "-verbose:gc", "-verbose:class", "--café={crème|thé}",
+    "\\fB-Xshare:\\fImode\\fR\nIt is one of auto, on or off.", "\\fB-Xlog\\fR[:\\fIwhat\\fR]", "-:, --next",
 )
 write_page("en/nilai.1", "--english")
 write_script("id/nilai.1", "en/nilai.1")
@@ -103,6 +104,9 @@ for setup in [":", "set -u -o noclobber; shopt -s failglob extglob; IFS=a", "COM
         shell.expect_line("nilai --wa\t", "nilai --warna")
         shell.expect_line("nilai -u a\t", "nilai -u absen ")
         shell.expect_line("nilai -ver\tg\t", "nilai -verbose:gc ")
+        shell.expect_line("nilai -Xs\t", "nilai -Xshare:")
+        shell.expect_line("nilai -Xshare\ta\t", "nilai -Xshare:auto ")
+        shell.expect_line("nilai -Xl\t", "nilai -Xlog")
         shell.expect_line("nilai --caf\tcr\t", "nilai --café=crème ")
         shell.expect_line("nilai é --urut=na -k" + LEFT * 3 + "\t", "nilai é --urut=nama -k")
         shell.expect_line("true; A=1 ./nilai --ke\t", "true; A=1 ./nilai --kelas=")
@@ -116,6 +120,9 @@ with Shell() as shell:
     shell.expect_line("nilai -verbose\\:g\t", "nilai -verbose:gc ")
     shell.expect_line("nilai --kelas=ber\t", "nilai --kelas=berkas\\ satu.txt ")
     shell.expect_line("nilai --urut=ber\t", "nilai --urut=berkas\\ satu.txt ")
+    shell.expect_line("nilai -Xlog:ber\t", "nilai -Xlog:berkas\\ satu.txt ")
+    shell.expect_arguments("nilai -:\tx", "-:", "x")
+    shell.expect_list("nilai -Xshare:", "auto", "off", "on")
     shell.expect_list("nilai --urut=", "absen", "nama", "nilai")
     shell.expect_list("nilai --kelas=", "-a", "absen/", "berkas", "satu.txt")
 
