@@ -155,7 +155,7 @@ fn runs_on(block: Block, tag: Tag) -> Bool {
 }
 
 // Such as ls(1).
-fn names_another_page(text: [Glyph]) -> Bool {
+pub fn names_another_page(text: [Glyph]) -> Bool {
   for at in 1..text.size {
     if text[at].char == '('
         and glyphs.is_alphanumeric(text[at - 1].char)
@@ -238,5 +238,13 @@ fn end_of_body(blocks: [Block], label: Size) -> Size {
 
 fn remark_block(label: Block, tag: Tag) -> List<Block> {
   if tag.remark.is_empty() { return [] }
-  [Block { kind: :prose, level: label.level + 1, is_tight: true, text: tag.remark }]
+  [
+    Block {
+      kind: :prose,
+      position: label.position,
+      level: label.level + 1,
+      is_tight: true,
+      text: tag.remark,
+    },
+  ]
 }

@@ -12,9 +12,11 @@ pub type Kind =
   | prose
   | display  // One line that's printed as it's written, such as code or a table's row.
 
-// A block is tight if there's no blank line above it, and hanging if it's an `.HP`'s label.
+// A block is tight if there's no blank line above it, and hanging if it's an `.HP`'s label. Its
+// position among the page's blocks shows whether any were dropped between it and another.
 pub data Block {
   kind: Kind,
+  position: u32,
   level: Size,
   is_tight: Bool,
   is_hanging: Bool = false,
@@ -307,7 +309,15 @@ fn Layout.add_text(edit self, line: [Glyph]) {
   is_heading = @next_kind is :heading | :subheading
   kind: Kind = if @is_unfilled() and not is_heading { :display } else { @next_kind }
   is_hanging = kind == :tag and @is_hanging
-  @page.blocks.push(Block { kind, level: @margin + @indent, is_tight: @is_tight, is_hanging, text })
+  @page.blocks.push(Block {
+    kind,
+    position: u32(@page.blocks.size),
+    level: @margin + @indent,
+    is_tight: @is_tight,
+    is_hanging,
+    text,
+  })
+
   @is_open = kind is :prose | :item or is_hanging
   @is_tight = true
   if @next_kind == :tag { @indent = 1 }

@@ -1,0 +1,115 @@
+// Tells the examples and the cross-references inside a description from what it says itself.
+import ./definitions { names_another_page }
+import ./glyphs { Glyph, char_at, has_text_at, is_alphanumeric }
+import ./layout { Block }
+import ./parts { introduces_mentions }
+
+// Returns the positions of a description's blocks that aren't examples or references as a whole.
+// The list after a lead-in is gone already, but a plain paragraph after one isn't.
+pub fn own_paragraphs(description: [Block]) -> List<Size> {
+  var own = List<Size>(), sample: Size? = none
+  for at, block in description {
+    if sample is some(first) and goes_on(description[first], block) { continue }
+    if description.get(at - 1) is some(above) and is_introduced(block, by: above) {
+      sample = at
+      continue
+    }
+
+    sample = none
+    if block.kind != :display and not has_text_at(block.text, 0, "$ ") { own.push(at) }
+  }
+
+  own
+}
+
+fn is_introduced(block: Block, by: Block) -> Bool {
+  block.position == by.position + 1 and introduces_mentions(by)
+}
+
+fn goes_on(first: Block, next: Block) -> Bool {
+  next.level > first.level
+    or (next.level == first.level and next.kind == first.kind and next.is_tight)
+}
+
+const example_cues: List<Text> = [
+  "for example", "for instance", "e.g.", "such as", "example:", "examples:", "sebagai contoh",
+  "contohnya", "contoh:", "misalnya", "misal",
+]
+
+const reference_cues: List<Text> = ["see also", "also see", "lihat juga", "lihat pula"]
+
+// These only count at the start of a phrase, unlike the one in "to see it all".
+const opening_reference_cues: List<Text> = ["see", "lihat"]
+
+// An example or a reference, whose opening words end at `start` inside `depth` parentheses.
+data Aside { start: Int, depth: Int, ends_at_comma: Bool }
+
+// Says for each position whether it comes after words such as "for example" or "see also". Those
+// reach to a semicolon, or the end of their parentheses.
+pub fn in_asides(sentence: [Glyph]) -> List<Bool> {
+  var marks = List<Bool>(), open: Aside? = none, depth = 0, before = ';'
+  for at, glyph in sentence {
+    if open is some(aside) and depth == aside.depth {
+      is_at_comma = glyph.char == ',' and aside.ends_at_comma and at > aside.start
+      if is_at_comma or glyph.char is ';' | ')' { open = none }
+    }
+
+    if open is none { open = aside_at(sentence, at, before, depth) }
+    marks.push(open is not none)
+    if glyph.char == '(' { depth += 1 } else if glyph.char == ')' and depth > 0 { depth -= 1 }
+    if glyph.char != ' ' { before = glyph.char }
+  }
+
+  marks
+}
+
+// `before` is the last character that isn't a space. An example in mid-clause ends at a comma, as
+// in "Old terminals, such as the VT100, need --no-color".
+fn aside_at(sentence: [Glyph], at: Int, before: Char, depth: Int) -> Aside? {
+  if char_at(sentence, at - 1) is not ' ' | '(' { return none }
+  if cue_end(sentence, at, example_cues) is some(start) {
+    return Aside { start, depth, ends_at_comma: before is not ';' | '(' }
+  }
+
+  opening = if before is ';' | '(' | ',' {
+    cue_end(sentence, at, opening_reference_cues)
+  } else {
+    none
+  }
+
+  Aside {
+    start: try (opening else cue_end(sentence, at, reference_cues)),
+    depth,
+    ends_at_comma: false,
+  }
+}
+
+fn cue_end(sentence: [Glyph], at: Int, cues: [Text]) -> Int? {
+  cue = try cues.first_where(each => has_words_at(sentence, at, each))
+  at + cue.size
+}
+
+fn has_words_at(sentence: [Glyph], at: Int, words: Str) -> Bool {
+  for offset, byte in words.bytes {
+    if char_at(sentence, at + offset).lower_ascii() != Char(byte) { return false }
+  }
+
+  next = char_at(sentence, at + words.size)
+  not is_alphanumeric(next) and next != '-'
+}
+
+const page_links: List<Text> =
+  ["of", "in", "dari", "di", "pada"].flat_map(word => [" {word} ", " option {word} "])
+
+// Whether the name that ends here is another page's, as in "--no-tags of git-fetch(1)".
+pub fn is_of_another_page(sentence: [Glyph], name_end: Int) -> Bool {
+  end = if char_at(sentence, name_end) is '"' | '\'' | '`' | '”' | '’' {
+    name_end + 1
+  } else {
+    name_end
+  }
+
+  link = page_links.first_where(each => has_text_at(sentence, end, each)) else return false
+  rest = sentence[min(end + link.size, sentence.size)..]
+  names_another_page(rest[..rest.find_where(glyph => glyph.char == ' ') else rest.size])
+}
