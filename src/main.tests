@@ -328,6 +328,116 @@ test "a SYNTAX section right after NAME is the summary" with scenarios {
   expect_report(page, printed)
 }
 
+test "a --no- option that a description names gets a row" with scenarios {
+  page = `
+    .TH X 1
+    .SH OPTIONS
+    .IP "\-a, \-\-append"
+    Append to the target file.
+
+    Giving it twice has no extra effect.
+    Disable it again with \-\-no\-append.
+    The last of \-\-append and \-\-no\-append wins.
+    .IP "\-s, \-\-silent"
+    Print nothing.
+    `
+  printed = `
+    LINE  OPTION        ARGUMENT  DESCRIPTION
+       3  -a, --append            Append to the target file.
+       7  --no-append             Disable it again with --no-append.
+       9  -s, --silent            Print nothing.
+
+    The page has no usage summary to compare with.
+    `
+  expect_report(page, printed)
+}
+
+test "it has no argument or choices, and the line of its name" with scenarios {
+  page = `
+    .TH X 1
+    .SH PILIHAN
+    .TP
+    \fB\-\-warna\fR={selalu|otomatis}
+    Warnai nilai rendah.
+    Gunakan
+    "\fB\-\-no\-warna\fR"
+    untuk mematikannya.
+    .TP
+    \fB\-q\fR
+    Diam.
+    `
+  printed = `
+    LINE  OPTION                     ARGUMENT          DESCRIPTION
+       4  --warna={selalu|otomatis}  required, line 4  Warnai nilai rendah.
+                                                       choices: selalu, otomatis (line 4)
+       7  --no-warna                                   Gunakan "--no-warna" untuk mematikannya.
+      10  -q                                           Diam.
+
+    The page has no usage summary to compare with.
+    `
+  expect_report(page, printed)
+}
+
+test "but not if it's another name, or the table has it already" with scenarios {
+  page = `
+    .TH X 1
+    .SH OPTIONS
+    .TP
+    .B \-\-cache
+    Keep a cache.
+    It makes \fB\-\-no\-cache\-dir\fR and \fB\-\-no\-Cache\fR errors.
+    .TP
+    .B \-\-pager
+    Use a pager.
+    Turn it off with \fB\-\-no\-pager\fR.
+    .TP
+    .B \-v
+    Say more.
+    .TP
+    .B \-\-no\-pager
+    Use no pager.
+    `
+  printed = `
+    LINE  OPTION      ARGUMENT  DESCRIPTION
+       4  --cache               Keep a cache.
+       8  --pager               Use a pager.
+      12  -v                    Say more.
+      15  --no-pager            Use no pager.
+
+    The page has no usage summary to compare with.
+    `
+  expect_report(page, printed)
+}
+
+test "several are in page order, and are suggested like any other" with scenarios {
+  page = `
+    .TH X 1
+    .SH OPTIONS
+    .TP
+    \fB\-\-color\fR, \fB\-\-colour\fR
+    Use color.
+    Disable it with \fI\-\-no\-colour\fR.
+    So does \-\-no\-color.
+    .TP
+    .B \-\-now
+    Start at once.
+    `
+  printed = `
+    LINE  OPTION             ARGUMENT  DESCRIPTION
+       4  --color, --colour            Use color.
+       6  --no-colour                  Disable it with --no-colour.
+       7  --no-color                   So does --no-color.
+       9  --now                        Start at once.
+
+    The page has no usage summary to compare with.
+    `
+  expect_report(page, printed)
+  with_tool(() => {
+    expect run_command("--suggest 'x --no'", input: page)
+      == CommandResult { stdout: "--no-color\n--no-colour\n--now\n" }
+  })
+}
+
 test "--suggest lists what the last word could become" with scenarios {
   with_tool(() => {
     expect run_command("--suggest 'nilai --' nilai.1")

@@ -75,10 +75,24 @@ fn continues_name(text: [Glyph], at: Int, is_after_one_letter: Bool) -> Bool {
     return glyph.char == '-' and glyph.font != :italic
   }
 
-  is_alphanumeric(glyph.char)
-    or glyph.char is '-' | '_' | '+'
-    or (glyph.char == '.' and is_alphanumeric(char_at(text, at + 1)))
-    or (glyph.char == ':' and is_colon_inside_name(text, at))
+  is_inside_name(text, at) or (glyph.char == ':' and is_colon_inside_name(text, at))
+}
+
+fn is_inside_name(text: [Glyph], at: Int) -> Bool {
+  char = char_at(text, at)
+  is_alphanumeric(char)
+    or char is '-' | '_' | '+'
+    or (char == '.' and is_alphanumeric(char_at(text, at + 1)))
+}
+
+// Returns the end of a name in prose, where a change of font is no sign of an argument.
+pub fn end_in_any_font(text: [Glyph], start: Size) -> Size {
+  var end = start + 1
+  while is_inside_name(text, end) or (char_at(text, end) == ':' and is_inside_name(text, end + 1)) {
+    end += 1
+  }
+
+  end
 }
 
 // As in -XX:+UseTLAB, and unlike the one before an italic file in -Xlog:file.

@@ -6,12 +6,19 @@ import ./fixed
 import ./glyphs { Quote, text_of, without_repeats }
 import ./layout { Block, has_quote }
 import ./names { is_short }
+import ./opposites
 import ./phrases { is_stated_in }
 import ./tags { Argument, Spelling, Tag, shows, shows_argument, shows_name }
 import ./values
-import ./wording { sentences }
+import ./wording { one_line, sentences }
 
-pub data Option { spellings: List<Spelling>, description: Text, choices: List<Quote> = [] }
+// An option is added if it has no label, and is the --no-NAME that the description of --NAME names.
+pub data Option {
+  spellings: List<Spelling>,
+  description: Text,
+  choices: List<Quote> = [],
+  is_added: Bool = false,
+}
 
 spec fn has_argument_at(body: [Block], at: Int, argument: Argument) -> Bool {
   may_be_label(body, at) and shows_argument(body[at].label(), argument.written, argument.line)
@@ -110,9 +117,12 @@ pub fn infer(body: [Block], edit budget: Budget) -> List<Option> {
     marked_is_found(body, unmarked[at], definition)
   }
 
-  var found = List<Option>()
+  var found = List<Option>(), descriptions = List<[Block]>()
   for definition in defined {
-    found.append(options_of(definition, proof_only(body), edit budget))
+    for option in options_of(definition, proof_only(body), edit budget) {
+      found.push(option)
+      descriptions.push(definition.body)
+    }
   }
 
   shared = phrases.for_shared_arguments(body)
@@ -124,7 +134,7 @@ pub fn infer(body: [Block], edit budget: Budget) -> List<Option> {
     for choice in option.choices { budget.spend(choice.text.size) }
   }
 
-  found
+  opposites.add(found, descriptions, edit budget)
 }
 
 fn argument_name(spellings: [Spelling]) -> Text {
@@ -402,5 +412,5 @@ fn sharing_only_argument(spellings: [Spelling]) -> List<Spelling> {
 
 fn first_sentence(body: [Block]) -> Text {
   block = body.first_where(each => each.kind != :tag) else return ""
-  text_of(sentences(block.text)[0]).words().list().join(" ")
+  one_line(sentences(block.text)[0])
 }

@@ -18,6 +18,9 @@ pub fn sentences(text: [Glyph]) -> List<[Glyph]> {
   found
 }
 
+// Returns the text with one space between its words.
+pub fn one_line(text: [Glyph]) -> Text { glyphs.text_of(text).words().list().join(" ") }
+
 const abbreviations: List<Text> = ["e.g.", "E.g.", "i.e.", "I.e.", " vs.", " cf.", " mis.", "..."]
 
 fn ends_sentence(text: [Glyph], at: Int) -> Bool {
