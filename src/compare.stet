@@ -117,13 +117,21 @@ spec fn is_shown(option: Option, shown: [Quote]) -> Bool {
   }
 }
 
-// Returns the options that aren't shown in any of their spellings.
+// Returns the options that aren't shown in any of their spellings. An added one doesn't have to be.
 fn not_shown(shown: [Quote], table: [Option]) -> List<Option> {
-  claim every option in table { is_shown(option, shown) or result.has(option) }
-  claim every option in result { table.has(option) and not is_shown(option, shown) }
+  claim every option in table {
+    option.is_added or is_shown(option, shown) or result.has(option)
+  }
+
+  claim every option in result {
+    table.has(option) and not option.is_added and not is_shown(option, shown)
+  }
 
   texts = Set.of(shown.map(name => name.text))
-  table.filter(option => not option.spellings.any(spelling => texts.has(spelling.name.text)))
+  table.filter(
+    option => not option.is_added
+      and not option.spellings.any(spelling => texts.has(spelling.name.text))
+  )
 }
 
 fn by_name(table: [Option]) -> Map<Text, Defined> {

@@ -82,3 +82,12 @@ test "however a summary groups and separates its options, just the undefined one
 test "a negative number in angle brackets isn't an option" {
   expect compared("x [-n <-20..19>]", ["-n N"]) == ""
 }
+
+test "an added option is compared like any other, and doesn't stand for its opposite" {
+  page = ".SH SYNOPSIS\nx [--no-a=X]\n.SH OPTIONS\n.IP --a\nUse --no-a."
+  found = manual.read(page).disagreements else panic("there's a summary")
+  expect found.map(each => report.explain(each)) == [
+    "line 2: the summary has --no-a=X, but line 5 defines --no-a",
+    "line 4: --a is defined, but isn't in the summary",
+  ]
+}

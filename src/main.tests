@@ -438,6 +438,34 @@ test "several are in page order, and are suggested like any other" with scenario
   })
 }
 
+test "an added option is defined for the summary, but is never missing from it" with scenarios {
+  page = `
+    .TH X 1
+    .SH SYNOPSIS
+    \fBx\fR [\fB\-\-full\fR] [\fB\-\-no\-full\fR] [\fB\-\-strict\fR] [\fB\-\-no\-tags\fR]
+    .SH OPTIONS
+    .TP
+    .B \-\-full
+    Check everything.
+    You can turn it off with \fB\-\-no\-full\fR.
+    .TP
+    .B \-\-strict
+    Be strict.
+    Use \fB\-\-no\-strict\fR to disable it.
+    `
+  printed = `
+    LINE  OPTION       ARGUMENT  DESCRIPTION
+       6  --full                 Check everything.
+       8  --no-full              You can turn it off with --no-full.
+      10  --strict               Be strict.
+      12  --no-strict            Use --no-strict to disable it.
+
+    1 disagreement with the usage summary:
+      line 3: --no-tags is in the summary, but isn't defined
+    `
+  expect_report(page, printed)
+}
+
 test "--suggest lists what the last word could become" with scenarios {
   with_tool(() => {
     expect run_command("--suggest 'nilai --' nilai.1")
