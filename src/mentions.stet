@@ -10,13 +10,10 @@ pub fn own_paragraphs(description: [Block]) -> List<Size> {
   var own = List<Size>(), sample: Size? = none
   for at, block in description {
     if sample is some(first) and goes_on(description[first], block) { continue }
-    if description.get(at - 1) is some(above) and is_introduced(block, by: above) {
-      sample = at
-      continue
-    }
-
-    sample = none
-    if block.kind != :display and not has_text_at(block.text, 0, "$ ") { own.push(at) }
+    is_sample = has_text_at(block.text, 0, "$ ")
+      or (description.get(at - 1) is some(above) and is_introduced(block, by: above))
+    sample = if is_sample { at } else { none }
+    if not is_sample and block.kind != :display { own.push(at) }
   }
 
   own

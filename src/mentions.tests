@@ -12,6 +12,7 @@ test own_text {
   "A.\n\nB.\n.RS\n.IP c\nD."                 => "A. | B. | c | D."
   "A.\n.nf\nx -a\n.fi\nB."                   => "A. | B."
   "Run:\n.RS\n$ x -a\n.RE\n.IP\nB."          => "Run: | B."
+  "Run:\n\n$ x \\e\n  -a\n\nB."              => "Run: | B."
   "Example:\n.EX\nx -a\n.EE\nB."             => "Example: | B."
   "Example:\n.RS\nx -a\n.RE\n.IP\nB."        => "Example: | B."
   "Example:\n\nx -a\n\nB."                   => "Example: | B."
