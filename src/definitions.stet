@@ -1,5 +1,5 @@
 // Finds the paragraphs that define options, from how they hang.
-import ./glyphs { Glyph, char_at, is_within }
+import ./glyphs { Glyph, char_at, is_part_of, is_within }
 import ./layout { Block, has_glyph }
 import ./names
 import ./parts { end_of_deeper, hangs_below, has_deeper }
@@ -54,8 +54,18 @@ pub spec fn is_text_of(blocks: [Block], body: [Block]) -> Bool {
   }
 }
 
+// Each block of the body is one of the page's, or the end of a label.
+pub spec fn is_cut_from(blocks: [Block], body: [Block]) -> Bool {
+  every block in body {
+    blocks.has(block) or any label in blocks {
+      label.kind != :display and is_part_of(block.text, label.text)
+    }
+  }
+}
+
 pub spec fn is_found_in(blocks: [Block], definition: Definition) -> Bool {
   is_text_of(blocks, definition.body)
+    and is_cut_from(blocks, definition.body)
     and any first in 0..blocks.size { is_stack_at(blocks, first, definition.tags) }
 }
 
@@ -79,6 +89,7 @@ pub fn find(blocks: [Block]) -> List<Definition> {
     while stacked_label(blocks, last, stack[stack.size - 1]) is some(next) {
       invariant last == at + stack.size - 1 and is_stack_at(blocks, at, stack)
       invariant is_within(stack[stack.size - 1].remark, blocks[last].text)
+      invariant is_part_of(stack[stack.size - 1].remark, blocks[last].text)
 
       stack.push(next)
       last += 1
@@ -99,6 +110,7 @@ pub fn find(blocks: [Block]) -> List<Definition> {
 spec fn is_read_from(block: Block, tag: Tag) -> Bool {
   block.kind is not :display | :heading
     and is_within(tag.remark, block.text)
+    and is_part_of(tag.remark, block.text)
     and every spelling in tag.spellings { shows_spelling(block.label(), spelling) }
 }
 
@@ -106,6 +118,7 @@ pub fn label_in(block: Block) -> Tag? {
   claim if result is some(tag) { is_read_from(block, tag) }
 
   tag = try tags.parse(block.label())
+  proof glyphs.part_of_part(tag.remark, block.label(), block.text)
   is_label = match block.kind {
     :tag | :subheading => not names_another_page(block.text)
     :prose => tag.remark.is_empty()

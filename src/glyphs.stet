@@ -20,6 +20,44 @@ pub spec fn is_within(part: [Glyph], whole: [Glyph]) -> Bool {
   every glyph in part { whole.has(glyph) }
 }
 
+// The part is one unbroken stretch of the whole.
+pub spec fn is_part_of(part: [Glyph], whole: [Glyph]) -> Bool {
+  any start in 0..whole.size - part.size + 1 { whole[start..start + part.size] == part }
+}
+
+// All of the quote is in the text, letter for letter, and starts on the line that it names.
+pub spec fn Quote.is_in(self, text: [Glyph]) -> Bool {
+  any start in 0..text.size {
+    text[start].line == @line
+      and every offset, char in @text.char_list() { text.get(start + offset)?.char == char }
+  }
+}
+
+pub proof fn part_of_part(inner: [Glyph], part: [Glyph], whole: [Glyph]) {
+  require is_part_of(inner, part), is_part_of(part, whole)
+  claim is_part_of(inner, whole)
+
+  prove every outer in 0..whole.size - part.size + 1 {
+    every start in 0..part.size - inner.size + 1 {
+      if whole[outer..outer + part.size] == part and part[start..start + inner.size] == inner {
+        is_part_of(inner, whole)
+      }
+    }
+  } by {
+    is_part_at(inner, whole, outer + start)
+  }
+}
+
+proof fn is_part_at(part: [Glyph], whole: [Glyph], start: Int) {
+  require 0 <= start <= whole.size - part.size, whole[start..start + part.size] == part
+  claim is_part_of(part, whole)
+}
+
+pub proof fn in_whole(quote: Quote, part: [Glyph], whole: [Glyph]) {
+  require quote.is_in(part), is_part_of(part, whole)
+  claim quote.is_in(whole)
+}
+
 pub fn text_of(glyphs: [Glyph]) -> Text {
   claim result.char_list() == glyphs.map(glyph => glyph.char)
 

@@ -28,6 +28,7 @@ pub data Block {
 pub fn Block.label(self) -> [Glyph] {
   claim result == @text or (@kind == :tag and is_bracketed_in(result, @text))
   claim glyphs.is_within(result, @text)
+  claim glyphs.is_part_of(result, @text)
 
   if @kind != :tag or @is_hanging { return @text }
   inner = trimmed(glyphs.inside(@text, '[', ']') else return @text)
@@ -49,6 +50,10 @@ pub spec fn has_glyph(blocks: [Block], glyph: Glyph) -> Bool {
 
 pub spec fn has_quote(blocks: [Block], quote: Quote) -> Bool {
   any block in blocks { quote.starts_in(block.text) }
+}
+
+pub spec fn has_in_filled_text(blocks: [Block], quote: Quote) -> Bool {
+  any block in blocks { block.kind != :display and quote.is_in(block.text) }
 }
 
 // Another file that the page asks for with `.so`.

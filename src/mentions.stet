@@ -7,6 +7,8 @@ import ./parts { introduces_mentions }
 // Returns the positions of a description's blocks that aren't examples or references as a whole.
 // The list after a lead-in is gone already, but a plain paragraph after one isn't.
 pub fn own_paragraphs(description: [Block]) -> List<Size> {
+  claim every at in result { at < description.size and description[at].kind != :display }
+
   var own = List<Size>(), sample: Size? = none
   for at, block in description {
     if sample is some(first) and goes_on(description[first], block) { continue }

@@ -41,6 +41,7 @@ pub spec fn is_defined_in(body: [Block], spelling: Spelling) -> Bool {
 }
 
 pub spec fn is_inferred_from(body: [Block], option: Option) -> Bool {
+  if option.is_added { return opposites.is_named_in(body, option) }
   (every spelling in option.spellings { is_defined_in(body, spelling) })
     and every choice in option.choices { has_quote(body, choice) }
 }
@@ -73,9 +74,10 @@ spec fn is_in_arguments(spellings: [Spelling], choice: Quote) -> Bool {
 
 // All of the option comes from these spellings and the description below them.
 spec fn is_made_of(labeled: [Spelling], body: [Block], option: Option) -> Bool {
-  (every spelling in option.spellings {
-    labeled.has(spelling) or has_stated_argument(labeled, body, spelling)
-  })
+  not option.is_added
+    and (every spelling in option.spellings {
+      labeled.has(spelling) or has_stated_argument(labeled, body, spelling)
+    })
     and every choice in option.choices {
       is_in_arguments(labeled, choice) or has_quote(body, choice)
     }
@@ -100,6 +102,20 @@ proof fn made_is_inferred(
   claim is_inferred_from(body, option)
 }
 
+proof fn named_in_body(body: [Block], description: [Block], row: Option) {
+  require definitions.is_cut_from(body, description), opposites.is_named_in(description, row)
+  claim opposites.is_named_in(body, row)
+
+  name = row.spellings[0].name
+  prove every block in description {
+    every label in body {
+      if name.is_in(block.text) and glyphs.is_part_of(block.text, label.text) {
+        name.is_in(label.text)
+      }
+    }
+  }
+}
+
 proof fn marked_is_found(body: [Block], before: Definition, after: Definition) {
   require is_found_in(body, before), fixed.is_marked_from(before, after)
   claim is_found_in(body, after)
@@ -119,7 +135,11 @@ pub fn infer(body: [Block], edit budget: Budget) -> List<Option> {
 
   var found = List<Option>(), descriptions = List<[Block]>()
   for definition in defined {
+    invariant every option in found { not option.is_added and is_inferred_from(body, option) }
+
     for option in options_of(definition, proof_only(body), edit budget) {
+      invariant every done in found { not done.is_added and is_inferred_from(body, done) }
+
       found.push(option)
       descriptions.push(definition.body)
     }
@@ -134,7 +154,18 @@ pub fn infer(body: [Block], edit budget: Budget) -> List<Option> {
     for choice in option.choices { budget.spend(choice.text.size) }
   }
 
-  opposites.add(found, descriptions, edit budget)
+  prove every option in found { not option.is_added and is_inferred_from(body, option) }
+  prove every description in descriptions { definitions.is_cut_from(body, description) }
+  rows = opposites.add(found, descriptions, edit budget)
+  prove every row in rows {
+    every description in descriptions {
+      if opposites.is_named_in(description, row) { opposites.is_named_in(body, row) }
+    }
+  } by {
+    if opposites.is_named_in(description, row) { named_in_body(body, description, row) }
+  }
+
+  rows
 }
 
 fn argument_name(spellings: [Spelling]) -> Text {
@@ -151,7 +182,7 @@ fn options_of(
 ) -> List<Option> {
   proved require is_found_in(body, definition)
   claim if succeeds {
-    every option in result { is_inferred_from(body, option) }
+    every option in result { not option.is_added and is_inferred_from(body, option) }
   }
 
   by_label = negations_by_label(definition.tags)

@@ -124,6 +124,8 @@ pub fn parse(label: [Glyph]) -> Tag? {
       and every glyph in tag.remark { label.has(glyph) }
   }
 
+  claim if result is some(tag) { glyphs.is_part_of(tag.remark, label) }
+
   whole = unquoted(label)
   if char_at(whole, 0) != '-' { return none }
   in_quotes = quoted_positions(whole)
@@ -136,7 +138,10 @@ pub fn parse(label: [Glyph]) -> Tag? {
     shown_by_options(label, start, start + size, spelling)
   }
 
-  remark = trimmed(whole[(prose else min(size + 2, whole.size))..])
+  rest = whole[(prose else min(size + 2, whole.size))..]
+  remark = trimmed(rest)
+  proof glyphs.part_of_part(rest, whole, label)
+  proof glyphs.part_of_part(remark, rest, label)
   written = text_of(whole[..prose else size])
   has_bracketed_no = written.contains("[no-]") or written.contains("[no]")
   Tag { spellings, remark, has_colon: prose is none and size < whole.size, has_bracketed_no }

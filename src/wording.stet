@@ -1,11 +1,12 @@
 // Sentences and words, in English or Indonesian.
 import unicode
-import ./glyphs { Glyph, char_at, has_text_at, is_alphanumeric, is_within, trimmed }
+import ./glyphs { Glyph, char_at, has_text_at, is_alphanumeric, is_part_of, is_within, trimmed }
 import ./names
 
 // Each sentence keeps its full stop.
 pub fn sentences(text: [Glyph]) -> List<[Glyph]> {
   claim every sentence in result { is_within(sentence, text) }
+  claim every sentence in result { is_part_of(sentence, text) }
 
   var found = List<[Glyph]>(), start = 0
   for at in 0..text.size {
