@@ -67,6 +67,7 @@ data Entry {
   shorts_show_argument: Bool,
   style: Style,
   takes: Takes,
+  negated: List<(Name, Slot)>,
   decoy: Decoy?,
   decoy_name: Name,
 }
@@ -124,8 +125,9 @@ fn Spelled.suffix(self, start: Str = "", end: Str = "") -> Text {
   }
 }
 
-// Returns what should be read from the entry.
-fn Writer.define(edit self, entry: Entry) -> Row {
+// Returns what should be read from the entry, which is its own row and then any added ones.
+// `above` is the rows so far.
+fn Writer.define(edit self, entry: Entry, above: [Row]) -> List<Row> {
   slots = entry.shape.slots()
   var spellings = List<Spelled>()
   for at, slot in slots {
@@ -161,6 +163,23 @@ fn Writer.define(edit self, entry: Entry) -> Row {
     _ = @write("no\n.RE")
   }
 
+  var added = List<Row>()
+  for (other, slot) in entry.negated {
+    stem = other.spelled(slot).trim_prefix("-").trim_prefix("-")
+    name = "--no-{stem}"
+    line = @write(
+      "{if entry.style == :inset { ".PP" } else { ".IP" }}\nIt can be undone. Use\n{bold(name)} to."
+    )
+    is_listed = (above + added).any(row => row.spellings[0].name == name)
+    if spellings.any(each => each.name == "--{stem}") and not is_listed {
+      added.push(Row {
+        spellings: [Spelled { name, line, argument: none }],
+        choices: [],
+        description: "Use {name} to.",
+      })
+    }
+  }
+
   if entry.style == :inset { _ = @write(".RE") }
   is_pair = slots.size == 2 and entry.name is :lower | :upper
   if (entry.style != :stacked or is_pair) and entry.takes is not :nothing | :optional {
@@ -179,7 +198,7 @@ fn Writer.define(edit self, entry: Entry) -> Row {
     }
   }
 
-  Row { spellings, choices, description: "Does it." }
+  [Row { spellings, choices, description: "Does it." }] + added
 }
 
 const first_use_line = 4
@@ -211,6 +230,7 @@ fn expected_disagreements(summary: [Use], rows: [Row]) -> List<(Text, Text, Int)
   shown = summary.map(use => use.name.spelled(use.slot))
   for row in rows {
     first = row.spellings[0]
+    if first.name.starts_with("--no-") { continue }
     if not row.spellings.any(spelling => shown.has(spelling.name)) {
       differing.push(("not_shown", first.name, first.line))
     }
@@ -260,7 +280,7 @@ test "a page reads back as the program that it was written from" (
 
   _ = writer.write(".SH OPTIONS")
   for entry in entries {
-    rows.push(writer.define(entry))
+    rows.append(writer.define(entry, rows))
     decoy = entry.decoy else continue
     line = writer.write("{decoy.before}\n{bold(entry.decoy_name.long)}")
     _ = writer.write(decoy.after)
@@ -338,6 +358,15 @@ test "each name, argument and choice has its own line, however the page breaks i
     == [first[2], first[2], second[0], stated[1]]
   expect found.flat_map(option => option.choices.map(choice => choice.line))
     == listed[1..] + second[1..] + shared[2..]
+}
+
+test "so does an added spelling" {
+  var writer = Writer {}
+  _ = writer.write(".SH OPTIONS\n.TP\n--all")
+  lines = writer.join(["Undo it with ", "--no-all", "."], [each(Way.all), each(Way.all), :plain])
+  added = read(writer.page).options[1]
+  expect added.spellings[0].name == glyphs.Quote { text: "--no-all", line: lines[1] }
+  expect added.description == "Undo it with --no-all."
 }
 
 // Pieces of roff, which in any order reach far more of the reader than random bytes do.
@@ -430,7 +459,7 @@ fn may_start_on(page: Str, line: Int, text: Str) -> Bool {
 
 test "any mix of roff is read safely, and its evidence is on the page" (picks: List<List<u16>>) {
   page = ".SH OPTIONS\n"
-    + each("", ".TP\n-a on|", ".TP\n-a X\none of on, ")
+    + each("", ".TP\n-a on|", ".TP\n-a X\none of on, ", ".TP\n--b\n")
     + picks.flat_map(group => group.map(pick => fragments[Int(pick) % fragments.size])).join("")
   inferred = read(page) catch :runaway { return }
   printed = report.text(inferred) + export.text(inferred)
