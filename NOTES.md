@@ -159,7 +159,8 @@
 - Conditions are answered as for a terminal, and those on registers or arithmetic count as false.
 - A page is refused if it's over 16 MiB, packed or unpacked, or if its strings and macros expand to
   over 8 MiB or nest over 100 deep, since a file could otherwise fill the memory.
-- So is a page whose findings come to over 16 MiB, counting an argument, a choice or an added
-  option's sentence each time that it's repeated, and 16 bytes more for each item.
+- So is a page whose findings come to over 16 MiB, counting an argument or a choice each time that
+  it's repeated, and 16 bytes more for each item. A sentence counts for each added option that it
+  describes after the first.
 - For `--suggest`, so is one whose choices come to that much once they're joined to the spelling
   that's being typed, since a long one would be repeated for each of them.

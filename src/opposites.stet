@@ -73,7 +73,7 @@ pub fn add(take table: List<Option>, descriptions: [[Block]], edit budget: Budge
   rows
 }
 
-// One long sentence may name many, so each copy of it counts among the findings.
+// One long sentence may name many, so each further copy of it counts among the findings.
 fn named_in(
   description: [Block],
   option: Option,
@@ -105,6 +105,7 @@ fn named_in(
 
       invariant every text in old known { known.has(text) }
 
+      var is_repeat = false
       for name in names_in(sentence) {
         invariant every row in added {
           is_added_for(option, description, row) and is_new(row, old known)
@@ -116,7 +117,8 @@ fn named_in(
         proof glyphs.in_whole(name, sentence, description[at].text)
         known.add(name.text)
         text = one_line(sentence)
-        budget.spend(name.text.size + text.size)
+        budget.spend(name.text.size + if is_repeat { text.size } else { 0 })
+        is_repeat = true
         added.push(Option {
           spellings: [Spelling { name, argument: none }],
           description: text,

@@ -100,6 +100,20 @@ for page in [
 ]:
     run(page)
 
+NEGATED = OPTIONS + ".TP\n--a\n"
+assert run(OPTIONS + numbered(".TP\n--o#\nx. Use --no-o#.\n")).count("Use --no-o") == N
+many_names = OPTIONS + ".TP\n" + numbered("--o#, ") + "\n"
+assert run(many_names + "x. " + numbered("Use --no-o#. ")).count("Use --no-o") == N
+assert "far larger" in run(many_names + numbered("--no-o# "), exit_code=1)
+for text in [
+    "--no-a," * N,
+    "--no-_" * N,
+    "See " + "(--no-a " * N,
+    "--no-a of " * N + "x" * N,
+    "--no-a\n" + "\nExample:\n" * N,
+]:
+    run(NEGATED + text)
+
 warnings = run(OPTIONS + numbered(".PP\nFor example:\n.IP --o#\nx\n"))
 assert warnings.count("was left out") == N
 
@@ -135,6 +149,7 @@ def filled(start, unit, end=""):
 
 run(filled(OPTIONS + ".if n " * 95, "a"), max_mib=1200)
 run(filled(DEFINITION + SYNOPSIS + "-", "a"), max_mib=1200)
+assert "4  --no-a" in run(filled(NEGATED, "e.g. --no-a; ", "use --no-a."), max_mib=1200)
 
 # These take the most memory of any pages that we've found.
 run(filled(OPTIONS, "\n"), max_mib=2500)
