@@ -88,7 +88,6 @@ pub fn find(blocks: [Block]) -> List<Definition> {
     var stack: List<Tag> = [first], last = at
     while stacked_label(blocks, last, stack[stack.size - 1]) is some(next) {
       invariant last == at + stack.size - 1 and is_stack_at(blocks, at, stack)
-      invariant is_within(stack[stack.size - 1].remark, blocks[last].text)
       invariant is_part_of(stack[stack.size - 1].remark, blocks[last].text)
 
       stack.push(next)

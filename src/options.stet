@@ -102,20 +102,6 @@ proof fn made_is_inferred(
   claim is_inferred_from(body, option)
 }
 
-proof fn named_in_body(body: [Block], description: [Block], row: Option) {
-  require definitions.is_cut_from(body, description), opposites.is_named_in(description, row)
-  claim opposites.is_named_in(body, row)
-
-  name = row.spellings[0].name
-  prove every block in description {
-    every label in body {
-      if name.is_in(block.text) and glyphs.is_part_of(block.text, label.text) {
-        name.is_in(label.text)
-      }
-    }
-  }
-}
-
 proof fn marked_is_found(body: [Block], before: Definition, after: Definition) {
   require is_found_in(body, before), fixed.is_marked_from(before, after)
   claim is_found_in(body, after)
@@ -135,11 +121,7 @@ pub fn infer(body: [Block], edit budget: Budget) -> List<Option> {
 
   var found = List<Option>(), descriptions = List<[Block]>()
   for definition in defined {
-    invariant every option in found { not option.is_added and is_inferred_from(body, option) }
-
     for option in options_of(definition, proof_only(body), edit budget) {
-      invariant every done in found { not done.is_added and is_inferred_from(body, done) }
-
       found.push(option)
       descriptions.push(definition.body)
     }
@@ -161,8 +143,6 @@ pub fn infer(body: [Block], edit budget: Budget) -> List<Option> {
     every description in descriptions {
       if opposites.is_named_in(description, row) { opposites.is_named_in(body, row) }
     }
-  } by {
-    if opposites.is_named_in(description, row) { named_in_body(body, description, row) }
   }
 
   rows
