@@ -21,6 +21,10 @@ Build it with `stet build`, which writes tmp/main. Install that as `manopts`.
       line 6: the summary has -k, but line 9 defines -k KELAS
       line 31: -v is defined, but isn't in the summary
 
+If the description of `--append` names `--no-append`, and no label defines that, it gets a row right
+after, with the line and the sentence that name it. It's never reported as missing from the summary.
+One that's only in an example or a cross-reference is left out.
+
 The page may be gzipped, or come from standard input. `--json` gives the same findings, with whole
 first sentences, to other programs.
 
@@ -54,9 +58,10 @@ those commands had, and is tested with Bash 5.2.
 
     . /etc/manopts.bash
 
-Now `nilai --urut=na` and Tab gives `nilai --urut=nama`. Where there's nothing to suggest, Tab completes
-file names as usual. Each Tab reads the page again, so the students have to be able to read it. Write
-the script again when pages are added or moved.
+Now `nilai --urut=na` and Tab gives `nilai --urut=nama`, and `java -Xshare:a` gives `java -Xshare:auto`.
+Where there's nothing to suggest, Tab completes file names as usual. Each Tab reads the page again, so
+the students have to be able to read it. Write the script again when pages are added or moved, or when
+manopts is upgraded.
 
 A page that's unreadable or refused gets its message and is left out. The rest are still written, and
 the exit code is the highest of any page's, so expect 1 from a whole folder.
@@ -84,22 +89,31 @@ These limits are deliberate:
 - `-n` beside `--[no-]dry-run` is taken for the negation.
 - A lead-in is told by its wording. "Each takes a size, e.g. 5K, and they are:" is one, so its list is
   left out with a warning. "For example, try these." isn't, so the list after it is kept.
+- So is an example or a cross-reference inside a description. "Turn it off, e.g. with --no-color" adds
+  nothing, and "To turn it off, run x --no-color" adds `--no-color`.
 - A page may be up to 16 MiB, packed or unpacked, so a small gzipped one can take much memory.
 
 **Proved.** The proofs say where the things in the table come from. That nothing on the page is
 missed is only tested. So are the descriptions, decoding the page's bytes, escapes and strings, and
 all that depends on wording or indentation, such as telling a heading of examples or a lead-in.
 - *Mentions.* No spelling in the table comes from the summary, from under a heading of examples or
-  references, from what a lead-in introduces, from another option's description, or from unfilled
-  text other than a subheading. Leaving out references to other pages, and an option after prose in
-  a label, is only tested. A list that starts with an option's label with text below it goes on
-  through every further one, whatever its style.
+  references, from a lead-in's list, or from unfilled text other than a subheading. None but an added
+  `--no-` option comes from another option's description. Leaving out references to other pages, and
+  an option after prose in a label, is only tested. A list that starts with an option's label with
+  text below it goes on through every further one, whatever its style.
+- *Added options.* Each is `--no-NAME` for a `--NAME` in the table, is in no labeled option's
+  spellings, and has no argument or choices. It's in the page's filled text letter for letter, starting
+  on the line that's given. The step that adds them leaves the other options as they are, in their
+  order. Only tested are that it's a whole name, that it's from the right description, its place in
+  the table, that it's added once, and passing over the examples and cross-references in a
+  description's own paragraphs.
 - *Warnings.* If a lead-in's list has a label with a spelling that the table lacks, the first such
   spelling is among the findings, and only lacking spellings from such lists are. Recognizing a label,
   the order of the warnings, and writing them to standard error are only tested.
-- *Spellings.* Each is a name in its label, character for character, or one of the two that
-  `--[no-]color` stands for. It has all its leading hyphens, and isn't cut off in the middle of a
-  word that's in one font. Which spellings are one option, and which are opposites, is only tested.
+- *Spellings.* Each that isn't added is a name in its label, character for character, or one of the
+  two that `--[no-]color` stands for. It has all its leading hyphens, and isn't cut off in the middle
+  of a word that's in one font. Which spellings are one option, and which are opposites, is only
+  tested.
 - *Lines.* Every line in the table is one that the page has. A spelling, a named argument and a
   choice start with a character that was read from the line that's given. Only tested are the rest
   of a choice's text, that it's from the right paragraph, the exact line of an argument with no name,
@@ -118,11 +132,11 @@ all that depends on wording or indentation, such as telling a heading of example
   undefined if the table lacks it, and never otherwise. Case and hyphens count. The rest is only
   tested: finding and reading the summary, words such as `-name` or `-qV`, comparing arguments, and
   reporting the options that it leaves out.
-- *Suggestions.* Each starts with the last word. It's a spelling from the table with any `=`, a choice,
-  or a spelling joined to one of its own choices as some row shows. They're in byte order, with no
-  repeats. A word that's taken for an argument gets every choice that fits, and one that's taken for an
-  option gets some form of every spelling that fits. Only tested are splitting the line, telling an
-  argument from an option, and that no second form or joined choice is missed.
+- *Suggestions.* Each starts with the last word. It's a spelling from the table with any joining `=`
+  or colon, a choice, or a spelling joined to one of its own choices as some row shows. They're in byte
+  order, with no repeats. A word that's taken for an argument gets every choice that fits, and one
+  that's taken for an option gets some form of every spelling that fits. Only tested are splitting the
+  line, telling an argument from an option, and that no second form or joined choice is missed.
 - *The script.* Quoting a path or a command's name gives one `$'…'` word that stands for exactly its
   bytes, with no quote inside and no escape but those in hex. The rest is only tested, including which
   page serves a command, and all that the script does in Bash, such as escaping a suggestion.
@@ -131,13 +145,13 @@ all that depends on wording or indentation, such as telling a heading of example
   and its argument's line, and the records have the choices too. The page's text has no control code
   once it's decoded. Turning those rows, records and disagreements into text is only tested.
 
-**Tested:** all the rest. Made-up programs, with up to four spellings in a label and arguments in
-their summaries, are written out as pages in five styles, with decoy examples and references. They
-have to read back exactly from the printed table and JSON. Lines are tested under thirteen ways of
-breaking them. Damaged, huge and hostile pages have to be handled without a crash, a hang or a
-control code in the output. Suggestions are compared with a slow model on made-up tables. A real Bash
-on a terminal sources the script, and has Tab pressed on symbols, hostile values and hostile paths, in
-each kind of quotes.
+**Tested:** all the rest. Made-up programs, with up to four spellings in a label and arguments in their
+summaries, are written out as pages in five styles, with decoy examples and references, and with
+`--no-` options in their descriptions. They have to read back exactly from the printed table and JSON.
+Lines are tested under thirteen ways of breaking them. Damaged, huge and hostile pages have to be
+handled without a crash, a hang or a control code in the output. Suggestions are compared with a slow
+model on made-up tables. A real Bash on a terminal sources the script, and has Tab pressed on symbols,
+hostile values and hostile paths, in each kind of quotes.
 
 Time and memory are tested and not proved. Memory grows with the page's unpacked size, and the worst
 page that we've found takes about 2.2 GB at the limit of 16 MiB.
