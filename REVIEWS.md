@@ -34,3 +34,62 @@ student is that gpg's `-r` and `-u` are shown as taking nothing. These smaller o
 
 **Since then,** the owner has settled all nine questions, and valgrind's choices are mended. NOTES.md
 has the rules that came of that, and README.md has the limits that stay.
+
+## 2027-01-09: second independent review
+**Tried.** I read the code and the claims, and ran 18,370 real pages. I compared their labels with what
+groff prints, leaving out gcloud's, and searched the tables for odd names, odd arguments and missed
+`--no-` options. I also tried handwritten labels, summaries and descriptions, 15,000 random pages, pages
+of up to 11 MB, a script for all the real pages, and Tab in a real Bash under eleven settings. Nothing
+crashed or was slow, and I found no fault in the script for Bash.
+
+**Bugs,** worst first. None is fixed yet. A label is written here as it prints, and stands below `.TP`.
+
+1. **A value that starts with a hyphen becomes an option.** llc-14's label is `-mattr=a1,+a2,-a3,...`,
+   and llvm-objdump's is alike. That's one option with the argument `a1,+a2,-a3,...`, and no page
+   defines `-a3`. The table has `-mattr=a1,+a2, -a3=a1,+a2`, and `llc-14 -a` and Tab types `-a3=`.
+   Likewise `--level=1|0|-1` gives an option `-1` and loses that choice, `-Wl,-rpath DIR` gives
+   `-Wl DIR` and `-rpath DIR`, and groff's `.BI \-P\  \-option`, whose `-option` is all in italics,
+   gives an option `-option`.
+2. **An argument that's written once isn't shared.** llvm-symbolizer-14's label is
+   `--obj <path>, --exe, -e`. All three take the path, since NOTES.md says that "a required argument
+   that a label writes once applies to its other spellings" (and see rule 7). `--exe` and `-e` are
+   shown as taking nothing, with a null `argument` in the JSON. So are `-o` and `--out` in
+   `-o, --output=FILE, --out`.
+3. **A summary's `-[abc]` isn't read.** With the summary `x -[abz]`, and labels for `-a` and `-b`, the
+   one disagreement is that `-z` isn't defined (rule 4). The program says nothing of `-z`, and says that
+   `-a` and `-b` aren't in the summary. gprof's page gets five such false reports, for `-B`, `-e`, `-E`,
+   `-f` and `-F`, which its summary has in `-[ABCeEfFJnNOpPqQRStZ]`.
+4. **A full stop inside an example lets its option in.** Below `--color`, write
+   `For example, x .. --no-color`. Nothing should be added (rule 1), but `--no-color` is, with the
+   description "--no-color". It's added after `x src/.` or `x -m "Done. Bye"` too.
+5. **A sentence that ends in `."` or `.)` runs on into the next.** Below `--color`, write
+   `See "COLORS." Use --no-color to turn it off.` The second sentence should add `--no-color`, but
+   nothing is added, with no warning. After `(This is the default.)` it's added, but its description
+   has both sentences, where NOTES.md asks for the one that names it.
+6. **An argument holds another way of typing the option,** against rule 6. For java's label
+   `-XX:FlightRecorderOptions=parameter=value (or)-XX:FlightRecorderOptions:parameter=value`, the
+   argument is `parameter=value`. The program gives all that follows the first `=`.
+7. **A default becomes part of the argument.** gcloud_alpha_container_images_list-tags has the label
+   `--sort-by=[FIELD,...]; default="~timestamp"`. The argument is `FIELD,...`, as it is without the
+   default, and the summary agrees. The program names it `[FIELD,...]; default="~timestamp"`, calls it
+   required, and reports a disagreement. 1,745 arguments in gcloud's pages have `default=` in their names.
+
+**For the owner to decide.** These follow README.md or NOTES.md, but could mislead a student.
+- The open question in NOTES.md is real: "See also --no-color" and "Turn it off, e.g. with --no-color"
+  add nothing. But examples in other words do add it, though rule 1 forbids that: "Contoh penggunaan:
+  x --no-color", "Example usage: …", "mis. x --no-color", "such as --plain, --no-color", and the second
+  paragraph after "Examples:". The list after "Bisa digabung, mis.:" is kept too.
+- Text after an `.RS` and `.RE` prints level with the label, so it isn't taken for the description.
+  gcloud_container_node-pools_create says there to "use --no-enable-autorepair", which isn't added.
+- Sharing can give an argument to a spelling that takes none. systemd-creds's `--with-key=, -H, -T`
+  makes `-H` require one, so `systemd-creds -H --pre` and Tab gives nothing. ld's `--end-group` gets
+  the argument of `--start-group`.
+- Choices right after a colon are lost. jdb's `-verbose[:class|gc|jni]` lacks `class`, and
+  `-Xshare:{auto|on|off}` has none.
+- Tab puts a space after a spelling whose required argument is attached, as in `java -D`. java's
+  `--disable-@files` is read as one of those, so Tab types `--disable-` and a space.
+- A heading such as "OPTIONS AND EXAMPLES" loses all its options, with no warning. "RINGKASAN OPSI" is
+  taken for the usage summary, so it defines nothing.
+- gcloud_run_deploy indents 36 options, such as `--image`, below another option, so they're left out.
+- Conditions on registers count as false, so strace's summary loses the arguments of `-P` and `-p`,
+  and two disagreements are reported that aren't there.
