@@ -93,41 +93,44 @@ These limits are deliberate:
   nothing, and "To turn it off, run x --no-color" adds `--no-color`.
 - A page may be up to 16 MiB, packed or unpacked, so a small gzipped one can take much memory.
 
-**Proved.** The proofs say where the things in the table come from. That nothing on the page is
-missed is only tested. So are the descriptions, decoding the page's bytes, escapes and strings, and
-all that depends on wording or indentation, such as telling a heading of examples or a lead-in.
+**Proved.** The proofs say where the things in the table come from, and not that they were read
+rightly. These are only tested: that nothing on the page is missed, the descriptions, decoding the
+page's bytes, escapes and strings, and all that depends on wording or indentation, such as telling a
+heading of examples, a lead-in or where a description ends.
 - *Mentions.* No spelling in the table comes from the summary, from under a heading of examples or
-  references, from a lead-in's list, or from unfilled text other than a subheading. None but an added
-  `--no-` option comes from another option's description. Leaving out references to other pages, and
-  an option after prose in a label, is only tested. A list that starts with an option's label with
-  text below it goes on through every further one, whatever its style.
-- *Added options.* Each is `--no-NAME` for a `--NAME` in the table, is in no labeled option's
-  spellings, and has no argument or choices. It's in the page's filled text letter for letter, starting
-  on the line that's given. The step that adds them leaves the other options as they are, in their
-  order. Only tested are that it's a whole name, that it's from the right description, its place in
-  the table, that it's added once, and passing over the examples and cross-references in a
-  description's own paragraphs.
+  references, from a lead-in's list, or from unfilled text (such as `.nf` or `.EX`) other than a
+  subheading. Only an added `--no-` option comes from the text that's indented below another option.
+  If a lead-in's list starts with an option and its description, all such entries that follow are left
+  out with it, whatever their style. Leaving out references to other pages, and an option after prose
+  in a label, is only tested.
+- *Added options.* Each is `--no-NAME` for a `--NAME` in the table, isn't in the table already, and
+  has no argument or choices. It's in the page's filled text letter for letter, starting on the line
+  that's given. Adding them leaves the other options as they are, in their order. Only tested are that
+  it's a whole name, that it's from the right description, its place in the table, that it's added
+  once, and passing over the examples and cross-references in a description's own paragraphs.
 - *Warnings.* If a lead-in's list has a label with a spelling that the table lacks, the first such
-  spelling is among the findings, and only lacking spellings from such lists are. Recognizing a label,
-  the order of the warnings, and writing them to standard error are only tested.
-- *Spellings.* Each that isn't added is a name in its label, character for character, or one of the
-  two that `--[no-]color` stands for. It has all its leading hyphens, and isn't cut off in the middle
-  of a word that's in one font. Which spellings are one option, and which are opposites, is only
-  tested.
+  spelling gets a warning, and nothing outside those lists gets this warning. Recognizing a label, the
+  order of the warnings, and writing them to standard error are only tested.
+- *Spellings.* Each that isn't added is in a label, character for character, or is one of the two that
+  `--[no-]color` stands for. It has all its leading hyphens, and isn't cut off before a letter, a digit
+  or a hyphen in the same font, unless it's a symbol such as `-?`. Only tested are that it isn't cut
+  off at another sign, as in `--http1.1`, that it's an option and not a value that starts with a
+  hyphen, which spellings are one option, and which are opposites.
 - *Lines.* Every line in the table is one that the page has. A spelling, a named argument and a
   choice start with a character that was read from the line that's given. Only tested are the rest
   of a choice's text, that it's from the right paragraph, the exact line of an argument with no name,
   and the exact line within a request that's continued over several.
-- *Arguments.* An argument's name has only characters of one label. It has no part of the next
-  plainly written option outside brackets, or of the punctuation before that. Only tested are that
-  the name is complete, whether it's optional, how it's joined, and keeping out words such as "or"
-  and forms such as `-NUM`, `+x`, an option in quotes or a default in brackets.
+- *Arguments.* An argument's name has only characters of one label. It has no part of a next option
+  such as `-a` or `--all` that's outside brackets and follows a space, a comma, a bar, a slash or a
+  semicolon, nor of that punctuation. Only tested are that the spelling really takes that argument, that
+  the name is complete, whether it's optional, how it's joined, and keeping anything else out of it,
+  such as "or", `-NUM`, `+x`, an option in quotes or a default.
 - *Sharing.* Sharing an argument within a label changes no name, and no argument that a spelling
-  shows. If all the label's long spellings need an argument to be supplied, nothing in a row with one
-  of them is left without. Telling a written-out value from a name, and which long spelling's
-  argument is taken, are only tested. Only a short spelling may take an argument from another label,
-  which is the one right above or below, and it names the line there. Which stacks share is only
-  tested.
+  shows. If every long spelling in a label is written with a required argument, and not with a value
+  as in `--style=slash`, the short ones that go with them get an argument too. That doesn't cover
+  `--obj PATH, --exe, -e`, where one long spelling is bare. Only a short spelling may take an argument
+  from another label, which is the one right above or below, and it names the line there. Only tested
+  are telling a value from a name, whose argument is taken, and which labels share.
 - *The summary.* A name such as `-a` or `--all` that was read from the summary is found to be
   undefined if the table lacks it, and never otherwise. Case and hyphens count. The rest is only
   tested: finding and reading the summary, words such as `-name` or `-qV`, comparing arguments, and
