@@ -93,3 +93,57 @@ crashed or was slow, and I found no fault in the script for Bash.
 - gcloud_run_deploy indents 36 options, such as `--image`, below another option, so they're left out.
 - Conditions on registers count as false, so strace's summary loses the arguments of `-P` and `-p`,
   and two disagreements are reported that aren't there.
+
+## 2027-01-09: third independent review
+**Tried.** I read the code, and looked where the second review didn't. Of 18,191 real pages, I compared
+the descriptions and arguments with what groff prints (a sample of gcloud's), and read through the
+choices and disagreements of the others. I tried handwritten roff against groff, Indonesian wording,
+gzip that's cut short or padded, CRLF, and Tab in pipelines, after redirections and in a restricted
+Bash. About 200,000 pages of repeated fragments, of up to 120 KB, gave no crash and took at most a second.
+
+**Bugs,** worst first. None is fixed, nor are the second review's. A ` / ` here parts two source lines.
+
+1. **A `\#` comment line spoils the request below it.** With `\# note / .SH EXAMPLES / .TP / .B \-z /
+   Text.` after some options, `-z` is only an example (rule 1), as groff shows. It's in the table, and
+   it's suggested. With `\# note / .TP / .B \-b / Text.`, `-b` is lost with no warning, as it is after a
+   line that's just `\`. top's page has such a comment above `.ds We top`, so the description of `-b`
+   reads "Starts in Batch mode, … sending output from to other programs", with "top" missing twice.
+2. **A lead-in isn't seen if its paragraph starts with an option.** Write `.PP / \-\-color can be
+   combined with other words. For example: / .RS / .TP / .B \-\-zzz / Text. / .RE`, with `--color` in
+   bold. `--zzz` should be left out with a warning (rules 1 and 8), as it is if the paragraph starts
+   "The --color option". It's in the table. If that paragraph describes `--color`, and is followed by
+   `.IP / x \-\-no\-color`, then `--no-color` is added from the example.
+3. **An `.HP`'s description is read as part of its label.** `.HP / .B \-w / Overrides \-x.` defines only
+   `-w`, with no argument, since `-x` is a cross-reference (rule 1). The table has `-w Overrides,
+   -x Overrides`, both required, and no description. And `.HP / .B \-l / Use the long format, as in
+   ls(1).` loses `-l` with no warning, though its label names no page. Both read rightly below `.TP`.
+4. **A value such as `name`, `size` or `nama` is taken for a placeholder.** Give `.TP` the bold labels
+   `-n, --urut=nama` and `-t, --urut=tanggal`. NOTES.md counts both words as written out, so neither
+   short spelling takes an argument. `-t` is right, but `-n` is shown as requiring `nama`, so
+   `x -n --d` doesn't suggest `--diam`, and `--urut=` offers only `tanggal`. ld.bfd's page has
+   `--sort-section=name` and `--sort-section=alignment`, and only the second is offered. Likewise
+   `--urut=nama|nilai|absen`, with all three in bold, loses `nama`, so `--urut=n` gives just `nilai`.
+5. **A label with an argument and a colon is lost above an `.RS`.** `.PP / \fB\-o\fR \fIFILE\fR: / .RS /
+   Write to FILE. / .RE` is a definition by NOTES.md, and so is `--out=FILE:`. Neither is in the table,
+   and there's no warning. `-a:` is read there, and so is `-o FILE:` below `.TP`.
+6. **A condition on a string's being defined is always false.** NOTES.md answers conditions as for a
+   terminal, but for registers and arithmetic. After `.ds Y 1`, groff prints an option inside
+   `.if d Y \{\`, and not one inside `.if !d Y \{\`. The table lacks the first and has the second.
+7. **The punctuation after `.UE` or `.ME` is dropped.** Below `--color`, write `See / .UR https://example.org
+   / the list / .UE . / Use \-\-no\-color to turn it off.` The second sentence should add `--no-color`, and
+   the description should end with the first. Nothing is added, and the description is "See the list Use
+   --no-color to turn it off."
+
+**For the owner to decide.** These follow README.md or NOTES.md, or neither speaks of them.
+- In a restricted Bash (`bash -r`), which a school may well use, Tab never suggests anything. The script
+  loads, and no message says why.
+- Labels under "REFERENSI", "BACA JUGA", "SAMPLE USAGE" or "RELATED COMMANDS" are in the table, though
+  rule 1 forbids that, since those headings aren't known. So is the `-1` under "EXIT CODE".
+- Choices can be just what isn't allowed: "Invalid values are a, b and c" and "MODE must never be one
+  of a, b" offer those. The Indonesian "dsb." and "dst." become choices, and "0,5 atau 1,5" gives 0, 5 and 1.
+- A page that makes its macro with `.als` or `.rn` loses those options with no warning. One whose macro
+  uses `.shift` gets `-o, -o` for `-o FILE`.
+- Stacking joins strangers: a `-h` with no description, above `--verbose`, becomes a spelling of it. Yet
+  in a `.TQ` stack of `-o`, `--out` and `--output=FILE`, the first two are shown as taking nothing.
+- `--with[out]-x` and `--colo[u]r` are read as `--with` and `--colo`, with required arguments.
+- pod2html's and shasum's pages give no options, since they show theirs only in unfilled text.
