@@ -1,9 +1,7 @@
 # Notes
 
 ## Open questions
-- Should a `--no-NAME` be added if its option's description has it only in an example or a
-  cross-reference, as in "See also --no-cache"? You asked for those in any paragraph, but rule 1
-  forbids these, so they're left out.
+None.
 
 ## Rules that must always hold
 1. An option that's mentioned only in an example or a cross-reference is never in my table.
@@ -79,8 +77,8 @@
   Several after one option are in page order.
 - Its line is the first that names it there, and its description is the sentence that does. A name
   that's joined from several source lines has the one that it starts on.
-- Examples and cross-references are passed over. Those are unfilled text, a paragraph that starts with
-  a `$` prompt, and the list or the paragraph after a lead-in.
+- Examples and cross-references are passed over, so one that's only in those stays out. They're unfilled
+  text, a paragraph that starts with a `$` prompt, and the list or the paragraph after a lead-in.
 - So are the words after "for example", "e.g.", "such as", "see also" and the like, or after a "see"
   that starts a phrase, up to a semicolon or the end of their parentheses or sentence. An example that
   starts in mid-clause also ends at a comma. So is a name such as "--no-tags of git-fetch(1)".
