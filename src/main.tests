@@ -466,6 +466,40 @@ test "an added option is defined for the summary, but is never missing from it" 
   expect_report(page, printed)
 }
 
+test "the line below a comment or a lone backslash is read as usual" with scenarios {
+  page = `
+    .TH X 1
+    \# our name
+    .ds We top
+    .SH OPTIONS
+    .TP
+    .B \-a
+    Start \*(We at once.
+    \# the next one
+    .TP
+    .B \-b
+    Use batch mode.
+    \
+    .TP
+    .B \-c
+    Count.
+    \# only examples below
+    .SH EXAMPLES
+    .TP
+    .B \-z
+    An example.
+    `
+  printed = `
+    LINE  OPTION  ARGUMENT  DESCRIPTION
+       6  -a                Start top at once.
+      10  -b                Use batch mode.
+      14  -c                Count.
+
+    The page has no usage summary to compare with.
+    `
+  expect_report(page, printed)
+}
+
 test "--suggest lists what the last word could become" with scenarios {
   with_tool(() => {
     expect run_command("--suggest 'nilai --' nilai.1")
