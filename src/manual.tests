@@ -457,10 +457,13 @@ fn may_start_on(page: Str, line: Int, text: Str) -> Bool {
     or page.contains(".tr")
 }
 
+fn mixed(picks: [List<u16>]) -> Text {
+  picks.flat_map(group => group.map(pick => fragments[Int(pick) % fragments.size])).join("")
+}
+
 test "any mix of roff is read safely, and its evidence is on the page" (picks: List<List<u16>>) {
-  page = ".SH OPTIONS\n"
-    + each("", ".TP\n-a on|", ".TP\n-a X\none of on, ", ".TP\n--b\n")
-    + picks.flat_map(group => group.map(pick => fragments[Int(pick) % fragments.size])).join("")
+  page =
+    ".SH OPTIONS\n" + each("", ".TP\n-a on|", ".TP\n-a X\none of on, ", ".TP\n--b\n") + mixed(picks)
   inferred = read(page) catch :runaway { return }
   printed = report.text(inferred) + export.text(inferred)
   expect not printed.char_list().any(char => char != '\n' and char.is_unsafe_to_print())
@@ -475,6 +478,51 @@ test "any mix of roff is read safely, and its evidence is on the page" (picks: L
 
   for choice in inferred.options.flat_map(option => option.choices) {
     expect may_start_on(page, choice.line, choice.text)
+  }
+}
+
+// Returns the JSON without its digits, and then the lines that the table and the warnings name.
+fn findings(page: Str) -> (Text, List<Int>) {
+  inferred = read(page) catch e { return (e.message(), []) }
+  var lines = inferred.left_out.map(name => name.line)
+  for option in inferred.options {
+    lines.append(option.spellings.map(spelling => spelling.name.line))
+    lines.append(option.spellings.filter_map(spelling => spelling.argument?.line))
+    lines.append(option.choices.map(choice => choice.line))
+  }
+
+  (export.text(inferred).split_in(digits).list().join(""), lines)
+}
+
+const digits = ascii_set("0123456789")
+
+// Tries the line above each of the page's, and below the last.
+fn expect_only_renumbers(added: Str, page: Str) {
+  (text, numbers) = findings(page)
+  lines = page.lines()
+  for at in 0..=lines.size {
+    changed = (lines[..at] + [added] + lines[at..]).join("\n")
+    expect findings("{changed}\n")
+      == (text, numbers.map(line => if line > at { line + 1 } else { line }))
+  }
+}
+
+test "a comment or a lone backslash on any line of a page changes only line numbers" {
+  (way, decoy) = (each(Way.all), each(Decoy.all))
+  page = ".SH SYNOPSIS\n[-y]\n.SH OPTIONS\n.TP\n{way.source.replace("@", "-a X")}\n"
+    + "X is on or off.\n\nMore.\n{decoy.before}\n-z\n{decoy.after}\n.IP -b\nText.\n more\n"
+  expect_only_renumbers(each(`\# .SH EXAMPLES \`, `\`), page)
+}
+
+test "nor does a comment in any mix of roff" (picks: List<List<u16>>) {
+  expect_only_renumbers(`\# note`, ".SH OPTIONS\n.TP\n-a {mixed(picks.first_items(8))}\n")
+}
+
+test "nor does one inside an escape that's continued" {
+  opening = each("", "(", "[", "'", "+")
+  for code in 33..127 {
+    escape = "\\{Char(u8(code))}{opening}"
+    expect_only_renumbers(`\# note`, ".SH OPTIONS\n.TP\n-a\nAll {escape}\\\n'1' of [them].\n")
   }
 }
 
