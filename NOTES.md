@@ -23,6 +23,7 @@ None.
     that's given.
 12. Adding those changes no other option's spellings, arguments, choices or description, or its order
     among the others.
+13. Adding a `\#` comment line anywhere changes nothing in the findings but line numbers.
 
 ## Other rules
 **Definitions**
@@ -154,6 +155,8 @@ None.
 - A page that's written with BSD's mdoc macros is refused with a message.
 - A page that isn't UTF-8 is read as Latin-1. Control codes and unknown special characters become �.
 - A file that's included by `.so` isn't read, and is named on standard error.
+- The line below a `\#` comment line, or below one that's just `\`, is read as usual, with its own number.
+  After anything else on its line, even a dot, a `\#` joins the next line on, as it does in groff.
 - Conditions are answered as for a terminal, and those on registers or arithmetic count as false.
 - A page is refused if it's over 16 MiB, packed or unpacked, or if its strings and macros expand to
   over 8 MiB or nest over 100 deep, since a file could otherwise fill the memory.

@@ -229,6 +229,7 @@ fn read_name(edit rest: Str) -> Text {
 pub fn read_delimited(edit rest: Str) -> Text {
   claim (old rest).ends_with(rest)
 
+  while rest.strip_prefix("\\\n") is some(next_line) { rest = next_line }
   var text = ""
   delimiter = rest.next_char() else return text
   while rest.next_char() is some(char) and char != delimiter {

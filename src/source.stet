@@ -43,6 +43,9 @@ pub fn lines(page: Str) -> List<Source> {
     }
 
     (text, continues) = without_comment(whole)
+
+    // A `\#` comment or a lone backslash leaves nothing, so the next line may still be a request.
+    if text == `\` and not is_continued { continue }
     if is_continued {
       found[found.size - 1].text.add("\n{text}")
     } else {
