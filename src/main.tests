@@ -500,6 +500,65 @@ test "the line below a comment or a lone backslash is read as usual" with scenar
   expect_report(page, printed)
 }
 
+test "a lead-in may start with an option's name" with scenarios {
+  page = `
+    .TH X 1
+    .SH OPTIONS
+    .TP
+    .B \-a
+    Show all.
+    .PP
+    \fB\-a\fR may be used with others. For example:
+    .TP
+    .B \-z
+    One example.
+    .PP
+    There is one more option.
+    .TP
+    .B \-c
+    Count.
+    .PP
+    \fB\-c\fR bisa digabung. Misalnya:
+    .RS
+    .TP
+    .B \-y
+    Contoh lain.
+    .RE
+    `
+  printed = `
+    LINE  OPTION  ARGUMENT  DESCRIPTION
+       4  -a                Show all.
+      14  -c                Count.
+
+    The page has no usage summary to compare with.
+    `
+  expect_report(page, printed, warning(9, "-z") + warning(20, "-y"))
+}
+
+test "so may one in a description" with scenarios {
+  page = `
+    .TH X 1
+    .SH OPTIONS
+    .TP
+    .B \-\-color
+    \fB\-\-color\fR can be combined. For example:
+    .IP
+    x \-\-no\-color
+    .TP
+    .B \-\-pager
+    \fB\-\-pager\fR is the default. Use \-\-no\-pager to turn it off.
+    `
+  printed = `
+    LINE  OPTION      ARGUMENT  DESCRIPTION
+       4  --color               --color can be combined.
+       9  --pager               --pager is the default.
+      10  --no-pager            Use --no-pager to turn it off.
+
+    The page has no usage summary to compare with.
+    `
+  expect_report(page, printed)
+}
+
 test "--suggest lists what the last word could become" with scenarios {
   with_tool(() => {
     expect run_command("--suggest 'nilai --' nilai.1")
