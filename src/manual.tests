@@ -698,3 +698,51 @@ test "no label is a lead-in, whatever it spells and whatever is around it" {
   found = read(".SH OPTIONS\n{entry.replace("#", written)}")
   expect found.options.map(option => option.description) == ["Text."]
 }
+
+test "a lead-in keeps its list out, whatever word it starts with" {
+  first = each("It", "-a", `\fB--all\fR`, `\fI-a\fR`, "--example", "-1", "-", `-\fIN\fR`, `"-a"`)
+  rest = each(
+    " may be mixed. For example:",
+    " is like these, e.g.",
+    ", misalnya:",
+    " for example",
+    ": see also:",
+  )
+  paragraph = each(".PP\n#", ".PP\n• #", ".TP\n-b\n#").replace("#", first + rest)
+  entry = each(Listed.tagged, :hanging, :inset, :bullet)
+  list = [0, 1].map(at => entry.source.replace("#", "{at}")).join("\n")
+
+  // In a description, a list is level with its lead-in once it's inside an `.RS`.
+  is_inset = paragraph.starts_with(".TP") or each(true, false)
+  page = ".SH OPTIONS\n{paragraph}\n{if is_inset { ".RS\n{list}\n.RE" } else { list }}"
+  expect not names_in(page).any(name => name.starts_with("--o"))
+  expect left_out_of(page) == ["--o0"]
+}
+
+test "a lead-in that's an option's label still defines it, and nothing from its list" {
+  (label, description) = each(
+    (".TP\n--a Mix them in, for example:", "Mix them in, for example:"),
+    (".HP\n--a\nMix them in. Misalnya:", "Mix them in."),
+    (".PP\n• \\fB--a\\fR: Mix. See also:", "Mix."),
+    (".TP\n--a, for example:", "One."),
+    (".PP\n--a, for example:", "One."),
+  )
+  entry = each(".IP #\nOne.", ".TP\n#\nOne.", ".PP\nOne.\n.RS\n.IP #\nMore.\n.RE")
+  list = ["-z", "--no-a"].map(name => entry.replace("#", name)).join("\n")
+  found = read(".SH OPTIONS\n{label}\n.RS\n{list}\n.RE\n.TP\n-b\nNext.")
+  expect found.options.map(option => (option.spellings[0].usage(), option.description))
+    == [("--a", description), ("-b", "Next.")]
+  expect found.left_out.map(name => name.text) == ["-z"]
+}
+
+test "what its description says after the example still counts" {
+  label = each(".TP\n--a Mix them in, for example:", ".HP\n--a\nMix them in. Misalnya:")
+  example = each(".IP\nx --no-a", ".RS\n.IP -z\nZap.\n.IP --no-a\nNone.\n.RE")
+  page = ".SH OPTIONS\n{label}\n{example}\n.IP\nUse --no-a to stop."
+  expect read(page).options[1].description == "Use --no-a to stop."
+}
+
+test "a lead-in isn't stacked with the label after its list" {
+  page = ".SH OPTIONS\n-a, for example:\n.IP word\nText.\n.PP\n--bee\n.RS\nText.\n.RE"
+  expect names_in(page) == ["--bee"]
+}
