@@ -24,6 +24,7 @@ None.
 12. Adding those changes no other option's spellings, arguments, choices or description, or its order
     among the others.
 13. Adding a `\#` comment line anywhere changes nothing in the findings but line numbers.
+14. A lead-in keeps its list out of my table, whatever word it starts with.
 
 ## Other rules
 **Definitions**
@@ -38,6 +39,9 @@ None.
 - Nor does the list after a lead-in such as "For example:", "Misalnya:" or "See also". A lead-in has
   to end with a colon, break off after such words, or be a title. An option's name, such as
   `--example`, isn't wording.
+- A lead-in that's also an option's label still defines it, and the text that hangs below it is still
+  its description. If it has no other prose, as in "--color, for example:", none of that text adds a
+  `--no-` option. A line such as that with only a level list after it defines nothing.
 - A list that's indented below its lead-in ends with the indentation. One that's level with it ends at
   a plain paragraph, at a heading or subheading, or where its style changes. But if it starts with an
   option's label that has text hanging below it or below its stack, it goes on through every further

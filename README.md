@@ -100,6 +100,7 @@ heading of examples, a lead-in or where a description ends.
 - *Mentions.* No spelling in the table comes from the summary, from under a heading of examples or
   references, from a lead-in's list, or from unfilled text (such as `.nf` or `.EX`) other than a
   subheading. Only an added `--no-` option comes from the text that's indented below another option.
+  Where that option's label is itself a lead-in, keeping one out of its list is only tested.
   If a lead-in's list starts with an option and its description, all such entries that follow are left
   out with it, whatever their style. Leaving out references to other pages, and an option after prose
   in a label, is only tested.

@@ -5,8 +5,9 @@ import ./names
 import ./parts { end_of_deeper, hangs_below, has_deeper }
 import ./tags { Spelling, Tag, shows_spelling }
 
-// One or more labels, and the text that they share.
-pub data Definition { tags: List<Tag>, body: List<Block> }
+// One or more labels, and the text that they share. All of that is an example if the label is a
+// lead-in with no prose of its own, such as "-a, for example:".
+pub data Definition { tags: List<Tag>, body: List<Block>, is_example: Bool }
 
 // Returns the spellings of a stack that's just a bare -r and a --recipient that needs an argument,
 // in either order. Those two share as if they were in one label.
@@ -96,8 +97,10 @@ pub fn find(blocks: [Block]) -> List<Definition> {
 
     end = end_of_body(blocks, last)
     if blocks[last].kind != :prose or end > last + 1 {
-      body = remark_block(blocks[last], stack[stack.size - 1]) + blocks[last + 1..end]
-      if not only_names_pages(body) { found.push(Definition { tags: stack, body }) }
+      remark = remark_block(blocks[last], stack[stack.size - 1])
+      is_example = remark.is_empty() and parts.introduces_mentions(blocks[last])
+      body = remark + blocks[last + 1..end]
+      if not only_names_pages(body) { found.push(Definition { tags: stack, body, is_example }) }
     }
 
     at = end
@@ -206,7 +209,8 @@ fn stacked_label(blocks: [Block], at: Size, above: Tag) -> Tag? {
   }
 
   next = try blocks.get(at + 1)
-  if next.level != blocks[at].level
+  if next.position != blocks[at].position + 1
+      or next.level != blocks[at].level
       or next.kind != blocks[at].kind
       or next.kind == :item
       or not above.remark.is_empty() {

@@ -9,8 +9,16 @@ import ./parts { introduces_mentions }
 pub fn own_paragraphs(description: [Block]) -> List<Size> {
   claim every at in result { at < description.size and description[at].kind != :display }
 
+  // Nor is the list after a lead-in that's in the label, whose prose is the first block here.
+  list_end = if description is [first, next, ..] and is_introduced(next, by: first) {
+    parts.end_of_first_list(description)
+  } else {
+    0
+  }
+
   var own = List<Size>(), sample: Size? = none
   for at, block in description {
+    if 0 < at < list_end { continue }
     if sample is some(first) and goes_on(description[first], block) { continue }
     is_sample = has_text_at(block.text, 0, "$ ")
       or (description.get(at - 1) is some(above) and is_introduced(block, by: above))

@@ -123,7 +123,7 @@ pub fn infer(body: [Block], edit budget: Budget) -> List<Option> {
   for definition in defined {
     for option in options_of(definition, proof_only(body), edit budget) {
       found.push(option)
-      descriptions.push(definition.body)
+      descriptions.push(if definition.is_example { definition.body[..0] } else { definition.body })
     }
   }
 

@@ -1,6 +1,6 @@
 // Sets the usage summary apart, and drops the parts of a page that only mention options, so that
 // no later step can take a mention for a definition.
-import ./definitions { is_described }
+import ./definitions { is_described, label_in }
 import ./glyphs { char_at }
 import ./layout { Block, Kind }
 import ./tags
@@ -112,10 +112,15 @@ spec fn introduces(blocks: [Block], titles: [Title], lead_in: Int, at: Int) -> B
   is_lead_in(titles, lead_in) and follows(blocks, lead_in, at)
 }
 
-// It isn't in the summary, under a heading of examples or references, or introduced by a lead-in.
+// A lead-in may be an option's label too. What hangs below it then stays, as its description.
+spec fn drops(blocks: [Block], titles: [Title], lead_in: Int, at: Int) -> Bool {
+  introduces(blocks, titles, lead_in, at)
+    and not (hangs_below(blocks, lead_in, lead_in + 1) and label_in(blocks[lead_in]) is not none)
+}
+
+// It isn't in the summary, under a heading of examples or references, or dropped by a lead-in.
 pub spec fn may_define(blocks: [Block], titles: [Title], at: Int) -> Bool {
-  is_under_body_headings(titles, at)
-    and not any above in 0..at { introduces(blocks, titles, above, at) }
+  is_under_body_headings(titles, at) and not any above in 0..at { drops(blocks, titles, above, at) }
 }
 
 // The body has all the blocks that may define options, and no others.
@@ -145,7 +150,7 @@ fn split_by(blocks: [Block], titles: [Title]) -> Parts {
   var summary = List<Block>(), body = List<Block>(), resume_at = 0
   for at, block in blocks {
     invariant every later in at..blocks.size {
-      (later < resume_at) == any above in 0..at { introduces(blocks, titles, above, later) }
+      (later < resume_at) == any above in 0..at { drops(blocks, titles, above, later) }
     }
 
     invariant every kept in body {
@@ -162,7 +167,9 @@ fn split_by(blocks: [Block], titles: [Title]) -> Parts {
       :mention => {}
     }
 
-    resume_at = max(resume_at, ends[at])
+    if ends[at] > at + 1 and not (has_deeper(blocks, at) and label_in(block) is not none) {
+      resume_at = max(resume_at, ends[at])
+    }
   }
 
   Parts { summary, body, ends }
@@ -224,19 +231,19 @@ const open_endings: List<Text> = [
 
 // Whether this is a lead-in such as "For example:", or a small title such as "See also".
 pub fn introduces_mentions(block: Block) -> Bool {
-  if block.kind == :display or char_at(tags.unquoted(block.label()), 0) == '-' { return false }
+  if block.kind == :display { return false }
 
-  all = sentences(block.text)
+  // Inside its quotes or brackets, a name such as --example would be read as a word.
+  label = tags.unquoted(block.label())
+  text = if char_at(label, 0) == '-' { label } else { block.text[..] }
+  all = sentences(text)
   words = Words(all.last() else return false)
   if words.is_any(example_words) or words.is_any(reference_words) { return true }
-  is_title =
-    block.kind == :tag or block.text.all(glyph => glyph.font != :roman or glyph.char == ' ')
-  if is_title and Words(block.text).starts_with_any(["example", "examples", "contoh"]) {
-    return true
-  }
+  is_title = block.kind == :tag or text.all(glyph => glyph.font != :roman or glyph.char == ' ')
+  if is_title and Words(text).starts_with_any(["example", "examples", "contoh"]) { return true }
 
   // A label of several sentences is the first line of a paragraph, which may break off anywhere.
-  ending = char_at(block.text, block.text.size - 1)
+  ending = char_at(text, text.size - 1)
   breaks_off = words.ends_with_any(["e g"]) or (ending != '.' and words.ends_with_any(open_endings))
   if breaks_off and (block.kind != :tag or all.size == 1) { return true }
   ending == ':'
@@ -278,6 +285,14 @@ fn ends_of_introduced(blocks: [Block], titles: [Title], roles: [Role]) -> List<S
   }
 
   ends
+}
+
+// Returns the end of what the first block introduces, if it's taken for a lead-in.
+pub fn end_of_first_list(blocks: [Block]) -> Size {
+  require blocks.size > 0
+
+  described = definitions.which_described(blocks)
+  ends_in_style(blocks, described, style_after(blocks, described, 0))[0]
 }
 
 spec fn are_ends_in(blocks: [Block], style: Style?, ends: [Size]) -> Bool {
