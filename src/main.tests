@@ -559,6 +559,47 @@ test "so may one in a description" with scenarios {
   expect_report(page, printed)
 }
 
+test "a plain word such as nama is a value, unless it's the option's only argument" with scenarios {
+  page = `
+    .TH X 1
+    .SH PILIHAN
+    .TP
+    \fB\-n\fR, \fB\-\-urut=nama\fR
+    Urut menurut nama.
+    .TP
+    \fB\-t\fR, \fB\-\-urut=tanggal\fR
+    Urut menurut tanggal.
+    .TP
+    \fB\-\-kolom=nama|nilai|absen\fR
+    Pilih kolom.
+    .TP
+    \fB\-g\fR, \fB\-\-guru=nama\fR
+    Pilih guru.
+    .TP
+    \fB\-\-kelas\fR=\fInama\fR|\fBsemua\fR
+    Pilih kelas.
+    `
+  printed = `
+    LINE  OPTION                    ARGUMENT           DESCRIPTION
+       4  -n, --urut=nama           required, line 4   Urut menurut nama.
+                                                       choices: nama (line 4)
+       7  -t, --urut=tanggal        required, line 7   Urut menurut tanggal.
+                                                       choices: tanggal (line 7)
+      10  --kolom=nama|nilai|absen  required, line 10  Pilih kolom.
+                                                       choices: nama, nilai, absen (line 10)
+      13  -g nama, --guru=nama      required, line 13  Pilih guru.
+      16  --kelas=nama|semua        required, line 16  Pilih kelas.
+                                                       choices: semua (line 16)
+
+    The page has no usage summary to compare with.
+    `
+  expect_report(page, printed)
+  with_tool(() => {
+    expect run_command("--suggest 'x -n --urut='", input: page)
+      == CommandResult { stdout: "--urut=nama\n--urut=tanggal\n" }
+  })
+}
+
 test "--suggest lists what the last word could become" with scenarios {
   with_tool(() => {
     expect run_command("--suggest 'nilai --' nilai.1")
