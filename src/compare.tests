@@ -91,3 +91,7 @@ test "an added option is compared like any other, and doesn't stand for its oppo
     "line 4: --a is defined, but isn't in the summary",
   ]
 }
+
+test "in the summary, a word such as file needs no mark to be a placeholder" {
+  expect compared("x [-m auto|file]", [`-m \fBauto\fR|\fIfile\fR`]) == ""
+}

@@ -288,3 +288,29 @@ test "other brackets after an argument are part of it" {
   label = each("no|yes [auto]", "no|yes [Yes]", "no|yes[yes]", "no|yes [no|yes]", "FILE [FILE]")
   expect rows("--a {label}") == "--a {label}"
 }
+
+// Returns each row's spellings and choices, with the word put back as a #.
+fn read_with(word: Str, page: Str) -> List<Text> {
+  options_in(page.replace("#", word)).map(option => {
+    usages = option.spellings.map(spelling => spelling.usage())
+    (usages + option.choices.map(choice => choice.text)).join(" ").replace(word, "#")
+  })
+}
+
+test "a small word that nothing marks reads the same in a label, whatever it means" {
+  word = each(values.placeholders)
+  font = each(`\fR`, `\fB`)
+  argument = each("=#", " #", "[=#]", "=#|b", "=\\fIa{font}|#", "=\{#,b}", "=(a|#)", "='#'|'b'")
+  below = each("", "\n.TP\n-t, --k=other\nText.", "\n.RS\n.IP p\nOne.\n.IP q\nTwo.\n.RE")
+  page = ".TP\n{font}-n, --k{argument}\nText.{below}"
+  expect read_with(word, page) == read_with("tanggal", page)
+}
+
+test "in italics, capitals or angle brackets, a word such as file is still a placeholder" {
+  word = each(`\fIfile\fR`, "FILE", "File")
+  expect options_in(".TP\n--k=auto|{each(word, "<file>")}\nText.")[0].choices.size == 1
+  expect options_in(".TP\n--k=<auto|file>\nText.")[0].choices == []
+  expect options_in(".TP\n--k={word}\nText.\n.RS\n.IP p\nOne.\n.IP q\nTwo.")[0].choices == []
+  expect options_in(".TP\n-n, --k={word}\nText.\n.TP\n--k=other\nText.")[0].spellings[0].argument
+    is not none
+}

@@ -5,7 +5,7 @@ import ./glyphs { Glyph, Quote, char_at, has_text_at, is_alphanumeric, quote }
 pub data Value { quote: Quote, is_marked: Bool, is_italic: Bool, end: Size }
 
 // Words that stand for a value and are seldom one themselves.
-const placeholders: List<Text> = [
+pub const placeholders: List<Text> = [
   "file", "files", "filename", "path", "dir", "directory", "name", "number", "num", "value",
   "string", "command", "size", "uri", "url", "uid", "gid", "berkas", "nama", "angka",
 ]
