@@ -100,6 +100,9 @@ None.
 - An optional argument isn't shared, nor is a value that's written out, as in `-p, --style=slash`.
 - A small word after `=` counts as written out if the page gives that option another argument too,
   unless the same short spelling is shown bare beside different ones, in its label or such a stack.
+- In a label, a word such as `file`, `name` or `nama` is a placeholder only if it has a capital, or is in
+  italics or angle brackets. Otherwise it reads as any other word would, even above a nested list of
+  choices. In the summary it needs no such mark.
 - Where a label shows no argument, a sentence such as "Takes a boolean argument" gives it one, but
   not one such as "Takes a snapshot of each argument".
 - An argument such as `[=WHEN]` ends at its bracket. A colon or a dash starts the description, unless

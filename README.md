@@ -83,6 +83,7 @@ an option that's only mentioned in one may be listed.
 
 These limits are deliberate:
 - `-h,help` and `-a {x, --all}` show arguments, since they look like `-Wl,option` and a list of values.
+- A placeholder that nothing marks, as in a wholly bold `auto|file`, is offered as a choice.
 - Labels count under any heading that isn't known to hold only mentions, so gpg's filter operator
   `-le` is listed.
 - One label is one option, which joins wget's `-4` and `-6`.

@@ -5,8 +5,9 @@ import ./glyphs {
 import ./layout { Block, has_quote }
 import ./values { Value, list_at, value_at }
 
-// Reads an argument that's written as its alternatives, such as {name|descriptor}.
-pub fn in_argument(written: [Glyph]) -> List<Quote> {
+// Reads an argument that's written as its alternatives, such as {name|descriptor}. A summary often
+// leaves its placeholders unmarked.
+pub fn in_argument(written: [Glyph], is_in_summary: Bool = false) -> List<Quote> {
   claim every choice in result { choice.starts_in(written) }
 
   parts = alternatives_in(written)
@@ -20,11 +21,15 @@ pub fn in_argument(written: [Glyph]) -> List<Quote> {
 
   // With nothing to say that it's a set, <data|filename> may just name two kinds of argument.
   is_angled = inside(written, '<', '>') is not none
-  if is_angled and words.any(word => values.is_placeholder(word.quote.text)) { return [] }
+  if is_angled and words.any(word => values.is_placeholder(word.quote.text, has_sign: true)) {
+    return []
+  }
+
   is_switch = words.any(word => word.quote.text is "yes" | "on" | "ya")
   has_placeholders = not is_switch and (has_bold or words.all(word => word.is_italic))
   quotes(words.filter(word => {
-    not values.is_placeholder(word.quote.text) and not (word.is_italic and has_placeholders)
+    not values.is_placeholder(word.quote.text, has_sign: word.is_italic or is_in_summary)
+      and not (word.is_italic and has_placeholders)
   }))
 }
 

@@ -14,7 +14,8 @@ test "an argument may list its own choices" {
 
 test "placeholders and ranges among them aren't choices" {
   expect from_argument(`\fIjobs\fR|\fBauto`) == "auto"
-  expect from_argument(`0-60|force|<n>|file|poke`) == "force poke"
+  expect from_argument(`0-60|force|<n>|\fIfile\fR|poke`) == "force poke"
+  expect from_argument(`0-60|force|<n>|file|poke`) == "force file poke"
   expect from_argument(each(`<data|filename>`, `\fIuser\fR|\fIgroup`, `low,high`, `{file}`)) == ""
 }
 

@@ -250,7 +250,7 @@ fn unlisted_choices(
 ) -> List<Quote> {
   argument = shown.argument else return []
   if definition.rows_with_choices.is_empty() { return [] }
-  choices.in_argument(argument.written).filter(choice => {
+  choices.in_argument(argument.written, is_in_summary: true).filter(choice => {
     rows = listing.get(choice.text) else return true
     not is_listed.get_or_insert_by(choice.text, () => overlap(rows, definition.rows_with_choices))
   })

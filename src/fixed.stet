@@ -81,6 +81,6 @@ fn could_be_value(argument: Argument, has_bare: Bool) -> Bool {
   argument.joint == :equals
     and not argument.is_optional
     and text == text.lower_ascii()
-    and not values.is_placeholder(text)
+    and not values.is_placeholder(text, has_sign: value.is_italic)
     and (has_bare or not value.is_italic)
 }

@@ -227,7 +227,9 @@ fn choices_of(spellings: [Spelling], body: [Block]) -> List<Quote> {
   in_prose = phrases.in_description(body, name)
 
   // What's listed under a FILE or a COMMAND is something else, such as its format or its variables.
-  is_open_ended = values.is_placeholder(name) and name.lower_ascii() is not "name" | "value"
+  is_italic = arguments[arguments.size - 1].written.any(glyph => glyph.font == :italic)
+  is_open_ended =
+    values.is_placeholder(name, has_sign: is_italic) and name.lower_ascii() is not "name" | "value"
   in_list = if is_open_ended { [] } else { choices.in_nested_list(body) }
 
   // A list that has nothing in common with the sentence is a list of something else.

@@ -4,13 +4,18 @@ import ./glyphs { Glyph, Quote, char_at, has_text_at, is_alphanumeric, quote }
 // A value is marked if it's in quotes, bold or italics. `end` is past any aside that follows it.
 pub data Value { quote: Quote, is_marked: Bool, is_italic: Bool, end: Size }
 
-// Words that stand for a value and are seldom one themselves.
+// Words that often stand for a value.
 pub const placeholders: List<Text> = [
   "file", "files", "filename", "path", "dir", "directory", "name", "number", "num", "value",
   "string", "command", "size", "uri", "url", "uid", "gid", "berkas", "nama", "angka",
 ]
 
-pub fn is_placeholder(word: Str) -> Bool { placeholders.has(word.lower_ascii()) }
+// In small letters, any of them may be a value too, as in --sort=name. So it then needs some other
+// sign, such as italics or angle brackets.
+pub fn is_placeholder(word: Str, has_sign: Bool) -> Bool {
+  small = word.lower_ascii()
+  (has_sign or word != small) and placeholders.has(small)
+}
 
 // Returns the value that starts at `start`, if it's a whole word that could be typed as it is.
 pub fn value_at(text: [Glyph], start: Size) -> Value? {
