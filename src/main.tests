@@ -600,6 +600,36 @@ test "a plain word such as nama is a value, unless it's the option's only argume
   })
 }
 
+test "a value may start with a hyphen" with scenarios {
+  page = `
+    .TH X 1
+    .SH OPTIONS
+    .TP
+    .B \-mattr=a1,+a2,\-a3,...
+    Set attributes.
+    .TP
+    \fB\-\-level\fR=1|0|\-1
+    Set the level.
+    .TP
+    \fB\-P\fR \fI\-option\fR
+    Pass it on.
+    .TP
+    \fB\-\-out\fR=\fIFILE\fR,\fB\-o\fR \fIFILE\fR
+    Write there.
+    `
+  printed = `
+    LINE  OPTION                 ARGUMENT           DESCRIPTION
+       4  -mattr=a1,+a2,-a3,...  required, line 4   Set attributes.
+       7  --level=1|0|-1         required, line 7   Set the level.
+                                                    choices: 1, 0, -1 (line 7)
+      10  -P -option             required, line 10  Pass it on.
+      13  --out=FILE, -o FILE    required, line 13  Write there.
+
+    The page has no usage summary to compare with.
+    `
+  expect_report(page, printed)
+}
+
 test "--suggest lists what the last word could become" with scenarios {
   with_tool(() => {
     expect run_command("--suggest 'nilai --' nilai.1")
