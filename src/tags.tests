@@ -228,3 +228,71 @@ test "what follows an argument or is inside it doesn't change how it's typed" {
   expect tag.spellings.size == if after == ", -b" { 2 } else { 1 }
   expect tag.has_colon == (after is not "" | ", -b")
 }
+
+table Item | source: Str | text: Str {
+  word     | "a1"        | "a1"
+  plus     | "+a2"       | "+a2"
+  minus    | "-a3"       | "-a3"
+  number   | "-1"        | "-1"
+  bold     | `\fB-b\fR`  | "-b"
+  italic   | `\fI-c\fR`  | "-c"
+  form     | `-\fIN\fR`  | "-N"
+  angled   | "-<n>"      | "-<n>"
+  fraction | "-.5"       | "-.5"
+  dots     | "..."       | "..."
+}
+
+test "a list of values stays whole once it has a comma or a bar of its own" (
+  items: List<(Bool, Item)>,
+) {
+  start = each("--k=x,y", "-k x|y", "--k=-1|0", "-Wl,x", `-k\fIx\fR,y`)
+  (after, others) = each(("", ""), (", -o", "; -o"), (" |-o", "; -o"), (",--out", "; --out"))
+  var source = copy start, usage = text_of(typeset(start))
+  for (has_bar, item) in items {
+    source.add("{if has_bar { "|" } else { "," }}{item.source}")
+    usage.add("{if has_bar { "|" } else { "," }}{item.text}")
+  }
+
+  expect read("-a, {source}{after}") == "-a; {usage}{others}"
+}
+
+test "a comma or a bar that isn't the argument's own leaves the next spelling alone" {
+  before = each(
+    "--out=FILE",
+    "--level=0",
+    "-Wl",
+    "-a,-b",
+    "-a X,-b Y",
+    "--configure package...|-a",
+    "-h, help",
+    "-h|help",
+    "-a X,",
+    "-a x,y (old)",
+    "-a x,y [--all]",
+    "-a x,y, +a",
+    `-a x,-\fIN\fR`,
+    "-a \{x,y}",
+  )
+  expect read("{before}{each(",", "|")}-o FILE") == "{read(before)}; -o FILE"
+}
+
+test "a word that's wholly in italics is the argument of a bold spelling before it" {
+  (name, usage) = each(
+    (`\fB-P`, "-P"),
+    (`-\fBP`, "-P"),
+    (`\fB-a, --pass`, "-a; --pass"),
+    (`\fB-a\fR [ \fB--pass\fR ]`, "-a; --pass"),
+  )
+  word = each("-option", "--option", "-1", "-a=b", "-a|-b", "-a...")
+  (after, others) =
+    each(("", ""), (`\fR, -o`, "; -o"), (`,\fB--out`, "; --out"), (`\fR|--out`, "; --out"))
+  expect read("{name}{each(` \fI`, `\fI `)}{word}{after}") == "{usage} {word}{others}"
+}
+
+test "in other fonts, or after more than a space, it's another spelling" {
+  label =
+    each(`-P \fI-o`, `\fI-P -o`, `\fB-P -o`, `\fB-P\fR -o`, `\fB-P\fR, \fI-o`, `\fB-P\fR or \fI-o`)
+  expect read(label) == "-P; -o"
+  expect read(`\fB-P\fR \fI-o\fR=X`) == "-P; -o=X"
+  expect read(`\fB-P\fR \fIX -o`) == "-P X; -o"
+}
