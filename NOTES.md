@@ -1,7 +1,8 @@
 # Notes
 
 ## Open questions
-None.
+- Does a comma or bar inside an argument's brackets count as its own, for the rule on values that start
+  with a hyphen? I took it not to, since that list has ended, so `--color={a,b},-c` still defines `-c`.
 
 ## Rules that must always hold
 1. An option that's mentioned only in an example or a cross-reference is never in my table.
@@ -11,7 +12,7 @@ None.
    never adds anything to the table.
 5. No page, however damaged, crashes the command, hangs it or sends control codes to my terminal.
 6. An argument never includes another way of typing the option, or the comma or word that sets one
-   off.
+   off. A value that starts with a hyphen, by the two rules below, isn't such a way.
 7. A short spelling is never shown as taking nothing when all the long ones in its label need an
    argument that I have to supply.
 8. If a lead-in keeps an option's label out of my table, I'm warned.
@@ -64,6 +65,10 @@ None.
 - An argument ends before a set-off word that starts with a plus, a dash or a quoted hyphen, as in
   `-a X, +a X`. What's set off right after a name, as in `-h, help`, isn't an argument. With no space,
   the comma of `-Wl,option` and the `|+N` of `-n N|+N` are part of it.
+- Once an argument has a comma or bar of its own, outside brackets, a one-hyphen word right after a
+  further one is part of it, as in `--level=1|0|-1`. That comma or bar has no space on either side.
+- A word that's wholly in italics, hyphen and all, after a bold spelling and only spaces, is that
+  spelling's argument, as in `-P -option`. Punctuation after it may be in any font.
 - Spellings are one option if they share a label, or if their labels are stacked with no gap, or as
   one short and one long. A negation such as `--no-color` has a row of its own.
 - Of two opposites, a short spelling goes with the long one after it, or else with the last. If a

@@ -83,6 +83,8 @@ an option that's only mentioned in one may be listed.
 
 These limits are deliberate:
 - `-h,help` and `-a {x, --all}` show arguments, since they look like `-Wl,option` and a list of values.
+- `--level=0|-1` and `-Wl,-rpath DIR` give the options `-1` and `-rpath`, since they look like
+  `--out=FILE,-o FILE`. It takes an earlier comma or bar, as in `1|0|-1`, to make such a word a value.
 - A placeholder that nothing marks, as in a wholly bold `auto|file`, is offered as a choice.
 - Labels count under any heading that isn't known to hold only mentions, so gpg's filter operator
   `-le` is listed.
@@ -124,7 +126,8 @@ heading of examples, a lead-in or where a description ends.
   and the exact line within a request that's continued over several.
 - *Arguments.* An argument's name has only characters of one label. It has no part of a next option
   such as `-a` or `--all` that's outside brackets and follows a space, a comma, a bar, a slash or a
-  semicolon, nor of that punctuation. Only tested are that the spelling really takes that argument, that
+  semicolon, nor of that punctuation. That leaves out a word in italics, and a one-hyphen word right
+  after a second comma or bar with no space, as in `1|0|-1`. Only tested are that the spelling really takes that argument, that
   the name is complete, whether it's optional, how it's joined, and keeping anything else out of it,
   such as "or", `-NUM`, `+x`, an option in quotes or a default.
 - *Sharing.* Sharing an argument within a label changes no name, and no argument that a spelling

@@ -33,8 +33,7 @@ pub fn Block.label(self) -> [Glyph] {
   if @kind != :tag or @is_hanging { return @text }
   inner = trimmed(glyphs.inside(@text, '[', ']') else return @text)
   end = names.name_end(inner, 0) else return @text
-  is_bold = inner[..end].all(glyph => glyph.font == :bold or glyph.char is '-' | '[' | ']')
-  if is_bold { inner } else { @text }
+  if names.is_bold(inner[..end]) { inner } else { @text }
 }
 
 spec fn is_bracketed_in(inner: [Glyph], text: [Glyph]) -> Bool {

@@ -153,6 +153,11 @@ pub fn spellings_of(name: [Glyph]) -> List<Quote> {
   [quote(plain), quote(name.filter(glyph => glyph.char is not '[' | ']'))]
 }
 
+// Pages often leave a name's hyphens and brackets plain.
+pub fn is_bold(name: [Glyph]) -> Bool {
+  name.all(glyph => glyph.font == :bold or glyph.char is '-' | '[' | ']')
+}
+
 // Whether this is a single hyphen and a single character.
 pub fn is_short(name: Str) -> Bool { name.char_count() == 2 }
 

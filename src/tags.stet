@@ -36,11 +36,24 @@ pub data Tag {
 
 spec fn is_punctuation(glyph: Glyph) -> Bool { glyph.char is ' ' | ',' | '|' | '/' | ';' }
 
+// Such as the -1 of 1|0|-1, in an argument that starts at `start`.
+spec fn is_further_value(text: [Glyph], start: Int, at: Int) -> Bool {
+  char_at(text, at - 2) != ' '
+    and char_at(text, at - 1) is ',' | '|'
+    and char_at(text, at + 1) != '-'
+    and any own in start..at - 1 { char_at(text, own) is ',' | '|' }
+}
+
+spec fn is_next_option(text: [Glyph], start: Int, at: Int) -> Bool {
+  looks_like_option(text, at)
+    and depth_at(text, start, at) == 0
+    and not is_further_value(text, start, at)
+}
+
 // Whether `at` is in or after the next option from `start` on, or in the punctuation before it.
 spec fn belongs_to_next(text: [Glyph], start: Int, at: Int) -> Bool {
   any next in start..text.size {
-    looks_like_option(text, next)
-      and depth_at(text, start, next) == 0
+    is_next_option(text, start, next)
       and every between in max(at, 0)..next { is_punctuation(text[between]) }
   }
 }
@@ -170,10 +183,17 @@ fn spellings_in(text: [Glyph]) -> (List<Spelling>, Int?)? {
     invariant every spelling in spellings { has_spelling(text, spelling) }
 
     end = name_end(text, start) else panic("a name starts here")
-    next = next_name(text, end)
+    values = values_end(text, end, is_after_bold: names.is_bold(text[start..end]))
+    next = next_name(text, end, values)
     skipped = max(after_brackets - end, 0)
     (argument, prose) =
-      read_after_name(text[end..next else text.size], skipped, is_last: next is none)
+      read_after_name(text[end..next else text.size], skipped, values - end, is_last: next is none)
+
+    prove if argument is some(own) {
+      is_line_of(own.line, own.written, text) and has_argument(text, own.written)
+    } by {
+      if argument is some(own) { read_between(text, start, end, next else text.size, own) }
+    }
 
     // In --[no-]sign=KEY, only the first of the two spellings has the argument.
     for index, name in names.spellings_of(text[start..end]) {
@@ -183,6 +203,13 @@ fn spellings_in(text: [Glyph]) -> (List<Spelling>, Int?)? {
     if prose is some(offset) { return (spellings, end + offset) }
     start = next else return (spellings, none)
   }
+}
+
+proof fn read_between(text: [Glyph], start: Int, end: Int, next: Int, argument: Argument) {
+  require is_whole_name(text, start, end), end <= next <= text.size
+  require every at in end..next { not is_next_option(text, end, at) }
+  require is_read_from(argument, text[end..next])
+  claim is_line_of(argument.line, argument.written, text) and has_argument(text, argument.written)
 }
 
 // In "-f [ --file ] arg", returns where the long name starts and where its brackets end.
@@ -208,13 +235,90 @@ fn after_spaces(text: [Glyph], start: Size) -> Size {
   at
 }
 
-fn next_name(text: [Glyph], start: Int) -> Int? {
+// Any hyphen before `values` is part of a value.
+fn next_name(text: [Glyph], start: Int, values: Int = 0) -> Int? {
+  proved require every at in start..values { not is_next_option(text, start, at) }
   claim if result is some(next) { start <= next < text.size }
-  claim every at in start..(result else text.size) {
-    not (looks_like_option(text, at) and depth_at(text, start, at) == 0)
+  claim every at in start..(result else text.size) { not is_next_option(text, start, at) }
+
+  find_outside_brackets(text, start, at => at >= values and is_later_name(text, at))
+}
+
+// The argument at `start` may have values that look like options, as "=1|0|-1" does. Returns where
+// they end, which is `start` if there are none.
+fn values_end(text: [Glyph], start: Size, is_after_bold: Bool) -> Int {
+  claim every at in start..result { not is_next_option(text, start, at) }
+
+  from = if is_after_bold { italic_value_end(text, start) else start } else { start }
+  first = argument_end(text, start, from, is_in_list: false)
+  if first > start and goes_on_list(text, first) and is_list(text[start..first - 1]) {
+    prove any own in start..first - 1 { char_at(text, own) is ',' | '|' }
+    return argument_end(text, start, first, is_in_list: true)
   }
 
-  find_outside_brackets(text, start, at => is_later_name(text, at))
+  from
+}
+
+// Looks from `from` on for whatever comes after the argument at `start`.
+fn argument_end(text: [Glyph], start: Size, from: Int, is_in_list: Bool) -> Int {
+  claim every at in from..result {
+    if at >= start and looks_like_option(text, at) and depth_at(text, start, at) == 0 {
+      is_in_list and goes_on_list(text, at)
+    }
+  }
+
+  find_outside_brackets(text, start, at => {
+    at >= from and is_past_argument(text, at) and not (is_in_list and goes_on_list(text, at))
+  }) else text.size
+}
+
+// As in "-P -option", where only spaces come before a word that's all in italics. The name may have
+// been in brackets, as in "-P [ --pass ] -option".
+fn italic_value_end(text: [Glyph], start: Size) -> Int? {
+  claim if result is some(end) {
+    every at in start..end { not looks_like_option(text, at) }
+  }
+
+  hyphen = start + try text[start..].find_where(glyph => glyph.char is not ' ' | ']')
+  if not has_text_at(text, hyphen - 1, " -") { return none }
+  rest = text[hyphen..]
+  size = rest.find_where(glyph => glyph.font != :italic or glyph.char == ' ') else rest.size
+  end = hyphen + size_without_punctuation(rest[..size])
+  is_whole =
+    char_at(text, end) is ' ' | ',' | '|' | '/' | ';' | '…' or has_text_at(text, end, "...")
+  if is_whole { end } else { none }
+}
+
+// Whether another way of typing the option, or an aside, starts here.
+fn is_past_argument(text: [Glyph], at: Size) -> Bool {
+  claim if looks_like_option(text, at) { result }
+
+  follows_gap(text, at)
+    and (is_later_name(text, at)
+      or is_set_off_form(text, at)
+      or is_other_way(text, at)
+      or is_bracketed_option(text, at)
+      or (text[at].char is '(' | '[' and is_aside(text[at..brackets_end(text, at)])))
+}
+
+// Whether a one-hyphen word starts here, after a comma or a bar with no space on either side.
+fn goes_on_list(text: [Glyph], at: Int) -> Bool {
+  char_at(text, at - 2) != ' '
+    and char_at(text, at - 1) is ',' | '|'
+    and char_at(text, at) == '-'
+    and char_at(text, at + 1) != '-'
+}
+
+// Whether the text after a name is an argument with a comma or a bar of its own. One that's in
+// brackets doesn't count, since that list has ended.
+fn is_list(text: [Glyph]) -> Bool {
+  claim if result {
+    any glyph in text { glyph.char is ',' | '|' }
+  }
+
+  inner = text[..size_without_punctuation(text)]
+  not starts_with_separator(text[joint_size(text)..])
+    and find_outside_brackets(inner, 0, at => inner[at].char is ',' | '|') is not none
 }
 
 // The argument is in the text, and isn't in the punctuation at its end.
@@ -227,17 +331,17 @@ spec fn is_read_from(argument: Argument, text: [Glyph]) -> Bool {
 }
 
 // Reads what's between one name and the next, from `start` on. Returns its argument, and where any
-// prose starts.
-fn read_after_name(text: [Glyph], start: Size, is_last: Bool) -> (Argument?, Int?) {
+// prose starts. Any hyphen before `values` is part of a value.
+fn read_after_name(text: [Glyph], start: Size, values: Int, is_last: Bool) -> (Argument?, Int?) {
   claim if result.0 is some(argument) { is_read_from(argument, text) }
 
-  positions = outside_mentions(text, start)
+  positions = outside_mentions(text, start, values)
   kept = positions.map(at => text[at])
   rest = if is_last { kept[..] } else { without_separator(kept) }
   size = argument_size(rest)
   prose = trimmed(rest[size..])
   (
-    parse_argument(before_other_ways(rest[..size])),
+    parse_argument(before_other_ways(rest[..size], values - start)),
     if prose.is_empty() or is_aside(prose) { none } else { positions[size] },
   )
 }
@@ -274,13 +378,13 @@ fn ends_label(text: [Glyph], at: Int) -> Bool {
 
 // Returns the positions that are left without each form such as -NUM and each option in brackets,
 // and without its separator.
-fn outside_mentions(text: [Glyph], from: Size = 0) -> List<Int> {
+fn outside_mentions(text: [Glyph], from: Size = 0, values: Int = 0) -> List<Int> {
   require from <= text.size
   claim rises_below(result, text.size)
 
   var positions = List<Int>(), start: Int = from
   while find_outside_brackets(text, start, at => {
-    is_set_off_form(text, at) or is_bracketed_option(text, at)
+    at >= values and (is_set_off_form(text, at) or is_bracketed_option(text, at))
   }) is some(mention) {
     invariant 0 <= start <= text.size and rises_below(positions, start)
 
@@ -406,17 +510,21 @@ fn size_without_punctuation(text: [Glyph]) -> Int {
 
 // A label may also list ways of typing the option that aren't spellings, as "-a X, +a X" and
 // "-h, help" do. Returns the text before them.
-fn before_other_ways(text: [Glyph]) -> [Glyph] {
+fn before_other_ways(text: [Glyph], values: Int) -> [Glyph] {
   claim result.is_prefix_of(text)
 
-  joint = if char_at(text, 0) == '=' { 1 } else { 0 }
+  joint = joint_size(text)
   if starts_with_separator(text[joint..]) { return text[..joint] }
-  if find_outside_brackets(text, 0, at => is_other_way(text, at)) is some(other) {
+  if find_outside_brackets(text, 0, at => at >= values and is_other_way(text, at)) is some(other) {
     return without_separator(text[..other])
   }
 
   // The other way may be in the next label.
   text[..last_word(text, or_words) else text.size]
+}
+
+fn joint_size(text: [Glyph]) -> Size {
+  if char_at(text, 0) == '=' { 1 } else { 0 }
 }
 
 // Without a space after it, the comma of "-Wl,option" or the slash of "-perm /mode" is typed.
