@@ -95,3 +95,15 @@ test "an added option is compared like any other, and doesn't stand for its oppo
 test "in the summary, a word such as file needs no mark to be a placeholder" {
   expect compared("x [-m auto|file]", [`-m \fBauto\fR|\fIfile\fR`]) == ""
 }
+
+test "a value that starts with a hyphen isn't an option in the summary either" {
+  label = each("--level=1|0|-1", "-m a1,+a2,-a3,-a4,...", `\fB-P\fR \fI-option\fR`, `\fB-P\fI -x`)
+  expect compared(each("x [#] [-b]", "x # -b").replace("#", label), [label, "-b"]) == ""
+}
+
+test "but it is if the definition lacks it, or it's shown apart from its option" {
+  usage = each("[--level=1|0|-2]", "[--level=1] [-2]", "[--level=1|-b|-2]")
+  label = if usage == "[--level=1|0|-2]" { "--level=1|0|-1" } else { "--level=1|0|-2" }
+  expect compared("x [OPTIONS] {usage}", [label, "-b"])
+    == "line 2: -2 is in the summary, but isn't defined"
+}
