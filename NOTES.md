@@ -127,6 +127,8 @@
   stands for the rest.
 - Arguments are compared only where brackets or a joint make the summary clear. It may show less than
   the definition allows, but not more. `-V[ersion]` shows none if the page defines `-Version`.
+- A word such as `-1` isn't an option there if the table has it in the argument of the option before it,
+  with no square bracket between them, as in `[--level=1|0|-1]`.
 - `-abc` is three options if the page doesn't define it whole, and defines at least half its letters.
   But it's `-a` with its argument if `-a` needs one and another letter isn't defined, as in `-Idir`.
 

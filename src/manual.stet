@@ -49,7 +49,7 @@ spec fn names_lines_up_to(option: Option, last: Int) -> Bool {
 spec fn is_compared_with(manual: Manual, shown: [Block]) -> Bool {
   shown.is_empty()
     or (manual.disagreements is some(found)
-      and compare.tells_of_undefined(found, summary.read(shown), manual.options))
+      and compare.tells_of_undefined(found, summary.read(shown, manual.options), manual.options))
 }
 
 spec fn warns_of_lists(
@@ -123,7 +123,7 @@ fn infer(page: Page) -> Manual {
   disagreements = if split.summary.is_empty() {
     none
   } else {
-    compare.disagreements(summary.read(split.summary), defined, edit budget)
+    compare.disagreements(summary.read(split.summary, defined), defined, edit budget)
   }
 
   left_out = omissions.find(page.blocks, split.ends, defined)

@@ -1,9 +1,10 @@
 // Reads which options a page's usage summary shows, and with what arguments.
 import ./glyphs {
-  Glyph, Quote, char_at, depth_after, find_outside_brackets, is_alphanumeric, trimmed,
+  Glyph, Quote, char_at, depth_after, find_outside_brackets, is_alphanumeric, text_of, trimmed,
 }
 import ./layout { Block }
 import ./names { name_end }
+import ./options { Option }
 import ./tags { Argument }
 import ./wording { Words }
 
@@ -15,16 +16,26 @@ pub data Mention { name: Quote, shown: Shown }
 // `has_catch_all` says that a word such as [OPTIONS] stands for the options that aren't shown.
 pub data Summary { mentions: List<Mention>, has_catch_all: Bool }
 
-pub fn read(blocks: [Block]) -> Summary {
+// Only the table can tell the value in [--level=1|0|-1] from the option in [-m a|b|-c].
+pub fn read(blocks: [Block], table: [Option] = []) -> Summary {
   var text = List<Glyph>()
   for block in blocks {
     if text.last() is some(last) { text.push(Glyph { ..last, char: ' ' }) }
     text.extend(block.text)
   }
 
+  by_name = hyphenated_values(table)
   var mentions = List<Mention>(), others = List<Glyph>(), at = 0, depth = 0
+  var values: read Set<Text>? = none  // Those of the last option, as far as the next bracket.
   while at < text.size {
     if option_end(text, at) is some(end) {
+      word = text_of(text[at..end])
+      if values is some(own) and own.has(word) {
+        at = end
+        continue
+      }
+
+      values = by_name.get(word)
       (shown, after) = read_shown(text, end, is_bracketed: depth > 0)
       for index, name in names.spellings_of(text[at..end]) {
         mentions.push(Mention { name, shown: if index == 0 { shown } else { :unclear } })
@@ -35,6 +46,7 @@ pub fn read(blocks: [Block]) -> Summary {
       continue
     }
 
+    if text[at].char is '[' | ']' { values = none }
     others.push(if text[at].char is '(' | ')' { Glyph { ..text[at], char: ' ' } } else { text[at] })
     depth = depth_after(depth, text[at].char)
     at += 1
@@ -45,6 +57,27 @@ pub fn read(blocks: [Block]) -> Summary {
     mentions: named,
     has_catch_all: named.size < mentions.size or Words(others).has_any(catch_alls),
   }
+}
+
+// Returns the words in each spelling's arguments that could be taken for options.
+fn hyphenated_values(table: [Option]) -> Map<Text, Set<Text>> {
+  var by_name = Map<Text, Set<Text>>()
+  for option in table {
+    for spelling in option.spellings {
+      argument = spelling.argument else continue
+      var words = List<Text>()
+      for at in 0..argument.written.size {
+        end = option_end(argument.written, at) else continue
+        words.push(text_of(argument.written[at..end]))
+      }
+
+      if not words.is_empty() {
+        by_name.get_or_insert(spelling.name.text, Set()).extend(words)
+      }
+    }
+  }
+
+  by_name
 }
 
 const catch_alls: List<Text> = [
