@@ -630,6 +630,33 @@ test "a value may start with a hyphen" with scenarios {
   expect_report(page, printed)
 }
 
+test "a label reads as if its default weren't written" with scenarios {
+  page = `
+    .TH X 1
+    .SH SYNOPSIS
+    \fBx\fR [\fB\-\-sort\-by\fR=[\fIFIELD\fR,...]] [\fB\-\-duration\fR=\fITIME\fR] [\fB\-\-zone\fR=\fIZONE\fR]
+    .SH FLAGS
+    .TP
+    \fB\-\-sort\-by\fR=[\fIFIELD\fR,...]; default="~timestamp"
+    Sort by these.
+    .TP
+    \fB\-\-duration\fR=\fITIME\fR, \fB\-d\fR \fITIME\fR; default=3600
+    Wait this long.
+    .TP
+    \fB\-\-zone\fR=\fIZONE\fR; default="\-"
+    Use this zone.
+    `
+  printed = `
+    LINE  OPTION                    ARGUMENT           DESCRIPTION
+       6  --sort-by[=FIELD,...]     optional, line 6   Sort by these.
+       9  --duration=TIME, -d TIME  required, line 9   Wait this long.
+      12  --zone=ZONE               required, line 12  Use this zone.
+
+    No disagreements with the usage summary.
+    `
+  expect_report(page, printed)
+}
+
 test "--suggest lists what the last word could become" with scenarios {
   with_tool(() => {
     expect run_command("--suggest 'nilai --' nilai.1")
