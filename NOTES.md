@@ -26,6 +26,7 @@
     among the others.
 13. Adding a `\#` comment line anywhere changes nothing in the findings but line numbers.
 14. A lead-in keeps its list out of my table, whatever word it starts with.
+15. Writing a default such as `; default=1` at the end of a label changes nothing in the findings.
 
 ## Other rules
 **Definitions**
@@ -60,6 +61,10 @@
   `-perm -mode`, or inside an argument's brackets, it's the argument.
 - Where a label starts with a one-letter spelling, and square brackets after a space hold only one
   two-hyphen name, as in `-f [ --file ] arg`, it reads as `-f, --file arg` does.
+- A label reads as if `; default=`, outside any brackets but a pair around the whole label, and the rest
+  of the label weren't written. A bullet's label ends at its colon, and an `.HP`'s default at the end of
+  its source line. One in a description or in the summary stays, and so does one in a paragraph whose
+  later sentence is a lead-in.
 - A label reads as if other square or round brackets that start with an option weren't there. They're
   the argument if that's a number or in italics, or if they're joined to it, as in `cpu[-feature]`.
 - An argument ends before a set-off word that starts with a plus, a dash or a quoted hyphen, as in

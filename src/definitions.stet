@@ -201,7 +201,7 @@ fn reads_as_sentence(text: [Glyph], tag: Tag) -> Bool {
 
 // Returns the label that's right below the one at `at`, if the two share a description. An option
 // with no description of its own looks much the same, so there has to be a sign that they do.
-fn stacked_label(blocks: [Block], at: Size, above: Tag) -> Tag? {
+pub fn stacked_label(blocks: [Block], at: Size, above: Tag) -> Tag? {
   claim if result is some(tag) {
     at + 1 < blocks.size
       and blocks[at + 1].level == blocks[at].level

@@ -1,4 +1,5 @@
 // Lays a page out as a flat list of blocks, each with how deeply it's indented.
+import ./defaults
 import ./glyphs { Font, Glyph, Quote, text_of, trimmed }
 import ./names
 import ./parts
@@ -162,6 +163,7 @@ fn arrange(take pieces: List<Piece>) -> Page {
   }
 
   layout.end_section()
+  defaults.drop(edit layout.page.blocks)
   take layout.page
 }
 
@@ -257,13 +259,13 @@ fn Layout.end_section(edit self) {
 
   var slips = Map<Int, Int>(), excess = 0
   for inset in @insets {
-    first = @page.blocks.get(inset.first_block) else continue
+    first = @read_as(inset.first_block) else continue
     if inset.is_indented and first.kind == :tag and glyphs.char_at(first.label(), 0) == '-' {
       slips.increment(inset.first_block)
     }
   }
 
-  slips.retain((at, _) => not (@page.blocks.get(at - 1) is some(above) and announces_list(above)))
+  slips.retain((at, _) => not (@read_as(at - 1) is some(above) and announces_list(above)))
   for at in (slips.keys().min() else @page.blocks.size)..@page.blocks.size {
     excess += slips.get(at) else 0
     @page.blocks[at].level -= excess
@@ -271,6 +273,12 @@ fn Layout.end_section(edit self) {
 
   @insets = []
   @margin = 0
+}
+
+// Returns a block as it will be once its default is dropped.
+fn Layout.read_as(self, at: Int) -> Block? {
+  block = try @page.blocks.get(at)
+  defaults.without_default(@page.blocks, at) else block
 }
 
 fn announces_list(block: Block) -> Bool {

@@ -819,5 +819,6 @@ test "one in an argument's brackets, in a description or in the summary stays" {
 }
 
 test "a sentence with a default in it is still a lead-in" {
-  expect names_in(".SH OPTIONS\n-a N; default=1. For example:\n.TP\n-z\nZap.") == []
+  page = ".SH OPTIONS\n-a N; default=1. For example:\n{each("", ".RS\n")}.TP\n-z\nZap."
+  expect (names_in(page), left_out_of(page)) == ([], ["-z"])
 }

@@ -175,7 +175,7 @@ fn split_by(blocks: [Block], titles: [Title]) -> Parts {
   Parts { summary, body, ends }
 }
 
-fn roles_under(titles: [Title]) -> List<Role> {
+pub fn roles_under(titles: [Title]) -> List<Role> {
   claim result.size == titles.size
   claim every at in 0..titles.size { (result[at] == :body) == is_under_body_headings(titles, at) }
 

@@ -141,9 +141,7 @@ pub fn parse(label: [Glyph]) -> Tag? {
 
   whole = unquoted(label)
   if char_at(whole, 0) != '-' { return none }
-  in_quotes = quoted_positions(whole)
-  size = find_outside_brackets(whole, 0, at => not in_quotes[at] and ends_label(whole, at))
-    else whole.size
+  size = options_size(whole)
   (spellings, prose) = try spellings_in(whole[..size])
   spec start = if whole.size == label.size { 0 } else { 1 }
   prove are_options(label, start, start + size) and whole[..size] == label[start..start + size]
@@ -158,6 +156,12 @@ pub fn parse(label: [Glyph]) -> Tag? {
   written = text_of(whole[..prose else size])
   has_bracketed_no = written.contains("[no-]") or written.contains("[no]")
   Tag { spellings, remark, has_colon: prose is none and size < whole.size, has_bracketed_no }
+}
+
+// Returns how much of the text comes before any colon or dash that sets off its description.
+pub fn options_size(text: [Glyph]) -> Int {
+  in_quotes = quoted_positions(text)
+  find_outside_brackets(text, 0, at => not in_quotes[at] and ends_label(text, at)) else text.size
 }
 
 proof fn shown_by_options(label: [Glyph], start: Int, end: Int, spelling: Spelling) {
@@ -450,7 +454,7 @@ fn form_end(text: [Glyph], start: Int) -> Int {
 }
 
 // Skips a first word that has a hyphen and no name, as in "-NUM or --lines=NUM" and "-, --stdin".
-fn first_name(text: [Glyph]) -> Size? {
+pub fn first_name(text: [Glyph]) -> Size? {
   if name_end(text, 0) is not none { return 0 }
   if next_name(text, 0) is some(next) {
     lead = outside_mentions(text[..next]).map(at => text[at])
