@@ -114,6 +114,27 @@ for text in [
 ]:
     run(NEGATED + text)
 
+# Comments, lead-ins that start with an option, values that start with a hyphen, and defaults.
+assert f"{N + 3}  -a" in run(OPTIONS + "\\# note\n" * N + ".TP\n-a\nx")
+assert run(OPTIONS + numbered(".PP\n-a is on. For example:\n.IP --o#\nx\n")).count("was left out") == N
+assert "--no-a  " not in run(OPTIONS + ".TP\n--a Do it, for example:\n.RS\n" + ".IP --no-a\nx\n" * N)
+assert "default" not in run(OPTIONS + numbered(".TP\n--o#=X; default=1\nx\n"))
+values = numbered(",-v#")
+assert "No disagreements" in run(SYNOPSIS + f"[--a=x,y{values}]\n" + OPTIONS + f".TP\n--a=x,y{values}")
+for page in [
+    OPTIONS + ".B a\\\n" + "\\# note\n" * N + "b",
+    OPTIONS + "\\h" + "\\\n" * N,
+    OPTIONS + ".RS\n.IP \"-a, for example:\"\n" * N,
+    OPTIONS + ".TP\n" + "-a x,y,-b, " * N,
+    OPTIONS + ".TP\n-a x" + ",-\\fIN\\fR" * N,
+    OPTIONS + ".TP\n-a x,y" + ",(b)" * N + ",-c",
+    OPTIONS + ".TP\n" + "\\fB-a \\fI-b " * N,
+    OPTIONS + ".TP\n-a [" + "; default=" * N,
+    OPTIONS + "-a; default=1\n.br\n" * N,
+    OPTIONS + ".RS\n.IP \"-a; default=1\"\n" * N,
+]:
+    run(page)
+
 warnings = run(OPTIONS + numbered(".PP\nFor example:\n.IP --o#\nx\n"))
 assert warnings.count("was left out") == N
 
@@ -160,6 +181,7 @@ every_style = "".join(f".PP\nFor example:\n.PP\n{entry}\n" for entry in entries)
 run(filled(OPTIONS + every_style + ".nf\n", "a\n"), max_mib=2500)
 run(filled(OPTIONS + ".TP\n", "-a,", "--b=X"), exit_code=1, max_mib=2500, flags=["--json"])
 run(filled(OPTIONS + ".TP\n-a {", "a|", "b}"), exit_code=1, max_mib=2500)
+run(filled(SYNOPSIS + "-a\n" + OPTIONS + ".TP\n-a x,y", ",-b", "; default=1"), max_mib=2500)
 
 
 # Returns the suggestions. A line may be 128 KiB, which is all that the system passes as one argument.
