@@ -259,13 +259,16 @@ fn Layout.end_section(edit self) {
 
   var slips = Map<Int, Int>(), excess = 0
   for inset in @insets {
-    first = @read_as(inset.first_block) else continue
-    if inset.is_indented and first.kind == :tag and glyphs.char_at(first.label(), 0) == '-' {
-      slips.increment(inset.first_block)
-    }
+    if inset.is_indented { slips.increment(inset.first_block) }
   }
 
-  slips.retain((at, _) => not (@read_as(at - 1) is some(above) and announces_list(above)))
+  slips.retain((at, _) => {
+    first = @read_as(at) else return false
+    first.kind == :tag
+      and glyphs.char_at(first.label(), 0) == '-'
+      and not (@read_as(at - 1) is some(above) and announces_list(above))
+  })
+
   for at in (slips.keys().min() else @page.blocks.size)..@page.blocks.size {
     excess += slips.get(at) else 0
     @page.blocks[at].level -= excess

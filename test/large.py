@@ -132,6 +132,7 @@ for page in [
     OPTIONS + ".TP\n-a [" + "; default=" * N,
     OPTIONS + "-a; default=1\n.br\n" * N,
     OPTIONS + ".RS\n.IP \"-a; default=1\"\n" * N,
+    OPTIONS + ".RS\n" * N + ".IP --" + "n" * N * 20,
 ]:
     run(page)
 
