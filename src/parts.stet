@@ -3,6 +3,7 @@
 import ./definitions { is_described, label_in }
 import ./glyphs { char_at }
 import ./layout { Block, Kind }
+import ./names
 import ./tags
 import ./wording { Words, example_words, sentences }
 
@@ -240,7 +241,11 @@ pub fn introduces_mentions(block: Block) -> Bool {
   words = Words(all.last() else return false)
   if words.is_any(example_words) or words.is_any(reference_words) { return true }
   is_title = block.kind == :tag or text.all(glyph => glyph.font != :roman or glyph.char == ' ')
-  if is_title and Words(text).starts_with_any(["example", "examples", "contoh"]) { return true }
+  if is_title
+      and names.name_end(text, 0) is none
+      and Words(text).starts_with_any(["example", "examples", "contoh"]) {
+    return true
+  }
 
   // A label of several sentences is the first line of a paragraph, which may break off anywhere.
   ending = char_at(text, text.size - 1)

@@ -59,11 +59,13 @@ pub fn Words.has_any(self, phrases: [Text]) -> Bool {
 }
 
 pub fn Words.starts_with_any(self, phrases: [Text]) -> Bool {
-  phrases.any(phrase => @spaced.starts_with(" {phrase} "))
+  phrases.any(phrase => @spaced[1..].strip_prefix(phrase) is some(rest) and rest.starts_with(" "))
 }
 
 pub fn Words.ends_with_any(self, phrases: [Text]) -> Bool {
-  phrases.any(phrase => @spaced.ends_with(" {phrase} "))
+  phrases.any(
+    phrase => @spaced.trim_end().strip_suffix(phrase) is some(rest) and rest.ends_with(" ")
+  )
 }
 
 pub fn Words.is_any(self, phrases: [Text]) -> Bool { phrases.has(@spaced.trim()) }
