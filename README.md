@@ -85,6 +85,7 @@ These limits are deliberate:
 - `-h,help` and `-a {x, --all}` show arguments, since they look like `-Wl,option` and a list of values.
 - `--level=0|-1` and `-Wl,-rpath DIR` give the options `-1` and `-rpath`, since they look like
   `--out=FILE,-o FILE`. It takes an earlier comma or bar, as in `1|0|-1`, to make such a word a value.
+  After one, even the `-r` of `--range=A,B,-r A,B` is a value.
 - A placeholder that nothing marks, as in a wholly bold `auto|file`, is offered as a choice.
 - Labels count under any heading that isn't known to hold only mentions, so gpg's filter operator
   `-le` is listed.
@@ -98,12 +99,12 @@ These limits are deliberate:
 
 **Proved.** The proofs say where the things in the table come from, and not that they were read
 rightly. These are only tested: that nothing on the page is missed, the descriptions, decoding the
-page's bytes, escapes and strings, and all that depends on wording or indentation, such as telling a
-heading of examples, a lead-in or where a description ends.
+page's bytes, comments, escapes and strings, taking `; default=` out of a label, and all that depends on
+wording or indentation, such as telling a heading of examples, a lead-in or where a description ends.
 - *Mentions.* No spelling in the table comes from the summary, from under a heading of examples or
   references, from a lead-in's list, or from unfilled text (such as `.nf` or `.EX`) other than a
   subheading. Only an added `--no-` option comes from the text that's indented below another option.
-  Where that option's label is itself a lead-in, keeping one out of its list is only tested.
+  Where that option's label is itself a lead-in, adding none from its list is only tested.
   If a lead-in's list starts with an option and its description, all such entries that follow are left
   out with it, whatever their style. Leaving out references to other pages, and an option after prose
   in a label, is only tested.
@@ -126,10 +127,11 @@ heading of examples, a lead-in or where a description ends.
   and the exact line within a request that's continued over several.
 - *Arguments.* An argument's name has only characters of one label. It has no part of a next option
   such as `-a` or `--all` that's outside brackets and follows a space, a comma, a bar, a slash or a
-  semicolon, nor of that punctuation. That leaves out a word in italics, and a one-hyphen word right
-  after a second comma or bar with no space, as in `1|0|-1`. Only tested are that the spelling really takes that argument, that
-  the name is complete, whether it's optional, how it's joined, and keeping anything else out of it,
-  such as "or", `-NUM`, `+x`, an option in quotes or a default.
+  semicolon, nor of that punctuation. That doesn't cover a word in italics, or a one-hyphen word right
+  after a further comma or bar with no space, as in `1|0|-1`. Only tested are which of those are values,
+  that the spelling really takes that argument, that the name is complete, whether it's optional, how
+  it's joined, and keeping anything else out of it, such as "or", `-NUM`, `+x`, an option in quotes or a
+  default.
 - *Sharing.* Sharing an argument within a label changes no name, and no argument that a spelling
   shows. If every long spelling in a label is written with a required argument, and not with a value
   as in `--style=slash`, the short ones that go with them get an argument too. That doesn't cover
@@ -156,10 +158,11 @@ heading of examples, a lead-in or where a description ends.
 **Tested:** all the rest. Made-up programs, with up to four spellings in a label and arguments in their
 summaries, are written out as pages in five styles, with decoy examples and references, and with
 `--no-` options in their descriptions. They have to read back exactly from the printed table and JSON.
-Lines are tested under thirteen ways of breaking them. Damaged, huge and hostile pages have to be
-handled without a crash, a hang or a control code in the output. Suggestions are compared with a slow
-model on made-up tables. A real Bash on a terminal sources the script, and has Tab pressed on symbols,
-hostile values and hostile paths, in each kind of quotes.
+Lines are tested under thirteen ways of breaking them. A `\#` comment is tried above every line of
+made-up pages, and a default after each style of label, and neither may change what's found. Damaged,
+huge and hostile pages have to be handled without a crash, a hang or a control code in the output.
+Suggestions are compared with a slow model on made-up tables. A real Bash on a terminal sources the
+script, and has Tab pressed on symbols, hostile values and hostile paths, in each kind of quotes.
 
 Time and memory are tested and not proved. Memory grows with the page's unpacked size, and the worst
 page that we've found takes about 2.2 GB at the limit of 16 MiB.

@@ -147,3 +147,7 @@ Bash. About 200,000 pages of repeated fragments, of up to 120 KB, gave no crash 
   in a `.TQ` stack of `-o`, `--out` and `--output=FILE`, the first two are shown as taking nothing.
 - `--with[out]-x` and `--colo[u]r` are read as `--with` and `--colo`, with required arguments.
 - pod2html's and shasum's pages give no options, since they show theirs only in unfilled text.
+
+**Since then,** this review's bugs 1, 2 and 4 are fixed, and so are the second review's 1 and 7, but for
+the limits that README.md gives. The owner has settled that a `--no-` option that's only mentioned stays
+out. The other bugs and gaps stand.
