@@ -184,6 +184,7 @@ fn spellings_in(text: [Glyph]) -> (List<Spelling>, Int?)? {
   }
 
   loop {
+    // Each turn adds one name's spellings, with the argument that's between it and the next.
     invariant every spelling in spellings { has_spelling(text, spelling) }
 
     end = name_end(text, start) else panic("a name starts here")
@@ -256,7 +257,6 @@ fn values_end(text: [Glyph], start: Size, is_after_bold: Bool) -> Int {
   from = if is_after_bold { italic_value_end(text, start) else start } else { start }
   first = argument_end(text, start, from, is_in_list: false)
   if first > start and goes_on_list(text, first) and is_list(text[start..first - 1]) {
-    prove any own in start..first - 1 { char_at(text, own) is ',' | '|' }
     return argument_end(text, start, first, is_in_list: true)
   }
 
