@@ -1,18 +1,15 @@
 # Notes
 
-## Open questions
-- Does a comma or bar inside an argument's brackets count as its own, for the rule on values that start
-  with a hyphen? I took it not to, since that list has ended, so `--color={a,b},-c` still defines `-c`.
-
 ## Rules that must always hold
-1. An option that's mentioned only in an example or a cross-reference is never in my table.
+1. An option that's mentioned only in an example or a cross-reference is never in my table. Nor
+   is one that's only in the list after a lead-in, whatever word the lead-in starts with.
 2. A spelling has exactly the case and the number of hyphens that the page gives it.
 3. Each argument, even a shared one, and each choice names the source line that it was read from.
 4. If the usage summary shows an option that the page doesn't define, I'm told, and the summary
    never adds anything to the table.
 5. No page, however damaged, crashes the command, hangs it or sends control codes to my terminal.
 6. An argument never includes another way of typing the option, or the comma or word that sets one
-   off. A value that starts with a hyphen, by the two rules below, isn't such a way.
+   off. A value that starts with a hyphen, by the rules under Labels, isn't such a way.
 7. A short spelling is never shown as taking nothing when all the long ones in its label need an
    argument that I have to supply.
 8. If a lead-in keeps an option's label out of my table, I'm warned.
@@ -21,59 +18,20 @@
 10. A suggestion starts with the word being typed, and holds only a spelling, a choice or both from my
     table, with any `=` or colon that joins them.
 11. A `--no-` spelling that's added from a description is on the page, letter for letter, at the line
-    that's given.
-12. Adding those changes no other option's spellings, arguments, choices or description, or its order
-    among the others.
-13. Adding a `\#` comment line anywhere changes nothing in the findings but line numbers.
-14. A lead-in keeps its list out of my table, whatever word it starts with.
-15. Writing a default such as `; default=1` at the end of a label changes nothing in the findings.
+    that's given, and changes nothing in the other rows or their order.
+12. Neither a `\#` comment line anywhere, nor a default such as `; default=1` at the end of a label,
+    changes anything in the findings but line numbers.
 
 ## Other rules
 **Definitions**
 - A definition is a label that starts with a hyphen and has text hanging below it: `.TP`, `.IP`,
   `.HP`, a line above an `.RS`, a subheading, or a bullet with a bold option and a colon.
-- A `.TP`, `.TQ` or `.IP` label that's all inside one pair of square brackets, and starts there with
-  an option's name in bold, reads as it would without that pair. In the summary it keeps them.
 - These define nothing: unfilled text and tables, a label that names another page or has only the
   names of pages below it, options listed inside another option's description (but for its own
   `--no-` option), and sections for examples, references, history, bugs, diagnostics or exit status. A
   heading ends unfilled text, and a `.fi` doesn't end an `.EX` or a table.
-- Nor does the list after a lead-in such as "For example:", "Misalnya:" or "See also". A lead-in has
-  to end with a colon, break off after such words, or be a title. An option's name, such as
-  `--example`, isn't wording.
-- A lead-in that's also an option's label still defines it, and the text that hangs below it is still
-  its description. If it has no other prose, as in "--color, for example:", none of that text adds a
-  `--no-` option. A line such as that with only a level list after it defines nothing.
-- A list that's indented below its lead-in ends with the indentation. One that's level with it ends at
-  a plain paragraph, at a heading or subheading, or where its style changes. But if it starts with an
-  option's label that has text hanging below it or below its stack, it goes on through every further
-  such entry, whatever its style.
-- A lead-in gives a warning even inside a description or another's list, but not in a section that
-  defines nothing. A label that's the first to be missed in several lists is named once. A plain line
-  such as `-a foo`, with nothing hanging below it, isn't a label and gives no warning.
 - An `.RS` right before an option that's never closed is taken for a slip, and indents nothing, unless
   the text above it is a lead-in or ends with a colon.
-- A dash (–) isn't taken for hyphens, since there's no telling for how many. `+x` isn't an option.
-  A range such as `-1 ... -9` defines only its two ends, and with no spaces only its first.
-- A form such as `-NUM` is a hyphen that isn't in italics, directly before a placeholder that is, or
-  before `<n>`. Where a label starts with one, or sets one off as it does spellings (by a comma, a
-  bar, "or" and so on), the label reads as if it weren't there. After only a space, as in
-  `-perm -mode`, or inside an argument's brackets, it's the argument.
-- Where a label starts with a one-letter spelling, and square brackets after a space hold only one
-  two-hyphen name, as in `-f [ --file ] arg`, it reads as `-f, --file arg` does.
-- A label reads as if `; default=`, outside any brackets but a pair around the whole label, and the rest
-  of the label weren't written. A bullet's label ends at its colon, and an `.HP`'s default at the end of
-  its source line. One in a description or in the summary stays, and so does one in a paragraph whose
-  later sentence is a lead-in.
-- A label reads as if other square or round brackets that start with an option weren't there. They're
-  the argument if that's a number or in italics, or if they're joined to it, as in `cpu[-feature]`.
-- An argument ends before a set-off word that starts with a plus, a dash or a quoted hyphen, as in
-  `-a X, +a X`. What's set off right after a name, as in `-h, help`, isn't an argument. With no space,
-  the comma of `-Wl,option` and the `|+N` of `-n N|+N` are part of it.
-- Once an argument has a comma or bar of its own, outside brackets, a one-hyphen word right after a
-  further one is part of it, as in `--level=1|0|-1`. That comma or bar has no space on either side.
-- A word that's wholly in italics, hyphen and all, after a bold spelling and only spaces, is that
-  spelling's argument, as in `-P -option`. Punctuation after it may be in any font.
 - Spellings are one option if they share a label, or if their labels are stacked with no gap, or as
   one short and one long. A negation such as `--no-color` has a row of its own.
 - Of two opposites, a short spelling goes with the long one after it, or else with the last. If a
@@ -82,6 +40,46 @@
   the negation.
 - An option that's defined twice, as under two subcommands, has two rows.
 - The description is the first sentence, which the table cuts to 72 columns.
+
+**Lead-ins**
+- A lead-in has words such as "For example", "Misalnya" or "See also". It has to end with a colon, break
+  off after those words, or be a title. An option's name, such as `--example`, isn't wording.
+- A lead-in that's also an option's label defines it, and the text that hangs below it is its
+  description. If it has no other prose, as in "--color, for example:", none of that text adds a
+  `--no-` option. A line such as that with only a level list after it defines nothing.
+- A list that's indented below its lead-in ends with the indentation. One that's level with it ends at
+  a plain paragraph, at a heading or subheading, or where its style changes. But if it starts with an
+  option's label that has text hanging below it or below its stack, it goes on through every further
+  such entry, whatever its style.
+- A lead-in gives a warning even inside a description or another's list, but not in a section that
+  defines nothing. A label that's the first to be missed in several lists is named once. A plain line
+  such as `-a foo`, with nothing hanging below it, isn't a label and gives no warning.
+
+**Labels**
+- A `.TP`, `.TQ` or `.IP` label outside the summary that's all inside one pair of square brackets, and
+  starts there with an option's name in bold, reads as it would without that pair.
+- A dash (–) isn't taken for hyphens, since there's no telling for how many. `+x` isn't an option.
+  A range such as `-1 ... -9` defines only its two ends, and with no spaces only its first.
+- A form such as `-NUM` is a hyphen that isn't in italics, directly before a placeholder that is, or
+  before `<n>`. Where a label starts with one, or sets one off as it does spellings (by a comma, a
+  bar, "or" and so on), the label reads as if it weren't there. After only a space, as in
+  `-perm -mode`, or inside an argument's brackets, it's the argument.
+- Where a label starts with a one-letter spelling, and square brackets after a space hold only one
+  two-hyphen name, as in `-f [ --file ] arg`, it reads as `-f, --file arg` does.
+- A label reads as if other square or round brackets that start with an option weren't there. They're
+  the argument if that's a number or in italics, or if they're joined to it, as in `cpu[-feature]`.
+- A default is `; default=`, outside any brackets but a pair around the whole label, and the rest of the
+  label. A bullet's label ends at its colon, and an `.HP`'s default at the end of its source line. Those
+  words are ordinary text in a description, in the summary, and in a paragraph whose later sentence is
+  a lead-in.
+- An argument ends before a set-off word that starts with a plus, a dash or a quoted hyphen, as in
+  `-a X, +a X`. What's set off right after a name, as in `-h, help`, isn't an argument. With no space,
+  the comma of `-Wl,option` and the `|+N` of `-n N|+N` are part of it.
+- Once an argument has a comma or bar of its own, a one-hyphen word right after a further one is part
+  of it, as in `--level=1|0|-1`. The further one has no space on either side. A comma or bar inside
+  brackets isn't the argument's own, so `--color={a,b},-c` defines `-c`.
+- A word that's wholly in italics, hyphen and all, after a bold spelling and only spaces, is that
+  spelling's argument, as in `-P -option`. Punctuation after it may be in any font.
 
 **Added `--no-` options**
 - If an option has the spelling `--NAME`, and any paragraph of its description names `--no-NAME`, that's
@@ -157,8 +155,7 @@
   also gets the fitting choices, joined on. A word such as `--kelas=` isn't suggested to itself, so Tab
   completes file names there if there are no choices.
 - Where an attached argument's name starts with a colon, that colon is suggested as a joining `=` is:
-  `-Xshare` gives `-Xshare:`, and `-Xshare:a` gives `-Xshare:auto`. The argument is still attached, so
-  it's never the next word.
+  `-Xshare` gives `-Xshare:`, and `-Xshare:a` gives `-Xshare:auto`.
 
 **The script for Bash**
 - A page serves the command that it's named for, less its folder, `.gz` and section. A section follows
@@ -174,8 +171,8 @@
 - A page that's written with BSD's mdoc macros is refused with a message.
 - A page that isn't UTF-8 is read as Latin-1. Control codes and unknown special characters become �.
 - A file that's included by `.so` isn't read, and is named on standard error.
-- The line below a `\#` comment line, or below one that's just `\`, is read as usual, with its own number.
-  After anything else on its line, even a dot, a `\#` joins the next line on, as it does in groff.
+- A line that's just `\` counts as a comment line. A `\#` after anything else on its line, even a dot,
+  isn't one, and joins the next line on, as it does in groff.
 - Conditions are answered as for a terminal, and those on registers or arithmetic count as false.
 - A page is refused if it's over 16 MiB, packed or unpacked, or if its strings and macros expand to
   over 8 MiB or nest over 100 deep, since a file could otherwise fill the memory.
