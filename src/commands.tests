@@ -20,6 +20,17 @@ pub fn expect_table(page: Str, printed: Str, stderr: Str = "") {
   })
 }
 
+// Spaces and line breaks don't count.
+pub fn expect_json(page: Str, printed: Str) {
+  with_page(page, () => {
+    result = run_command("--json x.1")
+    expect CommandResult { ..result, stdout: without_spaces(result.stdout) }
+      == CommandResult { stdout: without_spaces(printed) }
+  })
+}
+
+fn without_spaces(text: Str) -> Text { text.words().list().join("") }
+
 pub fn expect_suggestions(page: Str, line: Str, suggestions: [Text]) {
   with_page(page, () => {
     expect run_command("--suggest '{line}' x.1")

@@ -1,6 +1,6 @@
 // Whole pages, and what the command prints for them, by subject.
 import server/scenarios
-import ./commands { expect_suggestions, expect_table, warning }
+import ./commands { expect_json, expect_suggestions, expect_table, warning }
 
 // Labels
 
@@ -137,6 +137,31 @@ test "a label reads as if its default weren't written" with scenarios {
   expect_table(page, printed)
 }
 
+test "the labels of killall, less and pod2text read as if they had no -NUM" with scenarios {
+  page = `
+    .TH X 1
+    .SH OPTIONS
+    .TP
+    \fB\-s\fP, \fB\-\-signal\fP, \fB\-\fISIGNAL\fP
+    Send this signal.
+    .TP
+    \-z\fIn\fP or \-\-window=\fIn\fP or \-\fIn\fP
+    Set the window size.
+    .TP
+    \fB\-w\fR, \fB\-\-width=\fR\fIwidth\fR, \fB\-\fR\fIwidth\fR
+    Wrap there.
+    `
+  printed = `
+    LINE  OPTION                   ARGUMENT           DESCRIPTION
+       4  -s, --signal                                Send this signal.
+       7  -zn, --window=n          required, line 7   Set the window size.
+      10  -w width, --width=width  required, line 10  Wrap there.
+
+    The page has no usage summary to compare with.
+    `
+  expect_table(page, printed)
+}
+
 // Shared arguments and written-out values
 
 test "a short spelling takes the argument of the long one that it's stacked with" with scenarios {
@@ -246,6 +271,76 @@ test "a plain word such as nama is a value, unless it's the option's only argume
     `
   expect_table(page, printed)
   expect_suggestions(page, "x -n --urut=", ["--urut=nama", "--urut=tanggal"])
+}
+
+test "a short spelling has the next long one's argument, even for the summary" with scenarios {
+  page = `
+    .TH X 1
+    .SH SYNOPSIS
+    .B x
+    [\fB\-S\fR \fIAWAL\fR] [\fB\-U\fR]
+    .SH OPTIONS
+    .TP
+    \fB\-S\fR, \fB\-\-sejak\fR=\fIAWAL\fR, \fB\-U\fR, \fB\-\-hingga\fR=\fIAKHIR\fR
+    Batasi tanggalnya.
+    `
+  printed = `
+    LINE  OPTION                            ARGUMENT          DESCRIPTION
+       7  -S AWAL, --sejak=AWAL, -U AKHIR,  required, line 7  Batasi tanggalnya.
+       7    --hingga=AKHIR                  required, line 7
+
+    1 disagreement with the usage summary:
+      line 4: the summary has -U, but line 7 defines -U AKHIR
+    `
+  expect_table(page, printed)
+}
+
+test "a short spelling after the long ones has the argument of the last" with scenarios {
+  page = `
+    .TH X 1
+    .SH OPTIONS
+    .TP
+    \fB\-\-newer\fR=\fIDATE\fR, \fB\-\-after\fR=\fIDAY\fR, \fB\-N\fR
+    Only newer files.
+    `
+  printed = `
+    LINE  OPTION                             ARGUMENT          DESCRIPTION
+       4  --newer=DATE, --after=DAY, -N DAY  required, line 4  Only newer files.
+
+    The page has no usage summary to compare with.
+    `
+  expect_table(page, printed)
+}
+
+test "values and optional arguments aren't shared, and -perm keeps its -mode" with scenarios {
+  page = `
+    .TH X 1
+    .SH OPTIONS
+    .TP
+    \fB\-C\fR, \fB\-\-check\fR=\fI\,quiet\/\fR, \fB\-\-check\fR=\fI\,silent\/\fR
+    Check quietly.
+    .TP
+    \fB\-F\fR, \fB\-\-color\fR[=\fIWHEN\fR], \fB\-\-colour\fR[=\fIWHEN\fR]
+    Use color.
+    .TP
+    \-perm \-\fImode\fR
+    All of these bits are set.
+    .TP
+    \fB\-h\fR, \fB\-\-help\fR, \fB\-?\fR
+    Show help.
+    `
+  printed = `
+    LINE  OPTION                             ARGUMENT           DESCRIPTION
+       4  -C, --check=quiet, --check=silent  required, line 4   Check quietly.
+                                                                choices: quiet, silent (line 4)
+       7  -F, --color[=WHEN],                optional, line 7   Use color.
+       7    --colour[=WHEN]                  optional, line 7
+      10  -perm -mode                        required, line 10  All of these bits are set.
+      13  -h, --help, -?                                        Show help.
+
+    The page has no usage summary to compare with.
+    `
+  expect_table(page, printed)
 }
 
 // Lead-ins
@@ -559,4 +654,76 @@ test "the line below a comment or a lone backslash is read as usual" with scenar
     The page has no usage summary to compare with.
     `
   expect_table(page, printed)
+}
+
+// The JSON
+
+test "the JSON has every spelling, argument, choice and disagreement" with scenarios {
+  page = ".SH SYNOPSIS\n-z\n[options]\n.SH OPTIONS\n.IP \"-m, --mode[=a|b], --m=\"\nPick."
+  printed = `
+    {"options": [{
+      "spellings": [
+        {"name": "-m", "line": 5, "argument": null},
+        {"name": "--mode", "line": 5,
+         "argument": {"name": "a|b", "line": 5, "optional": true, "joint": "equals"}},
+        {"name": "--m", "line": 5,
+         "argument": {"name": null, "line": 5, "optional": false, "joint": "equals"}}],
+      "choices": [{"value": "a", "line": 5}, {"value": "b", "line": 5}],
+      "description": "Pick."}],
+     "disagreements": [
+       {"kind": "undefined", "option": "-z",
+        "message": "line 2: -z is in the summary, but isn't defined"}]}
+    `
+  expect_json(page, printed)
+}
+
+test "in the JSON, no summary isn't the same as no disagreements" with scenarios {
+  (heading, disagreements) = each(("NAME", "null"), ("SYNOPSIS", "[]"))
+  expect_json(".SH {heading}\nx", `{"options": [], "disagreements": #}`.replace("#", disagreements))
+}
+
+test "the argument of grep's -C is NUM" with scenarios {
+  page = `
+    .TH X 1
+    .SH OPTIONS
+    .TP
+    .BI \-C " NUM" "\fR,\fP \-" NUM "\fR,\fP \-\^\-context=" NUM
+    Text.
+    `
+  printed = `
+    {"options": [{
+      "spellings": [
+        {"name": "-C", "line": 4,
+         "argument": {"name": "NUM", "line": 4, "optional": false, "joint": "separate"}},
+        {"name": "--context", "line": 4,
+         "argument": {"name": "NUM", "line": 4, "optional": false, "joint": "equals"}}],
+      "choices": [],
+      "description": "Text."}],
+     "disagreements": null}
+    `
+  expect_json(page, printed)
+}
+
+test "tar's -N needs a DATE" with scenarios {
+  page = `
+    .TH X 1
+    .SH OPTIONS
+    .TP
+    \fB\-N\fR, \fB\-\-newer\fR=\fIDATE\fR, \fB\-\-after\-date\fR=\fIDATE\fR
+    Text.
+    `
+  printed = `
+    {"options": [{
+      "spellings": [
+        {"name": "-N", "line": 4,
+         "argument": {"name": "DATE", "line": 4, "optional": false, "joint": "separate"}},
+        {"name": "--newer", "line": 4,
+         "argument": {"name": "DATE", "line": 4, "optional": false, "joint": "equals"}},
+        {"name": "--after-date", "line": 4,
+         "argument": {"name": "DATE", "line": 4, "optional": false, "joint": "equals"}}],
+      "choices": [],
+      "description": "Text."}],
+     "disagreements": null}
+    `
+  expect_json(page, printed)
 }
