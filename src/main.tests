@@ -43,8 +43,14 @@ test "what can't be read is refused, and never given an empty table" with scenar
       == CommandResult { exit_code: 2, stderr: "manopts: x: no such file or folder\n" }
     expect run_command("", input: "")
       == refusal("it has no .SH heading, so it isn't the source of a manual page")
-    expect run_command("", input: ".Dd May 1\n.Sh NAME\n")
-      == refusal("it's written with the mdoc macros, and only the man macros can be read")
+    for page in [
+      ".Dd May 1\n.Sh NAME\n",
+      ".Dd May 1, 2020\n.Dt X 1\n.Sh OPTIONS\n.It Fl a\nShow all.\n",
+    ] {
+      expect run_command("", input: page)
+        == refusal("it's written with the mdoc macros, and only the man macros can be read")
+    }
+
     expect run_command("", input: ".so man1/test.1\n")
       == refusal("it only points to man1/test.1, so read that page")
     expect run_command("", input: ".ds a \\\\*a\n.SH \\*a\n")

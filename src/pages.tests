@@ -162,7 +162,25 @@ test "the labels of killall, less and pod2text read as if they had no -NUM" with
   expect_table(page, printed)
 }
 
-// Shared arguments and written-out values
+test "a comma inside an argument's brackets isn't its own, so -c is defined" with scenarios {
+  page = `
+    .TH X 1
+    .SH OPTIONS
+    .TP
+    \fB\-\-color\fR={a,b},\fB\-c\fR
+    Pick a color.
+    `
+  printed = `
+    LINE  OPTION                   ARGUMENT          DESCRIPTION
+       4  --color={a,b}, -c {a,b}  required, line 4  Pick a color.
+                                                     choices: a, b (line 4)
+
+    The page has no usage summary to compare with.
+    `
+  expect_table(page, printed)
+}
+
+// Arguments and choices
 
 test "a short spelling takes the argument of the long one that it's stacked with" with scenarios {
   page = `
@@ -343,6 +361,31 @@ test "values and optional arguments aren't shared, and -perm keeps its -mode" wi
   expect_table(page, printed)
 }
 
+test "an argument may be stated in a sentence, and its choices in a paragraph" with scenarios {
+  page = `
+    .TH X 1
+    .SH OPTIONS
+    .TP
+    .B \-\-ask
+    Ask first.
+    Takes a boolean argument.
+    .TP
+    \fB\-\-color\fR[=\fIWHEN\fR]
+    Use color.
+    .PP
+    The WHEN argument defaults to 'always' and can also be 'auto' or 'never'.
+    `
+  printed = `
+    LINE  OPTION          ARGUMENT          DESCRIPTION
+       4  --ask …         required, line 6  Ask first.
+       8  --color[=WHEN]  optional, line 8  Use color.
+                                            choices: always, auto, never (line 11)
+
+    The page has no usage summary to compare with.
+    `
+  expect_table(page, printed)
+}
+
 // Lead-ins
 
 test "an example's list goes on where its style changes" with scenarios {
@@ -459,7 +502,38 @@ test "so may one in a description" with scenarios {
   expect_table(page, printed)
 }
 
-// Added --no- options
+test "a label that's a lead-in adds a --no- option from after its list" with scenarios {
+  page = `
+    .TH X 1
+    .SH OPTIONS
+    .TP
+    \fB\-\-mix\fR Mix them in, for example:
+    .RS
+    .TP
+    .B \-z
+    Zap.
+    .TP
+    .B \-\-no\-mix
+    None.
+    .RE
+    .IP
+    Use \-\-no\-mix to stop.
+    .TP
+    .B \-b
+    Next.
+    `
+  printed = `
+    LINE  OPTION    ARGUMENT  DESCRIPTION
+       4  --mix               Mix them in, for example:
+      14  --no-mix            Use --no-mix to stop.
+      16  -b                  Next.
+
+    The page has no usage summary to compare with.
+    `
+  expect_table(page, printed, warning(7, "-z"))
+}
+
+// Opposites, and added --no- options
 
 test "a --no- option that a description names gets a row" with scenarios {
   page = `
@@ -568,6 +642,59 @@ test "several are in page order, and are suggested like any other" with scenario
   expect_suggestions(page, "x --no", ["--no-color", "--no-colour", "--now"])
 }
 
+test "a negation has its own row, with no short spelling or argument of the other's"
+    with scenarios {
+  page = `
+    .TH X 1
+    .SH OPTIONS
+    .TP
+    \fB\-\-edit\fR, \fB\-e\fR, \fB\-\-no\-edit\fR
+    Edit the message.
+    .TP
+    \fB\-s\fR, \fB\-\-sign\fR=\fIKEY\fR, \fB\-\-no\-sign\fR
+    Sign it.
+    `
+  printed = `
+    LINE  OPTION              ARGUMENT          DESCRIPTION
+       4  --edit, -e                            Edit the message.
+       4  --no-edit                             The opposite of --edit.
+       7  -s KEY, --sign=KEY  required, line 7  Sign it.
+       7  --no-sign                             The opposite of --sign.
+
+    The page has no usage summary to compare with.
+    `
+  expect_table(page, printed)
+}
+
+test "a --no- option is added from after an example, but not from a reference" with scenarios {
+  page = `
+    .TH X 1
+    .SH OPTIONS
+    .TP
+    .B \-\-color
+    Use color.
+    Old terminals, such as the VT100, need \-\-no\-color.
+    .TP
+    .B \-\-pager
+    Use a pager.
+    See also \-\-no\-pager.
+    .TP
+    .B \-\-tags
+    Fetch tags.
+    It is like \-\-no\-tags of git\-fetch(1).
+    `
+  printed = `
+    LINE  OPTION      ARGUMENT  DESCRIPTION
+       4  --color               Use color.
+       6  --no-color            Old terminals, such as the VT100, need --no-color.
+       8  --pager               Use a pager.
+      12  --tags                Fetch tags.
+
+    The page has no usage summary to compare with.
+    `
+  expect_table(page, printed)
+}
+
 // The usage summary
 
 test "a SYNTAX section right after NAME is the summary" with scenarios {
@@ -620,6 +747,38 @@ test "an added option is defined for the summary, but is never missing from it" 
   expect_table(page, printed)
 }
 
+test "the summary may show a hyphenated value, and more options after a default" with scenarios {
+  page = `
+    .TH X 1
+    .SH SYNOPSIS
+    x [\-\-level=1|0|\-1] [\-m a|b|c]
+    [\-\-all=N; default=1 [\-z]]
+    .SH OPTIONS
+    .TP
+    \fB\-\-level\fR=1|0|\-1
+    Set the level.
+    .TP
+    \fB\-m\fR a|b
+    Pick a mode.
+    .TP
+    \fB\-\-all\fR=\fIN\fR; default=1
+    Show N of them.
+    `
+  printed = `
+    LINE  OPTION          ARGUMENT           DESCRIPTION
+       7  --level=1|0|-1  required, line 7   Set the level.
+                                             choices: 1, 0, -1 (line 7)
+      10  -m a|b          required, line 10  Pick a mode.
+                                             choices: a, b (line 10)
+      13  --all=N         required, line 13  Show N of them.
+
+    2 disagreements with the usage summary:
+      line 4: -z is in the summary, but isn't defined
+      line 3: the summary gives -m the choice c, which its definition doesn't list
+    `
+  expect_table(page, printed)
+}
+
 // The source
 
 test "the line below a comment or a lone backslash is read as usual" with scenarios {
@@ -650,6 +809,32 @@ test "the line below a comment or a lone backslash is read as usual" with scenar
        6  -a                Start top at once.
       10  -b                Use batch mode.
       14  -c                Count.
+
+    The page has no usage summary to compare with.
+    `
+  expect_table(page, printed)
+}
+
+test "an .RS is a slip even if the label after it has brackets and a default" with scenarios {
+  page = `
+    .TH X 1
+    .SH OPTIONS
+    .TP
+    .B \-a
+    Show all.
+    .RS
+    .TP
+    [\fB\-b\fR]; default=off
+    Use batch mode.
+    .TP
+    .B \-c
+    Count.
+    `
+  printed = `
+    LINE  OPTION  ARGUMENT  DESCRIPTION
+       4  -a                Show all.
+       8  -b                Use batch mode.
+      11  -c                Count.
 
     The page has no usage summary to compare with.
     `
