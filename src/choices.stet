@@ -1,8 +1,8 @@
 // Finds the values that a page lists for an option's argument.
+import ./blocks { Block, has_quote }
 import ./glyphs {
   Glyph, Quote, char_at, find_outside_brackets, has_text_at, inside, is_within, trimmed,
 }
-import ./layout { Block, has_quote }
 import ./values { Value, list_at, value_at }
 
 // Reads an argument that's written as its alternatives, such as {name|descriptor}. A summary often

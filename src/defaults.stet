@@ -1,7 +1,7 @@
 // Takes a default such as "; default=3600" out of a label, so that no later step can read it.
+import ./blocks { Block, has_deeper }
 import ./definitions { label_in, stacked_label }
 import ./glyphs { Glyph, find_outside_brackets, has_text_at, is_within, trimmed }
-import ./layout { Block }
 import ./parts
 import ./tags
 import ./wording
@@ -39,7 +39,7 @@ pub fn without_default(blocks: [Block], at: Size) -> Block? {
     :subheading | :item => label_in(cut) is not none
     :prose => label_in(cut) is some(tag)
       and not goes_on_to_lead_in(block)
-      and (parts.has_deeper(blocks, at) or stacked_label(blocks, at, tag) is not none)
+      and (has_deeper(blocks, at) or stacked_label(blocks, at, tag) is not none)
     :heading | :display => false
   }
 

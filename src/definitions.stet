@@ -1,8 +1,8 @@
 // Finds the paragraphs that define options, from how they hang.
+import ./blocks { Block, end_of_deeper, hangs_below, has_deeper, has_glyph }
 import ./glyphs { Glyph, char_at, is_part_of, is_within }
-import ./layout { Block, has_glyph }
 import ./names
-import ./parts { end_of_deeper, hangs_below, has_deeper }
+import ./parts
 import ./tags { Spelling, Tag, shows_spelling }
 
 // One or more labels, and the text that they share. All of that is an example if the label is a

@@ -1,11 +1,11 @@
 // Writes what was inferred as JSON, for other programs.
 import json { Json }
 import ./compare { Disagreement }
-import ./glyphs { Quote, text_of }
+import ./glyphs { text_of }
 import ./manual { Manual }
 import ./options
 import ./report
-import ./tags { Joint }
+import ./tags
 
 data Document { options: List<Option>, disagreements: List<Finding>? }
 data Option { spellings: List<Spelling>, choices: List<Choice>, description: Text }

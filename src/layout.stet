@@ -1,60 +1,9 @@
 // Lays a page out as a flat list of blocks, each with how deeply it's indented.
+import ./blocks { Block, Kind }
 import ./defaults
-import ./glyphs { Font, Glyph, Quote, text_of, trimmed }
-import ./names
+import ./glyphs { Glyph, text_of, trimmed }
 import ./parts
 import ./roff { Piece }
-
-pub type Kind =
-  | heading
-  | subheading
-  | tag   // The label of a hanging paragraph.
-  | item  // A paragraph after a bullet, which is left out.
-  | prose
-  | display  // One line that's printed as it's written, such as code or a table's row.
-
-// A block is tight if there's no blank line above it, and hanging if it's an `.HP`'s label. Its
-// position among the page's blocks shows whether any were dropped between it and another.
-pub data Block {
-  kind: Kind,
-  position: u32,
-  level: Size,
-  is_tight: Bool,
-  is_hanging: Bool = false,
-  text: List<Glyph>,
-}
-
-// Returns the text as it's read for options, which is without the brackets of a label such as
-// [-d DIR] whose name is bold.
-pub fn Block.label(self) -> [Glyph] {
-  claim result == @text or (@kind == :tag and is_bracketed_in(result, @text))
-  claim glyphs.is_within(result, @text)
-  claim glyphs.is_part_of(result, @text)
-
-  if @kind != :tag or @is_hanging { return @text }
-  inner = trimmed(glyphs.inside(@text, '[', ']') else return @text)
-  end = names.name_end(inner, 0) else return @text
-  if names.is_bold(inner[..end]) { inner } else { @text }
-}
-
-spec fn is_bracketed_in(inner: [Glyph], text: [Glyph]) -> Bool {
-  text.size >= 2
-    and text[0].char == '['
-    and text[text.size - 1].char == ']'
-    and inner == trimmed(text[1..text.size - 1])
-}
-
-pub spec fn has_glyph(blocks: [Block], glyph: Glyph) -> Bool {
-  any block in blocks { block.text.has(glyph) }
-}
-
-pub spec fn has_quote(blocks: [Block], quote: Quote) -> Bool {
-  any block in blocks { quote.starts_in(block.text) }
-}
-
-pub spec fn has_in_filled_text(blocks: [Block], quote: Quote) -> Bool {
-  any block in blocks { block.kind != :display and quote.is_in(block.text) }
-}
 
 // Another file that the page asks for with `.so`.
 pub data Include { name: Text, line: Int }

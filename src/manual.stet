@@ -1,10 +1,11 @@
 // Reads a whole page, from its bytes to all that's inferred from it.
 import gzip
+import ./blocks { Block }
 import ./budget { Budget, TooManyFindings }
 import ./compare { Disagreement }
 import ./escapes { Runaway }
 import ./glyphs { Quote }
-import ./layout { Block, Include, Page }
+import ./layout { Include, Page }
 import ./omissions
 import ./options { Option }
 import ./parts

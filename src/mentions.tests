@@ -1,5 +1,6 @@
 import ./glyphs { text_of }
 import ./helpers { typeset }
+import ./layout
 
 // Returns the paragraphs that are left of the text below a label.
 fn own_text(below: Str) -> Text {

@@ -1,8 +1,8 @@
 // Finds the options that lead-ins keep out of the table, since some of those may be real.
+import ./blocks { Block }
 import ./compare { defines }
 import ./definitions { is_described, label_in }
 import ./glyphs { Quote }
-import ./layout { Block }
 import ./options { Option }
 import ./parts
 

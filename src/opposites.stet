@@ -1,8 +1,8 @@
 // Adds the --no- options that have no label, but are named in the description of their opposite.
+import ./blocks { Block, has_in_filled_text }
 import ./budget { Budget }
 import ./compare
 import ./glyphs { Glyph, Quote, char_at, has_text_at, is_alphanumeric }
-import ./layout { Block }
 import ./mentions
 import ./names
 import ./options { Option }
@@ -16,7 +16,7 @@ pub spec fn is_named_in(blocks: [Block], row: Option) -> Bool {
   row.choices.is_empty()
     and row.spellings is [only]
     and only.argument is none
-    and layout.has_in_filled_text(blocks, only.name)
+    and has_in_filled_text(blocks, only.name)
 }
 
 spec fn negates(row: Option, option: Option) -> Bool {

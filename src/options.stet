@@ -1,10 +1,10 @@
 // Turns definitions into the rows of the option table.
+import ./blocks { Block, has_quote }
 import ./budget { Budget }
 import ./choices
 import ./definitions { Definition, is_found_in, may_be_label }
 import ./fixed
 import ./glyphs { Quote, text_of, without_repeats }
-import ./layout { Block, has_quote }
 import ./names { is_short }
 import ./opposites
 import ./phrases { is_stated_in }

@@ -1,8 +1,8 @@
 // Sets the usage summary apart, and drops the parts of a page that only mention options, so that
 // no later step can take a mention for a definition.
+import ./blocks { Block, Kind, hangs_below, has_deeper }
 import ./definitions { is_described, label_in }
 import ./glyphs { char_at }
-import ./layout { Block, Kind }
 import ./names
 import ./tags
 import ./wording { Words, example_words, sentences }
@@ -73,11 +73,6 @@ spec fn in_mention_subsection(titles: [Title], at: Int) -> Bool {
 
 spec fn is_under_body_headings(titles: [Title], at: Int) -> Bool {
   in_body_section(titles, at) and not in_mention_subsection(titles, at)
-}
-
-pub spec fn hangs_below(blocks: [Block], above: Int, at: Int) -> Bool {
-  0 <= above < at < blocks.size
-    and every between in above + 1..at + 1 { blocks[between].level > blocks[above].level }
 }
 
 spec fn starts_entry(blocks: [Block], at: Int) -> Bool {
@@ -358,10 +353,6 @@ fn is_in_list(blocks: [Block], at: Size) -> Bool {
   }
 }
 
-pub fn has_deeper(blocks: [Block], at: Size) -> Bool {
-  blocks.get(at + 1) is some(next) and next.level > blocks[at].level
-}
-
 spec fn goes_on(blocks: [Block], is_entry: [Bool], above: Int, at: Int) -> Bool {
   0 <= above < at < min(blocks.size, is_entry.size)
     and (blocks[at].level > blocks[above].level
@@ -398,16 +389,4 @@ fn ends_of_lists(blocks: [Block], is_entry: [Bool]) -> List<Size> {
   }
 
   ends
-}
-
-// Returns the end of the blocks that hang below the one at `at`.
-pub fn end_of_deeper(blocks: [Block], at: Size) -> Size {
-  require at < blocks.size
-  claim at < result <= blocks.size
-  claim every later in at + 1..result { blocks[later].level > blocks[at].level }
-  claim result == blocks.size or blocks[result].level <= blocks[at].level
-
-  var end = at + 1
-  while end < blocks.size and blocks[end].level > blocks[at].level { end += 1 }
-  end
 }

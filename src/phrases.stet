@@ -1,7 +1,7 @@
 // Finds what a description's sentences say about an argument, as in "WHEN is never, always or
 // auto".
+import ./blocks { Block, has_quote }
 import ./glyphs { Glyph, Quote, char_at, is_alphanumeric, text_of }
-import ./layout { Block, has_quote }
 import ./tags { Argument }
 import ./values { Value, list_at, value_at }
 import ./wording { Words, example_words, sentences }

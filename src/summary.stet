@@ -1,8 +1,6 @@
 // Reads which options a page's usage summary shows, and with what arguments.
-import ./glyphs {
-  Glyph, Quote, char_at, depth_after, find_outside_brackets, is_alphanumeric, text_of, trimmed,
-}
-import ./layout { Block }
+import ./blocks { Block }
+import ./glyphs { Glyph, Quote, char_at, depth_after, is_alphanumeric, text_of }
 import ./names { name_end }
 import ./options { Option }
 import ./tags { Argument }
