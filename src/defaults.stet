@@ -1,7 +1,7 @@
 // Takes a default such as "; default=3600" out of a label, so that no later step can read it.
 import ./blocks { Block, has_deeper }
-import ./definitions { label_in, stacked_label }
 import ./glyphs { Glyph, find_outside_brackets, has_text_at, is_within, trimmed }
+import ./labels { label_in, stacked_label }
 import ./parts
 import ./tags
 import ./wording

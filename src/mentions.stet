@@ -1,7 +1,7 @@
 // Tells the examples and the cross-references inside a description from what it says itself.
 import ./blocks { Block }
-import ./definitions { names_another_page }
 import ./glyphs { Glyph, char_at, has_text_at, is_alphanumeric }
+import ./labels { names_another_page }
 import ./parts { introduces_mentions }
 
 // Returns the positions of a description's blocks that aren't examples or references as a whole.

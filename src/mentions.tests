@@ -1,3 +1,4 @@
+import ./definitions
 import ./glyphs { text_of }
 import ./helpers { typeset }
 import ./layout

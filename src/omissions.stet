@@ -1,10 +1,9 @@
 // Finds the options that lead-ins keep out of the table, since some of those may be real.
 import ./blocks { Block }
 import ./compare { defines }
-import ./definitions { is_described, label_in }
 import ./glyphs { Quote }
+import ./labels { are_described, is_described, label_in, which_described }
 import ./options { Option }
-import ./parts
 
 // The name is the first that the table lacks in the label at `at`. A plain line is only a label if
 // it's described.
@@ -67,7 +66,7 @@ pub fn find(blocks: [Block], ends: [Size], table: [Option]) -> List<Quote> {
   proved require ends.size == blocks.size and every end in ends { end <= blocks.size }
   claim tells_of_left_out(result, blocks, ends, table)
 
-  described = definitions.which_described(blocks)
+  described = which_described(blocks)
   known = compare.defined_names(table)
   var named = List<Quote>(), at = 0, last_named = 0
   for lead_in, end in ends {
@@ -101,7 +100,7 @@ fn first_lacking(
   known: Set<Text>,
   table: ProofOnly<List<Option>>,
 ) -> Quote? {
-  proved require at < blocks.size and parts.are_described(blocks, described)
+  proved require at < blocks.size and are_described(blocks, described)
   proved require every name: Text { known.has(name) == defines(table, name) }
   claim if result is some(name) {
     is_lacking(blocks, table, at, name)

@@ -1,8 +1,8 @@
 // Sets the usage summary apart, and drops the parts of a page that only mention options, so that
 // no later step can take a mention for a definition.
 import ./blocks { Block, Kind, hangs_below, has_deeper }
-import ./definitions { is_described, label_in }
 import ./glyphs { char_at }
+import ./labels { are_described, is_described, label_in, which_described }
 import ./names
 import ./tags
 import ./wording { Words, example_words, sentences }
@@ -269,7 +269,7 @@ fn ends_of_introduced(blocks: [Block], titles: [Title], roles: [Role]) -> List<S
     }
   }
 
-  described = definitions.which_described(blocks)
+  described = which_described(blocks)
   var ends = List<Size>(), by_style = Map<Style?, List<Size>>()
   for at, title in titles {
     invariant every style, known in by_style { are_ends_in(blocks, style, known) }
@@ -291,7 +291,7 @@ fn ends_of_introduced(blocks: [Block], titles: [Title], roles: [Role]) -> List<S
 pub fn end_of_first_list(blocks: [Block]) -> Size {
   require blocks.size > 0
 
-  described = definitions.which_described(blocks)
+  described = which_described(blocks)
   ends_in_style(blocks, described, style_after(blocks, described, 0))[0]
 }
 
@@ -304,11 +304,6 @@ spec fn are_ends_in(blocks: [Block], style: Style?, ends: [Size]) -> Bool {
 spec fn ends_at(blocks: [Block], lead_in: Int, end: Int) -> Bool {
   end <= blocks.size
     and every at in lead_in + 1..blocks.size { (at < end) == follows(blocks, lead_in, at) }
-}
-
-pub spec fn are_described(blocks: [Block], described: [Bool]) -> Bool {
-  described.size == blocks.size
-    and every at in 0..blocks.size { described[at] == is_described(blocks, at) }
 }
 
 spec fn has_style(blocks: [Block], lead_in: Int, style: Style?) -> Bool {
