@@ -1,5 +1,6 @@
 // Tells the examples and the cross-references inside a description from what it says itself.
 import ./blocks { Block }
+import ./cues
 import ./glyphs { Glyph, char_at, has_text_at, is_alphanumeric }
 import ./labels { names_another_page }
 import ./parts { introduces_mentions }
@@ -38,16 +39,6 @@ fn goes_on(first: Block, next: Block) -> Bool {
     or (next.level == first.level and next.kind == first.kind and next.is_tight)
 }
 
-const example_cues: List<Text> = [
-  "for example", "for instance", "e.g.", "such as", "example:", "examples:", "sebagai contoh",
-  "contohnya", "contoh:", "misalnya", "misal",
-]
-
-const reference_cues: List<Text> = ["see also", "also see", "lihat juga", "lihat pula"]
-
-// These only count at the start of a phrase, unlike the one in "to see it all".
-const opening_reference_cues: List<Text> = ["see", "lihat"]
-
 // An example or a reference, whose opening words end at `start` inside `depth` parentheses.
 data Aside { start: Int, depth: Int, ends_at_comma: Bool }
 
@@ -74,25 +65,25 @@ pub fn in_asides(sentence: [Glyph]) -> List<Bool> {
 // in "Old terminals, such as the VT100, need --no-color".
 fn aside_at(sentence: [Glyph], at: Int, before: Char, depth: Int) -> Aside? {
   if char_at(sentence, at - 1) is not ' ' | '(' { return none }
-  if cue_end(sentence, at, example_cues) is some(start) {
+  if cue_end(sentence, at, cues.examples_in_sentence) is some(start) {
     return Aside { start, depth, ends_at_comma: before is not ';' | '(' }
   }
 
   opening = if before is ';' | '(' | ',' {
-    cue_end(sentence, at, opening_reference_cues)
+    cue_end(sentence, at, cues.reference_verbs)
   } else {
     none
   }
 
   Aside {
-    start: try (opening else cue_end(sentence, at, reference_cues)),
+    start: try (opening else cue_end(sentence, at, cues.references_in_sentence)),
     depth,
     ends_at_comma: false,
   }
 }
 
-fn cue_end(sentence: [Glyph], at: Int, cues: [Text]) -> Int? {
-  cue = try cues.first_where(each => has_words_at(sentence, at, each))
+fn cue_end(sentence: [Glyph], at: Int, phrases: [Text]) -> Int? {
+  cue = try phrases.first_where(each => has_words_at(sentence, at, each))
   at + cue.size
 }
 

@@ -1,11 +1,12 @@
 // Sets the usage summary apart, and drops the parts of a page that only mention options, so that
 // no later step can take a mention for a definition.
 import ./blocks { Block, Kind, hangs_below, has_deeper }
+import ./cues
 import ./glyphs { char_at }
 import ./labels { are_described, is_described, label_in, which_described }
 import ./names
 import ./tags
-import ./wording { Words, example_words, sentences }
+import ./wording { Words, sentences }
 
 pub type Role = body | summary | mention
 
@@ -204,10 +205,6 @@ const other_headings: List<Text> = [
   "nilai kembali",
 ]
 
-const reference_words: List<Text> = [
-  "see also", "references", "lihat juga", "lihat pula", "rujukan",
-]
-
 fn section_role(heading: Block) -> Role {
   words = Words(heading.text)
   if is_mention_heading(heading) or words.is_any(other_headings) { return :mention }
@@ -216,14 +213,8 @@ fn section_role(heading: Block) -> Role {
 
 fn is_mention_heading(heading: Block) -> Bool {
   words = Words(heading.text)
-  words.has_any(example_words) or words.starts_with_any(reference_words)
+  words.has_any(cues.example_words) or words.starts_with_any(cues.reference_titles)
 }
-
-// A sentence that breaks off after one of these goes on in the text below it.
-const open_endings: List<Text> = [
-  "for example", "for instance", "such as", "see also", "sebagai contoh", "contohnya", "misalnya",
-  "lihat juga",
-]
 
 // Whether this is a lead-in such as "For example:", or a small title such as "See also".
 pub fn introduces_mentions(block: Block) -> Bool {
@@ -234,22 +225,23 @@ pub fn introduces_mentions(block: Block) -> Bool {
   text = if char_at(label, 0) == '-' { label } else { block.text[..] }
   all = sentences(text)
   words = Words(all.last() else return false)
-  if words.is_any(example_words) or words.is_any(reference_words) { return true }
+  if words.is_any(cues.example_words) or words.is_any(cues.reference_titles) { return true }
   is_title = block.kind == :tag or text.all(glyph => glyph.font != :roman or glyph.char == ' ')
   if is_title
       and names.name_end(text, 0) is none
-      and Words(text).starts_with_any(["example", "examples", "contoh"]) {
+      and Words(text).starts_with_any(cues.example_titles) {
     return true
   }
 
   // A label of several sentences is the first line of a paragraph, which may break off anywhere.
   ending = char_at(text, text.size - 1)
-  breaks_off = words.ends_with_any(["e g"]) or (ending != '.' and words.ends_with_any(open_endings))
+  breaks_off = words.ends_with_any(cues.abbreviated_endings)
+    or (ending != '.' and words.ends_with_any(cues.open_endings))
   if breaks_off and (block.kind != :tag or all.size == 1) { return true }
   ending == ':'
-    and (words.has_any(example_words)
-      or words.has_any(["see also", "lihat juga"])
-      or words.starts_with_any(["see", "lihat"]))
+    and (words.has_any(cues.example_words)
+      or words.has_any(cues.see_also)
+      or words.starts_with_any(cues.reference_verbs))
 }
 
 // How a list that's level with its lead-in starts.

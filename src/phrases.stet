@@ -1,10 +1,11 @@
 // Finds what a description's sentences say about an argument, as in "WHEN is never, always or
 // auto".
 import ./blocks { Block, has_quote }
+import ./cues
 import ./glyphs { Glyph, Quote, char_at, is_alphanumeric, text_of }
 import ./tags { Argument }
 import ./values { Value, list_at, value_at }
-import ./wording { Words, example_words, sentences }
+import ./wording { Words, sentences }
 
 // How surely the words before a list say that it holds the choices.
 type Cue =
@@ -113,7 +114,7 @@ fn ends_with_any(text: [Glyph], phrases: [Text]) -> Bool {
 
 fn are_choices(listed: [Value], sentence: [Glyph], lead: [Glyph], cue: Cue, argument: Str) -> Bool {
   words = Words(lead)
-  if words.has_any(example_words) or words.has_any(denials) or words.is_any(["either"]) {
+  if words.has_any(cues.example_words) or words.has_any(denials) or words.is_any(["either"]) {
     return false
   }
 

@@ -69,8 +69,3 @@ pub fn Words.ends_with_any(self, phrases: [Text]) -> Bool {
 }
 
 pub fn Words.is_any(self, phrases: [Text]) -> Bool { phrases.has(@spaced.trim()) }
-
-pub const example_words: List<Text> = [
-  "example", "examples", "e g", "for instance", "such as", "contoh", "contohnya", "misal",
-  "misalnya",
-]
