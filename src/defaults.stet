@@ -3,6 +3,7 @@ import ./blocks { Block, has_deeper }
 import ./glyphs { Glyph, find_outside_brackets, has_text_at, is_within, trimmed }
 import ./labels { label_in, stacked_label }
 import ./parts
+import ./sections
 import ./tags
 import ./wording
 
@@ -17,7 +18,7 @@ pub fn drop(edit blocks: [Block]) {
   claim every at, block in blocks { is_shortened((old blocks)[at], block) }
 
   if not blocks.any(block => has_opening(block.text)) { return }
-  roles = parts.roles_under(parts.titles_of(blocks))
+  roles = sections.roles_under(sections.titles_of(blocks))
 
   // Whether a plain line is a label may depend on the one below it.
   for at in reverse 0..blocks.size {

@@ -9,6 +9,7 @@ import ./layout { Include, Page }
 import ./omissions
 import ./options { Option }
 import ./parts
+import ./sections
 import ./summary
 
 // `disagreements` is none if the page has no usage summary. `left_out` has the first spelling that
@@ -34,7 +35,7 @@ pub fn Refusal.message(self) -> Text {
 }
 
 // Every option is read from the page's body, which has no example, reference or summary in it.
-spec fn is_table_of(table: [Option], page: Page, body: [Block], titles: [parts.Title]) -> Bool {
+spec fn is_table_of(table: [Option], page: Page, body: [Block], titles: [sections.Title]) -> Bool {
   parts.is_body(body, page.blocks, titles)
     and every option in table { options.is_inferred_from(body, option) }
 }
@@ -57,7 +58,7 @@ spec fn warns_of_lists(
   manual: Manual,
   blocks: [Block],
   ends: [Size],
-  titles: [parts.Title],
+  titles: [sections.Title],
 ) -> Bool {
   parts.are_ends(ends, blocks, titles)
     and omissions.tells_of_left_out(manual.left_out, blocks, ends, manual.options)
@@ -71,7 +72,12 @@ proof fn lines_exist(body: [Block], option: Option, last: Int) {
 pub fn read(bytes: [u8]) -> Manual {
   claim if succeeds {
     page = layout.lay_out(decode(unpack(bytes)))
-    is_table_of(result.options, page, parts.split(page.blocks).body, parts.titles_of(page.blocks))
+    is_table_of(
+      result.options,
+      page,
+      parts.split(page.blocks).body,
+      sections.titles_of(page.blocks),
+    )
   }
 
   // No line is named that the page doesn't have.
@@ -88,7 +94,7 @@ pub fn read(bytes: [u8]) -> Manual {
 
   claim if succeeds {
     blocks = layout.lay_out(decode(unpack(bytes))).blocks
-    warns_of_lists(result, blocks, parts.split(blocks).ends, parts.titles_of(blocks))
+    warns_of_lists(result, blocks, parts.split(blocks).ends, sections.titles_of(blocks))
   }
 
   text = decode(unpack(bytes))
@@ -110,12 +116,22 @@ pub fn read(bytes: [u8]) -> Manual {
 
 fn infer(page: Page) -> Manual {
   claim if succeeds {
-    is_table_of(result.options, page, parts.split(page.blocks).body, parts.titles_of(page.blocks))
+    is_table_of(
+      result.options,
+      page,
+      parts.split(page.blocks).body,
+      sections.titles_of(page.blocks),
+    )
   }
 
   claim if succeeds { is_compared_with(result, parts.split(page.blocks).summary) }
   claim if succeeds {
-    warns_of_lists(result, page.blocks, parts.split(page.blocks).ends, parts.titles_of(page.blocks))
+    warns_of_lists(
+      result,
+      page.blocks,
+      parts.split(page.blocks).ends,
+      sections.titles_of(page.blocks),
+    )
   }
 
   split = parts.split(page.blocks)

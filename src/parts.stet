@@ -5,75 +5,18 @@ import ./cues
 import ./glyphs { char_at }
 import ./labels { are_described, is_described, label_in, which_described }
 import ./names
+import ./sections { Role, Title, is_under_body_headings, roles_under, titles_of }
 import ./tags
 import ./wording { Words, sentences }
 
-pub type Role = body | summary | mention
-
 // `ends` has, for each of the page's blocks, the end of what it introduces.
 pub data Parts { summary: List<Block>, body: List<Block>, ends: List<Size> }
-
-// What a block's wording says about the blocks after it.
-pub type Title = section(Role) | subsection(is_mention: Bool) | lead_in | untitled
 
 pub fn split(blocks: [Block]) -> Parts {
   claim is_body(result.body, blocks, titles_of(blocks))
   claim are_ends(result.ends, blocks, titles_of(blocks))
 
   split_by(blocks, titles_of(blocks))
-}
-
-// Elsewhere than right after NAME, or beside another summary, SYNTAX may well hold definitions.
-pub fn titles_of(blocks: [Block]) -> List<Title> {
-  claim result.size == blocks.size
-
-  var titles = blocks.map(block => title_of(block)), is_after_name = false
-  if has_summary(blocks, titles) { return titles }
-  for at, block in blocks {
-    if block.kind != :heading { continue }
-    if is_after_name and is_just(block, ["syntax", "sintaks"]) { titles[at] = :section(:summary) }
-    is_after_name = Words(block.text).is_any(["name", "nama"])
-  }
-
-  titles
-}
-
-fn has_summary(blocks: [Block], titles: [Title]) -> Bool {
-  for at, role in roles_under(titles) {
-    if role == :summary and blocks[at].kind != :heading { return true }
-  }
-
-  false
-}
-
-// `Words` would leave out what's in parentheses.
-fn is_just(heading: Block, words: [Text]) -> Bool {
-  Words(heading.text).is_any(words) and not glyphs.has_char(heading.text, '(')
-}
-
-fn title_of(block: Block) -> Title {
-  if block.kind == :heading { return :section(section_role(block)) }
-  if block.kind == :subheading { return :subsection(is_mention_heading(block)) }
-  if introduces_mentions(block) { :lead_in } else { :untitled }
-}
-
-// Whether the block at `at` is in a section that may define options.
-spec fn in_body_section(titles: [Title], at: Int) -> Bool {
-  title = titles.get(at) else return false
-  if title is :section(role) { role == :body } else { in_body_section(titles, at - 1) }
-}
-
-spec fn in_mention_subsection(titles: [Title], at: Int) -> Bool {
-  title = titles.get(at) else return false
-  match title {
-    :section(_) => false
-    :subsection(is_mention) => is_mention
-    :lead_in | :untitled => in_mention_subsection(titles, at - 1)
-  }
-}
-
-spec fn is_under_body_headings(titles: [Title], at: Int) -> Bool {
-  in_body_section(titles, at) and not in_mention_subsection(titles, at)
 }
 
 spec fn starts_entry(blocks: [Block], at: Int) -> Bool {
@@ -101,12 +44,15 @@ spec fn follows(blocks: [Block], lead_in: Int, at: Int) -> Bool {
   hangs_below(blocks, lead_in, at) or is_listed_after(blocks, lead_in, at)
 }
 
-spec fn is_lead_in(titles: [Title], at: Int) -> Bool {
-  titles.get(at) == :lead_in and is_under_body_headings(titles, at)
+spec fn is_lead_in(blocks: [Block], titles: [Title], at: Int) -> Bool {
+  blocks.get(at) is some(block)
+    and introduces_mentions(block)
+    and titles.get(at) == :untitled
+    and is_under_body_headings(titles, at)
 }
 
 spec fn introduces(blocks: [Block], titles: [Title], lead_in: Int, at: Int) -> Bool {
-  is_lead_in(titles, lead_in) and follows(blocks, lead_in, at)
+  is_lead_in(blocks, titles, lead_in) and follows(blocks, lead_in, at)
 }
 
 // A lead-in may be an option's label too. What hangs below it then stays, as its description.
@@ -172,50 +118,6 @@ fn split_by(blocks: [Block], titles: [Title]) -> Parts {
   Parts { summary, body, ends }
 }
 
-pub fn roles_under(titles: [Title]) -> List<Role> {
-  claim result.size == titles.size
-  claim every at in 0..titles.size { (result[at] == :body) == is_under_body_headings(titles, at) }
-
-  var roles = List<Role>(), section = Role.mention, is_mention = false
-  for at, title in titles {
-    invariant (section == :body) == in_body_section(titles, at - 1)
-    invariant is_mention == in_mention_subsection(titles, at - 1)
-
-    match title {
-      :section(role) => {
-        section = role
-        is_mention = false
-      }
-      :subsection(mentions) => is_mention = mentions
-      :lead_in | :untitled => {}
-    }
-
-    roles.push(if is_mention { :mention } else { section })
-  }
-
-  roles
-}
-
-const summary_headings: List<Text> = ["synopsis", "synopses", "sinopsis", "ringkasan", "ikhtisar"]
-
-// These often label a paragraph with an option or a negative number, without defining it.
-const other_headings: List<Text> = [
-  "name", "nama", "history", "sejarah", "riwayat", "bugs", "kutu", "diagnostics", "diagnosa",
-  "exit status", "exit codes", "exit values", "status keluar", "return value", "return values",
-  "nilai kembali",
-]
-
-fn section_role(heading: Block) -> Role {
-  words = Words(heading.text)
-  if is_mention_heading(heading) or words.is_any(other_headings) { return :mention }
-  if words.starts_with_any(summary_headings) { :summary } else { :body }
-}
-
-fn is_mention_heading(heading: Block) -> Bool {
-  words = Words(heading.text)
-  words.has_any(cues.example_words) or words.starts_with_any(cues.reference_titles)
-}
-
 // Whether this is a lead-in such as "For example:", or a small title such as "See also".
 pub fn introduces_mentions(block: Block) -> Bool {
   if block.kind == :display { return false }
@@ -254,7 +156,7 @@ fn ends_of_introduced(blocks: [Block], titles: [Title], roles: [Role]) -> List<S
   require titles.size == blocks.size and roles.size == blocks.size
   claim result.size == blocks.size
   claim every at, end in result {
-    if titles[at] == :lead_in and roles[at] == :body {
+    if titles[at] == :untitled and roles[at] == :body and introduces_mentions(blocks[at]) {
       ends_at(blocks, at, end)
     } else {
       end == at + 1
@@ -266,7 +168,7 @@ fn ends_of_introduced(blocks: [Block], titles: [Title], roles: [Role]) -> List<S
   for at, title in titles {
     invariant every style, known in by_style { are_ends_in(blocks, style, known) }
 
-    if title != :lead_in or roles[at] != :body {
+    if title != :untitled or roles[at] != :body or not introduces_mentions(blocks[at]) {
       ends.push(at + 1)
       continue
     }
