@@ -2,7 +2,7 @@
 import ./blocks { Block, has_deeper }
 import ./glyphs { Glyph, find_outside_brackets, has_text_at, is_within, trimmed }
 import ./labels { label_in, stacked_label }
-import ./parts
+import ./lead_ins
 import ./sections
 import ./tags
 import ./wording
@@ -49,7 +49,7 @@ pub fn without_default(blocks: [Block], at: Size) -> Block? {
 
 // Such as "-a N; default=1. For example:", which is a paragraph and not a label.
 fn goes_on_to_lead_in(block: Block) -> Bool {
-  wording.sentences(block.text).size > 1 and parts.introduces_mentions(block)
+  wording.sentences(block.text).size > 1 and lead_ins.introduces_mentions(block)
 }
 
 fn has_opening(text: [Glyph]) -> Bool {

@@ -2,8 +2,8 @@
 import ./blocks { Block, end_of_deeper, hangs_below, has_glyph }
 import ./glyphs { is_part_of }
 import ./labels { label_in, names_another_page, stacked_label }
+import ./lead_ins
 import ./names
-import ./parts
 import ./tags { Spelling, Tag, shows_spelling }
 
 // One or more labels, and the text that they share. All of that is an example if the label is a
@@ -99,7 +99,7 @@ pub fn find(blocks: [Block]) -> List<Definition> {
     end = end_of_body(blocks, last)
     if blocks[last].kind != :prose or end > last + 1 {
       remark = remark_block(blocks[last], stack[stack.size - 1])
-      is_example = remark.is_empty() and parts.introduces_mentions(blocks[last])
+      is_example = remark.is_empty() and lead_ins.introduces_mentions(blocks[last])
       body = remark + blocks[last + 1..end]
       if not only_names_pages(body) { found.push(Definition { tags: stack, body, is_example }) }
     }

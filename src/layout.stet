@@ -2,7 +2,7 @@
 import ./blocks { Block, Kind }
 import ./defaults
 import ./glyphs { Glyph, text_of, trimmed }
-import ./parts
+import ./lead_ins
 import ./roff { Piece }
 
 // Another file that the page asks for with `.so`.
@@ -234,7 +234,7 @@ fn Layout.read_as(self, at: Int) -> Block? {
 }
 
 fn announces_list(block: Block) -> Bool {
-  block.text.last()?.char == ':' or parts.introduces_mentions(block)
+  block.text.last()?.char == ':' or lead_ins.introduces_mentions(block)
 }
 
 fn Layout.start_paragraph(edit self, kind: Kind) {

@@ -6,6 +6,7 @@ import ./compare { Disagreement }
 import ./escapes { Runaway }
 import ./glyphs { Quote }
 import ./layout { Include, Page }
+import ./lead_ins
 import ./omissions
 import ./options { Option }
 import ./parts
@@ -60,7 +61,7 @@ spec fn warns_of_lists(
   ends: [Size],
   titles: [sections.Title],
 ) -> Bool {
-  parts.are_ends(ends, blocks, titles)
+  lead_ins.are_ends(ends, blocks, titles)
     and omissions.tells_of_left_out(manual.left_out, blocks, ends, manual.options)
 }
 

@@ -3,7 +3,7 @@ import ./blocks { Block }
 import ./cues
 import ./glyphs { Glyph, char_at, has_text_at, is_alphanumeric }
 import ./labels { names_another_page }
-import ./parts { introduces_mentions }
+import ./lead_ins { introduces_mentions }
 
 // Returns the positions of a description's blocks that aren't examples or references as a whole.
 // The list after a lead-in is gone already, but a plain paragraph after one isn't.
@@ -12,7 +12,7 @@ pub fn own_paragraphs(description: [Block]) -> List<Size> {
 
   // Nor is the list after a lead-in that's in the label, whose prose is the first block here.
   list_end = if description is [first, next, ..] and is_introduced(next, by: first) {
-    parts.end_of_first_list(description)
+    lead_ins.end_of_first_list(description)
   } else {
     0
   }

@@ -2,6 +2,7 @@ import ./definitions
 import ./glyphs { text_of }
 import ./helpers { typeset }
 import ./layout
+import ./parts
 
 // Returns the paragraphs that are left of the text below a label.
 fn own_text(below: Str) -> Text {

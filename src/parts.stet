@@ -1,13 +1,9 @@
 // Sets the usage summary apart, and drops the parts of a page that only mention options, so that
 // no later step can take a mention for a definition.
-import ./blocks { Block, Kind, hangs_below, has_deeper }
-import ./cues
-import ./glyphs { char_at }
-import ./labels { are_described, is_described, label_in, which_described }
-import ./names
-import ./sections { Role, Title, is_under_body_headings, roles_under, titles_of }
-import ./tags
-import ./wording { Words, sentences }
+import ./blocks { Block, has_deeper }
+import ./labels { label_in }
+import ./lead_ins { are_ends, drops }
+import ./sections { Title, is_under_body_headings, roles_under, titles_of }
 
 // `ends` has, for each of the page's blocks, the end of what it introduces.
 pub data Parts { summary: List<Block>, body: List<Block>, ends: List<Size> }
@@ -17,48 +13,6 @@ pub fn split(blocks: [Block]) -> Parts {
   claim are_ends(result.ends, blocks, titles_of(blocks))
 
   split_by(blocks, titles_of(blocks))
-}
-
-spec fn starts_entry(blocks: [Block], at: Int) -> Bool {
-  block = blocks.get(at) else return false
-  is_above_deeper = blocks.get(at + 1) is some(next) and next.level > block.level
-  block.kind is :tag | :item
-    or (block.kind == :prose and (is_above_deeper or block.text.first()?.char == '-'))
-}
-
-// Whether the block at `at` is in a list that starts right after `above`, and is level with it.
-// Its entries have one style, but if the first is a described option, it has any others of those.
-spec fn is_listed_after(blocks: [Block], above: Int, at: Int) -> Bool {
-  0 <= above < at < blocks.size
-    and blocks[above].kind != :tag
-    and blocks[above + 1].level == blocks[above].level
-    and every between in above + 1..at + 1 {
-      blocks[between].level > blocks[above].level
-        or (blocks[between].level == blocks[above].level
-          and ((blocks[between].kind == blocks[above + 1].kind and starts_entry(blocks, between))
-            or (is_described(blocks, above + 1) and is_described(blocks, between))))
-    }
-}
-
-spec fn follows(blocks: [Block], lead_in: Int, at: Int) -> Bool {
-  hangs_below(blocks, lead_in, at) or is_listed_after(blocks, lead_in, at)
-}
-
-spec fn is_lead_in(blocks: [Block], titles: [Title], at: Int) -> Bool {
-  blocks.get(at) is some(block)
-    and introduces_mentions(block)
-    and titles.get(at) == :untitled
-    and is_under_body_headings(titles, at)
-}
-
-spec fn introduces(blocks: [Block], titles: [Title], lead_in: Int, at: Int) -> Bool {
-  is_lead_in(blocks, titles, lead_in) and follows(blocks, lead_in, at)
-}
-
-// A lead-in may be an option's label too. What hangs below it then stays, as its description.
-spec fn drops(blocks: [Block], titles: [Title], lead_in: Int, at: Int) -> Bool {
-  introduces(blocks, titles, lead_in, at)
-    and not (hangs_below(blocks, lead_in, lead_in + 1) and label_in(blocks[lead_in]) is not none)
 }
 
 // It isn't in the summary, under a heading of examples or references, or dropped by a lead-in.
@@ -76,20 +30,13 @@ pub spec fn is_body(body: [Block], blocks: [Block], titles: [Title]) -> Bool {
     }
 }
 
-pub spec fn are_ends(ends: [Size], blocks: [Block], titles: [Title]) -> Bool {
-  ends.size == blocks.size and every above, end in ends {
-    end <= blocks.size
-      and every at in above + 1..blocks.size { (at < end) == introduces(blocks, titles, above, at) }
-  }
-}
-
 fn split_by(blocks: [Block], titles: [Title]) -> Parts {
   require titles.size == blocks.size
   claim is_body(result.body, blocks, titles)
   claim are_ends(result.ends, blocks, titles)
 
   roles = roles_under(titles)
-  ends = ends_of_introduced(blocks, titles, roles)
+  ends = lead_ins.ends_of_introduced(blocks, titles, roles)
   var summary = List<Block>(), body = List<Block>(), resume_at = 0
   for at, block in blocks {
     invariant every later in at..blocks.size {
@@ -116,166 +63,4 @@ fn split_by(blocks: [Block], titles: [Title]) -> Parts {
   }
 
   Parts { summary, body, ends }
-}
-
-// Whether this is a lead-in such as "For example:", or a small title such as "See also".
-pub fn introduces_mentions(block: Block) -> Bool {
-  if block.kind == :display { return false }
-
-  // Inside its quotes or brackets, a name such as --example would be read as a word.
-  label = tags.unquoted(block.label())
-  text = if char_at(label, 0) == '-' { label } else { block.text[..] }
-  all = sentences(text)
-  words = Words(all.last() else return false)
-  if words.is_any(cues.example_words) or words.is_any(cues.reference_titles) { return true }
-  is_title = block.kind == :tag or text.all(glyph => glyph.font != :roman or glyph.char == ' ')
-  if is_title
-      and names.name_end(text, 0) is none
-      and Words(text).starts_with_any(cues.example_titles) {
-    return true
-  }
-
-  // A label of several sentences is the first line of a paragraph, which may break off anywhere.
-  ending = char_at(text, text.size - 1)
-  breaks_off = words.ends_with_any(cues.abbreviated_endings)
-    or (ending != '.' and words.ends_with_any(cues.open_endings))
-  if breaks_off and (block.kind != :tag or all.size == 1) { return true }
-  ending == ':'
-    and (words.has_any(cues.example_words)
-      or words.has_any(cues.see_also)
-      or words.starts_with_any(cues.reference_verbs))
-}
-
-// How a list that's level with its lead-in starts.
-data Style { kind: Kind, is_described: Bool }
-
-// A lead-in introduces the deeper text below it, or else the list or the paragraph that comes next.
-// Returns where that ends for each block, which is right after any other than a lead-in. Lists may
-// hold many more lead-ins, so all those of one style are followed in one pass.
-fn ends_of_introduced(blocks: [Block], titles: [Title], roles: [Role]) -> List<Size> {
-  require titles.size == blocks.size and roles.size == blocks.size
-  claim result.size == blocks.size
-  claim every at, end in result {
-    if titles[at] == :untitled and roles[at] == :body and introduces_mentions(blocks[at]) {
-      ends_at(blocks, at, end)
-    } else {
-      end == at + 1
-    }
-  }
-
-  described = which_described(blocks)
-  var ends = List<Size>(), by_style = Map<Style?, List<Size>>()
-  for at, title in titles {
-    invariant every style, known in by_style { are_ends_in(blocks, style, known) }
-
-    if title != :untitled or roles[at] != :body or not introduces_mentions(blocks[at]) {
-      ends.push(at + 1)
-      continue
-    }
-
-    style = style_after(blocks, described, at)
-    if not by_style.has(style) { by_style[style] = ends_in_style(blocks, described, style) }
-    ends.push(by_style[style][at])
-  }
-
-  ends
-}
-
-// Returns the end of what the first block introduces, if it's taken for a lead-in.
-pub fn end_of_first_list(blocks: [Block]) -> Size {
-  require blocks.size > 0
-
-  described = which_described(blocks)
-  ends_in_style(blocks, described, style_after(blocks, described, 0))[0]
-}
-
-spec fn are_ends_in(blocks: [Block], style: Style?, ends: [Size]) -> Bool {
-  ends.size == blocks.size and every at, end in ends {
-    if has_style(blocks, at, style) { ends_at(blocks, at, end) }
-  }
-}
-
-spec fn ends_at(blocks: [Block], lead_in: Int, end: Int) -> Bool {
-  end <= blocks.size
-    and every at in lead_in + 1..blocks.size { (at < end) == follows(blocks, lead_in, at) }
-}
-
-spec fn has_style(blocks: [Block], lead_in: Int, style: Style?) -> Bool {
-  block = blocks.get(lead_in) else return false
-  first = blocks.get(lead_in + 1) else return style is none
-  if block.kind == :tag or first.level != block.level { return style is none }
-  style is some(own)
-    and own.kind == first.kind
-    and own.is_described == is_described(blocks, lead_in + 1)
-}
-
-fn style_after(blocks: [Block], described: [Bool], lead_in: Size) -> Style? {
-  proved require are_described(blocks, described), lead_in < blocks.size
-  claim has_style(blocks, lead_in, result)
-
-  first = try blocks.get(lead_in + 1)
-  if blocks[lead_in].kind == :tag or first.level != blocks[lead_in].level { return none }
-  Style { kind: first.kind, is_described: described[lead_in + 1] }
-}
-
-fn ends_in_style(blocks: [Block], described: [Bool], style: Style?) -> List<Size> {
-  proved require are_described(blocks, described)
-  claim are_ends_in(blocks, style, result)
-
-  is_entry = List.filled_by(blocks.size, at => {
-    style is some(first)
-      and ((blocks[at].kind == first.kind and is_in_list(blocks, at))
-        or (first.is_described and described[at]))
-  })
-
-  ends_of_lists(blocks, is_entry)
-}
-
-fn is_in_list(blocks: [Block], at: Size) -> Bool {
-  claim result == starts_entry(blocks, at)
-
-  block = blocks[at]
-  match block.kind {
-    :tag | :item => true
-    :prose => char_at(block.text, 0) == '-' or has_deeper(blocks, at)
-    :heading | :subheading | :display => false
-  }
-}
-
-spec fn goes_on(blocks: [Block], is_entry: [Bool], above: Int, at: Int) -> Bool {
-  0 <= above < at < min(blocks.size, is_entry.size)
-    and (blocks[at].level > blocks[above].level
-      or (blocks[at].level == blocks[above].level and is_entry[at]))
-}
-
-spec fn stops_at(blocks: [Block], is_entry: [Bool], above: Int, end: Int) -> Bool {
-  above < end <= blocks.size
-    and (every at in above + 1..end { goes_on(blocks, is_entry, above, at) })
-    and not goes_on(blocks, is_entry, above, end)
-}
-
-// Returns for each block the first later one that's neither deeper nor an entry at its level.
-fn ends_of_lists(blocks: [Block], is_entry: [Bool]) -> List<Size> {
-  require is_entry.size == blocks.size
-  claim result.size == blocks.size
-  claim every above in 0..blocks.size { stops_at(blocks, is_entry, above, result[above]) }
-
-  var ends: List<Size> = List.filled(blocks.size, blocks.size)
-  for above in reverse 0..blocks.size {
-    invariant every done in above..blocks.size { stops_at(blocks, is_entry, done, ends[done]) }
-
-    level = blocks[above].level
-    var end = above + 1
-    while blocks.get(end) is some(next)
-        and (next.level > level or (next.level == level and is_entry[end])) {
-      invariant above < end <= blocks.size
-      invariant every at in above + 1..end { goes_on(blocks, is_entry, above, at) }
-
-      end = ends[end]
-    }
-
-    ends[above] = end
-  }
-
-  ends
 }
