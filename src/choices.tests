@@ -1,9 +1,8 @@
-import ./helpers { typeset }
-import ./layout
+import ./helpers { blocks_of, typeset }
 
 fn shown(found: [Quote]) -> Text { found.map(choice => choice.text).join(" ") }
 fn from_argument(source: Str) -> Text { shown(in_argument(typeset(source))) }
-fn from_list(page: Str) -> Text { shown(in_nested_list(layout.lay_out(page).blocks)) }
+fn from_list(page: Str) -> Text { shown(in_nested_list(blocks_of(page))) }
 
 test "an argument may list its own choices" {
   written = each(`{on|off}`, `{on, off}`, `(on | off)`, `<on|off>`, `\fBon\fR|\fBoff`, `\fIon|off`)

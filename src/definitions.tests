@@ -1,8 +1,8 @@
 import ./glyphs { text_of }
-import ./layout
+import ./helpers { blocks_of }
 
 fn defined(page: Str) -> Text {
-  find(layout.lay_out(page).blocks)
+  find(blocks_of(page))
     .map(definition => {
       usages = definition.tags.flat_map(tag => tag.spellings.map(spelling => spelling.usage()))
       "{usages.join(" ")}: {definition.body.map(block => text_of(block.text)).join("/")}"

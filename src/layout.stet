@@ -1,20 +1,26 @@
 // Lays a page out as a flat list of blocks, each with how deeply it's indented.
 import ./blocks { Block, Kind }
-import ./defaults
 import ./glyphs { Glyph, text_of, trimmed }
-import ./lead_ins
 import ./roff { Piece }
 
 // Another file that the page asks for with `.so`.
 pub data Include { name: Text, line: Int }
 
-pub data Page { blocks: List<Block>, includes: List<Include>, is_mdoc: Bool }
+// Where each `.RS` starts that was still open at the end of a section, as positions of blocks.
+pub data Unclosed { starts: List<Size>, section_end: Size }
+
+pub data Page {
+  blocks: List<Block> = [],
+  unclosed: List<Unclosed> = [],
+  includes: List<Include> = [],
+  is_mdoc: Bool = false,
+}
 
 // An `.RS` that's still open, with the margin that it replaced and where its blocks start.
 data Inset { outer_margin: Int, first_block: Size, is_indented: Bool }
 
 type Layout {
-  page: Page = Page { blocks: [], includes: [], is_mdoc: false },
+  page: Page = Page {},
   insets: List<Inset> = [],
   margin: Int = 0,
   // How far the next block is past the margin, and what it will be.
@@ -112,7 +118,6 @@ fn arrange(take pieces: List<Piece>) -> Page {
   }
 
   layout.end_section()
-  defaults.drop(edit layout.page.blocks)
   take layout.page
 }
 
@@ -197,44 +202,14 @@ fn is_zero(length: Str) -> Bool {
   length.starts_with("0") and length.trim_start_chars(zero_digits) is "" | "n" | "m" | "i" | "v"
 }
 
-// An `.RS` that comes right before an option and is never closed is a slip, which would put the
-// rest of the section's options inside one description. So its indentation is taken back, unless
-// the text above it announces a list.
 fn Layout.end_section(edit self) {
-  claim @page.blocks.size == old @page.blocks.size
-  claim every at, block in @page.blocks {
-    block.kind == (old @page.blocks)[at].kind and block.text == (old @page.blocks)[at].text
-  }
-
-  var slips = Map<Int, Int>(), excess = 0
-  for inset in @insets {
-    if inset.is_indented { slips.increment(inset.first_block) }
-  }
-
-  slips.retain((at, _) => {
-    first = @read_as(at) else return false
-    first.kind == :tag
-      and glyphs.char_at(first.label(), 0) == '-'
-      and not (@read_as(at - 1) is some(above) and announces_list(above))
-  })
-
-  for at in (slips.keys().min() else @page.blocks.size)..@page.blocks.size {
-    excess += slips.get(at) else 0
-    @page.blocks[at].level -= excess
+  starts = @insets.filter(inset => inset.is_indented).map(inset => inset.first_block)
+  if not starts.is_empty() {
+    @page.unclosed.push(Unclosed { starts, section_end: @page.blocks.size })
   }
 
   @insets = []
   @margin = 0
-}
-
-// Returns a block as it will be once its default is dropped.
-fn Layout.read_as(self, at: Int) -> Block? {
-  block = try @page.blocks.get(at)
-  defaults.without_default(@page.blocks, at) else block
-}
-
-fn announces_list(block: Block) -> Bool {
-  block.text.last()?.char == ':' or lead_ins.introduces_mentions(block)
 }
 
 fn Layout.start_paragraph(edit self, kind: Kind) {

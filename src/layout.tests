@@ -1,6 +1,6 @@
-fn outline(page: Str) -> Text {
-  lay_out(page).blocks.map(block => "{block.kind} {block.level} {text_of(block.text)}").join("; ")
-}
+import ./helpers { outline_of }
+
+fn outline(page: Str) -> Text { outline_of(lay_out(page).blocks) }
 
 test "lines fill a paragraph, and a heading may be on the next line" {
   expect outline(".SH SEE ALSO\na\n.B b\n.PP\nc\n\nd\n.SS\nMore\ne")
@@ -33,10 +33,6 @@ test "tags are tight after .TQ or .PD 0" {
 
 test "the synopsis macros write a usage line" {
   expect outline(".SY cut\n.OP \\-d sep\n.OP \\-s\n.YS") == "prose 0 cut [-d sep] [-s]"
-}
-
-test "an .RS that's left open doesn't swallow the options after it" {
-  expect outline(".IP -a\nb\n.RS\n.IP -c\nd") == "tag 0 -a; prose 1 b; tag 0 -c; prose 1 d"
 }
 
 test "text is as deep as the insets that are open, which .RE may close down to a level" (

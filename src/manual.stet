@@ -1,8 +1,10 @@
-// Reads a whole page, from its bytes to all that's inferred from it.
+// Reads a whole page, from its bytes to all that's inferred from it. `prepare` and then `infer`
+// have the steps in their order.
 import gzip
 import ./blocks { Block }
 import ./budget { Budget, TooManyFindings }
 import ./compare { Disagreement }
+import ./defaults
 import ./escapes { Runaway }
 import ./glyphs { Quote }
 import ./layout { Include, Page }
@@ -10,7 +12,9 @@ import ./lead_ins
 import ./omissions
 import ./options { Option }
 import ./parts
+import ./roff
 import ./sections
+import ./slips
 import ./summary
 
 // `disagreements` is none if the page has no usage summary. `left_out` has the first spelling that
@@ -72,7 +76,7 @@ proof fn lines_exist(body: [Block], option: Option, last: Int) {
 
 pub fn read(bytes: [u8]) -> Manual {
   claim if succeeds {
-    page = layout.lay_out(decode(unpack(bytes)))
+    page = prepare(decode(unpack(bytes)))
     is_table_of(
       result.options,
       page,
@@ -89,17 +93,17 @@ pub fn read(bytes: [u8]) -> Manual {
   }
 
   claim if succeeds {
-    shown = parts.split(layout.lay_out(decode(unpack(bytes))).blocks).summary
+    shown = parts.split(prepare(decode(unpack(bytes))).blocks).summary
     is_compared_with(result, shown)
   }
 
   claim if succeeds {
-    blocks = layout.lay_out(decode(unpack(bytes))).blocks
+    blocks = prepare(decode(unpack(bytes))).blocks
     warns_of_lists(result, blocks, parts.split(blocks).ends, sections.titles_of(blocks))
   }
 
   text = decode(unpack(bytes))
-  page = layout.lay_out(text) catch Runaway(_) { fail Refusal.runaway }
+  page = prepare(text) catch Runaway(_) { fail Refusal.runaway }
   if not page.blocks.any(block => block.kind == :heading) {
     if page.is_mdoc { fail Refusal.mdoc }
     if page.includes.first() is some(include) { fail Refusal.redirect(include.name) }
@@ -113,6 +117,21 @@ pub fn read(bytes: [u8]) -> Manual {
   }
 
   inferred
+}
+
+// Lays the page out, and makes its blocks ready to be read.
+pub fn prepare(text: Str) -> Page {
+  claim if succeeds { layout.are_from_page(result.blocks, text.lines().size) }
+  claim if succeeds {
+    roff.read(text) returns pieces and layout.is_laid_out(result.blocks, pieces, pieces.size)
+  }
+
+  var page = layout.lay_out(text)
+  slips.mend(edit page.blocks, page.unclosed)
+
+  // This needs the mended levels, since a plain line is only a label if text hangs below it.
+  defaults.drop(edit page.blocks)
+  page
 }
 
 fn infer(page: Page) -> Manual {

@@ -748,7 +748,7 @@ test "a lead-in isn't stacked with the label after its list" {
 }
 
 // Each might be read as an option, a value, a lead-in, a reference or the end of a sentence.
-const defaults: List<Text> = [
+const default_values: List<Text> = [
   "",
   "3600",
   `\(dq~a: b\(dq`,
@@ -783,7 +783,7 @@ test "a default at the end of a label changes nothing in the findings" {
     "For example:\n.PP\n#\n.RS\nText.\n.RE",
   )
   page = ".SH SYNOPSIS\nx [--all[=X]]\n.SH OPTIONS\n{entry}\n.TP\n-b\nNext."
-  expect read(page.replace("#", "{label}; default={each(defaults)}"))
+  expect read(page.replace("#", "{label}; default={each(default_values)}"))
     == read(page.replace("#", label))
 }
 
@@ -798,7 +798,7 @@ test "nor does it after prose, quotes or brackets, in a nested label or beside a
     ".TP\n-a\nAll.\n.RS\n.TP\n[\\fB-b\\fR]#\nText.",
     ".TP\n-a#\n.RS\n.TP\n-b\nText.",
   )
-  default = "; default={each(defaults + [":", "(", "a: b", "a - b"])}"
+  default = "; default={each(default_values + [":", "(", "a: b", "a - b"])}"
   expect read(".SH OPTIONS\n{page.replace("#", default)}")
     == read(".SH OPTIONS\n{page.replace("#", "")}")
 }

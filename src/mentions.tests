@@ -1,12 +1,11 @@
 import ./definitions
 import ./glyphs { text_of }
-import ./helpers { typeset }
-import ./layout
+import ./helpers { blocks_of, typeset }
 import ./parts
 
 // Returns the paragraphs that are left of the text below a label.
 fn own_text(below: Str) -> Text {
-  body = parts.split(layout.lay_out(".SH OPTIONS\n.TP\n-a\n{below}").blocks).body
+  body = parts.split(blocks_of(".SH OPTIONS\n.TP\n-a\n{below}")).body
   description = definitions.find(body)[0].body
   own_paragraphs(description).map(at => text_of(description[at].text)).join(" | ")
 }

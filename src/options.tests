@@ -1,8 +1,8 @@
-import ./layout
+import ./helpers { blocks_of }
 
 fn options_in(page: Str) -> List<Option> {
   var budget = Budget.new()
-  infer(layout.lay_out(page).blocks, edit budget)
+  infer(blocks_of(page), edit budget)
 }
 
 fn rows(label: Str) -> Text {

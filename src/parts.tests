@@ -1,12 +1,12 @@
 import ./glyphs { text_of }
-import ./layout
+import ./helpers { blocks_of }
 
 fn texts(blocks: [Block]) -> Text { blocks.map(block => text_of(block.text)).join("; ") }
-fn body(page: Str) -> Text { texts(split(layout.lay_out(page).blocks).body) }
+fn body(page: Str) -> Text { texts(split(blocks_of(page)).body) }
 
 test "the summary is set apart, in either language" {
   heading = each("SYNOPSIS", "Synopsis", "RINGKASAN", "SINOPSIS")
-  parts = split(layout.lay_out(".SH {heading}\nls -a\n.SH OPTIONS\nb").blocks)
+  parts = split(blocks_of(".SH {heading}\nls -a\n.SH OPTIONS\nb"))
   expect (texts(parts.summary), texts(parts.body)) == ("ls -a", "OPTIONS; b")
 }
 
@@ -79,12 +79,12 @@ test "SYNTAX is the summary only right after the name, on a page with no other" 
   }
 
   expected = if usual.is_empty() { after_name } else { usual }
-  parts = split(layout.lay_out(source).blocks)
+  parts = split(blocks_of(source))
   expect texts(parts.summary) == expected.join("; ")
   expect not parts.body.any(block => expected.has(text_of(block.text)))
 }
 
 test "an empty SYNOPSIS isn't another summary, and a subsection isn't one at all" {
-  expect texts(split(layout.lay_out(".SH NAME\n.SH SYNTAX\nx\n.SH SYNOPSIS").blocks).summary) == "x"
-  expect split(layout.lay_out(".SH NAME\n.SS SYNTAX\nx").blocks).summary.is_empty()
+  expect texts(split(blocks_of(".SH NAME\n.SH SYNTAX\nx\n.SH SYNOPSIS")).summary) == "x"
+  expect split(blocks_of(".SH NAME\n.SS SYNTAX\nx")).summary.is_empty()
 }

@@ -1,7 +1,7 @@
-import ./layout
+import ./helpers { blocks_of }
 
 fn shown(found: [Quote]) -> Text { found.map(choice => choice.text).join(" ") }
-fn listed(text: Str) -> Text { shown(in_description(layout.lay_out(text).blocks, "MODE")) }
+fn listed(text: Str) -> Text { shown(in_description(blocks_of(text), "MODE")) }
 
 test "a sentence may list the choices" {
   text = each(
@@ -40,16 +40,16 @@ test "examples, denials and ordinary prose list none" {
 }
 
 test "each choice is on its own line" {
-  blocks = layout.lay_out("One of\n.BR a ,\n.BR b ,\nor \\fBc\\fR.").blocks
+  blocks = blocks_of("One of\n.BR a ,\n.BR b ,\nor \\fBc\\fR.")
   expect in_description(blocks, "X").map(choice => choice.line) == [2, 3, 4]
 }
 
 test "a paragraph may explain an argument for several options" {
   page = "The WHEN argument defaults to 'always' and can also be 'auto' or 'never'."
-  expect for_shared_arguments(layout.lay_out(page).blocks).get("WHEN") is some(found)
+  expect for_shared_arguments(blocks_of(page)).get("WHEN") is some(found)
     and shown(found) == "always auto never"
 }
 
 test "a paragraph may be just the word The" {
-  expect for_shared_arguments(layout.lay_out("The").blocks).is_empty()
+  expect for_shared_arguments(blocks_of("The")).is_empty()
 }

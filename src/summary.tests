@@ -1,7 +1,7 @@
-import ./layout
+import ./helpers { blocks_of }
 import ./tags { Spelling }
 
-fn summarize(text: Str) -> Summary { read(layout.lay_out(text).blocks) }
+fn summarize(text: Str) -> Summary { read(blocks_of(text)) }
 
 // A question mark follows an option that may or may not have an argument.
 fn mentioned(text: Str) -> Text {
