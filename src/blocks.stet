@@ -12,12 +12,14 @@ pub type Kind =
 
 // A block is tight if there's no blank line above it, and hanging if it's an `.HP`'s label. Its
 // position among the page's blocks shows whether any were dropped between it and another.
+// `is_lead_in` is set by lead_ins.stet, from the wording.
 pub data Block {
   kind: Kind,
   position: u32,
   level: Size,
   is_tight: Bool,
   is_hanging: Bool = false,
+  is_lead_in: Bool = false,
   text: List<Glyph>,
 }
 

@@ -44,12 +44,12 @@ pub fn without_default(blocks: [Block], at: Size) -> Block? {
     :heading | :display => false
   }
 
-  if is_label and start > 0 { cut } else { none }
+  if is_label and start > 0 { lead_ins.marked(cut) } else { none }
 }
 
 // Such as "-a N; default=1. For example:", which is a paragraph and not a label.
 fn goes_on_to_lead_in(block: Block) -> Bool {
-  wording.sentences(block.text).size > 1 and lead_ins.introduces_mentions(block)
+  block.is_lead_in and wording.sentences(block.text).size > 1
 }
 
 fn has_opening(text: [Glyph]) -> Bool {

@@ -99,7 +99,7 @@ pub fn find(blocks: [Block]) -> List<Definition> {
     end = end_of_body(blocks, last)
     if blocks[last].kind != :prose or end > last + 1 {
       remark = remark_block(blocks[last], stack[stack.size - 1])
-      is_example = remark.is_empty() and lead_ins.introduces_mentions(blocks[last])
+      is_example = remark.is_empty() and blocks[last].is_lead_in
       body = remark + blocks[last + 1..end]
       if not only_names_pages(body) { found.push(Definition { tags: stack, body, is_example }) }
     }
@@ -148,12 +148,12 @@ fn end_of_body(blocks: [Block], label: Size) -> Size {
 fn remark_block(label: Block, tag: Tag) -> List<Block> {
   if tag.remark.is_empty() { return [] }
   [
-    Block {
+    lead_ins.marked(Block {
       kind: :prose,
       position: label.position,
       level: label.level + 1,
       is_tight: true,
       text: tag.remark,
-    },
+    }),
   ]
 }

@@ -8,8 +8,23 @@ import ./sections { Role, Title, is_under_body_headings }
 import ./tags
 import ./wording { Words, sentences }
 
+// Reads each block's wording once, so that the later steps only have to look at `is_lead_in`.
+pub fn mark(edit blocks: [Block]) {
+  claim every at, block in blocks {
+    block.kind == (old blocks)[at].kind and block.text == (old blocks)[at].text
+  }
+
+  for edit block in blocks { block.is_lead_in = reads_as_one(block) }
+}
+
+// This is for a block that a later step cuts from another, whose wording may differ.
+pub fn marked(take block: Block) -> Block {
+  is_lead_in = reads_as_one(block)
+  Block { ..block, is_lead_in }
+}
+
 // Whether this is a lead-in such as "For example:", or a small title such as "See also".
-pub fn introduces_mentions(block: Block) -> Bool {
+fn reads_as_one(block: Block) -> Bool {
   if block.kind == :display { return false }
 
   // Inside its quotes or brackets, a name such as --example would be read as a word.
@@ -63,7 +78,7 @@ spec fn follows(blocks: [Block], lead_in: Int, at: Int) -> Bool {
 
 spec fn is_lead_in(blocks: [Block], titles: [Title], at: Int) -> Bool {
   blocks.get(at) is some(block)
-    and introduces_mentions(block)
+    and block.is_lead_in
     and titles.get(at) == :untitled
     and is_under_body_headings(titles, at)
 }
@@ -95,7 +110,7 @@ pub fn ends_of_introduced(blocks: [Block], titles: [Title], roles: [Role]) -> Li
   require titles.size == blocks.size and roles.size == blocks.size
   claim result.size == blocks.size
   claim every at, end in result {
-    if titles[at] == :untitled and roles[at] == :body and introduces_mentions(blocks[at]) {
+    if titles[at] == :untitled and roles[at] == :body and blocks[at].is_lead_in {
       ends_at(blocks, at, end)
     } else {
       end == at + 1
@@ -107,7 +122,7 @@ pub fn ends_of_introduced(blocks: [Block], titles: [Title], roles: [Role]) -> Li
   for at, title in titles {
     invariant every style, known in by_style { are_ends_in(blocks, style, known) }
 
-    if title != :untitled or roles[at] != :body or not introduces_mentions(blocks[at]) {
+    if title != :untitled or roles[at] != :body or not blocks[at].is_lead_in {
       ends.push(at + 1)
       continue
     }

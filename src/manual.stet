@@ -127,6 +127,7 @@ pub fn prepare(text: Str) -> Page {
   }
 
   var page = layout.lay_out(text)
+  lead_ins.mark(edit page.blocks)
   slips.mend(edit page.blocks, page.unclosed)
 
   // This needs the mended levels, since a plain line is only a label if text hangs below it.

@@ -3,7 +3,7 @@ import ./blocks { Block }
 import ./cues
 import ./glyphs { Glyph, char_at, has_text_at, is_alphanumeric }
 import ./labels { names_another_page }
-import ./lead_ins { introduces_mentions }
+import ./lead_ins
 
 // Returns the positions of a description's blocks that aren't examples or references as a whole.
 // The list after a lead-in is gone already, but a plain paragraph after one isn't.
@@ -31,7 +31,7 @@ pub fn own_paragraphs(description: [Block]) -> List<Size> {
 }
 
 fn is_introduced(block: Block, by: Block) -> Bool {
-  block.position == by.position + 1 and introduces_mentions(by)
+  block.position == by.position + 1 and by.is_lead_in
 }
 
 fn goes_on(first: Block, next: Block) -> Bool {

@@ -4,7 +4,6 @@ import ./blocks { Block }
 import ./defaults { without_default }
 import ./glyphs { char_at }
 import ./layout { Unclosed }
-import ./lead_ins
 
 pub fn mend(edit blocks: [Block], unclosed: [Unclosed]) {
   claim every at, block in blocks {
@@ -38,5 +37,5 @@ fn is_option(blocks: [Block], at: Int) -> Bool {
 fn announces_list(blocks: [Block], at: Int) -> Bool {
   written = blocks.get(at) else return false
   block = without_default(blocks, at) else written
-  block.text.last()?.char == ':' or lead_ins.introduces_mentions(block)
+  block.text.last()?.char == ':' or block.is_lead_in
 }
