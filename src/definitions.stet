@@ -6,9 +6,8 @@ import ./lead_ins
 import ./names
 import ./tags { Spelling, Tag, shows_spelling }
 
-// One or more labels, and the text that they share. All of that is an example if the label is a
-// lead-in with no prose of its own, such as "-a, for example:".
-pub data Definition { tags: List<Tag>, body: List<Block>, is_example: Bool }
+// One or more labels, and the text that they share. `last_label` is the block right above that.
+pub data Definition { tags: List<Tag>, last_label: read Block, body: List<Block> }
 
 // Returns the spellings of a stack that's just a bare -r and a --recipient that needs an argument,
 // in either order. Those two share as if they were in one label.
@@ -98,10 +97,9 @@ pub fn find(blocks: [Block]) -> List<Definition> {
 
     end = end_of_body(blocks, last)
     if blocks[last].kind != :prose or end > last + 1 {
-      remark = remark_block(blocks[last], stack[stack.size - 1])
-      is_example = remark.is_empty() and blocks[last].is_lead_in
-      body = remark + blocks[last + 1..end]
-      if not only_names_pages(body) { found.push(Definition { tags: stack, body, is_example }) }
+      last_label = blocks[last]
+      body = remark_block(last_label, stack[stack.size - 1]) + blocks[last + 1..end]
+      if not only_names_pages(body) { found.push(Definition { tags: stack, last_label, body }) }
     }
 
     at = end

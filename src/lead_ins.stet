@@ -1,7 +1,7 @@
 // Finds the lead-ins, such as "For example:", and what each one introduces.
 import ./blocks { Block, Kind, hangs_below, has_deeper }
 import ./cues
-import ./glyphs { char_at }
+import ./glyphs { char_at, has_text_at }
 import ./labels { are_described, is_described, label_in, which_described }
 import ./names
 import ./sections { Role, Title, is_under_body_headings }
@@ -226,10 +226,47 @@ fn ends_of_lists(blocks: [Block], is_entry: [Bool]) -> List<Size> {
   ends
 }
 
-// Returns the end of what the first block introduces, if it's taken for a lead-in.
-pub fn end_of_first_list(blocks: [Block]) -> Size {
-  require blocks.size > 0
+// A lead-in may be an option's label too, as "--mix Mix them in, for example:" is. What hangs below
+// it then stays on the page as its description, and `own_paragraphs` passes over the example there.
+pub fn keeps_its_list(blocks: [Block], lead_in: Size) -> Bool {
+  has_deeper(blocks, lead_in) and label_in(blocks[lead_in]) is not none
+}
 
-  described = which_described(blocks)
-  ends_in_style(blocks, described, style_after(blocks, described, 0))[0]
+// Returns the positions of a description's blocks that aren't examples or references as a whole.
+// The lists of most lead-ins are gone already, but a plain paragraph after one isn't.
+pub fn own_paragraphs(label: Block, description: [Block]) -> List<Size> {
+  claim every at in result { at < description.size and description[at].kind != :display }
+
+  (list_start, list_end) = kept_list(label, description)
+  var own = List<Size>(), sample: Size? = none
+  for at, block in description {
+    if list_start <= at < list_end { continue }
+    if sample is some(first) and goes_on_sample(description[first], block) { continue }
+    is_sample = has_text_at(block.text, 0, "$ ") or is_right_after_one(description, at)
+    sample = if is_sample { at } else { none }
+    if not is_sample and block.kind != :display { own.push(at) }
+  }
+
+  own
+}
+
+// Returns where the list that a label keeps starts and ends in its description. Any prose of the
+// label's own is the first block there. With none, as in "-a, for example:", it's all the list.
+fn kept_list(label: Block, description: [Block]) -> (Size, Size) {
+  has_prose = description.first()?.position == label.position
+  if label.is_lead_in and not has_prose { return (0, description.size) }
+  if not is_right_after_one(description, 1) { return (0, 0) }
+  described = which_described(description)
+  (1, ends_in_style(description, described, style_after(description, described, 0))[0])
+}
+
+// Whether there's a lead-in above the block at `at`, with nothing dropped between them.
+fn is_right_after_one(blocks: [Block], at: Size) -> Bool {
+  above = blocks.get(at - 1) else return false
+  above.is_lead_in and blocks.get(at)?.position == above.position + 1
+}
+
+fn goes_on_sample(first: Block, next: Block) -> Bool {
+  next.level > first.level
+    or (next.level == first.level and next.kind == first.kind and next.is_tight)
 }

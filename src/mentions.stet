@@ -1,43 +1,7 @@
-// Tells the examples and the cross-references inside a description from what it says itself.
-import ./blocks { Block }
+// Tells the examples and the cross-references inside a sentence from what it says itself.
 import ./cues
 import ./glyphs { Glyph, char_at, has_text_at, is_alphanumeric }
 import ./labels { names_another_page }
-import ./lead_ins
-
-// Returns the positions of a description's blocks that aren't examples or references as a whole.
-// The list after a lead-in is gone already, but a plain paragraph after one isn't.
-pub fn own_paragraphs(description: [Block]) -> List<Size> {
-  claim every at in result { at < description.size and description[at].kind != :display }
-
-  // Nor is the list after a lead-in that's in the label, whose prose is the first block here.
-  list_end = if description is [first, next, ..] and is_introduced(next, by: first) {
-    lead_ins.end_of_first_list(description)
-  } else {
-    0
-  }
-
-  var own = List<Size>(), sample: Size? = none
-  for at, block in description {
-    if 0 < at < list_end { continue }
-    if sample is some(first) and goes_on(description[first], block) { continue }
-    is_sample = has_text_at(block.text, 0, "$ ")
-      or (description.get(at - 1) is some(above) and is_introduced(block, by: above))
-    sample = if is_sample { at } else { none }
-    if not is_sample and block.kind != :display { own.push(at) }
-  }
-
-  own
-}
-
-fn is_introduced(block: Block, by: Block) -> Bool {
-  block.position == by.position + 1 and by.is_lead_in
-}
-
-fn goes_on(first: Block, next: Block) -> Bool {
-  next.level > first.level
-    or (next.level == first.level and next.kind == first.kind and next.is_tight)
-}
 
 // An example or a reference, whose opening words end at `start` inside `depth` parentheses.
 data Aside { start: Int, depth: Int, ends_at_comma: Bool }

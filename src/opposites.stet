@@ -2,7 +2,9 @@
 import ./blocks { Block, has_in_filled_text }
 import ./budget { Budget }
 import ./compare
+import ./definitions { Definition }
 import ./glyphs { Glyph, Quote, char_at, has_text_at, is_alphanumeric }
+import ./lead_ins
 import ./mentions
 import ./names
 import ./options { Option }
@@ -10,6 +12,9 @@ import ./tags { Spelling }
 import ./wording { one_line, sentences }
 
 const prefix = "--no-"
+
+// An option, and the definition that it was read from.
+pub data Entry { option: Option, definition: read Definition }
 
 // The row is just one spelling, which is in these blocks letter for letter.
 pub spec fn is_named_in(blocks: [Block], row: Option) -> Bool {
@@ -26,26 +31,27 @@ spec fn negates(row: Option, option: Option) -> Bool {
   }
 }
 
-spec fn is_added_for(option: Option, description: [Block], row: Option) -> Bool {
-  row.is_added and negates(row, option) and is_named_in(description, row)
+spec fn is_added_for(entry: Entry, row: Option) -> Bool {
+  row.is_added and negates(row, entry.option) and is_named_in(entry.definition.body, row)
 }
+
+spec fn options_in(entries: [Entry]) -> [Option] { entries.map(entry => entry.option) }
 
 spec fn is_new(row: Option, known: Set<Text>) -> Bool {
   every spelling in row.spellings { not known.has(spelling.name.text) }
 }
 
-// `descriptions` has the text below each option's label.
-pub fn add(take table: List<Option>, descriptions: [[Block]], edit budget: Budget) -> List<Option> {
-  require descriptions.size == table.size
-  proved require every option in table { not option.is_added }
+pub fn add(take entries: List<Entry>, edit budget: Budget) -> List<Option> {
+  proved require every entry in entries { not entry.option.is_added }
 
   // The table's own options stay as they are, in their order.
-  claim if succeeds { result.filter(row => not row.is_added) == old table }
+  claim if succeeds {
+    result.filter(row => not row.is_added) == options_in(old entries)
+  }
 
   claim if succeeds {
     every row in result {
-      (old table).has(row)
-        or any at, option in old table { is_added_for(option, descriptions[at], row) }
+      any entry in old entries { row == entry.option or is_added_for(entry, row) }
     }
   }
 
@@ -53,63 +59,66 @@ pub fn add(take table: List<Option>, descriptions: [[Block]], edit budget: Budge
   claim if succeeds {
     every row in result {
       if row.is_added {
-        every spelling in row.spellings { not compare.defines(old table, spelling.name.text) }
+        every spelling in row.spellings {
+          not compare.defines(options_in(old entries), spelling.name.text)
+        }
       }
     }
   }
 
-  var known = compare.defined_names(table), rows = List<Option>()
-  for at, option in take table {
-    invariant rows.filter(row => not row.is_added) == (old table)[..at]
+  var known = names_of(entries), rows = List<Option>()
+  for at, entry in take entries {
+    invariant rows.filter(row => not row.is_added) == options_in((old entries)[..at])
     invariant every name: Text {
-      if compare.defines(old table, name) { known.has(name) }
+      if compare.defines(options_in(old entries), name) { known.has(name) }
     }
 
-    added = named_in(descriptions[at], option, edit known, edit budget)
-    rows.push(option)
+    added = named_in(entry, edit known, edit budget)
+    rows.push(take entry.option)
     rows.append(added)
   }
 
   rows
 }
 
+fn names_of(entries: [Entry]) -> Set<Text> {
+  claim every name: Text {
+    if compare.defines(options_in(entries), name) { result.has(name) }
+  }
+
+  var known = Set<Text>()
+  for entry in entries {
+    for spelling in entry.option.spellings { known.add(spelling.name.text) }
+  }
+
+  known
+}
+
 // One long sentence may name many, so each further copy of it counts among the findings.
-fn named_in(
-  description: [Block],
-  option: Option,
-  edit known: Set<Text>,
-  edit budget: Budget,
-) -> List<Option> {
+fn named_in(entry: Entry, edit known: Set<Text>, edit budget: Budget) -> List<Option> {
   claim if succeeds {
-    every row in result {
-      is_added_for(option, description, row) and is_new(row, old known)
-    }
+    every row in result { is_added_for(entry, row) and is_new(row, old known) }
   }
 
   claim every name in old known { known.has(name) }
 
+  description = entry.definition.body
   if not description.any(block => has_prefix(block.text)) { return [] }
-  wanted = Set.of(option.spellings.filter_map(spelling => negated(spelling.name.text)))
+  wanted = Set.of(entry.option.spellings.filter_map(spelling => negated(spelling.name.text)))
   var added = List<Option>()
-  for at in mentions.own_paragraphs(description) {
-    invariant every row in added {
-      is_added_for(option, description, row) and is_new(row, old known)
-    }
+  for at in lead_ins.own_paragraphs(entry.definition.last_label, description) {
+    invariant every row in added { is_added_for(entry, row) and is_new(row, old known) }
 
     invariant every text in old known { known.has(text) }
 
     for sentence in sentences(description[at].text) {
-      invariant every row in added {
-        is_added_for(option, description, row) and is_new(row, old known)
-      }
+      invariant every row in added { is_added_for(entry, row) and is_new(row, old known) }
 
       invariant every text in old known { known.has(text) }
 
       var is_repeat = false
       for name in names_in(sentence) {
-        invariant every row in added {
-          is_added_for(option, description, row) and is_new(row, old known)
-        }
+        invariant every row in added { is_added_for(entry, row) and is_new(row, old known) }
 
         invariant every text in old known { known.has(text) }
 

@@ -6,7 +6,7 @@ import ./definitions { Definition, is_found_in, may_be_label }
 import ./fixed
 import ./glyphs { Quote, text_of, without_repeats }
 import ./names { is_short }
-import ./opposites
+import ./opposites { Entry }
 import ./phrases { is_stated_in }
 import ./tags { Argument, Spelling, Tag, shows, shows_argument, shows_name }
 import ./values
@@ -119,16 +119,16 @@ pub fn infer(body: [Block], edit budget: Budget) -> List<Option> {
     marked_is_found(body, unmarked[at], definition)
   }
 
-  var found = List<Option>(), descriptions = List<[Block]>()
+  var entries = List<Entry>()
   for definition in defined {
     for option in options_of(definition, proof_only(body), edit budget) {
-      found.push(option)
-      descriptions.push(if definition.is_example { definition.body[..0] } else { definition.body })
+      entries.push(Entry { option, definition })
     }
   }
 
   shared = phrases.for_shared_arguments(body)
-  for edit option in found {
+  for edit entry in entries {
+    edit option = entry.option
     if option.choices.is_empty() and shared.get(argument_name(option.spellings)) is some(listed) {
       option.choices = listed
     }
@@ -136,12 +136,17 @@ pub fn infer(body: [Block], edit budget: Budget) -> List<Option> {
     for choice in option.choices { budget.spend(choice.text.size) }
   }
 
-  prove every option in found { not option.is_added and is_inferred_from(body, option) }
-  prove every description in descriptions { definitions.is_cut_from(body, description) }
-  rows = opposites.add(found, descriptions, edit budget)
+  prove every entry in entries {
+    not entry.option.is_added
+      and is_inferred_from(body, entry.option)
+      and definitions.is_cut_from(body, entry.definition.body)
+  }
+
+  spec own = entries
+  rows = opposites.add(entries, edit budget)
   prove every row in rows {
-    every description in descriptions {
-      if opposites.is_named_in(description, row) { opposites.is_named_in(body, row) }
+    every entry in own {
+      if opposites.is_named_in(entry.definition.body, row) { opposites.is_named_in(body, row) }
     }
   }
 

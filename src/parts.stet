@@ -1,7 +1,6 @@
 // Sets the usage summary apart, and drops the parts of a page that only mention options, so that
 // no later step can take a mention for a definition.
-import ./blocks { Block, has_deeper }
-import ./labels { label_in }
+import ./blocks { Block }
 import ./lead_ins { are_ends, drops }
 import ./sections { Title, is_under_body_headings, roles_under, titles_of }
 
@@ -57,7 +56,7 @@ fn split_by(blocks: [Block], titles: [Title]) -> Parts {
       :mention => {}
     }
 
-    if ends[at] > at + 1 and not (has_deeper(blocks, at) and label_in(block) is not none) {
+    if ends[at] > at + 1 and not lead_ins.keeps_its_list(blocks, at) {
       resume_at = max(resume_at, ends[at])
     }
   }
