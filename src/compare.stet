@@ -4,8 +4,8 @@ import ./choices
 import ./glyphs { Quote }
 import ./names { is_short }
 import ./options { Option }
+import ./spellings { Spelling }
 import ./summary { Mention, Shown, Summary }
-import ./tags { Spelling }
 
 pub type Disagreement =
   | undefined(shown: Quote, similar: Quote?)

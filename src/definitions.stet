@@ -4,7 +4,8 @@ import ./glyphs { is_part_of }
 import ./labels { label_in, names_another_page, stacked_label }
 import ./lead_ins
 import ./names
-import ./tags { Spelling, Tag, shows_spelling }
+import ./spellings { Spelling }
+import ./tags { Tag, shows_spelling }
 
 // One or more labels, and the text that they share. `last_label` is the block right above that.
 pub data Definition { tags: List<Tag>, last_label: read Block, body: List<Block> }

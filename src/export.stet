@@ -5,7 +5,7 @@ import ./glyphs { text_of }
 import ./manual { Manual }
 import ./options
 import ./report
-import ./tags
+import ./spellings
 
 data Document { options: List<Option>, disagreements: List<Finding>? }
 data Option { spellings: List<Spelling>, choices: List<Choice>, description: Text }
@@ -56,7 +56,7 @@ fn exported_option(option: options.Option) -> Option {
   }
 }
 
-fn exported_argument(argument: tags.Argument) -> Argument {
+fn exported_argument(argument: spellings.Argument) -> Argument {
   Argument {
     name: if argument.written.is_empty() { none } else { text_of(argument.written) },
     line: argument.line,

@@ -3,7 +3,8 @@ import ./choices
 import ./definitions { Definition }
 import ./glyphs { text_of }
 import ./names { is_short }
-import ./tags { Argument, Tag, shows }
+import ./spellings { Argument, shows }
+import ./tags { Tag }
 import ./values
 
 pub spec fn is_marked_from(before: Definition, after: Definition) -> Bool {

@@ -8,7 +8,7 @@ import ./lead_ins
 import ./mentions
 import ./names
 import ./options { Option }
-import ./tags { Spelling }
+import ./spellings { Spelling }
 import ./wording { one_line, sentences }
 
 const prefix = "--no-"

@@ -8,7 +8,8 @@ import ./glyphs { Quote, text_of, without_repeats }
 import ./names { is_short }
 import ./opposites { Entry }
 import ./phrases { is_stated_in }
-import ./tags { Argument, Spelling, Tag, shows, shows_argument, shows_name }
+import ./spellings { Argument, Spelling, shows }
+import ./tags { Tag, shows_argument, shows_name }
 import ./values
 import ./wording { one_line, sentences }
 

@@ -3,7 +3,7 @@
 import ./blocks { Block, has_quote }
 import ./cues
 import ./glyphs { Glyph, Quote, char_at, is_alphanumeric, text_of }
-import ./tags { Argument }
+import ./spellings { Argument }
 import ./values { Value, list_at, value_at }
 import ./wording { Words, sentences }
 

@@ -4,7 +4,7 @@ import ./compare { Disagreement }
 import ./glyphs { Quote }
 import ./manual { Manual }
 import ./options { Option }
-import ./tags { Spelling }
+import ./spellings { Spelling }
 
 const option_columns = 34
 const description_columns = 72

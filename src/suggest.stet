@@ -2,7 +2,7 @@
 import ./budget { Budget }
 import ./glyphs { char_at }
 import ./options { Option }
-import ./tags { Spelling }
+import ./spellings { Spelling }
 import ./words
 
 // What the last word is, given those before it.

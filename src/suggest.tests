@@ -3,7 +3,7 @@ import ./budget { TooManyFindings }
 import ./glyphs { Quote }
 import ./helpers { typeset }
 import ./manual
-import ./tags { Argument, Joint }
+import ./spellings { Argument, Joint }
 
 const nilai: [u8] = embed "../examples/nilai.1"
 

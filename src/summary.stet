@@ -3,7 +3,8 @@ import ./blocks { Block }
 import ./glyphs { Glyph, Quote, char_at, depth_after, is_alphanumeric, text_of }
 import ./names { name_end }
 import ./options { Option }
-import ./tags { Argument }
+import ./spellings { Argument }
+import ./tags
 import ./wording { Words }
 
 // In "-o FILE" outside brackets, or in "(-c | -C) FILE", the FILE may or may not be the option's.

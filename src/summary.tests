@@ -1,5 +1,5 @@
 import ./helpers { blocks_of }
-import ./tags { Spelling }
+import ./spellings { Spelling }
 
 fn summarize(text: Str) -> Summary { read(blocks_of(text)) }
 
