@@ -1,5 +1,6 @@
 // Finds where an option's name, such as --all, starts and ends.
 import ./glyphs { Glyph, Quote, char_at, depth_at, has_text_at, is_alphanumeric, quote }
+import ./separators { is_punctuation, is_separator }
 
 // The name has all of its leading hyphens and something after them. It doesn't stop short of a
 // letter, a digit or a hyphen in the same font, unless it's a symbol such as -?.
@@ -17,7 +18,7 @@ pub spec fn is_whole_name(text: [Glyph], start: Int, end: Int) -> Bool {
 // Hyphens that follow a gap, and then a letter or a digit that isn't in italics.
 pub spec fn looks_like_option(text: [Glyph], start: Int) -> Bool {
   0 <= start < text.size
-    and (start == 0 or text[start - 1].char is ' ' | ',' | '|' | '/' | ';')
+    and (start == 0 or is_punctuation(text[start - 1]))
     and any first in start + 1..text.size {
       (every at in start..first { text[at].char == '-' })
         and is_alphanumeric(text[first].char)
@@ -58,14 +59,17 @@ pub fn starts_form(text: [Glyph], start: Size) -> Bool {
   if char_at(text, start) != '-' or text[start].font == :italic { return false }
   hyphens = text[start..].find_where(glyph => glyph.char != '-') else return false
   first = text[start + hyphens + negation_size(text, start + hyphens)]
-  first.char == '<' or (first.font == :italic and first.char is not ' ' | ',' | '|' | '/' | ';')
+  first.char == '<' or (first.font == :italic and not is_separator(first.char))
 }
 
 // Such as the question mark of -?.
 fn is_symbol_option(text: [Glyph], at: Int) -> Bool {
   if char_at(text, at) == '?' { return true }
+
+  // A slash after the symbol would make it the start of a path, as in -./file.
+  next = char_at(text, at + 1)
   char_at(text, at) is '#' | '@' | '!' | '$' | '%' | '~' | '^' | '&' | ':' | '.' | '+'
-    and char_at(text, at + 1) is ' ' | ',' | ';' | '|' | ']' | '['
+    and ((is_separator(next) and next != '/') or next is '[' | ']')
 }
 
 // A change to italics starts an attached argument. After one letter, any change of font does.

@@ -3,6 +3,7 @@ import ./blocks { Block }
 import ./glyphs { Glyph, Quote, char_at, depth_after, is_alphanumeric, text_of }
 import ./names { name_end }
 import ./options { Option }
+import ./separators
 import ./spellings { Argument }
 import ./tags
 import ./wording { Words }
@@ -108,7 +109,7 @@ fn read_shown(text: [Glyph], start: Size, is_bracketed: Bool) -> (Shown, Size) {
   end = end_of_word(text, next) else return (:unclear, start)
   is_before_option = char_at(text, end) == ' ' and char_at(text, end + 1) == '-'
   written = if is_before_option {
-    tags.without_separator(text[start..end])
+    separators.without_separator(text[start..end])
   } else {
     text[start..end]
   }
@@ -125,8 +126,9 @@ fn end_of_word(text: [Glyph], start: Size) -> Size? {
   for at in start..text.size {
     char = text[at].char
     if option_end(text, at) is not none { return none }
-    is_separator = char is '|' | ',' | '/' and (at == start or char_at(text, at + 1) is '-' | ' ')
-    if depth == 0 and (is_separator or char is ' ' | ']' | '}' | ')' | '>') { return at }
+    is_between_options =
+      char is '|' | ',' | '/' and (at == start or char_at(text, at + 1) is '-' | ' ')
+    if depth == 0 and (is_between_options or char is ' ' | ']' | '}' | ')' | '>') { return at }
     if depth == 0 and is_quote(char) {
       if not has_quote and char_at(text, at + 1) == ' ' { return at }
       has_quote = true

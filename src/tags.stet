@@ -5,6 +5,10 @@ import ./glyphs {
   is_alphanumeric, is_capitals, text_of, trimmed,
 }
 import ./names { is_whole_name, looks_like_option, name_end, spells, starts_form }
+import ./separators {
+  follows_separator, is_list_separator, is_punctuation, is_separator, separator_before,
+  size_without_punctuation, starts_with_separator, without_final_or, without_separator,
+}
 import ./spellings { Argument, Joint, Spelling }
 
 // `remark` is any prose that follows the options on the same line, and `has_colon` says whether a
@@ -15,8 +19,6 @@ pub data Tag {
   has_colon: Bool,
   has_bracketed_no: Bool,
 }
-
-spec fn is_punctuation(glyph: Glyph) -> Bool { glyph.char is ' ' | ',' | '|' | '/' | ';' }
 
 // Such as the -1 of 1|0|-1, in an argument that starts at `start`.
 spec fn is_further_value(text: [Glyph], start: Int, at: Int) -> Bool {
@@ -271,7 +273,7 @@ fn italic_value_end(text: [Glyph], start: Size) -> Int? {
   size = rest.find_where(glyph => glyph.font != :italic or glyph.char == ' ') else rest.size
   end = hyphen + size_without_punctuation(rest[..size])
   is_whole =
-    char_at(text, end) is ' ' | ',' | '|' | '/' | ';' | '…' or has_text_at(text, end, "...")
+    is_separator(char_at(text, end)) or char_at(text, end) == '…' or has_text_at(text, end, "...")
   if is_whole { end } else { none }
 }
 
@@ -279,7 +281,7 @@ fn italic_value_end(text: [Glyph], start: Size) -> Int? {
 fn is_past_argument(text: [Glyph], at: Size) -> Bool {
   claim if looks_like_option(text, at) { result }
 
-  follows_gap(text, at)
+  follows_separator(text, at)
     and (is_later_name(text, at)
       or is_set_off_form(text, at)
       or is_other_way(text, at)
@@ -290,7 +292,7 @@ fn is_past_argument(text: [Glyph], at: Size) -> Bool {
 // Whether a one-hyphen word starts here, after a comma or a bar with no space on either side.
 fn goes_on_list(text: [Glyph], at: Int) -> Bool {
   char_at(text, at - 2) != ' '
-    and char_at(text, at - 1) is ',' | '|'
+    and is_list_separator(char_at(text, at - 1))
     and char_at(text, at) == '-'
     and char_at(text, at + 1) != '-'
 }
@@ -304,7 +306,7 @@ fn is_list(text: [Glyph]) -> Bool {
 
   inner = text[..size_without_punctuation(text)]
   not starts_with_separator(text[joint_size(text)..])
-    and find_outside_brackets(inner, 0, at => inner[at].char is ',' | '|') is not none
+    and find_outside_brackets(inner, 0, at => is_list_separator(inner[at].char)) is not none
 }
 
 // The argument is in the text, and isn't in the punctuation at its end.
@@ -403,7 +405,7 @@ spec fn rises_below(positions: [Int], limit: Int) -> Bool {
 
 // As in "-j file [-o offset]", and unlike the values in "[-1|0|1]" and "cpu[-feature]".
 fn is_bracketed_option(text: [Glyph], at: Int) -> Bool {
-  if text[at].char is not '[' | '(' or not follows_gap(text, at) { return false }
+  if text[at].char is not '[' | '(' or not follows_separator(text, at) { return false }
   start = after_spaces(text, at + 1)
   name_end(text, start) is not none
     and text[start].font != :italic
@@ -456,42 +458,11 @@ fn after_first_word(text: [Glyph]) -> Size? {
 }
 
 fn is_later_name(text: [Glyph], at: Int) -> Bool {
-  follows_gap(text, at) and name_end(text, at) is not none
+  follows_separator(text, at) and name_end(text, at) is not none
 }
 
-fn is_later_form(text: [Glyph], at: Int) -> Bool { follows_gap(text, at) and starts_form(text, at) }
-
-fn follows_gap(text: [Glyph], at: Int) -> Bool {
-  char_at(text, at - 1) is ' ' | ',' | '|' | '/' | ';'
-}
-
-const or_words: List<Text> = [" or", " OR", " and/or", " atau", " dan/atau"]
-
-// Before a comma, one of these is part of the argument, as in "--copy from to, -c".
-const linking_words: List<Text> = [" and", " &", " to", " through", " dan", " sampai", " hingga"]
-
-// Drops the punctuation and the word that set off whatever comes after the text.
-pub fn without_separator(text: [Glyph]) -> [Glyph] {
-  claim result.is_prefix_of(text)
-
-  size = size_without_punctuation(text)
-  is_linked = trimmed(text[size..]).is_empty()
-  word = last_word(text[..size], or_words)
-    else (if is_linked { last_word(text[..size], linking_words) } else { none })
-  text[..size_without_punctuation(text[..word else size])]
-}
-
-// Returns where the last word starts, if it's one of these.
-fn last_word(text: [Glyph], words: [Text]) -> Size? {
-  word = try words.first_where(
-    each => each.size <= text.size and has_text_at(text, text.size - each.size, each)
-  )
-  text.size - word.size
-}
-
-fn size_without_punctuation(text: [Glyph]) -> Int {
-  last = text.find_last_where(glyph => glyph.char is not ' ' | ',' | '|' | '/' | ';') else return 0
-  last + 1
+fn is_later_form(text: [Glyph], at: Int) -> Bool {
+  follows_separator(text, at) and starts_form(text, at)
 }
 
 // A label may also list ways of typing the option that aren't spellings, as "-a X, +a X" and
@@ -506,22 +477,11 @@ fn before_other_ways(text: [Glyph], values: Int) -> [Glyph] {
   }
 
   // The other way may be in the next label.
-  text[..last_word(text, or_words) else text.size]
+  without_final_or(text)
 }
 
 fn joint_size(text: [Glyph]) -> Size {
   if char_at(text, 0) == '=' { 1 } else { 0 }
-}
-
-// Without a space after it, the comma of "-Wl,option" or the slash of "-perm /mode" is typed.
-fn starts_with_separator(text: [Glyph]) -> Bool {
-  start = text.find_where(glyph => glyph.char != ' ') else return false
-  if text[0].char == '|' or has_text_at(text, 0, "..-") or has_text_at(text, 0, "...-") {
-    return true
-  }
-
-  if text[start].char is ',' | ';' | '|' | '/' { return char_at(text, start + 1) == ' ' }
-  or_words.any(word => start > 0 and has_text_at(text, start - 1, "{word} "))
 }
 
 // Such as +a, –all or "--all". Between bars, +N is one of an argument's forms, as in "-n N|+N".
@@ -534,14 +494,6 @@ fn is_other_way(text: [Glyph], at: Int) -> Bool {
   separator = separator_before(text, at)
   is_set_off = not trimmed(separator).is_empty()
   is_set_off and (text[sign].char != '+' or has_char(separator, ' ') or separator.size == at)
-}
-
-fn separator_before(text: [Glyph], at: Int) -> [Glyph] {
-  if at > 0 and follows_gap(text, at) {
-    text[without_separator(text[..at]).size..at]
-  } else {
-    text[..0]
-  }
 }
 
 // Returns how much of the text after a name is its argument, and not prose.

@@ -91,7 +91,7 @@ table Way  | source: Str                       | usage: Str {
   feature  | `--ll=\fIcpu\fR[-ext]`            | "--ll=cpu[-ext]"
 }
 
-const separators: List<Text> = [
+const gaps: List<Text> = [
   ", ",
   ",",
   "|",
@@ -121,8 +121,8 @@ test "a label gives just its spellings, each with its own argument and line" (
 ) {
   // Each way is on a source line of its own.
   ways = [first] + others.map(((_, way)) => way)
-  source = first.source
-    + others.map(((pick, way)) => "{separators[pick % separators.size]}\\\n{way.source}").join("")
+  source =
+    first.source + others.map(((pick, way)) => "{gaps[pick % gaps.size]}\\\n{way.source}").join("")
   var expected = List<(Text, Int)>()
   for at, way in ways {
     if at == 0 and way == :boost {
