@@ -167,3 +167,9 @@ pub fn inside(glyphs: [Glyph], open: Char, close: Char) -> [Glyph]? {
   if first.char != open or last.char != close or not is_one_pair { return none }
   glyphs[1..glyphs.size - 1]
 }
+
+pub fn after_spaces(text: [Glyph], start: Size) -> Size {
+  var at = start
+  while at < text.size and text[at].char == ' ' { at += 1 }
+  at
+}

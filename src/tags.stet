@@ -1,15 +1,13 @@
 // Reads the label of a hanging paragraph, such as "-o FILE, --output=FILE".
 import ./choices
 import ./glyphs {
-  Glyph, Quote, char_at, depth_at, find_outside_brackets, has_char, has_text_at, inside,
-  is_alphanumeric, is_capitals, text_of, trimmed,
+  Glyph, Quote, after_spaces, char_at, find_outside_brackets, has_text_at, inside, is_alphanumeric,
+  is_capitals, text_of, trimmed,
 }
-import ./names { is_whole_name, looks_like_option, name_end, spells, starts_form }
-import ./separators {
-  follows_separator, is_list_separator, is_punctuation, is_separator, separator_before,
-  size_without_punctuation, starts_with_separator, without_final_or, without_separator,
-}
+import ./names { is_whole_name, name_end, spells, starts_form }
+import ./separators { is_punctuation, size_without_punctuation, without_separator }
 import ./spellings { Argument, Joint, Spelling }
+import ./tails { Tail, form_end, is_aside, is_next_option }
 
 // `remark` is any prose that follows the options on the same line, and `has_colon` says whether a
 // colon or a dash comes right after the options. `has_bracketed_no` is for one such as --[no-]sign.
@@ -18,20 +16,6 @@ pub data Tag {
   remark: List<Glyph>,
   has_colon: Bool,
   has_bracketed_no: Bool,
-}
-
-// Such as the -1 of 1|0|-1, in an argument that starts at `start`.
-spec fn is_further_value(text: [Glyph], start: Int, at: Int) -> Bool {
-  char_at(text, at - 2) != ' '
-    and char_at(text, at - 1) is ',' | '|'
-    and char_at(text, at + 1) != '-'
-    and any own in start..at - 1 { char_at(text, own) is ',' | '|' }
-}
-
-spec fn is_next_option(text: [Glyph], start: Int, at: Int) -> Bool {
-  looks_like_option(text, at)
-    and depth_at(text, start, at) == 0
-    and not is_further_value(text, start, at)
 }
 
 // Whether `at` is in or after the next option from `start` on, or in the punctuation before it.
@@ -172,16 +156,14 @@ fn spellings_in(text: [Glyph]) -> (List<Spelling>, Int?)? {
     invariant every spelling in spellings { has_spelling(text, spelling) }
 
     end = name_end(text, start) else panic("a name starts here")
-    values = values_end(text, end, is_after_bold: names.is_bold(text[start..end]))
-    next = next_name(text, end, values)
-    skipped = max(after_brackets - end, 0)
-    (argument, prose) =
-      read_after_name(text[end..next else text.size], skipped, values - end, is_last: next is none)
+    tail = tails.after_name(text, start, end, argument_start: max(end, after_brackets))
+    next = end + tail.text.size
+    (argument, prose) = read_tail(tail)
 
     prove if argument is some(own) {
       is_line_of(own.line, own.written, text) and has_argument(text, own.written)
     } by {
-      if argument is some(own) { read_between(text, start, end, next else text.size, own) }
+      if argument is some(own) { read_between(text, start, end, next, own) }
     }
 
     // In --[no-]sign=KEY, only the first of the two spellings has the argument.
@@ -190,7 +172,8 @@ fn spellings_in(text: [Glyph]) -> (List<Spelling>, Int?)? {
     }
 
     if prose is some(offset) { return (spellings, end + offset) }
-    start = next else return (spellings, none)
+    if tail.is_last { return (spellings, none) }
+    start = next
   }
 }
 
@@ -218,97 +201,6 @@ fn bracketed_long(text: [Glyph]) -> (Size, Size)? {
   (start, close + 1)
 }
 
-fn after_spaces(text: [Glyph], start: Size) -> Size {
-  var at = start
-  while at < text.size and text[at].char == ' ' { at += 1 }
-  at
-}
-
-// Any hyphen before `values` is part of a value.
-fn next_name(text: [Glyph], start: Int, values: Int = 0) -> Int? {
-  proved require every at in start..values { not is_next_option(text, start, at) }
-  claim if result is some(next) { start <= next < text.size }
-  claim every at in start..(result else text.size) { not is_next_option(text, start, at) }
-
-  find_outside_brackets(text, start, at => at >= values and is_later_name(text, at))
-}
-
-// The argument at `start` may have values that look like options, as "=1|0|-1" does. Returns where
-// they end, which is `start` if there are none.
-fn values_end(text: [Glyph], start: Size, is_after_bold: Bool) -> Int {
-  claim every at in start..result { not is_next_option(text, start, at) }
-
-  from = if is_after_bold { italic_value_end(text, start) else start } else { start }
-  first = argument_end(text, start, from, is_in_list: false)
-  if first > start and goes_on_list(text, first) and is_list(text[start..first - 1]) {
-    return argument_end(text, start, first, is_in_list: true)
-  }
-
-  from
-}
-
-// Looks from `from` on for whatever comes after the argument at `start`.
-fn argument_end(text: [Glyph], start: Size, from: Int, is_in_list: Bool) -> Int {
-  claim every at in from..result {
-    if at >= start and looks_like_option(text, at) and depth_at(text, start, at) == 0 {
-      is_in_list and goes_on_list(text, at)
-    }
-  }
-
-  find_outside_brackets(text, start, at => {
-    at >= from and is_past_argument(text, at) and not (is_in_list and goes_on_list(text, at))
-  }) else text.size
-}
-
-// As in "-P -option", where only spaces come before a word that's all in italics. The name may have
-// been in brackets, as in "-P [ --pass ] -option".
-fn italic_value_end(text: [Glyph], start: Size) -> Int? {
-  claim if result is some(end) {
-    every at in start..end { not looks_like_option(text, at) }
-  }
-
-  hyphen = start + try text[start..].find_where(glyph => glyph.char is not ' ' | ']')
-  if not has_text_at(text, hyphen - 1, " -") { return none }
-  rest = text[hyphen..]
-  size = rest.find_where(glyph => glyph.font != :italic or glyph.char == ' ') else rest.size
-  end = hyphen + size_without_punctuation(rest[..size])
-  is_whole =
-    is_separator(char_at(text, end)) or char_at(text, end) == '…' or has_text_at(text, end, "...")
-  if is_whole { end } else { none }
-}
-
-// Whether another way of typing the option, or an aside, starts here.
-fn is_past_argument(text: [Glyph], at: Size) -> Bool {
-  claim if looks_like_option(text, at) { result }
-
-  follows_separator(text, at)
-    and (is_later_name(text, at)
-      or is_set_off_form(text, at)
-      or is_other_way(text, at)
-      or is_bracketed_option(text, at)
-      or (text[at].char is '(' | '[' and is_aside(text[at..brackets_end(text, at)])))
-}
-
-// Whether a one-hyphen word starts here, after a comma or a bar with no space on either side.
-fn goes_on_list(text: [Glyph], at: Int) -> Bool {
-  char_at(text, at - 2) != ' '
-    and is_list_separator(char_at(text, at - 1))
-    and char_at(text, at) == '-'
-    and char_at(text, at + 1) != '-'
-}
-
-// Whether the text after a name is an argument with a comma or a bar of its own. One that's in
-// brackets doesn't count, since that list has ended.
-fn is_list(text: [Glyph]) -> Bool {
-  claim if result {
-    any glyph in text { glyph.char is ',' | '|' }
-  }
-
-  inner = text[..size_without_punctuation(text)]
-  not starts_with_separator(text[joint_size(text)..])
-    and find_outside_brackets(inner, 0, at => is_list_separator(inner[at].char)) is not none
-}
-
 // The argument is in the text, and isn't in the punctuation at its end.
 spec fn is_read_from(argument: Argument, text: [Glyph]) -> Bool {
   is_line_of(argument.line, argument.written, text) and every glyph in argument.written {
@@ -318,18 +210,17 @@ spec fn is_read_from(argument: Argument, text: [Glyph]) -> Bool {
   }
 }
 
-// Reads what's between one name and the next, from `start` on. Returns its argument, and where any
-// prose starts. Any hyphen before `values` is part of a value.
-fn read_after_name(text: [Glyph], start: Size, values: Int, is_last: Bool) -> (Argument?, Int?) {
-  claim if result.0 is some(argument) { is_read_from(argument, text) }
+// Returns the tail's argument, and where any prose starts in it.
+fn read_tail(tail: Tail) -> (Argument?, Int?) {
+  claim if result.0 is some(argument) { is_read_from(argument, tail.text) }
 
-  positions = outside_mentions(text, start, values)
-  kept = positions.map(at => text[at])
-  rest = if is_last { kept[..] } else { without_separator(kept) }
+  positions = tail.kept_positions()
+  kept = positions.map(at => tail.text[at])
+  rest = if tail.is_last { kept[..] } else { without_separator(kept) }
   size = argument_size(rest)
   prose = trimmed(rest[size..])
   (
-    parse_argument(before_other_ways(rest[..size], values - start)),
+    parse_argument(tail.before_other_ways(rest[..size])),
     if prose.is_empty() or is_aside(prose) { none } else { positions[size] },
   )
 }
@@ -364,84 +255,12 @@ fn ends_label(text: [Glyph], at: Int) -> Bool {
   text[at].char == ' ' and char_at(text, at + 1) is '-' | '—' | '–' and char_at(text, at + 2) == ' '
 }
 
-// Returns the positions that are left without each form such as -NUM and each option in brackets,
-// and without its separator.
-fn outside_mentions(text: [Glyph], from: Size = 0, values: Int = 0) -> List<Int> {
-  require from <= text.size
-  claim rises_below(result, text.size)
-
-  var positions = List<Int>(), start: Int = from
-  while find_outside_brackets(text, start, at => {
-    at >= values and (is_set_off_form(text, at) or is_bracketed_option(text, at))
-  }) is some(mention) {
-    invariant 0 <= start <= text.size and rises_below(positions, start)
-
-    for at in start..without_separator(text[..mention]).size {
-      invariant rises_below(positions, at)
-
-      positions.push(at)
-    }
-
-    start = if text[mention].char == '-' {
-      form_end(text, mention)
-    } else {
-      brackets_end(text, mention)
-    }
-  }
-
-  for at in start..text.size {
-    // The rest comes after all that's been kept, so the order holds.
-    invariant rises_below(positions, at)
-
-    positions.push(at)
-  }
-
-  positions
-}
-
-spec fn rises_below(positions: [Int], limit: Int) -> Bool {
-  positions.is_sorted() and every at in positions { 0 <= at < limit }
-}
-
-// As in "-j file [-o offset]", and unlike the values in "[-1|0|1]" and "cpu[-feature]".
-fn is_bracketed_option(text: [Glyph], at: Int) -> Bool {
-  if text[at].char is not '[' | '(' or not follows_separator(text, at) { return false }
-  start = after_spaces(text, at + 1)
-  name_end(text, start) is not none
-    and text[start].font != :italic
-    and not char_at(text, start + 1).is_digit()
-}
-
-// This is past any dots that repeat what's in the brackets.
-fn brackets_end(text: [Glyph], open: Int) -> Int {
-  find_outside_brackets(text, open, at => at > open and text[at].char is not '.' | '…')
-    else text.size
-}
-
-// After only a space, as in "-perm -mode", a form is an argument.
-fn is_set_off_form(text: [Glyph], at: Int) -> Bool {
-  if at == 0 or not is_later_form(text, at) { return false }
-  not trimmed(separator_before(text, at)).is_empty()
-    or (at >= 5 and has_text_at(text, at - 5, " ... "))
-}
-
-// A form is one word, unless its placeholder has spaces.
-fn form_end(text: [Glyph], start: Int) -> Int {
-  end = find_outside_brackets(text, start + 1, at => {
-    is_in_italics = text[at].font == :italic and text.get(at + 1)?.font == :italic
-    (text[at].char == ' ' and not is_in_italics)
-      or is_later_name(text, at)
-      or is_later_form(text, at)
-  })
-
-  start + without_separator(text[start..end else text.size]).size
-}
-
 // Skips a first word that has a hyphen and no name, as in "-NUM or --lines=NUM" and "-, --stdin".
 pub fn first_name(text: [Glyph]) -> Size? {
   if name_end(text, 0) is not none { return 0 }
-  if next_name(text, 0) is some(next) {
-    lead = outside_mentions(text[..next]).map(at => text[at])
+  if tails.before_first_name(text) is some(before) {
+    next = before.text.size
+    lead = before.kept_positions().map(at => text[at])
     if starts_form(lead, 0) and form_end(lead, 0) == without_separator(lead).size { return next }
     if after_first_word(lead) == lead.size { return next }
   }
@@ -455,45 +274,6 @@ pub fn first_name(text: [Glyph]) -> Size? {
 fn after_first_word(text: [Glyph]) -> Size? {
   space = try text.find_where(glyph => glyph.char == ' ')
   if char_at(text, space - 1) == ',' { space + 1 } else { none }
-}
-
-fn is_later_name(text: [Glyph], at: Int) -> Bool {
-  follows_separator(text, at) and name_end(text, at) is not none
-}
-
-fn is_later_form(text: [Glyph], at: Int) -> Bool {
-  follows_separator(text, at) and starts_form(text, at)
-}
-
-// A label may also list ways of typing the option that aren't spellings, as "-a X, +a X" and
-// "-h, help" do. Returns the text before them.
-fn before_other_ways(text: [Glyph], values: Int) -> [Glyph] {
-  claim result.is_prefix_of(text)
-
-  joint = joint_size(text)
-  if starts_with_separator(text[joint..]) { return text[..joint] }
-  if find_outside_brackets(text, 0, at => at >= values and is_other_way(text, at)) is some(other) {
-    return without_separator(text[..other])
-  }
-
-  // The other way may be in the next label.
-  without_final_or(text)
-}
-
-fn joint_size(text: [Glyph]) -> Size {
-  if char_at(text, 0) == '=' { 1 } else { 0 }
-}
-
-// Such as +a, –all or "--all". Between bars, +N is one of an argument's forms, as in "-n N|+N".
-fn is_other_way(text: [Glyph], at: Int) -> Bool {
-  sign = if text[at].char is '"' | '\'' | '`' | '“' | '‘' { at + 1 } else { at }
-  if char_at(text, sign) is not '-' | '–' | '—' | '+' or char_at(text, sign + 1) == ' ' {
-    return false
-  }
-
-  separator = separator_before(text, at)
-  is_set_off = not trimmed(separator).is_empty()
-  is_set_off and (text[sign].char != '+' or has_char(separator, ' ') or separator.size == at)
 }
 
 // Returns how much of the text after a name is its argument, and not prose.
@@ -523,12 +303,6 @@ fn argument_size(rest: [Glyph]) -> Int {
 fn word_end(text: [Glyph], start: Int, in_quotes: [Bool]) -> Int {
   find_outside_brackets(text, start, at => text[at].char == ' ' and not in_quotes[at])
     else text.size
-}
-
-// Such as "(deprecated)" or "[default: 8]".
-fn is_aside(text: [Glyph]) -> Bool {
-  if inside(text, '(', ')') is some(aside) { return not has_char(aside, '|') }
-  inside(text, '[', ']') is some(aside) and has_text_at(aside, 0, "default")
 }
 
 fn is_referring_word(word: [Glyph]) -> Bool {
