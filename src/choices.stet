@@ -1,16 +1,14 @@
 // Finds the values that a page lists for an option's argument.
 import ./blocks { Block, has_quote }
-import ./glyphs {
-  Glyph, Quote, char_at, find_outside_brackets, has_text_at, inside, is_within, trimmed,
-}
-import ./values { Value, list_at, value_at }
+import ./glyphs { Glyph, Quote, char_at, has_text_at, inside }
+import ./values { Value, list_at, whole_value }
 
 // Reads an argument that's written as its alternatives, such as {name|descriptor}. A summary often
 // leaves its placeholders unmarked.
 pub fn in_argument(written: [Glyph], is_in_summary: Bool = false) -> List<Quote> {
   claim every choice in result { choice.starts_in(written) }
 
-  parts = alternatives_in(written)
+  parts = values.alternatives_in(written)
   if parts.size < 2 { return [] }
   words = parts.filter_map(part => whole_value(part))
   prove every word in words { word.quote.starts_in(written) }
@@ -31,37 +29,6 @@ pub fn in_argument(written: [Glyph], is_in_summary: Bool = false) -> List<Quote>
     not values.is_placeholder(word.quote.text, has_sign: word.is_italic or is_in_summary)
       and not (word.is_italic and has_placeholders)
   }))
-}
-
-pub fn alternatives_in(written: [Glyph]) -> List<[Glyph]> {
-  claim every part in result { is_within(part, written) }
-
-  braced = inside(written, '{', '}')
-  listed = braced else inside(written, '(', ')') else inside(written, '<', '>') else written
-  alternatives(listed, at_commas: braced is not none)
-}
-
-fn alternatives(text: [Glyph], at_commas: Bool) -> List<[Glyph]> {
-  claim every part in result { is_within(part, text) }
-
-  var parts = List<[Glyph]>(), start = 0
-  while start <= text.size {
-    end = find_outside_brackets(text, start, at => {
-      text[at].char == '|' or (at_commas and text[at].char == ',')
-    }) else text.size
-
-    parts.push(trimmed(text[start..end]))
-    start = end + 1
-  }
-
-  parts
-}
-
-pub fn whole_value(text: [Glyph]) -> Value? {
-  claim if result is some(value) { value.quote.starts_in(text) }
-
-  value = try value_at(text, 0)
-  if value.end == text.size { value } else { none }
 }
 
 pub fn quotes(found: [Value]) -> List<Quote> { found.map(value => value.quote) }

@@ -1,5 +1,4 @@
 // Tells a value that a label writes out, as in --color=never, from a name that stands for one.
-import ./choices
 import ./definitions { Definition }
 import ./glyphs { text_of }
 import ./names { is_short }
@@ -77,7 +76,7 @@ fn beside_several_arguments(defined: [Definition]) -> Set<Text> {
 
 // An italic word only counts where it could be what a bare spelling means: "-p, --style=slash".
 fn could_be_value(argument: Argument, has_bare: Bool) -> Bool {
-  value = choices.whole_value(argument.written) else return false
+  value = values.whole_value(argument.written) else return false
   text = value.quote.text
   argument.joint == :equals
     and not argument.is_optional

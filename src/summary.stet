@@ -1,11 +1,11 @@
 // Reads which options a page's usage summary shows, and with what arguments.
+import ./arguments
 import ./blocks { Block }
 import ./glyphs { Glyph, Quote, char_at, depth_after, is_alphanumeric, text_of }
 import ./names { name_end }
 import ./options { Option }
 import ./separators
 import ./spellings { Argument }
-import ./tags
 import ./wording { Words }
 
 // In "-o FILE" outside brackets, or in "(-c | -C) FILE", the FILE may or may not be the option's.
@@ -114,7 +114,7 @@ fn read_shown(text: [Glyph], start: Size, is_bracketed: Bool) -> (Shown, Size) {
     text[start..end]
   }
 
-  argument = tags.parse_argument(written) else return (:unclear, start)
+  argument = arguments.parse(written) else return (:unclear, start)
   (:argument(argument), end)
 }
 

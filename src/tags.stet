@@ -1,13 +1,10 @@
-// Reads the label of a hanging paragraph, such as "-o FILE, --output=FILE".
-import ./choices
-import ./glyphs {
-  Glyph, Quote, after_spaces, char_at, find_outside_brackets, has_text_at, inside, is_alphanumeric,
-  is_capitals, text_of, trimmed,
-}
+// Splits the label of a hanging paragraph, such as "-o FILE, --output=FILE", into its spellings.
+import ./arguments { is_line_of, is_read_from, quoted_positions }
+import ./glyphs { Glyph, Quote, after_spaces, char_at, find_outside_brackets, text_of, trimmed }
 import ./names { is_whole_name, name_end, spells, starts_form }
-import ./separators { is_punctuation, size_without_punctuation, without_separator }
-import ./spellings { Argument, Joint, Spelling }
-import ./tails { Tail, form_end, is_aside, is_next_option }
+import ./separators { is_punctuation, without_separator }
+import ./spellings { Argument, Spelling }
+import ./tails { form_end, is_next_option }
 
 // `remark` is any prose that follows the options on the same line, and `has_colon` says whether a
 // colon or a dash comes right after the options. `has_bracketed_no` is for one such as --[no-]sign.
@@ -32,14 +29,6 @@ spec fn has_name(text: [Glyph], name: Quote) -> Bool {
       is_whole_name(text, start, end) and spells(name, text[start..end])
     }
   }
-}
-
-// The line is that of the first character of the argument's name, or if it has none, one of the
-// text's.
-pub spec fn is_line_of(line: Int, written: [Glyph], text: [Glyph]) -> Bool {
-  (any glyph in text { glyph.line == line })
-    and (every glyph in written { text.has(glyph) })
-    and (written.is_empty() or line == written[0].line)
 }
 
 // All of the argument comes after a name, and none of it belongs to the next.
@@ -158,7 +147,7 @@ fn spellings_in(text: [Glyph]) -> (List<Spelling>, Int?)? {
     end = name_end(text, start) else panic("a name starts here")
     tail = tails.after_name(text, start, end, argument_start: max(end, after_brackets))
     next = end + tail.text.size
-    (argument, prose) = read_tail(tail)
+    (argument, prose) = arguments.read_tail(tail)
 
     prove if argument is some(own) {
       is_line_of(own.line, own.written, text) and has_argument(text, own.written)
@@ -201,49 +190,9 @@ fn bracketed_long(text: [Glyph]) -> (Size, Size)? {
   (start, close + 1)
 }
 
-// The argument is in the text, and isn't in the punctuation at its end.
-spec fn is_read_from(argument: Argument, text: [Glyph]) -> Bool {
-  is_line_of(argument.line, argument.written, text) and every glyph in argument.written {
-    any at in 0..text.size {
-      text[at] == glyph and any later in at..text.size { not is_punctuation(text[later]) }
-    }
-  }
-}
-
-// Returns the tail's argument, and where any prose starts in it.
-fn read_tail(tail: Tail) -> (Argument?, Int?) {
-  claim if result.0 is some(argument) { is_read_from(argument, tail.text) }
-
-  positions = tail.kept_positions()
-  kept = positions.map(at => tail.text[at])
-  rest = if tail.is_last { kept[..] } else { without_separator(kept) }
-  size = argument_size(rest)
-  prose = trimmed(rest[size..])
-  (
-    parse_argument(tail.before_other_ways(rest[..size])),
-    if prose.is_empty() or is_aside(prose) { none } else { positions[size] },
-  )
-}
-
 pub fn unquoted(text: [Glyph]) -> [Glyph] {
   [first, .., last] = text else return text
   if first.char is '"' | '“' and last.char is '"' | '”' { text[1..text.size - 1] } else { text }
-}
-
-// Says for each position whether it's between a quote that starts an argument and the next.
-fn quoted_positions(text: [Glyph]) -> List<Bool> {
-  var in_quotes = List.filled(text.size, false), open: Int? = none
-  for at, glyph in text {
-    if open is some(start) {
-      if glyph.char is not '"' | '\'' | '”' | '’' { continue }
-      for inner in start..at { in_quotes[inner] = true }
-      open = none
-    } else if glyph.char is '"' | '\'' | '“' | '‘' and char_at(text, at - 1) is ' ' | '=' {
-      open = at
-    }
-  }
-
-  in_quotes
 }
 
 // A colon or a dash may set the options off from their description, unless it's in the middle of a
@@ -274,118 +223,4 @@ pub fn first_name(text: [Glyph]) -> Size? {
 fn after_first_word(text: [Glyph]) -> Size? {
   space = try text.find_where(glyph => glyph.char == ' ')
   if char_at(text, space - 1) == ',' { space + 1 } else { none }
-}
-
-// Returns how much of the text after a name is its argument, and not prose.
-fn argument_size(rest: [Glyph]) -> Int {
-  in_quotes = quoted_positions(rest)
-  var size = word_end(rest, 0, in_quotes)
-  var plain_end = size, plain_words = 0
-  while plain_end < rest.size {
-    start = plain_end + 1
-    end = word_end(rest, start, in_quotes)
-    word = rest[start..end]
-    if is_aside(word) { break }
-    if is_referring_word(word) { return size }
-    if is_placeholder(word) {
-      if plain_words == 0 { size = end }
-    } else if not word.is_empty() {
-      plain_words += 1
-    }
-
-    plain_end = end
-  }
-
-  // With no font to tell by, a word or two is an argument, and more is prose.
-  if plain_words <= 2 { plain_end } else { size }
-}
-
-fn word_end(text: [Glyph], start: Int, in_quotes: [Bool]) -> Int {
-  find_outside_brackets(text, start, at => text[at].char == ' ' and not in_quotes[at])
-    else text.size
-}
-
-fn is_referring_word(word: [Glyph]) -> Bool {
-  text_of(word).lower_ascii() is "see" | "implies" | "like" | "as" | "is" | "of" | "lihat"
-    | "seperti"
-}
-
-fn is_placeholder(word: [Glyph]) -> Bool {
-  word.any(glyph => glyph.font == :italic or glyph.char is '<' | '[' | '{' | '|' | '=')
-    or (word.size > 1 and is_capitals(word))
-}
-
-// Reads the text after a name, such as "[=WHEN]" or " FILE".
-pub fn parse_argument(text: [Glyph]) -> Argument? {
-  claim if result is some(argument) { is_read_from(argument, text) }
-
-  unpunctuated = text[..size_without_punctuation(text)]
-  whole = without_defaults(trimmed(before_operands(unpunctuated)))
-  var written = whole[..]
-  var line = (try written.first()).line
-  var joint: Joint = if text[0].char == ' ' { :separate } else { :attached }
-  var is_optional = is_all_in_square_brackets(written)
-  if inside(written, '[', ']') is some(optional) {
-    if optional is [first, ..] and first.char == ' ' { joint = :separate }
-    written = trimmed(optional)
-  }
-
-  if written is [first, ..] and first.char == '=' {
-    joint = :equals
-    written = trimmed(written[1..])
-    if inside(written, '[', ']') is some(optional) and not is_optional {
-      is_optional = true
-      written = trimmed(optional)
-    }
-  } else if not written.any(glyph => is_alphanumeric(glyph.char) or glyph.char == '#') {
-    return none
-  }
-
-  // A default may also be inside an optional argument's brackets.
-  name = without_defaults(written)
-  prove glyphs.is_within(name, unpunctuated)
-  if name.first() is some(first) { line = first.line }
-  Argument { written: Frozen.of(name), line, joint, is_optional }
-}
-
-// Drops the "[yes]" of "no|yes [yes]".
-fn without_defaults(text: [Glyph]) -> List<Glyph> {
-  claim glyphs.is_within(result, text)
-
-  var kept = List<Glyph>(), before = text[..0], start = 0
-  while start < text.size {
-    end = find_outside_brackets(text, start, at => at > start and starts_gap(text, at))
-      else text.size
-    word = trimmed(text[start..end])
-    if not is_default(word, after: before) { kept.extend(text[start..end]) }
-    before = word
-    start = end
-  }
-
-  kept
-}
-
-// The spaces around a bar don't part two words.
-fn starts_gap(text: [Glyph], at: Int) -> Bool {
-  text[at].char == ' ' and char_at(text, at - 1) is not ' ' | '|' and char_at(text, at + 1) != '|'
-}
-
-fn is_default(word: [Glyph], after: [Glyph]) -> Bool {
-  value = text_of(trimmed(inside(word, '[', ']') else return false))
-  written = if char_at(after, 0) == '=' { after[1..] } else { after }
-  listed = choices.alternatives_in(inside(written, '[', ']') else written)
-  listed.size >= 2 and listed.any(each => text_of(each) == value)
-}
-
-// In "--reflog[=<n>] [<ref>]", nothing after the space is the option's.
-fn before_operands(text: [Glyph]) -> [Glyph] {
-  claim result.is_prefix_of(text)
-
-  if not has_text_at(text, 0, "[=") { return text }
-  text[..find_outside_brackets(text, 0, at => text[at].char == ' ') else text.size]
-}
-
-fn is_all_in_square_brackets(text: [Glyph]) -> Bool {
-  char_at(text, 0) == '['
-    and find_outside_brackets(text, 0, at => text[at].char is not '[' | ' ' | '.') is none
 }

@@ -1,4 +1,5 @@
 import ./helpers { typeset }
+import ./spellings { Joint }
 
 fn read(source: Str) -> Text {
   tag = parse(typeset(source)) else return "none"

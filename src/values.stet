@@ -1,5 +1,8 @@
 // Reads a list of literal values, such as "'auto' (the default), 'always' or 'never'".
-import ./glyphs { Glyph, Quote, char_at, has_text_at, is_alphanumeric, quote }
+import ./glyphs {
+  Glyph, Quote, char_at, find_outside_brackets, has_text_at, inside, is_alphanumeric, is_within,
+  quote, trimmed,
+}
 
 // A value is marked if it's in quotes, bold or italics. `end` is past any aside that follows it.
 pub data Value { quote: Quote, is_marked: Bool, is_italic: Bool, end: Size }
@@ -85,4 +88,35 @@ pub fn list_at(text: [Glyph], start: Size) -> List<Value> {
   }
 
   found
+}
+
+pub fn alternatives_in(written: [Glyph]) -> List<[Glyph]> {
+  claim every part in result { is_within(part, written) }
+
+  braced = inside(written, '{', '}')
+  listed = braced else inside(written, '(', ')') else inside(written, '<', '>') else written
+  alternatives(listed, at_commas: braced is not none)
+}
+
+fn alternatives(text: [Glyph], at_commas: Bool) -> List<[Glyph]> {
+  claim every part in result { is_within(part, text) }
+
+  var parts = List<[Glyph]>(), start = 0
+  while start <= text.size {
+    end = find_outside_brackets(text, start, at => {
+      text[at].char == '|' or (at_commas and text[at].char == ',')
+    }) else text.size
+
+    parts.push(trimmed(text[start..end]))
+    start = end + 1
+  }
+
+  parts
+}
+
+pub fn whole_value(text: [Glyph]) -> Value? {
+  claim if result is some(value) { value.quote.starts_in(text) }
+
+  value = try value_at(text, 0)
+  if value.end == text.size { value } else { none }
 }
