@@ -3,7 +3,7 @@ import ./budget { Budget }
 import ./choices
 import ./glyphs { Quote }
 import ./names { is_short }
-import ./options { Option }
+import ./rows { Option, defined_names, defines }
 import ./spellings { Spelling }
 import ./summary { Mention, Shown, Summary }
 
@@ -82,12 +82,6 @@ fn with_hints(
   found
 }
 
-pub spec fn defines(table: [Option], name: Str) -> Bool {
-  any option in table {
-    any spelling in option.spellings { spelling.name.text == name }
-  }
-}
-
 // Returns the first mention of each name that the table doesn't have.
 fn undefined(shown: [Quote], table: [Option]) -> List<Quote> {
   claim every name in shown {
@@ -98,17 +92,6 @@ fn undefined(shown: [Quote], table: [Option]) -> List<Quote> {
 
   known = defined_names(table)
   glyphs.without_repeats(shown.filter(name => not known.has(name.text)))
-}
-
-pub fn defined_names(table: [Option]) -> Set<Text> {
-  claim every name: Text { result.has(name) == defines(table, name) }
-
-  var known = Set<Text>()
-  for option in table {
-    for spelling in option.spellings { known.add(spelling.name.text) }
-  }
-
-  known
 }
 
 spec fn is_shown(option: Option, shown: [Quote]) -> Bool {

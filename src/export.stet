@@ -3,8 +3,8 @@ import json { Json }
 import ./compare { Disagreement }
 import ./glyphs { text_of }
 import ./manual { Manual }
-import ./options
 import ./report
+import ./rows
 import ./spellings
 
 data Document { options: List<Option>, disagreements: List<Finding>? }
@@ -20,7 +20,7 @@ Argument is Json { writes_null = true }
 
 pub fn text(manual: Manual) -> Text { "{json.pretty(json.encode(document(manual)))}\n" }
 
-spec fn is_copy(copied: Option, option: options.Option) -> Bool {
+spec fn is_copy(copied: Option, option: rows.Option) -> Bool {
   copied.choices.map(choice => (choice.value, choice.line))
       == option.choices.map(choice => (choice.text, choice.line))
     and copied.spellings.size == option.spellings.size
@@ -44,7 +44,7 @@ fn document(manual: Manual) -> Document {
   }
 }
 
-fn exported_option(option: options.Option) -> Option {
+fn exported_option(option: rows.Option) -> Option {
   Option {
     spellings: option.spellings.map(spelling => Spelling {
       name: spelling.name.text,

@@ -10,9 +10,10 @@ import ./glyphs { Quote }
 import ./layout { Include, Page }
 import ./lead_ins
 import ./omissions
-import ./options { Option }
+import ./options
 import ./parts
 import ./roff
+import ./rows { Option }
 import ./sections
 import ./slips
 import ./summary

@@ -1,9 +1,8 @@
 // Finds the options that lead-ins keep out of the table, since some of those may be real.
 import ./blocks { Block }
-import ./compare { defines }
 import ./glyphs { Quote }
 import ./labels { are_described, is_described, label_in, which_described }
-import ./options { Option }
+import ./rows { Option, defined_names, defines }
 
 // The name is the first that the table lacks in the label at `at`. A plain line is only a label if
 // it's described.
@@ -67,7 +66,7 @@ pub fn find(blocks: [Block], ends: [Size], table: [Option]) -> List<Quote> {
   claim tells_of_left_out(result, blocks, ends, table)
 
   described = which_described(blocks)
-  known = compare.defined_names(table)
+  known = defined_names(table)
   var named = List<Quote>(), at = 0, last_named = 0
   for lead_in, end in ends {
     invariant 0 <= last_named <= at <= blocks.size

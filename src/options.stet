@@ -1,4 +1,5 @@
 // Turns definitions into the rows of the option table.
+import ./additions { Entry }
 import ./blocks { Block, has_quote }
 import ./budget { Budget }
 import ./choices
@@ -6,20 +7,12 @@ import ./definitions { Definition, is_found_in, may_be_label }
 import ./fixed
 import ./glyphs { Quote, text_of, without_repeats }
 import ./names { is_short }
-import ./opposites { Entry }
 import ./phrases { is_stated_in }
+import ./rows { Option }
 import ./spellings { Argument, Spelling, shows }
 import ./tags { Tag, shows_argument, shows_name }
 import ./values
 import ./wording { one_line, sentences }
-
-// An option is added if it has no label, and is the --no-NAME that the description of --NAME names.
-pub data Option {
-  spellings: List<Spelling>,
-  description: Text,
-  choices: List<Quote> = [],
-  is_added: Bool = false,
-}
 
 spec fn has_argument_at(body: [Block], at: Int, argument: Argument) -> Bool {
   may_be_label(body, at) and shows_argument(body[at].label(), argument.written, argument.line)
@@ -42,7 +35,7 @@ pub spec fn is_defined_in(body: [Block], spelling: Spelling) -> Bool {
 }
 
 pub spec fn is_inferred_from(body: [Block], option: Option) -> Bool {
-  if option.is_added { return opposites.is_named_in(body, option) }
+  if option.is_added { return additions.is_named_in(body, option) }
   (every spelling in option.spellings { is_defined_in(body, spelling) })
     and every choice in option.choices { has_quote(body, choice) }
 }
@@ -144,10 +137,10 @@ pub fn infer(body: [Block], edit budget: Budget) -> List<Option> {
   }
 
   spec own = entries
-  rows = opposites.add(entries, edit budget)
+  rows = additions.add(entries, edit budget)
   prove every row in rows {
     every entry in own {
-      if opposites.is_named_in(entry.definition.body, row) { opposites.is_named_in(body, row) }
+      if additions.is_named_in(entry.definition.body, row) { additions.is_named_in(body, row) }
     }
   }
 

@@ -3,7 +3,7 @@ import unicode
 import ./compare { Disagreement }
 import ./glyphs { Quote }
 import ./manual { Manual }
-import ./options { Option }
+import ./rows { Option }
 import ./spellings { Spelling }
 
 const option_columns = 34

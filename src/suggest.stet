@@ -1,7 +1,7 @@
 // Suggests what the last word of a command line could become, from the option table.
 import ./budget { Budget }
 import ./glyphs { char_at }
-import ./options { Option }
+import ./rows { Option }
 import ./spellings { Spelling }
 import ./words
 

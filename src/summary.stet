@@ -3,7 +3,7 @@ import ./arguments
 import ./blocks { Block }
 import ./glyphs { Glyph, Quote, char_at, depth_after, is_alphanumeric, text_of }
 import ./names { name_end }
-import ./options { Option }
+import ./rows { Option }
 import ./separators
 import ./spellings { Argument }
 import ./wording { Words }

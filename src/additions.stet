@@ -1,13 +1,12 @@
 // Adds the --no- options that have no label, but are named in the description of their opposite.
 import ./blocks { Block, has_in_filled_text }
 import ./budget { Budget }
-import ./compare
 import ./definitions { Definition }
 import ./glyphs { Glyph, Quote, char_at, has_text_at, is_alphanumeric }
 import ./lead_ins
 import ./mentions
 import ./names
-import ./options { Option }
+import ./rows { Option, defines }
 import ./spellings { Spelling }
 import ./wording { one_line, sentences }
 
@@ -59,9 +58,7 @@ pub fn add(take entries: List<Entry>, edit budget: Budget) -> List<Option> {
   claim if succeeds {
     every row in result {
       if row.is_added {
-        every spelling in row.spellings {
-          not compare.defines(options_in(old entries), spelling.name.text)
-        }
+        every spelling in row.spellings { not defines(options_in(old entries), spelling.name.text) }
       }
     }
   }
@@ -70,7 +67,7 @@ pub fn add(take entries: List<Entry>, edit budget: Budget) -> List<Option> {
   for at, entry in take entries {
     invariant rows.filter(row => not row.is_added) == options_in((old entries)[..at])
     invariant every name: Text {
-      if compare.defines(options_in(old entries), name) { known.has(name) }
+      if defines(options_in(old entries), name) { known.has(name) }
     }
 
     added = named_in(entry, edit known, edit budget)
@@ -83,7 +80,7 @@ pub fn add(take entries: List<Entry>, edit budget: Budget) -> List<Option> {
 
 fn names_of(entries: [Entry]) -> Set<Text> {
   claim every name: Text {
-    if compare.defines(options_in(entries), name) { result.has(name) }
+    if defines(options_in(entries), name) { result.has(name) }
   }
 
   var known = Set<Text>()
