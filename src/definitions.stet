@@ -3,27 +3,10 @@ import ./blocks { Block, end_of_deeper, hangs_below, has_glyph }
 import ./glyphs { is_part_of }
 import ./labels { label_in, names_another_page, stacked_label }
 import ./lead_ins
-import ./names
-import ./spellings { Spelling }
 import ./tags { Tag, shows_spelling }
 
 // One or more labels, and the text that they share. `last_label` is the block right above that.
 pub data Definition { tags: List<Tag>, last_label: read Block, body: List<Block> }
-
-// Returns the spellings of a stack that's just a bare -r and a --recipient that needs an argument,
-// in either order. Those two share as if they were in one label.
-pub fn Definition.pair(self) -> List<Spelling>? {
-  [above, below] = @tags[..] else return none
-  ([first], [second]) = (above.spellings[..], below.spellings[..]) else return none
-  if may_borrow(first, second) or may_borrow(second, first) { [first, second] } else { none }
-}
-
-fn may_borrow(short: Spelling, long: Spelling) -> Bool {
-  names.is_short(short.name.text)
-    and short.argument is none
-    and names.has_two_hyphens(long.name.text)
-    and not long.may_lack_argument()
-}
 
 // Whether the block at `at` hangs below an option's label, with no heading in between.
 spec fn is_nested(blocks: [Block], at: Int) -> Bool {

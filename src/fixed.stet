@@ -2,6 +2,7 @@
 import ./definitions { Definition }
 import ./glyphs { text_of }
 import ./names { is_short }
+import ./sharing
 import ./spellings { Argument, shows }
 import ./tags { Tag }
 import ./values
@@ -36,12 +37,11 @@ pub fn mark(edit defined: [Definition]) {
 
   varying = beside_several_arguments(defined)
   for edit definition in defined {
-    pair = definition.pair()
-    for edit tag in definition.tags {
-      label = pair else tag.spellings
-      has_bare = label.any(spelling => spelling.argument is none)
-      has_varying = label.any(spelling => varying.has(spelling.name.text))
-      for edit spelling in tag.spellings {
+    for at in 0..definition.tags.size {
+      group = sharing.group_of(definition.tags, at)
+      has_bare = group.any(spelling => spelling.argument is none)
+      has_varying = group.any(spelling => varying.has(spelling.name.text))
+      for edit spelling in definition.tags[at].spellings {
         differs = written.get(spelling.name.text) is some(seen) and seen.size > 1
         if edit spelling.argument is some(argument) {
           argument.is_fixed = differs and not has_varying and could_be_value(argument, has_bare)
@@ -57,13 +57,12 @@ fn beside_several_arguments(defined: [Definition]) -> Set<Text> {
   // An argument may be huge, so each spelling keeps only its number.
   var numbers = Map<Text, Int>(), first_numbers = Map<Text, Int>(), varying = Set<Text>()
   for definition in defined {
-    pair = definition.pair()
-    for tag in definition.tags {
-      label = pair else tag.spellings
-      argument = label.first_where(each => each.argument is not none)?.argument else continue
+    for at in 0..definition.tags.size {
+      group = sharing.group_of(definition.tags, at)
+      argument = group.first_where(each => each.argument is not none)?.argument else continue
       next_number = numbers.size
       number = numbers.get_or_insert(text_of(argument.written), next_number)
-      for spelling in label {
+      for spelling in group {
         name = spelling.name.text
         if spelling.argument is not none or not is_short(name) { continue }
         if first_numbers.get_or_insert(name, number) != number { varying.add(name) }

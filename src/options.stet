@@ -10,6 +10,7 @@ import ./names { is_short }
 import ./opposites { opposite, picked }
 import ./phrases { is_stated_in }
 import ./rows { Option }
+import ./sharing
 import ./spellings { Argument, Spelling, shows }
 import ./tags { shows_argument, shows_name }
 import ./values
@@ -172,13 +173,14 @@ fn options_of(
     invariant are_labeled(definition, plain) and are_labeled(definition, negated)
 
     is_negation = by_label[at]
-    plain.append(sharing_argument(picked(tag.spellings, is_negation, false), tag.spellings))
-    negated.append(sharing_argument(picked(tag.spellings, is_negation, true), tag.spellings))
+    plain.append(sharing.in_row(picked(tag.spellings, is_negation, false), tag.spellings))
+    negated.append(sharing.in_row(picked(tag.spellings, is_negation, true), tag.spellings))
   }
 
   proof labeled_is_defined(body, definition, plain)
   proof labeled_is_defined(body, definition, negated)
-  plain = shared_in_pair(definition, proof_only(body)) else plain
+  plain = sharing.in_pair(definition.tags) else plain
+  prove every spelling in plain { is_defined_in(body, spelling) }
   for spelling in plain { budget.spend(spelling.size()) }
   for spelling in negated { budget.spend(spelling.size()) }
 
@@ -188,16 +190,6 @@ fn options_of(
   option = described(first, definition.body)
   proof made_is_inferred(body, first, definition.body, option)
   if second.is_empty() { [option] } else { [option, opposite(second, of: first)] }
-}
-
-fn shared_in_pair(definition: Definition, body: ProofOnly<List<Block>>) -> List<Spelling>? {
-  proved require is_found_in(body, definition)
-  claim if result is some(shared) {
-    every spelling in shared { is_defined_in(body, spelling) }
-  }
-
-  pair = try definition.pair()
-  sharing_argument(pair, pair)
 }
 
 fn described(labeled: [Spelling], body: [Block]) -> Option {
@@ -259,85 +251,6 @@ fn choices_in(arguments: [Argument]) -> List<Quote> {
   }
 
   found
-}
-
-// `row` is those of the label's spellings that are one option. An argument that's optional isn't
-// shared, since in "-F, --classify[=WHEN]" the short spelling often takes none.
-fn sharing_argument(row: [Spelling], label: [Spelling]) -> List<Spelling> {
-  // Sharing changes no name, and no argument that a spelling shows.
-  claim result.size == row.size
-  claim every at in 0..row.size {
-    result[at].name == row[at].name and (row[at].argument is none or result[at] == row[at])
-  }
-
-  // Each argument has the name and the line of one that the row shows.
-  claim every spelling in result {
-    if spelling.argument is some(argument) {
-      any source in row { shows(source, argument) }
-    }
-  }
-
-  // Nothing is left with no argument if all the long spellings need one to be supplied.
-  claim if (every each in label { is_short(each.name.text) or needs_supplying(each) })
-      and (every each in row { label.has(each) })
-      and (any each in row { not is_short(each.name.text) }) {
-    every spelling in result { spelling.argument is not none }
-  }
-
-  longs_need_one = label.all(each => is_short(each.name.text) or not each.may_lack_argument())
-  if longs_need_one and row.any(each => not is_short(each.name.text)) {
-    sharing_long_arguments(row)
-  } else {
-    sharing_only_argument(row)
-  }
-}
-
-spec fn needs_supplying(spelling: Spelling) -> Bool {
-  spelling.argument is some(argument) and not argument.is_optional and not argument.is_fixed
-}
-
-// In "-S, --since=FROM, -U, --until=TO", a short spelling goes with the long one after it, or with
-// the last if there's none.
-fn sharing_long_arguments(spellings: [Spelling]) -> List<Spelling> {
-  claim result.size == spellings.size
-  claim if every each in spellings { is_short(each.name.text) or needs_supplying(each) } {
-    every at in 0..result.size { result[at].argument is not none }
-  }
-
-  var long =
-    spellings.find_last_where(each => not is_short(each.name.text)) else panic("there's one")
-  var shared = copy spellings
-  for at, spelling in reverse spellings {
-    invariant 0 <= long < spellings.size and not is_short(spellings[long].name.text)
-
-    if not is_short(spelling.name.text) { long = at }
-    if spelling.argument is none
-        and spellings[long].argument is some(argument)
-        and not argument.is_fixed {
-      shared[at].argument = Argument { ..argument, joint: :separate }
-    }
-  }
-
-  shared
-}
-
-// In "-o, --out, --output=FILE", the argument is written once for all.
-fn sharing_only_argument(spellings: [Spelling]) -> List<Spelling> {
-  [carrier] = spellings.filter(spelling => spelling.argument is not none)[..] else return spellings
-  argument = carrier.argument else panic("it has one")
-  is_shared = not argument.is_optional
-    and not argument.is_fixed
-    and (spellings.size == 2 or spellings.last() == carrier)
-    and spellings.count(spelling => spelling.name.text == carrier.name.text) == 1
-  if not is_shared { return spellings }
-  spellings.map(spelling => {
-    if spelling.argument is not none { return spelling }
-    keeps_joint = argument.joint == :equals and not is_short(spelling.name.text)
-    Spelling {
-      ..spelling,
-      argument: Argument { ..argument, joint: if keeps_joint { :equals } else { :separate } },
-    }
-  })
 }
 
 fn first_sentence(body: [Block]) -> Text {
