@@ -1,7 +1,68 @@
 // Finds the values that a page lists for an option's argument.
 import ./blocks { Block, has_quote }
-import ./glyphs { Glyph, Quote, char_at, has_text_at, inside }
+import ./glyphs { Glyph, Quote, char_at, has_text_at, inside, text_of, without_repeats }
+import ./phrases
+import ./spellings { Argument, Spelling }
 import ./values { Value, list_at, whole_value }
+
+pub spec fn is_in_arguments(spellings: [Spelling], choice: Quote) -> Bool {
+  any spelling in spellings {
+    spelling.argument is some(argument) and choice.starts_in(argument.written)
+  }
+}
+
+// Looks in the option's own label, and then in its description.
+pub fn of_option(spellings: [Spelling], body: [Block]) -> List<Quote> {
+  claim every choice in result {
+    is_in_arguments(spellings, choice) or has_quote(body, choice)
+  }
+
+  arguments = spellings.filter_map(spelling => spelling.argument)
+  if arguments.is_empty() { return [] }
+  in_label = in_arguments(arguments)
+  if not in_label.is_empty() { return in_label }
+  name = argument_name(spellings)
+  in_prose = phrases.in_description(body, name)
+
+  // What's listed under a FILE or a COMMAND is something else, such as its format or its variables.
+  is_italic = arguments[arguments.size - 1].written.any(glyph => glyph.font == :italic)
+  is_open_ended =
+    values.is_placeholder(name, has_sign: is_italic) and name.lower_ascii() is not "name" | "value"
+  in_list = if is_open_ended { [] } else { in_nested_list(body) }
+
+  // A list that has nothing in common with the sentence is a list of something else.
+  named = Set.of(in_prose.map(choice => choice.text))
+  is_related = in_prose.is_empty() or in_list.any(choice => named.has(choice.text))
+  without_repeats(if is_related { in_prose + in_list } else { in_prose })
+}
+
+pub fn argument_name(spellings: [Spelling]) -> Text {
+  arguments = spellings.filter_map(spelling => spelling.argument)
+  text_of((arguments.last() else return "").written)
+}
+
+// Many of the arguments may be the same long one, so repeats are dropped as they're found.
+fn in_arguments(arguments: [Argument]) -> List<Quote> {
+  claim every choice in result {
+    any argument in arguments { choice.starts_in(argument.written) }
+  }
+
+  var found = List<Quote>(), seen = Set<Text>()
+  for argument in arguments {
+    listed = if argument.is_fixed {
+      [glyphs.quote(argument.written)]
+    } else {
+      in_argument(argument.written)
+    }
+
+    for choice in listed {
+      if not seen.has(choice.text) { found.push(choice) }
+      seen.add(choice.text)
+    }
+  }
+
+  found
+}
 
 // Reads an argument that's written as its alternatives, such as {name|descriptor}. A summary often
 // leaves its placeholders unmarked.
@@ -31,10 +92,10 @@ pub fn in_argument(written: [Glyph], is_in_summary: Bool = false) -> List<Quote>
   }))
 }
 
-pub fn quotes(found: [Value]) -> List<Quote> { found.map(value => value.quote) }
+fn quotes(found: [Value]) -> List<Quote> { found.map(value => value.quote) }
 
 // Reads the labels or the bullets of the first list in a description.
-pub fn in_nested_list(body: [Block]) -> List<Quote> {
+fn in_nested_list(body: [Block]) -> List<Quote> {
   claim every choice in result { has_quote(body, choice) }
 
   start = first_entry(body) else return []

@@ -2,10 +2,9 @@
 import ./additions { Entry }
 import ./blocks { Block, has_quote }
 import ./budget { Budget }
-import ./choices
+import ./choices { is_in_arguments }
 import ./definitions { Definition, is_found_in, may_be_label }
 import ./fixed
-import ./glyphs { Quote, text_of, without_repeats }
 import ./names { is_short }
 import ./opposites { opposite, picked }
 import ./phrases { is_stated_in }
@@ -13,7 +12,6 @@ import ./rows { Option }
 import ./sharing
 import ./spellings { Argument, Spelling, shows }
 import ./tags { shows_argument, shows_name }
-import ./values
 import ./wording { one_line, sentences }
 
 spec fn has_argument_at(body: [Block], at: Int, argument: Argument) -> Bool {
@@ -60,12 +58,6 @@ spec fn has_stated_argument(labeled: [Spelling], body: [Block], spelling: Spelli
   (any own in labeled { own.name == spelling.name })
     and spelling.argument is some(argument)
     and is_stated_in(body, argument)
-}
-
-spec fn is_in_arguments(spellings: [Spelling], choice: Quote) -> Bool {
-  any spelling in spellings {
-    spelling.argument is some(argument) and choice.starts_in(argument.written)
-  }
 }
 
 // All of the option comes from these spellings and the description below them.
@@ -122,10 +114,12 @@ pub fn infer(body: [Block], edit budget: Budget) -> List<Option> {
     }
   }
 
-  shared = phrases.for_shared_arguments(body)
+  // An option with no choices of its own gets those of a paragraph about its argument.
+  explained = phrases.for_shared_arguments(body)
   for edit entry in entries {
     edit option = entry.option
-    if option.choices.is_empty() and shared.get(argument_name(option.spellings)) is some(listed) {
+    if option.choices.is_empty()
+        and explained.get(choices.argument_name(option.spellings)) is some(listed) {
       option.choices = listed
     }
 
@@ -147,11 +141,6 @@ pub fn infer(body: [Block], edit budget: Budget) -> List<Option> {
   }
 
   rows
-}
-
-fn argument_name(spellings: [Spelling]) -> Text {
-  arguments = spellings.filter_map(spelling => spelling.argument)
-  text_of((arguments.last() else return "").written)
 }
 
 // Returns the definition's option, and then any opposite. `body` is what the definition was found
@@ -196,7 +185,11 @@ fn described(labeled: [Spelling], body: [Block]) -> Option {
   claim is_made_of(labeled, body, result)
 
   spellings = with_stated_argument(labeled, body)
-  Option { spellings, description: first_sentence(body), choices: choices_of(spellings, body) }
+  Option {
+    spellings,
+    description: first_sentence(body),
+    choices: choices.of_option(spellings, body),
+  }
 }
 
 // Where the label shows no argument, the description may say that there's one.
@@ -204,53 +197,6 @@ fn with_stated_argument(spellings: [Spelling], body: [Block]) -> List<Spelling> 
   if spellings.any(spelling => spelling.argument is not none) { return spellings }
   argument = phrases.stated_argument(body) else return spellings
   spellings.map(spelling => Spelling { ..spelling, argument })
-}
-
-fn choices_of(spellings: [Spelling], body: [Block]) -> List<Quote> {
-  claim every choice in result {
-    is_in_arguments(spellings, choice) or has_quote(body, choice)
-  }
-
-  arguments = spellings.filter_map(spelling => spelling.argument)
-  if arguments.is_empty() { return [] }
-  in_label = choices_in(arguments)
-  if not in_label.is_empty() { return in_label }
-  name = argument_name(spellings)
-  in_prose = phrases.in_description(body, name)
-
-  // What's listed under a FILE or a COMMAND is something else, such as its format or its variables.
-  is_italic = arguments[arguments.size - 1].written.any(glyph => glyph.font == :italic)
-  is_open_ended =
-    values.is_placeholder(name, has_sign: is_italic) and name.lower_ascii() is not "name" | "value"
-  in_list = if is_open_ended { [] } else { choices.in_nested_list(body) }
-
-  // A list that has nothing in common with the sentence is a list of something else.
-  named = Set.of(in_prose.map(choice => choice.text))
-  is_related = in_prose.is_empty() or in_list.any(choice => named.has(choice.text))
-  without_repeats(if is_related { in_prose + in_list } else { in_prose })
-}
-
-// Many of the arguments may be the same long one, so repeats are dropped as they're found.
-fn choices_in(arguments: [Argument]) -> List<Quote> {
-  claim every choice in result {
-    any argument in arguments { choice.starts_in(argument.written) }
-  }
-
-  var found = List<Quote>(), seen = Set<Text>()
-  for argument in arguments {
-    listed = if argument.is_fixed {
-      [glyphs.quote(argument.written)]
-    } else {
-      choices.in_argument(argument.written)
-    }
-
-    for choice in listed {
-      if not seen.has(choice.text) { found.push(choice) }
-      seen.add(choice.text)
-    }
-  }
-
-  found
 }
 
 fn first_sentence(body: [Block]) -> Text {

@@ -1,4 +1,6 @@
+import ./glyphs { Quote, text_of }
 import ./helpers { blocks_of }
+import ./values
 
 fn options_in(page: Str) -> List<Option> {
   var budget = Budget.new()
