@@ -2,7 +2,7 @@
 import ./blocks { Block, has_in_filled_text }
 import ./budget { Budget }
 import ./definitions { Definition }
-import ./glyphs { Glyph, Quote, char_at, has_text_at, is_alphanumeric }
+import ./glyphs { Glyph, Quote, char_at, has_text, has_text_at, is_alphanumeric }
 import ./lead_ins
 import ./mentions
 import ./names
@@ -100,7 +100,7 @@ fn named_in(entry: Entry, edit known: Set<Text>, edit budget: Budget) -> List<Op
   claim every name in old known { known.has(name) }
 
   description = entry.definition.body
-  if not description.any(block => has_prefix(block.text)) { return [] }
+  if not description.any(block => has_text(block.text, prefix)) { return [] }
   wanted = Set.of(entry.option.spellings.filter_map(spelling => negated(spelling.name.text)))
   var added = List<Option>()
   for at in lead_ins.own_paragraphs(entry.definition.last_label, description) {
@@ -139,19 +139,11 @@ fn named_in(entry: Entry, edit known: Set<Text>, edit budget: Budget) -> List<Op
 
 fn negated(name: Str) -> Text? { "{prefix}{try name.strip_prefix("--")}" }
 
-fn has_prefix(text: [Glyph]) -> Bool {
-  for at, glyph in text {
-    if glyph.char == '-' and has_text_at(text, at, prefix) { return true }
-  }
-
-  false
-}
-
 // Returns the whole names that start with --no-, less those in an example or a cross-reference.
 fn names_in(sentence: [Glyph]) -> List<Quote> {
   claim every name in result { name.is_in(sentence) }
 
-  if not has_prefix(sentence) { return [] }
+  if not has_text(sentence, prefix) { return [] }
   in_aside = mentions.in_asides(sentence)
   var found = List<Quote>(), at = 0
   while at < sentence.size {

@@ -1,6 +1,6 @@
 // Takes a default such as "; default=3600" out of a label, so that no later step can read it.
 import ./blocks { Block, has_deeper }
-import ./glyphs { Glyph, find_outside_brackets, has_text_at, is_within, trimmed }
+import ./glyphs { Glyph, find_outside_brackets, has_text, has_text_at, is_within, trimmed }
 import ./labels { label_in, stacked_label }
 import ./lead_ins
 import ./sections
@@ -17,7 +17,7 @@ pub spec fn is_shortened(before: Block, after: Block) -> Bool {
 pub fn drop(edit blocks: [Block]) {
   claim every at, block in blocks { is_shortened((old blocks)[at], block) }
 
-  if not blocks.any(block => has_opening(block.text)) { return }
+  if not blocks.any(block => has_text(block.text, opening)) { return }
   roles = sections.roles_under(sections.titles_of(blocks))
 
   // Whether a plain line is a label may depend on the one below it.
@@ -32,7 +32,7 @@ pub fn without_default(blocks: [Block], at: Size) -> Block? {
   claim if result is some(cut) { is_shortened(blocks[at], cut) }
 
   block = blocks[at]
-  if not has_opening(block.text) { return none }
+  if not has_text(block.text, opening) { return none }
   (start, end) = try default_in(block)
   cut = Block { ..block, text: trimmed(block.text[..start]) + block.text[end..] }
   is_label = match block.kind {
@@ -50,14 +50,6 @@ pub fn without_default(blocks: [Block], at: Size) -> Block? {
 // Such as "-a N; default=1. For example:", which is a paragraph and not a label.
 fn goes_on_to_lead_in(block: Block) -> Bool {
   block.is_lead_in and wording.sentences(block.text).size > 1
-}
-
-fn has_opening(text: [Glyph]) -> Bool {
-  for at, glyph in text {
-    if glyph.char == ';' and has_text_at(text, at, opening) { return true }
-  }
-
-  false
 }
 
 // Returns where the default starts, and where the label ends. The description of a bullet or an

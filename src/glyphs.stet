@@ -120,8 +120,27 @@ pub fn has_text_at(glyphs: [Glyph], at: Int, text: Str) -> Bool {
   true
 }
 
+// Whether the text is anywhere among the glyphs. Its first character has to be ASCII.
+pub fn has_text(glyphs: [Glyph], text: Str) -> Bool {
+  first = Char(text[0])
+  for at, glyph in glyphs {
+    if glyph.char == first and has_text_at(glyphs, at, text) { return true }
+  }
+
+  false
+}
+
 pub fn has_char(glyphs: [Glyph], char: Char) -> Bool { glyphs.any(glyph => glyph.char == char) }
 pub fn is_alphanumeric(char: Char) -> Bool { unicode.is_letter(char) or char.is_digit() }
+
+// Whether a name or a value could go on through the character at `at`, as tls1.2 does through its
+// dot.
+pub fn continues_word(glyphs: [Glyph], at: Int) -> Bool {
+  char = char_at(glyphs, at)
+  is_alphanumeric(char)
+    or char is '-' | '_' | '+'
+    or (char == '.' and is_alphanumeric(char_at(glyphs, at + 1)))
+}
 
 // Whether there's a capital letter and no small one, as in FILE.
 pub fn is_capitals(glyphs: [Glyph]) -> Bool {

@@ -1,5 +1,7 @@
 // Finds where an option's name, such as --all, starts and ends.
-import ./glyphs { Glyph, Quote, char_at, depth_at, has_text_at, is_alphanumeric, quote }
+import ./glyphs {
+  Glyph, Quote, char_at, continues_word, depth_at, has_text_at, is_alphanumeric, quote,
+}
 import ./separators { is_punctuation, is_separator }
 
 // The name has all of its leading hyphens and something after them. It doesn't stop short of a
@@ -79,20 +81,13 @@ fn continues_name(text: [Glyph], at: Int, is_after_one_letter: Bool) -> Bool {
     return glyph.char == '-' and glyph.font != :italic
   }
 
-  is_inside_name(text, at) or (glyph.char == ':' and is_colon_inside_name(text, at))
-}
-
-fn is_inside_name(text: [Glyph], at: Int) -> Bool {
-  char = char_at(text, at)
-  is_alphanumeric(char)
-    or char is '-' | '_' | '+'
-    or (char == '.' and is_alphanumeric(char_at(text, at + 1)))
+  continues_word(text, at) or (glyph.char == ':' and is_colon_inside_name(text, at))
 }
 
 // Returns the end of a name in prose, where a change of font is no sign of an argument.
 pub fn end_in_any_font(text: [Glyph], start: Size) -> Size {
   var end = start + 1
-  while is_inside_name(text, end) or (char_at(text, end) == ':' and is_inside_name(text, end + 1)) {
+  while continues_word(text, end) or (char_at(text, end) == ':' and continues_word(text, end + 1)) {
     end += 1
   }
 

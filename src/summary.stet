@@ -1,7 +1,7 @@
 // Reads which options a page's usage summary shows, and with what arguments.
 import ./arguments
 import ./blocks { Block }
-import ./glyphs { Glyph, Quote, char_at, depth_after, is_alphanumeric, text_of }
+import ./glyphs { Glyph, Quote, after_spaces, char_at, depth_after, is_alphanumeric, text_of }
 import ./names { name_end }
 import ./rows { Option }
 import ./separators
@@ -102,8 +102,7 @@ fn is_quote(char: Char) -> Bool { char is '"' | '\'' | '`' | '“' | '”' | '�
 
 // Returns what the summary shows after the name that ends at `start`, and where that ends.
 fn read_shown(text: [Glyph], start: Size, is_bracketed: Bool) -> (Shown, Size) {
-  var next = start
-  while next < text.size and text[next].char == ' ' { next += 1 }
+  next = after_spaces(text, start)
   if char_at(text, next) == ']' { return (:no_argument, start) }
   if next > start and not is_bracketed { return (:unclear, start) }
   end = end_of_word(text, next) else return (:unclear, start)

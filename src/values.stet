@@ -1,7 +1,7 @@
 // Reads a list of literal values, such as "'auto' (the default), 'always' or 'never'".
 import ./glyphs {
-  Glyph, Quote, char_at, find_outside_brackets, has_text_at, inside, is_alphanumeric, is_within,
-  quote, trimmed,
+  Glyph, Quote, char_at, continues_word, find_outside_brackets, has_text_at, inside,
+  is_alphanumeric, is_within, quote, trimmed,
 }
 
 // A value is marked if it's in quotes, bold or italics. `end` is past any aside that follows it.
@@ -29,7 +29,7 @@ pub fn value_at(text: [Glyph], start: Size) -> Value? {
   is_negative = char_at(text, first) == '-' and char_at(text, first + 1).is_digit()
   if not is_alphanumeric(char_at(text, first)) and not is_negative { return none }
   var last = first + 1
-  while continues_value(text, last) { last += 1 }
+  while continues_word(text, last) { last += 1 }
   var end = last
   while first > start and char_at(text, end) is '"' | '\'' | '`' | '’' | '”' { end += 1 }
   is_quoted = first > start
@@ -42,13 +42,6 @@ pub fn value_at(text: [Glyph], start: Size) -> Value? {
   if is_italic and word.size > 1 and glyphs.is_capitals(word) and not is_quoted { return none }
   is_marked = is_quoted or word[0].font != :roman
   Value { quote: quote(word), is_marked, is_italic, end: after_aside(text, end) }
-}
-
-fn continues_value(text: [Glyph], at: Int) -> Bool {
-  char = char_at(text, at)
-  is_alphanumeric(char)
-    or char is '-' | '_' | '+'
-    or (char == '.' and is_alphanumeric(char_at(text, at + 1)))
 }
 
 // Such as 0-60.
