@@ -144,7 +144,7 @@ fn names_in(sentence: [Glyph]) -> List<Quote> {
   claim every name in result { name.is_in(sentence) }
 
   if not has_text(sentence, prefix) { return [] }
-  in_aside = mentions.in_asides(sentence)
+  in_mention = mentions.in_mentions(sentence)
   var found = List<Quote>(), at = 0
   while at < sentence.size {
     before = char_at(sentence, at - 1)
@@ -154,7 +154,7 @@ fn names_in(sentence: [Glyph]) -> List<Quote> {
     }
 
     end = names.end_in_any_font(sentence, at)
-    if not in_aside[at] and not mentions.is_of_another_page(sentence, end) {
+    if not in_mention[at] and not mentions.is_of_another_page(sentence, end) {
       found.push(glyphs.quote(sentence[at..end]))
     }
 

@@ -5,7 +5,7 @@ import ./glyphs { Quote }
 import ./names { is_short }
 import ./rows { Option, defined_names, defines }
 import ./spellings { Spelling }
-import ./summary { Mention, Shown, Summary }
+import ./summary { Use, Shown, Summary }
 
 pub type Disagreement =
   | undefined(shown: Quote, similar: Quote?)
@@ -27,8 +27,8 @@ spec fn is_reported(found: [Disagreement], name: Str) -> Bool {
 
 // Each name such as -a or --all that the summary shows is defined or reported, and never both.
 pub spec fn tells_of_undefined(found: [Disagreement], summary: Summary, table: [Option]) -> Bool {
-  (every mention in summary.mentions {
-    name = mention.name.text
+  (every use in summary.uses {
+    name = use.name.text
     if is_short(name) or name.starts_with("--") { defines(table, name) or is_reported(found, name) }
   })
     and every each in found {
@@ -40,17 +40,15 @@ pub fn disagreements(summary: Summary, table: [Option], edit budget: Budget) -> 
   claim if succeeds { tells_of_undefined(result, summary, table) }
 
   defined = by_name(table)
-  mentions = summary.mentions.flat_map(mention => unbundled(mention, defined))
-  shown = mentions.map(mention => mention.name)
-  prove every mention in summary.mentions {
-    if is_short(mention.name.text) or mention.name.text.starts_with("--") {
-      shown.has(mention.name)
-    }
+  uses = summary.uses.flat_map(use => unbundled(use, defined))
+  shown = uses.map(use => use.name)
+  prove every use in summary.uses {
+    if is_short(use.name.text) or use.name.text.starts_with("--") { shown.has(use.name) }
   }
 
   var found = with_hints(undefined(shown, table), defined, edit budget)
   prove every name in shown { defines(table, name.text) or is_reported(found, name.text) }
-  found.append(differences(mentions, defined, table, edit budget))
+  found.append(differences(uses, defined, table, edit budget))
   if not summary.has_catch_all {
     found.append(
       not_shown(shown, table).map(option => Disagreement.not_shown(option.spellings[0].name))
@@ -82,7 +80,7 @@ fn with_hints(
   found
 }
 
-// Returns the first mention of each name that the table doesn't have.
+// Returns the first use of each name that the table doesn't have.
 fn undefined(shown: [Quote], table: [Option]) -> List<Quote> {
   claim every name in shown {
     defines(table, name.text) or any reported in result { reported.text == name.text }
@@ -135,37 +133,35 @@ fn by_name(table: [Option]) -> Map<Text, Defined> {
 fn loosely(name: Str) -> Text { name.trim_start_chars("-").lower_ascii() }
 
 // A word such as -abc may be one option, or -a with its argument, or three options in a bundle.
-fn unbundled(mention: Mention, defined: Map<Text, Defined>) -> List<Mention> {
-  claim if is_short(mention.name.text) or mention.name.text.starts_with("--") {
-    result == [mention]
-  }
+fn unbundled(use: Use, defined: Map<Text, Defined>) -> List<Use> {
+  claim if is_short(use.name.text) or use.name.text.starts_with("--") { result == [use] }
 
-  word = mention.name.text
+  word = use.name.text
   if defined.has(word) or is_short(word) or word[1..].has('-') or defined.has("-{word}") {
-    return [mention]
+    return [use]
   }
 
   letters = word[1..].char_list()
   known = letters.count(letter => defined.has("-{letter}"))
   needs_argument = defined.get("-{letters[0]}") is some(first) and not first.may_lack_argument
-  if needs_argument and known < letters.size { return [alone(letters[0], mention, :unclear)] }
+  if needs_argument and known < letters.size { return [alone(letters[0], use, :unclear)] }
 
-  if known * 2 < letters.size { return [mention] }
+  if known * 2 < letters.size { return [use] }
 
   // Any argument that follows is the last letter's. The others count once, however often they
   // recur.
   last = letters.size - 1
-  Set.of(letters[..last]).map(letter => alone(letter, mention, :no_argument))
-    + [alone(letters[last], mention, mention.shown)]
+  Set.of(letters[..last]).map(letter => alone(letter, use, :no_argument))
+    + [alone(letters[last], use, use.shown)]
 }
 
-fn alone(letter: Char, bundle: Mention, shown: Shown) -> Mention {
-  Mention { name: Quote { text: "-{letter}", line: bundle.name.line }, shown }
+fn alone(letter: Char, bundle: Use, shown: Shown) -> Use {
+  Use { name: Quote { text: "-{letter}", line: bundle.name.line }, shown }
 }
 
 // A summary often repeats an option on each of its lines, so each form is compared once.
 fn differences(
-  mentions: [Mention],
+  uses: [Use],
   defined: Map<Text, Defined>,
   table: [Option],
   edit budget: Budget,
@@ -176,12 +172,12 @@ fn differences(
 
   listing = rows_by_choice(table)
   var found = List<Disagreement>(), seen = Set<Text>(), answers = Map<Text, Map<Text, Bool>>()
-  for mention in mentions {
-    definition = defined.get(mention.name.text) else continue
-    shown = match mention.shown {
+  for use in uses {
+    definition = defined.get(use.name.text) else continue
+    shown = match use.shown {
       :unclear => continue
-      :no_argument => Spelling { name: mention.name, argument: none }
-      :argument(argument) => Spelling { name: mention.name, argument }
+      :no_argument => Spelling { name: use.name, argument: none }
+      :argument(argument) => Spelling { name: use.name, argument }
     }
 
     if is_abbreviation(shown, defined) or seen.has(shown.usage()) { continue }

@@ -14,17 +14,17 @@ pub fn mark(edit blocks: [Block]) {
     block.kind == (old blocks)[at].kind and block.text == (old blocks)[at].text
   }
 
-  for edit block in blocks { block.is_lead_in = reads_as_one(block) }
+  for edit block in blocks { block.is_lead_in = has_lead_in_wording(block) }
 }
 
 // This is for a block that a later step cuts from another, whose wording may differ.
 pub fn marked(take block: Block) -> Block {
-  is_lead_in = reads_as_one(block)
+  is_lead_in = has_lead_in_wording(block)
   Block { ..block, is_lead_in }
 }
 
 // Whether this is a lead-in such as "For example:", or a small title such as "See also".
-fn reads_as_one(block: Block) -> Bool {
+fn has_lead_in_wording(block: Block) -> Bool {
   if block.kind == :display { return false }
 
   // Inside its quotes or brackets, a name such as --example would be read as a word.
@@ -242,7 +242,7 @@ pub fn own_paragraphs(label: Block, description: [Block]) -> List<Size> {
   for at, block in description {
     if list_start <= at < list_end { continue }
     if sample is some(first) and goes_on_sample(description[first], block) { continue }
-    is_sample = has_text_at(block.text, 0, "$ ") or is_right_after_one(description, at)
+    is_sample = has_text_at(block.text, 0, "$ ") or is_right_after_lead_in(description, at)
     sample = if is_sample { at } else { none }
     if not is_sample and block.kind != :display { own.push(at) }
   }
@@ -255,13 +255,13 @@ pub fn own_paragraphs(label: Block, description: [Block]) -> List<Size> {
 fn kept_list(label: Block, description: [Block]) -> (Size, Size) {
   has_prose = description.first()?.position == label.position
   if label.is_lead_in and not has_prose { return (0, description.size) }
-  if not is_right_after_one(description, 1) { return (0, 0) }
+  if not is_right_after_lead_in(description, 1) { return (0, 0) }
   described = which_described(description)
   (1, ends_in_style(description, described, style_after(description, described, 0))[0])
 }
 
 // Whether there's a lead-in above the block at `at`, with nothing dropped between them.
-fn is_right_after_one(blocks: [Block], at: Size) -> Bool {
+fn is_right_after_lead_in(blocks: [Block], at: Size) -> Bool {
   above = blocks.get(at - 1) else return false
   above.is_lead_in and blocks.get(at)?.position == above.position + 1
 }

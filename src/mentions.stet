@@ -4,19 +4,19 @@ import ./glyphs { Glyph, char_at, has_text_at, is_alphanumeric }
 import ./labels { names_another_page }
 
 // An example or a reference, whose opening words end at `start` inside `depth` parentheses.
-data Aside { start: Int, depth: Int, ends_at_comma: Bool }
+data Mention { start: Int, depth: Int, ends_at_comma: Bool }
 
 // Says for each position whether it comes after words such as "for example" or "see also". Those
 // reach to a semicolon, or the end of their parentheses.
-pub fn in_asides(sentence: [Glyph]) -> List<Bool> {
-  var marks = List<Bool>(), open: Aside? = none, depth = 0, before = ';'
+pub fn in_mentions(sentence: [Glyph]) -> List<Bool> {
+  var marks = List<Bool>(), open: Mention? = none, depth = 0, before = ';'
   for at, glyph in sentence {
-    if open is some(aside) and depth == aside.depth {
-      is_at_comma = glyph.char == ',' and aside.ends_at_comma and at > aside.start
+    if open is some(mention) and depth == mention.depth {
+      is_at_comma = glyph.char == ',' and mention.ends_at_comma and at > mention.start
       if is_at_comma or glyph.char is ';' | ')' { open = none }
     }
 
-    if open is none { open = aside_at(sentence, at, before, depth) }
+    if open is none { open = mention_at(sentence, at, before, depth) }
     marks.push(open is not none)
     if glyph.char == '(' { depth += 1 } else if glyph.char == ')' and depth > 0 { depth -= 1 }
     if glyph.char != ' ' { before = glyph.char }
@@ -27,10 +27,10 @@ pub fn in_asides(sentence: [Glyph]) -> List<Bool> {
 
 // `before` is the last character that isn't a space. An example in mid-clause ends at a comma, as
 // in "Old terminals, such as the VT100, need --no-color".
-fn aside_at(sentence: [Glyph], at: Int, before: Char, depth: Int) -> Aside? {
+fn mention_at(sentence: [Glyph], at: Int, before: Char, depth: Int) -> Mention? {
   if char_at(sentence, at - 1) is not ' ' | '(' { return none }
   if cue_end(sentence, at, cues.examples_in_sentence) is some(start) {
-    return Aside { start, depth, ends_at_comma: before is not ';' | '(' }
+    return Mention { start, depth, ends_at_comma: before is not ';' | '(' }
   }
 
   opening = if before is ';' | '(' | ',' {
@@ -39,7 +39,7 @@ fn aside_at(sentence: [Glyph], at: Int, before: Char, depth: Int) -> Aside? {
     none
   }
 
-  Aside {
+  Mention {
     start: try (opening else cue_end(sentence, at, cues.references_in_sentence)),
     depth,
     ends_at_comma: false,

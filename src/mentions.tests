@@ -1,9 +1,9 @@
 import ./helpers { typeset }
 
-// Returns the sentence with a # for each character of an aside.
+// Returns the sentence with a # for each character of an example or a reference.
 fn masked(source: Str) -> Text {
   sentence = typeset(source)
-  marks = in_asides(sentence)
+  marks = in_mentions(sentence)
   List.filled_by(marks.size, at => if marks[at] { "#" } else { "{sentence[at].char}" }).join("")
 }
 

@@ -144,7 +144,7 @@ fn habits_in(table: [Option]) -> Map<Text, Habits> {
   all
 }
 
-fn role_of_last(typed: words.Words, habits: Map<Text, Habits>) -> Role {
+fn role_of_last(typed: words.Typed, habits: Map<Text, Habits>) -> Role {
   [_command, ..] = typed.earlier[..] else return :other
   var before: Text? = none
   for word in typed.earlier[1..] {

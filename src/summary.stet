@@ -11,13 +11,14 @@ import ./wording { Words }
 // In "-o FILE" outside brackets, or in "(-c | -C) FILE", the FILE may or may not be the option's.
 pub type Shown = no_argument | unclear | argument(Argument)
 
-pub data Mention { name: Quote, shown: Shown }
+// One place where the summary shows an option.
+pub data Use { name: Quote, shown: Shown }
 
 // `has_catch_all` says that a word such as [OPTIONS] stands for the options that aren't shown.
-pub data Summary { mentions: List<Mention>, has_catch_all: Bool }
+pub data Summary { uses: List<Use>, has_catch_all: Bool }
 
 // Only the table can tell the value in [--level=1|0|-1] from the option in [-m a|b|-c].
-pub fn read(blocks: [Block], table: [Option] = []) -> Summary {
+pub fn read(blocks: [Block], table: [Option]) -> Summary {
   var text = List<Glyph>()
   for block in blocks {
     if text.last() is some(last) { text.push(Glyph { ..last, char: ' ' }) }
@@ -25,7 +26,7 @@ pub fn read(blocks: [Block], table: [Option] = []) -> Summary {
   }
 
   by_name = hyphenated_values(table)
-  var mentions = List<Mention>(), others = List<Glyph>(), at = 0, depth = 0
+  var uses = List<Use>(), others = List<Glyph>(), at = 0, depth = 0
   var values: read Set<Text>? = none  // Those of the last option, as far as the next bracket.
   while at < text.size {
     if option_end(text, at) is some(end) {
@@ -38,7 +39,7 @@ pub fn read(blocks: [Block], table: [Option] = []) -> Summary {
       values = by_name.get(word)
       (shown, after) = read_shown(text, end, is_bracketed: depth > 0)
       for index, name in names.spellings_of(text[at..end]) {
-        mentions.push(Mention { name, shown: if index == 0 { shown } else { :unclear } })
+        uses.push(Use { name, shown: if index == 0 { shown } else { :unclear } })
       }
 
       for glyph in text[end..after] { depth = depth_after(depth, glyph.char) }
@@ -52,10 +53,10 @@ pub fn read(blocks: [Block], table: [Option] = []) -> Summary {
     at += 1
   }
 
-  named = mentions.filter(mention => mention.name.text is not "-option" | "-options")
+  named = uses.filter(use => use.name.text is not "-option" | "-options")
   Summary {
-    mentions: named,
-    has_catch_all: named.size < mentions.size or Words(others).has_any(catch_alls),
+    uses: named,
+    has_catch_all: named.size < uses.size or Words(others).has_any(catch_alls),
   }
 }
 

@@ -1,38 +1,38 @@
 import ./helpers { blocks_of }
 import ./spellings { Spelling }
 
-fn summarize(text: Str) -> Summary { read(blocks_of(text)) }
+fn summarize(text: Str) -> Summary { read(blocks_of(text), []) }
 
 // A question mark follows an option that may or may not have an argument.
-fn mentioned(text: Str) -> Text {
-  summarize(text).mentions
-    .map(mention => match mention.shown {
-      :no_argument => mention.name.text
-      :unclear => "{mention.name.text}?"
-      :argument(argument) => Spelling { name: mention.name, argument }.usage()
+fn shown_in(text: Str) -> Text {
+  summarize(text).uses
+    .map(use => match use.shown {
+      :no_argument => use.name.text
+      :unclear => "{use.name.text}?"
+      :argument(argument) => Spelling { name: use.name, argument }.usage()
     })
     .join("; ")
 }
 
 test "brackets show whether an option has an argument" {
-  expect mentioned("cp [-a] [ -b ] [-o file] [--color[=WHEN]] [-u<mode>] [-m on|off] file")
+  expect shown_in("cp [-a] [ -b ] [-o file] [--color[=WHEN]] [-u<mode>] [-m on|off] file")
     == "-a; -b; -o file; --color[=WHEN]; -u<mode>; -m on|off"
 }
 
 test "without them, the next word may be an operand" {
-  expect mentioned("grep -e pattern --file=FILE") == "-e?; --file=FILE"
-  expect mentioned("git [(-c | -C) <commit>] [-o|--out file]") == "-c?; -C?; -o?; --out file"
+  expect shown_in("grep -e pattern --file=FILE") == "-e?; --file=FILE"
+  expect shown_in("git [(-c | -C) <commit>] [-o|--out file]") == "-c?; -C?; -o?; --out file"
 }
 
 test "options inside another's brackets are found" {
-  expect mentioned(`x [-a [-b]] [-c[-d]] [--[no-]e] [-f {-g|-h}]`)
+  expect shown_in(`x [-a [-b]] [-c[-d]] [--[no-]e] [-f {-g|-h}]`)
     == "-a?; -b; -c?; -d; --e; --no-e?; -f?; -g?; -h?"
 }
 
-test "a bundle may have a question mark" { expect mentioned("x [-d?V] [-?h]") == "-d?V; -?h" }
+test "a bundle may have a question mark" { expect shown_in("x [-d?V] [-?h]") == "-d?V; -?h" }
 
 test "a hyphen inside a word starts no option" {
-  expect mentioned("git-add [--] [-] <tree-ish> [<n>-1]") == ""
+  expect shown_in("git-add [--] [-] <tree-ish> [<n>-1]") == ""
 }
 
 test "a word may stand for all the options" {
@@ -44,5 +44,5 @@ test "a word may stand for all the options" {
 }
 
 test "a bracket that's never closed hides no later option" {
-  expect mentioned("x [-a <b] [-c] -d[e [-f]") == "-a?; -c; -d?; -f"
+  expect shown_in("x [-a <b] [-c] -d[e [-f]") == "-a?; -c; -d?; -f"
 }

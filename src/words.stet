@@ -1,9 +1,9 @@
 // Splits what has been typed of a command line into words, as a shell does, but expands nothing.
 
 // `last` is the word that's still being typed, which is empty after a space.
-pub data Words { earlier: List<Text>, last: Text }
+pub data Typed { earlier: List<Text>, last: Text }
 
-pub fn split(line: Str) -> Words {
+pub fn split(line: Str) -> Typed {
   var earlier = List<Text>(), word = "", is_in_word = false, quote: Char? = none, rest = line
   while rest.next_char() is some(char) {
     if char == '\\' and quote != '\'' {
@@ -26,5 +26,5 @@ pub fn split(line: Str) -> Words {
     is_in_word = true
   }
 
-  Words { earlier, last: word }
+  Typed { earlier, last: word }
 }
