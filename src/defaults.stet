@@ -49,7 +49,7 @@ pub fn without_default(blocks: [Block], at: Size) -> Block? {
 
 // Such as "-a N; default=1. For example:", which is a paragraph and not a label.
 fn goes_on_to_lead_in(block: Block) -> Bool {
-  block.is_lead_in and wording.sentences(block.text).size > 1
+  block.is_lead_in and wording.last_sentence_start(block.text) > 0
 }
 
 // Returns where the default starts, and where the label ends. The description of a bullet or an

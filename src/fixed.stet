@@ -29,9 +29,11 @@ pub fn mark(edit defined: [Definition]) {
 
   var written = Map<Text, Set<Text>>()
   for definition in defined {
-    for spelling in definition.tags.flat_map(tag => tag.spellings) {
-      argument = spelling.argument else continue
-      written.get_or_insert(spelling.name.text, Set()).add(text_of(argument.written))
+    for tag in definition.tags {
+      for spelling in tag.spellings {
+        argument = spelling.argument else continue
+        written.get_or_insert(spelling.name.text, Set()).add(text_of(argument.written))
+      }
     }
   }
 

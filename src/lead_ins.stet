@@ -6,7 +6,7 @@ import ./labels { are_described, is_described, label_in, which_described }
 import ./names
 import ./sections { Role, Title, is_under_body_headings }
 import ./tags
-import ./wording { Words, sentences }
+import ./wording { Words }
 
 // Reads each block's wording once, so that the later steps only have to look at `is_lead_in`.
 pub fn mark(edit blocks: [Block]) {
@@ -30,8 +30,8 @@ fn has_lead_in_wording(block: Block) -> Bool {
   // Inside its quotes or brackets, a name such as --example would be read as a word.
   label = tags.unquoted(block.label())
   text = if char_at(label, 0) == '-' { label } else { block.text[..] }
-  all = sentences(text)
-  words = Words(all.last() else return false)
+  last_start = wording.last_sentence_start(text)
+  words = Words(text[last_start..])
   if words.is_any(cues.example_words) or words.is_any(cues.reference_titles) { return true }
   is_title = block.kind == :tag or text.all(glyph => glyph.font != :roman or glyph.char == ' ')
   if is_title
@@ -44,7 +44,7 @@ fn has_lead_in_wording(block: Block) -> Bool {
   ending = char_at(text, text.size - 1)
   breaks_off = words.ends_with_any(cues.abbreviated_endings)
     or (ending != '.' and words.ends_with_any(cues.open_endings))
-  if breaks_off and (block.kind != :tag or all.size == 1) { return true }
+  if breaks_off and (block.kind != :tag or last_start == 0) { return true }
   ending == ':'
     and (words.has_any(cues.example_words)
       or words.has_any(cues.see_also)

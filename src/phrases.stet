@@ -205,7 +205,7 @@ pub fn stated_argument(body: [Block]) -> Argument? {
   claim if result is some(argument) { is_stated_in(body, argument) }
 
   first = try body.first()
-  if first.kind != :prose { return none }
+  if first.kind != :prose or not glyphs.has_text(first.text, "argumen") { return none }
   for sentence in sentences(first.text) {
     at = find_word(sentence, ["argument", "argumen"]) else continue
     lead = Words(sentence[..at])

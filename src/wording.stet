@@ -19,6 +19,14 @@ pub fn sentences(text: [Glyph]) -> List<[Glyph]> {
   found
 }
 
+pub fn last_sentence_start(text: [Glyph]) -> Size {
+  for at in reverse 0..text.size - 1 {
+    if ends_sentence(text, at) { return at + 1 }
+  }
+
+  0
+}
+
 // Returns the text with one space between its words.
 pub fn one_line(text: [Glyph]) -> Text { glyphs.text_of(text).words().list().join(" ") }
 
@@ -37,11 +45,18 @@ pub type Words { spaced: Text }
 // Leaves out whatever is in parentheses. An option's name keeps its hyphens, so that --example is a
 // word of its own.
 pub fn Words.new(text: [Glyph]) -> Words {
-  var spaced = " ", depth = 0, is_in_name = false
+  var spaced = "", depth = 0, is_in_name = false
+  spaced.reserve(text.size + 2)
+  spaced.push(' ')
   for at, glyph in text {
-    if char_at(text, at - 1) == ' ' { is_in_name = names.name_end(text, at) is not none }
+    if char_at(text, at - 1) == ' ' {
+      is_in_name = glyph.char == '-' and names.name_end(text, at) is not none
+    }
+
     if glyph.char == '(' { depth += 1 }
-    if depth == 0 and (is_alphanumeric(glyph.char) or (is_in_name and glyph.char == '-')) {
+    if depth == 0 and glyph.char is 'a'..='z' {
+      spaced.push_char(glyph.char)  // Most characters are these, which need no Unicode tables.
+    } else if depth == 0 and (is_alphanumeric(glyph.char) or (is_in_name and glyph.char == '-')) {
       spaced.push_char(unicode.lower_char(glyph.char))
     } else if not spaced.ends_with(" ") {
       spaced.push(' ')
@@ -54,8 +69,9 @@ pub fn Words.new(text: [Glyph]) -> Words {
   Words { spaced }
 }
 
+// The first search spares building a text for each phrase.
 pub fn Words.has_any(self, phrases: [Text]) -> Bool {
-  phrases.any(phrase => @spaced.contains(" {phrase} "))
+  phrases.any(phrase => @spaced.contains(phrase) and @spaced.contains(" {phrase} "))
 }
 
 pub fn Words.starts_with_any(self, phrases: [Text]) -> Bool {
