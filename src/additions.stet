@@ -30,6 +30,17 @@ spec fn negates(row: Option, option: Option) -> Bool {
   }
 }
 
+// Each added row is --no-NAME for a --NAME that a label defines, and no label defines it.
+pub spec fn adds_only_new_negations(table: [Option]) -> Bool {
+  labeled = table.filter(row => not row.is_added)
+  every row in table {
+    if row.is_added {
+      (any option in labeled { negates(row, option) })
+        and every spelling in row.spellings { not defines(labeled, spelling.name.text) }
+    }
+  }
+}
+
 spec fn is_added_for(entry: Entry, row: Option) -> Bool {
   row.is_added and negates(row, entry.option) and is_named_in(entry.definition.body, row)
 }
@@ -62,6 +73,8 @@ pub fn add(take entries: List<Entry>, edit budget: Budget) -> List<Option> {
       }
     }
   }
+
+  claim if succeeds { adds_only_new_negations(result) }
 
   var known = names_of(entries), rows = List<Option>()
   for at, entry in take entries {

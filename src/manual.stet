@@ -1,6 +1,7 @@
 // Reads a whole page, from its bytes to all that's inferred from it. `prepare` and then `infer`
 // have the steps in their order.
 import gzip
+import ./additions
 import ./blocks { Block }
 import ./budget { Budget, TooManyFindings }
 import ./compare { Disagreement }
@@ -14,7 +15,7 @@ import ./options
 import ./parts
 import ./roff
 import ./rows { Option }
-import ./sections
+import ./sections { titles_of }
 import ./slips
 import ./summary
 
@@ -78,13 +79,10 @@ proof fn lines_exist(body: [Block], option: Option, last: Int) {
 pub fn read(bytes: [u8]) -> Manual {
   claim if succeeds {
     page = prepare(decode(unpack(bytes)))
-    is_table_of(
-      result.options,
-      page,
-      parts.split(page.blocks).body,
-      sections.titles_of(page.blocks),
-    )
+    is_table_of(result.options, page, parts.split(page.blocks).body, titles_of(page.blocks))
   }
+
+  claim if succeeds { additions.adds_only_new_negations(result.options) }
 
   // No line is named that the page doesn't have.
   claim if succeeds {
@@ -100,7 +98,7 @@ pub fn read(bytes: [u8]) -> Manual {
 
   claim if succeeds {
     blocks = prepare(decode(unpack(bytes))).blocks
-    warns_of_lists(result, blocks, parts.split(blocks).ends, sections.titles_of(blocks))
+    warns_of_lists(result, blocks, parts.split(blocks).ends, titles_of(blocks))
   }
 
   text = decode(unpack(bytes))
@@ -138,22 +136,13 @@ pub fn prepare(text: Str) -> Page {
 
 fn infer(page: Page) -> Manual {
   claim if succeeds {
-    is_table_of(
-      result.options,
-      page,
-      parts.split(page.blocks).body,
-      sections.titles_of(page.blocks),
-    )
+    is_table_of(result.options, page, parts.split(page.blocks).body, titles_of(page.blocks))
   }
 
+  claim if succeeds { additions.adds_only_new_negations(result.options) }
   claim if succeeds { is_compared_with(result, parts.split(page.blocks).summary) }
   claim if succeeds {
-    warns_of_lists(
-      result,
-      page.blocks,
-      parts.split(page.blocks).ends,
-      sections.titles_of(page.blocks),
-    )
+    warns_of_lists(result, page.blocks, parts.split(page.blocks).ends, titles_of(page.blocks))
   }
 
   split = parts.split(page.blocks)

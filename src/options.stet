@@ -100,6 +100,8 @@ pub fn infer(body: [Block], edit budget: Budget) -> List<Option> {
     every option in result { is_inferred_from(body, option) }
   }
 
+  claim if succeeds { additions.adds_only_new_negations(result) }
+
   var defined = definitions.find(body)
   spec unmarked = defined
   fixed.mark(edit defined)

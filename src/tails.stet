@@ -143,20 +143,16 @@ pub fn Tail.kept_positions(self) -> List<Int> {
   var positions = List<Int>(), start: Int = @start
   while find_outside_brackets(text, start, at => {
     at >= @start + @values_size and (is_set_off_form(text, at) or is_bracketed_option(text, at))
-  }) is some(mention) {
+  }) is some(extra) {
     invariant 0 <= start <= text.size and rises_below(positions, start)
 
-    for at in start..without_separator(text[..mention]).size {
+    for at in start..without_separator(text[..extra]).size {
       invariant rises_below(positions, at)
 
       positions.push(at)
     }
 
-    start = if text[mention].char == '-' {
-      form_end(text, mention)
-    } else {
-      brackets_end(text, mention)
-    }
+    start = if text[extra].char == '-' { form_end(text, extra) } else { brackets_end(text, extra) }
   }
 
   for at in start..text.size {
