@@ -109,6 +109,8 @@ fn arrange(take pieces: List<Piece>) -> Page {
   for at, piece in take pieces {
     invariant layout.is_filling == not in_no_fill(old pieces, at - 1)
     invariant layout.is_in_display == in_display(old pieces, at - 1)
+
+    // This is the claim itself, for the pieces that are done.
     invariant is_laid_out(layout.page.blocks, old pieces, at)
 
     match piece {

@@ -5,6 +5,7 @@ import ./budget { Budget }
 import ./choices { is_in_arguments }
 import ./definitions { Definition, is_found_in, may_be_label }
 import ./fixed
+import ./glyphs { Quote }
 import ./names { is_short }
 import ./opposites { opposite, picked }
 import ./phrases { is_stated_in }
@@ -71,6 +72,12 @@ spec fn is_made_of(labeled: [Spelling], body: [Block], option: Option) -> Bool {
     }
 }
 
+spec fn is_entry_from(body: [Block], entry: Entry) -> Bool {
+  not entry.option.is_added
+    and is_inferred_from(body, entry.option)
+    and definitions.is_cut_from(body, entry.definition.body)
+}
+
 proof fn labeled_is_defined(body: [Block], definition: Definition, labeled: [Spelling]) {
   require is_found_in(body, definition), are_labeled(definition, labeled)
   claim every spelling in labeled { is_defined_in(body, spelling) }
@@ -109,35 +116,26 @@ pub fn infer(body: [Block], edit budget: Budget) -> List<Option> {
     marked_is_found(body, unmarked[at], definition)
   }
 
+  explained = phrases.for_shared_arguments(body)
   var entries = List<Entry>()
   for definition in defined {
-    for option in options_of(definition, proof_only(body), edit budget) {
+    // Every option so far is from the body, and so is the description that goes with it.
+    invariant every entry in entries { is_entry_from(body, entry) }
+
+    for own in take options_of(definition, proof_only(body), edit budget) {
+      // The same holds from one of this definition's options to the next.
+      invariant every entry in entries { is_entry_from(body, entry) }
+
+      option = with_explained_choices(own, explained)
+      for choice in option.choices { budget.spend(choice.text.size) }
       entries.push(Entry { option, definition })
     }
   }
 
-  // An option with no choices of its own gets those of a paragraph about its argument.
-  explained = phrases.for_shared_arguments(body)
-  for edit entry in entries {
-    edit option = entry.option
-    if option.choices.is_empty()
-        and explained.get(choices.argument_name(option.spellings)) is some(listed) {
-      option.choices = listed
-    }
-
-    for choice in option.choices { budget.spend(choice.text.size) }
-  }
-
-  prove every entry in entries {
-    not entry.option.is_added
-      and is_inferred_from(body, entry.option)
-      and definitions.is_cut_from(body, entry.definition.body)
-  }
-
-  spec own = entries
+  spec labeled = entries
   rows = additions.add(entries, edit budget)
   prove every row in rows {
-    every entry in own {
+    every entry in labeled {
       if additions.is_named_in(entry.definition.body, row) { additions.is_named_in(body, row) }
     }
   }
@@ -199,6 +197,13 @@ fn with_stated_argument(spellings: [Spelling], body: [Block]) -> List<Spelling> 
   if spellings.any(spelling => spelling.argument is not none) { return spellings }
   argument = phrases.stated_argument(body) else return spellings
   spellings.map(spelling => Spelling { ..spelling, argument })
+}
+
+// An option with no choices of its own gets those of any paragraph that explains its argument.
+fn with_explained_choices(take option: Option, explained: Map<Text, List<Quote>>) -> Option {
+  if not option.choices.is_empty() { return option }
+  listed = explained.get(choices.argument_name(option.spellings)) else return option
+  Option { ..option, choices: listed }
 }
 
 fn first_sentence(body: [Block]) -> Text {

@@ -1,4 +1,4 @@
-import ./glyphs { Quote, text_of }
+import ./glyphs { text_of }
 import ./helpers { blocks_of }
 import ./values
 
