@@ -3,6 +3,7 @@
 import json { Json }
 import ./export
 import ./glyphs
+import ./helpers { left_out_of, names_in }
 import ./report
 
 // These differ only in case or in their hyphens, so that any looseness mixes them up.
@@ -540,124 +541,6 @@ test "whatever its fonts, a spelling is more than hyphens and a no" {
   }
 }
 
-fn names_in(page: Str) -> List<Text> {
-  read(page).options.flat_map(option => option.spellings.map(spelling => spelling.name.text))
-}
-
-test "an example's list is left out even if a heading closes its .RS" {
-  page = ".SH OPTIONS\n.TP\n-a\nAll. For example:\n.RS\n.TP\n-z\nZap.\n.SH AUTHOR\nMe."
-  expect names_in(page) == ["-a"]
-}
-
-test "what's only mentioned is left out, however it's introduced and its list ends" {
-  place = each(".TP\n-a\nAll.\n", ".TP\n-a\nAll.\n.PP\n", ".TP\n-a\nAll.\n.TP\n")
-  lead_in = each("For example:", "Misalnya:", "See also", ".B Example 1")
-  label = each(".TP\n-z", ".IP -z", ".HP\n-z\n.IP")
-  end = each("", "\n.RE", "\n.SH MORE", "\n.SS More")
-  expect names_in(".SH OPTIONS\n{place}.sp\n{lead_in}\n.RS\n{label}\nZap.{end}") == ["-a"]
-  expect names_in(".SH OPTIONS\n.TP\n-a\nImplies:\n.RS\n{label}\nZap.{end}") == ["-a"]
-}
-
-test "a lead-in may end with a comma, with a reference or with a page's own title macro" {
-  lead_in = each("For example,", "See\n.MR ls 1 :", ".de Sh\n.PP\n.B \\\\$1\n..\n.Sh Examples")
-  expect names_in(".SH OPTIONS\n{lead_in}\n.TP\n-z\nZap.") == []
-}
-
-test "a lead-in counts whatever its ending" {
-  start = each("", "Mix them. ", "Mix them, ")
-  words = each("for example", "For instance", "e.g.", "such as", "sebagai contoh", "lihat juga")
-  end = each("", ",", ":", " :")
-  list = each(".TP\n-z\nZap.", ".RS\n.TP\n-z\nZap.\n.RE")
-  expect names_in(".SH OPTIONS\n{start}{words}{end}\n{list}\n.PP\nMore.\n.TP\n-a\nAll.") == ["-a"]
-}
-
-test "a lead-in counts whichever macro prints it" {
-  name = each("Sh", "Ss", "Ip", "Ex", "Title")
-  call = each("{name} \"See ls(1):\"", "MR ls 1 :", "MR ls(1):", "BR ls (1):", "SM ls(1):")
-  page = ".de {name}\n\\\\$1\n..\n.SH OPTIONS\nSee\n.{call}\n.TP\n-z\nZap."
-  expect names_in(page) == []
-}
-
-test "options aren't lost after an example, after .RE 1 or under a subheading such as --example" {
-  before = each(
-    ".PP\nFor example:\n.PP\n-a foo",
-    ".TP\n-b\n.RS\nText.\n.RS\nMore.\n.RE 1",
-    ".SS \"Using --example\"",
-  )
-  expect names_in(".SH OPTIONS\n{before}\n.TP\n-c\nText.").last() == "-c"
-}
-
-// What may come after a lead-in, where each # becomes its position. `kind` is the style that it's
-// listed in, and it's described if it's an option's label with text below it.
-table Listed | kind: Str | is_described: Bool | source: Str {
-  tagged     | "tag"     | true               | ".TP\n--o#\nText."
-  indented   | "tag"     | true               | ".IP --o#\nText."
-  hanging    | "tag"     | true               | ".HP\n--o#\n.IP\nText."
-  run_on     | "tag"     | true               | ".HP\n--o#\nSome words of text."
-  stacked    | "tag"     | true               | ".TP\n--o#\n.TQ\n--p#\nText."
-  inset      | "prose"   | true               | ".PP\n--o#\n.RS\nText.\n.RE"
-  broken     | "prose"   | true               | ".PP\n--o#\n.br\n--p#\n.RS\nText.\n.RE"
-  bullet     | "item"    | true               | ".PP\n• \\fB--o#\\fR: Text."
-  bare       | "tag"     | false              | ".TP\n--o# foo"
-  word       | "tag"     | false              | ".TP\nword\nText."
-  one_line   | "prose"   | false              | ".PP\n--o# foo"
-  commands   | "prose"   | false              | ".PP\nRun it.\n.RS\nx --o#\n.RE"
-}
-
-fn Listed.options(self, at: Int) -> List<Text> {
-  if self is :stacked | :broken { return ["--o{at}", "--p{at}"] }
-  if @is_described or self == :bare { ["--o{at}"] } else { [] }
-}
-
-test "a lead-in's list changes its style only from one described option to another" {
-  entries = [each(Listed.all), each(Listed.all), each(Listed.tagged, :inset, :word), :tagged]
-  var page = ".SH OPTIONS\nFor example:"
-  var kept = List<Text>()
-  var is_in_list = true
-  var is_in_bullet = false
-  for at, entry in entries {
-    page.add("\n{entry.source.replace("#", "{at}")}")
-    goes_on = entry.kind == entries[0].kind or (entries[0].is_described and entry.is_described)
-    is_in_list = is_in_list and goes_on
-
-    // A bullet's description goes on in the plain paragraphs after it.
-    if is_in_list or (is_in_bullet and entry.kind == "prose") { continue }
-    is_in_bullet = entry == :bullet
-    kept.append(entry.options(at))
-  }
-
-  expect names_in(page) == kept
-}
-
-test "an option's name is never taken for the wording of a heading or a lead-in" {
-  name = each("--example", "--examples", "--contoh", "--for-instance", "--see-also", "-e, -g")
-  above = each(".SH \"USING #\"", ".SS \"#\"", ".SS \"Using #\"", ".PP\nThese go with #:")
-  expect names_in(".SH OPTIONS\n{above.replace("#", name)}\n.TP\n-c\nText.").last() == "-c"
-}
-
-fn left_out_of(page: Str) -> List<Text> { read(page).left_out.map(name => name.text) }
-
-test "each lead-in gives the first spelling in its list that the table lacks" {
-  entry = each(Listed.all)
-  list = [0, 1, 2].map(at => entry.source.replace("#", "{at}")).join("\n")
-  (open, close) = each(("", ""), (".RS\n", "\n.RE"))
-  page = ".SH OPTIONS\nFor example:\n{open}{list}{close}\n.PP\nSee also\n.IP -z\nZap.\n.SH MORE\n"
-  first = [0, 1].flat_map(at => entry.options(at)).filter(name => name != "--o0").first_items(1)
-  expect left_out_of(page + ".IP --o0\nText.") == first + ["-z"]
-}
-
-test "a lead-in in a description or in another's list gives one too, but no label is given twice" {
-  inner = "\n.RS\n.IP -z\nZap.\n.RE"
-  expect left_out_of(".SH A\n.IP -a\nAll. For example:{inner}") == ["-z"]
-  expect left_out_of(".SH A\nFor example:\n.IP -y\nYes. See also:{inner}") == ["-y", "-z"]
-  expect left_out_of(".SH A\n.B Examples\n.RS\nFor example:{inner}") == ["-z"]
-}
-
-test "a section of examples or references gives none, even after a lead-in" {
-  heading = each(".SH EXAMPLES", ".SS Contoh", ".SH \"SEE ALSO\"", ".SS \"See also\"")
-  expect left_out_of(".SH A\n{heading}\n{each("", "For example:\n")}.IP -z\nZap.") == []
-}
-
 test "a label in square brackets reads as it would without them, wherever it is" {
   label = each(
     `\fB-d\fR \fIdir\fR`,
@@ -685,66 +568,6 @@ test "other brackets around a label define nothing" {
 test "a summary's labels keep their brackets" {
   page = ".SH SYNOPSIS\n.TP\n\\fB[-a]\nx\n.SH OPTIONS\n.TP\n-a X\nText."
   expect read(page).disagreements is some([:argument(_, _)])
-}
-
-test "a label in quotes isn't a lead-in to its own description" {
-  expect names_in(".SH OPTIONS\n.PP\n\"--example\"\n.RS\nText.\n.RE") == ["--example"]
-}
-
-test "no label is a lead-in, whatever it spells and whatever is around it" {
-  label = each("--example", "--contoh", "--see-also", "--for-instance", "-e, -g")
-  written = each(`\fB#`, `\(dq#\(dq`, `\(lq\fB#\fR\(rq`).replace("#", label)
-  entry = each(".TP\n#\nText.", ".IP \"#\"\nText.", ".HP\n#\n.IP\nText.", ".PP\n#\n.RS\nText.\n.RE")
-  found = read(".SH OPTIONS\n{entry.replace("#", written)}")
-  expect found.options.map(option => option.description) == ["Text."]
-}
-
-test "a lead-in keeps its list out, whatever word it starts with" {
-  first = each("It", "-a", `\fB--all\fR`, `\fI-a\fR`, "--example", "-1", "-", `-\fIN\fR`, `"-a"`)
-  rest = each(
-    " may be mixed. For example:",
-    " is like these, e.g.",
-    ", misalnya:",
-    " for example",
-    ": see also:",
-  )
-  paragraph = each(".PP\n#", ".PP\n• #", ".TP\n-b\n#").replace("#", first + rest)
-  entry = each(Listed.tagged, :hanging, :inset, :bullet)
-  list = [0, 1].map(at => entry.source.replace("#", "{at}")).join("\n")
-
-  // In a description, a list is level with its lead-in once it's inside an `.RS`.
-  is_inset = paragraph.starts_with(".TP") or each(true, false)
-  page = ".SH OPTIONS\n{paragraph}\n{if is_inset { ".RS\n{list}\n.RE" } else { list }}"
-  expect not names_in(page).any(name => name.starts_with("--o"))
-  expect left_out_of(page) == ["--o0"]
-}
-
-test "a lead-in that's an option's label still defines it, and nothing from its list" {
-  (label, description) = each(
-    (".TP\n--a Mix them in, for example:", "Mix them in, for example:"),
-    (".HP\n--a\nMix them in. Misalnya:", "Mix them in."),
-    (".PP\n• \\fB--a\\fR: Mix. See also:", "Mix."),
-    (".TP\n--a, for example:", "One."),
-    (".PP\n--a, for example:", "One."),
-  )
-  entry = each(".IP #\nOne.", ".TP\n#\nOne.", ".PP\nOne.\n.RS\n.IP #\nMore.\n.RE")
-  list = ["-z", "--no-a"].map(name => entry.replace("#", name)).join("\n")
-  found = read(".SH OPTIONS\n{label}\n.RS\n{list}\n.RE\n.TP\n-b\nNext.")
-  expect found.options.map(option => (option.spellings[0].usage(), option.description))
-    == [("--a", description), ("-b", "Next.")]
-  expect found.left_out.map(name => name.text) == ["-z"]
-}
-
-test "what its description says after the example still counts" {
-  label = each(".TP\n--a Mix them in, for example:", ".HP\n--a\nMix them in. Misalnya:")
-  example = each(".IP\nx --no-a", ".RS\n.IP -z\nZap.\n.IP --no-a\nNone.\n.RE")
-  page = ".SH OPTIONS\n{label}\n{example}\n.IP\nUse --no-a to stop."
-  expect read(page).options[1].description == "Use --no-a to stop."
-}
-
-test "a lead-in isn't stacked with the label after its list" {
-  page = ".SH OPTIONS\n-a, for example:\n.IP word\nText.\n.PP\n--bee\n.RS\nText.\n.RE"
-  expect names_in(page) == ["--bee"]
 }
 
 // Each might be read as an option, a value, a lead-in, a reference or the end of a sentence.
