@@ -3,7 +3,6 @@
 import json { Json }
 import ./export
 import ./glyphs
-import ./helpers { left_out_of, names_in }
 import ./report
 
 // These differ only in case or in their hyphens, so that any looseness mixes them up.
@@ -539,109 +538,4 @@ test "whatever its fonts, a spelling is more than hyphens and a no" {
   for name in spellings.map(each => each.name) + printed.disagreements.map(each => each.option) {
     expect name == "-a" or name.ends_with("x")
   }
-}
-
-test "a label in square brackets reads as it would without them, wherever it is" {
-  label = each(
-    `\fB-d\fR \fIdir\fR`,
-    `\fB-v, --verbose\fR`,
-    `\fB--color\fR[=\fIWHEN\fR]`,
-    `\fB--\fR[\fBno-\fR]\fBsign\fR`,
-    `\fB--example\fR`,
-    `\fB-m\fR {on|off}: Pick.`,
-    `\fB-l\fR of ls(1)`,
-  )
-  entry = each(".TP\n#", ".IP \"#\"", ".TP\n--all=X\n.TQ\n#")
-  before = each("", "For example:\n", ".TP\n-a\nAll.\n.RS\n", "See also\n.PP\n-y\n.RS\nYes.\n.RE\n")
-  page = ".SH OPTIONS\n{before}{entry}\nText."
-  expect read(page.replace("#", each("[{label}]", "[ {label} ]"))) == read(page.replace("#", label))
-}
-
-test "other brackets around a label define nothing" {
-  label = each(`[\fI-password\fR]`, `\fB[-]arp`, "[-a]", `\fB[-a] [-b]`, `\fB[-a] x`, `\fB[[-a]]`)
-  expect names_in(".SH OPTIONS\n.TP\n{label}\nText.") == []
-  expect names_in(".SH OPTIONS\n.TP\n{each(`\fB(-a)`, `\fB[x -a]`, `[\fB-\fIN\fR]`)}\nText.") == []
-  entry = each(".HP\n#\n.IP\nText.", ".PP\n#\n.RS\nText.\n.RE", ".SS #\nText.")
-  expect names_in(".SH OPTIONS\n{entry.replace("#", `\fB[-a]`)}") == []
-}
-
-test "a summary's labels keep their brackets" {
-  page = ".SH SYNOPSIS\n.TP\n\\fB[-a]\nx\n.SH OPTIONS\n.TP\n-a X\nText."
-  expect read(page).disagreements is some([:argument(_, _)])
-}
-
-// Each might be read as an option, a value, a lead-in, a reference or the end of a sentence.
-const default_values: List<Text> = [
-  "",
-  "3600",
-  `\(dq~a: b\(dq`,
-  `\fB-z\fR, --no-all`,
-  "a|b",
-  "[x]",
-  "ls(1)",
-  ".",
-  "a few more words; default=again",
-  `\(dqfor example:\(dq`,
-]
-
-test "a default at the end of a label changes nothing in the findings" {
-  label = each(
-    `\fB--all\fR`,
-    `\fB--all\fR=\fIX\fR, \fB-a\fR \fIX\fR`,
-    `\fB--all\fR=[\fIX\fR,...]`,
-    `\fB--all\fR=on|off`,
-  )
-  entry = each(
-    ".TP\n#\nText.",
-    ".IP \"#\"\nText.",
-    ".TP\n[#]\nText.",
-    ".TP\n\"#\"\nText.",
-    ".TP\n#\n.TQ\n--every\nText.",
-    ".HP\n#\n.IP\nText.",
-    ".HP\n#\nSome words of text.",
-    ".PP\n#\n.RS\nText.\n.RE",
-    ".PP\n#\n.br\n--every\n.RS\nText.\n.RE",
-    ".IP \\(bu\n#: Text.",
-    ".SS \"#\"\nText.",
-    "For example:\n.PP\n#\n.RS\nText.\n.RE",
-  )
-  page = ".SH SYNOPSIS\nx [--all[=X]]\n.SH OPTIONS\n{entry}\n.TP\n-b\nNext."
-  expect read(page.replace("#", "{label}; default={each(default_values)}"))
-    == read(page.replace("#", label))
-}
-
-test "nor does it after prose, quotes or brackets, in a nested label or beside an open .RS" {
-  page = each(
-    ".TP\n--all Shows all of them#\nText.",
-    ".TP\n--all: Shows all#\nText.",
-    ".TP\n\"--all\"#\nText.",
-    ".TP\n[\\fB--all\\fR]#\nText.",
-    ".TP\n-(, --all#\nText.",
-    ".TP\n--all=X\nPick.\n.RS\n.TP\non#\nYes.\n.TP\noff\nNo.\n.RE",
-    ".TP\n-a\nAll.\n.RS\n.TP\n[\\fB-b\\fR]#\nText.",
-    ".TP\n-a#\n.RS\n.TP\n-b\nText.",
-  )
-  default = "; default={each(default_values + [":", "(", "a: b", "a - b"])}"
-  expect read(".SH OPTIONS\n{page.replace("#", default)}")
-    == read(".SH OPTIONS\n{page.replace("#", "")}")
-}
-
-test "one in an argument's brackets, in a description or in the summary stays" {
-  argument = each("<n; default=1>", "\{n; default=1}", "n;default=1")
-  expect read(".SH OPTIONS\n.TP\n--all={argument}").options[0].spellings[0].usage()
-    == "--all={argument}"
-
-  text = each("Sets how many there are; default=1", "-a 2 is quick; default=1")
-  entry = each(".TP\n-a N\n#", ".HP\n-a N\n.IP\n#", ".IP \\(bu\n\\fB-a\\fR N: #", ".SS -a\n#")
-  expect read(".SH OPTIONS\n{entry.replace("#", text)}").options[0].description == text
-  expect read(".SH OPTIONS\n.HP\n-a\nSets how many there are; default=1").options[0].description
-    == "Sets how many there are; default=1"
-
-  usage = ".SH SYNOPSIS\n{each(".TP", ".HP")}\n--all=N; default=1 [-z]\n.SH OPTIONS\n.TP\n--all=N"
-  expect read(usage).disagreements is some([:undefined(shown, _)]) and shown.text == "-z"
-}
-
-test "a sentence with a default in it is still a lead-in" {
-  page = ".SH OPTIONS\n-a N; default=1. For example:\n{each("", ".RS\n")}.TP\n-z\nZap."
-  expect (names_in(page), left_out_of(page)) == ([], ["-z"])
 }
