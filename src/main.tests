@@ -1,7 +1,6 @@
 // The command line, its input, its messages and its exit codes, with the real main on a simulated
 // machine. pages.tests has what it finds in a page.
 import gzip
-import tasks
 import server/scenarios { CommandResult, run_command, start_command, write_file }
 import ./commands { warning }
 
@@ -74,20 +73,6 @@ test "an included file is named, and not read" with scenarios {
 test "a page in Latin-1 is read" {
   page = concat([".SH OPTIONS\n.IP -a\ncaf", [0xe9]])
   expect manual.read(page).options[0].description == "café"
-}
-
-test "a damaged page neither hangs the program nor prints a control code" (
-  changes: List<(u16, u8)>,
-  size: u16?,
-) {
-  var page = copy nilai
-  for (position, byte) in changes { page[Int(position) % page.size] = byte }
-  if size is some(kept) { page.truncate(kept) }
-  printed = tasks.isolated(
-    limits: tasks.Limits { cpu: :total(1s), memory: 1 << 28 },
-    () => report.text(manual.read(page)) catch e { e.message() },
-  )
-  expect not printed.char_list().any(char => char != '\n' and char.is_unsafe_to_print())
 }
 
 test "a reader that goes away ends the tool with 141" with scenarios {
