@@ -1,9 +1,13 @@
 // What the tests of several modules share.
 import ./blocks { Block }
+import ./budget { Budget }
 import ./escapes { Typesetter }
 import ./glyphs { Glyph, text_of }
 import ./manual
+import ./options
 import ./parts
+import ./rows { Option }
+import ./tags
 
 // Typesets roff text as if it began on line 1.
 pub fn typeset(source: Str) -> List<Glyph> {
@@ -49,3 +53,24 @@ pub fn Listed.options(self, at: Int) -> List<Text> {
 pub fn texts_of(blocks: [Block]) -> Text { blocks.map(block => text_of(block.text)).join("; ") }
 
 pub fn body_of(page: Str) -> Text { texts_of(parts.split(blocks_of(page)).body) }
+
+pub fn options_in(page: Str) -> List<Option> {
+  var budget = Budget.new()
+  options.infer(blocks_of(page), edit budget)
+}
+
+// Returns the rows that a label gives, each as its spellings.
+pub fn rows_of(label: Str) -> Text {
+  options_in(".TP\n{label}\nText.")
+    .map(option => {
+      option.spellings.map(spelling => spelling.usage()).join(", ")
+    })
+    .join("; ")
+}
+
+// Returns a label's spellings, and any prose after them.
+pub fn read_label(source: Str) -> Text {
+  tag = tags.parse(typeset(source)) else return "none"
+  usages = tag.spellings.map(spelling => spelling.usage()).join("; ")
+  if tag.remark.is_empty() { usages } else { "{usages} // {text_of(tag.remark)}" }
+}

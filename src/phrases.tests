@@ -1,4 +1,4 @@
-import ./helpers { blocks_of }
+import ./helpers { blocks_of, options_in }
 
 fn shown(found: [Quote]) -> Text { found.map(choice => choice.text).join(" ") }
 fn listed(text: Str) -> Text { shown(in_description(blocks_of(text), "MODE")) }
@@ -52,4 +52,46 @@ test "a paragraph may explain an argument for several options" {
 
 test "a paragraph may be just the word The" {
   expect for_shared_arguments(blocks_of("The")).is_empty()
+}
+
+fn stated(description: Str) -> (Text, Int?) {
+  spelling = options_in(".IP -a\n{description}")[0].spellings[0]
+  (spelling.usage(), spelling.argument?.line)
+}
+
+test "a description may say that there's an argument" {
+  expect stated("Ask.\nTakes a boolean\nargument.") == ("-a …", 4)
+  expect stated("Opsi ini memerlukan argumen.") == ("-a …", 2)
+  expect stated("This option takes an optional argument.") == ("-a […]", 2)
+  denial = each("Takes no argument.", "It never takes an argument.", "Tidak memerlukan argumen.")
+  expect stated(denial) == ("-a", none)
+}
+
+test "a description that only speaks of an argument doesn't give the option one" {
+  expect stated("Takes a snapshot of each argument.") == ("-a", none)
+  expect stated("Menerima semua argumen apa adanya.") == ("-a", none)
+}
+
+test "an argument is stated only where it's what the verb takes" {
+  verb = each("Takes a", "This option requires a", "Expects a")
+  noun = each(
+    "",
+    "boolean ",
+    "single boolean ",
+    "\\fBfile\\fR name ",
+    "comma-separated list as its ",
+    "list of names as its ",
+  )
+  expect stated("{verb} {noun}argument.") == ("-a …", 2)
+  aside = each("of each", "per", "if the", "before any", "from its first", "and ignores the")
+  expect stated("{verb} lock {aside} argument.") == ("-a", none)
+  expect stated("{verb} lock, whatever the argument.") == ("-a", none)
+}
+
+test "so it is in Indonesian" {
+  verb = each("Memerlukan", "Opsi ini menerima", "Membutuhkan")
+  expect stated("{verb} {each("", "satu ", "sebuah ", "nama berkas sebagai ")}argumen.")
+    == ("-a …", 2)
+  aside = each("semua", "terminal jika", "satu kunci untuk setiap", "masukan dari", "akar dan")
+  expect stated("{verb} {aside} argumen itu.") == ("-a", none)
 }
