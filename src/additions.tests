@@ -13,7 +13,7 @@ fn outline(page: Str) -> Text {
 // The text starts on line 4.
 fn below_cache(text: Str) -> Text { outline(".TP\n--cache\n{text}") }
 
-test "the font doesn't matter, nor do quotes or punctuation" {
+test "a --no- option is added whatever its font, quotes or punctuation" {
   name = each(
     "--no-cache",
     `\fB\-\-no\-cache\fR`,
@@ -39,7 +39,7 @@ test "the font doesn't matter, nor do quotes or punctuation" {
   expect below_cache("Use {around.replace("#", name)}") == "--cache; --no-cache at 4"
 }
 
-test "it has to be the whole name, letter for letter" {
+test "a --no- option is added only if it's the whole name, letter for letter" {
   name = each(
     "--no-cache-dir",
     "--no-caches",
@@ -64,7 +64,7 @@ test "it has to be the whole name, letter for letter" {
   expect below_cache("Use {name} here.") == "--cache"
 }
 
-test "one that's only in an example or a cross-reference is left out" {
+test "a --no- option that's only in an example or a cross-reference isn't added" {
   mention = each(
     ".nf\nx --no-cache\n.fi",
     ".EX\nx --no-cache\n.EE",

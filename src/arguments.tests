@@ -14,7 +14,7 @@ test "an option reads the same whichever of its alternatives is given as the def
     == options_in(".TP\n--a{start}{listed}{end}{after}\nText.")
 }
 
-test "other brackets after an argument are part of it" {
+test "brackets after an argument are part of it, unless they repeat one of its alternatives" {
   label = each("no|yes [auto]", "no|yes [Yes]", "no|yes[yes]", "no|yes [no|yes]", "FILE [FILE]")
   expect rows_of("--a {label}") == "--a {label}"
 }

@@ -11,14 +11,14 @@ test "an argument may list its own choices" {
   expect from_argument(`DER|PEM`) == "DER PEM"
 }
 
-test "placeholders and ranges among them aren't choices" {
+test "placeholders and ranges among an argument's alternatives aren't choices" {
   expect from_argument(`\fIjobs\fR|\fBauto`) == "auto"
   expect from_argument(`0-60|force|<n>|\fIfile\fR|poke`) == "force poke"
   expect from_argument(`0-60|force|<n>|file|poke`) == "force file poke"
   expect from_argument(each(`<data|filename>`, `\fIuser\fR|\fIgroup`, `low,high`, `{file}`)) == ""
 }
 
-test "so may the labels or bullets in its description" {
+test "the labels or bullets in a description may list the choices" {
   page = each(
     "Pick.\n.TP\na, b\nx\n.TP\nc (default)\ny",
     ".PP\na\n.RS\nx\n.RE\n.PP\n\"b\" or \"c\"\n.RS\ny\n.RE",
@@ -28,7 +28,7 @@ test "so may the labels or bullets in its description" {
   expect from_list(page) == "a b c"
 }
 
-test "other lists hold no choices" {
+test "a nested list of anything but values holds no choices" {
   page = each(
     ".IP \\(bu\nfirst: x\n.IP \\(bu\nsecond: y",
     ".IP %a\nx\n.IP %b\ny",

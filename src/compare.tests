@@ -18,7 +18,7 @@ test "an option that isn't defined is reported once, whatever else the summary h
     == "line 2: -z is in the summary, but isn't defined"
 }
 
-test "case and hyphens count" {
+test "a name in the summary has to match in its case and its hyphens" {
   expect compared("x [options] [-V] [-all]", ["-v", "--all", "-a", "-l"]) == """
     line 2: -V is in the summary, but isn't defined (line 4 defines -v)
     line 2: -all is in the summary, but isn't defined (line 6 defines --all)
@@ -40,7 +40,7 @@ test "a bundle is split, unless it's an option or has an argument attached" {
     == "line 2: -quiet is in the summary, but isn't defined"
 }
 
-test "arguments are compared" {
+test "an argument that the summary shows differently is reported" {
   expect compared("x [-s shell] [-o] [-c [N]]", ["-s", "-o FILE", "-c N"]) == """
     line 2: the summary has -s shell, but line 4 defines -s
     line 2: the summary has -o, but line 6 defines -o FILE
@@ -52,7 +52,7 @@ test "an option that's defined both with and without an argument may be shown ei
   expect compared("x [--reply[=KIND]]", ["--reply", "--reply=KIND"]) == ""
 }
 
-test "choices are compared" {
+test "a choice that only the summary has is reported" {
   expect compared("x [-m a|b|c]", ["-m a|b"])
     == "line 2: the summary gives -m the choice c, which its definition doesn't list"
 }
@@ -96,12 +96,12 @@ test "in the summary, a word such as file needs no mark to be a placeholder" {
   expect compared("x [-m auto|file]", [`-m \fBauto\fR|\fIfile\fR`]) == ""
 }
 
-test "a value that starts with a hyphen isn't an option in the summary either" {
+test "a value that starts with a hyphen isn't an option in the summary" {
   label = each("--level=1|0|-1", "-m a1,+a2,-a3,-a4,...", `\fB-P\fR \fI-option\fR`, `\fB-P\fI -x`)
   expect compared(each("x [#] [-b]", "x # -b").replace("#", label), [label, "-b"]) == ""
 }
 
-test "but it is if the definition lacks it, or it's shown apart from its option" {
+test "a hyphenated word in the summary is an option unless it's with its own option's values" {
   usage = each("[--level=1|0|-2]", "[--level=1] [-2]", "[--level=1|-b|-2]")
   label = if usage == "[--level=1|0|-2]" { "--level=1|0|-1" } else { "--level=1|0|-2" }
   expect compared("x [OPTIONS] {usage}", [label, "-b"])

@@ -30,7 +30,7 @@ test "a short spelling stands for a written-out value only if it has no other" (
   }
 }
 
-test "such a stack tells a name from a written-out value as one label does" (
+test "a stacked pair tells a name from a written-out value as one label does" (
   pairs: List<(u8, u8, Bool)>,
   is_italic: Bool,
 ) {

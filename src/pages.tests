@@ -211,7 +211,8 @@ test "a short spelling takes the argument of the long one that it's stacked with
   expect_table(page, printed)
 }
 
-test "but not in a larger stack, or if that's optional or written out" with scenarios {
+test "an argument isn't shared in a larger stack, or if it's optional or written out"
+    with scenarios {
   page = `
     .TH X 1
     .SH OPTIONS
@@ -478,7 +479,7 @@ test "a lead-in may start with an option's name" with scenarios {
   expect_table(page, printed, warning(9, "-z") + warning(20, "-y"))
 }
 
-test "so may one in a description" with scenarios {
+test "a lead-in in a description may start with an option's name" with scenarios {
   page = `
     .TH X 1
     .SH OPTIONS
@@ -559,7 +560,7 @@ test "a --no- option that a description names gets a row" with scenarios {
   expect_table(page, printed)
 }
 
-test "it has no argument or choices, and the line of its name" with scenarios {
+test "an added option has no argument or choices, and has the line of its name" with scenarios {
   page = `
     .TH X 1
     .SH PILIHAN
@@ -585,7 +586,7 @@ test "it has no argument or choices, and the line of its name" with scenarios {
   expect_table(page, printed)
 }
 
-test "but not if it's another name, or the table has it already" with scenarios {
+test "no option is added for another name, or for one that the table has" with scenarios {
   page = `
     .TH X 1
     .SH OPTIONS
@@ -616,7 +617,7 @@ test "but not if it's another name, or the table has it already" with scenarios 
   expect_table(page, printed)
 }
 
-test "several are in page order, and are suggested like any other" with scenarios {
+test "added options are in page order, and are suggested like any other" with scenarios {
   page = `
     .TH X 1
     .SH OPTIONS

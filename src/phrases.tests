@@ -18,7 +18,7 @@ test "a sentence may list the choices" {
   expect listed(text) == "fast slow off"
 }
 
-test "examples, denials and ordinary prose list none" {
+test "examples, denials and ordinary prose list no choices" {
   text = each(
     "For example, MODE can be \\fBfast\\fR or \\fBslow\\fR.",
     "Misalnya, MODE dapat berupa fast atau slow.",
@@ -88,7 +88,7 @@ test "an argument is stated only where it's what the verb takes" {
   expect stated("{verb} lock, whatever the argument.") == ("-a", none)
 }
 
-test "so it is in Indonesian" {
+test "in Indonesian, an argument is stated only where it's what the verb takes" {
   verb = each("Memerlukan", "Opsi ini menerima", "Membutuhkan")
   expect stated("{verb} {each("", "satu ", "sebuah ", "nama berkas sebagai ")}argumen.")
     == ("-a …", 2)

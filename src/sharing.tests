@@ -7,7 +7,7 @@ test "an argument that's written once applies to each spelling" {
   expect rows_of("-o, --out, --output=FILE") == "-o FILE, --out=FILE, --output=FILE"
 }
 
-test "but not if it's optional, or the label shows the option without it" {
+test "an argument isn't shared if it's optional, or the label shows the option without it" {
   expect rows_of("-F, --classify[=WHEN]") == "-F, --classify[=WHEN]"
   expect rows_of("-c, --check, --check=MODE") == "-c, --check, --check=MODE"
 }

@@ -113,8 +113,9 @@ test "a long spelling isn't repeated without end" {
   expect suggested("x {name}=", page) fails TooManyFindings {}
 }
 
-// The rest compares the code with a slow model, which follows the ticket's rules one by one. Its
-// names and values are few, and start with one another, so that the rules often meet.
+// The rest compares the code with a slow model, which follows the rules under Suggestions in
+// NOTES.md one by one. Its names and values are few, and start with one another, so that the rules
+// often meet.
 table Name | text: Str {
   a        | "-a"
   b        | "-b"
@@ -225,7 +226,7 @@ test "the suggestions are the model's, for any last word" (rows: Rows, picks: Pi
   }
 }
 
-test "and after each word, however two rows give -a an argument" {
+test "the suggestions are the model's after each word, however two rows give -a an argument" {
   ways = [none, some(Joint.separate), some(Joint.equals), some(Joint.attached)].flat_map(joint => {
     [false, true].flat_map(has_colon => {
       [false, true].map(is_optional => Entry { name: :a, joint, is_optional, has_colon })

@@ -19,7 +19,7 @@ test "brackets show whether an option has an argument" {
     == "-a; -b; -o file; --color[=WHEN]; -u<mode>; -m on|off"
 }
 
-test "without them, the next word may be an operand" {
+test "outside brackets, the word after an option may be an operand" {
   expect shown_in("grep -e pattern --file=FILE") == "-e?; --file=FILE"
   expect shown_in("git [(-c | -C) <commit>] [-o|--out file]") == "-c?; -C?; -o?; --out file"
 }

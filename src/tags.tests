@@ -18,7 +18,7 @@ test "a bracketed no gives two spellings" {
   expect read_label(`--[no-]verify, -f[no]pic`) == "--verify; --no-verify; -fpic; -fnopic"
 }
 
-test "what only looks like an option is none" {
+test "a label that only looks like an option defines none" {
   expect read_label(each("", "-", "--", "- a", "ls -l", `-\fINUM\fP`, `\(enall`)) == "none"
   expect read_label(`-\fINUM\fP, --lines=NUM`) == "--lines=NUM"
 }

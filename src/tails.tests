@@ -8,7 +8,7 @@ test "a form such as -NUM that's set off is neither a spelling nor part of an ar
   expect read_label(`-z\fIn\fP or --window=\fIn\fP or -\fIn\fP`) == "-zn; --window=n"
 }
 
-test "after only a space, or in brackets, such a form is the argument" {
+test "a form such as -NUM is the argument after only a space, or in brackets" {
   expect read_label(`-perm -\fImode\fR`) == "-perm -mode"
   expect read_label(`-t {\fIN\fR, -\fIN\fR}, -d \fIstart\fR-\fIend`) == "-t \{N, -N}; -d start-end"
 }
@@ -24,7 +24,7 @@ test "what's around a form reads as it would with no form" {
   expect read_label(`-\fIN\fR implies -x`) == "none"
 }
 
-test "any other option in brackets is neither a spelling nor part of an argument" {
+test "an option in brackets is left out, unless it's the long name of a first, short one" {
   other = each("[-g]", "[-file]", "[---file]", "[--file=X]", "[--file X]", "[--a|--b]", "(--file)")
   expect read_label("-f {other} arg") == "-f arg"
   expect read_label("-ff [--file] arg") == "-ff arg"
@@ -125,7 +125,7 @@ test "a word that's wholly in italics is the argument of a bold spelling before 
   expect read_label("{name}{each(` \fI`, `\fI `)}{word}{after}") == "{usage} {word}{others}"
 }
 
-test "in other fonts, or after more than a space, it's another spelling" {
+test "a hyphenated word is a spelling unless it's in italics right after a bold one" {
   label =
     each(`-P \fI-o`, `\fI-P -o`, `\fB-P -o`, `\fB-P\fR -o`, `\fB-P\fR, \fI-o`, `\fB-P\fR or \fI-o`)
   expect read_label(label) == "-P; -o"
