@@ -49,12 +49,20 @@ infers and suggests by.
 
 ## Suggestions on Tab
 Put `manopts` on the students' PATH, and write one script for all the pages. A page serves the command
-that it's named for, and the first usable one wins, so list the Indonesian pages first.
+that it's named for, and the first usable one wins, so the Indonesian pages come first. The script
+would replace the completion that a command such as git comes with, so this leaves those commands out.
+Run it in Bash, as root.
 
-    manopts --bash /usr/share/man/id/man[18]/* /usr/share/man/man[18]/* > /etc/manopts.bash
+    own=/usr/share/bash-completion/completions
+    pages=()
+    for page in /usr/share/man/id/man[18]/* /usr/share/man/man[18]/*; do
+      file=${page##*/}; file=${file%.gz}; name=${file%.*}
+      [[ -e $own/$name || -e $own/$name.bash || -e $own/_$name ]] || pages+=("$page")
+    done
+    manopts --bash "${pages[@]}" > /etc/manopts.bash
 
-Then add this line to /etc/bash.bashrc, or to a student's ~/.bashrc. It replaces any completion that
-those commands had, and is tested with Bash 5.2.
+Then add this line to /etc/bash.bashrc, above any lines that load other completions, so that those
+take priority. It's tested with Bash 5.2.
 
     . /etc/manopts.bash
 
