@@ -82,28 +82,52 @@ To see what Tab would offer, give `--suggest` the line so far. It exits with 0 e
 
 Only one of `--json`, `--suggest` and `--bash` may be given.
 
-## How far to trust it
-Inference is a guess from how pages are usually written. Choices are the least sure part: a list may
-be incomplete, or be a list of something else. Check them against the line that's given.
+## Known limits
+The findings are a guess from how pages are usually written, so check them against the lines that
+they name.
 
-Pages have to be in English or Indonesian. Example sections in other languages aren't recognized, so
-an option that's only mentioned in one may be listed.
+These bugs break a rule that NOTES.md says must always hold:
+- **An `.HP`'s description can be read as its label.** `-w` above "Overrides -x." defines `-x` too, and
+  gives both an argument.
+- **Labels count under any heading that isn't known to hold only mentions.** That includes REFERENSI,
+  BACA JUGA, SAMPLE USAGE and EXIT CODE, and the examples of a page in any other language.
+- **An example that isn't recognized can add a `--no-` option.** That happens after "Contoh
+  penggunaan:", "Example usage:" or "To turn it off, run", and after a full stop inside an example. The
+  list after "mis.:" or "For example, try these." is kept too.
+- **A summary's `-[abc]` isn't read.** An undefined letter there goes unreported, and the defined ones
+  are reported as missing. `[-ofz]` also hides an undefined `-z`, if `-o` takes an argument.
+- **An argument can hold another way of typing the option.** java's `-XX:Name=value (or)-XX:Name:value`
+  has all that follows the `=` as its argument.
+- **An argument that's written once isn't always shared.** In `--obj <path>, --exe, -e`, the last two
+  are shown as taking nothing. So are the first two in a stack of `-o`, `--out` and `--output=FILE`.
 
-These limits are deliberate:
-- `-h,help` and `-a {x, --all}` show arguments, since they look like `-Wl,option` and a list of values.
-- `--level=0|-1` and `-Wl,-rpath DIR` give the options `-1` and `-rpath`, since they look like
-  `--out=FILE,-o FILE`. It takes an earlier comma or bar, as in `1|0|-1`, to make such a word a value.
-  After one, even the `-r` of `--range=A,B,-r A,B` is a value.
-- A placeholder that nothing marks, as in a wholly bold `auto|file`, is offered as a choice.
-- Labels count under any heading that isn't known to hold only mentions, so gpg's filter operator
-  `-le` is listed.
-- One label is one option, which joins wget's `-4` and `-6`.
-- `-n` beside `--[no-]dry-run` is taken for the negation.
-- A lead-in is told by its wording. "Each takes a size, e.g. 5K, and they are:" is one, so its list is
-  left out with a warning. "For example, try these." isn't, so the list after it is kept.
-- So is an example or a cross-reference inside a description. "Turn it off, e.g. with --no-color" adds
-  nothing, and "To turn it off, run x --no-color" adds `--no-color`.
-- A page may be up to 16 MiB, packed or unpacked, so a small gzipped one can take much memory.
+An option is lost with no warning in these cases:
+- It's under a heading such as "OPTIONS AND EXAMPLES" or "RINGKASAN OPSI".
+- It's shown only in unfilled text, as in shasum's page, or is indented below another option.
+- It's a line such as `-o FILE:` above an `.RS`, or an `.HP` whose description names another page.
+- It comes from a macro that's made with `.als` or `.rn`, or is behind a condition on a register or on
+  a string's being defined.
+- It's a `--no-` option that's named in text that's level with its label, or after "e.g.". It's also
+  lost after a "See" sentence whose end is missed, which happens at `."`, at `.)` and after a link.
+
+Tab suggests nothing in a restricted Bash (`bash -r`), and no message says why. It also puts a space
+after an option whose argument has to be attached, as java's `-D` does.
+
+Some things are read wrongly:
+- **Choices** are the least sure part. A list may be incomplete, as in `-verbose[:class|gc]`. It may also
+  have a placeholder that nothing marks, a word such as "dsb.", or values that the page calls invalid.
+- **Labels** such as `-h[elp]`, `--colo[u]r`, `-h,help`, `-a {x, --all}` and `-q be quiet` seem to have
+  arguments. `--level=0|-1` and `-Wl,-rpath DIR` seem to have a second option, while the `-r` of
+  `--range=A,B,-r A,B` seems to be a value. A `\h` gap and a macro's `.shift` aren't followed.
+- **Different options** are joined if they share a label, as wget's `-4` and `-6` do, or look stacked.
+  One may then get the other's argument. `-n` beside `--[no-]dry-run` is taken for the negation.
+- **A sentence** such as "Each takes a size, e.g. 5K, and they are:" is taken for a lead-in, so its
+  list is left out with a warning.
+- **A description** runs on into the next sentence where the end of its first is missed, and a summary
+  with conditions on registers can give disagreements that aren't there.
+
+A page may be up to 16 MiB, packed or unpacked. The worst one that we've found takes about 2.2 GB of
+memory at that size.
 
 **Proved.** The proofs say where the things in the table come from, and not that they were read
 rightly. These are only tested: that nothing on the page is missed, the descriptions, decoding the
