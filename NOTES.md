@@ -19,8 +19,8 @@
     table, with any `=` or colon that joins them.
 11. A `--no-` spelling that's added from a description is on the page, letter for letter, at the line
     that's given, and changes nothing in the other rows or their order.
-12. Neither a `\#` comment line anywhere, nor a default such as `; default=1` at the end of a label,
-    changes anything in the findings but line numbers.
+12. Writing a default such as `; default=1` at the end of a label changes nothing in the findings, and
+    adding a `\#` comment line anywhere changes only their line numbers.
 
 ## Other rules
 **Definitions**
@@ -82,16 +82,16 @@
   spelling's argument, as in `-P -option`. Punctuation after it may be in any font.
 
 **Added `--no-` options**
-- If an option has the spelling `--NAME`, and any paragraph of its description names `--no-NAME`, that's
-  added, unless the table has it already. A nested label counts, and so does prose on the label's line.
+- Any paragraph of the description of `--NAME` may name `--no-NAME`. A nested label counts, and so does
+  prose on the label's line.
 - The font doesn't matter, nor do quotes or punctuation around it. It has to be the whole name, and
   case counts. A hyphen after it makes a longer name, and `--[no-]NAME` isn't it.
-- It gets one row, directly after the first option that names it, with no argument and no choices.
-  Several after one option are in page order.
+- An added option gets one row, directly after the first option that names it. Several after one option
+  are in page order.
 - Its line is the first that names it there, and its description is the sentence that does. A name
   that's joined from several source lines has the one that it starts on.
-- Examples and cross-references are passed over, so one that's only in those stays out. They're unfilled
-  text, a paragraph that starts with a `$` prompt, and the list or the paragraph after a lead-in.
+- The examples and cross-references in a description are unfilled text, a paragraph that starts with a
+  `$` prompt, and the list or the paragraph after a lead-in.
 - So are the words after "for example", "e.g.", "such as", "see also" and the like, or after a "see"
   that starts a phrase, up to a semicolon or the end of their parentheses or sentence. An example that
   starts in mid-clause also ends at a comma. So is a name such as "--no-tags of git-fetch(1)".
@@ -99,10 +99,10 @@
 
 **Arguments and choices**
 - Only the arguments of options are listed, and not operands such as the FILE in `ls [FILE]...`.
-- A required argument that a label writes once applies to its other spellings.
-- If every long spelling in a label has a required argument, a one-letter spelling that shows none
-  takes that of the next long one in its row, or of the last if none follows. It has that name and
-  line, and is typed as a separate word. A negation counts among the label's long spellings.
+- A required argument that a label writes once applies to its other spellings. If every long spelling in
+  a label has one, a one-letter spelling that shows none takes that of the next long one in its row, or
+  of the last if none follows. It has that name and line, and is typed as a separate word. A negation
+  counts among the label's long spellings.
 - A stack of just two labels, a lone one-letter spelling with no argument and a lone two-hyphen one
   with a required argument, shares as one label does, in either order. Other stacks share nothing.
 - An optional argument isn't shared, nor is a value that's written out, as in `-p, --style=slash`.
@@ -158,10 +158,10 @@
   `-Xshare` gives `-Xshare:`, and `-Xshare:a` gives `-Xshare:auto`.
 
 **The script for Bash**
-- A page serves the command that it's named for, less its folder, `.gz` and section. A section follows
-  the last dot, and is `n`, `l`, or a single digit with any suffix, as in `1ssl`.
-- Of several pages for one command, the first that isn't unreadable or refused wins, even if it
-  defines no options. The others still give their messages and exit codes.
+- A page's command is its name, less its folder, `.gz` and section. A section follows the last dot, and
+  is `n`, `l`, or a single digit with any suffix, as in `1ssl`.
+- A page that defines no options is still usable, and so wins over a later one for its command. The
+  later ones still give their messages and exit codes.
 - An absolute path goes in the script as it's given. A relative one is made absolute, with its links
   resolved, but its command still comes from the name that was given.
 - Tab reads the line only as far as the cursor, and puts a backslash before a symbol such as `?`.
@@ -174,8 +174,8 @@
 - A line that's just `\` counts as a comment line. A `\#` after anything else on its line, even a dot,
   isn't one, and joins the next line on, as it does in groff.
 - Conditions are answered as for a terminal, and those on registers or arithmetic count as false.
-- A page is refused if it's over 16 MiB, packed or unpacked, or if its strings and macros expand to
-  over 8 MiB or nest over 100 deep, since a file could otherwise fill the memory.
+- A page is refused if its strings and macros expand to over 8 MiB or nest over 100 deep, since a file
+  could otherwise fill the memory.
 - So is a page whose findings come to over 16 MiB, counting an argument or a choice each time that
   it's repeated, and 16 bytes more for each item. A sentence counts for each added option that it
   describes after the first.

@@ -1,12 +1,14 @@
 # manopts
 
-Infers a program's options, their arguments and their allowed values from the source of its manual
-page, in English or Indonesian. It prints an option table, and then the places where the page's usage
-summary disagrees with it. It can also suggest those options when a student presses Tab.
+manopts reads the source of a command's manual page, in English or Indonesian, and works out the
+command's options, their arguments and their allowed values. It prints them as a table, and says where
+the page's usage summary disagrees. It can also have Bash suggest them when a student presses Tab. It
+was made for a school's terminal server, where many commands came with only a manual page.
 
-Build it with `stet build`, which writes tmp/main. Install that as `manopts`.
+## Reading a page
+Run `stet build` in this folder, which writes the program to tmp/main. Then give it a page.
 
-    $ manopts examples/nilai.1
+    $ tmp/main examples/nilai.1
     LINE  OPTION                   ARGUMENT           DESCRIPTION
        9  -k KELAS, --kelas=KELAS  required, line 9   Hanya siswa di kelas ini.
       12  -u URUTAN,               required, line 12  Urutkan daftar.
@@ -21,31 +23,30 @@ Build it with `stet build`, which writes tmp/main. Install that as `manopts`.
       line 6: the summary has -k, but line 9 defines -k KELAS
       line 31: -v is defined, but isn't in the summary
 
-If the description of `--append` names `--no-append`, and no label defines that, it gets a row right
-after, with the line and the sentence that name it. It's never reported as missing from the summary.
-One that's only in an example or a cross-reference is left out.
-
-The page may be gzipped, or come from standard input. `--json` gives the same findings, with whole
-first sentences, to other programs.
+The numbers are lines of the page's source. Copy the program to a folder on your PATH as `manopts`,
+which is what the rest of this page calls it. A page may be gzipped, or come from standard input.
 
     manopts "$(man -w ls)"
     manopts --json < examples/nilai.1
 
-In the JSON, each of the `options` has `spellings`, `choices` and a `description`. A spelling's
-`argument` is null, or has a `name`, a `line`, `optional` and a `joint`, which is `separate`
-(`-o FILE`), `equals` (`--out=FILE`) or `attached` (`-oFILE`). `disagreements` is null if the page
-has no summary.
+If the description of `--append` names `--no-append`, and no label defines that, it gets a row too.
 
-The list after a lead-in such as "For example:" is left out, though its options may be real. So if it
-has a label with a spelling that the table lacks, standard error names the first, for each lead-in in
-page order. That's so with `--json`, `--suggest` and `--bash` too, and doesn't change the exit code.
+An option that's only in an example or a cross-reference is left out. So is the list after a lead-in,
+which is a line such as "For example:". The options in such a list may be real, so standard error names
+the first that the table lacks, for each lead-in in page order. That happens whatever the output is,
+and doesn't change the exit code.
 
     manopts: x.1: line 9: --batas was left out, since it follows what looks like an example or a reference
 
-It exits with 0 if it wrote the findings, even with disagreements, 1 if the input isn't a page that
-it can read or is too large, 2 for a wrong command line or an unreadable file, and 3 if output was
-lost. It reads only the pages that it's given, and writes no file. NOTES.md has the rules that it
-infers and suggests by.
+`--json` writes the same findings for other programs, with whole first sentences. Each of the `options`
+has `spellings`, `choices` and a `description`. A spelling's `argument` is null, or has a `name`, a
+`line`, `optional` and a `joint`, which is `separate` (`-o FILE`), `equals` (`--out=FILE`) or `attached`
+(`-oFILE`). `disagreements` is null if the page has no summary.
+
+The command exits with 0 if it wrote the findings, even with disagreements. It exits with 1 if the input
+isn't a page that it can read or is too large, 2 for a wrong command line or an unreadable file, and 3
+if output was lost. It reads only the pages that it's given, and writes no file. NOTES.md has the rules
+that it infers and suggests by.
 
 ## Suggestions on Tab
 Put `manopts` on the students' PATH, and write one script for all the pages. A page serves the command
@@ -129,74 +130,51 @@ Some things are read wrongly:
 A page may be up to 16 MiB, packed or unpacked. The worst one that we've found takes about 2.2 GB of
 memory at that size.
 
-**Proved.** The proofs say where the things in the table come from, and not that they were read
-rightly. These are only tested: that nothing on the page is missed, the descriptions, decoding the
-page's bytes, comments, escapes and strings, taking `; default=` out of a label, and all that depends on
-wording or indentation, such as telling a heading of examples, a lead-in or where a description ends.
-- *Mentions.* No spelling in the table comes from the summary, from under a heading of examples or
-  references, from a lead-in's list, or from unfilled text (such as `.nf` or `.EX`) other than a
-  subheading. Only an added `--no-` option comes from the text that's indented below another option.
-  Where that option's label is itself a lead-in, adding none from its list is only tested.
-  If a lead-in's list starts with an option and its description, all such entries that follow are left
-  out with it, whatever their style. Leaving out references to other pages, and an option after prose
-  in a label, is only tested.
-- *Added options.* Each is `--no-NAME` for a `--NAME` in the table, isn't in the table already, and
-  has no argument or choices. It's in the page's filled text letter for letter, starting on the line
-  that's given. Adding them leaves the other options as they are, in their order. Only tested are that
-  it's a whole name, that it's from the right description, its place in the table, that it's added
-  once, and passing over the examples and cross-references in a description's own paragraphs.
-- *Warnings.* If a lead-in's list has a label with a spelling that the table lacks, the first such
-  spelling gets a warning, and nothing outside those lists gets this warning. Recognizing a label, the
-  order of the warnings, and writing them to standard error are only tested.
-- *Spellings.* Each that isn't added is in a label, character for character, or is one of the two that
-  `--[no-]color` stands for. It has all its leading hyphens, and isn't cut off before a letter, a digit
-  or a hyphen in the same font, unless it's a symbol such as `-?`. Only tested are that it isn't cut
-  off at another sign, as in `--http1.1`, that it's an option and not a value that starts with a
-  hyphen, which spellings are one option, and which are opposites.
-- *Lines.* Every line in the table is one that the page has. A spelling, a named argument and a
-  choice start with a character that was read from the line that's given. Only tested are the rest
-  of a choice's text, that it's from the right paragraph, the exact line of an argument with no name,
-  and the exact line within a request that's continued over several.
-- *Arguments.* An argument's name has only characters of one label. It has no part of a next option
-  such as `-a` or `--all` that's outside brackets and follows a space, a comma, a bar, a slash or a
-  semicolon, nor of that punctuation. That doesn't cover a word in italics, or a one-hyphen word right
-  after a further comma or bar with no space, as in `1|0|-1`. Only tested are which of those are values,
-  that the spelling really takes that argument, that the name is complete, whether it's optional, how
-  it's joined, and keeping anything else out of it, such as "or", `-NUM`, `+x`, an option in quotes or a
-  default.
-- *Sharing.* Sharing an argument within a label changes no name, and no argument that a spelling
-  shows. If every long spelling in a label is written with a required argument, and not with a value
-  as in `--style=slash`, the short ones that go with them get an argument too. That doesn't cover
-  `--obj PATH, --exe, -e`, where one long spelling is bare. Only a short spelling may take an argument
-  from another label, which is the one right above or below, and it names the line there. Only tested
-  are telling a value from a name, whose argument is taken, and which labels share.
-- *The summary.* A name such as `-a` or `--all` that was read from the summary is found to be
-  undefined if the table lacks it, and never otherwise. Case and hyphens count. The rest is only
-  tested: finding and reading the summary, words such as `-name` or `-qV`, comparing arguments, and
-  reporting the options that it leaves out.
-- *Suggestions.* Each starts with the last word. It's a spelling from the table with any joining `=`
-  or colon, a choice, or a spelling joined to one of its own choices as some row shows. They're in byte
-  order, with no repeats. A word that's taken for an argument gets every choice that fits, and one
-  that's taken for an option gets some form of every spelling that fits. Only tested are splitting the
-  line, telling an argument from an option, and that no second form or joined choice is missed.
-- *The script.* Quoting a path or a command's name gives one `$'…'` word that stands for exactly its
-  bytes, with no quote inside and no escape but those in hex. The rest is only tested, including which
-  page serves a command, and all that the script does in Bash, such as escaping a suggestion.
-- *Printing.* Apart from its help, the command writes only the table, the JSON, the suggestions or the
-  script to standard output. The table's rows and the JSON's records have each spelling with its line
-  and its argument's line, and the records have the choices too. The page's text has no control code
-  once it's decoded. Turning those rows, records and disagreements into text is only tested.
+## What is proved
+The proofs say where the findings come from. They don't say that the page was understood, or that
+nothing on it was missed. `stet prove --list-claims` prints their exact terms.
 
-**Tested:** all the rest. Made-up programs, with up to four spellings in a label and arguments in their
-summaries, are written out as pages in five styles, with decoy examples and references, and with
-`--no-` options in their descriptions. They have to read back exactly from the printed table and JSON.
-Lines are tested under thirteen ways of breaking them. A `\#` comment is tried above every line of
-made-up pages, and a default after each style of label, and neither may change what's found. Damaged,
-huge and hostile pages have to be handled without a crash, a hang or a control code in the output.
-Suggestions are compared with a slow model on made-up tables. A real Bash on a terminal sources the
-script, and has Tab pressed on symbols, hostile values and hostile paths, in each kind of quotes.
+These are proved of the findings for every page, once its headings, lead-ins and labels are recognized:
+- A spelling that isn't an added `--no-` option is in a label, character for character and with all its
+  hyphens, or is one of the two that `--[no-]color` stands for.
+- That label isn't in the summary, under a heading of examples or references, in a lead-in's list or
+  indented below another option. It isn't a line of unfilled text, such as code or a table's row.
+- An added option is `--no-NAME` for a `--NAME` that a label defines, and no row from a label has it
+  already. It has no argument or choices, and it's in the page's filled text letter for letter.
+- Every line in the table is one that the page has. A spelling, a named argument and a choice each
+  start with a character that was read from the line that's given.
+- An argument's name comes from one label, and stops before a next option such as `, --all`. Telling an
+  option from a value, such as the `-1` of `1|0|-1` or a word in italics, is only tested.
+- If a lead-in's list has a label with a spelling that the table lacks, the first such spelling is
+  noted for a warning, and nothing outside those lists is.
+- A name such as `-a` or `--all` that was read from the summary is found to be undefined if the table
+  lacks it, and never otherwise.
 
-Time and memory are tested and not proved. Memory grows with the page's unpacked size, and the worst
-page that we've found takes about 2.2 GB at the limit of 16 MiB.
+These are proved of single steps:
+- The page's text has no control code once its escapes have been read.
+- Sharing an argument changes no name, and no argument that's written. If every long spelling in a
+  label needs an argument to be supplied, the short ones that go with them get one too.
+- Adding the `--no-` options leaves the other rows as they are, in their order.
+- The table's rows and the JSON's records have each spelling, with its line and its argument's line.
+  Apart from its help, the command prints only those findings, the suggestions or the script.
+- Each suggestion starts with the last word, and is a spelling from the table, a choice, or a spelling
+  joined to one of its own choices. They're in byte order, with no repeats. An argument gets every
+  choice that fits, and an option gets some form of every spelling that fits.
+- Quoting a path or a command's name for the script gives one word that stands for exactly its bytes.
 
-**Checked at run time:** indexes, arithmetic, and the limits on a page and its findings.
+## What is only tested
+Everything else is only tested. That includes decoding the page, and all that depends on wording, fonts
+or indentation: recognizing headings, lead-ins, labels and examples, grouping spellings, and finding
+arguments, choices and descriptions. It also includes reading the summary and the rest of comparing it,
+reading a command line, formatting the output, all that the script does in Bash, and time and memory.
+
+The tests write made-up programs out as pages, in five styles and with decoy examples, and expect to
+read the same programs back. Damaged, huge and hostile pages have to be handled without a crash, a hang
+or a control code in the output. Suggestions are compared with a slow model, and Tab is pressed in a
+real Bash. Indexes, arithmetic and the limits on a page's size and findings are checked at run time.
+
+## Changing it
+Start at src/manual.stet, whose `prepare` and `infer` call the steps in their order. Each module begins
+by saying what it's for. src/pages.tests has whole pages with what's printed for them, and the scripts
+in test/ run the built program. A change has to pass `stet prove --thorough` and
+`stet test --thorough --scripts`.
