@@ -19,7 +19,8 @@ pub const reference_verbs: List<Text> = ["see", "lihat"]
 
 // A heading or a final colon already says that something follows, so any of these will do, anywhere
 // in it. They also count as a whole sentence, and show that a list isn't all of an option's
-// choices.
+// choices. The phrases with nouns are found by their nouns. "misal" is short for "misalnya", and is
+// known wherever that is, except as an open ending.
 pub const example_words: List<Text> = example_nouns + phrases_without_nouns + ["e g", "misal"]
 
 // A title, such as a bold "Example 1", starts with the noun.

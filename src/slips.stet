@@ -20,7 +20,8 @@ pub fn mend(edit blocks: [Block], unclosed: [Unclosed]) {
   }
 }
 
-// Returns how many slips start at each block. A block is read once, however many do.
+// Returns how many slips start at each block. A block is read once, however many do. A default
+// mustn't change the findings, so the blocks on both sides of the `.RS` are read without one.
 fn slips_in(blocks: [Block], starts: [Size]) -> Map<Int, Int> {
   var slips = Map<Int, Int>()
   for start in starts { slips.increment(start) }
@@ -28,7 +29,6 @@ fn slips_in(blocks: [Block], starts: [Size]) -> Map<Int, Int> {
   slips
 }
 
-// A default mustn't change the findings, so it's passed over here, and above the `.RS`.
 fn is_option(blocks: [Block], at: Int) -> Bool {
   block = blocks.get(at) else return false
   block.kind == :tag and char_at((without_default(blocks, at) else block).label(), 0) == '-'
